@@ -1,0 +1,70 @@
+# Notes
+
+## Open questions
+
+The brief doesn't settle these. Each has the answer that the app gives today.
+
+- **May gardeners see who is winning before the trial closes?** No, not even by letter, since that
+  would sway their own answers. They do see which pairs still have no comparison.
+- **Is a letter the same for every household?** Yes, within one trial, so packets can be labelled
+  before anyone signs up. Neighbours can therefore compare notes on "K".
+- **What matters more, comparing new pairs or using every packet?** New pairs. With uneven stock
+  some packets may be left over, so the page says that there's room for "up to" so many households.
+- **May a coordinator grow in their own trial?** No, since they know the names.
+
+## Rules that always hold
+
+### Who may see and do what
+
+- A **visitor** can create an account and sign in, and sees no trial.
+- A **gardener** sees every trial that has opened, and can join each once. They see and change only
+  their own answers and note, and never see who else is growing.
+- A **coordinator** can also start trials. In their own trials they list the seed, see the names,
+  the households and the results so far, hand out packets and close the trial. In anyone else's
+  they are a gardener.
+- An **admin** is a coordinator who also gives out roles, and can close any trial, in case its
+  coordinator has gone. They see its names no sooner than the gardeners do.
+
+### Seed
+
+- Each gardener who joins gets three different varieties, and those three never change.
+- They get the three that have least often been grown together, of those still in stock.
+- No more packets are given out than exist, even when many people sign up at once.
+- Packets that have been collected never go back into stock.
+- Nobody is signed up by someone else, or after the last day to join.
+
+### Answers
+
+- The best and the worst are different varieties, and both are among the gardener's own three.
+- Each answered question gives exactly three head-to-head results: the best beats the other two,
+  and the middle one beats the worst.
+- A household has one answer to each question, and nobody else can give or change it.
+
+### Trials
+
+- Until a trial closes, only its coordinator can learn which variety a letter stands for, or what
+  another household answered.
+- Only its coordinator changes a trial's details or its seed.
+- A trial goes from draft to running to closed, and never back. A closed trial never changes.
+
+## Other rules that a user would notice
+
+- Days are Nairobi's. The last day to join ends at midnight there.
+- The day that replies are due is a request. Answers are taken until the trial is closed.
+- A trial has at most 26 varieties, one to a letter. Letters are drawn at random.
+- A trial can open once three varieties have packets, if its last day to join hasn't passed.
+- Only a draft can be deleted.
+- While a trial runs, its coordinator can move its dates, add varieties and correct names and
+  counts. A variety can be removed only while nobody has it.
+- Two varieties in one trial can't share a name, whatever their capitals or spacing.
+- "Least often grown together" means the most pairs that no household has had, then the fewest
+  earlier pairings in all. A tie goes to the varieties with the most packets left.
+- A crop that failed doesn't count as grown, so its pairs are handed out again sooner.
+- Until packets are collected, the gardener can leave or the coordinator can release them. A
+  coordinator can undo a handover that was marked by mistake, unless the household has reported.
+- Answering a question marks the packets as collected.
+- Yield and taste are answered separately, and either can be changed or taken back. A household
+  that has an answer saved can't report its crop as failed.
+- Varieties are ranked by the share of their head-to-heads that they won. Equal shares tie.
+- Results never name a household. In a very small trial, people may still guess who said what.
+- A coordinator who loses the role can no longer run their trials, and still can't join them.
