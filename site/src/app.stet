@@ -4,7 +4,9 @@ import calls { CallError }
 import site
 import ./layout { VisitorLayout }
 import ./account_screen
+import ./details_screens
 import ./home_screen
+import ./overview_screen
 import ./people_screen
 import ./reset_screens
 import ./sign_in { SignInForm }

@@ -1,13 +1,68 @@
-// The first screen lists the trials.
-import ../../src/trials
+// The first screen lists the trials, beginning with those that this person has a part in.
+import icons { Icon }
+import ../../src/account
+import ../../src/trials { Summary }
 import ./layout { Shell }
+import ./trial_header { PhaseBadge }
+import ./wording
+
+table Group | heading: Str {
+  running   | "You're running"
+  joining   | "Open to join"
+  growing   | "In other people's sacks"
+  closed    | "Finished"
+}
+
+fn group_of(trial: Summary) -> Group {
+  if trial.phase is :closed { return :closed }
+  if trial.is_mine { return :running }
+  if trial.phase is :joining { :joining } else { :growing }
+}
 
 view HomeScreen() at "/" in Shell {
   live all = await Server.trials.list()
+  live is_coordinator = await Server.account.is_coordinator()
 
-  <h1>"Trials"</h1>
-  if @all.is_empty() { <p class="empty">"No trial has opened yet."</p> }
-  <ul class="list">
-    for trial in @all { <li>{trial.details.title}</li> }
-  </ul>
+  <header>
+    <hgroup>
+      <h1>"Trials"</h1>
+      <p>"Grow three varieties, name the best and the worst, and learn from everyone's sacks."</p>
+    </hgroup>
+    if @is_coordinator {
+      <a class="button primary" href="/new-trial"><Icon name={icons.plus}/>"Start a trial"</a>
+    }
+  </header>
+  if @all.is_empty() {
+    <p class="empty">"There are no trials yet. They'll be here once a coordinator opens one."</p>
+  }
+  for group in Group.all {
+    members = @all.filter(trial => group_of(trial) == group)
+    if members.is_empty() { continue }
+    <section class="group-{group.name}">
+      <h2>{group.heading}</h2>
+      <ul class="trial-cards">
+        for trial in members { <TrialCard trial={trial}/> }
+      </ul>
+    </section>
+  }
+}
+
+view TrialCard(trial: Summary) {
+  <li class="card trial-card">
+    <div class="row">
+      <span class="crop">{trial.details.crop}</span>
+      <span class="end"><PhaseBadge phase={trial.phase}/></span>
+    </div>
+    <h3><a href="/trials/{trial.id}">{trial.details.title}</a></h3>
+    <p class="muted">{progress(trial)}</p>
+  </li>
+}
+
+fn progress(trial: Summary) -> Text {
+  match trial.phase {
+    :draft => "Only you can see this"
+    :joining => "Join by {wording.day(trial.details.join_by)}"
+    :growing => "Replies due {wording.day(trial.details.reply_by)}"
+    :closed => "Names and results are out"
+  }
 }

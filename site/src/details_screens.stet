@@ -1,0 +1,69 @@
+// The forms in which a coordinator starts a trial, and changes its details.
+import editing { Draft }
+import router
+import ../../src/trials { Details }
+import ./layout { Field, Shell }
+
+view NewTrialScreen() at "/new-trial" in Shell {
+  var draft = Draft<Details>.blank()
+
+  <title>"Start a trial"</title>
+  <hgroup>
+    <h1>"Start a trial"</h1>
+    <p>"You'll list the seed next. Nobody else sees the trial until you open it."</p>
+  </hgroup>
+  <form
+    class="card details-form"
+    edits={edit @draft}
+    key={1}
+    on.submit={
+      id = await Server.trials.start(form)
+      router.push("/trials/{id}")
+    }
+  >
+    <DetailsFields details={edit @draft}/>
+    <footer>
+      <button type="button" on.click={router.push("/")}>"Cancel"</button>
+      <button class="primary">"Save draft"</button>
+    </footer>
+  </form>
+}
+
+view EditTrialScreen(id: Text) at "/trials/{id}/edit" in Shell {
+  live trial = await Server.trials.one(id)
+  var draft = Draft.of(@trial.details)
+
+  <title>"Edit details"</title>
+  <h1>"Edit details"</h1>
+  <form
+    class="card details-form"
+    edits={edit @draft}
+    key={id}
+    on.submit={
+      await Server.trials.change(id, form)
+      router.push("/trials/{id}")
+    }
+  >
+    <DetailsFields details={edit @draft}/>
+    <footer>
+      <button type="button" on.click={router.push("/trials/{id}")}>"Cancel"</button>
+      <button class="primary">"Save"</button>
+    </footer>
+  </form>
+}
+
+view DetailsFields(edit details: Draft<Details>) {
+  <div class="columns">
+    <Field label="Title" placeholder="Long rains sukuma" value={edit @details.title} required/>
+    <Field label="Crop" placeholder="Sukuma wiki" value={edit @details.crop} required/>
+  </div>
+  <Field label="Where and when to collect packets" value={edit @details.pickup} required/>
+  <div class="columns">
+    <Field label="Last day to join" type="date" value={edit @details.join_by} required/>
+    <Field label="Replies due" type="date" value={edit @details.reply_by} required/>
+  </div>
+  <div>
+    <label>"How to grow them" <textarea rows="4" value={edit @details.instructions}/></label>
+  </div>
+  <p class="muted">"Gardeners read all of this, so don't name any variety here."</p>
+}

@@ -1,0 +1,36 @@
+// A trial's first screen. What it offers depends on who is looking.
+import icons { Icon }
+import ../../src/trials { Details }
+import ./coordinator_panel { CoordinatorPanel }
+import ./layout { Shell }
+import ./trial_header { TrialHeader }
+import ./wording
+
+view OverviewScreen(id: Text) at "/trials/{id}" in Shell {
+  live trial = await Server.trials.one(id)
+
+  <TrialHeader trial={@trial}/>
+  <div class="overview">
+    <div class="stack">
+      if @trial.is_mine { <CoordinatorPanel trial={@trial}/> }
+    </div>
+    <About details={@trial.details}/>
+  </div>
+}
+
+view About(details: Details) {
+  <aside class="about">
+    <dl>
+      <dt><Icon name={icons.map_pin}/>"Collect packets"</dt>
+      <dd>{details.pickup}</dd>
+      <dt><Icon name={icons.calendar}/>"Last day to join"</dt>
+      <dd>{wording.day(details.join_by)}</dd>
+      <dt><Icon name={icons.calendar_check}/>"Replies due"</dt>
+      <dd>{wording.day(details.reply_by)}</dd>
+      if not details.instructions.is_blank() {
+        <dt><Icon name={icons.shovel}/>"How to grow them"</dt>
+        <dd class="typed">{details.instructions}</dd>
+      }
+    </dl>
+  </aside>
+}

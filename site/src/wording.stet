@@ -1,0 +1,10 @@
+// Phrases that several screens use.
+import time
+
+const months: List<Text> = [
+  "January", "February", "March", "April", "May", "June",
+  "July", "August", "September", "October", "November", "December",
+]
+
+// The day comes first, as it does in Kenya, even on a phone that's set to American English.
+pub fn day(date: time.Date) -> Text { "{date.day} {months[date.month - 1]} {date.year}" }
