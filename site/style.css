@@ -52,3 +52,39 @@ fieldset[name=code] { display: contents }
 .about dd { margin: 0.15rem 0 1rem }
 .about dd:last-child { margin-bottom: 0 }
 .details-form { max-width: 46rem }
+
+/* A trial's header */
+.trial-nav { display: flex; gap: 1.5rem; overflow-x: auto; box-shadow: inset 0 -1px var(--border) }
+.trial-nav a {
+  padding-block: 0.6rem;
+  border-bottom: 3px solid transparent;
+  color: var(--muted-foreground);
+  font-weight: 600;
+  text-decoration: none;
+}
+.trial-nav a:hover { color: var(--foreground) }
+.trial-nav a[aria-current] { border-color: var(--primary-text); color: var(--primary-text) }
+.notice { display: flex; gap: 0.6rem; align-items: center; color: var(--soil) }
+.notice svg { flex: none }
+
+/* Letters */
+.letter {
+  display: inline-grid;
+  flex: none;
+  place-items: center;
+  width: 1.8em;
+  height: 1.8em;
+  border-radius: 0.9em 0.25em;
+  background: oklch(0.87 0.09 var(--hue));
+  color: oklch(0.28 0.06 var(--hue));
+  font-weight: 700;
+  line-height: 1;
+  print-color-adjust: exact;
+}
+.variety { display: inline-flex; gap: 0.6rem; align-items: center; font-weight: 500 }
+
+/* The list of seed */
+@media (min-width: 44rem) {
+  .add-seed { display: grid; grid-template-columns: 1fr 12rem auto; align-items: start }
+  .add-seed > button { margin-top: 1.75rem }
+}

@@ -2,8 +2,10 @@
 // test the caller themselves.
 import calls
 import server/backend { Tx, User }
+import server/private_rows
+import ./letters { Letter }
 import ./roles { Role }
-import ./state { State, Trial }
+import ./state { ShortText, State, Trial }
 
 // Who is asking. Only this module can make one, so an export can't ask as someone else.
 pub check Caller { pub readonly id: Text, rank: Int }
@@ -16,6 +18,8 @@ pub fn writer(tx: Tx) -> Caller { Caller { id: tx.user_id, rank: tx.role } }
 pub fn Caller.is_coordinator(self) -> Bool { @rank >= Role.coordinator.rank() }
 
 pub fn Caller.runs(self, trial: Trial) -> Bool { @is_coordinator() and trial.coordinator_id == @id }
+
+pub fn Caller.sees_results(self, trial: Trial) -> Bool { trial.stage is :closed or @runs(trial) }
 
 fn Caller.may_see(self, trial: Trial) -> Bool { trial.stage is not :draft or @runs(trial) }
 
@@ -51,3 +55,15 @@ pub fn check_may_start_trial(caller: Caller) {
 }
 
 const has_closed = "This trial has closed, so nothing in it can change."
+
+// Returns none if the name is still hidden from the caller. No other function can read one.
+pub fn variety_name(db: State, caller: Caller, trial_id: Str, letter: Letter) -> ShortText? {
+  claim if result is not none {
+    db.trials.get(trial_id) is some(its)
+      and (its.stage is :closed or its.coordinator_id == caller.id)
+  }
+
+  if not caller.sees_results(try db.trials.get(trial_id)) { return none }
+  stored = try db.variety_names.get((trial_id, letter))
+  stored.read(private_rows.read_as(trial_id))
+}

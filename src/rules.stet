@@ -9,7 +9,7 @@ pub State is saved_state.Stored {
 
   fn rules(before: State, after: State, edit tx: saved_state.Tx) {
     // A new table won't compile until it's listed here.
-    State { names, trials } = after
+    State { names, trials, packets, variety_names } = after
     is_coordinator = tx.role >= Role.coordinator.rank()
 
     only_own_name = names.all_changes(before.names, (member_id, _, _) => member_id == tx.user_id)
@@ -29,7 +29,20 @@ pub State is saved_state.Stored {
 
     kept_stages = tx.keeps_rule("a trial only moves forward", stages_in_order)
     proved require kept_stages
+
+    only_own_seed = packets.all_changes(before.packets, (key, _, _) => before.may_run(key.0, tx))
+      and variety_names.all_changes(before.variety_names, (key, _, _) => before.may_run(key.0, tx))
+    kept_own_seed =
+      tx.keeps_rule("only its coordinator changes a trial's seed, until it closes", only_own_seed)
+    proved require kept_own_seed
   }
+}
+
+fn State.may_run(self, trial_id: Str, tx: saved_state.Tx) -> Bool {
+  trial = @trials.get(trial_id) else return false
+  trial.coordinator_id == tx.user_id
+    and tx.role >= Role.coordinator.rank()
+    and trial.stage != :closed
 }
 
 fn is_own(trial: Trial?, user_id: Str) -> Bool { trial is none or trial?.coordinator_id == user_id }

@@ -25,6 +25,7 @@ fn kale_trial(stage: Stage, title: ShortText = "Kale") -> Trial {
 fn sample_state(stage: Stage) -> State {
   var sample = State {}
   sample.trials.insert("kale", kale_trial(stage))
+  for letter in ["A", "B", "C", "D"] { sample.packets.insert(("kale", letter), 2) }
   sample
 }
 
@@ -66,4 +67,13 @@ test "a trial only moves forward" {
   expect broken_by("wanjiru", db => db.trials.remove("kale")) == rule
   changed = each(kale_trial(:running), kale_trial(:closed, "Mine"))
   expect broken_by("wanjiru", :closed, db => db.trials.put("kale", changed)) == rule
+}
+
+test "only its coordinator changes a trial's seed, until it closes" {
+  rule = "only its coordinator changes a trial's seed, until it closes"
+  (name, other) = (Private<ShortText>("kale", "Mfalme"), each("ann", "otieno", "admin"))
+  expect broken_by("wanjiru", db => db.packets.put(("kale", "D"), 9)) == ""
+  expect broken_by("wanjiru", :closed, db => db.packets.put(("kale", "D"), 9)) == rule
+  expect broken_by(other, db => db.packets.put(("kale", "D"), 9)) == rule
+  expect broken_by(other, db => db.variety_names.put(("kale", "D"), name)) == rule
 }

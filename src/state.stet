@@ -3,8 +3,10 @@ part rules
 
 import time
 import server/members
+import server/private_rows { Private }
 import server/saved_state
 import server/store
+import ./letters { Letter }
 import ./roles { Role }
 
 // A form shows the message that follows each `where`.
@@ -30,13 +32,25 @@ pub type Stage = draft | running | closed
 
 pub data Trial { coordinator_id: Text, details: Details, stage: Stage }
 
+pub type PacketCount = Int where 0 <= it <= 100_000, "Enter a number from 0 to 100,000."
+
 pub type State {
   // By user id. Show these to others, and not email addresses.
   pub names: store.Table<Text, UserName> = store.Table(),
   pub trials: store.Table<Text, Trial> = store.Table(),  // by id
+
+  // Both are by trial and letter. `packets` includes those that have been given out. A name's owner
+  // is its trial.
+  pub packets: store.Table<(Text, Letter), PacketCount> = store.Table(),
+  pub variety_names: store.Table<(Text, Letter), Private<ShortText>> = store.Table(),
 }
 
 pub State is store.Tables
+
+// A trial's letters, in alphabetical order.
+pub fn State.letters(self, trial_id: Str) -> List<Letter> {
+  @packets.all().under(trial_id).keys().map(key => key.1)
+}
 
 pub const database = saved_state.Database<State>.new()
 

@@ -73,4 +73,6 @@ export mutation delete(edit db: State, edit tx: Tx, id: Text, seen: Seen<Details
 
   seen.check_unchanged(trial.details)
   db.trials.remove(id)
+  _ = db.packets.remove_range(:under(id))
+  _ = db.variety_names.remove_range(:under(id))
 }

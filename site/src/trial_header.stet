@@ -1,4 +1,5 @@
 // The heading and the links that each of a trial's screens begins with.
+import router
 import ../../src/trials { Phase, Summary }
 
 pub view TrialHeader(trial: Summary) {
@@ -10,6 +11,16 @@ pub view TrialHeader(trial: Summary) {
     </hgroup>
     <PhaseBadge phase={trial.phase}/>
   </header>
+  <nav class="trial-nav" aria-label="This trial">
+    <a href="/trials/{trial.id}" aria-current={current("")}>"Overview"</a>
+    if trial.is_mine {
+      <a href="/trials/{trial.id}/seed" aria-current={current("seed")}>"Seed"</a>
+    }
+  </nav>
+}
+
+fn current(screen: Str) -> Literal? {
+  if (router.segments().get(2) else "") == screen { "page" } else { none }
 }
 
 pub view PhaseBadge(phase: Phase) {

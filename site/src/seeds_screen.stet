@@ -1,0 +1,131 @@
+// The coordinator's list of seed, which is also the key to the letters.
+import calls
+import editing { Draft }
+import icons { Icon }
+import extra/data_table
+import widgets/dialog
+import widgets/toasts
+import ../../src/seeds { Lot, Seed }
+import ../../src/trials
+import ./layout { Field, Shell }
+import ./letter_views { LetterTag }
+import ./trial_header { TrialHeader }
+
+view SeedsScreen(id: Text) at "/trials/{id}/seed" in Shell {
+  live trial = await Server.trials.one(id)
+  live all = await Server.seeds.list(id)
+  live may_change = @trial.phase is not :closed
+
+  <TrialHeader trial={@trial}/>
+  if @may_change {
+    <p class="notice">
+      <Icon name={icons.eye_off}/>
+      "Only you can see these names until the trial closes. Put just the letter on each packet."
+    </p>
+    <AddForm trial_id={id}/>
+  }
+  <SeedTable trial_id={id} all={@all} may_change={@may_change}/>
+}
+
+view SeedTable(trial_id: Text, all: List<Seed>, may_change: Bool) {
+  var edited_letter = ""
+  live columns = [
+    data_table.column("lot.name", "Variety", cell_class: "wrap"),
+    data_table.column("lot.packets", "Packets"),
+    data_table.actions_column("Actions", width: 170),
+  ]
+  live table = data_table.table(all, seed => seed.letter, @columns)
+
+  <data_table.Table
+    table={@table}
+    label="Varieties and packets"
+    empty="No seed is listed yet. A trial needs at least three varieties."
+  >
+    view cell(seed, field) {
+      match field {
+        "lot.name" => <span class="variety">
+          <LetterTag letter={seed.letter}/>" {seed.lot.name}"
+        </span>
+        "actions" => if may_change {
+          <SeedButtons trial_id={trial_id} seed={seed} on.open={@edited_letter = seed.letter}/>
+        }
+        else => "{@table.cell_text(seed, field)}"
+      }
+    }
+  </data_table.Table>
+  if all.first_where(seed => seed.letter == @edited_letter) is some(seed) {
+    <LotEditor trial_id={trial_id} seed={seed} on.close={@edited_letter = ""}/>
+  }
+}
+
+view SeedButtons(trial_id: Text, seed: Seed, on.open) {
+  live decision = calls.deciding_on(seed.lot)
+
+  action remove() {
+    skip if running
+
+    detail = "If you add it again, it may get a different letter."
+    if await dialog.confirm(
+      "Remove {seed.lot.name}?",
+      detail,
+      accept: "Remove",
+      is_destructive: true,
+    ) {
+      await Server.seeds.remove(trial_id, seed.letter, @decision.seen)
+    }
+  }
+
+  <button class="ghost small" aria-label="Remove {seed.lot.name}" on.click={remove()}>
+    "Remove"
+  </button>
+  <button class="small" aria-label="Edit {seed.lot.name}" on.click={on.open()}>"Edit"</button>
+}
+
+view AddForm(trial_id: Text) {
+  var draft = Draft<Lot>.blank()
+
+  <form
+    class="card add-seed"
+    edits={edit @draft}
+    key={trial_id}
+    on.submit={
+      letter = await Server.seeds.add(trial_id, form)
+      toasts.show("Added. Label its packets {letter}.", kind: :success)
+      form.reset()
+      Window.focus("new-variety")
+    }
+  >
+    <Field
+      id="new-variety"
+      label="New variety"
+      value={edit @draft.name}
+      required
+      autocomplete="off"
+    />
+    <Field label="How many packets" inputmode="numeric" value={edit @draft.packets} required/>
+    <button class="primary">"Add variety"</button>
+  </form>
+}
+
+view LotEditor(trial_id: Text, seed: Seed, on.close) {
+  var draft = Draft.of(seed.lot)
+
+  <dialog.Dialog aria-label="Edit variety {seed.letter}" on.close={on.close()}>
+    <form
+      edits={edit @draft}
+      key={seed.letter}
+      on.submit={
+        await Server.seeds.change(trial_id, seed.letter, form)
+        on.close()
+      }
+    >
+      <h2>"Edit variety {seed.letter}"</h2>
+      <Field label="Name" value={edit @draft.name} required autocomplete="off"/>
+      <Field label="Packets in all" inputmode="numeric" value={edit @draft.packets} required/>
+      <footer>
+        <button type="button" on.click={on.close()}>"Cancel"</button>
+        <button class="primary">"Save"</button>
+      </footer>
+    </form>
+  </dialog.Dialog>
+}

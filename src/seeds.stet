@@ -1,0 +1,100 @@
+// The coordinator's list of varieties, and how many packets there are of each.
+import calls { Edit, Seen }
+import fields
+import unicode
+import server/backend { After, Tx, User }
+import server/private_rows { Private }
+import ./access { Caller }
+import ./letters { alphabet, Letter }
+import ./state { PacketCount, ShortText, State }
+
+pub data Lot { name: ShortText, packets: PacketCount }
+pub data Seed { key letter: Letter, lot: Lot }
+
+pub Lot is fields.Fields
+pub Seed is fields.Fields
+
+export query list(user: User, db: State, trial_id: Text) -> List<Seed> {
+  caller = access.reader(user)
+  _ = access.own_trial(db, caller, trial_id)
+  seeds_of(db, caller, trial_id)
+}
+
+fn seeds_of(db: State, caller: Caller, trial_id: Str) -> List<Seed> {
+  db.letters(trial_id).map(letter => Seed { letter, lot: lot_of(db, caller, trial_id, letter) })
+}
+
+fn lot_of(db: State, caller: Caller, trial_id: Str, letter: Letter) -> Lot {
+  name = access.variety_name(db, caller, trial_id, letter)
+  if (name, db.packets.get((trial_id, letter))) is (some(found), some(packets)) {
+    return Lot { name: found, packets }
+  }
+
+  fail calls.not_found("That variety has been removed.")
+}
+
+// Returns the variety's letter. That's drawn at random, since letters given in the order of the
+// coordinator's list could be guessed by anyone who knows the seed catalogue.
+export mutation add(_user: User, trial_id: Text, lot: Lot) -> After<NewLot, Letter> {
+  After(NewLot { trial_id, lot, draw: Random.below(1 << 50) })
+}
+
+data NewLot { trial_id: Text, lot: Lot, draw: Size }
+
+NewLot is backend.Change {
+  fn save(self, _user: User, edit db: State, edit tx: Tx) -> Letter {
+    caller = access.writer(tx)
+    _ = access.trial_to_change(db, caller, @trial_id)
+    free = alphabet.filter(letter => not db.packets.has((@trial_id, letter)))
+    if free.is_empty() {
+      fail calls.invalid("A trial has room for 26 varieties, one to a letter.")
+    }
+
+    letter = free[@draw % free.size]
+    save_lot(edit db, caller, @trial_id, letter, @lot)
+    letter
+  }
+}
+
+export mutation change(
+  edit db: State,
+  edit tx: Tx,
+  trial_id: Text,
+  letter: Letter,
+  edited: Edit<Lot>,
+) -> Lot {
+  caller = access.writer(tx)
+  _ = access.trial_to_change(db, caller, trial_id)
+  lot = edited.over(lot_of(db, caller, trial_id, letter))
+  save_lot(edit db, caller, trial_id, letter, lot)
+  lot
+}
+
+fn save_lot(edit db: State, caller: Caller, trial_id: Str, letter: Letter, lot: Lot) {
+  is_listed = seeds_of(db, caller, trial_id).any(other => {
+    other.letter != letter and name_key(other.lot.name) == name_key(lot.name)
+  })
+
+  if is_listed {
+    fail calls.invalid("That variety is already listed.", field: "name")
+  }
+
+  db.packets.put((trial_id, letter), lot.packets)
+  db.variety_names.put((trial_id, letter), Private(trial_id, lot.name))
+}
+
+fn name_key(name: Str) -> Text { unicode.name_key(name.replace(" ", "")) }
+
+export mutation remove(
+  edit db: State,
+  edit tx: Tx,
+  trial_id: Text,
+  letter: Letter,
+  seen: Seen<Lot>,
+) {
+  caller = access.writer(tx)
+  _ = access.trial_to_change(db, caller, trial_id)
+  seen.check_unchanged(lot_of(db, caller, trial_id, letter))
+  db.packets.remove((trial_id, letter))
+  db.variety_names.remove((trial_id, letter))
+}

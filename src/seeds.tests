@@ -1,0 +1,59 @@
+import test_tabs { css }
+import server/scenarios
+import ./main { play }
+import ./scenes { coordinator, kale_details }
+import ./trials
+
+with scenarios
+
+test "a coordinator lists, corrects and removes seed" with test_tabs {
+  play(() => {
+    wanjiru = coordinator()
+    id = wanjiru.send(Server.trials.start(kale_details()))
+    tab = wanjiru.open_tab("/trials/{id}/seed")
+    tab.type("New variety", "Mfalme")
+    tab.type("How many packets", "-1")
+    tab.click("Add variety")
+    expect tab.is_visible("Enter a number from 0 to 100,000.")
+
+    tab.type("How many packets", "12")
+    tab.click("Add variety")
+    letter = wanjiru.send(Server.seeds.list(id))[0].letter
+    expect tab.is_visible("Added. Label its packets {letter}.")
+
+    tab.click("Edit Mfalme")
+    tab.type("Name", "Mfalme F1")
+    tab.type("Packets in all", "15")
+    tab.click("Save")
+    expect tab.texts(css("tbody td"))[..2] == ["{letter} Mfalme F1", "15"]
+
+    tab.click("Remove Mfalme F1")
+    tab.click(css("dialog button", text: "Remove"))
+    expect wanjiru.send(Server.seeds.list(id)).is_empty()
+  })
+}
+
+test "a variety can't be listed twice" {
+  play(() => {
+    wanjiru = coordinator()
+    id = wanjiru.send(Server.trials.start(kale_details()))
+    _ = wanjiru.send(Server.seeds.add(id, Lot { name: "Mfalme F1", packets: 1 }))
+    expect wanjiru.send(Server.seeds.add(id, Lot { name: " mfalme  f1", packets: 1 })) fails e
+      and e.message == "That variety is already listed."
+  })
+}
+
+test "26 varieties get 26 letters in no set order, and there's no room for more" {
+  play(() => {
+    wanjiru = coordinator()
+    id = wanjiru.send(Server.trials.start(kale_details()))
+    drawn = alphabet.map(name => wanjiru.send(Server.seeds.add(id, Lot {
+      name: "Kale {name}",
+      packets: 1,
+    })))
+
+    expect drawn != alphabet and drawn.sorted() == alphabet
+    expect wanjiru.send(Server.seeds.add(id, Lot { name: "More", packets: 1 })) fails e
+      and e.message.contains("room for 26")
+  })
+}
