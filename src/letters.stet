@@ -6,3 +6,30 @@ pub const alphabet: List<Letter> = [
   "A", "B", "C", "D", "E", "F", "G", "H", "I", "J", "K", "L", "M",
   "N", "O", "P", "Q", "R", "S", "T", "U", "V", "W", "X", "Y", "Z",
 ]
+
+// Two varieties, with the earlier letter first, so that each pair is written just one way.
+pub type Pair = (Letter, Letter)
+
+pub fn pair(one: Letter, other: Letter) -> Pair { if one <= other { (one, other) } else { (other, one) } }
+
+// The three varieties that one household grows.
+pub data Trio { first: Letter, second: Letter, third: Letter }
+  where first != second and first != third and second != third
+
+pub fn Trio.has(self, letter: Str) -> Bool { letter == @first or letter == @second or letter == @third }
+
+pub fn Trio.letters(self) -> List<Letter> { [@first, @second, @third] }
+
+pub fn Trio.pairs(self) -> List<Pair> {
+  [pair(@first, @second), pair(@first, @third), pair(@second, @third)]
+}
+
+// How many of these trios each pair is in. A pair that's in none is left out.
+pub fn count_pairs(trios: [Trio]) -> Map<Pair, Size> {
+  var counts = Map<Pair, Size>()
+  for trio in trios {
+    for together in trio.pairs() { counts.get_or_insert(together, 0) += 1 }
+  }
+
+  counts
+}
