@@ -3,9 +3,9 @@
 import calls
 import server/backend { Tx, User }
 import server/private_rows
-import ./letters { Letter }
+import ./letters { Letter, Trio }
 import ./roles { Role }
-import ./state { ShortText, State, Trial }
+import ./state { Household, ShortText, State, Trial }
 
 // Who is asking. Only this module can make one, so an export can't ask as someone else.
 pub check Caller { pub readonly id: Text, rank: Int }
@@ -48,6 +48,16 @@ pub fn trial_to_change(db: State, caller: Caller, id: Str) -> Trial {
   saved
 }
 
+// This goes by who started the trial, since they still know the names if they lose their role.
+pub fn trial_to_join(db: State, caller: Caller, id: Str) -> Trial {
+  saved = trial(db, caller, id)
+  if saved.coordinator_id == caller.id {
+    fail calls.forbidden("You know the names behind the letters, so you can't grow in this trial.")
+  }
+
+  saved
+}
+
 pub fn check_may_start_trial(caller: Caller) {
   if not caller.is_coordinator() {
     fail calls.forbidden("Only a coordinator can start a trial.")
@@ -66,4 +76,14 @@ pub fn variety_name(db: State, caller: Caller, trial_id: Str, letter: Letter) ->
   if not caller.sees_results(try db.trials.get(trial_id)) { return none }
   stored = try db.variety_names.get((trial_id, letter))
   stored.read(private_rows.read_as(trial_id))
+}
+
+pub fn own_household(db: State, caller: Caller, trial_id: Str) -> Household? {
+  db.households.get((trial_id, caller.id))
+}
+
+// The trios that have been given out and haven't failed. They don't say who has them.
+pub fn trios_in_play(db: State, trial_id: Str) -> List<Trio> {
+  households = db.households.all().under(trial_id).values()
+  households.filter(household => household.status is not :failed).map(household => household.trio)
 }

@@ -10,13 +10,17 @@ pub const alphabet: List<Letter> = [
 // Two varieties, with the earlier letter first, so that each pair is written just one way.
 pub type Pair = (Letter, Letter)
 
-pub fn pair(one: Letter, other: Letter) -> Pair { if one <= other { (one, other) } else { (other, one) } }
+pub fn pair(one: Letter, other: Letter) -> Pair {
+  if one <= other { (one, other) } else { (other, one) }
+}
 
 // The three varieties that one household grows.
 pub data Trio { first: Letter, second: Letter, third: Letter }
   where first != second and first != third and second != third
 
-pub fn Trio.has(self, letter: Str) -> Bool { letter == @first or letter == @second or letter == @third }
+pub fn Trio.has(self, letter: Str) -> Bool {
+  letter == @first or letter == @second or letter == @third
+}
 
 pub fn Trio.letters(self) -> List<Letter> { [@first, @second, @third] }
 

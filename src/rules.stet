@@ -9,7 +9,7 @@ pub State is saved_state.Stored {
 
   fn rules(before: State, after: State, edit tx: saved_state.Tx) {
     // A new table won't compile until it's listed here.
-    State { names, trials, packets, variety_names } = after
+    State { names, trials, packets, variety_names, households } = after
     is_coordinator = tx.role >= Role.coordinator.rank()
 
     only_own_name = names.all_changes(before.names, (member_id, _, _) => member_id == tx.user_id)
@@ -35,7 +35,66 @@ pub State is saved_state.Stored {
     kept_own_seed =
       tx.keeps_rule("only its coordinator changes a trial's seed, until it closes", only_own_seed)
     proved require kept_own_seed
+
+    fair_sign_ups = households.all_changes(before.households, (key, old_row, _) => {
+      old_row is not none or (key.1 == tx.user_id and before.may_join(key.0, tx))
+    })
+
+    kept_sign_ups = tx.keeps_rule("gardeners sign themselves up, in time", fair_sign_ups)
+    proved require kept_sign_ups
+
+    only_own_household = households.all_changes(before.households, (key, _, _) => {
+      before.is_running(key.0) and (key.1 == tx.user_id or before.may_run(key.0, tx))
+    })
+
+    kept_own_household = tx.keeps_rule(
+      "only its gardener or coordinator changes a household, while the trial runs",
+      only_own_household,
+    )
+    proved require kept_own_household
+
+    packets_stay = households.all_changes(before.households, (_, old_row, new_row) => {
+      previous = old_row else return true
+      if new_row is some(next) { next.trio == previous.trio } else { previous.status is :reserved }
+    })
+
+    kept_packets = tx.keeps_rule("packets aren't swapped, or returned once collected", packets_stay)
+    proved require kept_packets
   }
+
+  // These also hold of the rows that the server starts with.
+  fn invariants(before: State, after: State, edit checks: saved_state.Checks) {
+    State { packets, households, .. } = after
+
+    // Stock can run short in two ways: a household takes packets, or their count is lowered.
+    takes_from_stock = households.all_changes(before.households, (key, old_row, new_row) => {
+      trio = new_row?.trio else return true
+      old_row?.trio == trio
+        or (after.has_enough(key.0, trio.first)
+          and after.has_enough(key.0, trio.second)
+          and after.has_enough(key.0, trio.third))
+    })
+
+    covers_given =
+      packets.all_changes(before.packets, (key, _, _) => after.has_enough(key.0, key.1))
+    kept_stock = checks.keeps_rule(
+      "no more packets are given out than exist",
+      takes_from_stock and covers_given,
+    )
+    proved require kept_stock
+  }
+}
+
+fn State.has_enough(self, trial_id: Str, letter: Letter) -> Bool {
+  @households.count_by(it => it.holding, (trial_id, letter))
+    <= (@packets.get((trial_id, letter)) else 0)
+}
+
+fn State.is_running(self, trial_id: Str) -> Bool { @trials.get(trial_id)?.stage == :running }
+
+fn State.may_join(self, trial_id: Str, tx: saved_state.Tx) -> Bool {
+  trial = @trials.get(trial_id) else return false
+  trial.coordinator_id != tx.user_id and calendar.today(tx.now) <= trial.details.join_by
 }
 
 fn State.may_run(self, trial_id: Str, tx: saved_state.Tx) -> Bool {

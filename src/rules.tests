@@ -22,18 +22,32 @@ fn kale_trial(stage: Stage, title: ShortText = "Kale") -> Trial {
   Trial { coordinator_id: "wanjiru", details, stage }
 }
 
+// A household that has B, C and one other letter.
+fn household(other: Letter, status: Status = :reserved) -> Household {
+  Household { trio: Trio { first: other, second: "B", third: "C" }, area: "Kibera", status }
+}
+
+// Ann and Bo have both packets of A. Ann has collected hers, and Bo hasn't.
 fn sample_state(stage: Stage) -> State {
   var sample = State {}
   sample.trials.insert("kale", kale_trial(stage))
-  for letter in ["A", "B", "C", "D"] { sample.packets.insert(("kale", letter), 2) }
+  sample.packets.insert(("kale", "A"), 2)
+  for letter in ["B", "C", "D"] { sample.packets.insert(("kale", letter), 5) }
+  sample.households.insert(("kale", "ann"), household("A", :growing))
+  sample.households.insert(("kale", "bo"), household("A"))
   sample
 }
 
 // Returns the name of the first rule that this edit of the sample breaks, or "" if it's allowed.
-fn broken_by(user_id: Str, stage: Stage = :running, make_edit: fn(edit State)) -> Text {
+fn broken_by(
+  user_id: Str,
+  stage: Stage = :running,
+  late_by: Duration = 0s,
+  make_edit: fn(edit State),
+) -> Text {
   before = sample_state(stage)
   var after = copy before
-  var tx = saved_state.fake_tx(user_id, Moment.epoch(), role_of(user_id).rank())
+  var tx = saved_state.fake_tx(user_id, Moment.epoch() + late_by, role_of(user_id).rank())
   make_edit(edit after)
   saved_state.run_rules(before, after, edit tx)
   if tx.broken_rule is some(rule) { "{rule.text()}" } else { "" }
@@ -76,4 +90,39 @@ test "only its coordinator changes a trial's seed, until it closes" {
   expect broken_by("wanjiru", :closed, db => db.packets.put(("kale", "D"), 9)) == rule
   expect broken_by(other, db => db.packets.put(("kale", "D"), 9)) == rule
   expect broken_by(other, db => db.variety_names.put(("kale", "D"), name)) == rule
+}
+
+test "gardeners sign themselves up, in time" {
+  rule = "gardeners sign themselves up, in time"
+  expect broken_by("cy", db => db.households.put(("kale", "cy"), household("D"))) == ""
+  expect broken_by("cy", late_by: 24h, db => db.households.put(("kale", "cy"), household("D")))
+    == rule
+  expect broken_by(
+    "wanjiru",
+    db => db.households.put(("kale", each("cy", "wanjiru")), household("D")),
+  ) == rule
+}
+
+test "only its gardener or coordinator changes a household, while the trial runs" {
+  rule = "only its gardener or coordinator changes a household, while the trial runs"
+  expect broken_by(each("bo", "wanjiru"), db => db.households.remove(("kale", "bo"))) == ""
+  expect broken_by(each("ann", "otieno", "admin"), db => db.households.remove(("kale", "bo")))
+    == rule
+  expect broken_by("bo", :closed, db => db.households.remove(("kale", "bo"))) == rule
+}
+
+test "packets aren't swapped, or returned once collected" {
+  rule = "packets aren't swapped, or returned once collected"
+  expect broken_by("bo", db => db.households.put(("kale", "bo"), household("D"))) == rule
+  expect broken_by("ann", db => db.households.remove(("kale", "ann"))) == rule
+}
+
+test "no more packets are given out than exist" {
+  rule = "no more packets are given out than exist"
+  (first, second, third) = each(("A", "B", "C"), ("B", "A", "C"), ("B", "C", "A"))
+  greedy = Household { ..household("A"), trio: Trio { first, second, third } }
+  expect broken_by("cy", db => db.households.put(("kale", "cy"), greedy)) == rule
+  expect broken_by("wanjiru", db => db.packets.put(("kale", "B"), 2)) == ""
+  expect broken_by("wanjiru", db => db.packets.put(("kale", first), 1)) == rule
+  expect broken_by("wanjiru", db => db.packets.remove(("kale", third))) == rule
 }

@@ -1,7 +1,10 @@
 // What the scenes share. Each starts on Monday 1 March 2027, just after noon in Nairobi.
 import time
 import server/scenarios { TestClient }
+import ./account { joined }
+import ./growing { Garden }
 import ./people { invited }
+import ./seeds { Lot }
 import ./trials { Details }
 
 pub fn coordinator(name: Str = "wanjiru") -> TestClient { invited(name, :coordinator).0 }
@@ -17,4 +20,28 @@ pub fn kale_details() -> Details {
     join_by: day("2027-03-03"),
     reply_by: day("2027-03-05"),
   }
+}
+
+pub const kales: List<Text> = ["Mfalme", "Ahadi", "Tosha", "Siku", "Malkia", "Kanzira"]
+
+// Opens a trial that has this many packets of the first few `kales`, and returns its id.
+pub fn open_trial(owner: TestClient, piles: [Int]) -> Text {
+  id = owner.send(Server.trials.start(kale_details()))
+  for i, packets in piles {
+    _ = owner.send(Server.seeds.add(id, Lot { name: kales[i], packets }))
+  }
+
+  owner.send(Server.trials.open(id))
+  id
+}
+
+// Returns a new gardener, who has joined the trial.
+pub fn grower(name: Str, trial_id: Str) -> TestClient {
+  gardener = joined(name)
+  gardener.send(Server.growing.join(trial_id, "Kibera"))
+  gardener
+}
+
+pub fn garden_of(gardener: TestClient, trial_id: Str) -> Garden {
+  gardener.send(Server.growing.mine(trial_id)) else panic("they haven't joined")
 }

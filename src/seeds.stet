@@ -9,7 +9,7 @@ import ./letters { alphabet, Letter }
 import ./state { PacketCount, ShortText, State }
 
 pub data Lot { name: ShortText, packets: PacketCount }
-pub data Seed { key letter: Letter, lot: Lot }
+pub data Seed { key letter: Letter, lot: Lot, given: Int, left: Int }
 
 pub Lot is fields.Fields
 pub Seed is fields.Fields
@@ -21,7 +21,12 @@ export query list(user: User, db: State, trial_id: Text) -> List<Seed> {
 }
 
 fn seeds_of(db: State, caller: Caller, trial_id: Str) -> List<Seed> {
-  db.letters(trial_id).map(letter => Seed { letter, lot: lot_of(db, caller, trial_id, letter) })
+  db.letters(trial_id).map(letter => Seed {
+    letter,
+    lot: lot_of(db, caller, trial_id, letter),
+    given: db.packets_given(trial_id, letter),
+    left: db.packets_left(trial_id, letter),
+  })
 }
 
 fn lot_of(db: State, caller: Caller, trial_id: Str, letter: Letter) -> Lot {
@@ -79,6 +84,14 @@ fn save_lot(edit db: State, caller: Caller, trial_id: Str, letter: Letter, lot: 
     fail calls.invalid("That variety is already listed.", field: "name")
   }
 
+  given = db.packets_given(trial_id, letter)
+  if lot.packets < given {
+    fail calls.invalid(
+      "Gardeners already have {given}, so there can't be fewer than that.",
+      field: "packets",
+    )
+  }
+
   db.packets.put((trial_id, letter), lot.packets)
   db.variety_names.put((trial_id, letter), Private(trial_id, lot.name))
 }
@@ -95,6 +108,14 @@ export mutation remove(
   caller = access.writer(tx)
   _ = access.trial_to_change(db, caller, trial_id)
   seen.check_unchanged(lot_of(db, caller, trial_id, letter))
+  remove_variety(edit db, trial_id, letter)
+}
+
+pub fn remove_variety(edit db: State, trial_id: Str, letter: Letter) {
+  if db.packets_given(trial_id, letter) > 0 {
+    fail calls.invalid("A gardener has this variety, so it can't be removed.")
+  }
+
   db.packets.remove((trial_id, letter))
   db.variety_names.remove((trial_id, letter))
 }

@@ -6,7 +6,8 @@ import server/members
 import server/private_rows { Private }
 import server/saved_state
 import server/store
-import ./letters { Letter }
+import ./calendar
+import ./letters { Letter, Trio }
 import ./roles { Role }
 
 // A form shows the message that follows each `where`.
@@ -32,7 +33,29 @@ pub type Stage = draft | running | closed
 
 pub data Trial { coordinator_id: Text, details: Details, stage: Stage }
 
+pub fn Trial.takes_sign_ups(self, now: Moment) -> Bool {
+  @stage is :running and calendar.today(now) <= @details.join_by
+}
+
 pub type PacketCount = Int where 0 <= it <= 100_000, "Enter a number from 0 to 100,000."
+
+// Packets are `reserved` until they're collected. A crop that has `failed` can't be judged.
+pub type Status = reserved | growing | failed
+
+// One gardener's place in one trial. `area` is their neighbourhood.
+pub data Household { trio: Trio, area: ShortText, status: Status }
+
+// By trial and letter. Packets that have been given out are counted here, and not in a saved total
+// that could drift.
+pub data HouseholdIndexes { holding: store.Index<(Text, Letter)> }
+
+pub HouseholdIndexes is store.Indexes<(Text, Text), Household> {
+  fn add_keys(edit self, key: (Text, Text), household: Household) {
+    @holding.add((key.0, household.trio.first))
+    @holding.add((key.0, household.trio.second))
+    @holding.add((key.0, household.trio.third))
+  }
+}
 
 pub type State {
   // By user id. Show these to others, and not email addresses.
@@ -43,6 +66,10 @@ pub type State {
   // is its trial.
   pub packets: store.Table<(Text, Letter), PacketCount> = store.Table(),
   pub variety_names: store.Table<(Text, Letter), Private<ShortText>> = store.Table(),
+
+  // By trial and gardener.
+  pub households: store.Table<(Text, Text), Household, store.InMemory, HouseholdIndexes> =
+    store.Table(),
 }
 
 pub State is store.Tables
@@ -50,6 +77,14 @@ pub State is store.Tables
 // A trial's letters, in alphabetical order.
 pub fn State.letters(self, trial_id: Str) -> List<Letter> {
   @packets.all().under(trial_id).keys().map(key => key.1)
+}
+
+pub fn State.packets_given(self, trial_id: Str, letter: Letter) -> Int {
+  @households.count_by(it => it.holding, (trial_id, letter))
+}
+
+pub fn State.packets_left(self, trial_id: Str, letter: Letter) -> Size {
+  (@packets.get((trial_id, letter)) else 0) - @packets_given(trial_id, letter)
 }
 
 pub const database = saved_state.Database<State>.new()

@@ -3,20 +3,31 @@ import calls { Edit, Seen }
 import server/backend { Now, Tx, User }
 import ./access { Caller }
 import ./account
-import ./calendar
+import ./assignment
+import ./seeds
 import ./state { State, Trial }
+import ./letters
 
 pub type Details = state.Details
 
 // A running trial is `joining` through its last day to join, and `growing` after that.
 pub type Phase = draft | joining | growing | closed
 
-pub data Summary { key id: Text, details: Details, coordinator: Text, phase: Phase, is_mine: Bool }
+pub data Summary {
+  key id: Text,
+  details: Details,
+  coordinator: Text,
+  phase: Phase,
+  is_mine: Bool,
+  varieties: Int,
+  households: Int,
+  room: Int,  // the most households that the remaining packets could serve
+}
 
 fn phase_of(trial: Trial, now: Moment) -> Phase {
   match trial.stage {
     :draft => :draft
-    :running => if calendar.today(now) <= trial.details.join_by { :joining } else { :growing }
+    :running => if trial.takes_sign_ups(now) { :joining } else { :growing }
     :closed => :closed
   }
 }
@@ -28,7 +39,14 @@ fn summarize(db: State, caller: Caller, now: Moment, id: Str, trial: Trial) -> S
     coordinator: account.name_of(db, trial.coordinator_id),
     phase: phase_of(trial, now),
     is_mine: caller.runs(trial),
+    varieties: db.packets.count_under(id),
+    households: db.households.count_under(id),
+    room: room_in(db, id),
   }
+}
+
+fn room_in(db: State, id: Str) -> Int {
+  assignment.room_for(db.letters(id).map(letter => db.packets_left(id, letter)))
 }
 
 export query list(user: User, db: State, now: Now) -> List<Summary> {
@@ -73,6 +91,32 @@ export mutation delete(edit db: State, edit tx: Tx, id: Text, seen: Seen<Details
 
   seen.check_unchanged(trial.details)
   db.trials.remove(id)
-  _ = db.packets.remove_range(:under(id))
-  _ = db.variety_names.remove_range(:under(id))
+  for letter in db.letters(id) {
+    // Only this trial's seed is removed, and none that a gardener has.
+    invariant every key: (Text, letters.Letter) {
+      db.packets.row(key) == (old db).packets.row(key)
+        or (key.0 == id and db.packets_given(id, key.1) == 0)
+    }
+
+    invariant every key: (Text, letters.Letter) {
+      key.0 == id or identical(db.variety_names.row(key), (old db).variety_names.row(key))
+    }
+
+    seeds.remove_variety(edit db, id, letter)
+  }
+}
+
+export mutation open(edit db: State, edit tx: Tx, id: Text) {
+  draft = access.trial_to_change(db, access.writer(tx), id)
+  if draft.stage is :running { return }
+  opened = Trial { ..draft, stage: :running }
+  if room_in(db, id) == 0 {
+    fail calls.invalid("List packets of at least three varieties first.")
+  }
+
+  if not opened.takes_sign_ups(tx.now) {
+    fail calls.invalid("The last day to join has passed. Move it, and then open the trial.")
+  }
+
+  db.trials.put(id, opened)
 }

@@ -1,8 +1,9 @@
 import test_tabs { css }
-import server/scenarios { anonymous }
+import server/scenarios { anonymous, wait }
 import ./account { joined, signed_in }
 import ./main { play }
 import ./scenes { coordinator, kale_details }
+import ./seeds { Lot }
 
 with scenarios
 
@@ -54,5 +55,21 @@ test "an edit from a screen that's out of date doesn't undo a newer one" {
     stale = Edit.of(first, Details { ..first, title: "Stale" })
     expect wanjiru.send(Server.trials.change(id, stale)) fails e and e.code == "changed_elsewhere"
     expect wanjiru.send(Server.trials.one(id)).details.title == "New"
+  })
+}
+
+test "a trial doesn't open without three varieties in stock, or after its last day to join" {
+  play(() => {
+    wanjiru = coordinator()
+    id = wanjiru.send(Server.trials.start(kale_details()))
+    for packets in [0, 1, 2] {
+      _ = wanjiru.send(Server.seeds.add(id, Lot { name: "Kale {packets}", packets }))
+    }
+
+    expect wanjiru.send(Server.trials.open(id)) fails e and e.message.contains("at least three")
+
+    _ = wanjiru.send(Server.seeds.add(id, Lot { name: "Tosha", packets: 1 }))
+    wait(72h)
+    expect wanjiru.send(Server.trials.open(id)) fails e and e.message.contains("has passed")
   })
 }

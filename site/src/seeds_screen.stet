@@ -32,6 +32,8 @@ view SeedTable(trial_id: Text, all: List<Seed>, may_change: Bool) {
   live columns = [
     data_table.column("lot.name", "Variety", cell_class: "wrap"),
     data_table.column("lot.packets", "Packets"),
+    data_table.column("given", "Given out"),
+    data_table.column("left", "Left"),
     data_table.actions_column("Actions", width: 170),
   ]
   live table = data_table.table(all, seed => seed.letter, @columns)
@@ -75,9 +77,11 @@ view SeedButtons(trial_id: Text, seed: Seed, on.open) {
     }
   }
 
-  <button class="ghost small" aria-label="Remove {seed.lot.name}" on.click={remove()}>
-    "Remove"
-  </button>
+  if seed.given == 0 {
+    <button class="ghost small" aria-label="Remove {seed.lot.name}" on.click={remove()}>
+      "Remove"
+    </button>
+  }
   <button class="small" aria-label="Edit {seed.lot.name}" on.click={on.open()}>"Edit"</button>
 }
 
