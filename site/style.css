@@ -17,7 +17,28 @@ h1 { font-size: clamp(1.6rem, 4vw, 2.2rem) }
 h2 { font-size: 1.3rem }
 .typed { white-space: pre-line }
 
+.steps { display: grid; gap: 0.75rem; padding: 0; list-style: none }
+.steps li { position: relative; margin: 0; padding-inline-start: 2.25rem }
+.steps li::before {
+  content: counter(list-item);
+  position: absolute;
+  inset-inline-start: 0;
+  width: 1.5rem;
+  border-radius: 50%;
+  background: var(--primary);
+  color: var(--primary-foreground);
+  font: 700 0.85rem / 1.5rem var(--font-sans);
+  text-align: center;
+}
+
 /* Signing in */
+.welcome { display: grid; gap: 2rem 5rem; max-width: 66rem; margin-inline: auto; padding: 2rem 1.25rem }
+.welcome h1 { font-size: clamp(2rem, 5vw, 3.2rem); line-height: 1.1 }
+.welcome .lead { font-size: 1.2rem }
+@media (min-width: 56rem) {
+  .welcome { grid-template-columns: 1fr 22rem; min-height: 100dvh; align-content: center }
+  .welcome .sign-in { grid-row: span 2; align-self: center }
+}
 .sign-in { width: 100%; max-width: 24rem; margin-inline: auto }
 .signed-out { visibility: hidden }
 .sign-in-again { width: 26rem; border: 0; background: none; box-shadow: none }
@@ -39,6 +60,7 @@ fieldset[name=code] { display: contents }
 .trial-card h3 { font-size: 1.25rem }
 .trial-card h3 a { color: inherit; text-decoration: none }
 .trial-card h3 a::after { content: ""; position: absolute; inset: 0 }
+.trial-card .next { display: flex; flex-wrap: wrap; gap: 0.4rem; align-items: center; min-height: 1.8rem }
 .crop { color: var(--soil); font-size: 0.8rem; font-weight: 600; letter-spacing: 0.06em; text-transform: uppercase }
 
 /* A trial's overview */
@@ -82,6 +104,39 @@ fieldset[name=code] { display: contents }
   print-color-adjust: exact;
 }
 .variety { display: inline-flex; gap: 0.6rem; align-items: center; font-weight: 500 }
+.packets {
+  display: grid;
+  grid-template-columns: repeat(3, minmax(0, 9rem));
+  gap: clamp(0.5rem, 2vw, 1.25rem);
+  padding: 0.25rem 0;
+  list-style: none;
+}
+.packet {
+  display: grid;
+  place-items: center;
+  align-content: start;
+  margin: 0;
+  padding-bottom: 0.9rem;
+  border-radius: 0.3rem 0.3rem 0.7rem 0.7rem;
+  background: oklch(0.87 0.09 var(--hue));
+  box-shadow: 0 2px 6px #0003;
+  color: oklch(0.28 0.06 var(--hue));
+  text-align: center;
+}
+.packet::before {
+  content: "";
+  width: 100%;
+  height: 1.1rem;
+  margin-bottom: 0.9rem;
+  border-bottom: 2px dashed oklch(0.55 0.1 var(--hue));
+  border-radius: 0.3rem 0.3rem 0 0;
+  background: oklch(0.78 0.11 var(--hue));
+}
+.packet:first-child { rotate: -1.5deg }
+.packet:last-child { rotate: 1.5deg }
+.packet svg { width: 1.6rem; height: 1.6rem }
+.packet strong { font: 700 clamp(2.6rem, 9vw, 4rem) / 1.15 var(--font-heading) }
+.packet span { padding-inline: 0.3rem; font-size: 0.85rem; font-weight: 600; overflow-wrap: anywhere }
 
 /* The list of seed */
 @media (min-width: 44rem) {

@@ -1,5 +1,6 @@
 import calls { Edit, Seen }
 import tasks
+import test_tabs { css }
 import server/scenarios { kill, start, wait }
 import ./account { joined }
 import ./main { play }
@@ -81,5 +82,43 @@ test "seed that a gardener has just taken can't be counted away or removed" {
       and e.message.contains("Gardeners already have 1")
     expect wanjiru.send(Server.seeds.remove(id, seed.letter, Seen.of(seed.lot))) fails e
       and e.message.contains("A gardener has this variety")
+  })
+}
+
+// ## Through the page
+
+test "a gardener joins once, whatever the network does, and sees three letters" with test_tabs {
+  play(() => {
+    (id, ann) = (open_trial(coordinator(), [9, 2, 2, 1]), joined("ann"))
+    tab = ann.open_tab("/")
+    expect tab.texts(css(".group-joining p"))
+      == ["4 varieties · 0 households", "Join by 3 March 2027"]
+    tab.click("Long rains kale")
+    expect tab.is_visible("There's seed for up to 2 more households.")
+    tab.type("Your neighbourhood", "Kibera")
+    tab.set_network(each(:ok, :lost_request(1), :lost_reply(1)))
+    tab.click("Join and get my three")
+    wait(45s)
+
+    own_letters = garden_of(ann, id).varieties.map(variety => "{variety.letter}")
+    expect tab.texts(css(".packet strong")) == own_letters
+    expect tab.texts(css(".packet span")) == ["Name hidden", "Name hidden", "Name hidden"]
+    tab.click("Trials")
+    expect tab.texts(css(".group-joined .letter")) == own_letters
+    expect tab.is_visible("4 varieties · 1 household")
+  })
+}
+
+test "of two people who both see room for one, the second is told that it's gone" with test_tabs {
+  play(() => {
+    (id, bo) = (open_trial(coordinator(), [1, 1, 1]), joined("bo"))
+    tab = joined("ann").open_tab("/trials/{id}")
+    tab.type("Your neighbourhood", "Kibera")
+    tab.set_network(:late_request(2s))
+    tab.click("Join and get my three")
+    bo.send(Server.growing.join(id, "Mathare"))
+    wait(5s)
+    expect tab.is_visible("Sorry, the last packets have been taken.")
+    expect tab.is_visible("All the packets are taken") and tab.count(css(".packet")) == 0
   })
 }

@@ -6,7 +6,7 @@ import ./account
 import ./assignment
 import ./seeds
 import ./state { State, Trial }
-import ./letters
+import ./letters { Letter }
 
 pub type Details = state.Details
 
@@ -19,6 +19,7 @@ pub data Summary {
   coordinator: Text,
   phase: Phase,
   is_mine: Bool,
+  my_letters: List<Letter>,  // empty unless the user has joined
   varieties: Int,
   households: Int,
   room: Int,  // the most households that the remaining packets could serve
@@ -39,6 +40,7 @@ fn summarize(db: State, caller: Caller, now: Moment, id: Str, trial: Trial) -> S
     coordinator: account.name_of(db, trial.coordinator_id),
     phase: phase_of(trial, now),
     is_mine: caller.runs(trial),
+    my_letters: access.own_household(db, caller, id)?.trio.letters() else [],
     varieties: db.packets.count_under(id),
     households: db.households.count_under(id),
     room: room_in(db, id),
@@ -93,12 +95,12 @@ export mutation delete(edit db: State, edit tx: Tx, id: Text, seen: Seen<Details
   db.trials.remove(id)
   for letter in db.letters(id) {
     // Only this trial's seed is removed, and none that a gardener has.
-    invariant every key: (Text, letters.Letter) {
+    invariant every key: (Text, Letter) {
       db.packets.row(key) == (old db).packets.row(key)
         or (key.0 == id and db.packets_given(id, key.1) == 0)
     }
 
-    invariant every key: (Text, letters.Letter) {
+    invariant every key: (Text, Letter) {
       key.0 == id or identical(db.variety_names.row(key), (old db).variety_names.row(key))
     }
 

@@ -21,6 +21,7 @@ test "a coordinator starts a draft, mends its dates, edits it and deletes it" wi
 
     tab.type("Replies due", "2027-06-01")
     tab.click("Save draft")
+    tab.click("Overview")
     tab.click("Edit details")
     tab.type("How to grow them", "Water daily.")
     tab.click("Save")

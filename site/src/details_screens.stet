@@ -18,7 +18,7 @@ view NewTrialScreen() at "/new-trial" in Shell {
     key={1}
     on.submit={
       id = await Server.trials.start(form)
-      router.push("/trials/{id}")
+      router.push("/trials/{id}/seed")
     }
   >
     <DetailsFields details={edit @draft}/>

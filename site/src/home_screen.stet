@@ -3,10 +3,12 @@ import icons { Icon }
 import ../../src/account
 import ../../src/trials { Summary }
 import ./layout { Shell }
+import ./letter_views { LetterTag }
 import ./trial_header { PhaseBadge }
 import ./wording
 
 table Group | heading: Str {
+  joined    | "In your sacks"
   running   | "You're running"
   joining   | "Open to join"
   growing   | "In other people's sacks"
@@ -15,6 +17,7 @@ table Group | heading: Str {
 
 fn group_of(trial: Summary) -> Group {
   if trial.phase is :closed { return :closed }
+  if not trial.my_letters.is_empty() { return :joined }
   if trial.is_mine { return :running }
   if trial.phase is :joining { :joining } else { :growing }
 }
@@ -54,15 +57,23 @@ view TrialCard(trial: Summary) {
       <span class="end"><PhaseBadge phase={trial.phase}/></span>
     </div>
     <h3><a href="/trials/{trial.id}">{trial.details.title}</a></h3>
-    <p class="muted">{progress(trial)}</p>
+    <p class="muted">
+      "{trial.varieties.with_noun("variety", "varieties")} · "
+      "{trial.households.with_noun("household", "households")}"
+    </p>
+    <p class="next">
+      for letter in trial.my_letters { <LetterTag letter={letter}/> }
+      <span class="progress-note">{progress(trial)}</span>
+    </p>
   </li>
 }
 
 fn progress(trial: Summary) -> Text {
   match trial.phase {
     :draft => "Only you can see this"
-    :joining => "Join by {wording.day(trial.details.join_by)}"
-    :growing => "Replies due {wording.day(trial.details.reply_by)}"
+    :joining if trial.my_letters.is_empty() and trial.room == 0 => "All the packets are taken"
+    :joining if trial.my_letters.is_empty() => "Join by {wording.day(trial.details.join_by)}"
+    :joining | :growing => "Replies due {wording.day(trial.details.reply_by)}"
     :closed => "Names and results are out"
   }
 }

@@ -1,8 +1,18 @@
 // How a variety's letter is drawn.
+import icons { Icon }
 
 // Each letter has a color of its own, and neighbours in the alphabet are far apart on the wheel.
 fn hue(letter: Str) -> Int { Int(letter.bytes.first() else 0) * 137 % 360 }
 
 pub view LetterTag(letter: Str) {
   <span class="letter" style.--hue="{hue(letter)}">{letter}</span>
+}
+
+// A seed packet, for a list that has the class `packets`.
+pub view Packet(letter: Str, caption: Str) {
+  <li class="packet" style.--hue="{hue(letter)}">
+    <Icon name={icons.sprout}/>
+    <strong>{letter}</strong>
+    <span>{caption}</span>
+  </li>
 }

@@ -1,18 +1,25 @@
 // A trial's first screen. What it offers depends on who is looking.
 import icons { Icon }
+import ../../src/growing
 import ../../src/trials { Details }
 import ./coordinator_panel { CoordinatorPanel }
+import ./gardener_panel { GardenerPanel }
 import ./layout { Shell }
 import ./trial_header { TrialHeader }
 import ./wording
 
 view OverviewScreen(id: Text) at "/trials/{id}" in Shell {
   live trial = await Server.trials.one(id)
+  live garden = await Server.growing.mine(id)
 
   <TrialHeader trial={@trial}/>
   <div class="overview">
     <div class="stack">
-      if @trial.is_mine { <CoordinatorPanel trial={@trial}/> }
+      if @trial.is_mine {
+        <CoordinatorPanel trial={@trial}/>
+      } else {
+        <GardenerPanel trial={@trial} garden={@garden}/>
+      }
     </div>
     <About details={@trial.details}/>
   </div>

@@ -1,0 +1,57 @@
+// What a gardener sees of a trial: the way to join it, and then their own three packets.
+import ../../src/growing { Garden }
+import ../../src/trials { Summary }
+import ./layout { Field }
+import ./letter_views { Packet }
+import ./wording
+
+pub view GardenerPanel(trial: Summary, garden: Garden?) {
+  if garden is some(own) {
+    <OwnPackets trial={trial} garden={own}/>
+  } else if trial.phase is :joining and trial.room > 0 {
+    <JoinForm trial={trial}/>
+  } else if trial.phase is :joining {
+    <div class="card stack">
+      <h2>"All the packets are taken"</h2>
+      <p>"Some may come back, so look again by {wording.day(trial.details.join_by)}."</p>
+    </div>
+  } else if trial.phase is :growing {
+    <div class="card stack">
+      <h2>"Sign-ups have ended"</h2>
+      <p>"You'll be able to see the results here when the trial closes."</p>
+    </div>
+  }
+}
+
+view JoinForm(trial: Summary) {
+  <form class="card" on.submit={await Server.growing.join(trial.id, form)}>
+    <h2>"Have you room for three?"</h2>
+    <p>
+      "You'll get three of this trial's {trial.varieties} varieties, marked only with letters. "
+      "Grow them side by side, and after harvest say which were best and worst."
+    </p>
+    <Field
+      label="Your neighbourhood"
+      name="area"
+      placeholder="Kibera, Mathare, Kawangware…"
+      required
+    />
+    <div class="row">
+      <button class="primary">"Join and get my three"</button>
+      <span class="muted">
+        "There's seed for up to {trial.room.with_noun("more household", "more households")}."
+      </span>
+    </div>
+  </form>
+}
+
+view OwnPackets(trial: Summary, garden: Garden) {
+  <div class="card stack">
+    <h2>"Your three"</h2>
+    <ul class="packets">
+      for variety in garden.varieties {
+        <Packet letter={variety.letter} caption={variety.name else "Name hidden"}/>
+      }
+    </ul>
+  </div>
+}
