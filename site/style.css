@@ -103,6 +103,7 @@ fieldset[name=code] { display: contents }
   line-height: 1;
   print-color-adjust: exact;
 }
+.letters { display: inline-flex; gap: 0.25rem }
 .variety { display: inline-flex; gap: 0.6rem; align-items: center; font-weight: 500 }
 .packets {
   display: grid;

@@ -64,6 +64,14 @@ pub fn check_may_start_trial(caller: Caller) {
   }
 }
 
+fn check_running(saved: Trial) {
+  match saved.stage {
+    :draft => fail calls.invalid("This trial hasn't opened yet.")
+    :running => {}
+    :closed => fail calls.invalid(has_closed)
+  }
+}
+
 const has_closed = "This trial has closed, so nothing in it can change."
 
 // Returns none if the name is still hidden from the caller. No other function can read one.
@@ -86,4 +94,26 @@ pub fn own_household(db: State, caller: Caller, trial_id: Str) -> Household? {
 pub fn trios_in_play(db: State, trial_id: Str) -> List<Trio> {
   households = db.households.all().under(trial_id).values()
   households.filter(household => household.status is not :failed).map(household => household.trio)
+}
+
+pub fn own_household_to_change(db: State, caller: Caller, trial_id: Str) -> Household {
+  check_running(trial(db, caller, trial_id))
+  own_household(db, caller, trial_id) else fail calls.forbidden("You aren't growing in this trial.")
+}
+
+// Each household in the caller's own trial, with its gardener's id.
+pub fn households(db: State, caller: Caller, trial_id: Str) -> List<(Text, Household)> {
+  _ = own_trial(db, caller, trial_id)
+  db.households.all().under(trial_id).map(row => (row.key().1, row.value()))
+}
+
+pub fn household_to_manage(
+  db: State,
+  caller: Caller,
+  trial_id: Str,
+  gardener_id: Str,
+) -> Household {
+  check_running(own_trial(db, caller, trial_id))
+  db.households.get((trial_id, gardener_id))
+    else fail calls.not_found("That gardener has left the trial.")
 }

@@ -1,7 +1,7 @@
 // A gardener's own part in a trial: joining it, and getting their three packets.
-import calls
+import calls { Seen }
 import server/backend { Tx, User }
-import ./access
+import ./access { Caller }
 import ./assignment { Supply }
 import ./letters { Letter, Trio }
 import ./state { Household, ShortText, State }
@@ -17,12 +17,13 @@ pub data Garden { varieties: List<Variety>, status: Status }
 export query mine(user: User, db: State, trial_id: Text) -> Garden? {
   caller = access.reader(user)
   household = try access.own_household(db, caller, trial_id)
-  Garden {
-    varieties: household.trio.letters().map(letter => {
-      Variety { letter, name: access.variety_name(db, caller, trial_id, letter) }
-    }),
-    status: household.status,
-  }
+  Garden { varieties: varieties_of(db, caller, trial_id, household.trio), status: household.status }
+}
+
+fn varieties_of(db: State, caller: Caller, trial_id: Str, trio: Trio) -> List<Variety> {
+  trio.letters().map(letter => {
+    Variety { letter, name: access.variety_name(db, caller, trial_id, letter) }
+  })
 }
 
 // Mutations run one at a time, so nobody can take these packets between the count and the save.
@@ -55,4 +56,23 @@ fn next_trio(db: State, trial_id: Str) -> Trio? {
 
   grown_together = letters.count_pairs(access.trios_in_play(db, trial_id))
   Supply { left, grown_together }.choose()
+}
+
+export mutation collect(edit db: State, edit tx: Tx, trial_id: Text, seen: Seen<List<Variety>>) {
+  caller = access.writer(tx)
+  household = access.own_household_to_change(db, caller, trial_id)
+  seen.check_unchanged(varieties_of(db, caller, trial_id, household.trio))
+  if household.status is not :reserved { return }
+  db.households.put((trial_id, caller.id), Household { ..household, status: :growing })
+}
+
+export mutation leave(edit db: State, edit tx: Tx, trial_id: Text, seen: Seen<List<Variety>>) {
+  caller = access.writer(tx)
+  household = access.own_household_to_change(db, caller, trial_id)
+  seen.check_unchanged(varieties_of(db, caller, trial_id, household.trio))
+  if household.status is not :reserved {
+    fail calls.invalid("You've collected your packets, so they can't go to anyone else now.")
+  }
+
+  db.households.remove((trial_id, caller.id))
 }

@@ -4,6 +4,7 @@ import server/http
 import ./account
 import ./account_mail
 import ./growing
+import ./households
 import ./people
 import ./reset
 import ./seeds
@@ -23,6 +24,7 @@ pub fn add(edit router: backend.Router) {
   trials.add_routes(edit router)
   seeds.add_routes(edit router)
   growing.add_routes(edit router)
+  households.add_routes(edit router)
   people.add_routes(edit router)
   reset.add_routes(edit router)
   backend.add_sign_out(edit router, database)

@@ -6,6 +6,7 @@ import ./layout { Layout }
 import ./account_screen
 import ./details_screens
 import ./home_screen
+import ./households_screen
 import ./overview_screen
 import ./people_screen
 import ./reset_screens

@@ -1,4 +1,6 @@
 // What a gardener sees of a trial: the way to join it, and then their own three packets.
+import calls
+import widgets/dialog
 import ../../src/growing { Garden }
 import ../../src/trials { Summary }
 import ./layout { Field }
@@ -53,5 +55,29 @@ view OwnPackets(trial: Summary, garden: Garden) {
         <Packet letter={variety.letter} caption={variety.name else "Name hidden"}/>
       }
     </ul>
+    if garden.status is :reserved and trial.phase is not :closed {
+      <Collection trial={trial} garden={garden}/>
+    }
+  </div>
+}
+
+view Collection(trial: Summary, garden: Garden) {
+  live decision = calls.deciding_on(garden.varieties)
+
+  action leave() {
+    skip if running
+
+    detail = "Your three packets will go back in stock for someone else."
+    if await dialog.confirm("Leave this trial?", detail, accept: "Leave", is_destructive: true) {
+      await Server.growing.leave(trial.id, @decision.seen)
+    }
+  }
+
+  <p>"These are set aside for you. Show this screen to {trial.coordinator} to collect them."</p>
+  <div class="row">
+    <button class="primary" on.click={await Server.growing.collect(trial.id, @decision.seen)}>
+      "I have my packets"
+    </button>
+    <button class="ghost" on.click={leave()}>"Leave this trial"</button>
   </div>
 }

@@ -15,6 +15,7 @@ pub view TrialHeader(trial: Summary) {
     <a href="/trials/{trial.id}" aria-current={current("")}>"Overview"</a>
     if trial.is_mine {
       <a href="/trials/{trial.id}/seed" aria-current={current("seed")}>"Seed"</a>
+      <a href="/trials/{trial.id}/households" aria-current={current("households")}>"Households"</a>
     }
   </nav>
 }

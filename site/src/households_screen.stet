@@ -1,0 +1,93 @@
+// The coordinator's list of households, for the table where packets are handed out.
+import calls
+import extra/data_table { DataTable, FilterOption }
+import widgets/dialog
+import ../../src/households { Grower, Progress }
+import ../../src/trials
+import ./layout { Shell }
+import ./letter_views { LetterTag }
+import ./trial_header { TrialHeader }
+
+table label_of(progress: Progress) -> Str {
+  :to_collect => "To collect"
+  :growing    => "Growing"
+  :failed     => "Crop failed"
+}
+
+table tone_of(progress: Progress) -> Literal {
+  :to_collect => "warning"
+  :failed     => "danger"
+  else        => ""
+}
+
+view HouseholdsScreen(id: Text) at "/trials/{id}/households" in Shell {
+  live trial = await Server.trials.one(id)
+  live growers = await Server.households.list(id)
+  live options = Progress.all.map(it => FilterOption { value: it.name, label: label_of(it) })
+  live columns = [
+    data_table.column("name", "Gardener", cell_class: "wrap"),
+    data_table.column("area", "Neighbourhood", cell_class: "wrap"),
+    data_table.column("packets", "Packets", has_data: false),
+    data_table.column("progress", "Progress", options: @options),
+    data_table.actions_column("Actions", width: 210),
+  ]
+  live table =
+    data_table.table(@growers, it => it.place.gardener_id, @columns, default_sort: "name")
+
+  <TrialHeader trial={@trial}/>
+  <DataTable table={@table} label="Who is growing what" empty="Nobody has joined yet.">
+    view cell(grower, field) {
+      match field {
+        "packets" => <span class="letters">
+          for letter in grower.place.letters { <LetterTag letter={letter}/> }
+        </span>
+        "progress" => <span class="badge {tone_of(grower.progress)}">
+          {label_of(grower.progress)}
+        </span>
+        "actions" => if @trial.phase is not :closed {
+          <HandoverButtons trial_id={id} grower={grower}/>
+        }
+        else => "{@table.cell_text(grower, field)}"
+      }
+    }
+  </DataTable>
+}
+
+view HandoverButtons(trial_id: Text, grower: Grower) {
+  live decision = calls.deciding_on(grower.place)
+
+  action release() {
+    skip if running
+
+    detail = "They'll lose their place, and their three packets will go back in stock."
+    if await dialog.confirm(
+      "Release {grower.name}'s packets?",
+      detail,
+      accept: "Release packets",
+      is_destructive: true,
+    ) {
+      await Server.households.release(trial_id, @decision.seen)
+    }
+  }
+
+  if grower.progress is :to_collect {
+    <button class="ghost small" aria-label="Release {grower.name}'s packets" on.click={release()}>
+      "Release"
+    </button>
+    <button
+      class="small"
+      aria-label="Hand over to {grower.name}"
+      on.click={await Server.households.hand_over(trial_id, @decision.seen)}
+    >
+      "Hand over"
+    </button>
+  } else if grower.progress is :growing {
+    <button
+      class="ghost small"
+      aria-label="Undo handover to {grower.name}"
+      on.click={await Server.households.undo_handover(trial_id, @decision.seen)}
+    >
+      "Undo handover"
+    </button>
+  }
+}

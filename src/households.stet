@@ -1,0 +1,71 @@
+// The coordinator's list of who is growing what, which they hand out packets from.
+import calls { Seen }
+import fields
+import server/backend { Tx, User }
+import ./access { Caller }
+import ./account
+import ./letters { Letter }
+import ./state { Household, State, Status }
+
+// What a coordinator is looking at when they hand over packets or release them.
+pub data Place { gardener_id: Text, letters: List<Letter>, status: Status }
+
+pub type Progress = to_collect | growing | failed
+
+pub data Grower { place: Place, name: Text, area: Text, progress: Progress }
+
+pub Place is fields.Fields
+pub Grower is fields.Fields
+
+fn place_of(gardener_id: Str, household: Household) -> Place {
+  Place { gardener_id, letters: household.trio.letters(), status: household.status }
+}
+
+table progress_of(status: Status) -> Progress {
+  :reserved => :to_collect
+  :growing  => :growing
+  :failed   => :failed
+}
+
+export query list(user: User, db: State, trial_id: Text) -> List<Grower> {
+  caller = access.reader(user)
+  access.households(db, caller, trial_id).map(((gardener_id, household)) => Grower {
+    place: place_of(gardener_id, household),
+    name: account.name_of(db, gardener_id),
+    area: household.area,
+    progress: progress_of(household.status),
+  })
+}
+
+fn as_seen(db: State, caller: Caller, trial_id: Str, seen: Seen<Place>) -> Household {
+  household = access.household_to_manage(db, caller, trial_id, seen.value.gardener_id)
+  seen.check_unchanged(place_of(seen.value.gardener_id, household))
+  household
+}
+
+export mutation hand_over(edit db: State, edit tx: Tx, trial_id: Text, seen: Seen<Place>) {
+  household = as_seen(db, access.writer(tx), trial_id, seen)
+  if household.status is not :reserved { return }
+  db.households.put((trial_id, seen.value.gardener_id), Household { ..household, status: :growing })
+}
+
+// For a handover that was marked by mistake.
+export mutation undo_handover(edit db: State, edit tx: Tx, trial_id: Text, seen: Seen<Place>) {
+  household = as_seen(db, access.writer(tx), trial_id, seen)
+  gardener_id = seen.value.gardener_id
+  if household.status is :failed {
+    fail calls.invalid("They've reported on their crop, so they did collect their packets.")
+  }
+
+  db.households.put((trial_id, gardener_id), Household { ..household, status: :reserved })
+}
+
+// Puts the packets of someone who never came for them back in stock.
+export mutation release(edit db: State, edit tx: Tx, trial_id: Text, seen: Seen<Place>) {
+  household = as_seen(db, access.writer(tx), trial_id, seen)
+  if household.status is not :reserved {
+    fail calls.invalid("Those packets have been collected, so they can't go back in stock.")
+  }
+
+  db.households.remove((trial_id, seen.value.gardener_id))
+}

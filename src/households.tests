@@ -1,0 +1,60 @@
+import test_tabs { css }
+import server/scenarios
+import ./growing
+import ./main { play }
+import ./scenes { coordinator, garden_of, grower, open_trial }
+
+with scenarios
+
+test "a coordinator hands over one household's packets and releases another's" with test_tabs {
+  play(() => {
+    wanjiru = coordinator()
+    id = open_trial(wanjiru, [5, 5, 5])
+    (_, ann) = (grower("bo", id), grower("ann", id))
+    tab = wanjiru.open_tab("/trials/{id}/households")
+    anns_letters = garden_of(ann, id).varieties.map(it => it.letter).join(" ")
+    expect tab.texts(css("tbody td"))[..4] == ["ann", "Kibera", anns_letters, "To collect"]
+
+    tab.click("Hand over to bo")
+    expect tab.texts(css("tbody .badge")) == ["To collect", "Growing"]
+    tab.click("Undo handover to bo")
+    tab.click("Hand over to ann")
+    tab.click("Release bo's packets")
+    tab.click("Release packets")
+    expect tab.texts(css("tbody .badge")) == ["Growing"]
+    tab.click("Seed")
+    expect tab.texts(css("tbody td"))[1..4] == ["5", "1", "4"]
+  })
+}
+
+test "a gardener can leave and join again, until they've collected" with test_tabs {
+  play(() => {
+    id = open_trial(coordinator(), [1, 1, 1])
+    ann = grower("ann", id)
+    tab = ann.open_tab("/trials/{id}")
+    tab.click("Leave this trial")
+    tab.click("Leave")
+    tab.type("Your neighbourhood", "Kibera")
+    tab.click("Join and get my three")
+    tab.click("I have my packets")
+    expect not tab.is_visible("Leave this trial")
+    expect ann.send(Server.growing.leave(id, Seen.of(garden_of(ann, id).varieties))) fails e
+      and e.message.contains("You've collected your packets")
+  })
+}
+
+test "packets aren't released once they're collected, even from a list that's out of date" {
+  play(() => {
+    wanjiru = coordinator()
+    id = open_trial(wanjiru, [1, 1, 1])
+    ann = grower("ann", id)
+    stale = wanjiru.send(Server.households.list(id))[0].place
+    ann.send(Server.growing.collect(id, Seen.of(garden_of(ann, id).varieties)))
+    expect wanjiru.send(Server.households.release(id, Seen.of(stale))) fails e
+      and e.code == "changed_elsewhere"
+
+    current = Seen.of(Place { ..stale, status: :growing })
+    expect wanjiru.send(Server.households.release(id, current)) fails e
+      and e.message.contains("have been collected")
+  })
+}
