@@ -4,8 +4,9 @@ import calls
 import server/backend { Tx, User }
 import server/private_rows
 import ./letters { Letter, Trio }
+import ./ranking { Question, Ranking }
 import ./roles { Role }
-import ./state { Household, ShortText, State, Trial }
+import ./state { Household, LongText, ShortText, State, Trial }
 
 // Who is asking. Only this module can make one, so an export can't ask as someone else.
 pub check Caller { pub readonly id: Text, rank: Int }
@@ -116,4 +117,24 @@ pub fn household_to_manage(
   check_running(own_trial(db, caller, trial_id))
   db.households.get((trial_id, gardener_id))
     else fail calls.not_found("That gardener has left the trial.")
+}
+
+pub fn own_answer(db: State, caller: Caller, trial_id: Str, question: Question) -> Ranking? {
+  claim if result is not none {
+    db.answers.get((trial_id, caller.id, question.name))?.owner == caller.id
+  }
+
+  stored = try db.answers.get((trial_id, caller.id, question.name))
+  stored.read(private_rows.read_as(caller.id))
+}
+
+// A note is for the trial's coordinator, and stays private after the trial closes.
+pub fn note(db: State, caller: Caller, trial_id: Str, gardener_id: Str) -> LongText? {
+  claim if result is not none {
+    caller.id == gardener_id or db.trials.get(trial_id)?.coordinator_id == caller.id
+  }
+
+  if caller.id != gardener_id and not caller.runs(try db.trials.get(trial_id)) { return none }
+  stored = try db.notes.get((trial_id, gardener_id))
+  stored.read(private_rows.read_as(gardener_id))
 }

@@ -75,4 +75,5 @@ export mutation leave(edit db: State, edit tx: Tx, trial_id: Text, seen: Seen<Li
   }
 
   db.households.remove((trial_id, caller.id))
+  db.notes.remove((trial_id, caller.id))
 }

@@ -53,7 +53,7 @@ export mutation hand_over(edit db: State, edit tx: Tx, trial_id: Text, seen: See
 export mutation undo_handover(edit db: State, edit tx: Tx, trial_id: Text, seen: Seen<Place>) {
   household = as_seen(db, access.writer(tx), trial_id, seen)
   gardener_id = seen.value.gardener_id
-  if household.status is :failed {
+  if household.status is :failed or db.answer_count(trial_id, gardener_id) > 0 {
     fail calls.invalid("They've reported on their crop, so they did collect their packets.")
   }
 
@@ -68,4 +68,5 @@ export mutation release(edit db: State, edit tx: Tx, trial_id: Text, seen: Seen<
   }
 
   db.households.remove((trial_id, seen.value.gardener_id))
+  db.notes.remove((trial_id, seen.value.gardener_id))
 }

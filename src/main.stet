@@ -17,8 +17,13 @@ import ./people
 import ./routes
 import ./state { database }
 
-// Only these functions can look inside a private row, and each claims whom it does that for.
-claim never uses private_rows.read_as except [access.variety_name]
+// Only these can look inside a private row. Each one in access.stet claims whom it does that for.
+claim never uses private_rows.read_as except [
+  access.variety_name,
+  access.own_answer,
+  access.note,
+  state.State.rules,
+]
 
 fn main() {
   system.private_file_modes()  // so that this machine's other users can't read what it saves

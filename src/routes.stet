@@ -6,6 +6,7 @@ import ./account_mail
 import ./growing
 import ./households
 import ./people
+import ./replies
 import ./reset
 import ./seeds
 import ./state { database }
@@ -25,6 +26,7 @@ pub fn add(edit router: backend.Router) {
   seeds.add_routes(edit router)
   growing.add_routes(edit router)
   households.add_routes(edit router)
+  replies.add_routes(edit router)
   people.add_routes(edit router)
   reset.add_routes(edit router)
   backend.add_sign_out(edit router, database)

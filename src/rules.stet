@@ -9,7 +9,7 @@ pub State is saved_state.Stored {
 
   fn rules(before: State, after: State, edit tx: saved_state.Tx) {
     // A new table won't compile until it's listed here.
-    State { names, trials, packets, variety_names, households } = after
+    State { names, trials, packets, variety_names, households, answers, notes } = after
     is_coordinator = tx.role >= Role.coordinator.rank()
 
     only_own_name = names.all_changes(before.names, (member_id, _, _) => member_id == tx.user_id)
@@ -60,6 +60,36 @@ pub State is saved_state.Stored {
 
     kept_packets = tx.keeps_rule("packets aren't swapped, or returned once collected", packets_stay)
     proved require kept_packets
+
+    only_own_replies = answers.all_changes(
+      before.answers,
+      (key, _, _) => before.may_reply(key.0, key.1, tx),
+    )
+      and notes.all_changes(before.notes, (key, _, note) => {
+        before.may_reply(key.0, key.1, tx) or (note is none and not households.has(key))
+      })
+
+    kept_own_replies =
+      tx.keeps_rule("only its gardener changes a reply, while the trial runs", only_own_replies)
+    proved require kept_own_replies
+
+    judges_own_crop = answers.all_changes(before.answers, (key, _, new_row) => {
+      stored = new_row else return true
+      ranked = stored.read(private_rows.read_as(key.1)) else return false
+      households.get((key.0, key.1)) is some(household) and household.can_give(ranked)
+    })
+
+    judged_crop_stays = households.all_changes(before.households, (key, old_row, new_row) => {
+      old_row?.status != :growing
+        or new_row?.status == :growing
+        or after.answer_count(key.0, key.1) == 0
+    })
+
+    kept_answers = tx.keeps_rule(
+      "an answer ranks the three that its household grew",
+      judges_own_crop and judged_crop_stays,
+    )
+    proved require kept_answers
   }
 
   // These also hold of the rows that the server starts with.
@@ -95,6 +125,17 @@ fn State.is_running(self, trial_id: Str) -> Bool { @trials.get(trial_id)?.stage 
 fn State.may_join(self, trial_id: Str, tx: saved_state.Tx) -> Bool {
   trial = @trials.get(trial_id) else return false
   trial.coordinator_id != tx.user_id and calendar.today(tx.now) <= trial.details.join_by
+}
+
+fn State.may_reply(self, trial_id: Str, gardener_id: Str, tx: saved_state.Tx) -> Bool {
+  gardener_id == tx.user_id and @is_running(trial_id)
+}
+
+fn Household.can_give(self, ranked: Ranking) -> Bool {
+  @status is :growing
+    and @trio.has(ranked.best)
+    and @trio.has(ranked.middle)
+    and @trio.has(ranked.worst)
 }
 
 fn State.may_run(self, trial_id: Str, tx: saved_state.Tx) -> Bool {

@@ -27,7 +27,11 @@ fn household(other: Letter, status: Status = :reserved) -> Household {
   Household { trio: Trio { first: other, second: "B", third: "C" }, area: "Kibera", status }
 }
 
-// Ann and Bo have both packets of A. Ann has collected hers, and Bo hasn't.
+fn answer_by(gardener_id: Str, best: Letter) -> Private<Ranking> {
+  Private(gardener_id, Ranking { best, middle: "C", worst: "B" })
+}
+
+// Ann and Bo have both packets of A. Ann has judged her yield, and Bo hasn't collected.
 fn sample_state(stage: Stage) -> State {
   var sample = State {}
   sample.trials.insert("kale", kale_trial(stage))
@@ -35,6 +39,7 @@ fn sample_state(stage: Stage) -> State {
   for letter in ["B", "C", "D"] { sample.packets.insert(("kale", letter), 5) }
   sample.households.insert(("kale", "ann"), household("A", :growing))
   sample.households.insert(("kale", "bo"), household("A"))
+  sample.answers.insert(("kale", "ann", "yield"), answer_by("ann", "A"))
   sample
 }
 
@@ -125,4 +130,28 @@ test "no more packets are given out than exist" {
   expect broken_by("wanjiru", db => db.packets.put(("kale", "B"), 2)) == ""
   expect broken_by("wanjiru", db => db.packets.put(("kale", first), 1)) == rule
   expect broken_by("wanjiru", db => db.packets.remove(("kale", third))) == rule
+}
+
+test "only its gardener changes a reply, while the trial runs" {
+  rule = "only its gardener changes a reply, while the trial runs"
+  taste: (Text, Text, Text) = ("kale", "ann", "taste")
+  anns = answer_by("ann", "A")
+  expect broken_by("ann", db => db.answers.put(taste, anns)) == ""
+  expect broken_by("ann", :closed, db => db.answers.put(taste, anns)) == rule
+
+  other = each("bo", "wanjiru", "admin")
+  expect broken_by(other, db => db.answers.put(taste, anns)) == rule
+  expect broken_by(other, db => db.answers.remove(("kale", "ann", "yield"))) == rule
+  expect broken_by(other, db => db.notes.put(("kale", "ann"), Private("ann", "Hi"))) == rule
+}
+
+test "an answer ranks the three that its household grew" {
+  rule = "an answer ranks the three that its household grew"
+  expect broken_by("ann", db => db.answers.put(("kale", "ann", "taste"), answer_by("ann", "D")))
+    == rule
+  name = each("bo", "cy")
+  expect broken_by(name, db => db.answers.put(("kale", name, "taste"), answer_by(name, "A")))
+    == rule
+  ungrown = household("A", each(:failed, :reserved))
+  expect broken_by("ann", db => db.households.put(("kale", "ann"), ungrown)) == rule
 }

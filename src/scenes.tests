@@ -1,8 +1,10 @@
 // What the scenes share. Each starts on Monday 1 March 2027, just after noon in Nairobi.
+import calls { Seen }
 import time
 import server/scenarios { TestClient }
 import ./account { joined }
 import ./growing { Garden }
+import ./letters { Letter }
 import ./people { invited }
 import ./seeds { Lot }
 import ./trials { Details }
@@ -45,3 +47,10 @@ pub fn grower(name: Str, trial_id: Str) -> TestClient {
 pub fn garden_of(gardener: TestClient, trial_id: Str) -> Garden {
   gardener.send(Server.growing.mine(trial_id)) else panic("they haven't joined")
 }
+
+pub fn letters_of(gardener: TestClient, trial_id: Str) -> (Letter, Letter, Letter) {
+  varieties = garden_of(gardener, trial_id).varieties
+  (varieties[0].letter, varieties[1].letter, varieties[2].letter)
+}
+
+pub fn unanswered() -> Seen<List<Letter>> { Seen.of(List<Letter>()) }

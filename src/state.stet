@@ -8,6 +8,7 @@ import server/saved_state
 import server/store
 import ./calendar
 import ./letters { Letter, Trio }
+import ./ranking { Ranking }
 import ./roles { Role }
 
 // A form shows the message that follows each `where`.
@@ -70,6 +71,11 @@ pub type State {
   // By trial and gardener.
   pub households: store.Table<(Text, Text), Household, store.InMemory, HouseholdIndexes> =
     store.Table(),
+
+  // By trial, gardener and the question's name. The gardener owns each answer and note. Keys aren't
+  // private, so any code can tell that a question was answered, though not how.
+  pub answers: store.Table<(Text, Text, Text), Private<Ranking>> = store.Table(),
+  pub notes: store.Table<(Text, Text), Private<LongText>> = store.Table(),  // by trial and gardener
 }
 
 pub State is store.Tables
@@ -85,6 +91,10 @@ pub fn State.packets_given(self, trial_id: Str, letter: Letter) -> Int {
 
 pub fn State.packets_left(self, trial_id: Str, letter: Letter) -> Size {
   (@packets.get((trial_id, letter)) else 0) - @packets_given(trial_id, letter)
+}
+
+pub fn State.answer_count(self, trial_id: Str, gardener_id: Str) -> Int {
+  @answers.count_under((trial_id, gardener_id))
 }
 
 pub const database = saved_state.Database<State>.new()
