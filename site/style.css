@@ -9,6 +9,7 @@
   --soil: light-dark(#94451c, #eba678);
   --font-heading: "Iowan Old Style", Charter, Georgia, "Noto Serif", serif;
   --font-size: 1rem;
+  --spacing: 4.5px;
   --radius: 0.6rem;
 }
 
@@ -68,6 +69,7 @@ fieldset[name=code] { display: contents }
 @media (min-width: 60rem) {
   .overview { grid-template-columns: minmax(0, 1fr) 19rem }
 }
+.overview form, .add-seed { max-width: none }
 .about { padding: 1.25rem; border-radius: var(--radius); background: var(--sack) }
 .about dl { display: block }
 .about dt { display: flex; gap: 0.5rem; align-items: center; color: var(--soil); font-weight: 600 }
@@ -142,5 +144,40 @@ fieldset[name=code] { display: contents }
 /* The list of seed */
 @media (min-width: 44rem) {
   .add-seed { display: grid; grid-template-columns: 1fr 12rem auto; align-items: start }
-  .add-seed > button { margin-top: 1.75rem }
+  .add-seed > button { margin-top: 1.9rem }
 }
+
+/* Answering */
+.questions {
+  display: grid;
+  grid-template-columns: repeat(auto-fit, minmax(min(18rem, 100%), 1fr));
+  gap: 1rem;
+  align-items: start;
+}
+.picker, .order { display: grid; grid-template-columns: repeat(3, 1fr); gap: 0.5rem; padding: 0 }
+.picker > :not(label) { grid-column: 1 / -1 }
+.picker label {
+  display: flex;
+  gap: 0.5rem;
+  align-items: center;
+  justify-content: center;
+  width: auto;
+  margin: 0;
+  padding: 0.6rem 0.25rem;
+  border: 2px solid var(--border);
+  border-radius: var(--radius);
+  cursor: pointer;
+  font-size: 1.15rem;
+}
+.picker input { margin: 0 }
+.picker label:has(:checked) { border-color: var(--primary-text); background: var(--sack) }
+.order li {
+  display: grid;
+  gap: 0.25rem;
+  justify-items: center;
+  margin: 0;
+  padding: 0.75rem;
+  border-radius: var(--radius);
+  background: var(--sack);
+}
+.order .letter { font-size: 1.5rem }

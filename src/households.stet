@@ -10,9 +10,9 @@ import ./state { Household, State, Status }
 // What a coordinator is looking at when they hand over packets or release them.
 pub data Place { gardener_id: Text, letters: List<Letter>, status: Status }
 
-pub type Progress = to_collect | growing | failed
+pub type Progress = to_collect | growing | half_answered | answered | failed
 
-pub data Grower { place: Place, name: Text, area: Text, progress: Progress }
+pub data Grower { place: Place, name: Text, area: Text, progress: Progress, note: Text }
 
 pub Place is fields.Fields
 pub Grower is fields.Fields
@@ -21,10 +21,12 @@ fn place_of(gardener_id: Str, household: Household) -> Place {
   Place { gardener_id, letters: household.trio.letters(), status: household.status }
 }
 
-table progress_of(status: Status) -> Progress {
-  :reserved => :to_collect
-  :growing  => :growing
-  :failed   => :failed
+table progress_of(status: Status, answers: Int) -> Progress {
+  :reserved | _ => :to_collect
+  :growing  | 0 => :growing
+  :growing  | 1 => :half_answered
+  :growing  | _ => :answered
+  :failed   | _ => :failed
 }
 
 export query list(user: User, db: State, trial_id: Text) -> List<Grower> {
@@ -33,7 +35,8 @@ export query list(user: User, db: State, trial_id: Text) -> List<Grower> {
     place: place_of(gardener_id, household),
     name: account.name_of(db, gardener_id),
     area: household.area,
-    progress: progress_of(household.status),
+    progress: progress_of(household.status, db.answer_count(trial_id, gardener_id)),
+    note: access.note(db, caller, trial_id, gardener_id) else "",
   })
 }
 

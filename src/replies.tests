@@ -1,3 +1,4 @@
+import test_tabs { css }
 import server/scenarios
 import server/scenarios { wait }
 import ./account { joined }
@@ -58,6 +59,61 @@ test "a crop is judged or has failed, but not both, and either way it stays coll
     for row in wanjiru.send(Server.households.list(id)) {
       expect wanjiru.send(Server.households.undo_handover(id, Seen.of(row.place))) fails e
         and e.message.contains("they did collect")
+    }
+  })
+}
+
+// ## Through the page
+
+test "a gardener answers, is told of a mistake, changes the answer and takes it back"
+    with test_tabs {
+  play(() => {
+    id = open_trial(coordinator(), [1, 1, 1])
+    ann = grower("ann", id)
+    (a, b, c) = letters_of(ann, id)
+    tab = ann.open_tab("/trials/{id}")
+    tab.click("I have my packets")
+    tab.click("Best taste: {c}")
+    tab.click("Worst taste: {c}")
+    tab.click("Save taste")
+    expect tab.is_visible("The best and the worst must be different varieties.")
+
+    tab.click("Worst taste: {b}")
+    tab.set_network(each(:ok, :lost_reply(1)))
+    tab.click("Save taste")
+    wait(45s)
+    expect tab.texts(css(".question-taste li")) == ["{c} Best", "{a} Middle", "{b} Worst"]
+    expect tab.is_visible("That's three results: {c} beat {a}, {c} beat {b}, {a} beat {b}.")
+
+    tab.click("Change taste")
+    tab.click("Best taste: {a}")
+    tab.click("Save taste")
+    expect tab.texts(css(".order li")) == ["{a} Best", "{c} Middle", "{b} Worst"]
+    tab.click("Take back taste")
+    expect tab.count(css(".order")) == 0 and tab.is_visible("Save taste")
+  })
+}
+
+test "the coordinator sees a failed crop and its note, and each answer as it comes" with test_tabs {
+  play(() => {
+    wanjiru = coordinator()
+    id = open_trial(wanjiru, [1, 1, 1])
+    ann = grower("ann", id)
+    (tab, desk) = (ann.open_tab("/trials/{id}"), wanjiru.open_tab("/trials/{id}/households"))
+    tab.click("I have my packets")
+    tab.click("My crop failed")
+    tab.type("A note for wanjiru", "Goats.")
+    tab.click("Save note")
+    wait(15s)
+    expect desk.texts(css("tbody .badge")) == ["Crop failed"]
+    expect wanjiru.send(Server.households.list(id))[0].note == "Goats."
+
+    tab.click("It grew after all")
+    (a, b, _) = letters_of(ann, id)
+    for i, question in Question.all {
+      ann.send(Server.replies.answer(id, question, unanswered(), a, b))
+      wait(15s)
+      expect desk.texts(css("tbody .badge")) == [["Answered one", "Answered both"][i]]
     }
   })
 }

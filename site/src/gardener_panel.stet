@@ -2,14 +2,19 @@
 import calls
 import widgets/dialog
 import ../../src/growing { Garden }
+import ../../src/replies { Reply }
 import ../../src/trials { Summary }
+import ./harvest_report { HarvestReport }
 import ./layout { Field }
 import ./letter_views { Packet }
 import ./wording
 
-pub view GardenerPanel(trial: Summary, garden: Garden?) {
+pub view GardenerPanel(trial: Summary, garden: Garden?, reply: Reply) {
   if garden is some(own) {
     <OwnPackets trial={trial} garden={own}/>
+    if own.status is not :reserved {
+      <HarvestReport trial={trial} garden={own} reply={reply}/>
+    }
   } else if trial.phase is :joining and trial.room > 0 {
     <JoinForm trial={trial}/>
   } else if trial.phase is :joining {
@@ -57,6 +62,11 @@ view OwnPackets(trial: Summary, garden: Garden) {
     </ul>
     if garden.status is :reserved and trial.phase is not :closed {
       <Collection trial={trial} garden={garden}/>
+    } else if garden.status is :growing and trial.phase is not :closed {
+      <p>
+        "Mark each sack with its letter and treat all three the same. After harvest, answer below "
+        "by {wording.day(trial.details.reply_by)}. You'll learn their names when the trial closes."
+      </p>
     }
   </div>
 }

@@ -9,13 +9,16 @@ import ./letter_views { LetterTag }
 import ./trial_header { TrialHeader }
 
 table label_of(progress: Progress) -> Str {
-  :to_collect => "To collect"
-  :growing    => "Growing"
-  :failed     => "Crop failed"
+  :to_collect    => "To collect"
+  :growing       => "Growing"
+  :half_answered => "Answered one"
+  :answered      => "Answered both"
+  :failed        => "Crop failed"
 }
 
 table tone_of(progress: Progress) -> Literal {
   :to_collect => "warning"
+  :answered   => "success"
   :failed     => "danger"
   else        => ""
 }

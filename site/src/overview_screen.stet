@@ -1,6 +1,7 @@
 // A trial's first screen. What it offers depends on who is looking.
 import icons { Icon }
 import ../../src/growing
+import ../../src/replies
 import ../../src/trials { Details }
 import ./coordinator_panel { CoordinatorPanel }
 import ./gardener_panel { GardenerPanel }
@@ -11,6 +12,7 @@ import ./wording
 view OverviewScreen(id: Text) at "/trials/{id}" in Shell {
   live trial = await Server.trials.one(id)
   live garden = await Server.growing.mine(id)
+  live reply = await Server.replies.mine(id)
 
   <TrialHeader trial={@trial}/>
   <div class="overview">
@@ -18,7 +20,7 @@ view OverviewScreen(id: Text) at "/trials/{id}" in Shell {
       if @trial.is_mine {
         <CoordinatorPanel trial={@trial}/>
       } else {
-        <GardenerPanel trial={@trial} garden={@garden}/>
+        <GardenerPanel trial={@trial} garden={@garden} reply={@reply}/>
       }
     </div>
     <About details={@trial.details}/>

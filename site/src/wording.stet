@@ -1,5 +1,11 @@
 // Phrases that several screens use.
 import time
+import ../../src/ranking { Question }
+
+pub table title(question: Question) -> Str {
+  :yield => "Yield"
+  :taste => "Taste"
+}
 
 const months: List<Text> = [
   "January", "February", "March", "April", "May", "June",

@@ -1,0 +1,63 @@
+// What a gardener fills in once they have their packets.
+import editing { Draft }
+import widgets/toasts
+import ../../src/growing { Garden }
+import ../../src/replies { Reply }
+import ../../src/trials { Summary }
+import ./question_card { QuestionCard }
+
+pub view HarvestReport(trial: Summary, garden: Garden, reply: Reply) {
+  live is_open = trial.phase is not :closed
+
+  if garden.status is :failed {
+    <div class="card stack">
+      <h2>"Pole! Your crop failed"</h2>
+      <p>"Thank you for saying so. A failed crop doesn't count against any variety."</p>
+      if @is_open {
+        <button on.click={await Server.replies.set_failed(trial.id, false)}>
+          "It grew after all"
+        </button>
+      }
+    </div>
+  } else {
+    <div class="questions">
+      for answer in reply.answers {
+        <QuestionCard
+          trial_id={trial.id}
+          choices={trial.my_letters}
+          answer={answer}
+          is_open={@is_open}
+        />
+      }
+    </div>
+    if @is_open and reply.answers.all(answer => answer.order.is_empty()) {
+      <div class="row">
+        <span class="muted">"Lost it to goats, drought or a flood?"</span>
+        <button on.click={await Server.replies.set_failed(trial.id, true)}>"My crop failed"</button>
+      </div>
+    }
+  }
+  if @is_open { <NoteForm trial={trial} reply={reply}/> }
+}
+
+view NoteForm(trial: Summary, reply: Reply) {
+  var draft = Draft.of(reply.note)
+
+  <form
+    class="card"
+    edits={edit @draft}
+    key={trial.id}
+    on.submit={
+      await Server.replies.write_note(trial.id, form)
+      toasts.show("Your note is saved.", kind: :success)
+    }
+  >
+    <div>
+      <label>
+        "A note for {trial.coordinator}"
+        <textarea rows="2" placeholder="Pests, bolting, how you cooked them…" value={edit @draft}/>
+      </label>
+    </div>
+    <button>"Save note"</button>
+  </form>
+}

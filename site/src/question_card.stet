@@ -1,0 +1,112 @@
+// One question, with the form for answering it or the answer that was saved.
+import calls
+import icons { Icon }
+import ../../src/letters { Letter }
+import ../../src/ranking { Question }
+import ../../src/replies { Answer }
+import ./letter_views { LetterTag }
+import ./wording
+
+table prompt(question: Question) -> Str {
+  :yield => "Over the whole harvest, which gave you the most, and which the least?"
+  :taste => "Cooked the same way, which did your household like most, and which least?"
+}
+
+const places: List<Text> = ["Best", "Middle", "Worst"]
+
+pub view QuestionCard(trial_id: Text, choices: List<Letter>, answer: Answer, is_open: Bool) {
+  var is_changing = false
+  live decision = calls.deciding_on(answer.order)
+  live name = answer.question.name
+
+  <div class="card stack question-{@name}">
+    <div class="row">
+      <Icon
+        name={if answer.question is :yield { icons.shopping_basket } else { icons.cooking_pot }}
+      />
+      <h2>{wording.title(answer.question)}</h2>
+      if not answer.order.is_empty() { <span class="badge success end">"Answered"</span> }
+    </div>
+    if is_open and (answer.order.is_empty() or @is_changing) {
+      <AnswerForm
+        trial_id={trial_id}
+        choices={choices}
+        answer={answer}
+        on.close={@is_changing = false}
+      />
+    } else if answer.order.is_empty() {
+      <p class="muted">"You didn't answer this one."</p>
+    } else {
+      <SavedAnswer answer={answer}/>
+      if is_open {
+        <div class="row">
+          <button aria-label="Change {@name}" on.click={@is_changing = true}>"Change"</button>
+          <button
+            class="ghost"
+            aria-label="Take back {@name}"
+            on.click={await Server.replies.take_back(trial_id, answer.question, @decision.seen)}
+          >
+            "Take back"
+          </button>
+        </div>
+      }
+    }
+  </div>
+}
+
+view SavedAnswer(answer: Answer) {
+  <ol class="order">
+    for i, letter in answer.order key letter {
+      <li><LetterTag letter={letter}/><small>{places[i]}</small></li>
+    }
+  </ol>
+  <p class="muted">
+    "That's three results: {answer.results.map(it => "{it.0} beat {it.1}").join(", ")}."
+  </p>
+}
+
+view AnswerForm(trial_id: Text, choices: List<Letter>, answer: Answer, on.close) {
+  live decision = calls.deciding_on(answer.order)
+  live question = answer.question
+
+  <form
+    on.submit={
+      await Server.replies.answer(trial_id, @question, @decision.seen, form)
+      on.close()
+    }
+  >
+    <p class="muted">{prompt(@question)}</p>
+    <fieldset class="picker">
+      <legend>"Best"</legend>
+      for letter in choices key letter {
+        <Pick
+          letter={letter}
+          name="best"
+          aria-label="Best {@question.name}: {letter}"
+          checked={answer.order.first() == letter}
+        />
+      }
+    </fieldset>
+    <fieldset class="picker">
+      <legend>"Worst"</legend>
+      for letter in choices key letter {
+        <Pick
+          letter={letter}
+          name="worst"
+          aria-label="Worst {@question.name}: {letter}"
+          checked={answer.order.last() == letter}
+        />
+      }
+    </fieldset>
+    <div class="row">
+      <button class="primary">"Save {@question.name}"</button>
+      if not answer.order.is_empty() {
+        <button type="button" class="ghost" on.click={on.close()}>"Cancel"</button>
+      }
+    </div>
+  </form>
+}
+
+view Pick(letter: Str, ...input) {
+  <label><input type="radio" value={letter} required .../><LetterTag letter={letter}/></label>
+}
