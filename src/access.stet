@@ -22,6 +22,8 @@ pub fn Caller.runs(self, trial: Trial) -> Bool { @is_coordinator() and trial.coo
 
 pub fn Caller.sees_results(self, trial: Trial) -> Bool { trial.stage is :closed or @runs(trial) }
 
+pub fn Caller.may_close(self, trial: Trial) -> Bool { @runs(trial) or @rank >= Role.admin.rank() }
+
 fn Caller.may_see(self, trial: Trial) -> Bool { trial.stage is not :draft or @runs(trial) }
 
 // The trials that the caller may see, with their ids, newest first.
@@ -46,6 +48,16 @@ pub fn own_trial(db: State, caller: Caller, id: Str) -> Trial {
 pub fn trial_to_change(db: State, caller: Caller, id: Str) -> Trial {
   saved = own_trial(db, caller, id)
   if saved.stage is :closed { fail calls.invalid(has_closed) }
+  saved
+}
+
+pub fn trial_to_close(db: State, caller: Caller, id: Str) -> Trial {
+  saved = trial(db, caller, id)
+  if not caller.may_close(saved) {
+    fail calls.forbidden("Only its coordinator or an admin can close a trial.")
+  }
+
+  check_running(saved)
   saved
 }
 

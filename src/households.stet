@@ -21,7 +21,11 @@ fn place_of(gardener_id: Str, household: Household) -> Place {
   Place { gardener_id, letters: household.trio.letters(), status: household.status }
 }
 
-table progress_of(status: Status, answers: Int) -> Progress {
+pub fn progress_of(db: State, trial_id: Str, gardener_id: Str, status: Status) -> Progress {
+  progress_for(status, db.answer_count(trial_id, gardener_id))
+}
+
+table progress_for(status: Status, answers: Int) -> Progress {
   :reserved | _ => :to_collect
   :growing  | 0 => :growing
   :growing  | 1 => :half_answered
@@ -35,7 +39,7 @@ export query list(user: User, db: State, trial_id: Text) -> List<Grower> {
     place: place_of(gardener_id, household),
     name: account.name_of(db, gardener_id),
     area: household.area,
-    progress: progress_of(household.status, db.answer_count(trial_id, gardener_id)),
+    progress: progress_of(db, trial_id, gardener_id, household.status),
     note: access.note(db, caller, trial_id, gardener_id) else "",
   })
 }

@@ -6,6 +6,7 @@ import ./account
 import ./assignment
 import ./seeds
 import ./state { State, Trial }
+import ./households { Progress, progress_of }
 import ./letters { Letter }
 
 pub type Details = state.Details
@@ -19,9 +20,12 @@ pub data Summary {
   coordinator: Text,
   phase: Phase,
   is_mine: Bool,
+  may_close: Bool,
+  my_progress: Progress?,
   my_letters: List<Letter>,  // empty unless the user has joined
   varieties: Int,
   households: Int,
+  answers: Int,
   room: Int,  // the most households that the remaining packets could serve
 }
 
@@ -34,15 +38,19 @@ fn phase_of(trial: Trial, now: Moment) -> Phase {
 }
 
 fn summarize(db: State, caller: Caller, now: Moment, id: Str, trial: Trial) -> Summary {
+  own = access.own_household(db, caller, id)
   Summary {
     id,
     details: trial.details,
     coordinator: account.name_of(db, trial.coordinator_id),
     phase: phase_of(trial, now),
     is_mine: caller.runs(trial),
-    my_letters: access.own_household(db, caller, id)?.trio.letters() else [],
+    may_close: trial.stage is :running and caller.may_close(trial),
+    my_progress: own.map(household => progress_of(db, id, caller.id, household.status)),
+    my_letters: own?.trio.letters() else [],
     varieties: db.packets.count_under(id),
     households: db.households.count_under(id),
+    answers: db.answers.count_under(id),
     room: room_in(db, id),
   }
 }
@@ -121,4 +129,11 @@ export mutation open(edit db: State, edit tx: Tx, id: Text) {
   }
 
   db.trials.put(id, opened)
+}
+
+// Closing can't be undone, so it's refused if a household has joined since the screen was drawn.
+export mutation close(edit db: State, edit tx: Tx, id: Text, seen_households: Seen<Int>) {
+  trial = access.trial_to_close(db, access.writer(tx), id)
+  seen_households.check_unchanged(db.households.count_under(id))
+  db.trials.put(id, Trial { ..trial, stage: :closed })
 }

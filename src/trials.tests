@@ -1,8 +1,10 @@
 import test_tabs { css }
 import server/scenarios { anonymous, wait }
 import ./account { joined, signed_in }
+import ./growing
+import ./replies
 import ./main { play }
-import ./scenes { coordinator, kale_details }
+import ./scenes { coordinator, garden_of, grower, kale_details, letters_of, open_trial, unanswered }
 import ./seeds { Lot }
 
 with scenarios
@@ -72,5 +74,99 @@ test "a trial doesn't open without three varieties in stock, or after its last d
     _ = wanjiru.send(Server.seeds.add(id, Lot { name: "Tosha", packets: 1 }))
     wait(72h)
     expect wanjiru.send(Server.trials.open(id)) fails e and e.message.contains("has passed")
+  })
+}
+
+test "a coordinator opens a draft, and follows its households" with test_tabs {
+  play(() => {
+    wanjiru = coordinator()
+    id = wanjiru.send(Server.trials.start(kale_details()))
+    for packets in [12, 13, 14] {
+      _ = wanjiru.send(Server.seeds.add(id, Lot { name: "Kale {packets}", packets }))
+    }
+
+    tab = wanjiru.open_tab("/trials/{id}")
+    expect tab.is_visible("So far: 3 varieties, with seed for up to 12 households.")
+    tab.click("Open to gardeners")
+
+    people = ["ann", "bo", "cy", "di", "ed", "flo", "gus"].map(name => grower(name, id))
+    (a, b, c) = letters_of(people[0], id)
+    for person in people[..3] {
+      person.send(Server.replies.answer(id, :yield, unanswered(), a, b))
+    }
+
+    for person in people[..2] {
+      person.send(Server.replies.answer(id, :taste, unanswered(), a, b))
+    }
+
+    people[3].send(Server.growing.collect(id, Seen.of(garden_of(people[3], id).varieties)))
+    people[3].send(Server.replies.set_failed(id, true))
+    _ = people[3].send(Server.replies.write_note(id, Edit.of("", "Goats.")))
+    wait(15s)
+    expect tab.texts(css(".stats dd")) == ["7", "3", "2", "1"]
+    expect tab.is_visible("There's seed for up to 5 more households.")
+    expect tab.texts(css(".notes li")) == ["Goats. di, Kibera · {a} {b} {c}"]
+    tab.click("Close the trial")
+    expect tab.has_text(css("dialog"), "It has 5 of a possible 14 answers.")
+
+    steps: List<Text> = [
+      "Answered. Asante!",
+      "One question to go",
+      "Your crop failed",
+      "Collect your packets",
+    ]
+    for i, step in steps { expect people[i + 1].open_tab("/").is_visible(step) }
+  })
+}
+
+test "closing a trial, as its coordinator or an admin, reveals a gardener's names" with test_tabs {
+  play(() => {
+    wanjiru = coordinator()
+    id = open_trial(wanjiru, [1, 1, 1])
+    tab = grower("ann", id).open_tab("/trials/{id}")
+    expect not tab.is_visible("Close the trial") and not tab.screen().contains("Mfalme")
+    desk = signed_in(each("wanjiru", "admin")).open_tab("/trials/{id}")
+    desk.click("Close the trial")
+    desk.click("Close and reveal")
+    wait(15s)
+    expect tab.texts(css(".packet"))
+      == wanjiru.send(Server.seeds.list(id)).map(it => "{it.letter} {it.lot.name}")
+  })
+}
+
+test "a running trial isn't deleted, or closed on a household that its coordinator hasn't seen" {
+  play(() => {
+    wanjiru = coordinator()
+    id = open_trial(wanjiru, [1, 1, 1])
+    _ = grower("ann", id)
+    expect wanjiru.send(Server.trials.close(id, Seen.of(0))) fails e
+      and e.code == "changed_elsewhere"
+    expect wanjiru.send(Server.trials.delete(id, Seen.of(kale_details()))) fails e
+      and e.message.contains("can't be deleted")
+  })
+}
+
+test "nothing in a closed trial can change" {
+  play(() => {
+    wanjiru = coordinator()
+    id = open_trial(wanjiru, [5, 5, 5])
+    ann = grower("ann", id)
+    (a, b, _) = letters_of(ann, id)
+    place = Seen.of(wanjiru.send(Server.households.list(id))[0].place)
+    wanjiru.send(Server.trials.close(id, Seen.of(1)))
+
+    refusals = [
+      ann.post_call(Server.replies.answer(id, :yield, unanswered(), a, b)),
+      ann.post_call(Server.replies.take_back(id, :yield, unanswered())),
+      ann.post_call(Server.replies.set_failed(id, true)),
+      ann.post_call(Server.replies.write_note(id, Edit.of("", "Late"))),
+      ann.post_call(Server.growing.leave(id, Seen.of(garden_of(ann, id).varieties))),
+      wanjiru.post_call(Server.households.release(id, place)),
+      wanjiru.post_call(Server.seeds.add(id, Lot { name: "Late", packets: 1 })),
+      wanjiru.post_call(Server.trials.change(id, Edit.of(kale_details(), kale_details()))),
+      wanjiru.post_call(Server.trials.open(id)),
+    ]
+    for refusal in refusals { expect refusal.contains("This trial has closed") }
+    expect joined("bo").post_call(Server.growing.join(id, "Kibera")).contains("have ended")
   })
 }

@@ -2,10 +2,11 @@
 import calls
 import router
 import widgets/dialog
+import ../../src/households
 import ../../src/trials { Summary }
 
 pub view CoordinatorPanel(trial: Summary) {
-  if trial.phase is :draft { <DraftSteps trial={trial}/> }
+  if trial.phase is :draft { <DraftSteps trial={trial}/> } else { <Turnout trial={trial}/> }
 }
 
 view DraftSteps(trial: Summary) {
@@ -37,8 +38,68 @@ view DraftSteps(trial: Summary) {
       <button class="primary" on.click={await Server.trials.open(trial.id)}>
         "Open to gardeners"
       </button>
-      <a class="button" href="/trials/{trial.id}/edit">"Edit details"</a>
       <button class="ghost end" on.click={delete()}>"Delete draft"</button>
     </div>
+  </div>
+}
+
+view Turnout(trial: Summary) {
+  live listed = Server.households.list(trial.id)
+
+  growers = @listed else return
+
+  <dl class="card stats">
+    <div><dt>"Households"</dt><dd>"{growers.size}"</dd></div>
+    <div><dt>"To collect"</dt><dd>"{growers.count(it => it.progress is :to_collect)}"</dd></div>
+    <div><dt>"Answered both"</dt><dd>"{growers.count(it => it.progress is :answered)}"</dd></div>
+    <div><dt>"Crops failed"</dt><dd>"{growers.count(it => it.progress is :failed)}"</dd></div>
+  </dl>
+  if trial.phase is :joining {
+    <p class="muted">
+      "There's seed for up to {trial.room.with_noun("more household", "more households")}."
+    </p>
+  }
+
+  writers = growers.filter(grower => not grower.note.is_blank())
+
+  if not writers.is_empty() {
+    <div class="card stack">
+      <h2>"Notes from the gardens"</h2>
+      <ul class="list notes">
+        for grower in writers key grower.place.gardener_id {
+          <li>
+            <div>
+              <p class="typed">{grower.note}</p>
+              <small>"{grower.name}, {grower.area} · {grower.place.letters.join(" ")}"</small>
+            </div>
+          </li>
+        }
+      </ul>
+    </div>
+  }
+}
+
+pub view Closing(trial: Summary) {
+  live decision = calls.deciding_on(trial.households)
+
+  action close() {
+    skip if running
+
+    detail = "It has {trial.answers} of a possible {2 * trial.households} answers. "
+      + "No more can be given, and this can't be undone."
+    if await dialog.confirm(
+      "Close this trial?",
+      detail,
+      accept: "Close and reveal",
+      is_destructive: true,
+    ) {
+      await Server.trials.close(trial.id, @decision.seen)
+    }
+  }
+
+  <div class="card stack">
+    <h2>"When the replies are in"</h2>
+    <p>"Closing the trial shows everyone the names and the results."</p>
+    <button on.click={close()}>"Close the trial"</button>
   </div>
 }

@@ -63,17 +63,21 @@ view TrialCard(trial: Summary) {
     </p>
     <p class="next">
       for letter in trial.my_letters { <LetterTag letter={letter}/> }
-      <span class="progress-note">{progress(trial)}</span>
+      <span>{next_step(trial)}</span>
     </p>
   </li>
 }
 
-fn progress(trial: Summary) -> Text {
-  match trial.phase {
-    :draft => "Only you can see this"
-    :joining if trial.my_letters.is_empty() and trial.room == 0 => "All the packets are taken"
-    :joining if trial.my_letters.is_empty() => "Join by {wording.day(trial.details.join_by)}"
-    :joining | :growing => "Replies due {wording.day(trial.details.reply_by)}"
-    :closed => "Names and results are out"
+fn next_step(trial: Summary) -> Text {
+  match (trial.phase, trial.my_progress) {
+    (:draft, _) => "Only you can see this"
+    (:closed, _) => "Names and results are out"
+    (_, some(:to_collect)) => "Collect your packets"
+    (_, some(:half_answered)) => "One question to go"
+    (_, some(:answered)) => "Answered. Asante!"
+    (_, some(:failed)) => "Your crop failed"
+    (:joining, none) if trial.room == 0 => "All the packets are taken"
+    (:joining, none) => "Join by {wording.day(trial.details.join_by)}"
+    else => "Replies due {wording.day(trial.details.reply_by)}"
   }
 }

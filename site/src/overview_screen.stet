@@ -2,8 +2,8 @@
 import icons { Icon }
 import ../../src/growing
 import ../../src/replies
-import ../../src/trials { Details }
-import ./coordinator_panel { CoordinatorPanel }
+import ../../src/trials { Summary }
+import ./coordinator_panel { Closing, CoordinatorPanel }
 import ./gardener_panel { GardenerPanel }
 import ./layout { Shell }
 import ./trial_header { TrialHeader }
@@ -22,13 +22,16 @@ view OverviewScreen(id: Text) at "/trials/{id}" in Shell {
       } else {
         <GardenerPanel trial={@trial} garden={@garden} reply={@reply}/>
       }
+      if @trial.may_close { <Closing trial={@trial}/> }
     </div>
-    <About details={@trial.details}/>
+    <About trial={@trial}/>
   </div>
 }
 
-view About(details: Details) {
-  <aside class="about">
+view About(trial: Summary) {
+  details = trial.details
+
+  <aside class="about stack">
     <dl>
       <dt><Icon name={icons.map_pin}/>"Collect packets"</dt>
       <dd>{details.pickup}</dd>
@@ -41,5 +44,8 @@ view About(details: Details) {
         <dd class="typed">{details.instructions}</dd>
       }
     </dl>
+    if trial.is_mine and trial.phase is not :closed {
+      <a class="button" href="/trials/{trial.id}/edit">"Edit details"</a>
+    }
   </aside>
 }
