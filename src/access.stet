@@ -150,3 +150,29 @@ pub fn note(db: State, caller: Caller, trial_id: Str, gardener_id: Str) -> LongT
   stored = try db.notes.get((trial_id, gardener_id))
   stored.read(private_rows.read_as(gardener_id))
 }
+
+// The trios whose households have answered this question. They don't say who, or how.
+pub fn trios_judged(db: State, trial_id: Str, question: Question) -> List<Trio> {
+  rows = db.households.all().under(trial_id).to_list()
+  rows
+    .filter(((key, _)) => db.answers.has((trial_id, key.1, question.name)))
+    .map(((_, household)) => household.trio)
+}
+
+// Every household's answer to a question, or none if they're still hidden from the caller.
+pub fn rankings(db: State, caller: Caller, trial_id: Str, question: Question) -> List<Ranking>? {
+  claim if result is not none {
+    db.trials.get(trial_id) is some(its)
+      and (its.stage is :closed or its.coordinator_id == caller.id)
+  }
+
+  if not caller.sees_results(try db.trials.get(trial_id)) { return none }
+  var found = List<Ranking>()
+  for row in db.answers.all().under(trial_id) {
+    (key, stored) = (row.key(), row.value())
+    if key.2 != question.name { continue }
+    found.push(stored.read(private_rows.read_as(key.1)) else panic("its gardener owns each answer"))
+  }
+
+  found
+}

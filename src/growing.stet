@@ -17,11 +17,14 @@ pub data Garden { varieties: List<Variety>, status: Status }
 export query mine(user: User, db: State, trial_id: Text) -> Garden? {
   caller = access.reader(user)
   household = try access.own_household(db, caller, trial_id)
-  Garden { varieties: varieties_of(db, caller, trial_id, household.trio), status: household.status }
+  Garden {
+    varieties: varieties_of(db, caller, trial_id, household.trio.letters()),
+    status: household.status,
+  }
 }
 
-fn varieties_of(db: State, caller: Caller, trial_id: Str, trio: Trio) -> List<Variety> {
-  trio.letters().map(letter => {
+pub fn varieties_of(db: State, caller: Caller, trial_id: Str, wanted: [Letter]) -> List<Variety> {
+  wanted.map(letter => {
     Variety { letter, name: access.variety_name(db, caller, trial_id, letter) }
   })
 }
@@ -61,7 +64,7 @@ fn next_trio(db: State, trial_id: Str) -> Trio? {
 export mutation collect(edit db: State, edit tx: Tx, trial_id: Text, seen: Seen<List<Variety>>) {
   caller = access.writer(tx)
   household = access.own_household_to_change(db, caller, trial_id)
-  seen.check_unchanged(varieties_of(db, caller, trial_id, household.trio))
+  seen.check_unchanged(varieties_of(db, caller, trial_id, household.trio.letters()))
   if household.status is not :reserved { return }
   db.households.put((trial_id, caller.id), Household { ..household, status: :growing })
 }
@@ -69,7 +72,7 @@ export mutation collect(edit db: State, edit tx: Tx, trial_id: Text, seen: Seen<
 export mutation leave(edit db: State, edit tx: Tx, trial_id: Text, seen: Seen<List<Variety>>) {
   caller = access.writer(tx)
   household = access.own_household_to_change(db, caller, trial_id)
-  seen.check_unchanged(varieties_of(db, caller, trial_id, household.trio))
+  seen.check_unchanged(varieties_of(db, caller, trial_id, household.trio.letters()))
   if household.status is not :reserved {
     fail calls.invalid("You've collected your packets, so they can't go to anyone else now.")
   }

@@ -14,6 +14,10 @@ pub fn pair(one: Letter, other: Letter) -> Pair {
   if one <= other { (one, other) } else { (other, one) }
 }
 
+pub fn all_pairs(letters: [Letter]) -> List<Pair> {
+  letters.flat_map(one => letters.filter(other => one < other).map(other => pair(one, other)))
+}
+
 // The three varieties that one household grows.
 pub data Trio { first: Letter, second: Letter, third: Letter }
   where first != second and first != third and second != third

@@ -22,6 +22,7 @@ claim never uses private_rows.read_as except [
   access.variety_name,
   access.own_answer,
   access.note,
+  access.rankings,
   state.State.rules,
 ]
 

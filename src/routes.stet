@@ -8,6 +8,7 @@ import ./households
 import ./people
 import ./replies
 import ./reset
+import ./results
 import ./seeds
 import ./state { database }
 import ./trials
@@ -22,13 +23,14 @@ pub fn config() -> http.Config {
 // A file's add_routes serves its queries and mutations.
 pub fn add(edit router: backend.Router) {
   account.add_routes(edit router)
-  trials.add_routes(edit router)
-  seeds.add_routes(edit router)
   growing.add_routes(edit router)
   households.add_routes(edit router)
-  replies.add_routes(edit router)
   people.add_routes(edit router)
+  replies.add_routes(edit router)
   reset.add_routes(edit router)
+  results.add_routes(edit router)
+  seeds.add_routes(edit router)
+  trials.add_routes(edit router)
   backend.add_sign_out(edit router, database)
   router.background(() => account_mail.send_codes(database))
   router.background(() => account_mail.send_links(database))
