@@ -181,3 +181,50 @@ fieldset[name=code] { display: contents }
   background: var(--sack);
 }
 .order .letter { font-size: 1.5rem }
+
+/* Results */
+.findings { display: grid; grid-template-columns: minmax(0, 1fr); gap: 1.25rem }
+.leaders { display: grid; grid-template-columns: repeat(auto-fit, minmax(min(18rem, 100%), 1fr)); gap: 1rem }
+.leaders:not(:has(.leader)) { display: none }
+.leader {
+  display: grid;
+  gap: 0.5rem;
+  align-content: start;
+  padding: 1.25rem 1.5rem;
+  border-radius: 1rem;
+  background: #214a27;
+  color: #f4f8ee;
+}
+.leader .crop { color: #f0d58c }
+.leader h2 { color: inherit; font: 1.7rem var(--font-heading) }
+.place { min-width: 1.2rem; color: var(--muted-foreground) }
+.share { display: inline-grid; grid-template-columns: clamp(4rem, 22vw, 18rem) 3rem; align-items: center; text-align: end }
+.bar { display: flex; height: 0.6rem; overflow: hidden; border-radius: 1rem; background: var(--sack); print-color-adjust: exact }
+.bar span { background: var(--primary-text) }
+
+.pair-grid { position: relative; overflow-x: auto; print-color-adjust: exact }
+.pair-grid table { display: table; width: auto; border-collapse: separate; border-spacing: 3px }
+.pair-grid th { padding: 0.25rem; border: 0; color: inherit; font-size: 1rem; text-align: center }
+.pair-grid th:first-child {
+  position: sticky;
+  inset-inline-start: 0;
+  max-width: 16rem;
+  padding-inline: 0 0.5rem;
+  background: var(--card);
+  text-align: start;
+}
+.pair-grid td { min-width: 3.6rem; height: 2.6rem; padding: 0 0.25rem; border: 0; border-radius: 0.4rem; text-align: center; white-space: nowrap }
+.ahead, .compared { background: light-dark(#c5e6bd, #24502a); font-weight: 700 }
+.behind { background: light-dark(#f9dcc9, #53301c) }
+.level { background: var(--muted) }
+.awaited { background: light-dark(#fbeeb8, #4a4016) }
+.missing { outline: 2px dashed var(--input); outline-offset: -2px; color: var(--muted-foreground) }
+.legend { --gap: 1.25rem; font-size: 0.9rem }
+.legend b { display: inline-block; width: 1.8rem; border-radius: 0.3rem; text-align: center }
+.pair-list { display: flex; flex-wrap: wrap; gap: 0.5rem; padding: 0; list-style: none }
+.pair-list li { display: flex; gap: 0.5rem; align-items: center; margin: 0; padding: 0.35rem 0.6rem; border: 1px solid var(--border); border-radius: var(--radius); font-size: 0.9rem }
+@media (max-width: 40rem) {
+  /* The standings just above give each letter's name. */
+  .pair-grid .name { display: none }
+  .pair-grid td { min-width: 2.3rem; font-size: 0.85rem }
+}

@@ -1,10 +1,12 @@
 import calls { Seen }
+import test_tabs { css }
 import server/scenarios
 import server/scenarios { TestClient }
 import ./main { play }
 import ./replies
 import ./scenes { coordinator, garden_of, grower, letters_of, open_trial, unanswered }
 import ./seeds
+import ./trials
 
 with scenarios
 
@@ -70,3 +72,60 @@ test "two answers make six results, and a gardener gets the coverage without the
     expect blind.varieties.all(variety => variety.name is none)
   })
 }
+
+// ## Through the page
+
+test "the coordinator's results show each figure, record and gap for yield" with test_tabs {
+  play(() => {
+    kale = season()
+    tab = kale.wanjiru.open_tab("/trials/{kale.id}/results")
+    expect tab.texts(css(".stats dd")) == ["2", "6", "5 of 10"]
+    expect tab.texts(css(".leader")) == kale.spell([
+      "Ahead on yield #3 @3 Won 4 of 4 head-to-heads. Only 2 households judged it, so take that as a hint.",
+      "Ahead on taste #2 @2 Won 2 of 2 head-to-heads. Only 1 household judged it, so take that as a hint.",
+    ])
+    expect rows_of(tab.texts(css(".standings td"))) == kale.spell([
+      "1 #3 @3|100%|4|0|2",
+      "2 #4 @4|50%|1|1|1",
+      "3 #1 @1|25%|1|3|2",
+      "4 #2 @2|0%|0|2|1",
+      "– #5 @5|Not judged|0|0|0",
+    ])
+    expect tab.texts(css(".pair-grid tbody th"))
+      == kale.spell(["#1 @1", "#2 @2", "#3 @3", "#4 @4", "#5 @5"])
+    expect rows_of(tab.texts(css(".pair-grid td"))) == [
+      "|1–0|0–2|0–1|?",
+      "0–1||0–1|…|…",
+      "2–0|1–0||1–0|?",
+      "1–0|…|0–1||…",
+      "?|…|?|…|",
+    ]
+    expect tab.texts(css("td.ahead")) == ["1–0", "2–0", "1–0", "1–0", "1–0"]
+    expect tab.texts(css(".gaps h3")) == ["Nobody is growing both (2)", "Waiting for an answer (3)"]
+  })
+}
+
+test "a gardener sees the gaps by letter, and the scores only once the trial closes"
+    with test_tabs {
+  play(() => {
+    kale = season()
+    tab = kale.ann.open_tab("/trials/{kale.id}/results")
+    tab.click("Taste")
+    expect tab.texts(css(".stats dd")) == ["1", "3", "3 of 10"]
+    expect rows_of(tab.texts(css(".pair-grid td")))[0] == "|1|1|…|?"
+    expect tab.texts(css(".gaps li")) == kale.spell([
+      "#1 and #5", "#3 and #5", "#1 and #4", "#2 and #4", "#2 and #5", "#3 and #4", "#4 and #5",
+    ])
+    expect tab.count(css(".leader")) == 0 and tab.count(css(".standings")) == 0
+    expect not kale.listed.any(seed => tab.screen().contains(seed.lot.name))
+
+    kale.wanjiru.send(Server.trials.close(kale.id, Seen.of(4)))
+    tab.reload()
+    expect tab.texts(css(".leader h2")) == kale.spell(["#3 @3", "#2 @2"])
+    expect rows_of(tab.texts(css(".pair-grid td")))[0] == "|0–1|1–0|?|?"
+    expect tab.texts(css(".gaps h3")) == ["Left for another season (7)"]
+  })
+}
+
+// Both tables have five cells to a row.
+fn rows_of(cells: [Text]) -> List<Text> { cells.chunks(5).map(row => row.join("|")) }

@@ -10,6 +10,7 @@ import ./households_screen
 import ./overview_screen
 import ./people_screen
 import ./reset_screens
+import ./results_screen
 import ./seeds_screen
 import ./welcome { Welcome }
 

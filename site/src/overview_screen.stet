@@ -17,6 +17,12 @@ view OverviewScreen(id: Text) at "/trials/{id}" in Shell {
   <TrialHeader trial={@trial}/>
   <div class="overview">
     <div class="stack">
+      if @trial.phase is :closed {
+        <div class="card row">
+          <h2>"The names and results are out"</h2>
+          <a class="button primary end" href="/trials/{id}/results">"See which did best"</a>
+        </div>
+      }
       if @trial.is_mine {
         <CoordinatorPanel trial={@trial}/>
       } else {
