@@ -43,7 +43,7 @@ test "a variety can't be listed twice" {
   })
 }
 
-test "26 varieties get 26 letters in no set order, and there's no room for more" {
+test "26 varieties get 26 letters in no set order, and there's no room for more" with test_tabs {
   play(() => {
     wanjiru = coordinator()
     id = wanjiru.send(Server.trials.start(kale_details()))
@@ -55,5 +55,6 @@ test "26 varieties get 26 letters in no set order, and there's no room for more"
     expect drawn != alphabet and drawn.sorted() == alphabet
     expect wanjiru.send(Server.seeds.add(id, Lot { name: "More", packets: 1 })) fails e
       and e.message.contains("room for 26")
+    expect wanjiru.open_tab("/trials/{id}/seed").count(css("tbody .letter")) == 26
   })
 }

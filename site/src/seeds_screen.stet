@@ -29,6 +29,7 @@ view SeedsScreen(id: Text) at "/trials/{id}/seed" in Shell {
 
 view SeedTable(trial_id: Text, all: List<Seed>, may_change: Bool) {
   var edited_letter = ""
+  var query = data_table.Query { page_size: 50 }  // One page holds the whole alphabet.
   live columns = [
     data_table.column("lot.name", "Variety", cell_class: "wrap"),
     data_table.column("lot.packets", "Packets"),
@@ -36,7 +37,7 @@ view SeedTable(trial_id: Text, all: List<Seed>, may_change: Bool) {
     data_table.column("left", "Left"),
     data_table.actions_column("Actions", width: 170),
   ]
-  live table = data_table.table(all, seed => seed.letter, @columns)
+  live table = data_table.table(all, seed => seed.letter, @columns, @query, on.query: @query = value)
 
   <data_table.Table
     table={@table}
