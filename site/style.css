@@ -16,6 +16,8 @@
 h1, h2, h3, p, dd { overflow-wrap: anywhere }
 h1 { font-size: clamp(1.6rem, 4vw, 2.2rem) }
 h2 { font-size: 1.3rem }
+.card form > p, form.card > p, .trial-card > *, .leader > * { margin-block: 0 }
+.stats > div, main > section { border-top: 0; padding-top: 0 }
 .typed { white-space: pre-line }
 
 .steps { display: grid; gap: 0.75rem; padding: 0; list-style: none }
@@ -33,7 +35,13 @@ h2 { font-size: 1.3rem }
 }
 
 /* Signing in */
-.welcome { display: grid; gap: 2rem 5rem; max-width: 66rem; margin-inline: auto; padding: 2rem 1.25rem }
+.welcome {
+  display: grid;
+  gap: 2rem 5rem;
+  max-width: 66rem;
+  margin-inline: auto;
+  padding: 2rem 1.25rem;
+}
 .welcome h1 { font-size: clamp(2rem, 5vw, 3.2rem); line-height: 1.1 }
 .welcome .lead { font-size: 1.2rem }
 @media (min-width: 56rem) {
@@ -50,6 +58,7 @@ fieldset[name=code] { display: contents }
 
 /* The list of trials */
 .trial-cards {
+  margin-top: 0.75rem;
   display: grid;
   grid-template-columns: repeat(auto-fill, minmax(min(19rem, 100%), 1fr));
   gap: 1rem;
@@ -61,8 +70,20 @@ fieldset[name=code] { display: contents }
 .trial-card h3 { font-size: 1.25rem }
 .trial-card h3 a { color: inherit; text-decoration: none }
 .trial-card h3 a::after { content: ""; position: absolute; inset: 0 }
-.trial-card .next { display: flex; flex-wrap: wrap; gap: 0.4rem; align-items: center; min-height: 1.8rem }
-.crop { color: var(--soil); font-size: 0.8rem; font-weight: 600; letter-spacing: 0.06em; text-transform: uppercase }
+.trial-card .next {
+  display: flex;
+  flex-wrap: wrap;
+  gap: 0.4rem;
+  align-items: center;
+  min-height: 1.8rem;
+}
+.crop {
+  color: var(--soil);
+  font-size: 0.8rem;
+  font-weight: 600;
+  letter-spacing: 0.06em;
+  text-transform: uppercase;
+}
 
 /* A trial's overview */
 .overview { display: grid; grid-template-columns: minmax(0, 1fr); gap: 1.5rem; align-items: start }
@@ -78,7 +99,13 @@ fieldset[name=code] { display: contents }
 .details-form { max-width: 46rem }
 
 /* A trial's header */
-.trial-nav { display: flex; gap: 1.5rem; overflow-x: auto; box-shadow: inset 0 -1px var(--border) }
+.trial-nav {
+  display: flex;
+  margin-top: 1rem;
+  gap: 1.5rem;
+  overflow-x: auto;
+  box-shadow: inset 0 -1px var(--border);
+}
 .trial-nav a {
   padding-block: 0.6rem;
   border-bottom: 3px solid transparent;
@@ -139,7 +166,12 @@ fieldset[name=code] { display: contents }
 .packet:last-child { rotate: 1.5deg }
 .packet svg { width: 1.6rem; height: 1.6rem }
 .packet strong { font: 700 clamp(2.6rem, 9vw, 4rem) / 1.15 var(--font-heading) }
-.packet span { padding-inline: 0.3rem; font-size: 0.85rem; font-weight: 600; overflow-wrap: anywhere }
+.packet span {
+  padding-inline: 0.3rem;
+  font-size: 0.85rem;
+  font-weight: 600;
+  overflow-wrap: anywhere;
+}
 
 /* The list of seed */
 @media (min-width: 44rem) {
@@ -184,7 +216,16 @@ fieldset[name=code] { display: contents }
 
 /* Results */
 .findings { display: grid; grid-template-columns: minmax(0, 1fr); gap: 1.25rem }
-.leaders { display: grid; grid-template-columns: repeat(auto-fit, minmax(min(18rem, 100%), 1fr)); gap: 1rem }
+.findings .stats { display: flex; flex-wrap: wrap; gap: 0.5rem clamp(1.25rem, 6vw, 4rem) }
+[role=tab] { font-size: 1.15rem; font-weight: 600 }
+.pairs { display: flex; flex-wrap: wrap; gap: 1.25rem; align-items: start }
+.pairs > * { flex: 1 1 auto; min-width: 0 }
+.pairs > .gaps { flex: 1 1 18rem }
+.leaders {
+  display: grid;
+  grid-template-columns: repeat(auto-fit, minmax(min(18rem, 100%), 1fr));
+  gap: 1rem;
+}
 .leaders:not(:has(.leader)) { display: none }
 .leader {
   display: grid;
@@ -198,8 +239,20 @@ fieldset[name=code] { display: contents }
 .leader .crop { color: #f0d58c }
 .leader h2 { color: inherit; font: 1.7rem var(--font-heading) }
 .place { min-width: 1.2rem; color: var(--muted-foreground) }
-.share { display: inline-grid; grid-template-columns: clamp(4rem, 22vw, 18rem) 3rem; align-items: center; text-align: end }
-.bar { display: flex; height: 0.6rem; overflow: hidden; border-radius: 1rem; background: var(--sack); print-color-adjust: exact }
+.share {
+  display: inline-grid;
+  grid-template-columns: clamp(4rem, 22vw, 18rem) 3rem;
+  align-items: center;
+  text-align: end;
+}
+.bar {
+  display: flex;
+  height: 0.6rem;
+  overflow: hidden;
+  border-radius: 1rem;
+  background: var(--sack);
+  print-color-adjust: exact;
+}
 .bar span { background: var(--primary-text) }
 
 .pair-grid { position: relative; overflow-x: auto; print-color-adjust: exact }
@@ -213,7 +266,15 @@ fieldset[name=code] { display: contents }
   background: var(--card);
   text-align: start;
 }
-.pair-grid td { min-width: 3.6rem; height: 2.6rem; padding: 0 0.25rem; border: 0; border-radius: 0.4rem; text-align: center; white-space: nowrap }
+.pair-grid td {
+  min-width: 3.6rem;
+  height: 2.6rem;
+  padding: 0 0.25rem;
+  border: 0;
+  border-radius: 0.4rem;
+  text-align: center;
+  white-space: nowrap;
+}
 .ahead, .compared { background: light-dark(#c5e6bd, #24502a); font-weight: 700 }
 .behind { background: light-dark(#f9dcc9, #53301c) }
 .level { background: var(--muted) }
@@ -222,9 +283,21 @@ fieldset[name=code] { display: contents }
 .legend { --gap: 1.25rem; font-size: 0.9rem }
 .legend b { display: inline-block; width: 1.8rem; border-radius: 0.3rem; text-align: center }
 .pair-list { display: flex; flex-wrap: wrap; gap: 0.5rem; padding: 0; list-style: none }
-.pair-list li { display: flex; gap: 0.5rem; align-items: center; margin: 0; padding: 0.35rem 0.6rem; border: 1px solid var(--border); border-radius: var(--radius); font-size: 0.9rem }
+.pair-list li {
+  display: flex;
+  gap: 0.5rem;
+  align-items: center;
+  margin: 0;
+  padding: 0.35rem 0.6rem;
+  border: 1px solid var(--border);
+  border-radius: var(--radius);
+  font-size: 0.9rem;
+}
 @media (max-width: 40rem) {
   /* The standings just above give each letter's name. */
   .pair-grid .name { display: none }
-  .pair-grid td { min-width: 2.3rem; font-size: 0.85rem }
+  .pair-grid { margin-inline: -0.75rem }
+  .pair-grid table { border-spacing: 2px }
+  .pair-grid th { padding-inline: 0; font-size: 0.9rem }
+  .pair-grid td { min-width: 2.1rem; height: 2.1rem; font-size: 0.8rem }
 }

@@ -37,7 +37,7 @@ pub view Shell(children: view()) in Layout {
     <header>
       <a class="brand" href="/"><Icon name={icons.sprout}/>"Three Seeds Each"</a>
       <nav aria-label="Main">
-        <a href="/" aria-current={if @section == "trials" { "page" }}>
+        <a href="/" aria-current={if @section is "trials" | "new-trial" { "page" }}>
           <Icon name={icons.leaf}/>"Trials"
         </a>
         if @is_coordinator {

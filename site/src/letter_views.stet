@@ -3,7 +3,7 @@ import icons { Icon }
 import ../../src/growing { Variety }
 
 // Each letter has a color of its own, and neighbours in the alphabet are far apart on the wheel.
-fn hue(letter: Str) -> Int { Int(letter.bytes.first() else 0) * 137 % 360 }
+fn hue(letter: Str) -> Int { Int(letter.bytes.first() else 0) * 7 % 26 * 360 / 26 }
 
 pub view LetterTag(letter: Str) {
   <span class="letter" style.--hue="{hue(letter)}">{letter}</span>
@@ -13,7 +13,9 @@ pub view LetterTag(letter: Str) {
 pub view VarietyLabel(letter: Str, varieties: List<Variety>) {
   <span class="variety">
     <LetterTag letter={letter}/>
-    if varieties.first_where(it => it.letter == letter)?.name is some(name) { <span class="name">{name}</span> }
+    if varieties.first_where(it => it.letter == letter)?.name is some(name) {
+      <span class="name">{name}</span>
+    }
   </span>
 }
 

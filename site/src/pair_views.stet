@@ -64,7 +64,12 @@ pub view PairGrid(varieties: List<Variety>, findings: Findings, is_final: Bool) 
               <th scope="row"><VarietyLabel letter={row.letter} varieties={varieties}/></th>
               for column in varieties {
                 if @cells.get((row.letter, column.letter)) is some(cell) {
-                  <td class={cell.tone} title="{row.letter} against {column.letter}: {cell.meaning}">{cell.mark}</td>
+                  <td
+                    class={cell.tone}
+                    title="{row.letter} against {column.letter}: {cell.meaning}"
+                  >
+                    {cell.mark}
+                  </td>
                 } else {
                   <td></td>
                 }
@@ -75,7 +80,9 @@ pub view PairGrid(varieties: List<Variety>, findings: Findings, is_final: Bool) 
       </table>
     </div>
     <p class="row legend">
-      if not is_final { <span><b class="awaited">"…"</b>" Waiting for an answer"</span> }
+      if not is_final {
+        <span><b class="awaited">"…"</b>" Waiting for an answer"</span>
+      }
       <span><b class="missing">"?"</b>" No comparison"</span>
     </p>
   </div>
@@ -91,8 +98,16 @@ pub view Gaps(varieties: List<Variety>, findings: Findings, is_final: Bool) {
     } else if is_final {
       <PairList heading="Left for another season" pairs={@gaps} varieties={varieties}/>
     } else {
-      <PairList heading="Nobody is growing both" pairs={@gaps.filter(pair => pair.awaited == 0)} varieties={varieties}/>
-      <PairList heading="Waiting for an answer" pairs={@gaps.filter(pair => pair.awaited > 0)} varieties={varieties}/>
+      <PairList
+        heading="Nobody is growing both"
+        pairs={@gaps.filter(pair => pair.awaited == 0)}
+        varieties={varieties}
+      />
+      <PairList
+        heading="Waiting for an answer"
+        pairs={@gaps.filter(pair => pair.awaited > 0)}
+        varieties={varieties}
+      />
     }
   </div>
 }

@@ -28,7 +28,13 @@ view ResultsScreen(id: Text, edit question: Question = :yield) at "/trials/{id}/
     </p>
   }
   <Leaders survey={@survey} is_final={@is_closed}/>
-  <tabs.Tabs id="question" aria-label="Question" items={Question.all} selected={@question} on.select={@question = value}>
+  <tabs.Tabs
+    id="question"
+    aria-label="Question"
+    items={Question.all}
+    selected={@question}
+    on.select={@question = value}
+  >
     view label(choice) { {wording.title(choice)} }
   </tabs.Tabs>
   <tabs.Panel id="question" class="findings">
@@ -45,12 +51,15 @@ view QuestionFindings(varieties: List<Variety>, findings: Findings, is_final: Bo
   }
 
   compared = findings.pairs.count(pair => pair.compared > 0)
+
   <dl class="stats">
     <div><dt>"Answers"</dt><dd>"{findings.answers}"</dd></div>
     <div><dt>"Head-to-heads"</dt><dd>"{findings.pairs.sum(pair => pair.compared)}"</dd></div>
     <div><dt>"Pairs compared"</dt><dd>"{compared} of {findings.pairs.size}"</dd></div>
   </dl>
   if findings.scores is some(scores) { <Standings varieties={varieties} scores={scores}/> }
-  <PairGrid varieties={varieties} findings={findings} is_final={is_final}/>
-  <Gaps varieties={varieties} findings={findings} is_final={is_final}/>
+  <div class="pairs">
+    <PairGrid varieties={varieties} findings={findings} is_final={is_final}/>
+    <Gaps varieties={varieties} findings={findings} is_final={is_final}/>
+  </div>
 }

@@ -37,7 +37,8 @@ view SeedTable(trial_id: Text, all: List<Seed>, may_change: Bool) {
     data_table.column("left", "Left"),
     data_table.actions_column("Actions", width: 170),
   ]
-  live table = data_table.table(all, seed => seed.letter, @columns, @query, on.query: @query = value)
+  live table =
+    data_table.table(all, seed => seed.letter, @columns, @query, on.query: @query = value)
 
   <data_table.Table
     table={@table}

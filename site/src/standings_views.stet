@@ -62,20 +62,21 @@ pub view Standings(varieties: List<Variety>, scores: Scores) {
   })
 
   live columns = [
-    data_table.column("place", "Variety", cell_class: "wrap"),
+    data_table.column("letter", "Variety", cell_class: "wrap"),
     data_table.column("percent", "Share won"),
     data_table.column("won", "Won"),
     data_table.column("lost", "Lost"),
-    data_table.column("households", "Judged by"),
+    data_table.column("households", "Households", cell_class: "wide-only"),
   ]
-  live table = data_table.table(@rows, row => row.letter, @columns, @query, on.query: @query = value)
+  live table =
+    data_table.table(@rows, row => row.letter, @columns, @query, on.query: @query = value)
 
   <div class="card stack standings">
     <h2>"Standings"</h2>
     <data_table.Table table={@table} label="Varieties, best first">
       view cell(row, field) {
         match field {
-          "place" => <span class="variety">
+          "letter" => <span class="variety">
             <span class="place">
               if row.place is some(place) { "{place}" } else { "–" }
             </span>

@@ -4,13 +4,12 @@ import ../../src/trials { Phase, Summary }
 
 pub view TrialHeader(trial: Summary) {
   <title>{trial.details.title}</title>
-  <header class="trial-header">
-    <hgroup>
-      <h1>{trial.details.title}</h1>
-      <p>"{trial.details.crop} · run by {trial.coordinator}"</p>
-    </hgroup>
-    <PhaseBadge phase={trial.phase}/>
-  </header>
+  <hgroup>
+    <h1>{trial.details.title}</h1>
+    <p class="row">
+      <PhaseBadge phase={trial.phase}/>"{trial.details.crop} · run by {trial.coordinator}"
+    </p>
+  </hgroup>
   <nav class="trial-nav" aria-label="This trial">
     <a href="/trials/{trial.id}" aria-current={current("")}>"Overview"</a>
     if trial.is_mine {
