@@ -1,21 +1,40 @@
+import calls { Edit, Seen }
 import server/access_test { Customer }
-import server/scenarios { anonymous }
+import server/scenarios { TestClient, anonymous }
 import server/two_worlds
 import ./account { joined, signed_in }
 import ./main { play }
 import ./people { invited }
+import ./growing
+import ./households { Place }
+import ./replies
+import ./scenes { coordinator, garden_of, grower, kale_details, letters_of, open_trial, unanswered }
+import ./seeds { Lot }
+import ./trials { Details }
 
 // This fails if a user can see or change what's another's, or use what's only for staff. It finds
 // each export by itself. What the app is meant to share is listed here.
-test "each route keeps users apart" with scenarios {
+test "each route for accounts keeps users apart" with scenarios {
   set_time_limit(5m)
   access_test.run(play, set_up_users, [
     :shared("/_calls/account/join"),
     :shared("/_calls/reset/*"),
+    // The next test has these.
+    :untested("/_calls/trials/* /_calls/seeds/* /_calls/households/*"),
+    :untested("/_calls/growing/* /_calls/replies/* /_calls/results/*"),
   ])
 }
 
-// The test above lets a `:shared` route send anything. This one plays a scene twice, changing only
+test "each route for trials keeps one trial's people out of another's" with scenarios {
+  set_time_limit(10m)
+  access_test.run(play, set_up_trial, [
+    // Anyone may look at a trial and join it. blindness.tests has what these must still hide.
+    :shared("/_calls/trials/list /_calls/trials/one /_calls/results/survey /_calls/growing/join"),
+    :untested("/_calls/account/* /_calls/people/* /_calls/reset/*"),
+  ])
+}
+
+// The tests above let a `:shared` route send anything. This one plays a scene twice, changing only
 // a secret, and fails if any route then sends an outsider something different.
 test "only staff can tell what a member's email address is" with scenarios {
   set_time_limit(5m)
@@ -50,4 +69,73 @@ fn set_up_users(name: Str) -> Customer {
     refused: [(signed_out, "/_calls/account/my_name"), (clerk, only_for_admins)],
     leavers: [(leaver, admin.new_call(Server.people.set_disabled(leaver_id, true)))],
   }
+}
+
+// A coordinator with a draft and a running trial, in which one gardener has replied, one has
+// collected and one has only joined.
+fn set_up_trial(name: Str) -> Customer {
+  owner = coordinator(name)
+  id = open_trial(owner, [9, 9, 9])
+  _ = owner.send(Server.seeds.add(id, Lot { name: "{name} kale", packets: 0 }))
+  _ = owner.send(Server.trials.start(Details { ..kale_details(), title: "{name} draft" }))
+  (replier, collector, joiner) =
+    (grower("ann-{name}", id), grower("bo-{name}", id), grower("cy-{name}", id))
+  (a, b, _) = letters_of(replier, id)
+  replier.send(Server.replies.answer(id, :yield, unanswered(), a, b))
+  _ = replier.send(Server.replies.write_note(id, Edit.of("", "{name} had aphids")))
+  collector.send(Server.growing.collect(id, Seen.of(garden_of(collector, id).varieties)))
+  own_order = replier.send(Server.replies.mine(id)).answers[0].order
+  replier.send(Server.replies.answer(id, :taste, unanswered(), a, b))
+  replier.send(Server.replies.take_back(id, :taste, Seen.of(own_order)))
+  run_past_trial(owner, joiner)
+  Customer { people: [owner, replier, collector, joiner] }
+}
+
+// Sends the calls whose arguments the test can't work out for itself.
+fn run_past_trial(owner: TestClient, gardener: TestClient) {
+  id = open_trial(owner, [1, 1, 1])
+  gardener.send(Server.growing.join(id, "Kibera"))
+  gardener.send(Server.growing.leave(id, Seen.of(garden_of(gardener, id).varieties)))
+  gardener.send(Server.growing.join(id, "Kibera"))
+  place = owner.send(Server.households.list(id))[0].place
+  owner.send(Server.households.hand_over(id, Seen.of(place)))
+  owner.send(Server.households.undo_handover(id, Seen.of(Place { ..place, status: :growing })))
+  owner.send(Server.households.release(id, Seen.of(place)))
+  owner.send(Server.trials.close(id, Seen.of(0)))
+}
+
+test "nobody else can use a coordinator's screens or buttons, even an admin" with scenarios {
+  play(() => {
+    ((wanjiru, wanjiru_id), admin) = (invited("wanjiru", :coordinator), signed_in("admin"))
+    id = open_trial(wanjiru, [5, 5, 5])
+    (ann, otieno) = (grower("ann", id), coordinator("otieno"))
+    seed = wanjiru.send(Server.seeds.list(id))[0]
+    place = Seen.of(wanjiru.send(Server.households.list(id))[0].place)
+
+    // Nor can she, once she has lost the role.
+    admin.send(Server.people.set_role(wanjiru_id, :gardener))
+    expect wanjiru.post_call(Server.growing.join(id, "Kibera")).status() == 403
+    for other in [copy ann, copy otieno, copy wanjiru] {
+      expect other.post_call(Server.trials.close(id, Seen.of(1))).status() == 403
+    }
+
+    for other in [ann, otieno, wanjiru, admin] {
+      refusals = [
+        other.post_call(Server.trials.change(id, Edit.of(kale_details(), kale_details()))),
+        other.post_call(Server.trials.open(id)),
+        other.post_call(Server.trials.delete(id, Seen.of(kale_details()))),
+        other.post_call(Server.seeds.list(id)),
+        other.post_call(Server.seeds.add(id, seed.lot)),
+        other.post_call(Server.seeds.change(id, seed.letter, Edit.of(seed.lot, seed.lot))),
+        other.post_call(Server.seeds.remove(id, seed.letter, Seen.of(seed.lot))),
+        other.post_call(Server.households.list(id)),
+        other.post_call(Server.households.hand_over(id, place)),
+        other.post_call(Server.households.undo_handover(id, place)),
+        other.post_call(Server.households.release(id, place)),
+      ]
+      for refusal in refusals {
+        expect refusal.contains("That's only for this trial's coordinator.")
+      }
+    }
+  })
 }
