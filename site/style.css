@@ -178,6 +178,20 @@ fieldset[name=code] { display: contents }
   .add-seed { display: grid; grid-template-columns: 1fr 12rem auto; align-items: start }
   .add-seed > button { margin-top: 1.9rem }
 }
+.labels { display: grid; grid-template-columns: repeat(auto-fill, minmax(6.5rem, 1fr)); padding: 0 }
+.labels li {
+  display: grid;
+  margin: 0 -1px -1px 0;
+  padding: 0.5rem;
+  border: 1px dashed var(--input);
+  break-inside: avoid;
+  overflow-wrap: anywhere;
+  text-align: center;
+}
+.labels strong { font: 700 2.6rem / 1.1 var(--font-heading) }
+@media print {
+  .screen-only { display: none }
+}
 
 /* Answering */
 .questions {

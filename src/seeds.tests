@@ -1,7 +1,7 @@
 import test_tabs { css }
 import server/scenarios
 import ./main { play }
-import ./scenes { coordinator, kale_details }
+import ./scenes { coordinator, kale_details, open_trial }
 import ./trials
 
 with scenarios
@@ -56,5 +56,19 @@ test "26 varieties get 26 letters in no set order, and there's no room for more"
     expect wanjiru.send(Server.seeds.add(id, Lot { name: "More", packets: 1 })) fails e
       and e.message.contains("room for 26")
     expect wanjiru.open_tab("/trials/{id}/seed").count(css("tbody .letter")) == 26
+  })
+}
+
+test "the labels have a letter for each packet, up to 100, and no names" with test_tabs {
+  play(() => {
+    wanjiru = coordinator()
+    id = open_trial(wanjiru, [0, 1, 3, 101])
+    tab = wanjiru.open_tab("/trials/{id}/seed")
+    tab.click("Packet labels")
+    printed = tab.texts(css(".labels strong"))
+    by_size = wanjiru.send(Server.seeds.list(id)).sorted_by(seed => seed.lot.packets)
+    expect by_size.map(seed => printed.count(letter => letter == seed.letter)) == [0, 1, 3, 100]
+    expect tab.is_visible("This has up to 100 of each letter. Print it again for more.")
+    expect not by_size.any(seed => tab.screen().contains(seed.lot.name))
   })
 }

@@ -7,6 +7,7 @@ import ./account_screen
 import ./details_screens
 import ./home_screen
 import ./households_screen
+import ./labels_screen
 import ./overview_screen
 import ./people_screen
 import ./reset_screens

@@ -25,6 +25,9 @@ view SeedsScreen(id: Text) at "/trials/{id}/seed" in Shell {
     <AddForm trial_id={id}/>
   }
   <SeedTable trial_id={id} all={@all} may_change={@may_change}/>
+  if @may_change and not @all.is_empty() {
+    <p><a class="button" href="/trials/{id}/labels"><Icon name={icons.printer}/>"Packet labels"</a></p>
+  }
 }
 
 view SeedTable(trial_id: Text, all: List<Seed>, may_change: Bool) {
