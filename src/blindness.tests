@@ -3,7 +3,6 @@
 import calls { Edit, Seen }
 import server/scenarios
 import server/two_worlds
-import ./account { signed_in }
 import ./growing
 import ./letters { Letter }
 import ./main { play }

@@ -127,5 +127,19 @@ test "a gardener sees the gaps by letter, and the scores only once the trial clo
   })
 }
 
+test "the spreadsheet has each pair's record for each question" with test_tabs {
+  play(() => {
+    kale = season()
+    expect not kale.ann.open_tab("/trials/{kale.id}/results")
+      .is_visible("Download as a spreadsheet")
+    tab = kale.wanjiru.open_tab("/trials/{kale.id}/results")
+    tab.click("Download as a spreadsheet")
+    lines = tab.downloads()[0].text().lines().map(line => Text(line))
+    expect lines.size == 21 and lines[0].ends_with("Question,Variety,Against,Won,Lost")
+    expect lines[1..3] == kale.spell(["yield,@1,@2,1,0", "yield,@1,@3,0,2"])
+    expect lines[10..12] == kale.spell(["yield,@4,@5,0,0", "taste,@1,@2,0,1"])
+  })
+}
+
 // Both tables have five cells to a row.
 fn rows_of(cells: [Text]) -> List<Text> { cells.chunks(5).map(row => row.join("|")) }

@@ -21,7 +21,9 @@ view LabelsScreen(id: Text) at "/trials/{id}/labels" in Shell {
     <button class="primary" on.click={Window.print()}><Icon name={icons.printer}/>"Print"</button>
   </header>
   if @all.any(seed => seed.lot.packets > most_per_variety) {
-    <p class="alert screen-only">"This has up to {most_per_variety} of each letter. Print it again for more."</p>
+    <p class="alert screen-only">
+      "This has up to {most_per_variety} of each letter. Print it again for more."
+    </p>
   }
   <ul class="labels">
     for seed in @all {

@@ -7,6 +7,7 @@ import ../../src/results { Findings }
 import ../../src/trials
 import ./layout { Shell }
 import ./pair_views { Gaps, PairGrid }
+import ./spreadsheet { DownloadButton }
 import ./standings_views { Leaders, Standings }
 import ./trial_header { TrialHeader }
 import ./wording
@@ -42,6 +43,7 @@ view ResultsScreen(id: Text, edit question: Question = :yield) at "/trials/{id}/
       <QuestionFindings varieties={@survey.varieties} findings={findings} is_final={@is_closed}/>
     }
   </tabs.Panel>
+  <DownloadButton title={@trial.details.title} survey={@survey}/>
 }
 
 view QuestionFindings(varieties: List<Variety>, findings: Findings, is_final: Bool) {

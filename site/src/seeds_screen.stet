@@ -26,7 +26,9 @@ view SeedsScreen(id: Text) at "/trials/{id}/seed" in Shell {
   }
   <SeedTable trial_id={id} all={@all} may_change={@may_change}/>
   if @may_change and not @all.is_empty() {
-    <p><a class="button" href="/trials/{id}/labels"><Icon name={icons.printer}/>"Packet labels"</a></p>
+    <p>
+      <a class="button" href="/trials/{id}/labels"><Icon name={icons.printer}/>"Packet labels"</a>
+    </p>
   }
 }
 
