@@ -122,6 +122,7 @@ test "nobody else can use a coordinator's screens or buttons, even an admin" wit
     for other in [ann, otieno, wanjiru, admin] {
       refusals = [
         other.post_call(Server.trials.change(id, Edit.of(kale_details(), kale_details()))),
+        other.post_call(Server.trials.details_to_edit(id)),
         other.post_call(Server.trials.open(id)),
         other.post_call(Server.trials.delete(id, Seen.of(kale_details()))),
         other.post_call(Server.seeds.list(id)),

@@ -79,6 +79,10 @@ export mutation start(edit db: State, edit tx: Tx, details: Details) -> Text {
   id
 }
 
+export query details_to_edit(user: User, db: State, id: Text) -> Details {
+  access.trial_to_change(db, access.reader(user), id).details
+}
+
 export mutation change(edit db: State, edit tx: Tx, id: Text, edited: Edit<Details>) -> Details {
   trial = access.trial_to_change(db, access.writer(tx), id)
   details = edited.over(trial.details)

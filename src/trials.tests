@@ -23,6 +23,9 @@ test "a coordinator starts a draft, mends its dates, edits it and deletes it" wi
 
     tab.type("Replies due", "2027-06-01")
     tab.click("Save draft")
+    tab.type("New variety", "Giant")
+    tab.type("How many packets", "5")
+    tab.click("Add variety")
     tab.click("Overview")
     tab.click("Edit details")
     tab.type("How to grow them", "Water daily.")

@@ -30,8 +30,8 @@ view NewTrialScreen() at "/new-trial" in Shell {
 }
 
 view EditTrialScreen(id: Text) at "/trials/{id}/edit" in Shell {
-  live trial = await Server.trials.one(id)
-  var draft = Draft.of(@trial.details)
+  live details = await Server.trials.details_to_edit(id)
+  var draft = Draft.of(@details)
 
   <title>"Edit details"</title>
   <h1>"Edit details"</h1>

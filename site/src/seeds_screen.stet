@@ -1,4 +1,5 @@
-// The coordinator's list of seed, which is also the key to the letters.
+// The coordinator's list of seed, which is also the key to the letters. Its forms keep no
+// typing on the device, which a gardener may borrow.
 import calls
 import editing { Draft }
 import icons { Icon }
@@ -97,6 +98,7 @@ view AddForm(trial_id: Text) {
 
   <form
     class="card add-seed"
+    data-never-store=""
     edits={edit @draft}
     key={trial_id}
     on.submit={
@@ -123,6 +125,7 @@ view LotEditor(trial_id: Text, seed: Seed, on.close) {
 
   <dialog.Dialog aria-label="Edit variety {seed.letter}" on.close={on.close()}>
     <form
+      data-never-store=""
       edits={edit @draft}
       key={seed.letter}
       on.submit={
