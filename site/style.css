@@ -308,6 +308,8 @@ fieldset[name=code] { display: contents }
   font-size: 0.9rem;
 }
 @media (max-width: 40rem) {
+  .share { grid-template-columns: 4rem 2.8rem }
+
   /* The standings just above give each letter's name. */
   .pair-grid .name { display: none }
   .pair-grid { margin-inline: -0.75rem }

@@ -117,3 +117,17 @@ test "the coordinator sees a failed crop and its note, and each answer as it com
     }
   })
 }
+
+test "choices that weren't saved stay with their own question through a reload" with test_tabs {
+  play(() => {
+    id = open_trial(coordinator(), [1, 1, 1])
+    ann = grower("ann", id)
+    (a, _, _) = letters_of(ann, id)
+    tab = ann.open_tab("/trials/{id}")
+    tab.click("I have my packets")
+    tab.click("Best taste: {a}")
+    tab.reload()
+    expect not tab.is_checked("Best yield: {a}")
+    expect tab.is_checked("Best taste: {a}")
+  })
+}
