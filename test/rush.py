@@ -1,0 +1,116 @@
+#!/usr/bin/env python3
+"""Starts the built server with a trial of 26 varieties, and has more gardeners than it has seed
+for sign up at the same moment. Unlike a scene, this runs on several real cores."""
+import collections
+import concurrent.futures
+import datetime
+import http.client
+import json
+import os
+import re
+import socket
+import subprocess
+import tempfile
+import time
+
+VARIETIES, PACKETS, GARDENERS = 26, 2, 24
+PASSWORD = "sukuma-for-the-test"
+
+
+class Person:
+    def __init__(self, port):
+        self.port, self.cookie = port, ""
+
+    def post(self, export, **arguments):
+        connection = http.client.HTTPConnection("127.0.0.1", self.port, timeout=30)
+        headers = {
+            "content-type": "application/json",
+            "origin": f"http://127.0.0.1:{self.port}",
+            "cookie": self.cookie,
+        }
+        connection.request("POST", f"/_calls/{export}", json.dumps(arguments), headers)
+        reply = connection.getresponse()
+        if cookies := reply.headers.get_all("set-cookie"):
+            self.cookie = "; ".join(cookie.split(";")[0] for cookie in cookies)
+        body = json.loads(reply.read() or "null")
+        connection.close()
+        return reply.status, body
+
+    def call(self, export, **arguments):
+        status, body = self.post(export, **arguments)
+        assert status == 200, (export, status, body)
+        return body
+
+
+def wait_for(find):
+    for _ in range(600):
+        if found := find():
+            return found
+        time.sleep(0.05)
+    raise TimeoutError("the server didn't answer")
+
+
+def is_listening(port):
+    with socket.socket() as probe:
+        return probe.connect_ex(("127.0.0.1", port)) == 0
+
+
+def new_gardener(port, log_path, number):
+    """With SMTP=log, the server logs each code that it would have mailed."""
+    def new_codes():
+        with open(log_path) as log:
+            return re.findall(r"(?<![\w-])\w{4}-\w{4}-\w{4}(?![\w-])", log.read())[number:]
+
+    gardener = Person(port)
+    account = dict(name=f"Gardener {number}", email=f"g{number}@example.com", password=PASSWORD)
+    gardener.call("account/join", code=None, **account)
+    gardener.call("account/join", code=wait_for(new_codes)[0], **account)
+    return gardener
+
+
+def open_trial(admin):
+    day = str(datetime.date.today() + datetime.timedelta(days=7))
+    details = dict(title="Rush", crop="Kale", pickup="Hall", instructions="")
+    trial = admin.call("trials/start", details=dict(details, join_by=day, reply_by=day))
+    for number in range(VARIETIES):
+        admin.call("seeds/add", trial_id=trial, lot=dict(name=f"Kale {number}", packets=PACKETS))
+    admin.call("trials/open", id=trial)
+    return trial
+
+
+def rush(port, log_path):
+    admin = Person(port)
+    admin.call("account/sign_in", email="admin@example.com", password=PASSWORD)
+    trial = open_trial(admin)
+    gardeners = [new_gardener(port, log_path, number) for number in range(GARDENERS)]
+    with concurrent.futures.ThreadPoolExecutor(GARDENERS) as pool:
+        replies = pool.map(lambda it: it.post("growing/join", trial_id=trial, area="K"), gardeners)
+        refusals = [body["message"] for status, body in replies if status != 200]
+
+    # The 52 packets serve 17 households, and one is left over.
+    assert refusals == ["Sorry, the last packets have been taken."] * 7, refusals
+    gardens = filter(None, (it.call("growing/mine", trial_id=trial) for it in gardeners))
+    held = collections.Counter(it["letter"] for garden in gardens for it in garden["varieties"])
+    assert sorted(held.values()) == [1] + [2] * 25, held
+
+
+def main():
+    port = int(os.environ["PORT"])
+    with tempfile.TemporaryDirectory() as folder, open(f"{folder}/log", "w") as log:
+        settings = dict(
+            os.environ,
+            SMTP="log",
+            DATA=f"{folder}/data",
+            ADMIN_EMAIL="admin@example.com",
+            ADMIN_PASSWORD=PASSWORD,
+        )
+        server = subprocess.Popen([os.environ["PROGRAM"]], env=settings, stdout=log, stderr=log)
+        try:
+            wait_for(lambda: is_listening(port))
+            rush(port, log.name)
+        finally:
+            server.terminate()
+            server.wait()
+
+
+main()
