@@ -9,111 +9,144 @@ pub State is saved_state.Stored {
 
   fn rules(before: State, after: State, edit tx: saved_state.Tx) {
     // A new table won't compile until it's listed here.
-    State { names, trials, packets, variety_names, households, answers, notes } = after
-    is_coordinator = tx.role >= Role.coordinator.rank()
+    State { names, trials: _, packets: _, variety_names: _, households, answers, notes: _ } = after
 
     only_own_name = names.all_changes(before.names, (member_id, _, _) => member_id == tx.user_id)
-    tx.guard_rule("only a coordinator can set someone else's name", only_own_name or is_coordinator)
+    tx.guard_rule(
+      "only a coordinator can set someone else's name",
+      only_own_name or is_coordinator(tx),
+    )
 
-    only_own_trials = trials.all_changes(before.trials, (_, old_trial, new_trial) => {
-      (is_coordinator and is_own(old_trial, tx.user_id) and is_own(new_trial, tx.user_id))
-        or (tx.role >= Role.admin.rank() and only_closes(old_trial, new_trial))
-    })
+    kept_trials =
+      tx.keeps_rule("only its coordinator changes a trial", only_own_trials(before, after, tx))
+    proved require kept_trials
 
-    kept_own_trials = tx.keeps_rule("only its coordinator changes a trial", only_own_trials)
-    proved require kept_own_trials
-
-    stages_in_order = trials.all_changes(before.trials, (_, old_trial, new_trial) => {
-      may_follow(old_trial?.stage, new_trial?.stage)
-    })
-
-    kept_stages = tx.keeps_rule("a trial only moves forward", stages_in_order)
+    kept_stages = tx.keeps_rule("a trial only moves forward", stages_in_order(before, after))
     proved require kept_stages
 
-    only_own_seed = packets.all_changes(before.packets, (key, _, _) => before.may_run(key.0, tx))
-      and variety_names.all_changes(before.variety_names, (key, _, _) => before.may_run(key.0, tx))
-    kept_own_seed =
-      tx.keeps_rule("only its coordinator changes a trial's seed, until it closes", only_own_seed)
-    proved require kept_own_seed
+    kept_seed = tx.keeps_rule(
+      "only its coordinator changes a trial's seed, until it closes",
+      only_own_seed(before, after, tx),
+    )
+    proved require kept_seed
 
-    fair_sign_ups = households.all_changes(before.households, (key, old_row, _) => {
-      old_row is not none or (key.1 == tx.user_id and before.may_join(key.0, tx))
-    })
-
-    kept_sign_ups = tx.keeps_rule("gardeners sign themselves up, in time", fair_sign_ups)
+    kept_sign_ups =
+      tx.keeps_rule("gardeners sign themselves up, in time", fair_sign_ups(before, after, tx))
     proved require kept_sign_ups
 
-    only_own_household = households.all_changes(before.households, (key, _, _) => {
-      before.is_running(key.0) and (key.1 == tx.user_id or before.may_run(key.0, tx))
-    })
-
-    kept_own_household = tx.keeps_rule(
+    kept_households = tx.keeps_rule(
       "only its gardener or coordinator changes a household, while the trial runs",
-      only_own_household,
+      only_own_households(before, after, tx),
     )
-    proved require kept_own_household
+    proved require kept_households
 
-    packets_stay = households.all_changes(before.households, (_, old_row, new_row) => {
-      previous = old_row else return true
-      if new_row is some(next) { next.trio == previous.trio } else { previous.status is :reserved }
-    })
-
-    kept_packets = tx.keeps_rule("packets aren't swapped, or returned once collected", packets_stay)
+    kept_packets = tx.keeps_rule(
+      "packets aren't swapped, or returned once collected",
+      packets_stay(before, after),
+    )
     proved require kept_packets
 
-    only_own_replies = answers.all_changes(
-      before.answers,
-      (key, _, _) => before.may_reply(key.0, key.1, tx),
+    kept_replies = tx.keeps_rule(
+      "only its gardener changes a reply, while the trial runs",
+      only_own_replies(before, after, tx),
     )
-      and notes.all_changes(before.notes, (key, _, note) => {
-        before.may_reply(key.0, key.1, tx) or (note is none and not households.has(key))
-      })
+    proved require kept_replies
 
-    kept_own_replies =
-      tx.keeps_rule("only its gardener changes a reply, while the trial runs", only_own_replies)
-    proved require kept_own_replies
-
+    // This stays here because a helper that could read any answer could be called by a query too.
     judges_own_crop = answers.all_changes(before.answers, (key, _, new_row) => {
       stored = new_row else return true
       ranked = stored.read(private_rows.read_as(key.1)) else return false
       households.get((key.0, key.1)) is some(household) and household.can_give(ranked)
     })
 
-    judged_crop_stays = households.all_changes(before.households, (key, old_row, new_row) => {
-      old_row?.status != :growing
-        or new_row?.status == :growing
-        or after.answer_count(key.0, key.1) == 0
-    })
-
     kept_answers = tx.keeps_rule(
       "an answer ranks the three that its household grew",
-      judges_own_crop and judged_crop_stays,
+      judges_own_crop and judged_crops_stay(before, after),
     )
     proved require kept_answers
   }
 
-  // These also hold of the rows that the server starts with.
+  // This also holds of the rows that the server starts with.
   fn invariants(before: State, after: State, edit checks: saved_state.Checks) {
-    State { packets, households, .. } = after
-
-    // Stock can run short in two ways: a household takes packets, or their count is lowered.
-    takes_from_stock = households.all_changes(before.households, (key, old_row, new_row) => {
-      trio = new_row?.trio else return true
-      old_row?.trio == trio
-        or (after.has_enough(key.0, trio.first)
-          and after.has_enough(key.0, trio.second)
-          and after.has_enough(key.0, trio.third))
-    })
-
-    covers_given =
-      packets.all_changes(before.packets, (key, _, _) => after.has_enough(key.0, key.1))
-    kept_stock = checks.keeps_rule(
-      "no more packets are given out than exist",
-      takes_from_stock and covers_given,
-    )
+    kept_stock =
+      checks.keeps_rule("no more packets are given out than exist", within_stock(before, after))
     proved require kept_stock
   }
 }
+
+// ## What each rule tests
+// In every key that has several parts, the first is the trial's id.
+
+fn only_own_trials(before: State, after: State, tx: saved_state.Tx) -> Bool {
+  after.trials.all_changes(before.trials, (_, old_trial, new_trial) => {
+    (is_coordinator(tx) and is_own(old_trial, tx.user_id) and is_own(new_trial, tx.user_id))
+      or (tx.role >= Role.admin.rank() and only_closes(old_trial, new_trial))
+  })
+}
+
+fn stages_in_order(before: State, after: State) -> Bool {
+  after.trials.all_changes(before.trials, (_, old_trial, new_trial) => {
+    may_follow(old_trial?.stage, new_trial?.stage)
+  })
+}
+
+fn only_own_seed(before: State, after: State, tx: saved_state.Tx) -> Bool {
+  State { packets, variety_names, .. } = after
+  packets.all_changes(before.packets, (key, _, _) => before.may_run(key.0, tx))
+    and variety_names.all_changes(before.variety_names, (key, _, _) => before.may_run(key.0, tx))
+}
+
+fn fair_sign_ups(before: State, after: State, tx: saved_state.Tx) -> Bool {
+  after.households.all_changes(before.households, (key, old_row, _) => {
+    old_row is not none or (key.1 == tx.user_id and before.may_join(key.0, tx))
+  })
+}
+
+fn only_own_households(before: State, after: State, tx: saved_state.Tx) -> Bool {
+  after.households.all_changes(before.households, (key, _, _) => {
+    before.is_running(key.0) and (key.1 == tx.user_id or before.may_run(key.0, tx))
+  })
+}
+
+fn packets_stay(before: State, after: State) -> Bool {
+  after.households.all_changes(before.households, (_, old_row, new_row) => {
+    previous = old_row else return true
+    if new_row is some(next) { next.trio == previous.trio } else { previous.status is :reserved }
+  })
+}
+
+// A note also goes when its household does.
+fn only_own_replies(before: State, after: State, tx: saved_state.Tx) -> Bool {
+  after.answers.all_changes(before.answers, (key, _, _) => before.may_reply(key.0, key.1, tx))
+    and after.notes.all_changes(before.notes, (key, _, note) => {
+      before.may_reply(key.0, key.1, tx) or (note is none and not after.households.has(key))
+    })
+}
+
+fn judged_crops_stay(before: State, after: State) -> Bool {
+  after.households.all_changes(before.households, (key, old_row, new_row) => {
+    stops_growing = old_row?.status == :growing and new_row?.status != :growing
+    not stops_growing or after.answer_count(key.0, key.1) == 0
+  })
+}
+
+// Stock can run short in two ways: a household takes packets, or their count is lowered.
+fn within_stock(before: State, after: State) -> Bool {
+  takes_from_stock = after.households.all_changes(before.households, (key, old_row, new_row) => {
+    trio = new_row?.trio else return true
+    old_row?.trio == trio
+      or (after.has_enough(key.0, trio.first)
+        and after.has_enough(key.0, trio.second)
+        and after.has_enough(key.0, trio.third))
+  })
+
+  takes_from_stock
+    and after.packets.all_changes(before.packets, (key, _, _) => after.has_enough(key.0, key.1))
+}
+
+// ## Helpers
+
+fn is_coordinator(tx: saved_state.Tx) -> Bool { tx.role >= Role.coordinator.rank() }
 
 fn State.has_enough(self, trial_id: Str, letter: Letter) -> Bool {
   @households.count_by(it => it.holding, (trial_id, letter))
@@ -140,9 +173,7 @@ fn Household.can_give(self, ranked: Ranking) -> Bool {
 
 fn State.may_run(self, trial_id: Str, tx: saved_state.Tx) -> Bool {
   trial = @trials.get(trial_id) else return false
-  trial.coordinator_id == tx.user_id
-    and tx.role >= Role.coordinator.rank()
-    and trial.stage != :closed
+  trial.coordinator_id == tx.user_id and is_coordinator(tx) and trial.stage != :closed
 }
 
 fn is_own(trial: Trial?, user_id: Str) -> Bool { trial is none or trial?.coordinator_id == user_id }
