@@ -1,7 +1,9 @@
+import calls { Edit }
 import test_tabs { css }
 import server/scenarios
 import ./growing
 import ./main { play }
+import ./replies
 import ./scenes { coordinator, garden_of, grower, open_trial }
 
 with scenarios
@@ -56,5 +58,22 @@ test "packets aren't released once they're collected, even from a list that's ou
     current = Seen.of(Place { ..stale, status: :growing })
     expect wanjiru.send(Server.households.release(id, current)) fails e
       and e.message.contains("have been collected")
+  })
+}
+
+test "a note goes with its household, whether they leave or are released" {
+  play(() => {
+    wanjiru = coordinator()
+    id = open_trial(wanjiru, [1, 1, 1])
+    ann = grower("ann", id)
+    _ = ann.send(Server.replies.write_note(id, Edit.of("", "I'll be late.")))
+    if each(true, false) {
+      ann.send(Server.growing.leave(id, Seen.of(garden_of(ann, id).varieties)))
+    } else {
+      place = wanjiru.send(Server.households.list(id))[0].place
+      wanjiru.send(Server.households.release(id, Seen.of(place)))
+    }
+
+    expect ann.send(Server.replies.mine(id)).note == ""
   })
 }

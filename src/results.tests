@@ -127,6 +127,29 @@ test "a gardener sees the gaps by letter, and the scores only once the trial clo
   })
 }
 
+test "two households that disagree make a level record, and varieties can share the lead"
+    with test_tabs {
+  play(() => {
+    wanjiru = coordinator()
+    id = open_trial(wanjiru, [2, 2, 2])
+    kale = Season {
+      id,
+      ann: grower("ann", id),
+      listed: wanjiru.send(Server.seeds.list(id)),
+      wanjiru,
+    }
+
+    kale.answer(kale.ann, :yield, best: 1, worst: 3)
+    kale.answer(grower("bo", id), :yield, best: 2, worst: 3)
+    tab = kale.wanjiru.open_tab("/trials/{id}/results")
+    expect tab.texts(css(".leader h2")) == kale.spell(["#1 @1", "#2 @2"])
+    expect tab.texts(css(".place")) == ["1", "1", "3"]
+    expect tab.count(css(`.bar span[style*="75%"]`)) == 2
+    expect tab.texts(css("td.level")) == ["1–1", "1–1"]
+    expect tab.is_visible("None. Every pair has been compared for yield.")
+  })
+}
+
 test "the spreadsheet has each pair's record for each question" with test_tabs {
   play(() => {
     kale = season()

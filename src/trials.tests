@@ -1,5 +1,5 @@
 import test_tabs { css }
-import server/scenarios { anonymous, wait }
+import server/scenarios { TestClient, anonymous, wait }
 import ./account { joined, signed_in }
 import ./growing
 import ./replies
@@ -172,4 +172,25 @@ test "nothing in a closed trial can change" {
     for refusal in refusals { expect refusal.contains("This trial has closed") }
     expect joined("bo").post_call(Server.growing.join(id, "Kibera")).contains("have ended")
   })
+}
+
+test "the first screen groups a trial by its phase and by who is looking" with test_tabs {
+  play(() => {
+    wanjiru = coordinator()
+    id = open_trial(wanjiru, [2, 2, 2])
+    people = [copy wanjiru, grower("ann", id), joined("bo")]
+    expect people.flat_map(headings) == ["You're running", "In your sacks", "Open to join"]
+    wait(72h)
+    expect people.flat_map(headings)
+      == ["You're running", "In your sacks", "In other people's sacks"]
+    wanjiru.send(Server.trials.close(id, Seen.of(1)))
+    expect people.flat_map(headings) == ["Finished", "Finished", "Finished"]
+  })
+}
+
+fn headings(person: TestClient) -> List<Text> {
+  tab = person.open_tab("/")
+  shown = tab.texts(css("main h2"))
+  tab.close()
+  shown
 }
