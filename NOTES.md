@@ -18,7 +18,8 @@ The brief doesn't settle these. Each has the answer that the app gives today.
 
 - A **visitor** can create an account and sign in, and sees no trial.
 - A **gardener** sees every trial that has opened, and can join each once. They see and change only
-  their own answers and note, and never see who else is growing.
+  their own answers and note, and never see who else is growing. Once a trial closes, they see its
+  names and results.
 - A **coordinator** can also start trials. In their own trials they list the seed, see the names,
   the households and the results so far, hand out packets and close the trial. In anyone else's
   they are a gardener.
@@ -30,7 +31,7 @@ The brief doesn't settle these. Each has the answer that the app gives today.
 - Each gardener who joins gets three different varieties, and those three never change.
 - They get the three that have least often been grown together, of those still in stock.
 - No more packets are given out than exist, even when many people sign up at once.
-- Packets that have been collected never go back into stock.
+- Packets never go back into stock while they're marked as collected.
 - Nobody is signed up by someone else, or after the last day to join.
 
 ### Answers
@@ -66,5 +67,9 @@ The brief doesn't settle these. Each has the answer that the app gives today.
 - Yield and taste are answered separately, and either can be changed or taken back. A household
   that has an answer saved can't report its crop as failed.
 - Varieties are ranked by the share of their head-to-heads that they won. Equal shares tie.
+- A leader that fewer than five households have judged is shown with a caution.
+- A note is only for its trial's coordinator, and is deleted if the household leaves or is released.
+- To end sign-ups early, a coordinator moves the last day to join into the past.
+- A sheet of labels has at most 100 of each letter.
 - Results never name a household. In a very small trial, people may still guess who said what.
 - A coordinator who loses the role can no longer run their trials, and still can't join them.
