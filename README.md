@@ -19,7 +19,7 @@ Of every mutation (src/rules.stet):
 - No more packets of a variety are given out than exist. A household's three never change, and don't go back in stock while they're marked as collected.
 - Gardeners sign only themselves up, by the last day, and never for their own trial. Working out which day it is in Nairobi is only tested.
 - A saved answer ranks its household's own three, and only that gardener can change it.
-- Only its coordinator changes a trial's details or seed, though an admin may close it. Nothing in a closed trial changes.
+- Only its coordinator changes a trial's details or seed, though an admin may close it. Once it's closed, its details, seed, households and answers never change.
 
 Of the functions that do the work:
 
