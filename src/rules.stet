@@ -46,6 +46,18 @@ pub State is saved_state.Stored {
     )
     proved require kept_packets
 
+    kept_handovers = tx.keeps_rule(
+      "only its coordinator undoes a handover, until the household reports",
+      fair_undoing(before, after, tx),
+    )
+    proved require kept_handovers
+
+    kept_failures = tx.keeps_rule(
+      "only its household says whether a collected crop failed",
+      only_own_failures(before, after, tx),
+    )
+    proved require kept_failures
+
     kept_replies = tx.keeps_rule(
       "only its gardener changes a reply, while the trial runs",
       only_own_replies(before, after, tx),
@@ -112,6 +124,21 @@ fn packets_stay(before: State, after: State) -> Bool {
   after.households.all_changes(before.households, (_, old_row, new_row) => {
     previous = old_row else return true
     if new_row is some(next) { next.trio == previous.trio } else { previous.status is :reserved }
+  })
+}
+
+fn fair_undoing(before: State, after: State, tx: saved_state.Tx) -> Bool {
+  after.households.all_changes(before.households, (key, old_row, new_row) => {
+    previous = old_row?.status else return true
+    if previous is :reserved or new_row?.status != :reserved { return true }
+    before.may_run(key.0, tx) and previous is :growing and before.answer_count(key.0, key.1) == 0
+  })
+}
+
+fn only_own_failures(before: State, after: State, tx: saved_state.Tx) -> Bool {
+  after.households.all_changes(before.households, (key, old_row, new_row) => {
+    if (old_row?.status == :failed) == (new_row?.status == :failed) { return true }
+    key.1 == tx.user_id and old_row is some(previous) and previous.status is not :reserved
   })
 }
 

@@ -31,7 +31,8 @@ fn answer_by(gardener_id: Str, best: Letter) -> Private<Ranking> {
   Private(gardener_id, Ranking { best, middle: "C", worst: "B" })
 }
 
-// Ann and Bo have both packets of A. Ann has judged her yield, and Bo hasn't collected.
+// Ann and Bo have both packets of A. Ann has judged her yield, and Bo hasn't collected. Di is
+// growing hers, and Ed's crop has failed.
 fn sample_state(stage: Stage) -> State {
   var sample = State {}
   sample.trials.insert("kale", kale_trial(stage))
@@ -39,6 +40,8 @@ fn sample_state(stage: Stage) -> State {
   for letter in ["B", "C", "D"] { sample.packets.insert(("kale", letter), 5) }
   sample.households.insert(("kale", "ann"), household("A", :growing))
   sample.households.insert(("kale", "bo"), household("A"))
+  sample.households.insert(("kale", "di"), household("D", :growing))
+  sample.households.insert(("kale", "ed"), household("D", :failed))
   sample.answers.insert(("kale", "ann", "yield"), answer_by("ann", "A"))
   sample
 }
@@ -122,12 +125,36 @@ test "packets aren't swapped, or returned once collected" {
   expect broken_by("ann", db => db.households.remove(("kale", "ann"))) == rule
 }
 
+fn mark(edit db: State, gardener_id: Str, status: Status) {
+  expect db.households.update(("kale", gardener_id), saved => { saved.status = status })
+}
+
+test "only its coordinator undoes a handover, until the household reports" {
+  rule = "only its coordinator undoes a handover, until the household reports"
+  expect broken_by(each("bo", "wanjiru"), db => mark(edit db, "bo", :growing)) == ""
+  expect broken_by("wanjiru", db => mark(edit db, "di", :reserved)) == ""
+  gardener = each("ann", "di", "ed")
+  expect broken_by(gardener, db => mark(edit db, gardener, :reserved)) == rule
+  expect broken_by("wanjiru", db => mark(edit db, each("ann", "ed"), :reserved)) == rule
+}
+
+test "only its household says whether a collected crop failed" {
+  rule = "only its household says whether a collected crop failed"
+  expect broken_by("di", db => mark(edit db, "di", :failed)) == ""
+  expect broken_by("ed", db => mark(edit db, "ed", :growing)) == ""
+  expect broken_by("wanjiru", db => mark(edit db, "di", :failed)) == rule
+  expect broken_by("wanjiru", db => mark(edit db, "ed", :growing)) == rule
+  expect broken_by("bo", db => mark(edit db, "bo", :failed)) == rule
+  expect broken_by("cy", db => db.households.put(("kale", "cy"), household("D", :failed))) == rule
+}
+
 test "no more packets are given out than exist" {
   rule = "no more packets are given out than exist"
   (first, second, third) = each(("A", "B", "C"), ("B", "A", "C"), ("B", "C", "A"))
   greedy = Household { ..household("A"), trio: Trio { first, second, third } }
   expect broken_by("cy", db => db.households.put(("kale", "cy"), greedy)) == rule
-  expect broken_by("wanjiru", db => db.packets.put(("kale", "B"), 2)) == ""
+  expect broken_by("wanjiru", db => db.packets.put(("kale", "B"), 4)) == ""
+  expect broken_by("wanjiru", db => db.packets.put(("kale", "B"), 3)) == rule
   expect broken_by("wanjiru", db => db.packets.put(("kale", first), 1)) == rule
   expect broken_by("wanjiru", db => db.packets.remove(("kale", third))) == rule
 }
@@ -152,6 +179,5 @@ test "an answer ranks the three that its household grew" {
   name = each("bo", "cy")
   expect broken_by(name, db => db.answers.put(("kale", name, "taste"), answer_by(name, "A")))
     == rule
-  ungrown = household("A", each(:failed, :reserved))
-  expect broken_by("ann", db => db.households.put(("kale", "ann"), ungrown)) == rule
+  expect broken_by("ann", db => mark(edit db, "ann", :failed)) == rule
 }
