@@ -9,7 +9,8 @@ pub State is saved_state.Stored {
 
   fn rules(before: State, after: State, edit tx: saved_state.Tx) {
     // A new table won't compile until it's listed here.
-    State { names, trials: _, packets: _, variety_names: _, households, answers, notes: _ } = after
+    State { names, trials: _, packets: _, variety_names: _, households: _, answers: _, notes: _ } =
+      after
 
     only_own_name = names.all_changes(before.names, (member_id, _, _) => member_id == tx.user_id)
     tx.guard_rule(
@@ -63,26 +64,37 @@ pub State is saved_state.Stored {
       only_own_replies(before, after, tx),
     )
     proved require kept_replies
-
-    // This stays here because a helper that could read any answer could be called by a query too.
-    judges_own_crop = answers.all_changes(before.answers, (key, _, new_row) => {
-      stored = new_row else return true
-      ranked = stored.read(private_rows.read_as(key.1)) else return false
-      households.get((key.0, key.1)) is some(household) and household.can_give(ranked)
-    })
-
-    kept_answers = tx.keeps_rule(
-      "an answer ranks the three that its household grew",
-      judges_own_crop and judged_crops_stay(before, after),
-    )
-    proved require kept_answers
   }
 
-  // This also holds of the rows that the server starts with.
+  // These also hold of the rows that the server starts with.
   fn invariants(before: State, after: State, edit checks: saved_state.Checks) {
     kept_stock =
       checks.keeps_rule("no more packets are given out than exist", within_stock(before, after))
     proved require kept_stock
+
+    // This stays here because a helper that could read any answer could be called by a query too.
+    judges_own_crop = after.answers.all_changes(before.answers, (key, _, new_row) => {
+      stored = new_row else return true
+      ranked = stored.read(private_rows.read_as(key.1)) else return false
+      after.households.get((key.0, key.1)) is some(household) and household.can_give(ranked)
+    })
+
+    kept_answers = checks.keeps_rule(
+      "an answer ranks the three that its household grew",
+      judges_own_crop and judged_crops_stay(before, after),
+    )
+    proved require kept_answers
+
+    kept_questions =
+      checks.keeps_rule("an answer is for yield or for taste", only_known_questions(before, after))
+    proved require kept_questions
+
+    kept_names =
+      checks.keeps_rule("a variety has both a name and a count", names_match_packets(before, after))
+    proved require kept_names
+
+    kept_notes = checks.keeps_rule("a note belongs to a household", notes_have_homes(before, after))
+    proved require kept_notes
   }
 }
 
@@ -146,7 +158,8 @@ fn only_own_failures(before: State, after: State, tx: saved_state.Tx) -> Bool {
 fn only_own_replies(before: State, after: State, tx: saved_state.Tx) -> Bool {
   after.answers.all_changes(before.answers, (key, _, _) => before.may_reply(key.0, key.1, tx))
     and after.notes.all_changes(before.notes, (key, _, note) => {
-      before.may_reply(key.0, key.1, tx) or (note is none and not after.households.has(key))
+      before.may_reply(key.0, key.1, tx)
+        or (note is none and before.households.has(key) and not after.households.has(key))
     })
 }
 
@@ -171,7 +184,43 @@ fn within_stock(before: State, after: State) -> Bool {
     and after.packets.all_changes(before.packets, (key, _, _) => after.has_enough(key.0, key.1))
 }
 
+fn only_known_questions(before: State, after: State) -> Bool {
+  after.answers.all_changes(before.answers, (key, _, new_row) => {
+    new_row is none or key.2 == Question.yield.name or key.2 == Question.taste.name
+  })
+}
+
+fn names_match_packets(before: State, after: State) -> Bool {
+  State { packets, variety_names, .. } = after
+  packets.all_changes(before.packets, (key, _, _) => after.is_named_if_listed(key))
+    and variety_names.all_changes(
+      before.variety_names,
+      (key, _, _) => after.is_named_if_listed(key),
+    )
+}
+
+fn notes_have_homes(before: State, after: State) -> Bool {
+  after.notes.all_changes(before.notes, (key, _, _) => after.has_no_stray_note(key))
+    and after.households.all_changes(before.households, (key, _, new_row) => {
+      new_row is not none or after.has_no_stray_note(key)
+    })
+}
+
 // ## Helpers
+
+// A name that had any owner but its trial couldn't be read.
+fn State.is_named_if_listed(self, key: (Text, Letter)) -> Bool {
+  if @packets.has(key) {
+    @variety_names.get(key)?.owner == key.0
+  } else {
+    not @variety_names.has(key)
+  }
+}
+
+fn State.has_no_stray_note(self, key: (Text, Text)) -> Bool {
+  stored = @notes.get(key) else return true
+  stored.owner == key.1 and @households.has(key)
+}
 
 fn is_coordinator(tx: saved_state.Tx) -> Bool { tx.role >= Role.coordinator.rank() }
 

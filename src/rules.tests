@@ -38,12 +38,22 @@ fn sample_state(stage: Stage) -> State {
   sample.trials.insert("kale", kale_trial(stage))
   sample.packets.insert(("kale", "A"), 2)
   for letter in ["B", "C", "D"] { sample.packets.insert(("kale", letter), 5) }
+  for letter in ["A", "B", "C", "D"] {
+    sample.variety_names.insert(("kale", letter), Private("kale", "Kale {letter}"))
+  }
+
   sample.households.insert(("kale", "ann"), household("A", :growing))
   sample.households.insert(("kale", "bo"), household("A"))
   sample.households.insert(("kale", "di"), household("D", :growing))
   sample.households.insert(("kale", "ed"), household("D", :failed))
   sample.answers.insert(("kale", "ann", "yield"), answer_by("ann", "A"))
+  sample.notes.insert(("kale", "bo"), Private("bo", "I'll be late."))
   sample
+}
+
+fn drop_bo(edit db: State) {
+  db.households.remove(("kale", "bo"))
+  db.notes.remove(("kale", "bo"))
 }
 
 // Returns the name of the first rule that this edit of the sample breaks, or "" if it's allowed.
@@ -113,10 +123,9 @@ test "gardeners sign themselves up, in time" {
 
 test "only its gardener or coordinator changes a household, while the trial runs" {
   rule = "only its gardener or coordinator changes a household, while the trial runs"
-  expect broken_by(each("bo", "wanjiru"), db => db.households.remove(("kale", "bo"))) == ""
-  expect broken_by(each("ann", "otieno", "admin"), db => db.households.remove(("kale", "bo")))
-    == rule
-  expect broken_by("bo", :closed, db => db.households.remove(("kale", "bo"))) == rule
+  expect broken_by(each("bo", "wanjiru"), db => drop_bo(edit db)) == ""
+  expect broken_by(each("ann", "otieno", "admin"), db => drop_bo(edit db)) == rule
+  expect broken_by("bo", :closed, db => drop_bo(edit db)) == rule
 }
 
 test "packets aren't swapped, or returned once collected" {
@@ -170,6 +179,8 @@ test "only its gardener changes a reply, while the trial runs" {
   expect broken_by(other, db => db.answers.put(taste, anns)) == rule
   expect broken_by(other, db => db.answers.remove(("kale", "ann", "yield"))) == rule
   expect broken_by(other, db => db.notes.put(("kale", "ann"), Private("ann", "Hi"))) == rule
+  expect broken_by("wanjiru", db => db.notes.remove(("kale", "bo"))) == rule
+  expect broken_by("bo", :closed, db => db.notes.remove(("kale", "bo"))) == rule
 }
 
 test "an answer ranks the three that its household grew" {
@@ -180,4 +191,31 @@ test "an answer ranks the three that its household grew" {
   expect broken_by(name, db => db.answers.put(("kale", name, "taste"), answer_by(name, "A")))
     == rule
   expect broken_by("ann", db => mark(edit db, "ann", :failed)) == rule
+}
+
+test "an answer is for yield or for taste" {
+  rule = "an answer is for yield or for taste"
+  key: (Text, Text, Text) = ("kale", "ann", each("colour", "Yield", ""))
+  expect broken_by("ann", db => db.answers.put(key, answer_by("ann", "A"))) == rule
+}
+
+test "a variety has both a name and a count" {
+  rule = "a variety has both a name and a count"
+  (name, misfiled) = (Private<ShortText>("kale", "Siku"), Private<ShortText>("managu", "Siku"))
+  expect broken_by("wanjiru", db => db.packets.put(("kale", "E"), 1)) == rule
+  expect broken_by("wanjiru", db => db.variety_names.put(("kale", "E"), name)) == rule
+  expect broken_by("wanjiru", db => db.variety_names.remove(("kale", "D"))) == rule
+  expect broken_by("wanjiru", db => db.variety_names.put(("kale", "D"), misfiled)) == rule
+  expect broken_by("wanjiru", db => {
+    db.packets.put(("kale", "E"), 1)
+    db.variety_names.put(("kale", "E"), name)
+  }) == ""
+}
+
+test "a note belongs to a household" {
+  rule = "a note belongs to a household"
+  expect broken_by("ann", db => db.notes.put(("kale", "ann"), Private("ann", "Hi"))) == ""
+  expect broken_by("ann", db => db.notes.put(("kale", "ann"), Private("bo", "Hi"))) == rule
+  expect broken_by("cy", db => db.notes.put(("kale", "cy"), Private("cy", "Hi"))) == rule
+  expect broken_by("bo", db => db.households.remove(("kale", "bo"))) == rule
 }

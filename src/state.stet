@@ -8,7 +8,7 @@ import server/saved_state
 import server/store
 import ./calendar
 import ./letters { Letter, Trio }
-import ./ranking { Ranking }
+import ./ranking { Question, Ranking }
 import ./roles { Role }
 
 // A form shows the message that follows each `where`.
