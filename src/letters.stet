@@ -29,15 +29,49 @@ pub fn Trio.has(self, letter: Str) -> Bool {
 pub fn Trio.letters(self) -> List<Letter> { [@first, @second, @third] }
 
 pub fn Trio.pairs(self) -> List<Pair> {
+  claim result.size == 3
+  claim every it: Pair {
+    if it.0 < it.1 {
+      Int(it == result[0]) + Int(it == result[1]) + Int(it == result[2])
+        == Int(@has(it.0) and @has(it.1))
+    }
+  }
+
   [pair(@first, @second), pair(@first, @third), pair(@second, @third)]
 }
 
 // How many of these trios each pair is in. A pair that's in none is left out.
 pub fn count_pairs(trios: [Trio]) -> Map<Pair, Size> {
+  claim counts_pairs_of(result, trios)
+
   var counts = Map<Pair, Size>()
-  for trio in trios {
-    for together in trio.pairs() { counts.get_or_insert(together, 0) += 1 }
+  for done, trio in trios {
+    invariant counts_pairs_of(counts, trios[..done])
+
+    add_pairs(edit counts, trio)
   }
 
   counts
+}
+
+pub spec fn counts_pairs_of(counts: Map<Pair, Size>, trios: [Trio]) -> Bool {
+  every it: Pair {
+    if it.0 < it.1 {
+      (counts.get(it) else 0) == trios.count(trio => trio.has(it.0) and trio.has(it.1))
+    }
+  }
+}
+
+fn add_pairs(edit counts: Map<Pair, Size>, trio: Trio) {
+  claim every it: Pair {
+    if it.0 < it.1 {
+      (counts.get(it) else 0)
+        == ((old counts).get(it) else 0) + Int(trio.has(it.0) and trio.has(it.1))
+    }
+  }
+
+  [first, second, third] = trio.pairs() else never
+  counts.get_or_insert(first, 0) += 1
+  counts.get_or_insert(second, 0) += 1
+  counts.get_or_insert(third, 0) += 1
 }
