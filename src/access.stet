@@ -3,7 +3,7 @@
 import calls
 import server/backend { Tx, User }
 import server/private_rows
-import ./letters { Letter, Trio }
+import ./letters { Letter, Pair, Trio }
 import ./ranking { Question, Ranking }
 import ./roles { Role }
 import ./state { Household, LongText, ShortText, State, Trial }
@@ -105,8 +105,29 @@ pub fn own_household(db: State, caller: Caller, trial_id: Str) -> Household? {
 
 // The trios that have been given out and haven't failed. They don't say who has them.
 pub fn trios_in_play(db: State, trial_id: Str) -> List<Trio> {
-  households = db.households.all().under(trial_id).values()
-  households.filter(household => household.status is not :failed).map(household => household.trio)
+  claim every it: Pair {
+    result.count(trio => trio.has(it.0) and trio.has(it.1)) == db.growing_both(trial_id, it.0, it.1)
+  }
+
+  trios = db.households_in(trial_id).filter(row => row.1.status != :failed).map(row => row.1.trio)
+  prove every it: Pair {
+    trios.count(trio => trio.has(it.0) and trio.has(it.1)) == db.growing_both(trial_id, it.0, it.1)
+  } by {
+    filters_keep_count(db.households.entries(), trial_id, it)
+  }
+
+  trios
+}
+
+proof fn filters_keep_count(rows: [((Text, Text), Household)], trial_id: Str, it: Pair) {
+  spec trios = rows
+    .filter(row => row.0.0 == trial_id)
+    .filter(row => row.1.status != :failed)
+    .map(row => row.1.trio)
+  claim trios.count(trio => trio.has(it.0) and trio.has(it.1))
+    == rows.count(row => row.0.0 == trial_id and row.1.grows_both(it.0, it.1))
+
+  if rows.size > 0 { filters_keep_count(rows[..rows.size - 1], trial_id, it) }
 }
 
 pub fn own_household_to_change(db: State, caller: Caller, trial_id: Str) -> Household {
@@ -153,26 +174,33 @@ pub fn note(db: State, caller: Caller, trial_id: Str, gardener_id: Str) -> LongT
 
 // The trios whose households have answered this question. They don't say who, or how.
 pub fn trios_judged(db: State, trial_id: Str, question: Question) -> List<Trio> {
-  rows = db.households.all().under(trial_id).to_list()
-  rows
-    .filter(((key, _)) => db.answers.has((trial_id, key.1, question.name)))
-    .map(((_, household)) => household.trio)
+  spec saved = db.saved_answers(trial_id, question)
+  claim result.size == saved.size
+  claim every i, trio in result { db.households.row((trial_id, saved[i].0.1))?.trio == trio }
+
+  db.answers_to(trial_id, question).map(((key, _)) => {
+    db.households.get((trial_id, key.1))?.trio else panic("each answer has a household")
+  })
 }
 
 // Every household's answer to a question, or none if they're still hidden from the caller.
 pub fn rankings(db: State, caller: Caller, trial_id: Str, question: Question) -> List<Ranking>? {
-  claim if result is not none {
-    db.trials.get(trial_id) is some(its)
-      and (its.stage is :closed or its.coordinator_id == caller.id)
+  claim (result is not none) == caller.is_in_the_know(db, trial_id)
+
+  // It has each saved answer to this question in this trial once, and no other.
+  spec saved = db.saved_answers(trial_id, question)
+  claim if result is some(found) {
+    found.size == saved.size and every i, answer in found { state.unsealed(saved[i].1) == answer }
   }
 
   if not caller.sees_results(try db.trials.get(trial_id)) { return none }
-  var found = List<Ranking>()
-  for row in db.answers.all().under(trial_id) {
-    (key, stored) = (row.key(), row.value())
-    if key.2 != question.name { continue }
-    found.push(stored.read(private_rows.read_as(key.1)) else panic("its gardener owns each answer"))
-  }
+  db.answers_to(trial_id, question).map(((key, stored)) => {
+    stored.read(private_rows.read_as(key.1)) else panic("its gardener owns each answer")
+  })
+}
 
-  found
+// The trial has closed, or else the caller started it and still has the role.
+pub spec fn Caller.is_in_the_know(self, db: State, trial_id: Str) -> Bool {
+  its = db.trials.row(trial_id) else return false
+  its.stage == :closed or (its.coordinator_id == @id and @rank >= Role.coordinator.rank())
 }

@@ -39,21 +39,21 @@ proof fn order_is_ignored(supply: Supply, one: Trio, other: Trio) {
   claim supply.drawbacks(one) == supply.drawbacks(other)
 }
 
-spec fn Supply.has_in_stock(self, trio: Trio) -> Bool {
+pub spec fn Supply.has_in_stock(self, trio: Trio) -> Bool {
   @pile(trio.first) > 0 and @pile(trio.second) > 0 and @pile(trio.third) > 0
 }
 
 // NOTES.md's order: the most pairs that nobody has had, the fewest pairings, the most packets left.
-spec fn Supply.drawbacks(self, trio: Trio) -> (Int, Int, Int) {
+pub spec fn Supply.drawbacks(self, trio: Trio) -> (Int, Int, Int) {
   Trio { first, second, third } = trio
   (a, b, c) = (@meetings(first, second), @meetings(first, third), @meetings(second, third))
   new_pairs = Int(a == 0) + Int(b == 0) + Int(c == 0)
   (3 - new_pairs, a + b + c, -(@pile(first) + @pile(second) + @pile(third)))
 }
 
-spec fn Supply.pile(self, letter: Letter) -> Int { @left.get(letter) else 0 }
+pub spec fn Supply.pile(self, letter: Letter) -> Int { @left.get(letter) else 0 }
 
-spec fn Supply.meetings(self, one: Letter, other: Letter) -> Int {
+pub spec fn Supply.meetings(self, one: Letter, other: Letter) -> Int {
   @grown_together.get(if one < other { (one, other) } else { (other, one) }) else 0
 }
 

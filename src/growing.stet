@@ -3,6 +3,7 @@ import calls { Seen }
 import server/backend { Tx, User }
 import ./access { Caller }
 import ./assignment { Supply }
+import ./calendar
 import ./letters { Letter, Trio }
 import ./state { Household, ShortText, State }
 
@@ -31,6 +32,17 @@ pub fn varieties_of(db: State, caller: Caller, trial_id: Str, wanted: [Letter]) 
 
 // Mutations run one at a time, so nobody can take these packets between the count and the save.
 export mutation join(edit db: State, edit tx: Tx, trial_id: Text, area: ShortText) {
+  claim if succeeds {
+    db.households.row((trial_id, tx.user_id)) is some(saved)
+      and is_in_stock(old db, trial_id, saved.trio)
+      and is_rarest(old db, trial_id, saved.trio)
+  }
+
+  // Nobody who may join is turned away while three varieties are in stock.
+  claim if fails and is_welcome(old db, trial_id, tx.user_id, tx.now) {
+    every trio: Trio { not is_in_stock(old db, trial_id, trio) }
+  }
+
   caller = access.writer(tx)
   trial = access.trial_to_join(db, caller, trial_id)
   if db.households.has((trial_id, caller.id)) {
@@ -44,21 +56,54 @@ export mutation join(edit db: State, edit tx: Tx, trial_id: Text, area: ShortTex
 }
 
 fn next_trio(db: State, trial_id: Str) -> Trio? {
-  claim if result is some(trio) {
-    db.packets_left(trial_id, trio.first) > 0
-      and db.packets_left(trial_id, trio.second) > 0
-      and db.packets_left(trial_id, trio.third) > 0
+  claim if result is some(chosen) {
+    is_in_stock(db, trial_id, chosen) and is_rarest(db, trial_id, chosen)
+  } else {
+    every trio: Trio { not is_in_stock(db, trial_id, trio) }
+  }
+
+  supply_of(db, trial_id).choose()
+}
+
+fn supply_of(db: State, trial_id: Str) -> Supply {
+  claim every trio: Trio { result.has_in_stock(trio) == is_in_stock(db, trial_id, trio) }
+  claim every trio: Trio {
+    if result.has_in_stock(trio) { result.drawbacks(trio) == drawbacks(db, trial_id, trio) }
   }
 
   var left = Map<Letter, Size>()
-  for letter in db.letters(trial_id) {
-    invariant every counted, packets in left { packets == db.packets_left(trial_id, counted) }
+  listed = db.letters(trial_id)
+  for done, letter in listed {
+    invariant every counted, packets in left { packets == spare(db, trial_id, counted) }
+    invariant every counted in listed[..done] { left.has(counted) }
 
     left[letter] = db.packets_left(trial_id, letter)
   }
 
-  grown_together = letters.count_pairs(access.trios_in_play(db, trial_id))
-  Supply { left, grown_together }.choose()
+  supply = Supply { left, grown_together: letters.count_pairs(access.trios_in_play(db, trial_id)) }
+  prove every letter: Letter {
+    max(supply.pile(letter), 0) == max(spare(db, trial_id, letter), 0)
+  }
+
+  prove every it: letters.Pair {
+    if it.0 < it.1 {
+      supply.meetings(it.0, it.1) == db.growing_both(trial_id, it.0, it.1)
+    }
+  }
+
+  prove every it: letters.Pair {
+    db.growing_both(trial_id, it.1, it.0) == db.growing_both(trial_id, it.0, it.1)
+  }
+
+  prove every one: Letter {
+    every other: Letter {
+      if one != other {
+        supply.meetings(one, other) == db.growing_both(trial_id, one, other)
+      }
+    }
+  }
+
+  supply
 }
 
 export mutation collect(edit db: State, edit tx: Tx, trial_id: Text, seen: Seen<List<Variety>>) {
@@ -79,4 +124,43 @@ export mutation leave(edit db: State, edit tx: Tx, trial_id: Text, seen: Seen<Li
 
   db.households.remove((trial_id, caller.id))
   db.notes.remove((trial_id, caller.id))
+}
+
+// ## What the claims mean, in terms of the saved rows
+
+spec fn is_welcome(db: State, trial_id: Str, user_id: Str, now: Moment) -> Bool {
+  trial = db.trials.row(trial_id) else return false
+  trial.stage == :running
+    and calendar.today(now) <= trial.details.join_by
+    and trial.coordinator_id != user_id
+    and db.households.row((trial_id, user_id)) is none
+}
+
+spec fn is_rarest(db: State, trial_id: Str, trio: Trio) -> Bool {
+  every other: Trio {
+    if is_in_stock(db, trial_id, other) {
+      drawbacks(db, trial_id, trio) <= drawbacks(db, trial_id, other)
+    }
+  }
+}
+
+spec fn is_in_stock(db: State, trial_id: Str, trio: Trio) -> Bool {
+  spare(db, trial_id, trio.first) > 0
+    and spare(db, trial_id, trio.second) > 0
+    and spare(db, trial_id, trio.third) > 0
+}
+
+// The pairs that have met before, then their pairings in all, and then the fewer packets left.
+spec fn drawbacks(db: State, trial_id: Str, trio: Trio) -> (Int, Int, Int) {
+  Trio { first, second, third } = trio
+  a = db.growing_both(trial_id, first, second)
+  b = db.growing_both(trial_id, first, third)
+  c = db.growing_both(trial_id, second, third)
+  packets = spare(db, trial_id, first) + spare(db, trial_id, second) + spare(db, trial_id, third)
+  (Int(a > 0) + Int(b > 0) + Int(c > 0), a + b + c, -packets)
+}
+
+spec fn spare(db: State, trial_id: Str, letter: Letter) -> Int {
+  (db.packets.row((trial_id, letter)) else 0)
+    - db.households.rows_with(it => it.holding, (trial_id, letter)).size()
 }

@@ -95,8 +95,24 @@ pub State is saved_state.Stored {
 
     kept_notes = checks.keeps_rule("a note belongs to a household", notes_have_homes(before, after))
     proved require kept_notes
+
+    proved require if before.is_valid() and checks.have_passed() { after.is_valid() }
   }
 }
+
+// What's true of all the rows at all times, for claims that rest on it: each answer ranks the three
+// that its household is growing.
+pub spec fn State.is_valid(self) -> Bool {
+  every key: AnswerKey {
+    if @answers.row(key) is some(stored) {
+      unsealed(stored) is some(ranked)
+        and @households.row((key.0, key.1)) is some(household)
+        and household.can_give(ranked)
+    }
+  }
+}
+
+pub proof fn new_state_is_valid() { claim State {}.is_valid() }
 
 // ## What each rule tests
 // In every key that has several parts, the first is the trial's id.

@@ -52,11 +52,19 @@ pub data HouseholdIndexes { holding: store.Index<(Text, Letter)> }
 
 pub HouseholdIndexes is store.Indexes<(Text, Text), Household> {
   fn add_keys(edit self, key: (Text, Text), household: Household) {
+    // The stock rule and the sign-ups both count by this, so a slip here would fool them both.
+    claim every it: (Text, Letter) {
+      @holding.has(it) == ((old @holding).has(it) or (it.0 == key.0 and household.trio.has(it.1)))
+    }
+
     @holding.add((key.0, household.trio.first))
     @holding.add((key.0, household.trio.second))
     @holding.add((key.0, household.trio.third))
   }
 }
+
+// The trial, the gardener and the question's name.
+pub type AnswerKey = (Text, Text, Text)
 
 pub type State {
   // By user id. Show these to others, and not email addresses.
@@ -72,8 +80,8 @@ pub type State {
   pub households: store.Table<(Text, Text), Household, store.InMemory, HouseholdIndexes> =
     store.Table(),
 
-  // By trial, gardener and the question's name. The gardener owns each answer and note. Keys aren't
-  // private, so any code can tell that a question was answered, though not how.
+  // The gardener owns each answer and note. Keys aren't private, so any code can tell that a
+  // question was answered, though not how.
   pub answers: store.Table<(Text, Text, Text), Private<Ranking>> = store.Table(),
   pub notes: store.Table<(Text, Text), Private<LongText>> = store.Table(),  // by trial and gardener
 }
@@ -82,7 +90,31 @@ pub State is store.Tables
 
 // A trial's letters, in alphabetical order.
 pub fn State.letters(self, trial_id: Str) -> List<Letter> {
+  claim every letter: Letter { result.has(letter) == @packets.has((trial_id, letter)) }
+
   @packets.all().under(trial_id).keys().map(key => key.1)
+}
+
+// A trial's households, with their keys.
+pub fn State.households_in(self, trial_id: Str) -> List<((Text, Text), Household)> {
+  claim identical(result, @households.entries().filter(row => row.0.0 == trial_id))
+
+  rows = @households.all().under(trial_id).to_list()
+  proof same_members_sorted(
+    rows,
+    @households.entries().filter(row => row.0.0 == trial_id),
+    (a, b) => a.0 < b.0,
+  )
+  rows
+}
+
+// How many of a trial's households have both varieties, leaving out those whose crop failed.
+pub spec fn State.growing_both(self, trial_id: Str, one: Letter, other: Letter) -> Int {
+  @households.entries().count(row => row.0.0 == trial_id and row.1.grows_both(one, other))
+}
+
+pub spec fn Household.grows_both(self, one: Letter, other: Letter) -> Bool {
+  @status != :failed and @trio.has(one) and @trio.has(other)
 }
 
 pub fn State.packets_given(self, trial_id: Str, letter: Letter) -> Int {
@@ -91,6 +123,36 @@ pub fn State.packets_given(self, trial_id: Str, letter: Letter) -> Int {
 
 pub fn State.packets_left(self, trial_id: Str, letter: Letter) -> Size {
   (@packets.get((trial_id, letter)) else 0) - @packets_given(trial_id, letter)
+}
+
+// The saved answers to one question in one trial, which are still private.
+pub fn State.answers_to(
+  self,
+  trial_id: Str,
+  question: Question,
+) -> List<(AnswerKey, Private<Ranking>)> {
+  claim identical(result, @saved_answers(trial_id, question))
+
+  rows = @answers.all().under(trial_id).to_list()
+  proof same_members_sorted(
+    rows,
+    @answers.entries().filter(row => row.0.0 == trial_id),
+    (a, b) => a.0 < b.0,
+  )
+  rows.filter(row => row.0.2 == question.name)
+}
+
+pub spec fn State.saved_answers(
+  self,
+  trial_id: Str,
+  question: Question,
+) -> [(AnswerKey, Private<Ranking>)] {
+  @answers.entries().filter(row => row.0.0 == trial_id).filter(row => row.0.2 == question.name)
+}
+
+// What a saved answer says. Only a claim can call this.
+pub spec fn unsealed(stored: Private<Ranking>) -> Ranking? {
+  stored.read(private_rows.read_as(stored.owner))
 }
 
 pub fn State.answer_count(self, trial_id: Str, gardener_id: Str) -> Int {
