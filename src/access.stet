@@ -176,7 +176,11 @@ pub fn note(db: State, caller: Caller, trial_id: Str, gardener_id: Str) -> LongT
 pub fn trios_judged(db: State, trial_id: Str, question: Question) -> List<Trio> {
   spec saved = db.saved_answers(trial_id, question)
   claim result.size == saved.size
-  claim every i, trio in result { db.households.row((trial_id, saved[i].0.1))?.trio == trio }
+  claim every i, trio in result {
+    if db.is_valid() {
+      state.unsealed(saved[i].1) is some(answer) and answer.ranks(trio)
+    }
+  }
 
   db.answers_to(trial_id, question).map(((key, _)) => {
     db.households.get((trial_id, key.1))?.trio else panic("each answer has a household")

@@ -15,6 +15,10 @@ pub fn pair(one: Letter, other: Letter) -> Pair {
 }
 
 pub fn all_pairs(letters: [Letter]) -> List<Pair> {
+  claim every it: Pair {
+    result.has(it) == (it.0 < it.1 and letters.has(it.0) and letters.has(it.1))
+  }
+
   letters.flat_map(one => letters.filter(other => one < other).map(other => pair(one, other)))
 }
 

@@ -71,6 +71,10 @@ fn add_answer(edit wins: Map<HeadToHead, Size>, answer: Ranking) {
   wins.get_or_insert(third, 0) += 1
 }
 
-spec fn Ranking.prefers(self, one: Letter, other: Letter) -> Bool {
+pub spec fn Ranking.prefers(self, one: Letter, other: Letter) -> Bool {
   one != other and (one == @best or one == @middle) and (other == @middle or other == @worst)
+}
+
+pub spec fn Ranking.ranks(self, trio: Trio) -> Bool {
+  trio.has(@best) and trio.has(@middle) and trio.has(@worst)
 }

@@ -2,10 +2,10 @@
 import server/backend { User }
 import ./access { Caller }
 import ./growing { Variety }
-import ./letters { count_pairs, Letter }
-import ./ranking { Question }
+import ./letters { count_pairs, Letter, Pair, Trio }
+import ./ranking { HeadToHead, Question, Ranking }
 import ./standings { Standing }
-import ./state { State }
+import ./state { SavedAnswer, State }
 
 pub data Survey { varieties: List<Variety>, findings: List<Findings> }
 
@@ -19,6 +19,12 @@ pub data Scores { standings: List<Standing>, wins: List<Wins> }
 pub data Wins { winner: Letter, loser: Letter, households: Int }
 
 export query survey(user: User, db: State, trial_id: Text) -> Survey {
+  claim if succeeds and db.is_valid() {
+    every it in result.findings { it.match_answers(db, trial_id) }
+  }
+
+  claim if succeeds { result.findings.map(it => it.question) == Question.all }
+
   caller = access.reader(user)
   _ = access.trial(db, caller, trial_id)
   Survey {
@@ -28,9 +34,36 @@ export query survey(user: User, db: State, trial_id: Text) -> Survey {
 }
 
 fn findings_for(db: State, caller: Caller, trial_id: Str, question: Question) -> Findings {
+  claim result.question == question
+  claim if db.is_valid() { result.match_answers(db, trial_id) }
+
   judged = access.trios_judged(db, trial_id, question)
+  spec saved = db.saved_answers(trial_id, question)
+  prove every it: Pair {
+    if db.is_valid() and it.0 < it.1 {
+      judged.count(trio => trio.has(it.0) and trio.has(it.1)) == comparisons(saved, it.0, it.1)
+    }
+  } by {
+    trios_count_comparisons(saved, judged, it)
+  }
+
+  Findings {
+    question,
+    answers: judged.size,
+    pairs: coverage_of(db, trial_id, judged),
+    scores: scores_for(db, caller, trial_id, question),
+  }
+}
+
+fn coverage_of(db: State, trial_id: Str, judged: [Trio]) -> List<Coverage> {
+  claim has_every_pair(result, db, trial_id)
+  claim every it in result {
+    it.one < it.other
+      and it.compared == judged.count(trio => trio.has(it.one) and trio.has(it.other))
+  }
+
   (compared, in_play) = (count_pairs(judged), count_pairs(access.trios_in_play(db, trial_id)))
-  pairs = letters.all_pairs(db.letters(trial_id)).map(pair => {
+  letters.all_pairs(db.letters(trial_id)).map(pair => {
     count = compared.get(pair) else 0
     Coverage {
       one: pair.0,
@@ -39,22 +72,122 @@ fn findings_for(db: State, caller: Caller, trial_id: Str, question: Question) ->
       awaited: (in_play.get(pair) else 0) - count,
     }
   })
-
-  Findings {
-    question,
-    answers: judged.size,
-    pairs,
-    scores: scores_for(db, caller, trial_id, question),
-  }
 }
 
 fn scores_for(db: State, caller: Caller, trial_id: Str, question: Question) -> Scores? {
-  wins = ranking.tally(try access.rankings(db, caller, trial_id, question))
+  spec saved = db.saved_answers(trial_id, question)
+  claim if result is some(scores) { scores.match_answers(saved) }
 
-  // The tally is in the order of the households, so unsorted it would give away one's whole answer.
-  in_order = wins.keys().sorted()
-  Scores {
-    standings: standings.of(db.letters(trial_id), wins),
-    wins: in_order.map(it => Wins { winner: it.0, loser: it.1, households: wins[it] }),
+  rankings = try access.rankings(db, caller, trial_id, question)
+  wins = ranking.tally(rankings)
+  prove every it: Pair { (wins.get(it) else 0) == preferences(saved, it.0, it.1) } by {
+    rankings_count_preferences(saved, rankings, it)
   }
+
+  listed = db.letters(trial_id)
+  ranked = standings.of(listed, wins)
+  prove every it in ranked { adds_up(it, ranked, saved) } by {
+    totals_count_preferences(saved, wins, listed, ranked, it.letter)
+  }
+
+  Scores { standings: ranked, wins: in_order(wins) }
+}
+
+// The tally is in the order of the households, so unsorted it would give away one's whole answer.
+fn in_order(wins: Map<HeadToHead, Size>) -> List<Wins> {
+  claim every it in result { wins.get((it.winner, it.loser)) == it.households }
+  claim every pair in wins.keys() {
+    any it in result { it.winner == pair.0 and it.loser == pair.1 }
+  }
+
+  claim every i in 1..result.size {
+    (result[i - 1].winner, result[i - 1].loser) <= (result[i].winner, result[i].loser)
+  }
+
+  wins.keys().sorted().map(it => Wins { winner: it.0, loser: it.1, households: wins[it] })
+}
+
+// ## What the claims mean, in terms of the saved answers
+
+spec fn Findings.match_answers(self, db: State, trial_id: Str) -> Bool {
+  saved = db.saved_answers(trial_id, @question)
+  @answers == saved.size
+    and has_every_pair(@pairs, db, trial_id)
+    and (every it in @pairs { it.compared == comparisons(saved, it.one, it.other) })
+    and (if @scores is some(scores) { scores.match_answers(saved) } else { true })
+}
+
+spec fn has_every_pair(pairs: [Coverage], db: State, trial_id: Str) -> Bool {
+  every pair: Pair {
+    (any it in pairs { it.one == pair.0 and it.other == pair.1 })
+      == (pair.0 < pair.1
+        and db.packets.row((trial_id, pair.0)) is not none
+        and db.packets.row((trial_id, pair.1)) is not none)
+  }
+}
+
+spec fn Scores.match_answers(self, saved: [SavedAnswer]) -> Bool {
+  (every it in @wins { it.households == preferences(saved, it.winner, it.loser) })
+    and (every it in @standings { adds_up(it, @standings, saved) })
+    and every pair: Pair {
+      if preferences(saved, pair.0, pair.1) > 0 {
+        any it in @wins { it.winner == pair.0 and it.loser == pair.1 }
+      }
+    }
+}
+
+spec fn adds_up(own: Standing, all: [Standing], saved: [SavedAnswer]) -> Bool {
+  own.won == all.sum(other => preferences(saved, own.letter, other.letter))
+    and own.lost == all.sum(other => preferences(saved, other.letter, own.letter))
+}
+
+// How many of these answers put one variety above the other.
+spec fn preferences(saved: [SavedAnswer], winner: Letter, loser: Letter) -> Int {
+  saved.count(row => state.unsealed(row.1) is some(answer) and answer.prefers(winner, loser))
+}
+
+spec fn comparisons(saved: [SavedAnswer], one: Letter, other: Letter) -> Int {
+  preferences(saved, one, other) + preferences(saved, other, one)
+}
+
+// Coverage is counted from the trios, since it's shown to people who may not see the answers.
+proof fn trios_count_comparisons(saved: [SavedAnswer], trios: [Trio], it: Pair) {
+  require saved.size == trios.size, it.0 != it.1
+  require every i, trio in trios {
+    state.unsealed(saved[i].1) is some(answer) and answer.ranks(trio)
+  }
+
+  claim trios.count(trio => trio.has(it.0) and trio.has(it.1)) == comparisons(saved, it.0, it.1)
+
+  if saved.size > 0 {
+    trios_count_comparisons(saved[..saved.size - 1], trios[..saved.size - 1], it)
+  }
+}
+
+proof fn rankings_count_preferences(saved: [SavedAnswer], rankings: [Ranking], it: Pair) {
+  require saved.size == rankings.size
+  require every i, answer in rankings { state.unsealed(saved[i].1) == answer }
+  claim rankings.count(answer => answer.prefers(it.0, it.1)) == preferences(saved, it.0, it.1)
+
+  if saved.size > 0 {
+    rankings_count_preferences(saved[..saved.size - 1], rankings[..saved.size - 1], it)
+  }
+}
+
+proof fn totals_count_preferences(
+  saved: [SavedAnswer],
+  wins: Map<HeadToHead, Size>,
+  listed: [Letter],
+  ranked: [Standing],
+  letter: Letter,
+) {
+  require every it: Pair { (wins.get(it) else 0) == preferences(saved, it.0, it.1) }
+  require is_permutation(ranked.map(it => it.letter), listed)
+  claim listed.sum(other => wins.get((letter, other)) else 0)
+    == ranked.sum(other => preferences(saved, letter, other.letter))
+  claim listed.sum(other => wins.get((other, letter)) else 0)
+    == ranked.sum(other => preferences(saved, other.letter, letter))
+
+  permutation_sum(ranked.map(it => it.letter), listed, other => preferences(saved, letter, other))
+  permutation_sum(ranked.map(it => it.letter), listed, other => preferences(saved, other, letter))
 }

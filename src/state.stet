@@ -65,6 +65,7 @@ pub HouseholdIndexes is store.Indexes<(Text, Text), Household> {
 
 // The trial, the gardener and the question's name.
 pub type AnswerKey = (Text, Text, Text)
+pub type SavedAnswer = (AnswerKey, Private<Ranking>)
 
 pub type State {
   // By user id. Show these to others, and not email addresses.
@@ -126,11 +127,7 @@ pub fn State.packets_left(self, trial_id: Str, letter: Letter) -> Size {
 }
 
 // The saved answers to one question in one trial, which are still private.
-pub fn State.answers_to(
-  self,
-  trial_id: Str,
-  question: Question,
-) -> List<(AnswerKey, Private<Ranking>)> {
+pub fn State.answers_to(self, trial_id: Str, question: Question) -> List<SavedAnswer> {
   claim identical(result, @saved_answers(trial_id, question))
 
   rows = @answers.all().under(trial_id).to_list()
@@ -142,11 +139,7 @@ pub fn State.answers_to(
   rows.filter(row => row.0.2 == question.name)
 }
 
-pub spec fn State.saved_answers(
-  self,
-  trial_id: Str,
-  question: Question,
-) -> [(AnswerKey, Private<Ranking>)] {
+pub spec fn State.saved_answers(self, trial_id: Str, question: Question) -> [SavedAnswer] {
   @answers.entries().filter(row => row.0.0 == trial_id).filter(row => row.0.2 == question.name)
 }
 
