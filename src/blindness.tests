@@ -1,56 +1,170 @@
 // Each test plays a scene twice, changing only a secret. The outsiders then try every route, and
 // the test fails if they're sent anything different.
 import calls { Edit, Seen }
-import server/scenarios
+import server/scenarios { TestClient, anonymous }
 import server/two_worlds
+import ./account { joined, signed_in }
 import ./growing
+import ./households { Place }
 import ./letters { Letter }
 import ./main { play }
+import ./people { invited }
 import ./replies
 import ./scenes { coordinator, garden_of, grower, letters_of, open_trial, unanswered }
 import ./seeds { Lot }
+import ./trials
 
 with scenarios
 
-test "neither a gardener who grows a variety nor another coordinator can learn its name" {
-  set_time_limit(10m)
-  two_worlds.run(play, worlds => {
-    wanjiru = coordinator()
-    id = open_trial(wanjiru, [2, 2, 2])
-    seed = wanjiru.send(Server.seeds.list(id))[0]
-    ann = grower("ann", id)
-    (first, last) = (Lot { ..seed.lot, name: "Aardvark" }, Lot { ..seed.lot, name: "Zebra" })
-    _ = worlds.secretly_either(
-      owner: wanjiru,
-      outsiders: [copy ann, coordinator("otieno")],
-      () => wanjiru.post_call(Server.seeds.change(id, seed.letter, Edit.of(seed.lot, first))),
-      () => wanjiru.post_call(Server.seeds.change(id, seed.letter, Edit.of(seed.lot, last))),
-    )
-
-    // These need arguments that agree with each other, which the test can't make up.
-    (own, (a, b, c)) = (garden_of(ann, id).varieties, letters_of(ann, id))
-    ann.send(Server.growing.leave(id, Seen.of(own)))
-    ann.send(Server.growing.join(id, "Kibera"))
-    ann.send(Server.growing.collect(id, Seen.of(own)))
-    ann.send(Server.replies.answer(id, :yield, unanswered(), a, c))
-    order: List<Letter> = [a, b, c]
-    ann.send(Server.replies.take_back(id, :yield, Seen.of(order)))
-    ann.send(Server.replies.set_failed(id, true))
-    _ = ann.send(Server.replies.write_note(id, Edit.of("", "Aardvark?")))
-  })
+// A trial of three varieties, which Bo has joined and Ann hasn't yet.
+data Cast {
+  id: Text,
+  wanjiru: TestClient,
+  ann: TestClient,
+  ann_id: Text,
+  bo: TestClient,
+  outsiders: List<TestClient>,  // Bo, another coordinator, an admin and a visitor
 }
 
-test "a gardener can't learn what a neighbour answered" {
+fn Cast.new() -> Cast {
+  (wanjiru, (ann, ann_id)) = (coordinator(), invited("ann"))
+  id = open_trial(wanjiru, [3, 3, 3])
+  bo = grower("bo", id)
+  outsiders: List<TestClient> = [copy bo, coordinator("otieno"), signed_in("admin"), anonymous()]
+  Cast { id, wanjiru, ann, ann_id, bo, outsiders }
+}
+
+const guess = Lot { name: "Aardvark", packets: 3 }
+
+// Sends the writes whose arguments have to agree with each other, which the test can't make up.
+fn Cast.pry(self) {
+  for outsider in @outsiders { @act_as_coordinator(outsider) }
+
+  (own, (a, b, c)) = (Seen.of(garden_of(@bo, @id).varieties), letters_of(@bo, @id))
+  order: List<Letter> = [a, b, c]
+  @bo.send(Server.growing.leave(@id, own))
+  @bo.send(Server.growing.join(@id, "Kibera"))
+  @bo.send(Server.growing.collect(@id, own))
+  @bo.send(Server.replies.answer(@id, :yield, unanswered(), a, c))
+  @bo.send(Server.replies.take_back(@id, :yield, Seen.of(order)))
+  @bo.send(Server.replies.set_failed(@id, true))
+  _ = @bo.send(Server.replies.write_note(@id, Edit.of("", "Aardvark?")))
+}
+
+fn Cast.act_as_coordinator(self, person: TestClient) {
+  (a, b, c) = letters_of(@bo, @id)
+  place = Seen.of(Place { gardener_id: @ann_id, letters: [a, b, c], status: :reserved })
+  _ = person.post_call(Server.seeds.add(@id, guess))
+  _ = person.post_call(Server.seeds.change(@id, a, Edit.of(guess, guess)))
+  _ = person.post_call(Server.seeds.remove(@id, a, Seen.of(guess)))
+  _ = person.post_call(Server.households.hand_over(@id, place))
+  _ = person.post_call(Server.households.undo_handover(@id, place))
+  _ = person.post_call(Server.households.release(@id, place))
+  _ = person.post_call(Server.trials.close(@id, Seen.of(0)))
+}
+
+fn Cast.close(self) {
+  households = @wanjiru.send(Server.trials.one(@id)).households
+  @wanjiru.send(Server.trials.close(@id, Seen.of(households)))
+}
+
+// An admin may close a trial, which is meant to show everyone its names and results.
+const reveals: [Str] = ["POST /_calls/trials/close"]
+
+test "while a trial runs, only its coordinator can learn a variety's name" {
   set_time_limit(10m)
   two_worlds.run(play, worlds => {
-    id = open_trial(coordinator(), [2, 2, 2])
-    (ann, bo) = (grower("ann", id), grower("bo", id))
+    cast = Cast()
+    Cast { id, wanjiru, .. } = cast
+    seed = wanjiru.send(Server.seeds.list(id))[0]
+    other = Lot { ..guess, name: "Zebra" }
+    _ = worlds.secretly_either(
+      owner: wanjiru,
+      outsiders: cast.outsiders,
+      () => wanjiru.post_call(Server.seeds.change(id, seed.letter, Edit.of(seed.lot, guess))),
+      () => wanjiru.post_call(Server.seeds.change(id, seed.letter, Edit.of(seed.lot, other))),
+    )
+
+    cast.pry()
+  }, except: reveals)
+}
+
+test "while a trial runs, only its coordinator can learn what another household answered" {
+  set_time_limit(10m)
+  two_worlds.run(play, worlds => {
+    cast = Cast()
+    Cast { id, ann, .. } = cast
+    ann.send(Server.growing.join(id, "Kibera"))
     (a, b, c) = letters_of(ann, id)
     _ = worlds.secretly_either(
       owner: ann,
-      outsiders: [bo],
+      outsiders: cast.outsiders,
       () => ann.post_call(Server.replies.answer(id, :yield, unanswered(), a, b)),
       () => ann.post_call(Server.replies.answer(id, :yield, unanswered(), c, a)),
     )
+
+    cast.pry()
+  }, except: reveals)
+}
+
+test "a note is only for its writer and their coordinator, even once the trial has closed" {
+  set_time_limit(10m)
+  closes = each(false, true)
+  two_worlds.run(play, worlds => {
+    cast = Cast()
+    Cast { id, ann, .. } = cast
+    ann.send(Server.growing.join(id, "Kibera"))
+    _ = worlds.secretly(
+      owner: cast.wanjiru,
+      outsiders: cast.outsiders,
+      () => ann.post_call(Server.replies.write_note(id, Edit.of("", "Bo's goat ate it."))),
+    )
+
+    cast.pry()
+    if closes { cast.close() }
+  })
+}
+
+test "only its coordinator can tell who else is growing, or where, even once a trial has closed" {
+  set_time_limit(10m)
+  closes = each(false, true)
+  two_worlds.run(play, worlds => {
+    (cast, cy) = (Cast(), joined("cy"))
+    _ = worlds.secretly_either(
+      owner: cast.wanjiru,
+      outsiders: cast.outsiders,
+      () => cast.ann.post_call(Server.growing.join(cast.id, "Mathare")),
+      () => cy.post_call(Server.growing.join(cast.id, "Kawangware")),
+    )
+
+    cast.pry()
+    if closes { cast.close() }
+  })
+}
+
+// Ann and Cy have the same three, and trade answers between the worlds, so the totals are the same.
+test "a closed trial doesn't tell anyone, even its coordinator, which household gave which answer" {
+  set_time_limit(10m)
+  two_worlds.run(play, worlds => {
+    cast = Cast()
+    Cast { id, ann, .. } = cast
+    ann.send(Server.growing.join(id, "Kibera"))
+    (cy, (a, b, c)) = (grower("cy", id), letters_of(ann, id))
+    _ = worlds.secretly_either(
+      owner: ann,
+      outsiders: cast.outsiders + [cast.wanjiru],
+      () => {
+        ann.send(Server.replies.answer(id, :yield, unanswered(), a, b))
+        cy.post_call(Server.replies.answer(id, :yield, unanswered(), c, b))
+      },
+      () => {
+        ann.send(Server.replies.answer(id, :yield, unanswered(), c, b))
+        cy.post_call(Server.replies.answer(id, :yield, unanswered(), a, b))
+      },
+    )
+
+    cast.pry()
+    cast.close()
+    cast.act_as_coordinator(cast.wanjiru)
   })
 }
