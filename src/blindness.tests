@@ -28,13 +28,13 @@ data Cast {
 
 fn Cast.new() -> Cast {
   (wanjiru, (ann, ann_id)) = (coordinator(), invited("ann"))
-  id = open_trial(wanjiru, [3, 3, 3])
+  id = open_trial(wanjiru, [4, 4, 4])
   bo = grower("bo", id)
   outsiders: List<TestClient> = [copy bo, coordinator("otieno"), signed_in("admin"), anonymous()]
   Cast { id, wanjiru, ann, ann_id, bo, outsiders }
 }
 
-const guess = Lot { name: "Aardvark", packets: 3 }
+const guess = Lot { name: "Aardvark", packets: 4 }
 
 // Sends the writes whose arguments have to agree with each other, which the test can't make up.
 fn Cast.pry(self) {
@@ -61,6 +61,19 @@ fn Cast.act_as_coordinator(self, person: TestClient) {
   _ = person.post_call(Server.households.undo_handover(@id, place))
   _ = person.post_call(Server.households.release(@id, place))
   _ = person.post_call(Server.trials.close(@id, Seen.of(0)))
+}
+
+// The same writes as they succeed, for a secret that's kept from the coordinator too.
+fn Cast.do_coordinators_chores(self) {
+  letter = @wanjiru.send(Server.seeds.add(@id, guess))
+  _ = @wanjiru.send(Server.seeds.change(@id, letter, Edit.of(guess, guess)))
+  @wanjiru.send(Server.seeds.remove(@id, letter, Seen.of(guess)))
+  _ = grower("di", @id)
+  listed = @wanjiru.send(Server.households.list(@id))
+  place = listed.first_where(it => it.name == "di")?.place else panic("she has joined")
+  @wanjiru.send(Server.households.hand_over(@id, Seen.of(place)))
+  @wanjiru.send(Server.households.undo_handover(@id, Seen.of(Place { ..place, status: :growing })))
+  @wanjiru.send(Server.households.release(@id, Seen.of(place)))
 }
 
 fn Cast.close(self) {
@@ -163,8 +176,8 @@ test "a closed trial doesn't tell anyone, even its coordinator, which household 
       },
     )
 
+    cast.do_coordinators_chores()
     cast.pry()
     cast.close()
-    cast.act_as_coordinator(cast.wanjiru)
   })
 }

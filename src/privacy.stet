@@ -1,0 +1,92 @@
+// Proves that no query's reply or refusal depends on a variety name or a note that's hidden from
+// its caller. Nothing calls this code. blindness.tests covers the mutations and the other secrets.
+import calls { CallError }
+import error
+import server/backend { Now, User }
+import server/private_rows { Private }
+import ./growing { Garden }
+import ./households { Grower }
+import ./letters { Letter }
+import ./replies { Reply }
+import ./results { Survey }
+import ./seeds { Seed }
+import ./state { Details, LongText, ShortText, State }
+import ./trials { Summary }
+
+// Every query that reads a trial's rows. Add a case for each new one.
+pub type Query = trials | trial | details | seeds | households | garden | reply | survey
+
+type Outcome =
+  | trials(List<Summary>)
+  | trial(Summary)
+  | details(Details)
+  | seeds(List<Seed>)
+  | households(List<Grower>)
+  | garden(Garden?)
+  | reply(Reply)
+  | survey(Survey)
+  | refused(CallError)
+  | broke(error.Error)
+
+pub data Request { query: Query, trial_id: Text, now: Now }
+
+fn outcome_of(user: User, db: State, request: Request) -> Outcome {
+  reply_to(user, db, request) catch refusal {
+    match refusal {
+      CallError(why) => :refused(why)
+      error.Error(why) => :broke(why)
+    }
+  }
+}
+
+fn reply_to(user: User, db: State, request: Request) -> Outcome {
+  Request { query, trial_id, now } = request
+  match query {
+    :trials => :trials(trials.list(user, db, now))
+    :trial => :trial(trials.one(user, db, now, trial_id))
+    :details => :details(trials.details_to_edit(user, db, trial_id))
+    :seeds => :seeds(seeds.list(user, db, trial_id))
+    :households => :households(households.list(user, db, trial_id))
+    :garden => :garden(growing.mine(user, db, trial_id))
+    :reply => :reply(replies.mine(user, db, trial_id))
+    :survey => :survey(results.survey(user, db, trial_id))
+  }
+}
+
+pub fn hidden_name_changes_no_reply(
+  user: User,
+  edit db: State,
+  request: Request,
+  key: (Text, Letter),
+  other_name: ShortText,
+) -> ProofOnly<Bool> fails nothing {
+  claim result
+
+  // This doesn't ask access.stet, or a mistake there would change the rule along with the code.
+  if db.trials.get(key.0) is some(trial)
+      and (trial.stage is :closed or trial.coordinator_id == user.id) {
+    return proof_only(true)
+  }
+
+  before = outcome_of(user, db, request)
+  db.variety_names.put(key, Private(key.0, other_name))
+  after = outcome_of(user, db, request)
+  proof_only(identical(before, after))
+}
+
+pub fn hidden_note_changes_no_reply(
+  user: User,
+  edit db: State,
+  request: Request,
+  key: (Text, Text),
+  other_note: LongText,
+) -> ProofOnly<Bool> fails nothing {
+  claim result
+
+  if key.1 == user.id or db.trials.get(key.0)?.coordinator_id == user.id { return proof_only(true) }
+
+  before = outcome_of(user, db, request)
+  db.notes.put(key, Private(key.1, other_note))
+  after = outcome_of(user, db, request)
+  proof_only(identical(before, after))
+}
