@@ -1,0 +1,246 @@
+// Plays generated seasons on the server and on a plain model of NOTES.md, and compares them after
+// each step. Two trials share their gardeners and some of their letters, so that a row which was
+// counted in the wrong one would show. The model calls none of the server's code.
+import calls { Edit, Seen }
+import server/scenarios { Reply, TestClient }
+import ./account { joined }
+import ./growing
+import ./households
+import ./letters { Letter }
+import ./main { play }
+import ./ranking { Question }
+import ./replies
+import ./results { Coverage, Wins }
+import ./scenes { coordinator, garden_of, kale_details }
+import ./seeds { Lot }
+import ./trials
+
+// ## The model
+
+type Gardener = ann | bo | cy | di
+
+data Home {
+  gardener: Gardener,
+  letters: List<Letter>,
+  has_collected: Bool = false,
+  has_failed: Bool = false,
+  orders: Map<Question, List<Letter>> = Map(),  // Each has the best first.
+}
+
+data Plan { id: Text, piles: Map<Letter, Int>, homes: List<Home> = [], is_closed: Bool = false }
+
+fn Plan.left(self, letter: Letter) -> Int {
+  @piles[letter] - @homes.count(home => home.letters.has(letter))
+}
+
+fn Plan.grown_together(self, one: Letter, other: Letter) -> Int {
+  @homes.count(home => not home.has_failed and home.letters.has(one) and home.letters.has(other))
+}
+
+fn Plan.wins(self, question: Question, winner: Letter, loser: Letter) -> Int {
+  @homes.count(home => {
+    order = home.orders.get(question) else return false
+    (order.find(winner), order.find(loser)) is (some(above), some(below)) and above < below
+  })
+}
+
+// A larger merit is better.
+fn Plan.merit(self, trio: [Letter]) -> (Int, Int, Int) {
+  met = [(0, 1), (0, 2), (1, 2)].map(((i, j)) => @grown_together(trio[i], trio[j]))
+  (met.count(times => times == 0), -met.sum(), trio.sum(letter => @left(letter)))
+}
+
+fn Plan.trios_in_stock(self) -> List<List<Letter>> {
+  in_stock = @piles.keys().filter(letter => @left(letter) > 0)
+  var trios = List<List<Letter>>()
+  for a in in_stock {
+    for b in in_stock {
+      for c in in_stock {
+        if a < b < c { trios.push([a, b, c]) }
+      }
+    }
+  }
+
+  trios
+}
+
+type OfThree = Int where 0 <= it < 3
+
+// What can happen to a household that has joined.
+type Event =
+  | leave
+  | release
+  | collect
+  | hand_over
+  | undo_handover
+  | set_failed(Bool)
+  | answer(Question, OfThree, OfThree)
+  | take_back(Question)
+
+fn Home.allows(self, event: Event) -> Bool {
+  match event {
+    :leave | :release => not @has_collected
+    :collect | :hand_over | :take_back(_) => true
+    :undo_handover => not @has_failed and @orders.is_empty()
+    :set_failed(has_failed) => @has_collected and (@orders.is_empty() or not has_failed)
+    :answer(_, best, worst) => best != worst and not @has_failed
+  }
+}
+
+fn Plan.apply(edit self, at: Int, event: Event) {
+  match event {
+    :leave | :release => _ = @homes.remove(at)
+    :collect | :hand_over => @homes[at].has_collected = true
+    :undo_handover => @homes[at].has_collected = false
+    :set_failed(has_failed) => @homes[at].has_failed = has_failed
+    :take_back(question) => _ = @homes[at].orders.swap_remove(question)
+    :answer(question, best, worst) => {
+      edit home = @homes[at]
+      home.orders[question] = [best, 3 - best - worst, worst].map(i => home.letters[i])
+      home.has_collected = true
+    }
+  }
+}
+
+// ## Taking each step on both
+
+data People { wanjiru: TestClient, gardeners: List<TestClient> }
+
+// Letters are drawn at random, so this lists all 26 and removes those that aren't wanted.
+fn People.open_trial(self, wanted: [Letter]) -> Plan {
+  id = @wanjiru.send(Server.trials.start(kale_details()))
+  for number in 0..26 {
+    _ = @wanjiru.send(Server.seeds.add(id, Lot { name: "Kale {number}", packets: 2 }))
+  }
+
+  for seed in @wanjiru.send(Server.seeds.list(id)).filter(it => not wanted.has(it.letter)) {
+    @wanjiru.send(Server.seeds.remove(id, seed.letter, Seen.of(seed.lot)))
+  }
+
+  @wanjiru.send(Server.trials.open(id))
+  Plan { id, piles: Map.of(wanted, letter => (letter, 2)) }
+}
+
+fn People.join(self, edit plan: Plan, gardener: Gardener) {
+  (client, trios) = (@gardeners[Int(gardener)], plan.trios_in_stock())
+  is_allowed = not plan.is_closed and not trios.is_empty()
+  expect was_taken(client.post_call(Server.growing.join(plan.id, "Kibera"))) == is_allowed
+  if not is_allowed { return }
+
+  letters = garden_of(client, plan.id).varieties.map(variety => variety.letter)
+  expect trios.has(letters) and trios.all(other => plan.merit(other) <= plan.merit(letters))
+  plan.homes.push(Home { gardener, letters })
+}
+
+fn People.send(self, id: Str, home: Home, event: Event) -> Reply {
+  client = @gardeners[Int(home.gardener)]
+  own = Seen.of(garden_of(client, id).varieties)
+  row = @wanjiru.send(Server.households.list(id)).first_where(it => it.name == home.gardener.name)
+  place = Seen.of(row?.place else panic("they're listed"))
+  match event {
+    :leave => client.post_call(Server.growing.leave(id, own))
+    :collect => client.post_call(Server.growing.collect(id, own))
+    :release => @wanjiru.post_call(Server.households.release(id, place))
+    :hand_over => @wanjiru.post_call(Server.households.hand_over(id, place))
+    :undo_handover => @wanjiru.post_call(Server.households.undo_handover(id, place))
+    :set_failed(has_failed) => client.post_call(Server.replies.set_failed(id, has_failed))
+    :take_back(question) =>
+      client.post_call(Server.replies.take_back(id, question, home.seen(question)))
+    :answer(question, best, worst) => client.post_call(
+      Server.replies.answer(
+        id,
+        question,
+        home.seen(question),
+        home.letters[best],
+        home.letters[worst],
+      )
+    )
+  }
+}
+
+fn Home.seen(self, question: Question) -> Seen<List<Letter>> {
+  Seen.of(@orders.get(question) else List<Letter>())
+}
+
+fn People.recount(self, edit plan: Plan, variety: Int, packets: Int) {
+  seed = @wanjiru.send(Server.seeds.list(plan.id))[variety]
+  recounted = Edit.of(seed.lot, Lot { ..seed.lot, packets })
+  is_allowed = not plan.is_closed and packets >= plan.homes.count(it => it.letters.has(seed.letter))
+  reply = @wanjiru.post_call(Server.seeds.change(plan.id, seed.letter, recounted))
+  expect was_taken(reply) == is_allowed
+  if is_allowed { plan.piles[seed.letter] = packets }
+}
+
+// A refusal has to be the mutation's own, and not a broken rule or a panic.
+fn was_taken(reply: Reply) -> Bool {
+  expect reply.status() is 200 | 400
+  reply.status() == 200
+}
+
+fn People.compare(self, plan: Plan) {
+  listed = plan.piles.keys()
+  expect @wanjiru.send(Server.seeds.list(plan.id)).map(seed => seed.left)
+    == listed.map(letter => plan.left(letter))
+
+  pairs = listed.flat_map(one => listed.map(other => (one, other)))
+  for found in @wanjiru.send(Server.results.survey(plan.id)).findings {
+    question = found.question
+    expect found.answers == plan.homes.count(home => home.orders.has(question))
+    expect found.pairs == pairs.filter(it => it.0 < it.1).map(((one, other)) => {
+      compared = plan.wins(question, one, other) + plan.wins(question, other, one)
+      Coverage { one, other, compared, awaited: plan.grown_together(one, other) - compared }
+    })
+
+    scores = found.scores else panic("the coordinator sees them")
+    expect scores.wins
+      == pairs
+        .map(((winner, loser)) => Wins {
+          winner,
+          loser,
+          households: plan.wins(question, winner, loser),
+        })
+        .filter(it => it.households > 0)
+    expect scores.standings.map(it => it.letter).sorted() == listed
+    for it in scores.standings {
+      expect it.won == listed.sum(other => plan.wins(question, it.letter, other))
+      expect it.lost == listed.sum(other => plan.wins(question, other, it.letter))
+    }
+  }
+}
+
+type OfFive = Int where 0 <= it < 5
+
+// A gardener who isn't in the trial tries to join, in place of the event.
+data Step { is_second_trial: Bool, gardener: Gardener, event: Event, recount: (OfFive, OfFive)? }
+
+fn People.take_step(self, edit plan: Plan, step: Step) {
+  if step.recount is some((variety, packets)) { @recount(edit plan, variety, packets) }
+  at = plan.homes.find_where(home => home.gardener == step.gardener)
+    else return @join(edit plan, step.gardener)
+  is_allowed = not plan.is_closed and plan.homes[at].allows(step.event)
+  expect was_taken(@send(plan.id, plan.homes[at], step.event)) == is_allowed
+  if is_allowed { plan.apply(at, step.event) }
+}
+
+test "two trials agree with a plain model, and one closes near the end" (steps: [Step; 60])
+    with scenarios {
+  set_time_limit(10m)
+  play(() => {
+    people = People { wanjiru: coordinator(), gardeners: Gardener.all.map(it => joined(it.name)) }
+    var plans = [
+      people.open_trial(["A", "B", "C", "D", "E"]),
+      people.open_trial(["A", "B", "C", "D", "Y", "Z"]),
+    ]
+
+    for number, step in steps {
+      edit plan = plans[Int(step.is_second_trial)]
+      if number == 50 {
+        people.wanjiru.send(Server.trials.close(plan.id, Seen.of(plan.homes.size)))
+        plan.is_closed = true
+      }
+
+      people.take_step(edit plan, step)
+      people.compare(plan)
+    }
+  })
+}
