@@ -1,0 +1,140 @@
+// Two calls that can't both have their way are sent at the same moment. Each test checks both
+// replies and what was saved, whichever call wins. growing.tests races sign-ups against each other.
+import calls { Edit, Seen }
+import tasks
+import server/scenarios { Reply }
+import ./account { joined }
+import ./growing
+import ./households
+import ./main { play }
+import ./replies
+import ./results
+import ./scenes { coordinator, garden_of, grower, letters_of, open_trial, unanswered }
+import ./seeds { Lot }
+import ./trials
+
+with scenarios
+
+// Each call gets a turn at being started first.
+fn race(one: concurrent fn() -> Reply, other: concurrent fn() -> Reply) -> (Reply, Reply) {
+  ones_turn = each(0, 1)
+  sent =
+    simulate(only: [], () => tasks.map_index(2, i => if i == ones_turn { one() } else { other() }))
+  (sent[ones_turn], sent[1 - ones_turn])
+}
+
+test "a sign-up races a count that's lowered, or a variety that's removed" {
+  play(() => {
+    (wanjiru, ann, removes) = (coordinator(), joined("ann"), each(false, true))
+    id = open_trial(wanjiru, [1, 1, 1])
+    seed = wanjiru.send(Server.seeds.list(id))[0]
+    emptied = Edit.of(seed.lot, Lot { ..seed.lot, packets: 0 })
+    (joining, lowering) = race(
+      () => ann.post_call(Server.growing.join(id, "Kibera")),
+      () => if removes {
+        wanjiru.post_call(Server.seeds.remove(id, seed.letter, Seen.of(seed.lot)))
+      } else {
+        wanjiru.post_call(Server.seeds.change(id, seed.letter, emptied))
+      },
+    )
+
+    stock = wanjiru.send(Server.seeds.list(id))
+    (given, packets) = (stock.sum(it => it.given), stock.sum(it => it.lot.packets))
+    if joining.status() == 200 {
+      expect lowering.contains(if removes { "A gardener has this" } else { "already have 1" })
+      expect (given, packets) == (3, 3)
+    } else {
+      expect lowering.status() == 200 and joining.contains("the last packets have been taken")
+      expect (given, packets) == (0, 2)
+    }
+  })
+}
+
+test "a sign-up races the release of the last packets" {
+  play(() => {
+    (wanjiru, bo) = (coordinator(), joined("bo"))
+    id = open_trial(wanjiru, [1, 1, 1])
+    _ = grower("ann", id)
+    place = Seen.of(wanjiru.send(Server.households.list(id))[0].place)
+    (joining, releasing) = race(
+      () => bo.post_call(Server.growing.join(id, "Kibera")),
+      () => wanjiru.post_call(Server.households.release(id, place)),
+    )
+
+    expect releasing.status() == 200
+    names = wanjiru.send(Server.households.list(id)).map(it => it.name)
+    left = wanjiru.send(Server.seeds.list(id)).map(seed => seed.left)
+    if joining.status() == 200 {
+      expect names == ["bo"] and left == [0, 0, 0]
+    } else {
+      expect joining.contains("the last packets have been taken")
+      expect names.is_empty() and left == [1, 1, 1]
+    }
+  })
+}
+
+test "collecting packets races their release" {
+  play(() => {
+    wanjiru = coordinator()
+    id = open_trial(wanjiru, [1, 1, 1])
+    ann = grower("ann", id)
+    own = Seen.of(garden_of(ann, id).varieties)
+    place = Seen.of(wanjiru.send(Server.households.list(id))[0].place)
+    (collecting, releasing) = race(
+      () => ann.post_call(Server.growing.collect(id, own)),
+      () => wanjiru.post_call(Server.households.release(id, place)),
+    )
+
+    left = wanjiru.send(Server.seeds.list(id)).map(seed => seed.left)
+    if collecting.status() == 200 {
+      expect releasing.contains("changed_elsewhere") and left == [0, 0, 0]
+    } else {
+      expect collecting.contains("You aren't growing in this trial")
+      expect releasing.status() == 200 and left == [1, 1, 1]
+    }
+  })
+}
+
+test "a sign-up races the close" {
+  play(() => {
+    (wanjiru, ann) = (coordinator(), joined("ann"))
+    id = open_trial(wanjiru, [1, 1, 1])
+    (joining, closing) = race(
+      () => ann.post_call(Server.growing.join(id, "Kibera")),
+      () => wanjiru.post_call(Server.trials.close(id, Seen.of(0))),
+    )
+
+    trial = wanjiru.send(Server.trials.one(id))
+    if joining.status() == 200 {
+      expect closing.contains("changed_elsewhere")
+      expect trial.phase is :joining and trial.households == 1
+    } else {
+      expect closing.status() == 200 and joining.contains("Sign-ups for this trial have ended")
+      expect trial.phase is :closed and trial.households == 0
+    }
+  })
+}
+
+test "an answer that races the close is in the first results that are revealed, or is refused" {
+  play(() => {
+    wanjiru = coordinator()
+    id = open_trial(wanjiru, [1, 1, 1])
+    ann = grower("ann", id)
+    (a, b, _) = letters_of(ann, id)
+    (answering, revealed) = race(
+      () => ann.post_call(Server.replies.answer(id, :yield, unanswered(), a, b)),
+      () => {
+        expect wanjiru.post_call(Server.trials.close(id, Seen.of(1))).status() == 200
+        wanjiru.post_call(Server.results.survey(id))
+      },
+    )
+
+    expect revealed.body == wanjiru.post_call(Server.results.survey(id)).body
+    counted = ann.send(Server.results.survey(id)).findings[0].scores?.wins.size
+    if answering.status() == 200 {
+      expect counted == 3
+    } else {
+      expect answering.contains("This trial has closed") and counted == 0
+    }
+  })
+}
