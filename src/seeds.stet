@@ -96,7 +96,15 @@ fn save_lot(edit db: State, caller: Caller, trial_id: Str, letter: Letter, lot: 
   db.variety_names.put((trial_id, letter), Private(trial_id, lot.name))
 }
 
-fn name_key(name: Str) -> Text { unicode.name_key(name.replace(" ", "")) }
+fn name_key(name: Str) -> Text {
+  var unspaced = ""
+  for char in name.chars {
+    is_spacing = unicode.trim("{char}").is_empty() or unicode.is_default_ignorable(char)
+    if not is_spacing { unspaced.push_char(char) }
+  }
+
+  unicode.name_key(unspaced)
+}
 
 export mutation remove(
   edit db: State,

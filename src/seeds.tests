@@ -38,7 +38,10 @@ test "a variety can't be listed twice" {
     wanjiru = coordinator()
     id = wanjiru.send(Server.trials.start(kale_details()))
     _ = wanjiru.send(Server.seeds.add(id, Lot { name: "Mfalme F1", packets: 1 }))
-    expect wanjiru.send(Server.seeds.add(id, Lot { name: " mfalme  f1", packets: 1 })) fails e
+
+    // A name that's pasted from a catalogue can have a no-break space, a tab or a zero-width space.
+    name = each(" mfalme  f1", "MfalmeF1", "Mfalme\u{a0}F1", "Mfalme\tF1", "Mfalme\u{200b}F1")
+    expect wanjiru.send(Server.seeds.add(id, Lot { name, packets: 1 })) fails e
       and e.message == "That variety is already listed."
   })
 }
