@@ -28,10 +28,14 @@ fn Caller.may_see(self, trial: Trial) -> Bool { trial.stage is not :draft or @ru
 
 // The trials that the caller may see, with their ids, newest first.
 pub fn trials(db: State, caller: Caller) -> List<(Text, Trial)> {
+  claim every (_, it) in result { it.stage != :draft or it.coordinator_id == caller.id }
+
   db.trials.all().reversed().to_list().filter(((_, saved)) => caller.may_see(saved))
 }
 
 pub fn trial(db: State, caller: Caller, id: Str) -> Trial {
+  claim if succeeds { result.stage != :draft or result.coordinator_id == caller.id }
+
   if db.trials.get(id) is some(saved) and caller.may_see(saved) { return saved }
   fail calls.not_found("There's no such trial.")
 }
@@ -137,6 +141,8 @@ pub fn own_household_to_change(db: State, caller: Caller, trial_id: Str) -> Hous
 
 // Each household in the caller's own trial, with its gardener's id.
 pub fn households(db: State, caller: Caller, trial_id: Str) -> List<(Text, Household)> {
+  claim if succeeds { db.trials.get(trial_id)?.coordinator_id == caller.id }
+
   _ = own_trial(db, caller, trial_id)
   db.households.all().under(trial_id).map(row => (row.key().1, row.value()))
 }

@@ -8,6 +8,7 @@ import ./people { invited }
 import ./growing
 import ./households { Place }
 import ./replies
+import ./results
 import ./scenes { coordinator, garden_of, grower, kale_details, letters_of, open_trial, unanswered }
 import ./seeds { Lot }
 import ./trials { Details }
@@ -115,6 +116,9 @@ test "nobody else can use a coordinator's screens or buttons, even an admin" wit
     // Nor can she, once she has lost the role.
     admin.send(Server.people.set_role(wanjiru_id, :gardener))
     expect wanjiru.post_call(Server.growing.join(id, "Kibera")).status() == 403
+    survey = wanjiru.send(Server.results.survey(id))
+    expect survey.varieties.all(it => it.name is none)
+      and survey.findings.all(it => it.scores is none)
     for other in [copy ann, copy otieno, copy wanjiru] {
       expect other.post_call(Server.trials.close(id, Seen.of(1))).status() == 403
     }

@@ -34,6 +34,11 @@ export mutation answer(
   best: Letter,
   worst: Letter,
 ) {
+  claim if succeeds {
+    db.answers.row((trial_id, tx.user_id, question.name)) is some(stored)
+      and state.unsealed(stored) is some(saved) and saved.best == best and saved.worst == worst
+  }
+
   caller = access.writer(tx)
   household = access.own_household_to_change(db, caller, trial_id)
   if household.status is :failed {

@@ -3,6 +3,7 @@ import server/scenarios { TestClient, anonymous, wait }
 import ./account { joined, signed_in }
 import ./growing
 import ./replies
+import ./results
 import ./main { play }
 import ./scenes { coordinator, garden_of, grower, kale_details, letters_of, open_trial, unanswered }
 import ./seeds { Lot }
@@ -47,6 +48,8 @@ test "only a coordinator starts a trial, and nobody else sees the draft" {
     for other in [ann, coordinator("otieno"), signed_in("admin")] {
       expect other.send(Server.trials.list()).is_empty()
       expect other.send(Server.trials.one(id)) fails e and e.kind is :not_found
+      expect other.send(Server.results.survey(id)) fails e and e.kind is :not_found
+      expect other.send(Server.growing.join(id, "Kibera")) fails e and e.kind is :not_found
     }
 
     expect anonymous().send(Server.trials.list()) fails e and e.kind is :signed_out
