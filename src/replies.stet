@@ -36,7 +36,9 @@ export mutation answer(
 ) {
   claim if succeeds {
     db.answers.row((trial_id, tx.user_id, question.name)) is some(stored)
-      and state.unsealed(stored) is some(saved) and saved.best == best and saved.worst == worst
+      and state.unsealed(stored) is some(saved)
+      and saved.best == best
+      and saved.worst == worst
   }
 
   caller = access.writer(tx)

@@ -76,7 +76,9 @@ fn coverage_of(db: State, trial_id: Str, judged: [Trio]) -> List<Coverage> {
 
 fn scores_for(db: State, caller: Caller, trial_id: Str, question: Question) -> Scores? {
   spec saved = db.saved_answers(trial_id, question)
+  claim (result is not none) == caller.is_in_the_know(db, trial_id)
   claim if result is some(scores) { scores.match_answers(saved) }
+  claim if result is some(scores) { scores.place_every_variety(db, trial_id) }
 
   rankings = try access.rankings(db, caller, trial_id, question)
   wins = ranking.tally(rankings)
@@ -114,7 +116,11 @@ spec fn Findings.match_answers(self, db: State, trial_id: Str) -> Bool {
   @answers == saved.size
     and has_every_pair(@pairs, db, trial_id)
     and (every it in @pairs { it.compared == comparisons(saved, it.one, it.other) })
-    and (if @scores is some(scores) { scores.match_answers(saved) } else { true })
+    and (if @scores is some(scores) {
+      scores.match_answers(saved) and scores.place_every_variety(db, trial_id)
+    } else {
+      db.trials.row(trial_id)?.stage != :closed
+    })
 }
 
 spec fn has_every_pair(pairs: [Coverage], db: State, trial_id: Str) -> Bool {
@@ -134,6 +140,12 @@ spec fn Scores.match_answers(self, saved: [SavedAnswer]) -> Bool {
         any it in @wins { it.winner == pair.0 and it.loser == pair.1 }
       }
     }
+}
+
+spec fn Scores.place_every_variety(self, db: State, trial_id: Str) -> Bool {
+  standings.are_placed_fairly(@standings) and every letter: Letter {
+    @standings.map(it => it.letter).has(letter) == (db.packets.row((trial_id, letter)) is not none)
+  }
 }
 
 spec fn adds_up(own: Standing, all: [Standing], saved: [SavedAnswer]) -> Bool {

@@ -13,13 +13,7 @@ pub fn of(letters: [Letter], wins: Map<HeadToHead, Size>) -> List<Standing> {
       and it.lost == letters.sum(other => wins.get((other, it.letter)) else 0)
   }
 
-  claim every it in result {
-    if it.is_judged() {
-      it.place == 1 + result.count(other => other.outdid(it))
-    } else {
-      it.place is none
-    }
-  }
+  claim are_placed_fairly(result)
 
   // No variety is listed or placed above one that did better, or shares a place with it.
   claim every i, it in result {
@@ -36,14 +30,7 @@ pub fn of(letters: [Letter], wins: Map<HeadToHead, Size>) -> List<Standing> {
 
   placed = records.map(record => Standing { ..record, place: record.place_among(records) })
   prove placed.map(it => it.letter) == letters
-  prove every it in placed {
-    if it.is_judged() {
-      it.place == 1 + placed.count(other => other.outdid(it))
-    } else {
-      it.place is none
-    }
-  }
-
+  prove are_placed_fairly(placed)
   prove every it in placed {
     every other in placed {
       if it.outdid(other) { (it.place else 0) < (other.place else 0) }
@@ -67,6 +54,17 @@ fn Standing.place_among(self, records: [Standing]) -> Int? {
 
   if @played() == 0 { return none }
   1 + records.count(other => other.won * @played() > @won * other.played())
+}
+
+// A variety's place is one more than the number that did better, so equal shares tie.
+pub spec fn are_placed_fairly(all: [Standing]) -> Bool {
+  every it in all {
+    if it.is_judged() {
+      it.place == 1 + all.count(other => other.outdid(it))
+    } else {
+      it.place is none
+    }
+  }
 }
 
 spec fn Standing.is_judged(self) -> Bool { @won > 0 or @lost > 0 }
