@@ -188,7 +188,7 @@ pub fn trios_judged(db: State, trial_id: Str, question: Question) -> List<Trio> 
     }
   }
 
-  db.answers_to(trial_id, question).map(((key, _)) => {
+  db.answer_keys(trial_id, question).map(key => {
     db.households.get((trial_id, key.1))?.trio else panic("each answer has a household")
   })
 }

@@ -130,13 +130,35 @@ pub fn State.packets_left(self, trial_id: Str, letter: Letter) -> Size {
 pub fn State.answers_to(self, trial_id: Str, question: Question) -> List<SavedAnswer> {
   claim identical(result, @saved_answers(trial_id, question))
 
-  rows = @answers.all().under(trial_id).to_list()
+  var rows = @answers.all().under(trial_id).to_list()
   proof same_members_sorted(
     rows,
     @answers.entries().filter(row => row.0.0 == trial_id),
     (a, b) => a.0 < b.0,
   )
-  rows.filter(row => row.0.2 == question.name)
+  rows.retain(row => row.0.2 == question.name)
+  rows
+}
+
+// The same rows' keys, which are quicker to fetch.
+pub fn State.answer_keys(self, trial_id: Str, question: Question) -> List<AnswerKey> {
+  claim identical(result, @saved_answers(trial_id, question).map(row => row.0))
+
+  var keys = @answers.all().under(trial_id).keys()
+  spec rows = @answers.entries().filter(row => row.0.0 == trial_id)
+  proof same_members_sorted(keys, rows.map(row => row.0), (a, b) => a < b)
+  proof keys_filter_as_rows_do(rows, question)
+  keys.retain(key => key.2 == question.name)
+  keys
+}
+
+proof fn keys_filter_as_rows_do(rows: [SavedAnswer], question: Question) {
+  claim identical(
+    rows.map(row => row.0).filter(key => key.2 == question.name),
+    rows.filter(row => row.0.2 == question.name).map(row => row.0),
+  )
+
+  if rows.size > 0 { keys_filter_as_rows_do(rows[..rows.size - 1], question) }
 }
 
 pub spec fn State.saved_answers(self, trial_id: Str, question: Question) -> [SavedAnswer] {
