@@ -72,7 +72,7 @@ spec fn Standing.is_judged(self) -> Bool { @won > 0 or @lost > 0 }
 // Whether it won the larger share, which is the same as having more wins for each loss.
 spec fn Standing.outdid(self, other: Standing) -> Bool { @won * other.lost > other.won * @lost }
 
-// Whatever outdid the better variety outdid the worse one too.
+// Whatever outdid the better variety outdid the worse one too, and so did the better one itself.
 proof fn fewer_outdid(all: [Standing], better: Standing, worse: Standing) {
   require better.outdid(worse)
   claim all.count(it => it.outdid(better)) + Int(all.has(better))
