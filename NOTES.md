@@ -11,6 +11,8 @@ The brief doesn't settle these. Each has the answer that the app gives today.
 - **What matters more, comparing new pairs or using every packet?** New pairs. With uneven stock
   some packets may be left over, so the page says that there's room for "up to" so many households.
 - **May a coordinator grow in their own trial?** No, since they know the names.
+- **May an admin who is growing in a trial close it?** Yes. That shows them the names, but no sooner
+  than it shows everyone, and no answer can change afterwards.
 
 ## Rules that always hold
 
@@ -32,6 +34,8 @@ The brief doesn't settle these. Each has the answer that the app gives today.
 - They get the three that have least often been grown together, of those still in stock.
 - No more packets are given out than exist, even when many people sign up at once.
 - Packets never go back into stock while they're marked as collected.
+- Only its coordinator undoes a handover, and only the household says whether its crop failed.
+- Each variety has both a name and a count of packets.
 - Nobody is signed up by someone else, or after the last day to join.
 
 ### Answers
@@ -39,7 +43,8 @@ The brief doesn't settle these. Each has the answer that the app gives today.
 - The best and the worst are different varieties, and both are among the gardener's own three.
 - Each answered question gives exactly three head-to-head results: the best beats the other two,
   and the middle one beats the worst.
-- A household has one answer to each question, and nobody else can give or change it.
+- A household has at most one answer for yield and one for taste, and nobody else can give or
+  change them.
 
 ### Trials
 

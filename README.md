@@ -14,26 +14,42 @@ To check a change, run `stet prove --thorough` and `stet test --thorough --scrip
 
 ## What's proved
 
-Of every mutation (src/rules.stet):
+Of every mutation (src/rules.stet). None may skip these proofs, and each change is checked against the rules as it runs too.
 
 - No more packets of a variety are given out than exist. A household's three never change, and don't go back in stock while they're marked as collected.
+- Only its coordinator undoes a handover, and not while the household has an answer or a failed crop. Only the household says that its crop failed, once it has collected, or takes that back.
 - Gardeners sign only themselves up, by the last day, and never for their own trial. Working out which day it is in Nairobi is only tested.
-- A saved answer ranks its household's own three, and only that gardener can change it.
-- Only its coordinator changes a trial's details or seed, though an admin may close it. Once it's closed, its details, seed, households and answers never change.
+- A saved answer is for yield or for taste, and ranks its household's own three. Only that gardener can change it, or write their note. A note goes when its household does.
+- A variety has both a name and a count of packets.
+- Only its coordinator changes a trial's details or seed, though an admin may close it. Once it's closed, its details, seed, households, answers and notes never change.
 
-Of the functions that do the work:
+Of the calls that do the work, whenever they end without a panic:
 
-- A best and a worst make an answer exactly when they're two different varieties of the three. Each answer gives exactly three results, and a pair's record counts just the answers that put one above the other (src/ranking.stet). Fetching those answers and showing the records are only tested.
-- Apart from the rules, only four functions can read a saved variety name, answer or note (src/access.stet). Until a trial closes, they give its names and other people's answers to nobody but its coordinator. A note is only ever for its writer and that coordinator.
+- A sign-up gets the rarest trio in stock, going by that trial's saved households whose crop hasn't failed. Nobody who may join is turned away while a trio is left (src/growing.stet). The choice is made one household at a time, so it may not be the best plan for the whole season.
+- A best and a worst make an answer exactly when they're two different varieties of the three, and each answer gives exactly three results (src/ranking.stet). An answer that's accepted is saved as it was given (src/replies.stet).
+- In a survey, a pair's record counts each saved answer to that question in that trial once, and no other. Every pair is listed, and it has no comparison exactly when its record is 0–0 (src/results.stet).
+- A closed trial's survey has standings for every variety, whose wins and losses add up its records. Its place is one more than the number that won a larger share, and one that nobody judged has none. src/standings.stet lists none above one that did better.
 
-These proofs take Stet's store on trust, including that it makes one change at a time.
+Of what's kept private:
+
+- No query's reply or refusal changes with a variety's name, for anyone but its coordinator, until the trial closes. Nor does it ever change with a note, for anyone but its writer and that coordinator. That covers the eight queries about trials, which src/privacy.stet lists. It doesn't cover mutations, or how long a reply takes.
+- Apart from the rules, only four functions can read a saved name, answer or note. Until a trial closes, they give other people's answers to nobody but its coordinator (src/access.stet).
+- The functions in src/access.stet give a draft, or the list of who is growing, only to its coordinator. That each call gets those from there is only tested.
+
+These proofs take Stet's store and sign-in on trust, including that the store makes one change at a time.
+
+## What's only checked at run time
+
+- That only a coordinator or an admin sets someone else's name.
+- That the rows which a server starts with, as from a backup, keep the rules in `State.invariants`. It doesn't start if they don't.
 
 ## What's only tested
 
-- That each household gets the rarest trio in stock, and that nobody is turned away while one is left. The choice is made one household at a time, so it may not be the best plan for the whole season.
-- That no reply from the server gives away a name or an answer some other way, such as by an order or a refusal (src/blindness.tests), and who may see drafts and lists of households.
-- The standings, the pairs with no comparison, and everything on the page.
-- Simultaneous sign-ups, screens that are out of date, lost replies, crashes and restarts. test/rush.py also races sign-ups on the built server.
+- That no call gives away another household's answer, who else is growing, or which household gave which answer in a closed trial, and that no mutation gives away a name or a note. src/blindness.tests tries those as a gardener, another coordinator, an admin and a visitor.
+- That a valid answer, handover, release or recount is accepted, and how many answers a pair still awaits. src/season.tests compares generated seasons of two trials with a plain model.
+- That two varieties can't share a name, how many more households there's room for, the order of varieties that tie, and everything on the page.
+- Sign-ups that race each other, a recount, a release or the close, and an answer that races the close (src/growing.tests, src/races.tests). test/rush.py also races sign-ups on the built server.
+- Screens that are out of date, lost replies, crashes and restarts.
 
 Nothing stops one household from joining with two email addresses, so coordinators should watch for that when they hand over packets.
 
