@@ -1,13 +1,16 @@
 // Closing a trial and deleting a draft can't be undone. These tests change a trial while its
 // coordinator is being asked to confirm one of those.
-import calls { Seen }
+import calls { Edit, Seen }
 import test_tabs { css }
 import server/scenarios { wait }
+import ./growing
 import ./main { play }
 import ./replies
-import ./scenes { coordinator, grower, kale_details, letters_of, open_trial, unanswered }
+import ./scenes {
+  coordinator, garden_of, grower, kale_details, kales, letters_of, open_trial, unanswered,
+}
 import ./seeds { Lot }
-import ./trials
+import ./trials { Details }
 
 with scenarios
 
@@ -48,5 +51,72 @@ test "a draft isn't deleted along with seed that its screen never showed" with t
     _ = wanjiru.send(Server.seeds.add(id, Lot { name: "Mfalme", packets: 40 }))
     tab.click("Delete")
     expect wanjiru.send(Server.trials.list()).map(it => it.varieties) == [1]
+  })
+}
+
+// ## Each kind of change
+// The page hears of a change if it's given time, and otherwise only the server can notice it.
+
+type TurnoutChange = nothing | join | leave | collect | answer | change_answer | take_back
+
+test "a trial closes exactly when it still has the households and answers that were quoted"
+    with test_tabs {
+  play(() => {
+    wanjiru = coordinator()
+    id = open_trial(wanjiru, [3, 3, 3])
+    (ann, bo) = (grower("ann", id), grower("bo", id))
+    ((a, b, c), bos) = (letters_of(ann, id), Seen.of(garden_of(bo, id).varieties))
+    ann.send(Server.replies.answer(id, :yield, unanswered(), a, c))
+    anns = Seen.of(ann.send(Server.replies.mine(id)).answers[0].order)
+    (tab, quoted) = (wanjiru.open_tab("/trials/{id}"), wanjiru.send(Server.trials.one(id)))
+    tab.click("Close the trial")
+
+    match each(TurnoutChange.all) {
+      :nothing => {}
+      :join => _ = grower("cy", id)
+      :leave => bo.send(Server.growing.leave(id, bos))
+      :collect => bo.send(Server.growing.collect(id, bos))
+      :answer => bo.send(Server.replies.answer(id, :taste, unanswered(), a, b))
+      :change_answer => ann.send(Server.replies.answer(id, :yield, anns, c, a))
+      :take_back => ann.send(Server.replies.take_back(id, :yield, anns))
+    }
+
+    wait(each(0s, 15s))
+    tab.click("Close and reveal")
+    trial = wanjiru.send(Server.trials.one(id))
+    expect (trial.phase is :closed)
+      == (trial.households == quoted.households and trial.answers >= quoted.answers)
+  })
+}
+
+type DraftChange = nothing | retitle | add_seed | recount | remove_seed | open
+
+test "a draft is deleted exactly when it's still as its screen showed it" with test_tabs {
+  play(() => {
+    (wanjiru, details) = (coordinator(), kale_details())
+    id = wanjiru.send(Server.trials.start(details))
+    for name in kales[..3] {
+      _ = wanjiru.send(Server.seeds.add(id, Lot { name, packets: 2 }))
+    }
+
+    seed = wanjiru.send(Server.seeds.list(id))[0]
+    retitled = Edit.of(details, Details { ..details, title: "New" })
+    recounted = Edit.of(seed.lot, Lot { ..seed.lot, packets: 1 })
+    (tab, shown) = (wanjiru.open_tab("/trials/{id}"), wanjiru.send(Server.trials.list()))
+    tab.click("Delete draft")
+
+    match each(DraftChange.all) {
+      :nothing => {}
+      :retitle => _ = wanjiru.send(Server.trials.change(id, retitled))
+      :add_seed => _ = wanjiru.send(Server.seeds.add(id, Lot { name: "Siku", packets: 0 }))
+      :recount => _ = wanjiru.send(Server.seeds.change(id, seed.letter, recounted))
+      :remove_seed => wanjiru.send(Server.seeds.remove(id, seed.letter, Seen.of(seed.lot)))
+      :open => wanjiru.send(Server.trials.open(id))
+    }
+
+    current = wanjiru.send(Server.trials.list())
+    wait(each(0s, 15s))
+    tab.click("Delete")
+    expect wanjiru.send(Server.trials.list()).is_empty() == (current == shown)
   })
 }
