@@ -59,7 +59,9 @@ The brief doesn't settle these. Each has the answer that the app gives today.
 - The day that replies are due is a request. Answers are taken until the trial is closed.
 - A trial has at most 26 varieties, one to a letter. Letters are drawn at random.
 - A trial can open once three varieties have packets, if its last day to join hasn't passed.
-- Only a draft can be deleted.
+- Only a draft can be deleted, and only while it's as its screen showed it.
+- Closing is refused if the number of households has changed since it was shown, or if there are
+  fewer answers. It isn't if one household has taken another's place.
 - While a trial runs, its coordinator can move its dates, add varieties and correct names and
   counts. A variety can be removed only while nobody has it.
 - Two varieties in one trial can't share a name, whatever their capitals or spacing.

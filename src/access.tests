@@ -102,7 +102,7 @@ fn run_past_trial(owner: TestClient, gardener: TestClient) {
   owner.send(Server.households.hand_over(id, Seen.of(place)))
   owner.send(Server.households.undo_handover(id, Seen.of(Place { ..place, status: :growing })))
   owner.send(Server.households.release(id, Seen.of(place)))
-  owner.send(Server.trials.close(id, Seen.of(0)))
+  owner.send(Server.trials.close(id, Seen.of(0), 0))
 }
 
 test "nobody else can use a coordinator's screens or buttons, even an admin" with scenarios {
@@ -112,6 +112,7 @@ test "nobody else can use a coordinator's screens or buttons, even an admin" wit
     (ann, otieno) = (grower("ann", id), coordinator("otieno"))
     seed = wanjiru.send(Server.seeds.list(id))[0]
     place = Seen.of(wanjiru.send(Server.households.list(id))[0].place)
+    summary = Seen.of(wanjiru.send(Server.trials.one(id)))
 
     // Nor can she, once she has lost the role.
     admin.send(Server.people.set_role(wanjiru_id, :gardener))
@@ -120,7 +121,7 @@ test "nobody else can use a coordinator's screens or buttons, even an admin" wit
     expect survey.varieties.all(it => it.name is none)
       and survey.findings.all(it => it.scores is none)
     for other in [copy ann, copy otieno, copy wanjiru] {
-      expect other.post_call(Server.trials.close(id, Seen.of(1))).status() == 403
+      expect other.post_call(Server.trials.close(id, Seen.of(1), 0)).status() == 403
     }
 
     for other in [ann, otieno, wanjiru, admin] {
@@ -128,7 +129,7 @@ test "nobody else can use a coordinator's screens or buttons, even an admin" wit
         other.post_call(Server.trials.change(id, Edit.of(kale_details(), kale_details()))),
         other.post_call(Server.trials.details_to_edit(id)),
         other.post_call(Server.trials.open(id)),
-        other.post_call(Server.trials.delete(id, Seen.of(kale_details()))),
+        other.post_call(Server.trials.delete(id, summary)),
         other.post_call(Server.seeds.list(id)),
         other.post_call(Server.seeds.add(id, seed.lot)),
         other.post_call(Server.seeds.change(id, seed.letter, Edit.of(seed.lot, seed.lot))),

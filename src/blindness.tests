@@ -23,15 +23,16 @@ data Cast {
   ann: TestClient,
   ann_id: Text,
   bo: TestClient,
+  admin: TestClient,
   outsiders: List<TestClient>,  // Bo, another coordinator, an admin and a visitor
 }
 
 fn Cast.new() -> Cast {
   (wanjiru, (ann, ann_id)) = (coordinator(), invited("ann"))
   id = open_trial(wanjiru, [4, 4, 4])
-  bo = grower("bo", id)
-  outsiders: List<TestClient> = [copy bo, coordinator("otieno"), signed_in("admin"), anonymous()]
-  Cast { id, wanjiru, ann, ann_id, bo, outsiders }
+  (bo, admin) = (grower("bo", id), signed_in("admin"))
+  outsiders: List<TestClient> = [copy bo, coordinator("otieno"), copy admin, anonymous()]
+  Cast { id, wanjiru, ann, ann_id, bo, admin, outsiders }
 }
 
 const guess = Lot { name: "Aardvark", packets: 4 }
@@ -60,7 +61,11 @@ fn Cast.act_as_coordinator(self, person: TestClient) {
   _ = person.post_call(Server.households.hand_over(@id, place))
   _ = person.post_call(Server.households.undo_handover(@id, place))
   _ = person.post_call(Server.households.release(@id, place))
-  _ = person.post_call(Server.trials.close(@id, Seen.of(0)))
+
+  trial = @wanjiru.send(Server.trials.one(@id))
+  _ = person.post_call(Server.trials.delete(@id, Seen.of(trial)))
+  _ = person.post_call(Server.trials.close(@id, Seen.of(0), 0))
+  _ = person.post_call(Server.trials.close(@id, Seen.of(trial.households), trial.answers + 1))
 }
 
 // The same writes as they succeed, for a secret that's kept from the coordinator too.
@@ -76,9 +81,9 @@ fn Cast.do_coordinators_chores(self) {
   @wanjiru.send(Server.households.release(@id, Seen.of(place)))
 }
 
-fn Cast.close(self) {
-  households = @wanjiru.send(Server.trials.one(@id)).households
-  @wanjiru.send(Server.trials.close(@id, Seen.of(households)))
+fn Cast.close(self, person: TestClient) {
+  trial = @wanjiru.send(Server.trials.one(@id))
+  person.send(Server.trials.close(@id, Seen.of(trial.households), trial.answers))
 }
 
 // An admin may close a trial, which is meant to show everyone its names and results.
@@ -134,7 +139,7 @@ test "a note is only for its writer and their coordinator, even once the trial h
     )
 
     cast.pry()
-    if closes { cast.close() }
+    if closes { cast.close(cast.admin) }
   })
 }
 
@@ -151,7 +156,7 @@ test "only its coordinator can tell who else is growing, or where, even once a t
     )
 
     cast.pry()
-    if closes { cast.close() }
+    if closes { cast.close(cast.admin) }
   })
 }
 
@@ -178,6 +183,6 @@ test "a closed trial doesn't tell anyone, even its coordinator, which household 
 
     cast.do_coordinators_chores()
     cast.pry()
-    cast.close()
+    cast.close(cast.wanjiru)
   })
 }

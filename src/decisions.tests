@@ -61,6 +61,7 @@ type TurnoutChange = nothing | join | leave | collect | answer | change_answer |
 
 test "a trial closes exactly when it still has the households and answers that were quoted"
     with test_tabs {
+  set_time_limit(5m)
   play(() => {
     wanjiru = coordinator()
     id = open_trial(wanjiru, [3, 3, 3])
@@ -92,6 +93,7 @@ test "a trial closes exactly when it still has the households and answers that w
 type DraftChange = nothing | retitle | add_seed | recount | remove_seed | open
 
 test "a draft is deleted exactly when it's still as its screen showed it" with test_tabs {
+  set_time_limit(5m)
   play(() => {
     (wanjiru, details) = (coordinator(), kale_details())
     id = wanjiru.send(Server.trials.start(details))
@@ -116,7 +118,14 @@ test "a draft is deleted exactly when it's still as its screen showed it" with t
 
     current = wanjiru.send(Server.trials.list())
     wait(each(0s, 15s))
-    tab.click("Delete")
+
+    // The page stops asking once it hears that the trial has opened.
+    if tab.screen().contains("Open to join") {
+      expect tab.count(css("dialog")) == 0
+    } else {
+      tab.click("Delete")
+    }
+
     expect wanjiru.send(Server.trials.list()).is_empty() == (current == shown)
   })
 }

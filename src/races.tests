@@ -101,7 +101,7 @@ test "a sign-up races the close" {
     id = open_trial(wanjiru, [1, 1, 1])
     (joining, closing) = race(
       () => ann.post_call(Server.growing.join(id, "Kibera")),
-      () => wanjiru.post_call(Server.trials.close(id, Seen.of(0))),
+      () => wanjiru.post_call(Server.trials.close(id, Seen.of(0), 0)),
     )
 
     trial = wanjiru.send(Server.trials.one(id))
@@ -124,7 +124,7 @@ test "an answer that races the close is in the first results that are revealed, 
     (answering, revealed) = race(
       () => ann.post_call(Server.replies.answer(id, :yield, unanswered(), a, b)),
       () => {
-        expect wanjiru.post_call(Server.trials.close(id, Seen.of(1))).status() == 200
+        expect wanjiru.post_call(Server.trials.close(id, Seen.of(1), 0)).status() == 200
         wanjiru.post_call(Server.results.survey(id))
       },
     )

@@ -119,7 +119,7 @@ test "a gardener sees the gaps by letter, and the scores only once the trial clo
     expect tab.count(css(".leader")) == 0 and tab.count(css(".standings")) == 0
     expect not kale.listed.any(seed => tab.screen().contains(seed.lot.name))
 
-    kale.wanjiru.send(Server.trials.close(kale.id, Seen.of(4)))
+    kale.wanjiru.send(Server.trials.close(kale.id, Seen.of(4), 3))
     tab.reload()
     expect tab.texts(css(".leader h2")) == kale.spell(["#3 @3", "#2 @2"])
     expect rows_of(tab.texts(css(".pair-grid td")))[0] == "|0–1|1–0|?|?"

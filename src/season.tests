@@ -235,7 +235,8 @@ test "two trials agree with a plain model, and one closes near the end" (steps: 
     for number, step in steps {
       edit plan = plans[Int(step.is_second_trial)]
       if number == 50 {
-        people.wanjiru.send(Server.trials.close(plan.id, Seen.of(plan.homes.size)))
+        answers = plan.homes.sum(home => home.orders.size)
+        people.wanjiru.send(Server.trials.close(plan.id, Seen.of(plan.homes.size), answers))
         plan.is_closed = true
       }
 

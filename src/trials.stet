@@ -97,13 +97,14 @@ fn check_dates(details: Details) {
   }
 }
 
-export mutation delete(edit db: State, edit tx: Tx, id: Text, seen: Seen<Details>) {
-  trial = access.own_trial(db, access.writer(tx), id)
+export mutation delete(edit db: State, edit tx: Tx, id: Text, seen: Seen<Summary>) {
+  caller = access.writer(tx)
+  trial = access.own_trial(db, caller, id)
   if trial.stage is not :draft {
     fail calls.invalid("A trial that has opened can't be deleted.")
   }
 
-  seen.check_unchanged(trial.details)
+  seen.check_unchanged(summarize(db, caller, tx.now, id, trial))
   db.trials.remove(id)
   for letter in db.letters(id) {
     // Only this trial's seed is removed, and none that a gardener has.
@@ -135,9 +136,20 @@ export mutation open(edit db: State, edit tx: Tx, id: Text) {
   db.trials.put(id, opened)
 }
 
-// Closing can't be undone, so it's refused if a household has joined since the screen was drawn.
-export mutation close(edit db: State, edit tx: Tx, id: Text, seen_households: Seen<Int>) {
+// Closing can't be undone, so it's refused if the number of households isn't the one that was
+// shown, or if there are fewer answers. More answers do no harm.
+export mutation close(
+  edit db: State,
+  edit tx: Tx,
+  id: Text,
+  seen_households: Seen<Int>,
+  seen_answers: Int,
+) {
   trial = access.trial_to_close(db, access.writer(tx), id)
   seen_households.check_unchanged(db.households.count_under(id))
+  if db.answers.count_under(id) < seen_answers {
+    fail calls.invalid("An answer has just been taken back, so the trial hasn't been closed.")
+  }
+
   db.trials.put(id, Trial { ..trial, stage: :closed })
 }

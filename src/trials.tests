@@ -145,9 +145,10 @@ test "a running trial isn't deleted, or closed on a household that its coordinat
     wanjiru = coordinator()
     id = open_trial(wanjiru, [1, 1, 1])
     _ = grower("ann", id)
-    expect wanjiru.send(Server.trials.close(id, Seen.of(0))) fails e
+    expect wanjiru.send(Server.trials.close(id, Seen.of(0), 0)) fails e
       and e.code == "changed_elsewhere"
-    expect wanjiru.send(Server.trials.delete(id, Seen.of(kale_details()))) fails e
+    summary = Seen.of(wanjiru.send(Server.trials.one(id)))
+    expect wanjiru.send(Server.trials.delete(id, summary)) fails e
       and e.message.contains("can't be deleted")
   })
 }
@@ -159,7 +160,7 @@ test "nothing in a closed trial can change" {
     ann = grower("ann", id)
     (a, b, _) = letters_of(ann, id)
     place = Seen.of(wanjiru.send(Server.households.list(id))[0].place)
-    wanjiru.send(Server.trials.close(id, Seen.of(1)))
+    wanjiru.send(Server.trials.close(id, Seen.of(1), 0))
 
     refusals = [
       ann.post_call(Server.replies.answer(id, :yield, unanswered(), a, b)),
@@ -186,7 +187,7 @@ test "the first screen groups a trial by its phase and by who is looking" with t
     wait(72h)
     expect people.flat_map(headings)
       == ["You're running", "In your sacks", "In other people's sacks"]
-    wanjiru.send(Server.trials.close(id, Seen.of(1)))
+    wanjiru.send(Server.trials.close(id, Seen.of(1), 0))
     expect people.flat_map(headings) == ["Finished", "Finished", "Finished"]
   })
 }

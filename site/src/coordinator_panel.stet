@@ -10,7 +10,7 @@ pub view CoordinatorPanel(trial: Summary) {
 }
 
 view DraftSteps(trial: Summary) {
-  live decision = calls.deciding_on(trial.details)
+  live decision = calls.deciding_on(trial)
 
   action delete() {
     skip if running
@@ -85,7 +85,8 @@ pub view Closing(trial: Summary) {
   action close() {
     skip if running
 
-    detail = "It has {trial.answers} of a possible {2 * trial.households} answers. "
+    answers = trial.answers  // The trial may be redrawn while they're being asked.
+    detail = "It has {answers} of a possible {2 * trial.households} answers. "
       + "No more can be given, and this can't be undone."
     if await dialog.confirm(
       "Close this trial?",
@@ -93,7 +94,7 @@ pub view Closing(trial: Summary) {
       accept: "Close and reveal",
       is_destructive: true,
     ) {
-      await Server.trials.close(trial.id, @decision.seen)
+      await Server.trials.close(trial.id, @decision.seen, answers)
     }
   }
 
