@@ -5,6 +5,7 @@ import ./account { joined }
 import ./households
 import ./main { play }
 import ./scenes { coordinator, grower, letters_of, open_trial, unanswered }
+import ./trials
 
 with scenarios
 
@@ -129,5 +130,19 @@ test "choices that weren't saved stay with their own question through a reload" 
     tab.reload()
     expect not tab.is_checked("Best yield: {a}")
     expect tab.is_checked("Best taste: {a}")
+  })
+}
+
+test "a gardener can still read their note once the trial has closed" with test_tabs {
+  play(() => {
+    wanjiru = coordinator()
+    id = open_trial(wanjiru, [1, 1, 1])
+    tab = grower("ann", id).open_tab("/trials/{id}")
+    tab.click("I have my packets")
+    tab.type("A note for wanjiru", "The first one bolted.")
+    tab.click("Save note")
+    wanjiru.send(Server.trials.close(id, Seen.of(1), 0))
+    tab.reload()
+    expect tab.is_visible("The first one bolted.")
   })
 }
