@@ -2,9 +2,10 @@ import test_tabs { css }
 import server/scenarios
 import server/scenarios { wait }
 import ./account { joined }
-import ./households
+import ./households { Place }
 import ./main { play }
 import ./scenes { coordinator, grower, letters_of, open_trial, unanswered }
+import ./state { Status }
 import ./trials
 
 with scenarios
@@ -144,5 +145,33 @@ test "a gardener can still read their note once the trial has closed" with test_
     wanjiru.send(Server.trials.close(id, Seen.of(1), 0))
     tab.reload()
     expect tab.is_visible("The first one bolted.")
+  })
+}
+
+test "a saved note is on its writer's page in every state, and can be changed until the close"
+    with test_tabs {
+  set_time_limit(5m)
+  play(() => {
+    wanjiru = coordinator()
+    id = open_trial(wanjiru, [1, 1, 1])
+    ann = grower("ann", id)
+    place = wanjiru.send(Server.households.list(id))[0].place
+    wanjiru.send(Server.households.hand_over(id, Seen.of(place)))
+    _ = ann.send(Server.replies.write_note(id, Edit.of("", "Aphids.")))
+    collected = Seen.of(Place { ..place, status: :growing })
+    match each(Status.all) {
+      :reserved => wanjiru.send(Server.households.undo_handover(id, collected))
+      :growing => {}
+      :failed => ann.send(Server.replies.set_failed(id, true))
+    }
+
+    wait(each(0s, 72h))  // Sign-ups end in that time.
+    tab = ann.open_tab("/trials/{id}")
+    expect tab.value("A note for wanjiru") == "Aphids."
+    tab.type("A note for wanjiru", "Whitefly.")
+    tab.click("Save note")
+    wanjiru.send(Server.trials.close(id, Seen.of(1), 0))
+    wait(15s)
+    expect tab.is_visible("Whitefly.") and not tab.is_visible("Save note")
   })
 }
