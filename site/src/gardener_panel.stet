@@ -4,7 +4,7 @@ import widgets/dialog
 import ../../src/growing { Garden }
 import ../../src/replies { Reply }
 import ../../src/trials { Summary }
-import ./harvest_report { HarvestReport }
+import ./harvest_report { HarvestReport, OwnNote }
 import ./layout { Field }
 import ./letter_views { Packet }
 import ./wording
@@ -15,6 +15,7 @@ pub view GardenerPanel(trial: Summary, garden: Garden?, reply: Reply) {
     if own.status is not :reserved {
       <HarvestReport trial={trial} garden={own} reply={reply}/>
     }
+    <OwnNote trial={trial} garden={own} reply={reply}/>
   } else if trial.phase is :joining and trial.room > 0 {
     <JoinForm trial={trial}/>
   } else if trial.phase is :joining {

@@ -37,7 +37,20 @@ pub view HarvestReport(trial: Summary, garden: Garden, reply: Reply) {
       </div>
     }
   }
-  if @is_open { <NoteForm trial={trial} reply={reply}/> }
+}
+
+pub view OwnNote(trial: Summary, garden: Garden, reply: Reply) {
+  has_note = not reply.note.is_blank()
+
+  if trial.phase is not :closed {
+    // A note outlasts a handover that's undone.
+    if has_note or garden.status is not :reserved { <NoteForm trial={trial} reply={reply}/> }
+  } else if has_note {
+    <div class="card stack">
+      <h2>"Your note for {trial.coordinator}"</h2>
+      <p class="typed">{reply.note}</p>
+    </div>
+  }
 }
 
 view NoteForm(trial: Summary, reply: Reply) {
