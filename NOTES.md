@@ -77,6 +77,7 @@ The brief doesn't settle these. Each has the answer that the app gives today.
 - A leader that fewer than five households have judged is shown with a caution.
 - A note is only for its trial's coordinator, and is deleted if the household leaves or is released.
 - To end sign-ups early, a coordinator moves the last day to join into the past.
+- An account can save 5,000 times in a day, and then has to wait.
 - A sheet of labels has at most 100 of each letter.
 - Results never name a household. In a very small trial, people may still guess who said what.
 - A coordinator who loses the role can no longer run their trials, and still can't join them.

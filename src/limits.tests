@@ -1,6 +1,7 @@
 // What one account can cost the server, and that the busiest real one has room.
-import calls { Edit }
+import calls { Edit, Seen }
 import server/scenarios { TestClient, wait }
+import ./households { Place }
 import ./main { play }
 import ./replies
 import ./scenes { coordinator, grower, open_trial }
@@ -33,5 +34,21 @@ test "a gardener who saves without end is stopped within 32 MB, and nobody else 
     expect with_key(ann, 0).send(Server.replies.write_note(id, Edit.of("", "Goats."))) == "Goats."
     wait(26h)
     expect with_key(mal, saves).send(again) == note
+  })
+}
+
+// That's a press every ten seconds for eleven hours.
+test "a coordinator can mark or undo 4,000 handovers in a day" {
+  set_time_limit(10m)
+  play(() => {
+    wanjiru = coordinator()
+    id = open_trial(wanjiru, [1, 1, 1])
+    _ = grower("ann", id)
+    place = wanjiru.send(Server.households.list(id))[0].place
+    collected = Seen.of(Place { ..place, status: :growing })
+    for number in 0..4_000 by 2 {
+      with_key(wanjiru, number).send(Server.households.hand_over(id, Seen.of(place)))
+      with_key(wanjiru, number + 1).send(Server.households.undo_handover(id, collected))
+    }
   })
 }

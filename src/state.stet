@@ -184,4 +184,6 @@ pub const store_options: saved_state.Options = saved_state.Options {
     // So that an admin who leaves can be removed by another.
     top_role: Role.admin.rank(),
   },
+  // Each save's reply stays in memory for a day, and a note's can take 6 KB.
+  max_idempotency_keys_per_caller: 5_000,
 }
