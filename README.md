@@ -26,6 +26,7 @@ Of every mutation (src/rules.stet). None may skip these proofs, and each change 
 Of the calls that do the work, whenever they end without a panic:
 
 - A sign-up gets the rarest trio in stock, going by that trial's saved households whose crop hasn't failed. Nobody who may join is turned away while a trio is left (src/growing.stet). The choice is made one household at a time, so it may not be the best plan for the whole season.
+- A new variety is saved under the letter that its coordinator is told, which no other had (src/seeds.stet). A gardener is sent their own three letters. Once a trial closes, each letter there and in the survey comes with the name that's saved for it. Correcting a name is only tested.
 - A best and a worst make an answer exactly when they're two different varieties of the three, and each answer gives exactly three results (src/ranking.stet). An answer that's accepted is saved as it was given (src/replies.stet).
 - In a survey, a pair's record counts each saved answer to that question in that trial once, and no other. Every pair is listed, and it has no comparison exactly when its record is 0–0 (src/results.stet).
 - A closed trial's survey has standings for every variety. A variety's wins and losses add up its records, and its place is one more than the number that won a larger share. One that nobody judged has no place. src/standings.stet lists none above one that did better.

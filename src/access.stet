@@ -98,6 +98,8 @@ pub fn variety_name(db: State, caller: Caller, trial_id: Str, letter: Letter) ->
       and (its.stage is :closed or its.coordinator_id == caller.id)
   }
 
+  claim if caller.is_in_the_know(db, trial_id) { result == db.name_behind(trial_id, letter) }
+
   if not caller.sees_results(try db.trials.get(trial_id)) { return none }
   stored = try db.variety_names.get((trial_id, letter))
   stored.read(private_rows.read_as(trial_id))

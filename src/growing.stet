@@ -16,6 +16,13 @@ pub data Garden { varieties: List<Variety>, status: Status }
 
 // Returns none if the user hasn't joined this trial.
 export query mine(user: User, db: State, trial_id: Text) -> Garden? {
+  spec own = db.households.row((trial_id, user.id))?.trio
+  claim if succeeds { (result is none) == (own is none) }
+  claim if succeeds and result is some(garden) and own is some(trio) {
+    garden.varieties.map(it => it.letter) == [trio.first, trio.second, trio.third]
+      and are_named_if_closed(garden.varieties, db, trial_id)
+  }
+
   caller = access.reader(user)
   household = try access.own_household(db, caller, trial_id)
   Garden {
@@ -25,6 +32,9 @@ export query mine(user: User, db: State, trial_id: Text) -> Garden? {
 }
 
 pub fn varieties_of(db: State, caller: Caller, trial_id: Str, wanted: [Letter]) -> List<Variety> {
+  claim result.map(it => it.letter) == wanted
+  claim are_named_if_closed(result, db, trial_id)
+
   wanted.map(letter => {
     Variety { letter, name: access.variety_name(db, caller, trial_id, letter) }
   })
@@ -127,6 +137,11 @@ export mutation leave(edit db: State, edit tx: Tx, trial_id: Text, seen: Seen<Li
 }
 
 // ## What the claims mean, in terms of the saved rows
+
+pub spec fn are_named_if_closed(varieties: [Variety], db: State, trial_id: Str) -> Bool {
+  db.trials.row(trial_id)?.stage != :closed
+    or every it in varieties { it.name == db.name_behind(trial_id, it.letter) }
+}
 
 spec fn is_welcome(db: State, trial_id: Str, user_id: Str, now: Moment) -> Bool {
   trial = db.trials.row(trial_id) else return false

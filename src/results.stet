@@ -26,6 +26,7 @@ export query survey(user: User, db: State, trial_id: Text) -> Survey {
   }
 
   claim if succeeds { result.findings.map(it => it.question) == Question.all }
+  claim if succeeds { growing.are_named_if_closed(result.varieties, db, trial_id) }
 
   caller = access.reader(user)
   _ = access.trial(db, caller, trial_id)

@@ -48,6 +48,13 @@ data NewLot { trial_id: Text, lot: Lot, draw: Size }
 
 NewLot is backend.Change {
   fn save(self, _user: User, edit db: State, edit tx: Tx) -> Letter {
+    // Packets are labelled with this letter, so a wrong one would credit the wrong variety.
+    claim if succeeds {
+      (old db).packets.row((@trial_id, result)) is none
+        and db.name_behind(@trial_id, result) == @lot.name
+        and db.packets.row((@trial_id, result)) == @lot.packets
+    }
+
     caller = access.writer(tx)
     _ = access.trial_to_change(db, caller, @trial_id)
     free = alphabet.filter(letter => not db.packets.has((@trial_id, letter)))

@@ -96,6 +96,12 @@ pub fn State.letters(self, trial_id: Str) -> List<Letter> {
   @packets.all().under(trial_id).keys().map(key => key.1)
 }
 
+// The name that's saved for a letter. Only a claim can call this.
+pub spec fn State.name_behind(self, trial_id: Str, letter: Letter) -> ShortText? {
+  stored = try @variety_names.row((trial_id, letter))
+  stored.read(private_rows.read_as(trial_id))
+}
+
 // A trial's households, with their keys.
 pub fn State.households_in(self, trial_id: Str) -> List<((Text, Text), Household)> {
   claim identical(result, @households.entries().filter(row => row.0.0 == trial_id))
