@@ -2,26 +2,47 @@
 
 ## Open questions
 
-The brief doesn't settle these. Each has the answer that the app gives today.
+The brief doesn't settle these. Each has the answer that the app gives today. **Decide the
+first three before a release.**
 
+- **Should a coordinator be able to strike out a household?** They can't. Someone who never
+  collected can answer a second after joining. That answer counts, and their packets stay out of
+  stock, even if their account is disabled. The alternatives are a way to strike one out, or to take
+  answers only after the coordinator's own handover.
+- **May anyone create an account?** Yes, and ann+1@… and ann+2@… are two people, so one mailbox can
+  take all of a trial's packets and decide its results. The alternative is invitations only
+  (share/joining.stet).
+- **Must a household's answer stay secret after the close?** It often doesn't. Where only one
+  household compared a pair, that record is its answer, for anyone who has seen its letters. With
+  26 varieties and 86 households, 84 whole answers could be read. Hiding such records would hide
+  most of the results.
 - **May gardeners see who is winning before the trial closes?** No, not even by letter, since that
   would sway their own answers. They do see which pairs still have no comparison.
 - **Is a letter the same for every household?** Yes, within one trial, so packets can be labelled
   before anyone signs up. Neighbours can therefore compare notes on "K".
 - **What matters more, comparing new pairs or using every packet?** New pairs. With uneven stock
   some packets may be left over, so the page says that there's room for "up to" so many households.
+  It can be half: with two piles of 30 and six of 5, the page says 30, and 15 get seed. The
+  alternative is to choose only among trios that strand no packets, which compares fewer pairs.
 - **May a coordinator grow in their own trial?** No, since they know the names.
 - **May an admin who is growing in a trial close it?** Yes. That shows them the names, but no sooner
-  than it shows everyone, and no answer can change afterwards.
+  than it shows everyone, and no answer can change afterwards. The alternative is to need another
+  admin.
+- **Who runs a trial whose coordinator has gone?** Nobody. It still takes sign-ups, and an admin can
+  only close it. The alternative is to hand it to another coordinator, along with its names.
+- **May a variety be renamed once gardeners have it?** Yes, so that typos can be mended, and its
+  results go to the new name with no trace. The alternative is to fix a name at its first sign-up.
+- **May a coordinator disable a gardener in someone else's trial?** Yes, which stops them answering.
+  The alternative is to leave that to admins.
 
 ## Rules that always hold
 
 ### Who may see and do what
 
 - A **visitor** can create an account and sign in, and sees no trial.
-- A **gardener** sees every trial that has opened, and can join each once. They see and change only
-  their own answers and note, and never see who else is growing. Once a trial closes, they see its
-  names and results.
+- A **gardener** sees every trial that has opened, and can have one place in each. They see and
+  change only their own answers and note, and never see who else is growing. Once a trial closes,
+  they see its names and results.
 - A **coordinator** can also start trials. In their own trials they list the seed, see the names,
   the households and the results so far, hand out packets and close the trial. In anyone else's
   they are a gardener.
@@ -69,7 +90,9 @@ The brief doesn't settle these. Each has the answer that the app gives today.
   earlier pairings in all. A tie goes to the varieties with the most packets left.
 - A crop that failed doesn't count as grown, so its pairs are handed out again sooner.
 - Until packets are collected, the gardener can leave or the coordinator can release them. A
-  coordinator can undo a handover that was marked by mistake, unless the household has reported.
+  coordinator can undo a handover that was marked by mistake, unless the household has an answer or
+  a failed crop.
+- A gardener who leaves or is released can join again, and may get a different three.
 - Answering a question marks the packets as collected.
 - Yield and taste are answered separately, and either can be changed or taken back. A household
   that has an answer saved can't report its crop as failed.
@@ -79,5 +102,5 @@ The brief doesn't settle these. Each has the answer that the app gives today.
 - To end sign-ups early, a coordinator moves the last day to join into the past.
 - An account can save 5,000 times in a day, and then has to wait.
 - A sheet of labels has at most 100 of each letter.
-- Results never name a household. In a very small trial, people may still guess who said what.
+- Results never name a household, though its answer can often be worked out from them (see above).
 - A coordinator who loses the role can no longer run their trials, and still can't join them.
