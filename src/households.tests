@@ -1,10 +1,14 @@
 import calls { Edit }
+import json
 import test_tabs { css }
-import server/scenarios
+import server/scenarios { wait }
+import ./account { joined }
 import ./growing
 import ./main { play }
 import ./replies
-import ./scenes { coordinator, garden_of, grower, open_trial }
+import ./results
+import ./scenes { coordinator, garden_of, grower, letters_of, open_trial, unanswered }
+import ./seeds
 
 with scenarios
 
@@ -75,5 +79,56 @@ test "a note goes with its household, whether they leave or are released" {
     }
 
     expect ann.send(Server.replies.mine(id)).note == ""
+  })
+}
+
+test "people who never came for seed can't answer, or keep it from anyone else" with test_tabs {
+  play(() => {
+    (wanjiru, cy) = (coordinator(), joined("cy"))
+    id = open_trial(wanjiru, [2, 2, 2])
+    for name in ["ann+1", "ann+2"] {
+      ann = grower(name, id)
+      (a, b, c) = letters_of(ann, id)
+      expect ann.send(Server.replies.answer(id, :yield, unanswered(), a, b)) fails e
+        and e.message.contains("hasn't marked your handover")
+      expect ann.send(Server.replies.set_failed(id, true)) fails e
+        and e.message.contains("hasn't marked your handover")
+      for row in wanjiru.send(Server.households.list(id)) {
+        expect ann.send(Server.households.hand_over(id, Seen.of(row.place))) fails e
+          and e.kind is :forbidden
+      }
+
+      // This is what an earlier release's page sends.
+      own = json.fill(
+        `{"trial_id": ?, "seen": [{"letter": ?}, {"letter": ?}, {"letter": ?}]}`,
+        id,
+        a,
+        b,
+        c,
+      )
+      expect ann.post("/_calls/growing/collect", own).status() == 404
+
+      tab = ann.open_tab("/trials/{id}")
+      expect tab.texts(css("main button")) == ["Leave this trial"]
+      expect tab.is_visible(
+        "The questions will appear here once wanjiru has marked the handover. "
+          + "If you already have your packets, ask them to mark it."
+      )
+    }
+
+    desk = wanjiru.open_tab("/trials/{id}/households")
+    expect desk.texts(css("tbody .badge")) == ["To collect", "To collect"]
+    expect wanjiru.send(Server.results.survey(id)).findings.all(it => it.scores?.wins.size == 0)
+    expect cy.send(Server.growing.join(id, "Kibera")) fails e
+      and e.message == "Sorry, the last packets have been taken."
+
+    for name in ["ann+1", "ann+2"] {
+      wait(1s)
+      desk.click("Release {name}'s packets")
+      desk.click("Release packets")
+    }
+
+    expect wanjiru.send(Server.seeds.list(id)).map(seed => seed.left) == [2, 2, 2]
+    cy.send(Server.growing.join(id, "Kibera"))
   })
 }
