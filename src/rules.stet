@@ -48,10 +48,16 @@ pub State is saved_state.Stored {
     proved require kept_packets
 
     kept_handovers = tx.keeps_rule(
+      "only its coordinator marks packets as collected",
+      fair_handovers(before, after, tx),
+    )
+    proved require kept_handovers
+
+    kept_undoing = tx.keeps_rule(
       "only its coordinator undoes a handover, until the household reports",
       fair_undoing(before, after, tx),
     )
-    proved require kept_handovers
+    proved require kept_undoing
 
     kept_failures = tx.keeps_rule(
       "only its household says whether a collected crop failed",
@@ -152,6 +158,12 @@ fn packets_stay(before: State, after: State) -> Bool {
   after.households.all_changes(before.households, (_, old_row, new_row) => {
     previous = old_row else return true
     if new_row is some(next) { next.trio == previous.trio } else { previous.status is :reserved }
+  })
+}
+
+fn fair_handovers(before: State, after: State, tx: saved_state.Tx) -> Bool {
+  after.households.all_changes(before.households, (key, old_row, new_row) => {
+    is_collected(old_row) or not is_collected(new_row) or before.may_run(key.0, tx)
   })
 }
 
@@ -267,6 +279,8 @@ fn State.may_run(self, trial_id: Str, tx: saved_state.Tx) -> Bool {
   trial = @trials.get(trial_id) else return false
   trial.coordinator_id == tx.user_id and is_coordinator(tx) and trial.stage != :closed
 }
+
+fn is_collected(row: Household?) -> Bool { row is some(saved) and saved.status is not :reserved }
 
 fn is_own(trial: Trial?, user_id: Str) -> Bool { trial is none or trial?.coordinator_id == user_id }
 

@@ -138,9 +138,17 @@ fn mark(edit db: State, gardener_id: Str, status: Status) {
   expect db.households.update(("kale", gardener_id), saved => { saved.status = status })
 }
 
+test "only its coordinator marks packets as collected" {
+  rule = "only its coordinator marks packets as collected"
+  status = each(Status.growing, Status.failed)
+  expect broken_by("wanjiru", db => mark(edit db, "bo", :growing)) == ""
+  expect broken_by("bo", db => mark(edit db, "bo", status)) == rule
+  expect broken_by("cy", db => db.households.put(("kale", "cy"), household("D", status))) == rule
+  expect broken_by(each("ann", "otieno", "admin"), db => mark(edit db, "bo", :growing)) != ""
+}
+
 test "only its coordinator undoes a handover, until the household reports" {
   rule = "only its coordinator undoes a handover, until the household reports"
-  expect broken_by(each("bo", "wanjiru"), db => mark(edit db, "bo", :growing)) == ""
   expect broken_by("wanjiru", db => mark(edit db, "di", :reserved)) == ""
   gardener = each("ann", "di", "ed")
   expect broken_by(gardener, db => mark(edit db, gardener, :reserved)) == rule
@@ -153,8 +161,7 @@ test "only its household says whether a collected crop failed" {
   expect broken_by("ed", db => mark(edit db, "ed", :growing)) == ""
   expect broken_by("wanjiru", db => mark(edit db, "di", :failed)) == rule
   expect broken_by("wanjiru", db => mark(edit db, "ed", :growing)) == rule
-  expect broken_by("bo", db => mark(edit db, "bo", :failed)) == rule
-  expect broken_by("cy", db => db.households.put(("kale", "cy"), household("D", :failed))) == rule
+  expect broken_by("wanjiru", db => mark(edit db, "bo", :failed)) == rule
 }
 
 test "no more packets are given out than exist" {
