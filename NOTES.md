@@ -3,12 +3,8 @@
 ## Open questions
 
 The brief doesn't settle these. Each has the answer that the app gives today. **Decide the
-first three before a release.**
+first two before a release.**
 
-- **Should a coordinator be able to strike out a household?** They can't. Someone who never
-  collected can answer a second after joining. That answer counts, and their packets stay out of
-  stock, even if their account is disabled. The alternatives are a way to strike one out, or to take
-  answers only after the coordinator's own handover.
 - **May anyone create an account?** Yes, and ann+1@… and ann+2@… are two people, so one mailbox can
   take all of a trial's packets and decide its results. The alternative is invitations only
   (share/joining.stet).
@@ -54,6 +50,8 @@ first three before a release.**
 - Each gardener who joins gets three different varieties, and those three never change.
 - They get the three that have least often been grown together, of those still in stock.
 - No more packets are given out than exist, even when many people sign up at once.
+- Only its trial's coordinator marks a household's packets as collected, and a household that isn't
+  so marked has no answer and no failed crop.
 - Packets never go back into stock while they're marked as collected.
 - Only its coordinator undoes a handover, and only the household says whether its crop failed.
 - Each variety has both a name and a count of packets.
@@ -93,7 +91,7 @@ first three before a release.**
   coordinator can undo a handover that was marked by mistake, unless the household has an answer or
   a failed crop.
 - A gardener who leaves or is released can join again, and may get a different three.
-- Answering a question marks the packets as collected.
+- A handover can be marked at any time until the close. The gardener's questions appear once it is.
 - Yield and taste are answered separately, and either can be changed or taken back. A household
   that has an answer saved can't report its crop as failed.
 - Varieties are ranked by the share of their head-to-heads that they won. Equal shares tie.

@@ -17,6 +17,7 @@ To check a change, run `stet prove --thorough` and `stet test --thorough --scrip
 Of every mutation (src/rules.stet). None may skip these proofs, and each change is checked against the rules as it runs too.
 
 - No more packets of a variety are given out than exist. A household's three never change while it has its place, and don't go back in stock while they're marked as collected.
+- Only its coordinator marks a household's packets as collected, and a household that isn't so marked has no answer and no failed crop.
 - Only its coordinator undoes a handover, and not while the household has an answer or a failed crop. Only the household says that its crop failed, once it has collected, or takes that back.
 - Gardeners sign only themselves up, by the last day, and never for their own trial. Working out which day it is in Nairobi is only tested.
 - A saved answer is for yield or for taste, and ranks its household's own three. Only that gardener can change it, or write their note. A note goes when its household does.
@@ -50,10 +51,10 @@ These proofs take Stet's store and sign-in on trust, including that the store ma
 - That a closed trial doesn't show which of two households with the same three gave which answer. If nobody else compared a household's pairs, the results do show its answer to anyone who knows its letters.
 - That a valid answer, handover, release or recount is accepted, and how many answers a pair still awaits. src/season.tests compares generated seasons of two trials with a plain model.
 - That two varieties can't share a name, how many more households there's room for, the order of varieties that tie, and everything on the page.
-- Sign-ups that race each other, a recount, a release or the close, and an answer that races the close (src/growing.tests, src/races.tests). test/rush.py also races sign-ups on the built server.
+- Sign-ups that race each other, a recount, a release or the close, a handover that races a release or a gardener's leaving, and an answer that races the close or an undone handover (src/growing.tests, src/races.tests). test/rush.py also races sign-ups on the built server.
 - Screens that are out of date, lost replies, crashes, restarts and the limit on an account's saves.
 
-Nothing stops one person from joining with several email addresses, or from answering without collecting any packets, and a coordinator can't remove those answers. See the open questions in NOTES.md.
+**The handover is the only check that a household is real.** Anyone can create an account, and each address counts as a separate person, so a coordinator should mark a handover only for someone who has come for their packets. Once a household has answered, nobody can strike out its answers.
 
 ## Reading the code
 

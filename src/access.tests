@@ -9,7 +9,9 @@ import ./growing
 import ./households { Place }
 import ./replies
 import ./results
-import ./scenes { coordinator, garden_of, grower, kale_details, letters_of, open_trial, unanswered }
+import ./scenes {
+  collector, coordinator, garden_of, grower, kale_details, letters_of, open_trial, unanswered,
+}
 import ./seeds { Lot }
 import ./trials { Details }
 
@@ -79,17 +81,16 @@ fn set_up_trial(name: Str) -> Customer {
   id = open_trial(owner, [9, 9, 9])
   _ = owner.send(Server.seeds.add(id, Lot { name: "{name} kale", packets: 0 }))
   _ = owner.send(Server.trials.start(Details { ..kale_details(), title: "{name} draft" }))
-  (replier, collector, joiner) =
-    (grower("ann-{name}", id), grower("bo-{name}", id), grower("cy-{name}", id))
+  (replier, planter, joiner) =
+    (collector("ann-{name}", id, owner), collector("bo-{name}", id, owner), grower("cy-{name}", id))
   (a, b, _) = letters_of(replier, id)
   replier.send(Server.replies.answer(id, :yield, unanswered(), a, b))
   _ = replier.send(Server.replies.write_note(id, Edit.of("", "{name} had aphids")))
-  collector.send(Server.growing.collect(id, Seen.of(garden_of(collector, id).varieties)))
   own_order = replier.send(Server.replies.mine(id)).answers[0].order
   replier.send(Server.replies.answer(id, :taste, unanswered(), a, b))
   replier.send(Server.replies.take_back(id, :taste, Seen.of(own_order)))
   run_past_trial(owner, joiner)
-  Customer { people: [owner, replier, collector, joiner] }
+  Customer { people: [owner, replier, planter, joiner] }
 }
 
 // Sends the calls whose arguments the test can't work out for itself.

@@ -10,7 +10,9 @@ import ./letters { Letter }
 import ./main { play }
 import ./people { invited }
 import ./replies
-import ./scenes { coordinator, garden_of, grower, letters_of, open_trial, unanswered }
+import ./scenes {
+  collector, coordinator, garden_of, grower, hand_over, letters_of, open_trial, unanswered,
+}
 import ./seeds { Lot }
 import ./trials
 
@@ -45,7 +47,7 @@ fn Cast.pry(self) {
   order: List<Letter> = [a, b, c]
   @bo.send(Server.growing.leave(@id, own))
   @bo.send(Server.growing.join(@id, "Kibera"))
-  @bo.send(Server.growing.collect(@id, own))
+  hand_over(@wanjiru, @id, "bo")
   @bo.send(Server.replies.answer(@id, :yield, unanswered(), a, c))
   @bo.send(Server.replies.take_back(@id, :yield, Seen.of(order)))
   @bo.send(Server.replies.set_failed(@id, true))
@@ -113,6 +115,7 @@ test "while a trial runs, only its coordinator can learn what another household 
     cast = Cast()
     Cast { id, ann, .. } = cast
     ann.send(Server.growing.join(id, "Kibera"))
+    hand_over(cast.wanjiru, id, "ann")
     (a, b, c) = letters_of(ann, id)
     _ = worlds.secretly_either(
       owner: ann,
@@ -167,7 +170,8 @@ test "a closed trial doesn't tell anyone, even its coordinator, which household 
     cast = Cast()
     Cast { id, ann, .. } = cast
     ann.send(Server.growing.join(id, "Kibera"))
-    (cy, (a, b, c)) = (grower("cy", id), letters_of(ann, id))
+    hand_over(cast.wanjiru, id, "ann")
+    (cy, (a, b, c)) = (collector("cy", id, cast.wanjiru), letters_of(ann, id))
     _ = worlds.secretly_either(
       owner: ann,
       outsiders: cast.outsiders + [cast.wanjiru],

@@ -7,7 +7,8 @@ import ./growing
 import ./main { play }
 import ./replies
 import ./scenes {
-  coordinator, garden_of, grower, kale_details, kales, letters_of, open_trial, unanswered,
+  collector, coordinator, garden_of, grower, hand_over, kale_details, kales, letters_of, open_trial,
+  unanswered,
 }
 import ./seeds { Lot }
 import ./trials { Details }
@@ -18,7 +19,7 @@ test "a trial isn't closed on an answer that has just been taken back" with test
   play(() => {
     wanjiru = coordinator()
     id = open_trial(wanjiru, [1, 1, 1])
-    ann = grower("ann", id)
+    ann = collector("ann", id, wanjiru)
     (a, _, c) = letters_of(ann, id)
     ann.send(Server.replies.answer(id, :yield, unanswered(), a, c))
     ann.send(Server.replies.answer(id, :taste, unanswered(), a, c))
@@ -57,7 +58,7 @@ test "a draft isn't deleted along with seed that its screen never showed" with t
 // ## Each kind of change
 // The page hears of a change if it's given time, and otherwise only the server can notice it.
 
-type TurnoutChange = nothing | join | leave | collect | answer | change_answer | take_back
+type TurnoutChange = nothing | join | leave | hand_over | answer | change_answer | take_back
 
 test "a trial closes exactly when it still has the households and answers that were quoted"
     with test_tabs {
@@ -65,7 +66,7 @@ test "a trial closes exactly when it still has the households and answers that w
   play(() => {
     wanjiru = coordinator()
     id = open_trial(wanjiru, [3, 3, 3])
-    (ann, bo) = (grower("ann", id), grower("bo", id))
+    (ann, bo) = (collector("ann", id, wanjiru), grower("bo", id))
     ((a, b, c), bos) = (letters_of(ann, id), Seen.of(garden_of(bo, id).varieties))
     ann.send(Server.replies.answer(id, :yield, unanswered(), a, c))
     anns = Seen.of(ann.send(Server.replies.mine(id)).answers[0].order)
@@ -76,8 +77,8 @@ test "a trial closes exactly when it still has the households and answers that w
       :nothing => {}
       :join => _ = grower("cy", id)
       :leave => bo.send(Server.growing.leave(id, bos))
-      :collect => bo.send(Server.growing.collect(id, bos))
-      :answer => bo.send(Server.replies.answer(id, :taste, unanswered(), a, b))
+      :hand_over => hand_over(wanjiru, id, "bo")
+      :answer => ann.send(Server.replies.answer(id, :taste, unanswered(), a, b))
       :change_answer => ann.send(Server.replies.answer(id, :yield, anns, c, a))
       :take_back => ann.send(Server.replies.take_back(id, :yield, anns))
     }

@@ -116,14 +116,6 @@ fn supply_of(db: State, trial_id: Str) -> Supply {
   supply
 }
 
-export mutation collect(edit db: State, edit tx: Tx, trial_id: Text, seen: Seen<List<Variety>>) {
-  caller = access.writer(tx)
-  household = access.own_household_to_change(db, caller, trial_id)
-  seen.check_unchanged(varieties_of(db, caller, trial_id, household.trio.letters()))
-  if household.status is not :reserved { return }
-  db.households.put((trial_id, caller.id), Household { ..household, status: :growing })
-}
-
 export mutation leave(edit db: State, edit tx: Tx, trial_id: Text, seen: Seen<List<Variety>>) {
   caller = access.writer(tx)
   household = access.own_household_to_change(db, caller, trial_id)

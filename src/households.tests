@@ -7,8 +7,11 @@ import ./growing
 import ./main { play }
 import ./replies
 import ./results
-import ./scenes { coordinator, garden_of, grower, letters_of, open_trial, unanswered }
+import ./scenes {
+  coordinator, day, garden_of, grower, kale_details, letters_of, open_trial, unanswered,
+}
 import ./seeds
+import ./trials { Details }
 
 with scenarios
 
@@ -35,14 +38,16 @@ test "a coordinator hands over one household's packets and releases another's" w
 
 test "a gardener can leave and join again, until they've collected" with test_tabs {
   play(() => {
-    id = open_trial(coordinator(), [1, 1, 1])
+    wanjiru = coordinator()
+    id = open_trial(wanjiru, [1, 1, 1])
     ann = grower("ann", id)
     tab = ann.open_tab("/trials/{id}")
     tab.click("Leave this trial")
     tab.click("Leave")
     tab.type("Your neighbourhood", "Kibera")
     tab.click("Join and get my three")
-    tab.click("I have my packets")
+    scenes.hand_over(wanjiru, id, "ann")
+    wait(15s)
     expect not tab.is_visible("Leave this trial")
     expect ann.send(Server.growing.leave(id, Seen.of(garden_of(ann, id).varieties))) fails e
       and e.message.contains("You've collected your packets")
@@ -53,9 +58,9 @@ test "packets aren't released once they're collected, even from a list that's ou
   play(() => {
     wanjiru = coordinator()
     id = open_trial(wanjiru, [1, 1, 1])
-    ann = grower("ann", id)
+    _ = grower("ann", id)
     stale = wanjiru.send(Server.households.list(id))[0].place
-    ann.send(Server.growing.collect(id, Seen.of(garden_of(ann, id).varieties)))
+    scenes.hand_over(wanjiru, id, "ann")
     expect wanjiru.send(Server.households.release(id, Seen.of(stale))) fails e
       and e.code == "changed_elsewhere"
 
@@ -106,7 +111,7 @@ test "people who never came for seed can't answer, or keep it from anyone else" 
         b,
         c,
       )
-      expect ann.post("/_calls/growing/collect", own).status() == 404
+      expect ann.post("/_calls/growing/collect", own).text_at("kind") == "out_of_date"
 
       tab = ann.open_tab("/trials/{id}")
       expect tab.texts(css("main button")) == ["Leave this trial"]
@@ -130,5 +135,34 @@ test "people who never came for seed can't answer, or keep it from anyone else" 
 
     expect wanjiru.send(Server.seeds.list(id)).map(seed => seed.left) == [2, 2, 2]
     cy.send(Server.growing.join(id, "Kibera"))
+  })
+}
+
+test "a handover after the last day brings the questions, and undoing it takes them away"
+    with test_tabs {
+  play(() => {
+    (wanjiru, details) = (coordinator(), kale_details())
+    id = open_trial(wanjiru, [1, 1, 1])
+    ann = grower("ann", id)
+    (tab, (a, b, c)) = (ann.open_tab("/trials/{id}"), letters_of(ann, id))
+    ended = Details { ..details, join_by: day("2027-02-28") }
+    _ = wanjiru.send(Server.trials.change(id, Edit.of(details, ended)))
+    scenes.hand_over(wanjiru, id, "ann")
+    wait(15s)
+    expect tab.texts(css(".questions h2")) == ["Yield", "Taste"]
+
+    tab.click("Best yield: {a}")
+    tab.click("Worst yield: {c}")
+    tab.click("Save yield")
+    expect tab.is_visible("That's three results: {a} beat {b}, {a} beat {c}, {b} beat {c}.")
+    undoing = Server.households.undo_handover(id, scenes.place_of(wanjiru, id, "ann"))
+    expect wanjiru.send(undoing) fails e and e.message.contains("they did collect")
+
+    tab.click("Take back yield")
+    wanjiru.send(undoing)
+    expect ann.send(Server.replies.answer(id, :yield, unanswered(), a, c)) fails e
+      and e.message == "The coordinator hasn't marked your handover yet."
+    wait(15s)
+    expect tab.count(css(".questions")) == 0
   })
 }

@@ -9,7 +9,9 @@ import ./households
 import ./main { play }
 import ./replies
 import ./results
-import ./scenes { coordinator, garden_of, grower, letters_of, open_trial, unanswered }
+import ./scenes {
+  collector, coordinator, garden_of, grower, letters_of, open_trial, place_of, unanswered,
+}
 import ./seeds { Lot }
 import ./trials
 
@@ -73,24 +75,49 @@ test "a sign-up races the release of the last packets" {
   })
 }
 
-test "collecting packets races their release" {
+test "a handover races the packets' release, or their gardener's leaving" {
   play(() => {
-    wanjiru = coordinator()
+    (wanjiru, leaves) = (coordinator(), each(false, true))
     id = open_trial(wanjiru, [1, 1, 1])
     ann = grower("ann", id)
-    own = Seen.of(garden_of(ann, id).varieties)
-    place = Seen.of(wanjiru.send(Server.households.list(id))[0].place)
-    (collecting, releasing) = race(
-      () => ann.post_call(Server.growing.collect(id, own)),
-      () => wanjiru.post_call(Server.households.release(id, place)),
+    (own, place) = (Seen.of(garden_of(ann, id).varieties), place_of(wanjiru, id, "ann"))
+    (handing, returning) = race(
+      () => wanjiru.post_call(Server.households.hand_over(id, place)),
+      () => if leaves {
+        ann.post_call(Server.growing.leave(id, own))
+      } else {
+        wanjiru.post_call(Server.households.release(id, place))
+      },
     )
 
     left = wanjiru.send(Server.seeds.list(id)).map(seed => seed.left)
-    if collecting.status() == 200 {
-      expect releasing.contains("changed_elsewhere") and left == [0, 0, 0]
+    if handing.status() == 200 {
+      expect returning.contains(if leaves { "You've collected" } else { "changed_elsewhere" })
+      expect left == [0, 0, 0]
     } else {
-      expect collecting.contains("You aren't growing in this trial")
-      expect releasing.status() == 200 and left == [1, 1, 1]
+      expect handing.contains("That gardener has left the trial")
+      expect returning.status() == 200 and left == [1, 1, 1]
+    }
+  })
+}
+
+test "an answer races the undoing of its handover" {
+  play(() => {
+    wanjiru = coordinator()
+    id = open_trial(wanjiru, [1, 1, 1])
+    ann = collector("ann", id, wanjiru)
+    ((a, b, _), place) = (letters_of(ann, id), place_of(wanjiru, id, "ann"))
+    (answering, undoing) = race(
+      () => ann.post_call(Server.replies.answer(id, :yield, unanswered(), a, b)),
+      () => wanjiru.post_call(Server.households.undo_handover(id, place)),
+    )
+
+    trial = ann.send(Server.trials.one(id))
+    if answering.status() == 200 {
+      expect undoing.contains("they did collect") and trial.my_progress == :half_answered
+    } else {
+      expect answering.contains("hasn't marked your handover") and undoing.status() == 200
+      expect trial.my_progress == :to_collect and trial.answers == 0
     }
   })
 }
@@ -119,7 +146,7 @@ test "an answer that races the close is in the first results that are revealed, 
   play(() => {
     wanjiru = coordinator()
     id = open_trial(wanjiru, [1, 1, 1])
-    ann = grower("ann", id)
+    ann = collector("ann", id, wanjiru)
     (a, b, _) = letters_of(ann, id)
     (answering, revealed) = race(
       () => ann.post_call(Server.replies.answer(id, :yield, unanswered(), a, b)),

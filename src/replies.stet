@@ -43,6 +43,7 @@ export mutation answer(
 
   caller = access.writer(tx)
   household = access.own_household_to_change(db, caller, trial_id)
+  check_collected(household)
   if household.status is :failed {
     fail calls.invalid("You've said that your crop failed. Undo that first, and then answer.")
   }
@@ -56,7 +57,12 @@ export mutation answer(
   seen.check_unchanged(answer_of(db, caller, trial_id, question).order)
 
   db.answers.put((trial_id, caller.id, question.name), Private(caller.id, ranked))
-  db.households.put((trial_id, caller.id), Household { ..household, status: :growing })
+}
+
+fn check_collected(household: Household) {
+  if household.status is :reserved {
+    fail calls.invalid("The coordinator hasn't marked your handover yet.")
+  }
 }
 
 export mutation take_back(
@@ -75,10 +81,7 @@ export mutation take_back(
 export mutation set_failed(edit db: State, edit tx: Tx, trial_id: Text, has_failed: Bool) {
   caller = access.writer(tx)
   var household = access.own_household_to_change(db, caller, trial_id)
-  if household.status is :reserved {
-    fail calls.invalid("You haven't collected your packets yet.")
-  }
-
+  check_collected(household)
   if has_failed and db.answer_count(trial_id, caller.id) > 0 {
     fail calls.invalid("You've judged this crop. Take back your answers first.")
   }

@@ -4,7 +4,7 @@ import server/scenarios { wait }
 import ./account { joined }
 import ./households { Place }
 import ./main { play }
-import ./scenes { coordinator, grower, letters_of, open_trial, unanswered }
+import ./scenes { collector, coordinator, grower, hand_over, letters_of, open_trial, unanswered }
 import ./state { Status }
 import ./trials
 
@@ -12,8 +12,9 @@ with scenarios
 
 test "the server takes only two different letters of the gardener's own, and says why" {
   play(() => {
-    id = open_trial(coordinator(), [1, 1, 1, 1, 1, 1])
-    (ann, bo) = (grower("ann", id), grower("bo", id))
+    wanjiru = coordinator()
+    id = open_trial(wanjiru, [1, 1, 1, 1, 1, 1])
+    (ann, bo) = (collector("ann", id, wanjiru), grower("bo", id))
     ((a, b, _), (bos, _, _)) = (letters_of(ann, id), letters_of(bo, id))
     expect ann.send(Server.replies.answer(id, :taste, unanswered(), a, a)) fails e
       and e.message == "The best and the worst must be different varieties."
@@ -26,8 +27,9 @@ test "the server takes only two different letters of the gardener's own, and say
 
 test "an answer is taken after replies are due, and a stale screen can't replace it" {
   play(() => {
-    id = open_trial(coordinator(), [1, 1, 1])
-    ann = grower("ann", id)
+    wanjiru = coordinator()
+    id = open_trial(wanjiru, [1, 1, 1])
+    ann = collector("ann", id, wanjiru)
     (a, b, c) = letters_of(ann, id)
     wait(120h)
     ann.send(Server.replies.answer(id, :yield, unanswered(), c, a))
@@ -46,7 +48,8 @@ test "a crop is judged or has failed, but not both, and either way it stays coll
     (ann, bo) = (grower("ann", id), grower("bo", id))
     (a, b, _) = letters_of(ann, id)
     expect ann.send(Server.replies.set_failed(id, true)) fails e
-      and e.message.contains("haven't collected")
+      and e.message.contains("hasn't marked your handover")
+    hand_over(wanjiru, id, "ann")
     ann.send(Server.replies.answer(id, :yield, unanswered(), a, b))
     expect ann.send(Server.replies.set_failed(id, true)) fails e
       and e.message.contains("Take back your answers")
@@ -70,11 +73,11 @@ test "a crop is judged or has failed, but not both, and either way it stays coll
 test "a gardener answers, is told of a mistake, changes the answer and takes it back"
     with test_tabs {
   play(() => {
-    id = open_trial(coordinator(), [1, 1, 1])
-    ann = grower("ann", id)
+    wanjiru = coordinator()
+    id = open_trial(wanjiru, [1, 1, 1])
+    ann = collector("ann", id, wanjiru)
     (a, b, c) = letters_of(ann, id)
     tab = ann.open_tab("/trials/{id}")
-    tab.click("I have my packets")
     tab.click("Best taste: {c}")
     tab.click("Worst taste: {c}")
     tab.click("Save taste")
@@ -100,9 +103,8 @@ test "the coordinator sees a failed crop and its note, and each answer as it com
   play(() => {
     wanjiru = coordinator()
     id = open_trial(wanjiru, [1, 1, 1])
-    ann = grower("ann", id)
+    ann = collector("ann", id, wanjiru)
     (tab, desk) = (ann.open_tab("/trials/{id}"), wanjiru.open_tab("/trials/{id}/households"))
-    tab.click("I have my packets")
     tab.click("My crop failed")
     tab.type("A note for wanjiru", "Goats.")
     tab.click("Save note")
@@ -122,11 +124,11 @@ test "the coordinator sees a failed crop and its note, and each answer as it com
 
 test "choices that weren't saved stay with their own question through a reload" with test_tabs {
   play(() => {
-    id = open_trial(coordinator(), [1, 1, 1])
-    ann = grower("ann", id)
+    wanjiru = coordinator()
+    id = open_trial(wanjiru, [1, 1, 1])
+    ann = collector("ann", id, wanjiru)
     (a, _, _) = letters_of(ann, id)
     tab = ann.open_tab("/trials/{id}")
-    tab.click("I have my packets")
     tab.click("Best taste: {a}")
     tab.reload()
     expect not tab.is_checked("Best yield: {a}")
@@ -138,8 +140,7 @@ test "a gardener can still read their note once the trial has closed" with test_
   play(() => {
     wanjiru = coordinator()
     id = open_trial(wanjiru, [1, 1, 1])
-    tab = grower("ann", id).open_tab("/trials/{id}")
-    tab.click("I have my packets")
+    tab = collector("ann", id, wanjiru).open_tab("/trials/{id}")
     tab.type("A note for wanjiru", "The first one bolted.")
     tab.click("Save note")
     wanjiru.send(Server.trials.close(id, Seen.of(1), 0))

@@ -4,7 +4,7 @@ import server/scenarios
 import server/scenarios { TestClient }
 import ./main { play }
 import ./replies
-import ./scenes { coordinator, garden_of, grower, letters_of, open_trial, unanswered }
+import ./scenes { collector, coordinator, grower, open_trial, unanswered }
 import ./seeds
 import ./trials
 
@@ -44,11 +44,10 @@ fn Season.answer(self, gardener: TestClient, question: Question, best: Int, wors
 fn season() -> Season {
   wanjiru = coordinator()
   id = open_trial(wanjiru, [9, 9, 9, 9, 9])
-  made = Season { id, ann: grower("ann", id), listed: wanjiru.send(Server.seeds.list(id)), wanjiru }
-  bo = grower("bo", id)
-  bo.send(Server.growing.collect(id, Seen.of(garden_of(bo, id).varieties)))
+  (ann, bo) = (collector("ann", id, wanjiru), collector("bo", id, wanjiru))
+  made = Season { id, ann, listed: wanjiru.send(Server.seeds.list(id)), wanjiru }
   bo.send(Server.replies.set_failed(id, true))
-  (_, di) = (grower("cy", id), grower("di", id))
+  (_, di) = (grower("cy", id), collector("di", id, wanjiru))
   made.answer(made.ann, :yield, best: 3, worst: 2)
   made.answer(made.ann, :taste, best: 2, worst: 3)
   made.answer(di, :yield, best: 3, worst: 1)
@@ -134,13 +133,13 @@ test "two households that disagree make a level record, and varieties can share 
     id = open_trial(wanjiru, [2, 2, 2])
     kale = Season {
       id,
-      ann: grower("ann", id),
+      ann: collector("ann", id, wanjiru),
       listed: wanjiru.send(Server.seeds.list(id)),
       wanjiru,
     }
 
     kale.answer(kale.ann, :yield, best: 1, worst: 3)
-    kale.answer(grower("bo", id), :yield, best: 2, worst: 3)
+    kale.answer(collector("bo", id, wanjiru), :yield, best: 2, worst: 3)
     tab = kale.wanjiru.open_tab("/trials/{id}/results")
     expect tab.texts(css(".leader h2")) == kale.spell(["#1 @1", "#2 @2"])
     expect tab.texts(css(".place")) == ["1", "1", "3"]

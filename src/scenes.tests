@@ -4,6 +4,7 @@ import time
 import server/scenarios { TestClient }
 import ./account { joined }
 import ./growing { Garden }
+import ./households
 import ./letters { Letter }
 import ./people { invited }
 import ./seeds { Lot }
@@ -42,6 +43,22 @@ pub fn grower(name: Str, trial_id: Str) -> TestClient {
   gardener = joined(name)
   gardener.send(Server.growing.join(trial_id, "Kibera"))
   gardener
+}
+
+// The same, once the trial's owner has handed over their packets.
+pub fn collector(name: Str, trial_id: Str, owner: TestClient) -> TestClient {
+  gardener = grower(name, trial_id)
+  hand_over(owner, trial_id, name)
+  gardener
+}
+
+pub fn hand_over(owner: TestClient, trial_id: Str, name: Str) {
+  owner.send(Server.households.hand_over(trial_id, place_of(owner, trial_id, name)))
+}
+
+pub fn place_of(owner: TestClient, trial_id: Str, name: Str) -> Seen<households.Place> {
+  listed = owner.send(Server.households.list(trial_id))
+  Seen.of(listed.first_where(it => it.name == name)?.place else panic("they haven't joined"))
 }
 
 pub fn garden_of(gardener: TestClient, trial_id: Str) -> Garden {

@@ -70,7 +70,6 @@ type OfThree = Int where 0 <= it < 3
 type Event =
   | leave
   | release
-  | collect
   | hand_over
   | undo_handover
   | set_failed(Bool)
@@ -80,24 +79,23 @@ type Event =
 fn Home.allows(self, event: Event) -> Bool {
   match event {
     :leave | :release => not @has_collected
-    :collect | :hand_over | :take_back(_) => true
+    :hand_over | :take_back(_) => true
     :undo_handover => not @has_failed and @orders.is_empty()
     :set_failed(has_failed) => @has_collected and (@orders.is_empty() or not has_failed)
-    :answer(_, best, worst) => best != worst and not @has_failed
+    :answer(_, best, worst) => best != worst and @has_collected and not @has_failed
   }
 }
 
 fn Plan.apply(edit self, at: Int, event: Event) {
   match event {
     :leave | :release => _ = @homes.remove(at)
-    :collect | :hand_over => @homes[at].has_collected = true
+    :hand_over => @homes[at].has_collected = true
     :undo_handover => @homes[at].has_collected = false
     :set_failed(has_failed) => @homes[at].has_failed = has_failed
     :take_back(question) => _ = @homes[at].orders.swap_remove(question)
     :answer(question, best, worst) => {
       edit home = @homes[at]
       home.orders[question] = [best, 3 - best - worst, worst].map(i => home.letters[i])
-      home.has_collected = true
     }
   }
 }
@@ -139,7 +137,6 @@ fn People.send(self, id: Str, home: Home, event: Event) -> Reply {
   place = Seen.of(row?.place else panic("they're listed"))
   match event {
     :leave => client.post_call(Server.growing.leave(id, own))
-    :collect => client.post_call(Server.growing.collect(id, own))
     :release => @wanjiru.post_call(Server.households.release(id, place))
     :hand_over => @wanjiru.post_call(Server.households.hand_over(id, place))
     :undo_handover => @wanjiru.post_call(Server.households.undo_handover(id, place))
@@ -210,16 +207,28 @@ fn People.compare(self, plan: Plan) {
 
 type OfFive = Int where 0 <= it < 5
 
-// A gardener who isn't in the trial tries to join, in place of the event.
-data Step { is_second_trial: Bool, gardener: Gardener, event: Event, recount: (OfFive, OfFive)? }
+// A gardener who isn't in the trial tries to join, in place of the event. Without
+// `starts_with_handover`, few households would get as far as an answer.
+data Step {
+  is_second_trial: Bool,
+  gardener: Gardener,
+  starts_with_handover: Bool,
+  event: Event,
+  recount: (OfFive, OfFive)?,
+}
 
 fn People.take_step(self, edit plan: Plan, step: Step) {
   if step.recount is some((variety, packets)) { @recount(edit plan, variety, packets) }
   at = plan.homes.find_where(home => home.gardener == step.gardener)
     else return @join(edit plan, step.gardener)
-  is_allowed = not plan.is_closed and plan.homes[at].allows(step.event)
-  expect was_taken(@send(plan.id, plan.homes[at], step.event)) == is_allowed
-  if is_allowed { plan.apply(at, step.event) }
+  if step.starts_with_handover { @try_event(edit plan, at, :hand_over) }
+  @try_event(edit plan, at, step.event)
+}
+
+fn People.try_event(self, edit plan: Plan, at: Int, event: Event) {
+  is_allowed = not plan.is_closed and plan.homes[at].allows(event)
+  expect was_taken(@send(plan.id, plan.homes[at], event)) == is_allowed
+  if is_allowed { plan.apply(at, event) }
 }
 
 test "two trials agree with a plain model, and one closes near the end" (steps: [Step; 60])

@@ -5,7 +5,9 @@ import ./growing
 import ./replies
 import ./results
 import ./main { play }
-import ./scenes { coordinator, garden_of, grower, kale_details, letters_of, open_trial, unanswered }
+import ./scenes {
+  collector, coordinator, garden_of, grower, kale_details, letters_of, open_trial, unanswered,
+}
 import ./seeds { Lot }
 
 with scenarios
@@ -95,7 +97,8 @@ test "a coordinator opens a draft, and follows its households" with test_tabs {
     expect tab.is_visible("So far: 3 varieties, with seed for up to 12 households.")
     tab.click("Open to gardeners")
 
-    people = ["ann", "bo", "cy", "di", "ed", "flo", "gus"].map(name => grower(name, id))
+    people = ["ann", "bo", "cy", "di"].map(name => collector(name, id, wanjiru))
+      + ["ed", "flo", "gus"].map(name => grower(name, id))
     (a, b, c) = letters_of(people[0], id)
     for person in people[..3] {
       person.send(Server.replies.answer(id, :yield, unanswered(), a, b))
@@ -105,7 +108,6 @@ test "a coordinator opens a draft, and follows its households" with test_tabs {
       person.send(Server.replies.answer(id, :taste, unanswered(), a, b))
     }
 
-    people[3].send(Server.growing.collect(id, Seen.of(garden_of(people[3], id).varieties)))
     people[3].send(Server.replies.set_failed(id, true))
     _ = people[3].send(Server.replies.write_note(id, Edit.of("", "Goats.")))
     wait(15s)
@@ -168,6 +170,7 @@ test "nothing in a closed trial can change" {
       ann.post_call(Server.replies.set_failed(id, true)),
       ann.post_call(Server.replies.write_note(id, Edit.of("", "Late"))),
       ann.post_call(Server.growing.leave(id, Seen.of(garden_of(ann, id).varieties))),
+      wanjiru.post_call(Server.households.hand_over(id, place)),
       wanjiru.post_call(Server.households.release(id, place)),
       wanjiru.post_call(Server.seeds.add(id, Lot { name: "Late", packets: 1 })),
       wanjiru.post_call(Server.trials.change(id, Edit.of(kale_details(), kale_details()))),

@@ -85,10 +85,9 @@ view Collection(trial: Summary, garden: Garden) {
   }
 
   <p>"These are set aside for you. Show this screen to {trial.coordinator} to collect them."</p>
-  <div class="row">
-    <button class="primary" on.click={await Server.growing.collect(trial.id, @decision.seen)}>
-      "I have my packets"
-    </button>
-    <button class="ghost" on.click={leave()}>"Leave this trial"</button>
-  </div>
+  <p class="muted">
+    "The questions will appear here once {trial.coordinator} has marked the handover. "
+    "If you already have your packets, ask them to mark it."
+  </p>
+  <button on.click={leave()}>"Leave this trial"</button>
 }
