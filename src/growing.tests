@@ -1,10 +1,12 @@
 import calls { Edit, Seen }
 import tasks
 import test_tabs { css }
-import server/scenarios { kill, start, wait }
-import ./account { joined }
+import server/scenarios { TestClient, kill, start, wait }
+import ./account { joined, signed_in }
 import ./main { play }
-import ./scenes { coordinator, garden_of, grower, open_trial }
+import ./people { invited }
+import ./replies
+import ./scenes { collector, coordinator, garden_of, grower, letters_of, open_trial, unanswered }
 import ./seeds { Lot }
 import ./trials
 
@@ -120,5 +122,67 @@ test "of two people who both see room for one, the second is told that it's gone
     wait(5s)
     expect tab.is_visible("Sorry, the last packets have been taken.")
     expect tab.is_visible("All the packets are taken") and tab.count(css(".packet")) == 0
+  })
+}
+
+// ## While the coordinator is away
+
+type Absence = disabled | demoted
+
+fn set_absent(admin: TestClient, id: Str, absence: Absence, is_absent: Bool) {
+  match absence {
+    :disabled => admin.send(Server.people.set_disabled(id, is_absent))
+    :demoted =>
+      admin.send(Server.people.set_role(id, if is_absent { :gardener } else { :coordinator }))
+  }
+}
+
+test "sign-ups pause while the coordinator is away, and households carry on" with test_tabs {
+  play(() => {
+    ((wanjiru, wanjiru_id), admin) = (invited("wanjiru", :coordinator), signed_in("admin"))
+    (id, absence) = (open_trial(wanjiru, [5, 5, 5, 5]), each(Absence.all))
+    (ann, bo, cy) = (collector("ann", id, wanjiru), grower("bo", id), joined("cy"))
+    (tab, list) = (cy.open_tab("/trials/{id}"), cy.open_tab("/", browser: "phone"))
+    tab.type("Your neighbourhood", "Kibera")
+    tab.set_network(:late_request(1s))
+    tab.click("Join and get my three")
+    set_absent(admin, wanjiru_id, absence, true)
+    wait(5s)
+    expect cy.send(Server.growing.mine(id)) is none
+    expect tab.is_visible("Sign-ups are paused until this trial's coordinator is back.")
+    expect tab.texts(css("main h2")) == ["Sign-ups are paused"]
+    expect list.texts(css(".trial-card .badge")) == ["Sign-ups paused"]
+    expect list.texts(css("main h2")) == ["Paused for now"]
+
+    (a, b, _) = letters_of(ann, id)
+    ann.send(Server.replies.answer(id, :yield, unanswered(), a, b))
+    bo.send(Server.growing.leave(id, Seen.of(garden_of(bo, id).varieties)))
+
+    set_absent(admin, wanjiru_id, absence, false)
+    expect signed_in("wanjiru").send(Server.seeds.list(id)).sum(seed => seed.given) == 3
+    wait(5s)
+    expect list.texts(css(".trial-card .badge")) == ["Open to join"]
+    tab.type("Your neighbourhood", "Kibera")
+    tab.click("Join and get my three")
+    expect tab.count(css(".packet")) == 3
+  })
+}
+
+test "sign-ups don't resume after the last day, and only the absent coordinator's are paused" {
+  play(() => {
+    ((wanjiru, wanjiru_id), admin) = (invited("wanjiru", :coordinator), signed_in("admin"))
+    (id, absence, ann) = (open_trial(wanjiru, [5, 5, 5]), each(Absence.all), joined("ann"))
+    admins = open_trial(admin, [5, 5, 5])
+    set_absent(admin, wanjiru_id, absence, true)
+    expect ann.send(Server.growing.join(id, "Kibera")) fails e and e.message.contains("paused")
+    ann.send(Server.growing.join(admins, "Kibera"))
+
+    wait(72h)
+    for is_absent in [true, false] {
+      set_absent(admin, wanjiru_id, absence, is_absent)
+      expect ann.send(Server.trials.one(id)).phase is :growing
+      expect ann.send(Server.growing.join(id, "Kibera")) fails e
+        and e.message == "Sign-ups for this trial have ended."
+    }
   })
 }
