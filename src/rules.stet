@@ -70,6 +70,12 @@ pub State is saved_state.Stored {
       only_own_replies(before, after, tx),
     )
     proved require kept_replies
+
+    kept_pauses = tx.keeps_rule(
+      "nobody gets a place while the trial's coordinator is away",
+      attended_sign_ups(before, after, tx),
+    )
+    proved require kept_pauses
   }
 
   // These also hold of the rows that the server starts with.
@@ -145,6 +151,15 @@ fn only_own_seed(before: State, after: State, tx: saved_state.Tx) -> Bool {
 fn fair_sign_ups(before: State, after: State, tx: saved_state.Tx) -> Bool {
   after.households.all_changes(before.households, (key, old_row, _) => {
     old_row is not none or (key.1 == tx.user_id and before.may_join(key.0, tx))
+  })
+}
+
+fn attended_sign_ups(before: State, after: State, tx: saved_state.Tx) -> Bool {
+  after.households.all_changes(before.households, (key, old_row, _) => {
+    if old_row is not none { return true }
+    trial = before.trials.get(key.0) else return false
+    coordinator = tx.members.get(trial.coordinator_id) else return false
+    not coordinator.disabled and coordinator.role >= Role.coordinator.rank()
   })
 }
 

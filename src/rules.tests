@@ -67,6 +67,26 @@ fn broken_by(
   var after = copy before
   var tx = saved_state.fake_tx(user_id, Moment.epoch() + late_by, role_of(user_id).rank())
   make_edit(edit after)
+  first_broken(before, after, edit tx)
+}
+
+// The same for a sign-up of Cy's, which depends on the account of the trial's coordinator.
+fn broken_by_sign_up(row: Household, role: Role = :coordinator, is_disabled: Bool = false) -> Text {
+  var tx = saved_state.fake_tx("cy", Moment.epoch())
+  id = members.add_account(edit tx, "wanjiru", members.no_password(), database).id
+  members.set_role(edit tx, id, role.rank(), members.allowed_by_app(), database)
+  if is_disabled {
+    members.disable(edit tx, id, members.allowed_by_app(), database)
+  }
+
+  var before = sample_state(:running)
+  before.trials.put("kale", Trial { ..kale_trial(:running), coordinator_id: id })
+  var after = copy before
+  after.households.put(("kale", "cy"), row)
+  first_broken(before, after, edit tx)
+}
+
+fn first_broken(before: State, after: State, edit tx: saved_state.Tx) -> Text {
   saved_state.run_rules(before, after, edit tx)
   if tx.broken_rule is some(rule) { "{rule.text()}" } else { "" }
 }
@@ -112,13 +132,24 @@ test "only its coordinator changes a trial's seed, until it closes" {
 
 test "gardeners sign themselves up, in time" {
   rule = "gardeners sign themselves up, in time"
-  expect broken_by("cy", db => db.households.put(("kale", "cy"), household("D"))) == ""
+  expect broken_by_sign_up(household("D")) == ""
   expect broken_by("cy", late_by: 24h, db => db.households.put(("kale", "cy"), household("D")))
     == rule
   expect broken_by(
     "wanjiru",
     db => db.households.put(("kale", each("cy", "wanjiru")), household("D")),
   ) == rule
+}
+
+test "nobody gets a place while the trial's coordinator is away" {
+  rule = "nobody gets a place while the trial's coordinator is away"
+  role = each(Role.coordinator, Role.admin)
+  expect broken_by_sign_up(household("D"), role) == ""
+  expect broken_by_sign_up(household("D"), role, is_disabled: true) == rule
+  expect broken_by_sign_up(household("D"), :gardener) == rule
+
+  // Here Wanjiru has no account at all.
+  expect broken_by("cy", db => db.households.put(("kale", "cy"), household("D"))) == rule
 }
 
 test "only its gardener or coordinator changes a household, while the trial runs" {
@@ -168,7 +199,7 @@ test "no more packets are given out than exist" {
   rule = "no more packets are given out than exist"
   (first, second, third) = each(("A", "B", "C"), ("B", "A", "C"), ("B", "C", "A"))
   greedy = Household { ..household("A"), trio: Trio { first, second, third } }
-  expect broken_by("cy", db => db.households.put(("kale", "cy"), greedy)) == rule
+  expect broken_by_sign_up(greedy) == rule
   expect broken_by("wanjiru", db => db.packets.put(("kale", "B"), 4)) == ""
   expect broken_by("wanjiru", db => db.packets.put(("kale", "B"), 3)) == rule
   expect broken_by("wanjiru", db => db.packets.put(("kale", first), 1)) == rule
