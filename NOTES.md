@@ -24,8 +24,6 @@ first two before a release.**
 - **May an admin who is growing in a trial close it?** Yes. That shows them the names, but no sooner
   than it shows everyone, and no answer can change afterwards. The alternative is to need another
   admin.
-- **Who runs a trial whose coordinator has gone?** Nobody. It still takes sign-ups, and an admin can
-  only close it. The alternative is to hand it to another coordinator, along with its names.
 - **May a variety be renamed once gardeners have it?** Yes, so that typos can be mended, and its
   results go to the new name with no trace. The alternative is to fix a name at its first sign-up.
 - **May a coordinator disable a gardener in someone else's trial?** Yes, which stops them answering.
@@ -56,6 +54,7 @@ first two before a release.**
 - Only its coordinator undoes a handover, and only the household says whether its crop failed.
 - Each variety has both a name and a count of packets.
 - Nobody is signed up by someone else, or after the last day to join.
+- Nobody gets a place in a trial while its coordinator is disabled or lacks the role.
 
 ### Answers
 
@@ -98,6 +97,9 @@ first two before a release.**
 - A leader that fewer than five households have judged is shown with a caution.
 - A note is only for its trial's coordinator, and is deleted if the household leaves or is released.
 - To end sign-ups early, a coordinator moves the last day to join into the past.
+- While its coordinator is away, a trial's page and the list of trials say that sign-ups are paused.
+  Its households carry on. Sign-ups resume when the coordinator is restored, unless the last day has
+  passed.
 - An account can save 5,000 times in a day, and then has to wait.
 - A sheet of labels has at most 100 of each letter.
 - Results never name a household, though its answer can often be worked out from them (see above).

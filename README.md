@@ -20,6 +20,7 @@ Of every mutation (src/rules.stet). None may skip these proofs, and each change 
 - Only its coordinator marks a household's packets as collected, and a household that isn't so marked has no answer and no failed crop.
 - Only its coordinator undoes a handover, and not while the household has an answer or a failed crop. Only the household says that its crop failed, once it has collected, or takes that back.
 - Gardeners sign only themselves up, by the last day, and never for their own trial. Working out which day it is in Nairobi is only tested.
+- Nobody gets a place in a trial while its coordinator is disabled or lacks the role.
 - A saved answer is for yield or for taste, and ranks its household's own three. Only that gardener can change it, or write their note. A note goes when its household does.
 - A variety has both a name and a count of packets.
 - Only its coordinator changes a trial's details or seed, though an admin may close it. Once it's closed, its details, seed, households, answers and notes never change.
@@ -34,7 +35,7 @@ Of the calls that do the work, whenever they end without a panic:
 
 Of what's kept private:
 
-- No query's reply or refusal changes with a variety's name, for anyone but its coordinator, until the trial closes. Nor does it ever change with a note, for anyone but its writer and that coordinator. That covers the eight queries about trials, which src/privacy.stet lists. It doesn't cover mutations, or how long a reply takes.
+- No query's reply or refusal changes with a variety's name, for anyone but its coordinator, until the trial closes. Nor does it ever change with a note, for anyone but its writer and that coordinator. That covers the eight queries about trials, which src/privacy.stet lists, apart from the line in which two of them fetch the rows. It doesn't cover mutations, or how long a reply takes.
 - Apart from the rules, only four functions can read a saved name, answer or note. Until a trial closes, they give other people's answers to nobody but its coordinator (src/access.stet).
 - The functions in src/access.stet give a draft, or the list of who is growing, only to its coordinator. That each call gets those from there is only tested.
 
@@ -51,7 +52,7 @@ These proofs take Stet's store and sign-in on trust, including that the store ma
 - That a closed trial doesn't show which of two households with the same three gave which answer. If nobody else compared a household's pairs, the results do show its answer to anyone who knows its letters.
 - That a valid answer, handover, release or recount is accepted, and how many answers a pair still awaits. src/season.tests compares generated seasons of two trials with a plain model.
 - That two varieties can't share a name, how many more households there's room for, the order of varieties that tie, and everything on the page.
-- Sign-ups that race each other, a recount, a release or the close, a handover that races a release or a gardener's leaving, and an answer that races the close or an undone handover (src/growing.tests, src/races.tests). test/rush.py also races sign-ups on the built server.
+- Sign-ups that race each other, a recount, a release, the close or their coordinator's being disabled, a handover that races a release or a gardener's leaving, and an answer that races the close or an undone handover (src/growing.tests, src/races.tests). test/rush.py also races sign-ups on the built server.
 - Screens that are out of date, lost replies, crashes, restarts and the limit on an account's saves.
 
 **The handover is the only check that a household is real.** Anyone can create an account, and each address counts as a separate person, so a coordinator should mark a handover only for someone who has come for their packets. Once a household has answered, nobody can strike out its answers.

@@ -2,6 +2,7 @@
 // test the caller themselves.
 import calls
 import server/backend { Tx, User }
+import server/members { Members }
 import server/private_rows
 import ./letters { Letter, Pair, Trio }
 import ./ranking { Question, Ranking }
@@ -73,6 +74,12 @@ pub fn trial_to_join(db: State, caller: Caller, id: Str) -> Trial {
   }
 
   saved
+}
+
+// Nobody can hand out a trial's seed while its coordinator is disabled or lacks the role.
+pub fn is_coordinator_away(accounts: Members, saved: Trial) -> Bool {
+  member = accounts.get(saved.coordinator_id) else return true
+  member.disabled or member.role < Role.coordinator.rank()
 }
 
 pub fn check_may_start_trial(caller: Caller) {

@@ -5,6 +5,7 @@ import ./access { Caller }
 import ./assignment { Supply }
 import ./calendar
 import ./letters { Letter, Trio }
+import ./roles { Role }
 import ./state { Household, ShortText, State }
 
 pub type Status = state.Status
@@ -49,7 +50,7 @@ export mutation join(edit db: State, edit tx: Tx, trial_id: Text, area: ShortTex
   }
 
   // Nobody who may join is turned away while three varieties are in stock.
-  claim if fails and is_welcome(old db, trial_id, tx.user_id, tx.now) {
+  claim if fails and is_welcome(old db, trial_id, old tx) {
     every trio: Trio { not is_in_stock(old db, trial_id, trio) }
   }
 
@@ -60,6 +61,9 @@ export mutation join(edit db: State, edit tx: Tx, trial_id: Text, area: ShortTex
   }
 
   if not trial.takes_sign_ups(tx.now) { fail calls.invalid("Sign-ups for this trial have ended.") }
+  if access.is_coordinator_away(tx.members, trial) {
+    fail calls.invalid("Sign-ups are paused until this trial's coordinator is back.")
+  }
 
   trio = next_trio(db, trial_id) else fail calls.invalid("Sorry, the last packets have been taken.")
   db.households.insert((trial_id, caller.id), Household { trio, area, status: :reserved })
@@ -135,12 +139,15 @@ pub spec fn are_named_if_closed(varieties: [Variety], db: State, trial_id: Str) 
     or every it in varieties { it.name == db.name_behind(trial_id, it.letter) }
 }
 
-spec fn is_welcome(db: State, trial_id: Str, user_id: Str, now: Moment) -> Bool {
+spec fn is_welcome(db: State, trial_id: Str, tx: Tx) -> Bool {
   trial = db.trials.row(trial_id) else return false
+  coordinator = tx.members.get(trial.coordinator_id) else return false
   trial.stage == :running
-    and calendar.today(now) <= trial.details.join_by
-    and trial.coordinator_id != user_id
-    and db.households.row((trial_id, user_id)) is none
+    and calendar.today(tx.now) <= trial.details.join_by
+    and not coordinator.disabled
+    and coordinator.role >= Role.coordinator.rank()
+    and trial.coordinator_id != tx.user_id
+    and db.households.row((trial_id, tx.user_id)) is none
 }
 
 spec fn is_rarest(db: State, trial_id: Str, trio: Trio) -> Bool {

@@ -3,6 +3,7 @@
 import calls { CallError }
 import error
 import server/backend { Now, User }
+import server/members { Members }
 import server/private_rows { Private }
 import ./growing { Garden }
 import ./households { Grower }
@@ -28,7 +29,7 @@ type Outcome =
   | refused(CallError)
   | broke(error.Error)
 
-pub data Request { query: Query, trial_id: Text, now: Now }
+pub data Request { query: Query, trial_id: Text, now: Now, accounts: Members }
 
 fn outcome_of(user: User, db: State, request: Request) -> Outcome {
   reply_to(user, db, request) catch refusal {
@@ -40,10 +41,10 @@ fn outcome_of(user: User, db: State, request: Request) -> Outcome {
 }
 
 fn reply_to(user: User, db: State, request: Request) -> Outcome {
-  Request { query, trial_id, now } = request
+  Request { query, trial_id, now, accounts } = request
   match query {
-    :trials => :trials(trials.list(user, db, now))
-    :trial => :trial(trials.one(user, db, now, trial_id))
+    :trials => :trials(trials.summaries(user, db, accounts, now))
+    :trial => :trial(trials.summary(user, db, accounts, now, trial_id))
     :details => :details(trials.details_to_edit(user, db, trial_id))
     :seeds => :seeds(seeds.list(user, db, trial_id))
     :households => :households(households.list(user, db, trial_id))

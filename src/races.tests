@@ -3,10 +3,11 @@
 import calls { Edit, Seen }
 import tasks
 import server/scenarios { Reply }
-import ./account { joined }
+import ./account { joined, signed_in }
 import ./growing
 import ./households
 import ./main { play }
+import ./people { invited }
 import ./replies
 import ./results
 import ./scenes {
@@ -138,6 +139,25 @@ test "a sign-up races the close" {
     } else {
       expect closing.status() == 200 and joining.contains("Sign-ups for this trial have ended")
       expect trial.phase is :closed and trial.households == 0
+    }
+  })
+}
+
+test "a sign-up races the disabling of the trial's coordinator" {
+  play(() => {
+    ((wanjiru, wanjiru_id), ann) = (invited("wanjiru", :coordinator), joined("ann"))
+    (id, admin) = (open_trial(wanjiru, [1, 1, 1]), signed_in("admin"))
+    (joining, disabling) = race(
+      () => ann.post_call(Server.growing.join(id, "Kibera")),
+      () => admin.post_call(Server.people.set_disabled(wanjiru_id, true)),
+    )
+
+    trial = ann.send(Server.trials.one(id))
+    expect disabling.status() == 200 and trial.phase is :paused
+    if joining.status() == 200 {
+      expect trial.households == 1
+    } else {
+      expect joining.contains("Sign-ups are paused") and trial.households == 0
     }
   })
 }

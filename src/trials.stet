@@ -1,18 +1,20 @@
 // Trials as a whole: listing them, and taking one from a draft to its close.
 import calls { Edit, Seen }
 import server/backend { Now, Tx, User }
+import server/members { Members }
 import ./access { Caller }
 import ./account
 import ./assignment
 import ./seeds
-import ./state { State, Trial }
+import ./state { database, State, Trial }
 import ./households { Progress, progress_of }
 import ./letters { Letter }
 
 pub type Details = state.Details
 
-// A running trial is `joining` through its last day to join, and `growing` after that.
-pub type Phase = draft | joining | growing | closed
+// A running trial is `joining` through its last day to join, and `growing` after that. It's
+// `paused` in place of `joining` while its coordinator is away.
+pub type Phase = draft | joining | paused | growing | closed
 
 pub data Summary {
   key id: Text,
@@ -29,21 +31,29 @@ pub data Summary {
   room: Int,  // the most households that the remaining packets could serve
 }
 
-fn phase_of(trial: Trial, now: Moment) -> Phase {
+fn phase_of(accounts: Members, trial: Trial, now: Moment) -> Phase {
   match trial.stage {
     :draft => :draft
-    :running => if trial.takes_sign_ups(now) { :joining } else { :growing }
+    :running if not trial.takes_sign_ups(now) => :growing
+    :running => if access.is_coordinator_away(accounts, trial) { :paused } else { :joining }
     :closed => :closed
   }
 }
 
-fn summarize(db: State, caller: Caller, now: Moment, id: Str, trial: Trial) -> Summary {
+fn summarize(
+  db: State,
+  accounts: Members,
+  caller: Caller,
+  now: Moment,
+  id: Str,
+  trial: Trial,
+) -> Summary {
   own = access.own_household(db, caller, id)
   Summary {
     id,
     details: trial.details,
     coordinator: account.name_of(db, trial.coordinator_id),
-    phase: phase_of(trial, now),
+    phase: phase_of(accounts, trial, now),
     is_mine: caller.runs(trial),
     may_close: trial.stage is :running and caller.may_close(trial),
     my_progress: own.map(household => progress_of(db, id, caller.id, household.status)),
@@ -59,14 +69,24 @@ fn room_in(db: State, id: Str) -> Int {
   assignment.room_for(db.letters(id).map(letter => db.packets_left(id, letter)))
 }
 
-export query list(user: User, db: State, now: Now) -> List<Summary> {
-  caller = access.reader(user)
-  access.trials(db, caller).map(((id, trial)) => summarize(db, caller, now, id, trial))
+// A query that takes `db` can't read the accounts, so these two fetch both. Keep their work in the
+// functions below, which privacy.stet covers.
+export query list(user: User, now: Now) -> List<Summary> {
+  summaries(user, database.state(), database.members(), now)
 }
 
-export query one(user: User, db: State, now: Now, id: Text) -> Summary {
+export query one(user: User, now: Now, id: Text) -> Summary {
+  summary(user, database.state(), database.members(), now, id)
+}
+
+pub fn summaries(user: User, db: State, accounts: Members, now: Moment) -> List<Summary> {
   caller = access.reader(user)
-  summarize(db, caller, now, id, access.trial(db, caller, id))
+  access.trials(db, caller).map(((id, trial)) => summarize(db, accounts, caller, now, id, trial))
+}
+
+pub fn summary(user: User, db: State, accounts: Members, now: Moment, id: Str) -> Summary {
+  caller = access.reader(user)
+  summarize(db, accounts, caller, now, id, access.trial(db, caller, id))
 }
 
 // Returns the id of the new draft.
@@ -104,7 +124,7 @@ export mutation delete(edit db: State, edit tx: Tx, id: Text, seen: Seen<Summary
     fail calls.invalid("A trial that has opened can't be deleted.")
   }
 
-  seen.check_unchanged(summarize(db, caller, tx.now, id, trial))
+  seen.check_unchanged(summarize(db, tx.members, caller, tx.now, id, trial))
   db.trials.remove(id)
   for letter in db.letters(id) {
     // Only this trial's seed is removed, and none that a gardener has.

@@ -23,6 +23,14 @@ pub view GardenerPanel(trial: Summary, garden: Garden?, reply: Reply) {
       <h2>"All the packets are taken"</h2>
       <p>"Some may come back, so look again by {wording.day(trial.details.join_by)}."</p>
     </div>
+  } else if trial.phase is :paused {
+    <div class="card stack">
+      <h2>"Sign-ups are paused"</h2>
+      <p>
+        "Nobody can hand out the seed while its coordinator is away. "
+        "Look again by {wording.day(trial.details.join_by)}."
+      </p>
+    </div>
   } else if trial.phase is :growing {
     <div class="card stack">
       <h2>"Sign-ups have ended"</h2>

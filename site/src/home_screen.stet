@@ -11,6 +11,7 @@ table Group | heading: Str {
   joined    | "In your sacks"
   running   | "You're running"
   joining   | "Open to join"
+  paused    | "Paused for now"
   growing   | "In other people's sacks"
   closed    | "Finished"
 }
@@ -19,6 +20,7 @@ fn group_of(trial: Summary) -> Group {
   if trial.phase is :closed { return :closed }
   if not trial.my_letters.is_empty() { return :joined }
   if trial.is_mine { return :running }
+  if trial.phase is :paused { return :paused }
   if trial.phase is :joining { :joining } else { :growing }
 }
 
@@ -78,6 +80,7 @@ fn next_step(trial: Summary) -> Text {
     (_, some(:failed)) => "Your crop failed"
     (:joining, none) if trial.room == 0 => "All the packets are taken"
     (:joining, none) => "Join by {wording.day(trial.details.join_by)}"
+    (:paused, none) => "Sign-ups are paused while its coordinator is away"
     else => "Replies due {wording.day(trial.details.reply_by)}"
   }
 }

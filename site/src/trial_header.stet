@@ -28,6 +28,7 @@ pub view PhaseBadge(phase: Phase) {
   match phase {
     :draft => <span class="badge">"Draft"</span>
     :joining => <span class="badge success">"Open to join"</span>
+    :paused => <span class="badge warning">"Sign-ups paused"</span>
     :growing => <span class="badge warning">"Growing"</span>
     :closed => <span class="badge">"Closed"</span>
   }
