@@ -1,0 +1,71 @@
+// What a coordinator is told about how far their seed will go.
+import test_tabs { BrowserTab, css }
+import server/scenarios { TestClient, wait }
+import ./account { joined }
+import ./growing
+import ./main { play }
+import ./scenes { coordinator, grower, kale_details }
+import ./seeds { Lot }
+import ./trials
+
+with scenarios, test_tabs
+
+fn draft_with(owner: TestClient, piles: [Int]) -> Text {
+  id = owner.send(Server.trials.start(kale_details()))
+  for i, packets in piles {
+    _ = owner.send(Server.seeds.add(id, Lot { name: "Kale {i}", packets }))
+  }
+
+  id
+}
+
+// The overview and the seed list both have to say this.
+fn expect_told(owner: TestClient, id: Str, sentence: Str) {
+  for path in ["/trials/{id}", "/trials/{id}/seed"] {
+    tab = owner.open_tab(path)
+    expect tab.is_visible(sentence)
+    tab.close()
+  }
+}
+
+test "uneven piles are shown to serve 15 households, and serve 15" {
+  set_time_limit(5m)
+  play(() => {
+    wanjiru = coordinator()
+    id = draft_with(wanjiru, [30, 30, 5, 5, 5, 5, 5, 5])
+    expect_told(wanjiru, id, "There's seed for 15 households, with 45 packets left over.")
+
+    wanjiru.send(Server.trials.open(id))
+    (desk, late) = (wanjiru.open_tab("/trials/{id}"), joined("late"))
+    expect late.open_tab("/trials/{id}").is_visible("There's seed for up to 30 more households.")
+    for number in 0..4 { _ = grower("ann{number}", id) }
+    expect_told(wanjiru, id, "There's seed for 11 more households, with 45 packets left over.")
+
+    for number in 4..15 { _ = grower("ann{number}", id) }
+    expect late.send(Server.growing.join(id, "Kibera")) fails e
+      and e.message == "Sorry, the last packets have been taken."
+    wait(15s)
+    expect desk.is_visible("There's seed for 0 more households, with 45 packets left over.")
+    expect wanjiru.send(Server.seeds.list(id)).sum(seed => seed.left) == 45
+  })
+}
+
+test "a draft's figures are exact up to 200 households" {
+  set_time_limit(5m)
+  play(() => {
+    wanjiru = coordinator()
+    cases: List<(List<Int>, Text)> = [
+      ([], "0 households, with no packets left over"),
+      ([1, 2, 1], "1 household, with 1 packet left over"),
+      ([100_000, 100_000], "0 households, with 200,000 packets left over"),
+      ([6, 6, 6, 6, 6, 6], "12 households, with no packets left over"),
+      ([10, 10, 2, 2, 2, 2], "4 households, with 16 packets left over"),
+      ([200, 200, 200], "200 households, with no packets left over"),
+      ([201, 201, 201], "more than 200 households"),
+      (List.filled(26, 100_000), "more than 200 households"),
+    ]
+    for (piles, figures) in cases {
+      expect_told(wanjiru, draft_with(wanjiru, piles), "There's seed for {figures}.")
+    }
+  })
+}
