@@ -4,7 +4,8 @@ import server/scenarios { TestClient, wait }
 import ./account { joined }
 import ./growing
 import ./main { play }
-import ./scenes { coordinator, grower, kale_details }
+import ./replies
+import ./scenes { coordinator, grower, hand_over, kale_details, open_trial }
 import ./seeds { Lot }
 import ./trials
 
@@ -67,5 +68,47 @@ test "a draft's figures are exact up to 200 households" {
     for (piles, figures) in cases {
       expect_told(wanjiru, draft_with(wanjiru, piles), "There's seed for {figures}.")
     }
+  })
+}
+
+type Few = Int where 0 <= it <= 6
+
+fn first_number_in(tab: BrowserTab) -> Int {
+  (_, rest) = tab.screen().cut_text("There's seed for ")
+  rest?.words().list().filter_map(word => word.to_int()).first() else panic("there's a figure")
+}
+
+// Returns none once the seed has run out.
+fn next_gardener(id: Str, number: Int) -> TestClient? {
+  gardener = joined("ann{number}")
+  reply = gardener.post_call(Server.growing.join(id, "Kibera"))
+  if reply.status() == 200 { return gardener }
+  expect reply.contains("the last packets have been taken")
+  none
+}
+
+test "as many get seed as the coordinator is told, whatever the piles and the earlier crops" (
+  piles: [Few; 6],
+  have_failed: [Bool; 2],
+) {
+  set_time_limit(10m)
+  play(() => {
+    wanjiru = coordinator()
+    id = open_trial(wanjiru, piles.map(pile => pile + 1))
+    for number, has_failed in have_failed {
+      earlier = next_gardener(id, number) else panic("six piles serve two")
+      hand_over(wanjiru, id, "ann{number}")
+      earlier.send(Server.replies.set_failed(id, has_failed))
+    }
+
+    tab = wanjiru.open_tab("/trials/{id}")
+    (told, screen) = (first_number_in(tab), tab.screen())
+    tab.close()
+    var served = 0
+    while next_gardener(id, 2 + served) is not none { served += 1 }
+    expect served == told
+
+    left = wanjiru.send(Server.seeds.list(id)).sum(seed => seed.left)
+    expect screen.contains(if left == 0 { "with no packets left" } else { "with {left} packet" })
   })
 }
