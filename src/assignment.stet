@@ -1,14 +1,35 @@
 // Chooses the three varieties that the next household gets.
 part proofs/assignment
 
-import ./letters { Letter, pair, Pair, Trio }
+import ./letters { alphabet, Letter, Position, position_of, Trio }
 
+// Both are by a letter's position in the alphabet.
 pub data Supply {
-  left: Map<Letter, Size>,          // packets that nobody has yet
-  grown_together: Map<Pair, Size>,  // households that have both
+  left: [Size; 26] = [0; 26],  // packets that nobody has yet
+
+  // Households that have both varieties, with the earlier letter first.
+  grown_together: [[Size; 26]; 26] = [[0; 26]; 26],
+}
+
+// Counts one more household as growing this trio.
+pub fn Supply.add_pairings(edit self, trio: Trio) {
+  claim @left == old @left
+  claim every i in 0..26 {
+    every j in 0..26 {
+      @grown_together[i][j]
+        == (old @grown_together)[i][j]
+          + Int(i < j and trio.has(alphabet[i]) and trio.has(alphabet[j]))
+    }
+  }
+
+  (a, b, c) = (position_of(trio.first), position_of(trio.second), position_of(trio.third))
+  @grown_together[min(a, b)][max(a, b)] += 1
+  @grown_together[min(a, c)][max(a, c)] += 1
+  @grown_together[min(b, c)][max(b, c)] += 1
 }
 
 // Returns the trio that the trial would learn most from, or none if there's no trio left to give.
+// 26 letters make 2,600 trios, which is few enough to try them all. A tie goes to the first.
 pub fn Supply.choose(self) -> Trio? {
   claim if result is some(chosen) { @has_in_stock(chosen) }
 
@@ -19,21 +40,55 @@ pub fn Supply.choose(self) -> Trio? {
     }
   }
 
-  in_stock = @left.keys().filter(letter => @packets(letter) > 0)
-  trios = trios_of(in_stock)
-  prove every other: Trio {
-    if @has_in_stock(other) {
-      any it in trios { @drawbacks(it) == @drawbacks(other) }
+  var best: Candidate? = none
+  for i in 0..26 {
+    invariant @is_best_before(best, (i, 0, 0))
+
+    if @left[i] == 0 { continue }
+    for j in i + 1..26 {
+      invariant @is_best_before(best, (i, j, 0))
+
+      if @left[j] == 0 { continue }
+      for k in j + 1..26 {
+        invariant @is_best_before(best, (i, j, k))
+
+        if @left[k] == 0 { continue }
+        cost = @cost(i, j, k)
+        if best is some(earlier) and earlier.cost <= cost { continue }
+        best = Candidate { i, j, k, cost }
+      }
     }
-  } by {
-    is_listed_somehow(trios, in_stock, other)
-    listed = trios.first_where(
-      it => other.has(it.first) and other.has(it.second) and other.has(it.third)
-    ) else never
-    order_is_ignored(self, listed, other)
   }
 
-  trios.min_by(trio => @cost(trio))
+  prove every other: Trio {
+    if @has_in_stock(other) { best is some(it) and it.cost <= @drawbacks(other) }
+  } by {
+    order_is_ignored(self, best, other)
+  }
+
+  found = try best
+  trio = Trio { first: alphabet[found.i], second: alphabet[found.j], third: alphabet[found.k] }
+  prove @drawbacks(trio) == found.cost
+  trio
+}
+
+data Candidate { i: Position, j: Position, k: Position, cost: (Int, Int, Int) }
+
+// Whether `best` is the cheapest trio in stock, of those whose positions come before `next`.
+spec fn Supply.is_best_before(self, best: Candidate?, next: (Int, Int, Int)) -> Bool {
+  (if best is some(it) {
+    @is_on_offer(it.i, it.j, it.k) and it.cost == @cost(it.i, it.j, it.k)
+  })
+    and every at: (Position, Position, Position) {
+      (i, j, k) = at
+      if (i, j, k) < next and @is_on_offer(i, j, k) {
+        best is some(it) and it.cost <= @cost(i, j, k)
+      }
+    }
+}
+
+spec fn Supply.is_on_offer(self, i: Position, j: Position, k: Position) -> Bool {
+  i < j < k and @left[i] > 0 and @left[j] > 0 and @left[k] > 0
 }
 
 pub spec fn Supply.has_in_stock(self, trio: Trio) -> Bool {
@@ -48,63 +103,18 @@ pub spec fn Supply.drawbacks(self, trio: Trio) -> (Int, Int, Int) {
   (3 - new_pairs, a + b + c, -(@pile(first) + @pile(second) + @pile(third)))
 }
 
-pub spec fn Supply.pile(self, letter: Letter) -> Int { @left.get(letter) else 0 }
+pub spec fn Supply.pile(self, letter: Letter) -> Int { @left[position_of(letter)] }
 
 pub spec fn Supply.meetings(self, one: Letter, other: Letter) -> Int {
-  @grown_together.get(if one < other { (one, other) } else { (other, one) }) else 0
+  (i, j) = (position_of(one), position_of(other))
+  @grown_together[min(i, j)][max(i, j)]
 }
 
 // The parts are compared in order. A pair that has never met matters most, since it's a gap in the
 // results. Taking from the biggest piles keeps the scarce varieties in play for longer.
-fn Supply.cost(self, trio: Trio) -> (Int, Int, Int) {
-  claim result == @drawbacks(trio)
-
-  meetings = trio.pairs().map(together => @grown_together.get(together) else 0)
-  packets = trio.letters().sum(letter => @packets(letter))
-  (meetings.count(count => count > 0), meetings.sum(), -packets)
-}
-
-fn Supply.packets(self, letter: Letter) -> Size { @left.get(letter) else 0 }
-
-// 26 letters make 2,600 trios, which is few enough to try them all.
-fn trios_of(letters: [Letter]) -> List<Trio> {
-  claim every trio in result {
-    letters.has(trio.first) and letters.has(trio.second) and letters.has(trio.third)
-  }
-
-  claim has_all_before(result, letters, (letters.size, 0, 0))
-
-  var trios = List<Trio>()
-  for i in 0..letters.size {
-    invariant has_all_before(trios, letters, (i, 0, 0))
-
-    for j in i + 1..letters.size {
-      invariant has_all_before(trios, letters, (i, j, 0))
-
-      for k in j + 1..letters.size {
-        invariant has_all_before(trios, letters, (i, j, k))
-
-        trios.push(Trio { first: letters[i], second: letters[j], third: letters[k] })
-      }
-    }
-  }
-
-  trios
-}
-
-// Whether `trios` has the letters at every three positions that come before `next`.
-spec fn has_all_before(trios: [Trio], letters: [Letter], next: (Int, Int, Int)) -> Bool {
-  every i in 0..letters.size {
-    every j in i + 1..letters.size {
-      every k in j + 1..letters.size {
-        if (i, j, k) < next {
-          any it in trios {
-            it.first == letters[i] and it.second == letters[j] and it.third == letters[k]
-          }
-        }
-      }
-    }
-  }
+fn Supply.cost(self, i: Position, j: Position, k: Position) -> (Int, Int, Int) {
+  (a, b, c) = (@grown_together[i][j], @grown_together[i][k], @grown_together[j][k])
+  (Int(a > 0) + Int(b > 0) + Int(c > 0), Int(a) + b + c, -(Int(@left[i]) + @left[j] + @left[k]))
 }
 
 // The most households that these piles of packets could serve. Each takes three packets, of which

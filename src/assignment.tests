@@ -1,5 +1,3 @@
-import ./letters { alphabet, count_pairs }
-
 type Few = Int where 0 <= it <= 4
 
 fn trio(word: Str) -> Trio {
@@ -8,9 +6,10 @@ fn trio(word: Str) -> Trio {
 
 // The piles are those of A, B, C and so on, and each word is an earlier household's trio.
 fn supply(piles: [Size], earlier: [Text]) -> Supply {
-  var left = Map<Letter, Size>()
-  for i, pile in piles { left[alphabet[i]] = pile }
-  Supply { left, grown_together: count_pairs(earlier.map(word => trio(word))) }
+  var made = Supply {}
+  for i, pile in piles { made.left[i] = pile }
+  for word in earlier { made.add_pairings(trio(word)) }
+  made
 }
 
 // Signs households up until nothing more can be given, and returns what each got.
@@ -73,6 +72,23 @@ test "no household could have had a rarer trio, and none is turned away early" (
   }
 
   expect left.count(pile => pile > 0) < 3
+}
+
+test "of the trios that tie in every way, the first in the alphabet is chosen" (drawn: [Few; 6]) {
+  var left = drawn.map(pile => Size(pile))
+  given = deal(left)
+  for turn, word in given {
+    in_stock = alphabet[..6].filter(letter => left[letter[0] - 'A'] > 0)
+    words = in_stock.flat_map(a => {
+      in_stock.flat_map(b => in_stock.filter(c => a < b < c).map(c => "{a}{b}{c}"))
+    })
+
+    expect word == words.min_by(it => {
+      (familiarity(it, given[..turn]), -it.bytes.sum(byte => Int(left[byte - 'A'])), Text(it))
+    })
+
+    for byte in word.bytes { left[byte - 'A'] -= 1 }
+  }
 }
 
 test "the room is what always taking from the three biggest piles would serve" (drawn: List<Few>) {

@@ -1,10 +1,12 @@
 // A gardener's own part in a trial: joining it, and getting their three packets.
+part proofs/growing
+
 import calls { Seen }
 import server/backend { Tx, User }
 import ./access { Caller }
 import ./assignment { Supply }
 import ./calendar
-import ./letters { Letter, Trio }
+import ./letters { alphabet, Letter, Trio }
 import ./roles { Role }
 import ./state { Household, ShortText, State }
 
@@ -80,41 +82,40 @@ fn next_trio(db: State, trial_id: Str) -> Trio? {
 }
 
 fn supply_of(db: State, trial_id: Str) -> Supply {
+  claim describes(result, db, trial_id)
   claim every trio: Trio { result.has_in_stock(trio) == is_in_stock(db, trial_id, trio) }
-  claim every trio: Trio {
-    if result.has_in_stock(trio) { result.drawbacks(trio) == drawbacks(db, trial_id, trio) }
+  claim every trio: Trio { result.drawbacks(trio) == drawbacks(db, trial_id, trio) }
+
+  var supply = Supply {}
+  for done, letter in alphabet {
+    invariant every i in 0..done { supply.left[i] == spare(db, trial_id, alphabet[i]) }
+    invariant supply.grown_together == [[0; 26]; 26]
+
+    supply.left[done] = db.packets_left(trial_id, letter)
   }
 
-  var left = Map<Letter, Size>()
-  listed = db.letters(trial_id)
-  for done, letter in listed {
-    invariant every counted, packets in left { packets == spare(db, trial_id, counted) }
-    invariant every counted in listed[..done] { left.has(counted) }
-
-    left[letter] = db.packets_left(trial_id, letter)
-  }
-
-  supply = Supply { left, grown_together: letters.count_pairs(access.trios_in_play(db, trial_id)) }
-  prove every letter: Letter {
-    max(supply.pile(letter), 0) == max(spare(db, trial_id, letter), 0)
-  }
-
-  prove every it: letters.Pair {
-    if it.0 < it.1 {
-      supply.meetings(it.0, it.1) == db.growing_both(trial_id, it.0, it.1)
-    }
-  }
-
-  prove every it: letters.Pair {
-    db.growing_both(trial_id, it.1, it.0) == db.growing_both(trial_id, it.0, it.1)
-  }
-
-  prove every one: Letter {
-    every other: Letter {
-      if one != other {
-        supply.meetings(one, other) == db.growing_both(trial_id, one, other)
+  trios = access.trios_in_play(db, trial_id)
+  for done, trio in trios {
+    invariant every i in 0..26 { supply.left[i] == spare(db, trial_id, alphabet[i]) }
+    invariant every i in 0..26 {
+      every j in 0..26 {
+        supply.grown_together[i][j]
+          == if i < j {
+            trios[..done].count(it => it.has(alphabet[i]) and it.has(alphabet[j]))
+          } else {
+            0
+          }
       }
     }
+
+    supply.add_pairings(trio)
+  }
+
+  prove every trio: Trio {
+    supply.has_in_stock(trio) == is_in_stock(db, trial_id, trio)
+      and supply.drawbacks(trio) == drawbacks(db, trial_id, trio)
+  } by {
+    trio_matches(supply, db, trial_id, trio)
   }
 
   supply
@@ -148,6 +149,15 @@ spec fn is_welcome(db: State, trial_id: Str, tx: Tx) -> Bool {
     and coordinator.role >= Role.coordinator.rank()
     and trial.coordinator_id != tx.user_id
     and db.households.row((trial_id, tx.user_id)) is none
+}
+
+spec fn describes(supply: Supply, db: State, trial_id: Str) -> Bool {
+  every i in 0..26 {
+    supply.left[i] == spare(db, trial_id, alphabet[i]) and every j in 0..26 {
+      supply.grown_together[i][j]
+        == if i < j { db.growing_both(trial_id, alphabet[i], alphabet[j]) } else { 0 }
+    }
+  }
 }
 
 spec fn is_rarest(db: State, trial_id: Str, trio: Trio) -> Bool {

@@ -7,6 +7,14 @@ pub const alphabet: List<Letter> = [
   "N", "O", "P", "Q", "R", "S", "T", "U", "V", "W", "X", "Y", "Z",
 ]
 
+pub type Position = Int where 0 <= it < 26
+
+pub fn position_of(letter: Letter) -> Position {
+  claim every at in 0..26 { (alphabet[at] == letter) == (at == result) }
+
+  letter[0] - 'A'
+}
+
 // Two varieties, with the earlier letter first, so that each pair is written just one way.
 pub type Pair = (Letter, Letter)
 
