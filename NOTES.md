@@ -16,10 +16,6 @@ first two before a release.**
   would sway their own answers. They do see which pairs still have no comparison.
 - **Is a letter the same for every household?** Yes, within one trial, so packets can be labelled
   before anyone signs up. Neighbours can therefore compare notes on "K".
-- **What matters more, comparing new pairs or using every packet?** New pairs. With uneven stock
-  some packets may be left over, so the page says that there's room for "up to" so many households.
-  It can be half: with two piles of 30 and six of 5, the page says 30, and 15 get seed. The
-  alternative is to choose only among trios that strand no packets, which compares fewer pairs.
 - **May a coordinator grow in their own trial?** No, since they know the names.
 - **May an admin who is growing in a trial close it?** Yes. That shows them the names, but no sooner
   than it shows everyone, and no answer can change afterwards. The alternative is to need another
@@ -47,6 +43,8 @@ first two before a release.**
 
 - Each gardener who joins gets three different varieties, and those three never change.
 - They get the three that have least often been grown together, of those still in stock.
+- The coordinator's figure, up to 200, is exactly how many more households then get seed, if only
+  sign-ups follow.
 - No more packets are given out than exist, even when many people sign up at once.
 - Only its trial's coordinator marks a household's packets as collected, and a household that isn't
   so marked has no answer and no failed crop.
@@ -85,6 +83,10 @@ first two before a release.**
 - Two varieties in one trial can't share a name, whatever their capitals or spacing.
 - "Least often grown together" means the most pairs that no household has had, then the fewest
   earlier pairings in all. A tie goes to the varieties with the most packets left.
+- New pairs matter more than using every packet, so uneven piles can leave many over. Until sign-ups
+  end, a coordinator's draft, overview and seed list show how many more households will get seed and
+  how many packets will be left. Above 200 households they say only "more than 200".
+- Gardeners see an "up to" figure, which is the most that the packets could serve.
 - A crop that failed doesn't count as grown, so its pairs are handed out again sooner.
 - Until packets are collected, the gardener can leave or the coordinator can release them. A
   coordinator can undo a handover that was marked by mistake, unless the household has an answer or

@@ -5,12 +5,14 @@ import server/two_worlds
 import ./account { joined, signed_in }
 import ./main { play }
 import ./people { invited }
+import ./forecast
 import ./growing
 import ./households { Place }
 import ./replies
 import ./results
 import ./scenes {
-  collector, coordinator, garden_of, grower, kale_details, letters_of, open_trial, unanswered,
+  as_shown, collector, coordinator, garden_of, grower, kale_details, letters_of, open_trial,
+  unanswered,
 }
 import ./seeds { Lot }
 import ./trials { Details }
@@ -23,7 +25,7 @@ test "each route for accounts keeps users apart" with scenarios {
     :shared("/_calls/account/join"),
     :shared("/_calls/reset/*"),
     // The next test has these.
-    :untested("/_calls/trials/* /_calls/seeds/* /_calls/households/*"),
+    :untested("/_calls/trials/* /_calls/seeds/* /_calls/forecast/* /_calls/households/*"),
     :untested("/_calls/growing/* /_calls/replies/* /_calls/results/*"),
   ])
 }
@@ -104,6 +106,8 @@ fn run_past_trial(owner: TestClient, gardener: TestClient) {
   owner.send(Server.households.undo_handover(id, Seen.of(Place { ..place, status: :growing })))
   owner.send(Server.households.release(id, Seen.of(place)))
   owner.send(Server.trials.close(id, Seen.of(0), 0))
+  draft = owner.send(Server.trials.start(kale_details()))
+  owner.send(Server.trials.delete(draft, Seen.of(as_shown(owner, draft))))
 }
 
 test "nobody else can use a coordinator's screens or buttons, even an admin" with scenarios {
@@ -113,7 +117,7 @@ test "nobody else can use a coordinator's screens or buttons, even an admin" wit
     (ann, otieno) = (grower("ann", id), coordinator("otieno"))
     seed = wanjiru.send(Server.seeds.list(id))[0]
     place = Seen.of(wanjiru.send(Server.households.list(id))[0].place)
-    summary = Seen.of(wanjiru.send(Server.trials.one(id)))
+    summary = Seen.of(as_shown(wanjiru, id))
 
     // Nor can she, once she has lost the role.
     admin.send(Server.people.set_role(wanjiru_id, :gardener))
@@ -135,6 +139,7 @@ test "nobody else can use a coordinator's screens or buttons, even an admin" wit
         other.post_call(Server.seeds.add(id, seed.lot)),
         other.post_call(Server.seeds.change(id, seed.letter, Edit.of(seed.lot, seed.lot))),
         other.post_call(Server.seeds.remove(id, seed.letter, Seen.of(seed.lot))),
+        other.post_call(Server.forecast.of_trial(id)),
         other.post_call(Server.households.list(id)),
         other.post_call(Server.households.hand_over(id, place)),
         other.post_call(Server.households.undo_handover(id, place)),

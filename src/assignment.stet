@@ -28,6 +28,14 @@ pub fn Supply.add_pairings(edit self, trio: Trio) {
   @grown_together[min(b, c)][max(b, c)] += 1
 }
 
+// What a sign-up does to the supply.
+pub fn Supply.give(edit self, trio: Trio) {
+  @left[position_of(trio.first)] -= 1
+  @left[position_of(trio.second)] -= 1
+  @left[position_of(trio.third)] -= 1
+  @add_pairings(trio)
+}
+
 // Returns the trio that the trial would learn most from, or none if there's no trio left to give.
 // 26 letters make 2,600 trios, which is few enough to try them all. A tie goes to the first.
 pub fn Supply.choose(self) -> Trio? {

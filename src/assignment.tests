@@ -47,6 +47,14 @@ test "once every pair has met, the rarest are chosen, and a tie goes to the bigg
   expect supply([1, 5, 2, 5, 5], []).choose() == trio("BDE")
 }
 
+test "two big piles among small ones serve as many whichever letters they draw" {
+  (one, other) = (each(0..8), each(0..8))
+  if one >= other { return }
+  expect deal(List.filled_by(8, i => if i == one or i == other { 30 } else { 5 })).size == 15
+  if other >= 6 { return }
+  expect deal(List.filled_by(6, i => if i == one or i == other { 10 } else { 2 })).size == 4
+}
+
 // This counts from the words themselves, and shares nothing with `cost`.
 fn familiarity(word: Str, earlier: [Text]) -> (Int, Int) {
   meetings = [(0, 1), (0, 2), (1, 2)].map(

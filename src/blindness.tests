@@ -10,9 +10,7 @@ import ./letters { Letter }
 import ./main { play }
 import ./people { invited }
 import ./replies
-import ./scenes {
-  collector, coordinator, garden_of, grower, hand_over, letters_of, open_trial, unanswered,
-}
+import ./scenes { as_shown, collector, coordinator, garden_of, grower, hand_over, letters_of, open_trial, unanswered }
 import ./seeds { Lot }
 import ./trials
 
@@ -65,7 +63,7 @@ fn Cast.act_as_coordinator(self, person: TestClient) {
   _ = person.post_call(Server.households.release(@id, place))
 
   trial = @wanjiru.send(Server.trials.one(@id))
-  _ = person.post_call(Server.trials.delete(@id, Seen.of(trial)))
+  _ = person.post_call(Server.trials.delete(@id, Seen.of(as_shown(@wanjiru, @id))))
   _ = person.post_call(Server.trials.close(@id, Seen.of(0), 0))
   _ = person.post_call(Server.trials.close(@id, Seen.of(trial.households), trial.answers + 1))
 }

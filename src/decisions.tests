@@ -7,8 +7,8 @@ import ./growing
 import ./main { play }
 import ./replies
 import ./scenes {
-  collector, coordinator, garden_of, grower, hand_over, kale_details, kales, letters_of, open_trial,
-  unanswered,
+  as_shown, collector, coordinator, garden_of, grower, hand_over, kale_details, kales, letters_of,
+  open_trial, unanswered,
 }
 import ./seeds { Lot }
 import ./trials { Details }
@@ -46,7 +46,7 @@ test "a draft isn't deleted along with seed that its screen never showed" with t
     wanjiru = coordinator()
     id = wanjiru.send(Server.trials.start(kale_details()))
     tab = wanjiru.open_tab("/trials/{id}")
-    expect tab.is_visible("So far: 0 varieties, with seed for up to 0 households.")
+    expect tab.is_visible("So far: 0 varieties.")
     tab.click("Delete draft")
 
     _ = wanjiru.send(Server.seeds.add(id, Lot { name: "Mfalme", packets: 40 }))
@@ -91,7 +91,7 @@ test "a trial closes exactly when it still has the households and answers that w
   })
 }
 
-type DraftChange = nothing | retitle | add_seed | recount | remove_seed | open
+type DraftChange = nothing | retitle | add_seed | recount | top_up | remove_seed | open
 
 test "a draft is deleted exactly when it's still as its screen showed it" with test_tabs {
   set_time_limit(5m)
@@ -105,7 +105,8 @@ test "a draft is deleted exactly when it's still as its screen showed it" with t
     seed = wanjiru.send(Server.seeds.list(id))[0]
     retitled = Edit.of(details, Details { ..details, title: "New" })
     recounted = Edit.of(seed.lot, Lot { ..seed.lot, packets: 1 })
-    (tab, shown) = (wanjiru.open_tab("/trials/{id}"), wanjiru.send(Server.trials.list()))
+    topped_up = Edit.of(seed.lot, Lot { ..seed.lot, packets: 9 })  // Only the leftovers change.
+    (tab, shown) = (wanjiru.open_tab("/trials/{id}"), as_shown(wanjiru, id))
     tab.click("Delete draft")
 
     match each(DraftChange.all) {
@@ -113,11 +114,12 @@ test "a draft is deleted exactly when it's still as its screen showed it" with t
       :retitle => _ = wanjiru.send(Server.trials.change(id, retitled))
       :add_seed => _ = wanjiru.send(Server.seeds.add(id, Lot { name: "Siku", packets: 0 }))
       :recount => _ = wanjiru.send(Server.seeds.change(id, seed.letter, recounted))
+      :top_up => _ = wanjiru.send(Server.seeds.change(id, seed.letter, topped_up))
       :remove_seed => wanjiru.send(Server.seeds.remove(id, seed.letter, Seen.of(seed.lot)))
       :open => wanjiru.send(Server.trials.open(id))
     }
 
-    current = wanjiru.send(Server.trials.list())
+    current = as_shown(wanjiru, id)
     wait(each(0s, 15s))
 
     // The page stops asking once it hears that the trial has opened.

@@ -1,8 +1,6 @@
-// What a coordinator is told about how far their seed will go.
 import test_tabs { BrowserTab, css }
 import server/scenarios { TestClient, wait }
 import ./account { joined }
-import ./growing
 import ./main { play }
 import ./replies
 import ./scenes { coordinator, grower, hand_over, kale_details, open_trial }
@@ -110,5 +108,15 @@ test "as many get seed as the coordinator is told, whatever the piles and the ea
 
     left = wanjiru.send(Server.seeds.list(id)).sum(seed => seed.left)
     expect screen.contains(if left == 0 { "with no packets left" } else { "with {left} packet" })
+  })
+}
+
+test "no places are promised once sign-ups have ended" {
+  play(() => {
+    wanjiru = coordinator()
+    id = open_trial(wanjiru, [2, 2, 2])
+    wait(72h)
+    tab = wanjiru.open_tab(each("/trials/{id}", "/trials/{id}/seed"))
+    expect tab.is_visible("Growing") and not tab.screen().contains("There's seed for")
   })
 }

@@ -81,7 +81,7 @@ fn next_trio(db: State, trial_id: Str) -> Trio? {
   supply_of(db, trial_id).choose()
 }
 
-fn supply_of(db: State, trial_id: Str) -> Supply {
+pub fn supply_of(db: State, trial_id: Str) -> Supply {
   claim describes(result, db, trial_id)
   claim every trio: Trio { result.has_in_stock(trio) == is_in_stock(db, trial_id, trio) }
   claim every trio: Trio { result.drawbacks(trio) == drawbacks(db, trial_id, trio) }

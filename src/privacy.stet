@@ -5,6 +5,7 @@ import error
 import server/backend { Now, User }
 import server/members { Members }
 import server/private_rows { Private }
+import ./forecast { Forecast }
 import ./growing { Garden }
 import ./households { Grower }
 import ./letters { Letter }
@@ -15,13 +16,14 @@ import ./state { Details, LongText, ShortText, State }
 import ./trials { Summary }
 
 // Every query that reads a trial's rows. Add a case for each new one.
-pub type Query = trials | trial | details | seeds | households | garden | reply | survey
+pub type Query = trials | trial | details | seeds | forecast | households | garden | reply | survey
 
 type Outcome =
   | trials(List<Summary>)
   | trial(Summary)
   | details(Details)
   | seeds(List<Seed>)
+  | forecast(Forecast)
   | households(List<Grower>)
   | garden(Garden?)
   | reply(Reply)
@@ -47,6 +49,7 @@ fn reply_to(user: User, db: State, request: Request) -> Outcome {
     :trial => :trial(trials.summary(user, db, accounts, now, trial_id))
     :details => :details(trials.details_to_edit(user, db, trial_id))
     :seeds => :seeds(seeds.list(user, db, trial_id))
+    :forecast => :forecast(forecast.of_trial(user, db, trial_id))
     :households => :households(households.list(user, db, trial_id))
     :garden => :garden(growing.mine(user, db, trial_id))
     :reply => :reply(replies.mine(user, db, trial_id))

@@ -3,12 +3,13 @@ import calls { Seen }
 import time
 import server/scenarios { TestClient }
 import ./account { joined }
+import ./forecast { Forecast }
 import ./growing { Garden }
 import ./households
 import ./letters { Letter }
 import ./people { invited }
 import ./seeds { Lot }
-import ./trials { Details }
+import ./trials { Details, Summary }
 
 pub fn coordinator(name: Str = "wanjiru") -> TestClient { invited(name, :coordinator).0 }
 
@@ -68,6 +69,11 @@ pub fn garden_of(gardener: TestClient, trial_id: Str) -> Garden {
 pub fn letters_of(gardener: TestClient, trial_id: Str) -> (Letter, Letter, Letter) {
   varieties = garden_of(gardener, trial_id).varieties
   (varieties[0].letter, varieties[1].letter, varieties[2].letter)
+}
+
+// What its owner's screen shows of a trial, which deleting it depends on.
+pub fn as_shown(owner: TestClient, trial_id: Str) -> (Summary, Forecast) {
+  (owner.send(Server.trials.one(trial_id)), owner.send(Server.forecast.of_trial(trial_id)))
 }
 
 pub fn unanswered() -> Seen<List<Letter>> { Seen.of(List<Letter>()) }

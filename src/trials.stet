@@ -5,6 +5,7 @@ import server/members { Members }
 import ./access { Caller }
 import ./account
 import ./assignment
+import ./forecast { Forecast }
 import ./seeds
 import ./state { database, State, Trial }
 import ./households { Progress, progress_of }
@@ -117,14 +118,14 @@ fn check_dates(details: Details) {
   }
 }
 
-export mutation delete(edit db: State, edit tx: Tx, id: Text, seen: Seen<Summary>) {
+export mutation delete(edit db: State, edit tx: Tx, id: Text, seen: Seen<(Summary, Forecast)>) {
   caller = access.writer(tx)
   trial = access.own_trial(db, caller, id)
   if trial.stage is not :draft {
     fail calls.invalid("A trial that has opened can't be deleted.")
   }
 
-  seen.check_unchanged(summarize(db, tx.members, caller, tx.now, id, trial))
+  seen.check_unchanged((summarize(db, tx.members, caller, tx.now, id, trial), forecast.of(db, id)))
   db.trials.remove(id)
   for letter in db.letters(id) {
     // Only this trial's seed is removed, and none that a gardener has.

@@ -6,7 +6,8 @@ import ./replies
 import ./results
 import ./main { play }
 import ./scenes {
-  collector, coordinator, garden_of, grower, kale_details, letters_of, open_trial, unanswered,
+  as_shown, collector, coordinator, garden_of, grower, kale_details, letters_of, open_trial,
+  unanswered,
 }
 import ./seeds { Lot }
 
@@ -94,7 +95,8 @@ test "a coordinator opens a draft, and follows its households" with test_tabs {
     }
 
     tab = wanjiru.open_tab("/trials/{id}")
-    expect tab.is_visible("So far: 3 varieties, with seed for up to 12 households.")
+    expect tab.is_visible("So far: 3 varieties.")
+    expect tab.is_visible("There's seed for 12 households, with 3 packets left over.")
     tab.click("Open to gardeners")
 
     people = ["ann", "bo", "cy", "di"].map(name => collector(name, id, wanjiru))
@@ -112,7 +114,7 @@ test "a coordinator opens a draft, and follows its households" with test_tabs {
     _ = people[3].send(Server.replies.write_note(id, Edit.of("", "Goats.")))
     wait(15s)
     expect tab.texts(css(".stats dd")) == ["7", "3", "2", "1"]
-    expect tab.is_visible("There's seed for up to 5 more households.")
+    expect tab.is_visible("There's seed for 5 more households, with 3 packets left over.")
     expect tab.texts(css(".notes li")) == ["Goats. di, Kibera · {a} {b} {c}"]
     tab.click("Close the trial")
     expect tab.has_text(css("dialog"), "It has 5 of a possible 14 answers.")
@@ -149,7 +151,7 @@ test "a running trial isn't deleted, or closed on a household that its coordinat
     _ = grower("ann", id)
     expect wanjiru.send(Server.trials.close(id, Seen.of(0), 0)) fails e
       and e.code == "changed_elsewhere"
-    summary = Seen.of(wanjiru.send(Server.trials.one(id)))
+    summary = Seen.of(as_shown(wanjiru, id))
     expect wanjiru.send(Server.trials.delete(id, summary)) fails e
       and e.message.contains("can't be deleted")
   })

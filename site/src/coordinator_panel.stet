@@ -2,15 +2,23 @@
 import calls
 import router
 import widgets/dialog
+import ../../src/forecast { Forecast }
 import ../../src/households
 import ../../src/trials { Summary }
+import ./forecast_view { Figures, SeedForecast }
 
 pub view CoordinatorPanel(trial: Summary) {
-  if trial.phase is :draft { <DraftSteps trial={trial}/> } else { <Turnout trial={trial}/> }
+  if trial.phase is :draft { <DraftPanel trial={trial}/> } else { <Turnout trial={trial}/> }
 }
 
-view DraftSteps(trial: Summary) {
-  live decision = calls.deciding_on(trial)
+view DraftPanel(trial: Summary) {
+  live loaded = Server.forecast.of_trial(trial.id)
+
+  if @loaded is some(figures) { <DraftSteps trial={trial} figures={figures}/> }
+}
+
+view DraftSteps(trial: Summary, figures: Forecast) {
+  live decision = calls.deciding_on((trial, figures))
 
   action delete() {
     skip if running
@@ -30,10 +38,8 @@ view DraftSteps(trial: Summary) {
       <li>"Put just that letter on each of its packets."</li>
       <li>"Open the trial. Each gardener who joins is assigned three."</li>
     </ol>
-    <p class="muted">
-      "So far: {trial.varieties.with_noun("variety", "varieties")}, "
-      "with seed for up to {trial.room.with_noun("household", "households")}."
-    </p>
+    <p class="muted">"So far: {trial.varieties.with_noun("variety", "varieties")}."</p>
+    <Figures figures={figures} is_draft={true}/>
     <div class="row">
       <button class="primary" on.click={await Server.trials.open(trial.id)}>
         "Open to gardeners"
@@ -54,11 +60,7 @@ view Turnout(trial: Summary) {
     <div><dt>"Answered both"</dt><dd>"{growers.count(it => it.progress is :answered)}"</dd></div>
     <div><dt>"Crops failed"</dt><dd>"{growers.count(it => it.progress is :failed)}"</dd></div>
   </dl>
-  if trial.phase is :joining {
-    <p class="muted">
-      "There's seed for up to {trial.room.with_noun("more household", "more households")}."
-    </p>
-  }
+  <SeedForecast trial={trial}/>
 
   writers = growers.filter(grower => not grower.note.is_blank())
 

@@ -8,6 +8,7 @@ import widgets/dialog
 import widgets/toasts
 import ../../src/seeds { Lot, Seed }
 import ../../src/trials
+import ./forecast_view { SeedForecast }
 import ./layout { Field, Shell }
 import ./letter_views { LetterTag }
 import ./trial_header { TrialHeader }
@@ -25,6 +26,7 @@ view SeedsScreen(id: Text) at "/trials/{id}/seed" in Shell {
     </p>
     <AddForm trial_id={id}/>
   }
+  <SeedForecast trial={@trial}/>
   <SeedTable trial_id={id} all={@all} may_change={@may_change}/>
   if @may_change and not @all.is_empty() {
     <p>
