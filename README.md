@@ -28,6 +28,7 @@ Of every mutation (src/rules.stet). None may skip these proofs, and each change 
 Of the calls that do the work, whenever they end without a panic:
 
 - A sign-up gets the rarest trio in stock, going by that trial's saved households whose crop hasn't failed. Nobody who may join is turned away while a trio is left (src/growing.stet). The choice is made one household at a time, so it may not be the best plan for the whole season.
+- The coordinator's figure, up to 200, is exactly how many more households get seed if only sign-ups follow, and its leftover packets are those that will remain. "More than 200" is given only when that's true (src/forecast.stet).
 - A new variety is saved under the letter that its coordinator is told, which no other had (src/seeds.stet). A gardener is sent their own three letters. Once a trial closes, each letter there and in the survey comes with the name that's saved for it. Correcting a name is only tested.
 - A best and a worst make an answer exactly when they're two different varieties of the three, and each answer gives exactly three results (src/ranking.stet). An answer that's accepted is saved as it was given (src/replies.stet).
 - In a survey, a pair's record counts each saved answer to that question in that trial once, and no other. Every pair is listed, and it has no comparison exactly when its record is 0–0 (src/results.stet).
@@ -51,7 +52,7 @@ These proofs take Stet's store and sign-in on trust, including that the store ma
 - That no call gives away who else is growing, or another household's answer while the trial runs, and that no mutation gives away a name or a note. src/blindness.tests tries those as a gardener, another coordinator, an admin and a visitor.
 - That a closed trial doesn't show which of two households with the same three gave which answer. If nobody else compared a household's pairs, the results do show its answer to anyone who knows its letters.
 - That a valid answer, handover, release or recount is accepted, and how many answers a pair still awaits. src/season.tests compares generated seasons of two trials with a plain model.
-- That two varieties can't share a name, how many more households there's room for, the order of varieties that tie, and everything on the page.
+- That two varieties can't share a name, the gardeners' "up to" figure, the order of varieties that tie, and everything on the page.
 - Sign-ups that race each other, a recount, a release, the close or their coordinator's being disabled, a handover that races a release or a gardener's leaving, and an answer that races the close or an undone handover (src/growing.tests, src/races.tests). test/rush.py also races sign-ups on the built server.
 - Screens that are out of date, lost replies, crashes, restarts and the limit on an account's saves.
 

@@ -29,11 +29,43 @@ pub fn Supply.add_pairings(edit self, trio: Trio) {
 }
 
 // What a sign-up does to the supply.
-pub fn Supply.give(edit self, trio: Trio) {
-  @left[position_of(trio.first)] -= 1
-  @left[position_of(trio.second)] -= 1
-  @left[position_of(trio.third)] -= 1
-  @add_pairings(trio)
+pub fn Supply.after(self, trio: Trio) -> Supply {
+  proved require @has_in_stock(trio)
+  claim @can_count(trio)
+  claim result.left.sum() == @left.sum() - 3
+  claim result.follows(self, trio)
+
+  var next = copy self
+  next.left[position_of(trio.first)] -= 1
+  next.left[position_of(trio.second)] -= 1
+  next.left[position_of(trio.third)] -= 1
+  next.add_pairings(trio)
+  next
+}
+
+pub spec fn Supply.follows(self, before: Supply, trio: Trio) -> Bool {
+  every i in 0..26 {
+    @left[i] == before.left[i] - Int(trio.has(alphabet[i])) and every j in 0..26 {
+      @grown_together[i][j]
+        == before.grown_together[i][j]
+          + Int(i < j and trio.has(alphabet[i]) and trio.has(alphabet[j]))
+    }
+  }
+}
+
+// How many sign-ups in a row this supply serves before one is refused.
+pub spec fn Supply.places(self) -> Int {
+  decreases @left.sum()
+  claim result >= 0
+
+  trio = @choose() else return 0
+  if @can_count(trio) { 1 + @after(trio).places() } else { 0 }
+}
+
+// No store could hold so many households that this was false, but a proof has to allow for it.
+spec fn Supply.can_count(self, trio: Trio) -> Bool {
+  Trio { first, second, third } = trio
+  max(@meetings(first, second), max(@meetings(first, third), @meetings(second, third))) < 1 << 56
 }
 
 // Returns the trio that the trial would learn most from, or none if there's no trio left to give.

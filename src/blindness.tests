@@ -10,7 +10,10 @@ import ./letters { Letter }
 import ./main { play }
 import ./people { invited }
 import ./replies
-import ./scenes { as_shown, collector, coordinator, garden_of, grower, hand_over, letters_of, open_trial, unanswered }
+import ./scenes {
+  as_shown, collector, coordinator, garden_of, grower, hand_over, letters_of, open_trial,
+  unanswered,
+}
 import ./seeds { Lot }
 import ./trials
 

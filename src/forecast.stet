@@ -1,6 +1,7 @@
 // Tells a coordinator how far their seed will really go.
 import server/backend { User }
 import ./access
+import ./assignment { Supply }
 import ./growing
 import ./state { State }
 
@@ -11,17 +12,35 @@ const most_counted = 200
 
 // This isn't part of a trial's summary, since many more people follow that.
 export query of_trial(user: User, db: State, trial_id: Text) -> Forecast {
+  claim if succeeds { result.is_true_of(growing.supply_of(db, trial_id)) }
+
   _ = access.own_trial(db, access.reader(user), trial_id)
   of(db, trial_id)
 }
 
 // Makes the choices that the coming sign-ups will make, without saving them.
 pub fn of(db: State, trial_id: Str) -> Forecast {
+  claim result.is_true_of(growing.supply_of(db, trial_id))
+
+  spec start = growing.supply_of(db, trial_id)
   var supply = growing.supply_of(db, trial_id)
   for households in 0..=most_counted {
+    invariant start.places() == households + supply.places()
+    invariant start.left.sum() == 3 * households + supply.left.sum()
+
     trio = supply.choose() else return :exactly(households, supply.left.sum())
-    supply.give(trio)
+    supply = supply.after(trio)
   }
 
   :more_than(most_counted)
+}
+
+// growing.join claims that each sign-up takes one of these places, and is refused if there's none.
+spec fn Forecast.is_true_of(self, supply: Supply) -> Bool {
+  match self {
+    :exactly(households, packets_left) => households == supply.places()
+      and households <= 200
+      and packets_left == supply.left.sum() - 3 * households
+    :more_than(households) => households == 200 and supply.places() > 200
+  }
 }

@@ -56,6 +56,14 @@ export mutation join(edit db: State, edit tx: Tx, trial_id: Text, area: ShortTex
     every trio: Trio { not is_in_stock(old db, trial_id, trio) }
   }
 
+  // So exactly as many get seed as forecast.stet tells the coordinator.
+  spec before = supply_of(old db, trial_id)
+  claim if succeeds and supply_of(db, trial_id) returns after {
+    after.places() == before.places() - 1 and after.left.sum() == before.left.sum() - 3
+  }
+
+  claim if fails and is_welcome(old db, trial_id, old tx) { before.places() == 0 }
+
   caller = access.writer(tx)
   trial = access.trial_to_join(db, caller, trial_id)
   if db.households.has((trial_id, caller.id)) {
@@ -68,10 +76,26 @@ export mutation join(edit db: State, edit tx: Tx, trial_id: Text, area: ShortTex
   }
 
   trio = next_trio(db, trial_id) else fail calls.invalid("Sorry, the last packets have been taken.")
+  spec given = trio
   db.households.insert((trial_id, caller.id), Household { trio, area, status: :reserved })
+  prove every letter: Letter {
+    db.packets_given(trial_id, letter)
+      == (old db).packets_given(trial_id, letter) + Int(given.has(letter))
+  }
+
+  prove every it: letters.Pair {
+    db.growing_both(trial_id, it.0, it.1)
+      == (old db).growing_both(trial_id, it.0, it.1) + Int(given.has(it.0) and given.has(it.1))
+  }
+
+  prove if supply_of(db, trial_id) returns after { after.follows(before, given) }
+  proof if supply_of(db, trial_id) returns after {
+    assignment.next_has_one_place_fewer(before, given, after)
+  }
 }
 
 fn next_trio(db: State, trial_id: Str) -> Trio? {
+  claim result == supply_of(db, trial_id).choose()
   claim if result is some(chosen) {
     is_in_stock(db, trial_id, chosen) and is_rarest(db, trial_id, chosen)
   } else {
@@ -88,7 +112,7 @@ pub fn supply_of(db: State, trial_id: Str) -> Supply {
 
   var supply = Supply {}
   for done, letter in alphabet {
-    invariant every i in 0..done { supply.left[i] == spare(db, trial_id, alphabet[i]) }
+    invariant counts_packets(supply, db, trial_id, done)
     invariant supply.grown_together == [[0; 26]; 26]
 
     supply.left[done] = db.packets_left(trial_id, letter)
@@ -96,7 +120,7 @@ pub fn supply_of(db: State, trial_id: Str) -> Supply {
 
   trios = access.trios_in_play(db, trial_id)
   for done, trio in trios {
-    invariant every i in 0..26 { supply.left[i] == spare(db, trial_id, alphabet[i]) }
+    invariant counts_packets(supply, db, trial_id, 26)
     invariant every i in 0..26 {
       every j in 0..26 {
         supply.grown_together[i][j]
@@ -149,15 +173,6 @@ spec fn is_welcome(db: State, trial_id: Str, tx: Tx) -> Bool {
     and coordinator.role >= Role.coordinator.rank()
     and trial.coordinator_id != tx.user_id
     and db.households.row((trial_id, tx.user_id)) is none
-}
-
-spec fn describes(supply: Supply, db: State, trial_id: Str) -> Bool {
-  every i in 0..26 {
-    supply.left[i] == spare(db, trial_id, alphabet[i]) and every j in 0..26 {
-      supply.grown_together[i][j]
-        == if i < j { db.growing_both(trial_id, alphabet[i], alphabet[j]) } else { 0 }
-    }
-  }
 }
 
 spec fn is_rarest(db: State, trial_id: Str, trio: Trio) -> Bool {

@@ -10,7 +10,9 @@ pub view SeedForecast(trial: Summary) {
 view FollowedForecast(trial: Summary) {
   live loaded = Server.forecast.of_trial(trial.id)
 
-  if @loaded is some(figures) { <Figures figures={figures} is_draft={trial.phase is :draft}/> }
+  if @loaded is some(figures) {
+    <Figures figures={figures} is_draft={trial.phase is :draft}/>
+  }
 }
 
 pub view Figures(figures: Forecast, is_draft: Bool) {

@@ -1,4 +1,4 @@
-// A lemma which shows that trying each trio in one order misses none.
+// Lemmas which show that trying each trio in one order misses none, and what a sign-up leaves.
 part of assignment
 
 proof fn order_is_ignored(supply: Supply, best: Candidate?, trio: Trio) {
@@ -11,4 +11,17 @@ proof fn order_is_ignored(supply: Supply, best: Candidate?, trio: Trio) {
   j = a + b + c - i - k
   prove supply.cost(i, j, k) == supply.drawbacks(trio)
   prove supply.is_on_offer(i, j, k) == supply.has_in_stock(trio)
+}
+
+pub proof fn next_has_one_place_fewer(was: Supply, trio: Trio, now: Supply) {
+  require was.choose() == trio and now.follows(was, trio)
+  claim now.places() == was.places() - 1 and now.left.sum() == was.left.sum() - 3
+
+  prove was.has_in_stock(trio)
+  prove was.can_count(trio)
+
+  next = was.after(trio)
+  prove identical(now.left, next.left)
+  prove every i in 0..26 { identical(now.grown_together[i], next.grown_together[i]) }
+  prove identical(now, next)
 }

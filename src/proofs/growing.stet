@@ -1,6 +1,26 @@
 // Lemmas which tie a Supply to the saved rows that it describes.
 part of growing
 
+spec fn describes(supply: Supply, db: State, trial_id: Str) -> Bool {
+  counts_packets(supply, db, trial_id, 26) and every i in 0..26 {
+    every j in 0..26 {
+      supply.grown_together[i][j]
+        == if i < j { db.growing_both(trial_id, alphabet[i], alphabet[j]) } else { 0 }
+    }
+  }
+}
+
+// This names `packets_left` as well as `spare`, since a proof can follow that through a sign-up.
+spec fn counts_packets(supply: Supply, db: State, trial_id: Str, letters_done: Int) -> Bool {
+  every i in 0..26 {
+    if i < letters_done {
+      supply.left[i] == spare(db, trial_id, alphabet[i])
+        and db.packets_left(trial_id, alphabet[i]) returns _
+        and supply.left[i] == db.packets_left(trial_id, alphabet[i])
+    }
+  }
+}
+
 proof fn meetings_match(supply: Supply, db: State, trial_id: Str, one: Letter, other: Letter) {
   require describes(supply, db, trial_id)
   claim if one != other {
