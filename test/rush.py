@@ -1,6 +1,7 @@
 #!/usr/bin/env python3
 """Starts the built server with a trial of 26 varieties, and has more gardeners than it has seed
-for sign up at the same moment. Unlike a scene, this runs on several real cores."""
+for sign up at the same moment, while its coordinator watches. Unlike a scene, this runs on several
+real cores, and in real time."""
 import collections
 import concurrent.futures
 import datetime
@@ -68,27 +69,53 @@ def new_gardener(port, log_path, number):
     return gardener
 
 
-def open_trial(admin):
+def open_trial(admin, packets):
     day = str(datetime.date.today() + datetime.timedelta(days=7))
     details = dict(title="Rush", crop="Kale", pickup="Hall", instructions="")
     trial = admin.call("trials/start", details=dict(details, join_by=day, reply_by=day))
     for number in range(VARIETIES):
-        admin.call("seeds/add", trial_id=trial, lot=dict(name=f"Kale {number}", packets=PACKETS))
+        admin.call("seeds/add", trial_id=trial, lot=dict(name=f"Kale {number}", packets=packets))
     admin.call("trials/open", id=trial)
     return trial
+
+
+def check_longest_forecast(admin):
+    """It holds up one core's sign-ups, and runs again after each save. The best of several tries
+    takes about 5 ms, even if the machine is busy."""
+    trial = open_trial(admin, 100_000)
+    seconds = []
+    for _ in range(20):
+        began = time.perf_counter()
+        assert admin.call("forecast/of_trial", trial_id=trial) == {"more_than": 200}
+        seconds.append(time.perf_counter() - began)
+    assert min(seconds) < 0.05, seconds
+
+
+def watch(admin, trial):
+    """Returns each forecast that was given, until one says that the seed has run out."""
+    seen, deadline = [], time.monotonic() + 60
+    while (not seen or seen[-1][0] > 0) and time.monotonic() < deadline:
+        seen.append(admin.call("forecast/of_trial", trial_id=trial)["exactly"])
+    return seen
 
 
 def rush(port, log_path):
     admin = Person(port)
     admin.call("account/sign_in", email="admin@example.com", password=PASSWORD)
-    trial = open_trial(admin)
+    check_longest_forecast(admin)
+    trial = open_trial(admin, PACKETS)
+    assert admin.call("forecast/of_trial", trial_id=trial) == {"exactly": [17, 1]}
     gardeners = [new_gardener(port, log_path, number) for number in range(GARDENERS)]
-    with concurrent.futures.ThreadPoolExecutor(GARDENERS) as pool:
+    with concurrent.futures.ThreadPoolExecutor(GARDENERS + 1) as pool:
+        watching = pool.submit(watch, admin, trial)
         replies = pool.map(lambda it: it.post("growing/join", trial_id=trial, area="K"), gardeners)
         refusals = [body["message"] for status, body in replies if status != 200]
 
     # The 52 packets serve 17 households, and one is left over.
     assert refusals == ["Sorry, the last packets have been taken."] * 7, refusals
+    seen = watching.result()
+    assert seen == sorted(seen, reverse=True) and seen[-1] == [0, 1], seen
+    assert all(left == 1 for _, left in seen), seen
     gardens = filter(None, (it.call("growing/mine", trial_id=trial) for it in gardeners))
     held = collections.Counter(it["letter"] for garden in gardens for it in garden["varieties"])
     assert sorted(held.values()) == [1] + [2] * 25, held
