@@ -1,5 +1,5 @@
-import test_tabs { open_tab }
-import server/scenarios { TestClient, anonymous, checkpoint }
+import test_tabs { css, open_tab }
+import server/scenarios { TestClient, anonymous, checkpoint, wait }
 import ./account { mailed_code, signed_in }
 import ./main { play }
 import ./people
@@ -56,5 +56,32 @@ test "an admin can disable another, even the first, but not themselves" with sce
     ann.send(Server.people.set_disabled(id_of(ann, "admin"), true))
     expect first.send(Server.people.list()) fails e and e.kind is :signed_out
     expect ann.send(Server.people.set_disabled(ann_id, true)) fails e and e.kind is :forbidden
+  })
+}
+
+test "a coordinator invites a gardener, whom only an admin can disable or enable"
+    with scenarios, test_tabs {
+  play(() => {
+    ((wanjiru, _), admin) = (invited("wanjiru", :coordinator), signed_in("admin"))
+    (desk, since) = (wanjiru.open_tab("/people"), checkpoint())
+    desk.type("Their name", "ann")
+    desk.type("Their email", "ann@example.com")
+    desk.click("Invite")
+    anonymous().send(Server.reset.set_password(mailed_code("ann", since), "a-password"))
+    (ann, id, office) = (signed_in("ann"), id_of(admin, "ann"), admin.open_tab("/people"))
+
+    expect wanjiru.send(Server.people.set_disabled(id, true)) fails e and e.kind is :forbidden
+    expect ann.send(Server.account.my_name()) == "ann"
+    wait(5s)
+    expect desk.count(css("li button")) == 0
+
+    office.click("Disable ann@example.com")
+    expect wanjiru.send(Server.people.set_disabled(id, false)) fails e and e.kind is :forbidden
+    expect anonymous().send(Server.account.sign_in("ann@example.com", "a-password")) fails _
+    wait(5s)
+    expect desk.count(css("li button")) == 0 and desk.is_visible("gardener, disabled")
+
+    office.click("Enable ann@example.com")
+    expect signed_in("ann").send(Server.account.my_name()) == "ann"
   })
 }
