@@ -22,8 +22,6 @@ first two before a release.**
   admin.
 - **May a variety be renamed once gardeners have it?** Yes, so that typos can be mended, and its
   results go to the new name with no trace. The alternative is to fix a name at its first sign-up.
-- **May a coordinator disable a gardener in someone else's trial?** Yes, which stops them answering.
-  The alternative is to leave that to admins.
 
 ## Rules that always hold
 
@@ -38,6 +36,7 @@ first two before a release.**
   they are a gardener.
 - An **admin** is a coordinator who also gives out roles, and can close any trial, in case its
   coordinator has gone. They see its names no sooner than the gardeners do.
+- Only an admin disables or enables an account. Coordinators can invite gardeners.
 
 ### Seed
 
@@ -102,6 +101,8 @@ first two before a release.**
 - While its coordinator is away, a trial's page and the list of trials say that sign-ups are paused.
   Its households carry on. Sign-ups resume when the coordinator is restored, unless the last day has
   passed.
+- A coordinator can see who is disabled. They can delete a gardener's invitation that hasn't been
+  accepted, even a disabled one, which frees its address.
 - An account can save 5,000 times in a day, and then has to wait.
 - A sheet of labels has at most 100 of each letter.
 - Results never name a household, though its answer can often be worked out from them (see above).

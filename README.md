@@ -8,7 +8,7 @@ A coordinator lists their seed, prints letter labels and opens a trial. Each gar
 
     ADMIN_EMAIL=you@example.com ADMIN_PASSWORD=… stet run --watch
 
-Open http://127.0.0.1:8081 and sign in as that admin, who can start a trial, or make someone a coordinator under People. Anyone can create a gardener's account with a mailed code, which `stet run` prints. Coordinators can see everyone's email address, and invite or disable gardeners. Admins can demote or disable each other.
+Open http://127.0.0.1:8081 and sign in as that admin, who can start a trial, or make someone a coordinator under People. Anyone can create a gardener's account with a mailed code, which `stet run` prints. Coordinators can see everyone's email address, and invite gardeners. Only admins can disable or enable an account, and they can demote or disable each other.
 
 To check a change, run `stet prove --thorough` and `stet test --thorough --scripts`. Those need Node 22.15 or later, and the scripts need Python 3 and Chromium. After changing a saved type, run `stet accept`.
 
@@ -29,6 +29,7 @@ Of the calls that do the work, whenever they end without a panic:
 
 - A sign-up gets the rarest trio in stock, going by that trial's saved households whose crop hasn't failed. Nobody who may join is turned away while a trio is left (src/growing.stet). The choice is made one household at a time, so it may not be the best plan for the whole season.
 - The coordinator's figure, up to 200, is exactly how many more households get seed if only sign-ups follow, and its leftover packets are those that will remain. "More than 200" is given only when that's true (src/forecast.stet).
+- Only an admin disables or enables an account (src/people.stet, src/main.stet).
 - A new variety is saved under the letter that its coordinator is told, which no other had (src/seeds.stet). A gardener is sent their own three letters. Once a trial closes, each letter there and in the survey comes with the name that's saved for it. Correcting a name is only tested.
 - A best and a worst make an answer exactly when they're two different varieties of the three, and each answer gives exactly three results (src/ranking.stet). An answer that's accepted is saved as it was given (src/replies.stet).
 - In a survey, a pair's record counts each saved answer to that question in that trial once, and no other. Every pair is listed, and it has no comparison exactly when its record is 0–0 (src/results.stet).
