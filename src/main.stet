@@ -25,6 +25,7 @@ claim never uses private_rows.read_as except [
   access.own_answer,
   access.note,
   access.rankings,
+  state.State.rules,
   state.State.invariants,
 ]
 

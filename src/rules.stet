@@ -76,6 +76,18 @@ pub State is saved_state.Stored {
       attended_sign_ups(before, after, tx),
     )
     proved require kept_pauses
+
+    // This stays here because a helper that could read any name could be called by a query too.
+    names_varieties = after.variety_names.all_changes(before.variety_names, (_, _, new_row) => {
+      stored = new_row else return true
+      stored.read(private_rows.read_as(stored.owner)) is some(name) and can_be_seen(name)
+    })
+
+    kept_text = tx.keeps_rule(
+      "a name or a place that's newly saved can be seen",
+      names_varieties and new_text_shows(before, after),
+    )
+    proved require kept_text
   }
 
   // These also hold of the rows that the server starts with.
@@ -204,6 +216,19 @@ fn only_own_replies(before: State, after: State, tx: saved_state.Tx) -> Bool {
       before.may_reply(key.0, key.1, tx)
         or (note is none and before.households.has(key) and not after.households.has(key))
     })
+}
+
+fn new_text_shows(before: State, after: State) -> Bool {
+  State { names, trials, households, .. } = after
+  names.all_new_values(before.names, name => name, name => can_be_seen(name))
+    and households.all_new_values(before.households, it => it.area, area => can_be_seen(area))
+    and trials.all_new_values(
+      before.trials,
+      it => it.details,
+      details => {
+        can_be_seen(details.title) and can_be_seen(details.crop) and can_be_seen(details.pickup)
+      },
+    )
 }
 
 fn judged_crops_stay(before: State, after: State) -> Bool {

@@ -221,6 +221,22 @@ test "only its gardener changes a reply, while the trial runs" {
   expect broken_by("bo", :closed, db => db.notes.remove(("kale", "bo"))) == rule
 }
 
+test "a name or a place that's newly saved can be seen" {
+  (rule, text) = ("a name or a place that's newly saved can be seen", "\u{ad}")
+  name = Private<ShortText>("kale", "\u{ad}")
+  expect broken_by("ann", db => db.names.put("ann", text)) == rule
+  expect broken_by("wanjiru", db => db.variety_names.put(("kale", "D"), name)) == rule
+  expect broken_by_sign_up(Household { ..household("D"), area: text }) == rule
+
+  trial = kale_trial(:running)
+  details = each(
+    Details { ..trial.details, title: text },
+    Details { ..trial.details, crop: text },
+    Details { ..trial.details, pickup: text },
+  )
+  expect broken_by("wanjiru", db => db.trials.put("kale", Trial { ..trial, details })) == rule
+}
+
 test "an answer ranks the three that its household grew" {
   rule = "an answer ranks the three that its household grew"
   expect broken_by("ann", db => db.answers.put(("kale", "ann", "taste"), answer_by("ann", "D")))

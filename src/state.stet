@@ -10,6 +10,7 @@ import ./calendar
 import ./letters { Letter, Trio }
 import ./ranking { Question, Ranking }
 import ./roles { Role }
+import ./visible { can_be_seen }
 
 // A form shows the message that follows each `where`.
 pub type UserName = Text

@@ -15,6 +15,22 @@ const enter_a_name = "Enter a name of up to 100 characters."
 // The first is a plain blank, which the others have to be refused just like.
 fn unseen() -> Text { each(" ", "\u{ad}", "\u{ad} \u{ad}") }
 
+// Spaces, controls, joiners, direction marks, fillers, selectors, tags and blank symbols.
+const invisibles: List<Text> = [
+  " ", "\t", "\u{a0}", "\u{3000}", "\u{2028}", "\u{1}", "\u{7f}", "\u{9f}", "\u{ad}", "\u{34f}",
+  "\u{200b}", "\u{200d}", "\u{2060}", "\u{feff}", "\u{200e}", "\u{202e}", "\u{61c}", "\u{115f}",
+  "\u{3164}", "\u{ffa0}", "\u{180e}", "\u{fe0f}", "\u{e0041}", "\u{fff9}", "\u{2800}", "\u{1d159}",
+]
+
+test "text can be seen exactly when there's a mark among its invisible characters" (
+  before: List<u8>,
+  after: List<u8>,
+) {
+  spell = [before, after].map(picks => picks.map(at => invisibles[at % invisibles.size]).join(""))
+  expect not can_be_seen(spell.join(""))
+  expect can_be_seen(spell.join(each("a", "7", "-", "ũ", "ሀ", "菜", "🥬")))
+}
+
 test "a variety can't be given a name that can't be seen" {
   play(() => {
     (wanjiru, name) = (coordinator(), unseen())
