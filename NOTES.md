@@ -61,6 +61,12 @@ first two before a release.**
 - A household has at most one answer for yield and one for taste, and nobody else can give or
   change them.
 
+### Text
+
+- Text that's only spacing and invisible characters is refused as a blank is, for a variety, a
+  person, a neighbourhood, and a trial's title, crop and pickup place.
+- Data that already has such text still opens.
+
 ### Trials
 
 - Until a trial closes, only its coordinator can learn which variety a letter stands for, or what
@@ -80,6 +86,8 @@ first two before a release.**
 - While a trial runs, its coordinator can move its dates, add varieties and correct names and
   counts. A variety can be removed only while nobody has it.
 - Two varieties in one trial can't share a name, whatever their capitals or spacing.
+- A variety or a trial's details that were saved with invisible text have to be given some that shows
+  the next time they're edited.
 - "Least often grown together" means the most pairs that no household has had, then the fewest
   earlier pairings in all. A tie goes to the varieties with the most packets left.
 - New pairs matter more than using every packet, so uneven piles can leave many over. Until sign-ups

@@ -23,6 +23,7 @@ Of every mutation (src/rules.stet). None may skip these proofs, and each change 
 - Nobody gets a place in a trial while its coordinator is disabled or lacks the role.
 - A saved answer is for yield or for taste, and ranks its household's own three. Only that gardener can change it, or write their note. A note goes when its household does.
 - A variety has both a name and a count of packets.
+- No name, neighbourhood, title, crop or pickup place is newly saved with only spacing and invisible characters. Which characters count as those is only tested (src/visible.stet).
 - Only its coordinator changes a trial's details or seed, though an admin may close it. Once it's closed, its details, seed, households, answers and notes never change.
 
 Of the calls that do the work, whenever they end without a panic:

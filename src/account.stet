@@ -5,6 +5,7 @@ import ../share/joining { anyone_may_join }
 import ./account_mail
 import ./roles { Role }
 import ./state { database, State }
+import ./visible
 
 pub type UserName = state.UserName
 
@@ -29,6 +30,7 @@ export mutation join(
   safe to repeat
 
   if not anyone_may_join { fail calls.forbidden("You need an invitation to join.") }
+  visible.check_user_name(name)
   account_mail.check_can_send()
   backend.sign_up_with_code(edit session, email, password, code, database, (draft, user) => {
     draft.state.names.insert(user.id, name)

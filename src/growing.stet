@@ -9,6 +9,7 @@ import ./calendar
 import ./letters { alphabet, Letter, Trio }
 import ./roles { Role }
 import ./state { Household, ShortText, State }
+import ./visible
 
 pub type Status = state.Status
 
@@ -52,7 +53,7 @@ export mutation join(edit db: State, edit tx: Tx, trial_id: Text, area: ShortTex
   }
 
   // Nobody who may join is turned away while three varieties are in stock.
-  claim if fails and is_welcome(old db, trial_id, old tx) {
+  claim if fails and is_welcome(old db, trial_id, old tx, area) {
     every trio: Trio { not is_in_stock(old db, trial_id, trio) }
   }
 
@@ -62,8 +63,9 @@ export mutation join(edit db: State, edit tx: Tx, trial_id: Text, area: ShortTex
     after.places() == before.places() - 1 and after.left.sum() == before.left.sum() - 3
   }
 
-  claim if fails and is_welcome(old db, trial_id, old tx) { before.places() == 0 }
+  claim if fails and is_welcome(old db, trial_id, old tx, area) { before.places() == 0 }
 
+  visible.check_filled_in(area, "area")
   caller = access.writer(tx)
   trial = access.trial_to_join(db, caller, trial_id)
   if db.households.has((trial_id, caller.id)) {
@@ -164,7 +166,7 @@ pub spec fn are_named_if_closed(varieties: [Variety], db: State, trial_id: Str) 
     or every it in varieties { it.name == db.name_behind(trial_id, it.letter) }
 }
 
-spec fn is_welcome(db: State, trial_id: Str, tx: Tx) -> Bool {
+spec fn is_welcome(db: State, trial_id: Str, tx: Tx, area: Str) -> Bool {
   trial = db.trials.row(trial_id) else return false
   coordinator = tx.members.get(trial.coordinator_id) else return false
   trial.stage == :running
@@ -173,6 +175,7 @@ spec fn is_welcome(db: State, trial_id: Str, tx: Tx) -> Bool {
     and coordinator.role >= Role.coordinator.rank()
     and trial.coordinator_id != tx.user_id
     and db.households.row((trial_id, tx.user_id)) is none
+    and visible.can_be_seen(area)
 }
 
 spec fn is_rarest(db: State, trial_id: Str, trio: Trio) -> Bool {

@@ -7,6 +7,7 @@ import server/private_rows { Private }
 import ./access { Caller }
 import ./letters { alphabet, Letter }
 import ./state { PacketCount, ShortText, State }
+import ./visible
 
 pub data Lot { name: ShortText, packets: PacketCount }
 pub data Seed { key letter: Letter, lot: Lot, given: Int, left: Int }
@@ -83,6 +84,7 @@ export mutation change(
 }
 
 fn save_lot(edit db: State, caller: Caller, trial_id: Str, letter: Letter, lot: Lot) {
+  visible.check_filled_in(lot.name, "name")
   is_listed = seeds_of(db, caller, trial_id).any(other => {
     other.letter != letter and name_key(other.lot.name) == name_key(lot.name)
   })

@@ -10,6 +10,7 @@ import ./seeds
 import ./state { database, State, Trial }
 import ./households { Progress, progress_of }
 import ./letters { Letter }
+import ./visible
 
 pub type Details = state.Details
 
@@ -94,7 +95,7 @@ pub fn summary(user: User, db: State, accounts: Members, now: Moment, id: Str) -
 export mutation start(edit db: State, edit tx: Tx, details: Details) -> Text {
   caller = access.writer(tx)
   access.check_may_start_trial(caller)
-  check_dates(details)
+  check_details(details)
   id = tx.new_id()
   db.trials.insert(id, Trial { coordinator_id: caller.id, details, stage: :draft })
   id
@@ -107,12 +108,15 @@ export query details_to_edit(user: User, db: State, id: Text) -> Details {
 export mutation change(edit db: State, edit tx: Tx, id: Text, edited: Edit<Details>) -> Details {
   trial = access.trial_to_change(db, access.writer(tx), id)
   details = edited.over(trial.details)
-  check_dates(details)
+  check_details(details)
   db.trials.put(id, Trial { ..trial, details })
   details
 }
 
-fn check_dates(details: Details) {
+fn check_details(details: Details) {
+  visible.check_filled_in(details.title, "title")
+  visible.check_filled_in(details.crop, "crop")
+  visible.check_filled_in(details.pickup, "pickup")
   if details.reply_by < details.join_by {
     fail calls.invalid("Replies can't be due before the last day to join.", field: "reply_by")
   }
@@ -135,7 +139,8 @@ export mutation delete(edit db: State, edit tx: Tx, id: Text, seen: Seen<(Summar
     }
 
     invariant every key: (Text, Letter) {
-      key.0 == id or identical(db.variety_names.row(key), (old db).variety_names.row(key))
+      identical(db.variety_names.row(key), (old db).variety_names.row(key))
+        or (key.0 == id and db.variety_names.row(key) is none)
     }
 
     seeds.remove_variety(edit db, id, letter)
