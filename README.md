@@ -56,6 +56,7 @@ These proofs take Stet's store and sign-in on trust, including that the store ma
 - That a valid answer, handover, release or recount is accepted, and how many answers a pair still awaits. src/season.tests compares generated seasons of two trials with a plain model.
 - That two varieties can't share a name, the gardeners' "up to" figure, the order of varieties that tie, and everything on the page.
 - Sign-ups that race each other, a recount, a release, the close or their coordinator's being disabled, a handover that races a release or a gardener's leaving, and an answer that races the close or an undone handover (src/growing.tests, src/races.tests). test/rush.py also races sign-ups on the built server, while their coordinator watches, and times the longest forecast.
+- That data from the release before still opens and can be carried on with, though it has invisible names and a household that marked its own packets (test/old_data.py).
 - Screens that are out of date, lost replies, crashes, restarts and the limit on an account's saves.
 
 **The handover is the only check that a household is real.** Anyone can create an account, and each address counts as a separate person, so a coordinator should mark a handover only for someone who has come for their packets. Once a household has answered, nobody can strike out its answers.

@@ -5,55 +5,13 @@ real cores, and in real time."""
 import collections
 import concurrent.futures
 import datetime
-import http.client
-import json
-import os
 import re
-import socket
-import subprocess
 import tempfile
 import time
 
+from served import PASSWORD, Person, server_in, signed_in, wait_for
+
 VARIETIES, PACKETS, GARDENERS = 26, 2, 24
-PASSWORD = "sukuma-for-the-test"
-
-
-class Person:
-    def __init__(self, port):
-        self.port, self.cookie = port, ""
-
-    def post(self, export, **arguments):
-        connection = http.client.HTTPConnection("127.0.0.1", self.port, timeout=30)
-        headers = {
-            "content-type": "application/json",
-            "origin": f"http://127.0.0.1:{self.port}",
-            "cookie": self.cookie,
-        }
-        connection.request("POST", f"/_calls/{export}", json.dumps(arguments), headers)
-        reply = connection.getresponse()
-        if cookies := reply.headers.get_all("set-cookie"):
-            self.cookie = "; ".join(cookie.split(";")[0] for cookie in cookies)
-        body = json.loads(reply.read() or "null")
-        connection.close()
-        return reply.status, body
-
-    def call(self, export, **arguments):
-        status, body = self.post(export, **arguments)
-        assert status == 200, (export, status, body)
-        return body
-
-
-def wait_for(find):
-    for _ in range(600):
-        if found := find():
-            return found
-        time.sleep(0.05)
-    raise TimeoutError("the server didn't answer")
-
-
-def is_listening(port):
-    with socket.socket() as probe:
-        return probe.connect_ex(("127.0.0.1", port)) == 0
 
 
 def new_gardener(port, log_path, number):
@@ -100,8 +58,7 @@ def watch(admin, trial):
 
 
 def rush(port, log_path):
-    admin = Person(port)
-    admin.call("account/sign_in", email="admin@example.com", password=PASSWORD)
+    admin = signed_in(port, "admin")
     check_longest_forecast(admin)
     trial = open_trial(admin, PACKETS)
     assert admin.call("forecast/of_trial", trial_id=trial) == {"exactly": [17, 1]}
@@ -121,23 +78,5 @@ def rush(port, log_path):
     assert sorted(held.values()) == [1] + [2] * 25, held
 
 
-def main():
-    port = int(os.environ["PORT"])
-    with tempfile.TemporaryDirectory() as folder, open(f"{folder}/log", "w") as log:
-        settings = dict(
-            os.environ,
-            SMTP="log",
-            DATA=f"{folder}/data",
-            ADMIN_EMAIL="admin@example.com",
-            ADMIN_PASSWORD=PASSWORD,
-        )
-        server = subprocess.Popen([os.environ["PROGRAM"]], env=settings, stdout=log, stderr=log)
-        try:
-            wait_for(lambda: is_listening(port))
-            rush(port, log.name)
-        finally:
-            server.terminate()
-            server.wait()
-
-
-main()
+with tempfile.TemporaryDirectory() as folder, server_in(folder) as port:
+    rush(port, f"{folder}/log")
