@@ -150,6 +150,10 @@ test "a handover after the last day brings the questions, and undoing it takes t
     scenes.hand_over(wanjiru, id, "ann")
     wait(15s)
     expect tab.texts(css(".questions h2")) == ["Yield", "Taste"]
+    expect tab.is_visible(
+      "After the trial closes, someone who knows your three letters may be able to work out your "
+        + "answers from the results."
+    )
 
     tab.click("Best yield: {a}")
     tab.click("Worst yield: {c}")

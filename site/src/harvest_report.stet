@@ -1,5 +1,6 @@
 // What a gardener fills in once they have their packets.
 import editing { Draft }
+import icons { Icon }
 import widgets/toasts
 import ../../src/growing { Garden }
 import ../../src/replies { Reply }
@@ -20,6 +21,13 @@ pub view HarvestReport(trial: Summary, garden: Garden, reply: Reply) {
       }
     </div>
   } else {
+    if @is_open {
+      <p class="notice">
+        <Icon name={icons.eye}/>
+        "After the trial closes, someone who knows your three letters may be able to work out your "
+        "answers from the results."
+      </p>
+    }
     <div class="questions">
       for answer in reply.answers {
         <QuestionCard
