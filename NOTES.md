@@ -2,40 +2,23 @@
 
 ## Open questions
 
-The brief doesn't settle these. Each has the answer that the app gives today. **Decide the
-first two before a release.**
-
-- **May anyone create an account?** Yes, and ann+1@… and ann+2@… are two people, so one mailbox can
-  take all of a trial's packets and decide its results. The alternative is invitations only
-  (share/joining.stet).
-- **Must a household's answer stay secret after the close?** It often doesn't. Where only one
-  household compared a pair, that record is its answer, for anyone who has seen its letters. With
-  26 varieties and 86 households, 84 whole answers could be read. Hiding such records would hide
-  most of the results.
-- **May gardeners see who is winning before the trial closes?** No, not even by letter, since that
-  would sway their own answers. They do see which pairs still have no comparison.
-- **Is a letter the same for every household?** Yes, within one trial, so packets can be labelled
-  before anyone signs up. Neighbours can therefore compare notes on "K".
-- **May a coordinator grow in their own trial?** No, since they know the names.
-- **May an admin who is growing in a trial close it?** Yes. That shows them the names, but no sooner
-  than it shows everyone, and no answer can change afterwards. The alternative is to need another
-  admin.
-- **May a variety be renamed once gardeners have it?** Yes, so that typos can be mended, and its
-  results go to the new name with no trace. The alternative is to fix a name at its first sign-up.
+There are none.
 
 ## Rules that always hold
 
 ### Who may see and do what
 
-- A **visitor** can create an account and sign in, and sees no trial.
+- A **visitor** can create an account and sign in, and sees no trial. Anyone may, and each address
+  is a separate person, even ann+1@… and ann+2@….
 - A **gardener** sees every trial that has opened, and can have one place in each. They see and
   change only their own answers and note, and never see who else is growing. Once a trial closes,
   they see its names and results.
 - A **coordinator** can also start trials. In their own trials they list the seed, see the names,
   the households and the results so far, hand out packets and close the trial. In anyone else's
-  they are a gardener.
+  they are a gardener. They can't grow in their own, since they know the names.
 - An **admin** is a coordinator who also gives out roles, and can close any trial, in case its
-  coordinator has gone. They see its names no sooner than the gardeners do.
+  coordinator has gone. They see its names no sooner than the gardeners do. They may close one that
+  they're growing in.
 - Only an admin disables or enables an account. Coordinators can invite gardeners.
 
 ### Seed
@@ -59,7 +42,10 @@ first two before a release.**
 - Each answered question gives exactly three head-to-head results: the best beats the other two,
   and the middle one beats the worst.
 - A household has at most one answer for yield and one for taste, and nobody else can give or
-  change them.
+  change them. Nobody can strike them out.
+- Results stay whole, even where they give a household's answer away. They never name a household.
+- Beside the questions, before anything is saved, a gardener is told that after the close someone
+  who knows their three letters may work out their answers.
 
 ### Text
 
@@ -70,24 +56,27 @@ first two before a release.**
 ### Trials
 
 - Until a trial closes, only its coordinator can learn which variety a letter stands for, or what
-  another household answered.
+  another household answered. Gardeners see no scores before then, not even by letter, though they
+  do see which pairs still have no comparison.
 - Only its coordinator changes a trial's details or its seed.
+- A trial never passes to another coordinator.
 - A trial goes from draft to running to closed, and never back. A closed trial never changes.
 
 ## Other rules that a user would notice
 
 - Days are Nairobi's. The last day to join ends at midnight there.
 - The day that replies are due is a request. Answers are taken until the trial is closed.
-- A trial has at most 26 varieties, one to a letter. Letters are drawn at random.
+- A trial has at most 26 varieties, one to a letter. Letters are drawn at random, and each means the
+  same variety for every household in the trial.
 - A trial can open once three varieties have packets, if its last day to join hasn't passed.
 - Only a draft can be deleted, and only while it's as its screen showed it.
 - Closing is refused if the number of households has changed since it was shown, or if there are
   fewer answers. It isn't if one household has taken another's place.
 - While a trial runs, its coordinator can move its dates, add varieties and correct names and
-  counts. A variety can be removed only while nobody has it.
+  counts. A variety can be removed only while nobody has it. If it's renamed, its results go to the
+  new name.
 - Two varieties in one trial can't share a name, whatever their capitals or spacing.
-- A variety or a trial's details that were saved with invisible text have to be given some that shows
-  the next time they're edited.
+- If a variety or a trial's details already have invisible text, the next edit has to replace it.
 - "Least often grown together" means the most pairs that no household has had, then the fewest
   earlier pairings in all. A tie goes to the varieties with the most packets left.
 - New pairs matter more than using every packet, so uneven piles can leave many over. Until sign-ups
@@ -113,5 +102,4 @@ first two before a release.**
   accepted, even a disabled one, which frees its address.
 - An account can save 5,000 times in a day, and then has to wait.
 - A sheet of labels has at most 100 of each letter.
-- Results never name a household, though its answer can often be worked out from them (see above).
 - A coordinator who loses the role can no longer run their trials, and still can't join them.

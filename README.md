@@ -2,7 +2,7 @@
 
 A survey for Nairobi's sack gardeners, which compares many vegetable varieties by asking each household to grow just three.
 
-A coordinator lists their seed, prints letter labels and opens a trial. Each gardener who joins is assigned the three varieties that have least often been grown together, and after harvest names the best and the worst for yield and for taste. The app turns those into head-to-head records and standings, and shows which pairs still have no comparison. Closing the trial reveals the names. [NOTES.md](NOTES.md) has the rules.
+A coordinator lists their seed, prints letter labels and opens a trial. Each gardener who joins is assigned the three varieties that have least often been grown together, collects them from the coordinator, and after harvest names the best and the worst for yield and for taste. The app turns those into head-to-head records and standings, and shows which pairs still have no comparison. Closing the trial reveals the names. [NOTES.md](NOTES.md) has the rules.
 
 ## Starting it
 
@@ -24,7 +24,7 @@ Of every mutation (src/rules.stet). None may skip these proofs, and each change 
 - A saved answer is for yield or for taste, and ranks its household's own three. Only that gardener can change it, or write their note. A note goes when its household does.
 - A variety has both a name and a count of packets.
 - No name, neighbourhood, title, crop or pickup place is newly saved with only spacing and invisible characters. Which characters count as those is only tested (src/visible.stet).
-- Only its coordinator changes a trial's details or seed, though an admin may close it. Once it's closed, its details, seed, households, answers and notes never change.
+- Only its coordinator changes a trial's details or seed, though an admin may close it. It never passes to another coordinator. Once it's closed, its details, seed, households, answers and notes never change.
 
 Of the calls that do the work, whenever they end without a panic:
 
@@ -54,7 +54,7 @@ These proofs take Stet's store and sign-in on trust, including that the store ma
 - That no call gives away who else is growing, or another household's answer while the trial runs, and that no mutation gives away a name or a note. src/blindness.tests tries those as a gardener, another coordinator, an admin and a visitor.
 - That a closed trial doesn't show which of two households with the same three gave which answer. If nobody else compared a household's pairs, the results do show its answer to anyone who knows its letters.
 - That a valid answer, handover, release or recount is accepted, and how many answers a pair still awaits. src/season.tests compares generated seasons of two trials with a plain model.
-- That two varieties can't share a name, the gardeners' "up to" figure, the order of varieties that tie, and everything on the page.
+- That two varieties can't share a name, the gardeners' "up to" figure, the order of varieties or trios that tie, that a trial is shown as paused, and everything on the page.
 - Sign-ups that race each other, a recount, a release, the close or their coordinator's being disabled, a handover that races a release or a gardener's leaving, and an answer that races the close or an undone handover (src/growing.tests, src/races.tests). test/rush.py also races sign-ups on the built server, while their coordinator watches, and times the longest forecast.
 - That data from the release before still opens and can be carried on with, though it has invisible names and a household that marked its own packets (test/old_data.py).
 - Screens that are out of date, lost replies, crashes, restarts and the limit on an account's saves.
@@ -63,7 +63,7 @@ These proofs take Stet's store and sign-in on trust, including that the store ma
 
 ## Reading the code
 
-Start with src/state.stet, src/rules.stet and src/access.stet. The method is in assignment.stet, ranking.stet and standings.stet, and most other files in src/ export what the screens in site/src/ call.
+Start with src/state.stet, src/rules.stet and src/access.stet. The method is in assignment.stet, forecast.stet, ranking.stet and standings.stet, and most other files in src/ export what the screens in site/src/ call.
 
 The page uses Stet's look, data table, tabs, dialogs, toasts and icons, with two exceptions. The head-to-head grid is a plain table, since it needs row headers, and sorting or paging would part its rows from its columns. A trial's sections are links and not the tabs widget, since each is a screen with its own address.
 

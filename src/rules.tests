@@ -107,6 +107,7 @@ test "only its coordinator changes a trial, though an admin may close it" {
 
   taken_over = Trial { ..kale_trial(:running), coordinator_id: "otieno" }
   expect broken_by("otieno", db => db.trials.put("kale", taken_over)) == rule
+  expect broken_by(each("wanjiru", "admin"), db => db.trials.put("kale", taken_over)) == rule
   anns = Trial { ..kale_trial(:draft), coordinator_id: "ann" }
   expect broken_by("ann", db => db.trials.put("new", anns)) == rule
 }
