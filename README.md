@@ -54,6 +54,7 @@ These proofs take Stet's store and sign-in on trust, including that the store ma
 - That no call gives away who else is growing, or another household's answer while the trial runs, and that no mutation gives away a name or a note. src/blindness.tests tries those as a gardener, another coordinator, an admin and a visitor.
 - That a closed trial doesn't show which of two households with the same three gave which answer. If nobody else compared a household's pairs, the results do show its answer to anyone who knows its letters.
 - That a valid answer, handover, release or recount is accepted, and how many answers a pair still awaits. src/season.tests compares generated seasons of two trials with a plain model.
+- That text which can be seen is accepted, that an admin's disabling takes effect, and that a forecast is given to its trial's coordinator and nobody else.
 - That two varieties can't share a name, the gardeners' "up to" figure, the order of varieties or trios that tie, that a trial is shown as paused, and everything on the page.
 - Sign-ups that race each other, a recount, a release, the close or their coordinator's being disabled, a handover that races a release or a gardener's leaving, and an answer that races the close or an undone handover (src/growing.tests, src/races.tests). test/rush.py also races sign-ups on the built server, while their coordinator watches, and times the longest forecast.
 - That data from the release before still opens and can be carried on with, though it has invisible names and a household that marked its own packets (test/old_data.py).

@@ -11,8 +11,8 @@ import ./main { play }
 import ./people { invited }
 import ./replies
 import ./scenes {
-  as_shown, collector, coordinator, garden_of, grower, hand_over, letters_of, open_trial,
-  unanswered,
+  as_shown, collector, coordinator, garden_of, grower, hand_over, kale_details, letters_of,
+  open_trial, unanswered,
 }
 import ./seeds { Lot }
 import ./trials
@@ -76,6 +76,8 @@ fn Cast.do_coordinators_chores(self) {
   letter = @wanjiru.send(Server.seeds.add(@id, guess))
   _ = @wanjiru.send(Server.seeds.change(@id, letter, Edit.of(guess, guess)))
   @wanjiru.send(Server.seeds.remove(@id, letter, Seen.of(guess)))
+  draft = @wanjiru.send(Server.trials.start(kale_details()))
+  @wanjiru.send(Server.trials.delete(draft, Seen.of(as_shown(@wanjiru, draft))))
   _ = grower("di", @id)
   listed = @wanjiru.send(Server.households.list(@id))
   place = listed.first_where(it => it.name == "di")?.place else panic("she has joined")
