@@ -19,21 +19,26 @@ There are none.
 - An **admin** is a coordinator who also gives out roles, and can close any trial, in case its
   coordinator has gone. They see its names no sooner than the gardeners do. They may close one that
   they're growing in.
+- A **paper household** has no account, and takes part through its trial's coordinator. Only that
+  coordinator, while they have the role, can enrol it, reply for it or see its details.
 - Only an admin disables or enables an account. Coordinators can invite gardeners.
 
 ### Seed
 
-- Each gardener who joins gets three different varieties, and those three never change.
+- Each household, whether it signs up or is enrolled, gets three different varieties, and those
+  three never change.
 - They get the three that have least often been grown together, of those still in stock.
 - The coordinator's figure, up to 200, is exactly how many more households then get seed, if only
-  sign-ups follow.
+  sign-ups and enrolments follow.
 - No more packets are given out than exist, even when many people sign up at once.
 - Only its trial's coordinator marks a household's packets as collected, and a household that isn't
   so marked has no answer and no failed crop.
 - Packets never go back into stock while they're marked as collected.
-- Only its coordinator undoes a handover, and only the household says whether its crop failed.
+- Only its coordinator undoes a handover. Only a household with an account says whether its own crop
+  failed, and only the coordinator says so for a paper one.
 - Each variety has both a name and a count of packets.
-- Nobody is signed up by someone else, or after the last day to join.
+- Nobody with an account is signed up by someone else, and no household gets a place after the last
+  day to join.
 - Nobody gets a place in a trial while its coordinator is disabled or lacks the role.
 
 ### Answers
@@ -41,16 +46,29 @@ There are none.
 - The best and the worst are different varieties, and both are among the gardener's own three.
 - Each answered question gives exactly three head-to-head results: the best beats the other two,
   and the middle one beats the worst.
-- A household has at most one answer for yield and one for taste, and nobody else can give or
-  change them. Nobody can strike them out.
+- A household has at most one answer for yield and one for taste. If it has an account, nobody else
+  can give them, change them or strike them out.
 - Results stay whole, even where they give a household's answer away. They never name a household.
 - Beside the questions, before anything is saved, a gardener is told that after the close someone
   who knows their three letters may work out their answers.
 
+### Paper
+
+- Within a trial, a card number only ever means one household and its three letters, even after a
+  release. Numbers go up from 1, with no gap.
+- An enrolment that's pressed twice, or sent again after a lost reply, enrols one household.
+- A card is saved whole or not at all, under a gardener's rules, from the handover until the close.
+  A save replaces all that the card had, and one from an out-of-date form is refused.
+- No card, and no form for typing one in, has a variety's name or a score. Each card has the warning
+  that answers may be worked out.
+- Paper answers weigh the same as others. Whoever sees how many answers a question has also sees how
+  many came from paper.
+- There's no slip until the trial closes.
+
 ### Text
 
 - Text that's only spacing and invisible characters is refused as a blank is, for a variety, a
-  person, a neighbourhood, and a trial's title, crop and pickup place.
+  person or a paper household, a neighbourhood, and a trial's title, crop and pickup place.
 - Data that already has such text still opens.
 
 ### Trials
@@ -94,6 +112,17 @@ There are none.
 - Varieties are ranked by the share of their head-to-heads that they won. Equal shares tie.
 - A leader that fewer than five households have judged is shown with a caution.
 - A note is only for its trial's coordinator, and is deleted if the household leaves or is released.
+- A paper household's name can have 100 characters, as a person's can, and may repeat. Its phone
+  number is any text of up to 30 characters, or none. Those and its neighbourhood can be corrected
+  until the close.
+- Nothing checks whether someone who is enrolled on paper also has an account, or another card.
+- Releasing a paper household deletes its name, phone number and note. If it comes back, it gets a
+  new card.
+- A household still owes an answer until it has answered both questions or its crop has failed, even
+  if it hasn't collected.
+- A form for a card is out of date if what's saved for that card isn't what the form began from.
+- Each card prints on an A4 page of its own.
+- A paper household that collected gets a slip, even if its crop failed or it never answered.
 - To end sign-ups early, a coordinator moves the last day to join into the past.
 - While its coordinator is away, a trial's page and the list of trials say that sign-ups are paused.
   Its households carry on. Sign-ups resume when the coordinator is restored, unless the last day has
