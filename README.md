@@ -38,7 +38,7 @@ Of the calls that do the work, whenever they end without a panic:
 
 Of what's kept private:
 
-- No query's reply or refusal changes with a variety's name, for anyone but its coordinator, until the trial closes. Nor does it ever change with a note, for anyone but its writer and that coordinator. That covers the nine queries about trials, which src/privacy.stet lists, apart from the line in which two of them fetch the rows. It doesn't cover mutations, or how long a reply takes.
+- No query's reply or refusal changes with a variety's name, for anyone but its coordinator, until the trial closes. Nor does it ever change with a note, for anyone but its writer and that coordinator. That covers the nine queries about trials, which src/privacy.stet lists. Two of them fetch their own rows, and src/trials.stet proves that they add nothing to what's covered. It doesn't cover mutations, or how long a reply takes.
 - Apart from the rules, only four functions can read a saved name, answer or note. Until a trial closes, they give other people's answers to nobody but its coordinator (src/access.stet).
 - The functions in src/access.stet give a draft, or the list of who is growing, only to its coordinator. That each call gets those from there is only tested.
 

@@ -15,7 +15,8 @@ import ./seeds { Seed }
 import ./state { Details, LongText, ShortText, State }
 import ./trials { Summary }
 
-// Every query that reads a trial's rows. Add a case for each new one.
+// Every query that reads a trial's rows. Add a case for each new one. trials.list and trials.one
+// use a port, so they claim to end exactly as the functions that stand for them here do.
 pub type Query = trials | trial | details | seeds | forecast | households | garden | reply | survey
 
 type Outcome =

@@ -1,7 +1,8 @@
 // Trials as a whole: listing them, and taking one from a draft to its close.
-import calls { Edit, Seen }
+import calls { CallError, Edit, Seen }
 import server/backend { Now, Tx, User }
 import server/members { Members }
+import server/saved_state { Database }
 import ./access { Caller }
 import ./account
 import ./assignment
@@ -71,13 +72,32 @@ fn room_in(db: State, id: Str) -> Int {
   assignment.room_for(db.letters(id).map(letter => db.packets_left(id, letter)))
 }
 
-// A query that takes `db` can't read the accounts, so these two fetch both. Keep their work in the
-// functions below, which privacy.stet covers.
+// A query that takes `db` can't read the accounts, so these two fetch both. privacy.stet covers the
+// functions below, and these claims carry that to the queries: each ends just as its function does,
+// for this user and the saved rows.
 export query list(user: User, now: Now) -> List<Summary> {
+  claim any Database<State>.state returned db {
+    any Database<State>.members returned accounts {
+      succeeds and identical(result, summaries(user, db, accounts, now))
+    }
+  }
+
   summaries(user, database.state(), database.members(), now)
 }
 
 export query one(user: User, now: Now, id: Text) -> Summary {
+  claim any Database<State>.state returned db {
+    any Database<State>.members returned accounts {
+      if succeeds {
+        summary(user, db, accounts, now, id) returns it and identical(result, it)
+      } else {
+        fails CallError(why)
+          and summary(user, db, accounts, now, id) fails same
+          and identical(why, same)
+      }
+    }
+  }
+
   summary(user, database.state(), database.members(), now, id)
 }
 
