@@ -90,6 +90,11 @@ fieldset[name=code] { display: contents }
 @media (min-width: 60rem) {
   .overview { grid-template-columns: minmax(0, 1fr) 19rem }
 }
+.overview > .stack { container-type: inline-size }
+.overview .stats { grid-template-columns: repeat(2, 1fr) }
+@container (min-width: 41rem) {
+  .overview .stats { grid-template-columns: repeat(4, 1fr) }
+}
 .overview form, .add-seed { max-width: none }
 .about { padding: 1.25rem; border-radius: var(--radius); background: var(--sack) }
 .about dl { display: block }

@@ -203,3 +203,16 @@ fn headings(person: TestClient) -> List<Text> {
   tab.close()
   shown
 }
+
+test "the overview's four figures are in one row or two even ones, at any width" with test_tabs {
+  set_time_limit(2m)
+  play(() => {
+    wanjiru = coordinator()
+    tab = wanjiru.open_tab("/trials/{open_trial(wanjiru, [1, 1, 1])}")
+    for width in [320, 390, 560, 700, 900, 960, 1_000, 1_100, 1_200, 1_600] {
+      tab.resize(width, 800)
+      [a, b, c, d] = tab.bounding_boxes(css(".stats dd")).map(box => box.y) else panic("four")
+      expect a == b and c == d
+    }
+  })
+}
