@@ -145,7 +145,8 @@ proof fn filters_keep_count(rows: [((Text, Text), Household)], trial_id: Str, it
 
 pub fn own_household_to_change(db: State, caller: Caller, trial_id: Str) -> Household {
   check_running(trial(db, caller, trial_id))
-  own_household(db, caller, trial_id) else fail calls.forbidden("You aren't growing in this trial.")
+  if own_household(db, caller, trial_id) is some(own) and own.card is none { return own }
+  fail calls.forbidden("You aren't growing in this trial.")
 }
 
 // Each household in the caller's own trial, with its gardener's id.

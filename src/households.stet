@@ -76,4 +76,5 @@ export mutation release(edit db: State, edit tx: Tx, trial_id: Text, seen: Seen<
 
   db.households.remove((trial_id, seen.value.gardener_id))
   db.notes.remove((trial_id, seen.value.gardener_id))
+  if household.card is not none { db.contacts.remove((trial_id, seen.value.gardener_id)) }
 }

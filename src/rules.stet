@@ -9,8 +9,17 @@ pub State is saved_state.Stored {
 
   fn rules(before: State, after: State, edit tx: saved_state.Tx) {
     // A new table won't compile until it's listed here.
-    State { names, trials: _, packets: _, variety_names: _, households: _, answers: _, notes: _ } =
-      after
+    State {
+      names,
+      trials: _,
+      packets: _,
+      variety_names: _,
+      households: _,
+      answers: _,
+      notes: _,
+      cards: _,
+      contacts: _,
+    } = after
 
     only_own_name = names.all_changes(before.names, (member_id, _, _) => member_id == tx.user_id)
     tx.guard_rule(
@@ -34,6 +43,12 @@ pub State is saved_state.Stored {
     kept_sign_ups =
       tx.keeps_rule("gardeners sign themselves up, in time", fair_sign_ups(before, after, tx))
     proved require kept_sign_ups
+
+    kept_enrolments = tx.keeps_rule(
+      "only its coordinator enrols a paper household, in time",
+      fair_enrolments(before, after, tx),
+    )
+    proved require kept_enrolments
 
     kept_households = tx.keeps_rule(
       "only its gardener or coordinator changes a household, while the trial runs",
@@ -77,15 +92,32 @@ pub State is saved_state.Stored {
     )
     proved require kept_pauses
 
-    // This stays here because a helper that could read any name could be called by a query too.
+    kept_cards = tx.keeps_rule(
+      "cards are numbered in turn, and each only ever means one household",
+      cards_stay(before, after) and cards_match_households(before, after),
+    )
+    proved require kept_cards
+
+    kept_contacts = tx.keeps_rule(
+      "a paper household has a name, which only its coordinator changes",
+      only_own_contacts(before, after, tx),
+    )
+    proved require kept_contacts
+
+    // These stay here because a helper that could read any name could be called by a query too.
     names_varieties = after.variety_names.all_changes(before.variety_names, (_, _, new_row) => {
       stored = new_row else return true
       stored.read(private_rows.read_as(stored.owner)) is some(name) and can_be_seen(name)
     })
 
+    names_households = after.contacts.all_changes(before.contacts, (_, _, new_row) => {
+      stored = new_row else return true
+      stored.read(private_rows.read_as(stored.owner)) is some(contact) and can_be_seen(contact.name)
+    })
+
     kept_text = tx.keeps_rule(
       "a name or a place that's newly saved can be seen",
-      names_varieties and new_text_shows(before, after),
+      names_varieties and names_households and new_text_shows(before, after),
     )
     proved require kept_text
   }
@@ -161,9 +193,50 @@ fn only_own_seed(before: State, after: State, tx: saved_state.Tx) -> Bool {
 }
 
 fn fair_sign_ups(before: State, after: State, tx: saved_state.Tx) -> Bool {
-  after.households.all_changes(before.households, (key, old_row, _) => {
-    old_row is not none or (key.1 == tx.user_id and before.may_join(key.0, tx))
+  after.households.all_changes(before.households, (key, old_row, new_row) => {
+    old_row is not none
+      or new_row?.card is not none
+      or (key.1 == tx.user_id and before.may_join(key.0, tx))
   })
+}
+
+fn fair_enrolments(before: State, after: State, tx: saved_state.Tx) -> Bool {
+  after.households.all_changes(before.households, (key, old_row, new_row) => {
+    if old_row is not none or new_row?.card is none { return true }
+    trial = before.trials.get(key.0) else return false
+    before.may_run(key.0, tx) and calendar.today(tx.now) <= trial.details.join_by
+  })
+}
+
+// No card is changed or removed, and a new one takes the next number and goes to a new household.
+fn cards_stay(before: State, after: State) -> Bool {
+  after.cards.all_changes(before.cards, (key, old_row, new_row) => {
+    household_id = new_row else return false
+    old_row is none
+      and key.1 == before.cards.count_under(key.0) + 1
+      and after.households.get((key.0, household_id))?.card == key.1
+  })
+}
+
+// A household keeps the card that it began with, or its lack of one, and begins only with a new
+// one.
+fn cards_match_households(before: State, after: State) -> Bool {
+  after.households.all_changes(before.households, (key, old_row, new_row) => {
+    next = new_row else return true
+    if old_row is some(previous) { return next.card == previous.card }
+    number = next.card else return true
+    not before.cards.has((key.0, number)) and after.cards.get((key.0, number)) == key.1
+  })
+}
+
+// A contact comes and goes with its paper household.
+fn only_own_contacts(before: State, after: State, tx: saved_state.Tx) -> Bool {
+  after.contacts.all_changes(before.contacts, (key, _, _) => {
+    before.is_running(key.0) and before.may_run(key.0, tx) and after.has_contact_if_on_paper(key)
+  })
+    and after.households.all_changes(before.households, (key, old_row, new_row) => {
+      old_row?.card == new_row?.card or after.has_contact_if_on_paper(key)
+    })
 }
 
 fn attended_sign_ups(before: State, after: State, tx: saved_state.Tx) -> Bool {
@@ -177,7 +250,7 @@ fn attended_sign_ups(before: State, after: State, tx: saved_state.Tx) -> Bool {
 
 fn only_own_households(before: State, after: State, tx: saved_state.Tx) -> Bool {
   after.households.all_changes(before.households, (key, _, _) => {
-    before.is_running(key.0) and (key.1 == tx.user_id or before.may_run(key.0, tx))
+    before.is_running(key.0) and (before.speaks_for(key.0, key.1, tx) or before.may_run(key.0, tx))
   })
 }
 
@@ -205,7 +278,7 @@ fn fair_undoing(before: State, after: State, tx: saved_state.Tx) -> Bool {
 fn only_own_failures(before: State, after: State, tx: saved_state.Tx) -> Bool {
   after.households.all_changes(before.households, (key, old_row, new_row) => {
     if (old_row?.status == :failed) == (new_row?.status == :failed) { return true }
-    key.1 == tx.user_id and old_row is some(previous) and previous.status is not :reserved
+    before.speaks_for(key.0, key.1, tx) and is_collected(old_row)
   })
 }
 
@@ -285,6 +358,14 @@ fn State.is_named_if_listed(self, key: (Text, Letter)) -> Bool {
   }
 }
 
+fn State.has_contact_if_on_paper(self, key: (Text, Text)) -> Bool {
+  if @is_on_paper(key.0, key.1) {
+    @contacts.get(key)?.owner == key.0
+  } else {
+    not @contacts.has(key)
+  }
+}
+
 fn State.has_no_stray_note(self, key: (Text, Text)) -> Bool {
   stored = @notes.get(key) else return true
   stored.owner == key.1 and @households.has(key)
@@ -305,7 +386,16 @@ fn State.may_join(self, trial_id: Str, tx: saved_state.Tx) -> Bool {
 }
 
 fn State.may_reply(self, trial_id: Str, gardener_id: Str, tx: saved_state.Tx) -> Bool {
-  gardener_id == tx.user_id and @is_running(trial_id)
+  @speaks_for(trial_id, gardener_id, tx) and @is_running(trial_id)
+}
+
+// A gardener speaks for their own household, and a coordinator only for their paper ones.
+fn State.speaks_for(self, trial_id: Str, gardener_id: Str, tx: saved_state.Tx) -> Bool {
+  if @is_on_paper(trial_id, gardener_id) {
+    @may_run(trial_id, tx)
+  } else {
+    gardener_id == tx.user_id
+  }
 }
 
 fn Household.can_give(self, ranked: Ranking) -> Bool {

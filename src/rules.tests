@@ -32,12 +32,13 @@ fn answer_by(gardener_id: Str, best: Letter) -> Private<Ranking> {
 }
 
 // Ann and Bo have both packets of A. Ann has judged her yield, and Bo hasn't collected. Di is
-// growing hers, and Ed's crop has failed.
+// growing hers, and Ed's crop has failed. On paper, card 1 has been released, and card 2 is
+// growing.
 fn sample_state(stage: Stage) -> State {
   var sample = State {}
   sample.trials.insert("kale", kale_trial(stage))
   sample.packets.insert(("kale", "A"), 2)
-  for letter in ["B", "C", "D"] { sample.packets.insert(("kale", letter), 5) }
+  for letter in ["B", "C", "D"] { sample.packets.insert(("kale", letter), 6) }
   for letter in ["A", "B", "C", "D"] {
     sample.variety_names.insert(("kale", letter), Private("kale", "Kale {letter}"))
   }
@@ -46,9 +47,22 @@ fn sample_state(stage: Stage) -> State {
   sample.households.insert(("kale", "bo"), household("A"))
   sample.households.insert(("kale", "di"), household("D", :growing))
   sample.households.insert(("kale", "ed"), household("D", :failed))
+  sample.cards.insert(("kale", 1), "plot 1")
+  enrol(edit sample, "plot 2", 2)
+  mark(edit sample, "plot 2", :growing)
   sample.answers.insert(("kale", "ann", "yield"), answer_by("ann", "A"))
   sample.notes.insert(("kale", "bo"), Private("bo", "I'll be late."))
   sample
+}
+
+fn contact(name: UserName = "Plot", owner: Str = "kale") -> Private<Contact> {
+  Private(owner, Contact { name, phone: "" })
+}
+
+fn enrol(edit db: State, id: Str, number: Int) {
+  db.cards.put(("kale", number), id)
+  db.households.put(("kale", id), Household { ..household("D"), card: number })
+  db.contacts.put(("kale", id), contact())
 }
 
 fn drop_bo(edit db: State) {
@@ -83,6 +97,21 @@ fn broken_by_sign_up(row: Household, role: Role = :coordinator, is_disabled: Boo
   before.trials.put("kale", Trial { ..kale_trial(:running), coordinator_id: id })
   var after = copy before
   after.households.put(("kale", "cy"), row)
+  first_broken(before, after, edit tx)
+}
+
+// The same for an edit by the trial's coordinator, who here has an account.
+fn broken_by_enrolment(late_by: Duration = 0s, make_edit: fn(edit State)) -> Text {
+  var setting_up = saved_state.fake_tx("admin", Moment.epoch())
+  id = members.add_account(edit setting_up, "wanjiru", members.no_password(), database).id
+  var tx = saved_state.fake_tx(id, Moment.epoch() + late_by, Role.coordinator.rank())
+  expect members.add_account(edit tx, "wanjiru", members.no_password(), database).id == id
+  members.set_role(edit tx, id, Role.coordinator.rank(), members.allowed_by_app(), database)
+
+  var before = sample_state(:running)
+  before.trials.put("kale", Trial { ..kale_trial(:running), coordinator_id: id })
+  var after = copy before
+  make_edit(edit after)
   first_broken(before, after, edit tx)
 }
 
@@ -201,8 +230,8 @@ test "no more packets are given out than exist" {
   (first, second, third) = each(("A", "B", "C"), ("B", "A", "C"), ("B", "C", "A"))
   greedy = Household { ..household("A"), trio: Trio { first, second, third } }
   expect broken_by_sign_up(greedy) == rule
-  expect broken_by("wanjiru", db => db.packets.put(("kale", "B"), 4)) == ""
-  expect broken_by("wanjiru", db => db.packets.put(("kale", "B"), 3)) == rule
+  expect broken_by("wanjiru", db => db.packets.put(("kale", "B"), 5)) == ""
+  expect broken_by("wanjiru", db => db.packets.put(("kale", "B"), 4)) == rule
   expect broken_by("wanjiru", db => db.packets.put(("kale", first), 1)) == rule
   expect broken_by("wanjiru", db => db.packets.remove(("kale", third))) == rule
 }
@@ -273,4 +302,71 @@ test "a note belongs to a household" {
   expect broken_by("ann", db => db.notes.put(("kale", "ann"), Private("bo", "Hi"))) == rule
   expect broken_by("cy", db => db.notes.put(("kale", "cy"), Private("cy", "Hi"))) == rule
   expect broken_by("bo", db => db.households.remove(("kale", "bo"))) == rule
+}
+
+// ## Paper households
+
+test "only its coordinator enrols a paper household, in time" {
+  rule = "only its coordinator enrols a paper household, in time"
+  expect broken_by_enrolment(db => enrol(edit db, "plot 3", 3)) == ""
+  expect broken_by_enrolment(late_by: 24h, db => enrol(edit db, "plot 3", 3)) == rule
+  other = each("cy", "otieno", "admin")
+  expect broken_by(other, db => enrol(edit db, each("plot 3", other), 3)) == rule
+  expect broken_by("wanjiru", each(:draft, :closed), db => enrol(edit db, "plot 3", 3)) != ""
+}
+
+test "cards are numbered in turn, and each only ever means one household" {
+  rule = "cards are numbered in turn, and each only ever means one household"
+  expect broken_by_enrolment(db => enrol(edit db, "plot 3", each(0, 1, 2, 4))) == rule
+  expect broken_by("wanjiru", db => db.cards.remove(("kale", each(1, 2)))) == rule
+  expect broken_by("wanjiru", db => db.cards.put(("kale", 3), each("di", "plot 2", "cy"))) == rule
+
+  // A released card doesn't come back, even with its own id, and no two households share one.
+  expect broken_by_enrolment(db => enrol(edit db, "plot 1", 1)) == rule
+  twin = Household { ..household("D"), card: 2 }
+  expect broken_by_enrolment(db => db.households.put(("kale", "plot 3"), twin)) == rule
+
+  // Nobody with an account is moved onto paper, where the coordinator could reply for them.
+  expect broken_by("wanjiru", db => {
+    enrol(edit db, "di", 3)
+    mark(edit db, "di", :growing)
+  }) == rule
+
+  expect broken_by("wanjiru", db => db.households.put(("kale", "plot 2"), household("D", :growing)))
+    == rule
+}
+
+test "a paper household has a name, which only its coordinator changes" {
+  rule = "a paper household has a name, which only its coordinator changes"
+  plot: (Text, Text) = ("kale", "plot 2")
+  expect broken_by("wanjiru", db => db.contacts.put(plot, contact("Plot 9"))) == ""
+  expect broken_by("wanjiru", :closed, db => db.contacts.put(plot, contact("Plot 9"))) == rule
+  other = each("ann", "otieno", "admin")
+  expect broken_by(other, db => db.contacts.put(plot, contact("Plot 9"))) == rule
+  expect broken_by("wanjiru", db => db.contacts.put(plot, contact(owner: "managu"))) == rule
+  expect broken_by("wanjiru", db => db.contacts.put(("kale", "di"), contact())) == rule
+  expect broken_by("wanjiru", db => db.contacts.remove(plot)) == rule
+  expect broken_by_enrolment(db => {
+    enrol(edit db, "plot 3", 3)
+    db.contacts.remove(("kale", "plot 3"))
+  }) == rule
+
+  expect broken_by("wanjiru", db => db.contacts.put(plot, contact("\u{ad}")))
+    == "a name or a place that's newly saved can be seen"
+}
+
+test "only its coordinator replies for a paper household, even if an account had its id" {
+  rule = "only its gardener changes a reply, while the trial runs"
+  taste: (Text, Text, Text) = ("kale", "plot 2", "taste")
+  (answer, note) = (answer_by("plot 2", "D"), Private<LongText>("plot 2", "Hi"))
+  expect broken_by("wanjiru", db => db.answers.put(taste, answer)) == ""
+  expect broken_by("wanjiru", db => db.notes.put(("kale", "plot 2"), note)) == ""
+  expect broken_by("wanjiru", db => mark(edit db, "plot 2", :failed)) == ""
+  expect broken_by("wanjiru", :closed, db => db.answers.put(taste, answer)) == rule
+
+  other = each("ann", "otieno", "admin", "plot 2")
+  expect broken_by(other, db => db.answers.put(taste, answer)) == rule
+  expect broken_by(other, db => db.notes.put(("kale", "plot 2"), note)) == rule
+  expect broken_by(other, db => mark(edit db, "plot 2", :failed))
+    == "only its gardener or coordinator changes a household, while the trial runs"
 }

@@ -44,8 +44,14 @@ pub type PacketCount = Int where 0 <= it <= 100_000, "Enter a number from 0 to 1
 // Packets are `reserved` until they're collected. A crop that has `failed` can't be judged.
 pub type Status = reserved | growing | failed
 
-// One gardener's place in one trial. `area` is their neighbourhood.
-pub data Household { trio: Trio, area: ShortText, status: Status }
+// One household's place in one trial. `area` is its neighbourhood. A paper household has the number
+// of its `card`, and a new id where any other has its gardener's.
+pub data Household { trio: Trio, area: ShortText, status: Status, card: Int? = none }
+
+pub type PhoneNumber = Text where it.char_count() <= 30, "Keep this to 30 characters."
+
+// What a paper household has in place of an account. `phone` may be blank.
+pub data Contact { name: UserName, phone: PhoneNumber }
 
 // By trial and letter. Packets that have been given out are counted here, and not in a saved total
 // that could drift.
@@ -86,6 +92,13 @@ pub type State {
   // question was answered, though not how.
   pub answers: store.Table<(Text, Text, Text), Private<Ranking>> = store.Table(),
   pub notes: store.Table<(Text, Text), Private<LongText>> = store.Table(),  // by trial and gardener
+
+  // By trial and number, the id of the paper household that was given each card. A row outlasts its
+  // household, so that the number is never given again.
+  pub cards: store.Table<(Text, Int), Text> = store.Table(),
+
+  // By trial and paper household. A contact's owner is its trial.
+  pub contacts: store.Table<(Text, Text), Private<Contact>> = store.Table(),
 }
 
 pub State is store.Tables
@@ -175,6 +188,10 @@ pub spec fn State.saved_answers(self, trial_id: Str, question: Question) -> [Sav
 // What a saved answer says. Only a claim can call this.
 pub spec fn unsealed(stored: Private<Ranking>) -> Ranking? {
   stored.read(private_rows.read_as(stored.owner))
+}
+
+pub fn State.is_on_paper(self, trial_id: Str, gardener_id: Str) -> Bool {
+  @households.get((trial_id, gardener_id))?.card is not none
 }
 
 pub fn State.answer_count(self, trial_id: Str, gardener_id: Str) -> Int {
