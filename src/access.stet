@@ -7,7 +7,7 @@ import server/private_rows
 import ./letters { Letter, Pair, Trio }
 import ./ranking { Question, Ranking }
 import ./roles { Role }
-import ./state { Household, LongText, ShortText, State, Trial }
+import ./state { Contact, Household, LongText, ShortText, State, Trial }
 
 // Who is asking. Only this module can make one, so an export can't ask as someone else.
 pub check Caller { pub readonly id: Text, rank: Int }
@@ -168,6 +168,42 @@ pub fn household_to_manage(
     else fail calls.not_found("That gardener has left the trial.")
 }
 
+// The household that has this card in the caller's own trial, with its id.
+pub fn paper_household(db: State, caller: Caller, trial_id: Str, number: Int) -> (Text, Household) {
+  claim if succeeds {
+    caller.is_in_charge(db, trial_id)
+      and db.households.row((trial_id, result.0)) == result.1
+      and result.1.card == number
+  }
+
+  _ = own_trial(db, caller, trial_id)
+  id = db.cards.get((trial_id, number)) else fail calls.not_found("There's no card {number}.")
+  if db.households.get((trial_id, id)) is some(household) and household.card == number {
+    return (id, household)
+  }
+
+  fail calls.not_found("Card {number} was released, so it's no longer in the trial.")
+}
+
+pub fn paper_household_to_change(
+  db: State,
+  caller: Caller,
+  trial_id: Str,
+  number: Int,
+) -> (Text, Household) {
+  check_running(own_trial(db, caller, trial_id))
+  paper_household(db, caller, trial_id, number)
+}
+
+// A paper household's name and phone number, which stay private after the trial closes.
+pub fn contact(db: State, caller: Caller, trial_id: Str, household_id: Str) -> Contact? {
+  claim if result is not none { caller.is_in_charge(db, trial_id) }
+
+  if not caller.runs(try db.trials.get(trial_id)) { return none }
+  stored = try db.contacts.get((trial_id, household_id))
+  stored.read(private_rows.read_as(trial_id))
+}
+
 pub fn own_answer(db: State, caller: Caller, trial_id: Str, question: Question) -> Ranking? {
   claim if result is not none {
     db.answers.get((trial_id, caller.id, question.name))?.owner == caller.id
@@ -223,4 +259,9 @@ pub fn rankings(db: State, caller: Caller, trial_id: Str, question: Question) ->
 pub spec fn Caller.is_in_the_know(self, db: State, trial_id: Str) -> Bool {
   its = db.trials.row(trial_id) else return false
   its.stage == :closed or (its.coordinator_id == @id and @rank >= Role.coordinator.rank())
+}
+
+// The caller started the trial, and still has the role.
+pub spec fn Caller.is_in_charge(self, db: State, trial_id: Str) -> Bool {
+  db.trials.row(trial_id)?.coordinator_id == @id and @rank >= Role.coordinator.rank()
 }

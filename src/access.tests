@@ -11,8 +11,8 @@ import ./households { Place }
 import ./replies
 import ./results
 import ./scenes {
-  as_shown, collector, coordinator, garden_of, grower, kale_details, letters_of, open_trial,
-  unanswered,
+  as_shown, enrol_collector, collector, coordinator, garden_of, grower, kale_details, letters_of,
+  open_trial, unanswered,
 }
 import ./seeds { Lot }
 import ./trials { Details }
@@ -26,7 +26,7 @@ test "each route for accounts keeps users apart" with scenarios {
     :shared("/_calls/reset/*"),
     // The next test has these.
     :untested("/_calls/trials/* /_calls/seeds/* /_calls/forecast/* /_calls/households/*"),
-    :untested("/_calls/growing/* /_calls/replies/* /_calls/results/*"),
+    :untested("/_calls/growing/* /_calls/replies/* /_calls/results/* /_calls/paper/*"),
   ])
 }
 
@@ -75,7 +75,7 @@ fn set_up_users(name: Str) -> Customer {
 }
 
 // A coordinator with a draft and a running trial, in which one gardener has replied, one has
-// collected and one has only joined.
+// collected and one has only joined. It also has a paper household.
 fn set_up_trial(name: Str) -> Customer {
   owner = coordinator(name)
   id = open_trial(owner, [9, 9, 9])
@@ -89,6 +89,7 @@ fn set_up_trial(name: Str) -> Customer {
   own_order = replier.send(Server.replies.mine(id)).answers[0].order
   replier.send(Server.replies.answer(id, :taste, unanswered(), a, b))
   replier.send(Server.replies.take_back(id, :taste, Seen.of(own_order)))
+  _ = enrol_collector(owner, id, "{name} plot")
   run_past_trial(owner, joiner)
   Customer { people: [owner, replier, planter, joiner] }
 }

@@ -8,7 +8,7 @@ import ./assignment { Supply }
 import ./calendar
 import ./letters { alphabet, Letter, Trio }
 import ./roles { Role }
-import ./state { Household, ShortText, State }
+import ./state { Household, ShortText, State, Trial }
 import ./visible
 
 pub type Status = state.Status
@@ -72,14 +72,27 @@ export mutation join(edit db: State, edit tx: Tx, trial_id: Text, area: ShortTex
     fail calls.invalid("You've already joined this trial.")
   }
 
+  check_takes_sign_ups(trial, tx)
+  give_place(edit db, trial_id, caller.id, area, card: none)
+}
+
+pub fn check_takes_sign_ups(trial: Trial, tx: Tx) {
   if not trial.takes_sign_ups(tx.now) { fail calls.invalid("Sign-ups for this trial have ended.") }
   if access.is_coordinator_away(tx.members, trial) {
     fail calls.invalid("Sign-ups are paused until this trial's coordinator is back.")
   }
+}
+
+// Every household gets its three here, whether it signs up or is enrolled on paper.
+pub fn give_place(edit db: State, trial_id: Str, id: Str, area: ShortText, card: Int?) {
+  spec before = supply_of(old db, trial_id)
+  claim if succeeds and supply_of(db, trial_id) returns after {
+    after.places() == before.places() - 1 and after.left.sum() == before.left.sum() - 3
+  }
 
   trio = next_trio(db, trial_id) else fail calls.invalid("Sorry, the last packets have been taken.")
   spec given = trio
-  db.households.insert((trial_id, caller.id), Household { trio, area, status: :reserved })
+  db.households.insert((trial_id, id), Household { trio, area, status: :reserved, card })
   prove every letter: Letter {
     db.packets_given(trial_id, letter)
       == (old db).packets_given(trial_id, letter) + Int(given.has(letter))

@@ -12,7 +12,16 @@ pub data Place { gardener_id: Text, letters: List<Letter>, status: Status }
 
 pub type Progress = to_collect | growing | half_answered | answered | failed
 
-pub data Grower { place: Place, name: Text, area: Text, progress: Progress, note: Text }
+// Only a paper household has a `card` or a `phone`.
+pub data Grower {
+  place: Place,
+  name: Text,
+  area: Text,
+  progress: Progress,
+  note: Text,
+  card: Int?,
+  phone: Text,
+}
 
 pub Place is fields.Fields
 pub Grower is fields.Fields
@@ -35,13 +44,27 @@ table progress_for(status: Status, answers: Int) -> Progress {
 
 export query list(user: User, db: State, trial_id: Text) -> List<Grower> {
   caller = access.reader(user)
-  access.households(db, caller, trial_id).map(((gardener_id, household)) => Grower {
+  access.households(db, caller, trial_id)
+    .map(((gardener_id, household)) => { grower_of(db, caller, trial_id, gardener_id, household) })
+}
+
+pub fn grower_of(
+  db: State,
+  caller: Caller,
+  trial_id: Str,
+  gardener_id: Str,
+  household: Household,
+) -> Grower {
+  contact = access.contact(db, caller, trial_id, gardener_id)
+  Grower {
     place: place_of(gardener_id, household),
-    name: account.name_of(db, gardener_id),
+    name: if contact is some(on_paper) { on_paper.name } else { account.name_of(db, gardener_id) },
     area: household.area,
     progress: progress_of(db, trial_id, gardener_id, household.status),
     note: access.note(db, caller, trial_id, gardener_id) else "",
-  })
+    card: household.card,
+    phone: contact?.phone else "",
+  }
 }
 
 fn as_seen(db: State, caller: Caller, trial_id: Str, seen: Seen<Place>) -> Household {

@@ -24,6 +24,7 @@ claim never uses private_rows.read_as except [
   access.variety_name,
   access.own_answer,
   access.note,
+  access.contact,
   access.rankings,
   state.State.rules,
   state.State.invariants,

@@ -6,6 +6,7 @@ import ./account_mail
 import ./forecast
 import ./growing
 import ./households
+import ./paper
 import ./people
 import ./replies
 import ./reset
@@ -27,6 +28,7 @@ pub fn add(edit router: backend.Router) {
   forecast.add_routes(edit router)
   growing.add_routes(edit router)
   households.add_routes(edit router)
+  paper.add_routes(edit router)
   people.add_routes(edit router)
   replies.add_routes(edit router)
   reset.add_routes(edit router)

@@ -7,6 +7,7 @@ import ./forecast { Forecast }
 import ./growing { Garden }
 import ./households
 import ./letters { Letter }
+import ./paper { Enrolment }
 import ./people { invited }
 import ./seeds { Lot }
 import ./trials { Details, Summary }
@@ -51,6 +52,26 @@ pub fn collector(name: Str, trial_id: Str, owner: TestClient) -> TestClient {
   gardener = grower(name, trial_id)
   hand_over(owner, trial_id, name)
   gardener
+}
+
+pub fn plot(name: Str = "Plot 7") -> Enrolment {
+  Enrolment { name, area: "Mathare", phone: "0712 345678" }
+}
+
+// Enrols a paper household, and returns its card's number.
+pub fn enrol(owner: TestClient, trial_id: Str, name: Str = "Plot 7") -> Int {
+  owner.send(Server.paper.enrol(trial_id, plot(name)))
+}
+
+pub fn card_place(owner: TestClient, trial_id: Str, number: Int) -> Seen<households.Place> {
+  Seen.of(owner.send(Server.paper.one(trial_id, number)).grower.place)
+}
+
+// The same as `enrol`, and then hands over its packets.
+pub fn enrol_collector(owner: TestClient, trial_id: Str, name: Str = "Plot 7") -> Int {
+  number = enrol(owner, trial_id, name)
+  owner.send(Server.households.hand_over(trial_id, card_place(owner, trial_id, number)))
+  number
 }
 
 pub fn hand_over(owner: TestClient, trial_id: Str, name: Str) {

@@ -1,0 +1,73 @@
+// Households with no account, which their trial's coordinator enrols and gives a numbered card.
+import calls { Edit }
+import server/backend { Tx, User }
+import server/private_rows { Private }
+import ./access { Caller }
+import ./growing
+import ./households { Grower }
+import ./state { Contact, Household, PhoneNumber, ShortText, State, UserName }
+import ./visible
+
+pub data Enrolment { name: UserName, area: ShortText, phone: PhoneNumber }
+
+// Returns the number of its card. Names may repeat, so it's the page's idempotency key that tells a
+// request which was sent again from a second household.
+export mutation enrol(edit db: State, edit tx: Tx, trial_id: Text, details: Enrolment) -> Int {
+  trial = access.own_trial(db, access.writer(tx), trial_id)
+  check_text(details)
+  if trial.stage is :draft { fail calls.invalid("This trial hasn't opened yet.") }
+  growing.check_takes_sign_ups(trial, tx)
+
+  (id, number) = (tx.new_id(), db.cards.count_under(trial_id) + 1)
+  growing.give_place(edit db, trial_id, id, details.area, card: number)
+  db.cards.insert((trial_id, number), id)
+  db.contacts.insert((trial_id, id), contact_for(trial_id, details))
+  number
+}
+
+fn check_text(details: Enrolment) {
+  visible.check_user_name(details.name)
+  visible.check_filled_in(details.area, "area")
+}
+
+fn contact_for(trial_id: Str, details: Enrolment) -> Private<Contact> {
+  Private(trial_id, Contact { name: details.name, phone: details.phone })
+}
+
+pub data Enrolled { details: Enrolment, grower: Grower }
+
+export query one(user: User, db: State, trial_id: Text, number: Int) -> Enrolled {
+  caller = access.reader(user)
+  (id, household) = access.paper_household(db, caller, trial_id, number)
+  Enrolled {
+    details: details_of(db, caller, trial_id, id, household),
+    grower: households.grower_of(db, caller, trial_id, id, household),
+  }
+}
+
+fn details_of(
+  db: State,
+  caller: Caller,
+  trial_id: Str,
+  id: Str,
+  household: Household,
+) -> Enrolment {
+  contact = access.contact(db, caller, trial_id, id) else panic("a paper household has one")
+  Enrolment { name: contact.name, area: household.area, phone: contact.phone }
+}
+
+export mutation correct(
+  edit db: State,
+  edit tx: Tx,
+  trial_id: Text,
+  number: Int,
+  edited: Edit<Enrolment>,
+) -> Enrolment {
+  caller = access.writer(tx)
+  (id, household) = access.paper_household_to_change(db, caller, trial_id, number)
+  details = edited.over(details_of(db, caller, trial_id, id, household))
+  check_text(details)
+  db.households.put((trial_id, id), Household { ..household, area: details.area })
+  db.contacts.put((trial_id, id), contact_for(trial_id, details))
+  details
+}

@@ -1,0 +1,157 @@
+import calls { Seen }
+import tasks
+import server/scenarios { kill, start, wait }
+import ./account { joined, signed_in }
+import ./forecast
+import ./letters
+import ./main { play }
+import ./people
+import ./scenes { card_place, coordinator, enrol, grower, kale_details, open_trial, plot }
+import ./seeds
+import ./trials
+
+with scenarios
+
+test "paper households and gardeners get their three in turn, from the same stock" {
+  play(() => {
+    wanjiru = coordinator()
+    id = open_trial(wanjiru, [3, 3, 3, 3])
+    for turn in 0..4 {
+      expect wanjiru.send(Server.forecast.of_trial(id)) == :exactly(4 - turn, 0)
+      if turn % 2 == 0 {
+        _ = grower("gardener{turn}", id)
+      } else {
+        expect enrol(wanjiru, id) == (turn + 1) / 2
+      }
+    }
+
+    expect wanjiru.send(Server.forecast.of_trial(id)) == :exactly(0, 0)
+    expect wanjiru.send(Server.trials.one(id)).households == 4
+    trios = wanjiru.send(Server.households.list(id)).map(it => it.place.letters)
+    pairs = letters.all_pairs(wanjiru.send(Server.seeds.list(id)).map(seed => seed.letter))
+    expect Set.of(trios).size == 4
+    expect pairs.map(it => trios.count(trio => trio.has(it.0) and trio.has(it.1)))
+      == [2, 2, 2, 2, 2, 2]
+
+    sold_out = "Sorry, the last packets have been taken."
+    expect enrol(wanjiru, id) fails e and e.message == sold_out
+    expect joined("ed").send(Server.growing.join(id, "Kibera")) fails e and e.message == sold_out
+    expect wanjiru.send(Server.people.list()).map(person => person.name).sorted()
+      == ["Admin", "ed", "gardener0", "gardener2", "wanjiru"]
+  })
+}
+
+test "a request that comes again enrols once, and a released card's number isn't given again" {
+  play(() => {
+    wanjiru = coordinator()
+    id = open_trial(wanjiru, [2, 2, 2])
+    same_call = wanjiru.with_header("idempotency-key", "enrolling")
+    expect enrol(same_call, id) == 1 and enrol(same_call, id) == 1
+    expect wanjiru.send(Server.households.list(id)).map(it => it.card) == [some(1)]
+
+    expect enrol(wanjiru, id) == 2
+    wanjiru.send(Server.households.release(id, card_place(wanjiru, id, 2)))
+    kill()
+    start([])
+    expect enrol(same_call, id) == 1 and enrol(wanjiru, id) == 3
+    expect wanjiru.send(Server.paper.one(id, 2)) fails e and e.message.contains("was released")
+    expect wanjiru.send(Server.paper.one(id, 4)) fails e and e.message == "There's no card 4."
+    expect enrol(wanjiru, open_trial(wanjiru, [1, 1, 1])) == 1
+  })
+}
+
+test "an enrolment takes one card and three packets, even if the server crashes or its disk fails" {
+  play(() => {
+    wanjiru = coordinator()
+    id = open_trial(wanjiru, [5, 5, 5])
+    same_call = wanjiru.with_header("idempotency-key", "enrolling")
+    _ = simulate(() => same_call.post_call(Server.paper.enrol(id, plot())))
+    expect enrol(same_call, id) == 1 and enrol(wanjiru, id) == 2
+    expect wanjiru.send(Server.seeds.list(id)).map(seed => seed.left) == [3, 3, 3]
+  })
+}
+
+test "a correction keeps the number and the letters, and one that's out of date is refused" {
+  play(() => {
+    wanjiru = coordinator()
+    id = open_trial(wanjiru, [2, 2, 2, 2])
+    (_, _, place) = (enrol(wanjiru, id), enrol(wanjiru, id), card_place(wanjiru, id, 1).value)
+    moved = Enrolment { name: "Plot 9", area: "Kibera", phone: "" }
+    wait(72h)
+    expect wanjiru.send(Server.paper.correct(id, 1, Edit.of(plot(), moved))) == moved
+    expect wanjiru.send(Server.paper.correct(id, 1, Edit.of(plot(), plot("Plot 8")))) fails e
+      and e.code == "changed_elsewhere"
+
+    listed = wanjiru.send(Server.households.list(id))
+    expect listed.map(it => "{it.card else 0} {it.name}, {it.area}, {it.phone}")
+      == ["1 Plot 9, Kibera, ", "2 Plot 7, Mathare, 0712 345678"]
+    expect listed[0].place == place
+  })
+}
+
+test "a name or a neighbourhood has to be visible, and a phone number has up to 30 characters" {
+  play(() => {
+    wanjiru = coordinator()
+    id = open_trial(wanjiru, [2, 2, 2])
+    _ = enrol(wanjiru, id)
+    (unseen, field) =
+      each((plot("\u{ad}"), "name"), (Enrolment { ..plot(), area: "\u{ad}" }, "area"))
+    expect wanjiru.send(Server.paper.enrol(id, unseen)) fails e and e.field == field
+    expect wanjiru.send(Server.paper.correct(id, 1, Edit.of(plot(), unseen))) fails e
+      and e.field == field
+
+    for (digits, status) in [(31, 400), (30, 200)] {
+      details = `{"name": "Plot", "area": "K", "phone": "` + "٧".repeat(digits) + `"}`
+      body = "\{\"trial_id\": \"{id}\", \"details\": {details}}"
+      expect wanjiru.post("/_calls/paper/enrol", body).status() == status
+    }
+
+    expect wanjiru.send(Server.households.list(id)).map(it => it.card) == [some(1), some(2)]
+  })
+}
+
+test "nobody is enrolled in a draft, after midnight on the last day, or after the close" {
+  play(() => {
+    wanjiru = coordinator()
+    draft = wanjiru.send(Server.trials.start(kale_details()))
+    expect enrol(wanjiru, draft) fails e and e.message == "This trial hasn't opened yet."
+
+    (id, closed) = (open_trial(wanjiru, [5, 5, 5]), open_trial(wanjiru, [5, 5, 5]))
+    ended = "Sign-ups for this trial have ended."
+    _ = enrol(wanjiru, closed)
+    wanjiru.send(Server.trials.close(closed, Seen.of(1), 0))
+    expect enrol(wanjiru, closed) fails e and e.message == ended
+    expect wanjiru.send(Server.paper.correct(closed, 1, Edit.of(plot(), plot("Plot 9")))) fails e
+      and e.message.contains("This trial has closed")
+
+    wait(59h)
+    expect enrol(wanjiru, id) == 1
+    wait(1h)
+    expect enrol(wanjiru, id) fails e and e.message == ended
+  })
+}
+
+test "of ten sign-ups and ten enrolments at once, five get seed, and cards go from 1 with no gap" {
+  set_time_limit(5m)
+  play(() => {
+    wanjiru = coordinator()
+    (id, papers_turn) = (open_trial(wanjiru, [5, 5, 5]), each(0, 1))
+    gardeners = List.filled_by(10, i => joined("gardener{i}"))
+    replies = simulate(only: [], () => tasks.map_index(20, i => if i % 2 == papers_turn {
+      wanjiru.post_call(Server.paper.enrol(id, plot("Plot {i}")))
+    } else {
+      gardeners[i / 2].post_call(Server.growing.join(id, "Kibera"))
+    }))
+
+    expect replies.count(reply => reply.status() == 200) == 5
+    expect replies.count(reply => reply.contains("the last packets have been taken")) == 15
+    listed = wanjiru.send(Server.households.list(id))
+    cards = listed.filter_map(it => it.card).sorted()
+    expect listed.size == 5 and cards == List.filled_by(cards.size, i => i + 1)
+    for i, reply in replies {
+      if i % 2 != papers_turn { continue }
+      card = listed.first_where(it => it.name == "Plot {i}")?.card
+      expect reply.body.to_int() == card
+    }
+  })
+}
