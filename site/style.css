@@ -322,3 +322,14 @@ fieldset[name=code] { display: contents }
   .pair-grid th { padding-inline: 0; font-size: 0.9rem }
   .pair-grid td { min-width: 2.1rem; height: 2.1rem; font-size: 0.8rem }
 }
+
+/* Paper households */
+.paper {
+  display: grid;
+  grid-template-columns: repeat(auto-fit, minmax(min(20rem, 100%), 1fr));
+  gap: 1rem;
+  align-items: start;
+}
+.paper form { max-width: none }
+.paper form > h2 { margin-block: 0 }
+.handover button { min-height: 2.75rem; padding-inline: 1.5rem; font-size: 1rem }

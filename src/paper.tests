@@ -1,5 +1,6 @@
 import calls { Seen }
 import tasks
+import test_tabs { css }
 import server/scenarios { kill, start, wait }
 import ./account { joined, signed_in }
 import ./forecast
@@ -153,5 +154,64 @@ test "of ten sign-ups and ten enrolments at once, five get seed, and cards go fr
       card = listed.first_where(it => it.name == "Plot {i}")?.card
       expect reply.body.to_int() == card
     }
+  })
+}
+
+// ## Through the page
+
+test "a coordinator enrols a household once, whatever the network does, and hands over its packets"
+    with test_tabs {
+  play(() => {
+    wanjiru = coordinator()
+    id = open_trial(wanjiru, [5, 5, 5, 5])
+    tab = wanjiru.open_tab("/trials/{id}")
+    tab.click("Paper")
+    tab.type("Name", "Plot 7")
+    tab.type("Neighbourhood", "Mathare")
+    tab.set_network(each(:ok, :lost_request(1), :lost_reply(1), :late_request(1s)))
+    tab.double_click("Enrol")
+    wait(45s)
+
+    [only] = wanjiru.send(Server.households.list(id)) else panic("there's one")
+    expect tab.is_visible("Card 1: Plot 7") and only.phone == ""
+    expect tab.texts(css(".packet strong")) == only.place.letters.map(letter => "{letter}")
+    tab.set_network(:ok)
+    tab.click("Hand over to Plot 7 (card 1)")
+    expect tab.texts(css(".paper .badge")) == ["Growing"]
+
+    tab.click("Enrol another")
+    expect tab.value("Name") == "" and tab.is_visible("This trial has 1 paper household.")
+    tab.type("Name", "Plot 7")
+    tab.type("Neighbourhood", "Mathare")
+    tab.click("Enrol")
+    expect tab.is_visible("Card 2: Plot 7")
+  })
+}
+
+test "the list has cards and phones, can be narrowed to paper, and leads to a correction"
+    with test_tabs {
+  play(() => {
+    wanjiru = coordinator()
+    id = open_trial(wanjiru, [5, 5, 5])
+    _ = (grower("ann", id), enrol(wanjiru, id), enrol(wanjiru, id))
+    tab = wanjiru.open_tab("/trials/{id}/households")
+    expect tab.texts(css("tbody td:first-child")) == ["ann", "Plot 7", "Plot 7"]
+    tab.click("Only paper households")
+    expect tab.texts(css("tbody a")) == ["Card 1", "Card 2"] and tab.count(css("tbody tr")) == 2
+    tab.click("Release Plot 7 (card 2)'s packets")
+    tab.click("Release packets")
+
+    tab.click("Card 1")
+    tab.type("Name", "Plot 9")
+    tab.type("Phone (optional)", "7".repeat(31))
+    tab.click("Save details")
+    expect tab.is_visible("Keep this to 30 characters.")
+    tab.type("Phone (optional)", "0733 000111")
+    tab.click("Save details")
+    tab.back()
+    letters_shown = card_place(wanjiru, id, 1).value.letters.join(" ")
+    expect tab.count(css("tbody tr")) == 1
+    expect tab.texts(css("tbody td"))[..6]
+      == ["Plot 9", "Mathare", letters_shown, "To collect", "Card 1", "0733 000111"]
   })
 }

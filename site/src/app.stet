@@ -9,6 +9,7 @@ import ./home_screen
 import ./households_screen
 import ./labels_screen
 import ./overview_screen
+import ./paper_screens
 import ./people_screen
 import ./reset_screens
 import ./results_screen

@@ -6,6 +6,7 @@ import ../../src/forecast { Forecast }
 import ../../src/households
 import ../../src/trials { Summary }
 import ./forecast_view { Figures, SeedForecast }
+import ./wording
 
 pub view CoordinatorPanel(trial: Summary) {
   if trial.phase is :draft { <DraftPanel trial={trial}/> } else { <Turnout trial={trial}/> }
@@ -72,7 +73,7 @@ view Turnout(trial: Summary) {
           <li>
             <div>
               <p class="typed">{grower.note}</p>
-              <small>"{grower.name}, {grower.area} · {grower.place.letters.join(" ")}"</small>
+              <small>"{wording.household(grower)}, {grower.area} · {grower.place.letters.join(" ")}"</small>
             </div>
           </li>
         }

@@ -7,6 +7,7 @@ import ../../src/trials
 import ./layout { Shell }
 import ./letter_views { LetterTag }
 import ./trial_header { TrialHeader }
+import ./wording
 
 table label_of(progress: Progress) -> Str {
   :to_collect    => "To collect"
@@ -23,32 +24,45 @@ table tone_of(progress: Progress) -> Literal {
   else        => ""
 }
 
-view HouseholdsScreen(id: Text) at "/trials/{id}/households" in Shell {
+pub view ProgressBadge(progress: Progress) {
+  <span class="badge {tone_of(progress)}">{label_of(progress)}</span>
+}
+
+view HouseholdsScreen(id: Text, edit paper: Bool = false) at "/trials/{id}/households" in Shell {
   live trial = await Server.trials.one(id)
   live growers = await Server.households.list(id)
+  live shown = @growers.filter(it => not @paper or it.card is not none)
   live options = Progress.all.map(it => FilterOption { value: it.name, label: label_of(it) })
   live columns = [
     data_table.column("name", "Gardener", cell_class: "wrap"),
     data_table.column("area", "Neighbourhood", cell_class: "wrap"),
     data_table.column("packets", "Packets", has_data: false),
     data_table.column("progress", "Progress", options: @options),
+    data_table.column("card", "Card"),
+    data_table.column("phone", "Phone", cell_class: "wrap"),
     data_table.actions_column("Actions", width: 210),
   ]
   live table =
-    data_table.table(@growers, it => it.place.gardener_id, @columns, default_sort: "name")
+    data_table.table(@shown, it => it.place.gardener_id, @columns, default_sort: "name")
 
   <TrialHeader trial={@trial}/>
-  <DataTable table={@table} label="Who is growing what" empty="Nobody has joined yet.">
+  <DataTable table={@table} label="Who is growing what" empty={if @paper { "Nobody is on paper." } else { "Nobody has joined yet." }}>
+    view filters() {
+      <label><input type="checkbox" checked={edit @paper}/>"Only paper households"</label>
+    }
+
     view cell(grower, field) {
       match field {
         "packets" => <span class="letters">
           for letter in grower.place.letters { <LetterTag letter={letter}/> }
         </span>
-        "progress" => <span class="badge {tone_of(grower.progress)}">
-          {label_of(grower.progress)}
-        </span>
+        "progress" => <ProgressBadge progress={grower.progress}/>
+        "card" => if grower.card is some(number) {
+          <a href="/trials/{id}/paper/{number}">"Card {number}"</a>
+        }
         "actions" => if @trial.phase is not :closed {
-          <HandoverButtons trial_id={id} grower={grower}/>
+          <ReleaseButton trial_id={id} grower={grower}/>
+          <HandoverButton trial_id={id} grower={grower}/>
         }
         else => "{@table.cell_text(grower, field)}"
       }
@@ -56,15 +70,16 @@ view HouseholdsScreen(id: Text) at "/trials/{id}/households" in Shell {
   </DataTable>
 }
 
-view HandoverButtons(trial_id: Text, grower: Grower) {
+view ReleaseButton(trial_id: Text, grower: Grower) {
   live decision = calls.deciding_on(grower.place)
+  live name = wording.household(grower)
 
   action release() {
     skip if running
 
     detail = "They'll lose their place, and their three packets will go back in stock."
     if await dialog.confirm(
-      "Release {grower.name}'s packets?",
+      "Release {@name}'s packets?",
       detail,
       accept: "Release packets",
       is_destructive: true,
@@ -74,12 +89,20 @@ view HandoverButtons(trial_id: Text, grower: Grower) {
   }
 
   if grower.progress is :to_collect {
-    <button class="ghost small" aria-label="Release {grower.name}'s packets" on.click={release()}>
+    <button class="ghost small" aria-label="Release {@name}'s packets" on.click={release()}>
       "Release"
     </button>
+  }
+}
+
+pub view HandoverButton(trial_id: Text, grower: Grower) {
+  live decision = calls.deciding_on(grower.place)
+  live name = wording.household(grower)
+
+  if grower.progress is :to_collect {
     <button
       class="small"
-      aria-label="Hand over to {grower.name}"
+      aria-label="Hand over to {@name}"
       on.click={await Server.households.hand_over(trial_id, @decision.seen)}
     >
       "Hand over"
@@ -87,7 +110,7 @@ view HandoverButtons(trial_id: Text, grower: Grower) {
   } else if grower.progress is :growing {
     <button
       class="ghost small"
-      aria-label="Undo handover to {grower.name}"
+      aria-label="Undo handover to {@name}"
       on.click={await Server.households.undo_handover(trial_id, @decision.seen)}
     >
       "Undo handover"

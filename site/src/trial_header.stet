@@ -15,6 +15,7 @@ pub view TrialHeader(trial: Summary) {
     if trial.is_mine {
       <a href="/trials/{trial.id}/seed" aria-current={current("seed")}>"Seed"</a>
       <a href="/trials/{trial.id}/households" aria-current={current("households")}>"Households"</a>
+      <a href="/trials/{trial.id}/paper" aria-current={current("paper")}>"Paper"</a>
     }
     <a href="/trials/{trial.id}/results" aria-current={current("results")}>"Results"</a>
   </nav>

@@ -1,5 +1,6 @@
 // Phrases that several screens use.
 import time
+import ../../src/households { Grower }
 import ../../src/ranking { Question }
 
 pub table title(question: Question) -> Str {
@@ -14,3 +15,8 @@ const months: List<Text> = [
 
 // The day comes first, as it does in Kenya, even on a phone that's set to American English.
 pub fn day(date: time.Date) -> Text { "{date.day} {months[date.month - 1]} {date.year}" }
+
+// Paper households can share a name, so their card tells them apart.
+pub fn household(grower: Grower) -> Text {
+  if grower.card is some(number) { "{grower.name} (card {number})" } else { grower.name }
+}
