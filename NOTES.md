@@ -121,7 +121,7 @@ There are none.
 - A household still owes an answer until it has answered both questions or its crop has failed, even
   if it hasn't collected.
 - A form for a card is out of date if what's saved for that card isn't what the form began from.
-- Each card prints on an A4 page of its own.
+- Each card prints on an A4 page of its own. Instructions of over 12 lines are run together there.
 - A paper household that collected gets a slip, even if its crop failed or it never answered.
 - To end sign-ups early, a coordinator moves the last day to join into the past.
 - While its coordinator is away, a trial's page and the list of trials say that sign-ups are paused.

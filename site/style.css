@@ -333,3 +333,60 @@ fieldset[name=code] { display: contents }
 .paper form { max-width: none }
 .paper form > h2 { margin-block: 0 }
 .handover button { min-height: 2.75rem; padding-inline: 1.5rem; font-size: 1rem }
+form.entry { max-width: 50rem }
+.entry h2 { margin-block: 0 }
+.entry .questions { gap: 1.5rem 2rem }
+.entry .picker { grid-template-columns: repeat(4, 1fr); gap: 0.35rem }
+.entry .picker label { flex-direction: column-reverse; gap: 0.35rem; padding-block: 0.4rem }
+.entry .picker .blank { font-size: 0.9rem; line-height: 2.07rem }
+.findings .from-paper { margin-block: -0.5rem 0 }
+
+/* Cards and slips are black on white, with nothing that depends on a background being printed. */
+.sheet {
+  max-width: 190mm;
+  padding: 6mm;
+  border: 1px solid #000;
+  background: #fff;
+  color: #000;
+  font-size: 11pt;
+  line-height: 1.3;
+  break-inside: avoid;
+}
+.sheet > * { max-width: none; margin-block: 0 3mm }
+.sheet > :last-child { margin-bottom: 0 }
+.sheet :is(h2, h3, dt) { color: inherit }
+.sheet h2 { font-size: 15pt }
+.sheet h3 { margin: 0; font-size: 14pt }
+.printed-card + .printed-card { break-before: page }
+.holder { display: grid; grid-template-columns: minmax(0, 2.4fr) 1fr 1.3fr; gap: 5mm }
+.holder > div { display: grid; grid-template-rows: auto 1fr }
+.holder dt { font-size: 10pt }
+.holder dd { align-content: end; min-height: 10mm; margin: 0; border-bottom: 1px solid; font-weight: 700 }
+.holder .big { font-size: 20pt; word-spacing: 0.3em }
+.asked { display: grid; grid-template-columns: repeat(auto-fit, minmax(65mm, 1fr)); gap: 4mm }
+.asked > div { display: grid; gap: 1mm; padding: 3mm; border: 1px solid }
+.asked p { margin: 0 }
+.ticks { display: grid; grid-template-columns: repeat(4, 1fr); gap: 2mm; place-items: center }
+.ticks > :nth-child(4n + 1) { justify-self: start }
+.ticks b { font-size: 18pt }
+.ticks .unwritten { width: 11mm; height: 9mm; border-bottom: 1px solid }
+.box { flex: none; width: 8mm; height: 8mm; border: 2px solid }
+.printed-card .failed { display: flex; gap: 3mm; align-items: center }
+.printed-card .note { min-height: 34mm; padding: 2mm 3mm; border: 1px solid }
+@page sheets { size: A4; margin: 12mm }
+@media print {
+  .shell:has(.sheet) > header { display: none }
+  main:has(.sheet) { display: block; padding: 0; page: sheets }
+  main > .sheet { margin: 0 0 6mm }
+  main > .printed-card {
+    display: flex;
+    flex-direction: column;
+    min-height: 250mm;
+    margin: 0;
+    padding: 0 1px;
+    border: 0;
+  }
+
+  /* The note takes whatever room the instructions leave. */
+  .printed-card .note { flex: 1; min-height: 14mm }
+}

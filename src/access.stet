@@ -213,6 +213,24 @@ pub fn own_answer(db: State, caller: Caller, trial_id: Str, question: Question) 
   stored.read(private_rows.read_as(caller.id))
 }
 
+// What the coordinator typed in from a card. They can't read this way what a gardener answered.
+pub fn paper_answer(
+  db: State,
+  caller: Caller,
+  trial_id: Str,
+  household_id: Str,
+  question: Question,
+) -> Ranking? {
+  claim if result is not none {
+    caller.is_in_charge(db, trial_id) and db.households.row((trial_id, household_id))?.card != none
+  }
+
+  if not caller.runs(try db.trials.get(trial_id)) { return none }
+  if not db.is_on_paper(trial_id, household_id) { return none }
+  stored = try db.answers.get((trial_id, household_id, question.name))
+  stored.read(private_rows.read_as(household_id))
+}
+
 // A note is for the trial's coordinator, and stays private after the trial closes.
 pub fn note(db: State, caller: Caller, trial_id: Str, gardener_id: Str) -> LongText? {
   claim if result is not none {

@@ -5,14 +5,15 @@ import server/two_worlds
 import ./account { joined, signed_in }
 import ./main { play }
 import ./people { invited }
+import ./cards { Entry }
 import ./forecast
 import ./growing
 import ./households { Place }
 import ./replies
 import ./results
 import ./scenes {
-  as_shown, enrol_collector, collector, coordinator, garden_of, grower, kale_details, letters_of,
-  open_trial, unanswered,
+  as_shown, blank_entry, collector, coordinator, enrol_collector, garden_of, grower, kale_details,
+  letters_of, open_trial, type_in, unanswered,
 }
 import ./seeds { Lot }
 import ./trials { Details }
@@ -26,7 +27,8 @@ test "each route for accounts keeps users apart" with scenarios {
     :shared("/_calls/reset/*"),
     // The next test has these.
     :untested("/_calls/trials/* /_calls/seeds/* /_calls/forecast/* /_calls/households/*"),
-    :untested("/_calls/growing/* /_calls/replies/* /_calls/results/* /_calls/paper/*"),
+    :untested("/_calls/growing/* /_calls/replies/* /_calls/results/*"),
+    :untested("/_calls/paper/* /_calls/cards/*"),
   ])
 }
 
@@ -89,7 +91,8 @@ fn set_up_trial(name: Str) -> Customer {
   own_order = replier.send(Server.replies.mine(id)).answers[0].order
   replier.send(Server.replies.answer(id, :taste, unanswered(), a, b))
   replier.send(Server.replies.take_back(id, :taste, Seen.of(own_order)))
-  _ = enrol_collector(owner, id, "{name} plot")
+  card = enrol_collector(owner, id, "{name} plot")
+  type_in(owner, id, card, Entry { ..blank_entry(), note: "{name} had goats" })
   run_past_trial(owner, joiner)
   Customer { people: [owner, replier, planter, joiner] }
 }

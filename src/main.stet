@@ -23,6 +23,7 @@ import ./state { database }
 claim never uses private_rows.read_as except [
   access.variety_name,
   access.own_answer,
+  access.paper_answer,
   access.note,
   access.contact,
   access.rankings,

@@ -11,8 +11,14 @@ import ./state { SavedAnswer, State }
 
 pub data Survey { varieties: List<Variety>, findings: List<Findings> }
 
-// `scores` is none while they're hidden from the user.
-pub data Findings { key question: Question, answers: Int, pairs: List<Coverage>, scores: Scores? }
+// `from_paper` counts some of the `answers`. `scores` is none while they're hidden from the user.
+pub data Findings {
+  key question: Question,
+  answers: Int,
+  from_paper: Int,
+  pairs: List<Coverage>,
+  scores: Scores?,
+}
 
 // How many households have compared two varieties, and how many more have both and may yet answer.
 pub data Coverage { one: Letter, other: Letter, compared: Int, awaited: Int }
@@ -53,9 +59,16 @@ fn findings_for(db: State, caller: Caller, trial_id: Str, question: Question) ->
   Findings {
     question,
     answers: judged.size,
+    from_paper: count_from_paper(db, trial_id, question),
     pairs: coverage_of(db, trial_id, judged),
     scores: scores_for(db, caller, trial_id, question),
   }
+}
+
+fn count_from_paper(db: State, trial_id: Str, question: Question) -> Int {
+  claim result == paper_answers(db, trial_id, question)
+
+  db.answer_keys(trial_id, question).count(key => db.is_on_paper(trial_id, key.1))
 }
 
 fn coverage_of(db: State, trial_id: Str, judged: [Trio]) -> List<Coverage> {
@@ -117,6 +130,7 @@ fn in_order(wins: Map<HeadToHead, Size>) -> List<Wins> {
 spec fn Findings.match_answers(self, db: State, trial_id: Str) -> Bool {
   saved = db.saved_answers(trial_id, @question)
   @answers == saved.size
+    and @from_paper == paper_answers(db, trial_id, @question)
     and has_every_pair(@pairs, db, trial_id)
     and (every it in @pairs { it.compared == comparisons(saved, it.one, it.other) })
     and (if @scores is some(scores) {
@@ -124,6 +138,11 @@ spec fn Findings.match_answers(self, db: State, trial_id: Str) -> Bool {
     } else {
       db.trials.row(trial_id)?.stage != :closed
     })
+}
+
+spec fn paper_answers(db: State, trial_id: Str, question: Question) -> Int {
+  db.saved_answers(trial_id, question)
+    .count(row => { db.households.row((trial_id, row.0.1))?.card is not none })
 }
 
 spec fn has_every_pair(pairs: [Coverage], db: State, trial_id: Str) -> Bool {

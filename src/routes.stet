@@ -3,6 +3,7 @@ import server/backend
 import server/http
 import ./account
 import ./account_mail
+import ./cards
 import ./forecast
 import ./growing
 import ./households
@@ -25,6 +26,7 @@ pub fn config() -> http.Config {
 // A file's add_routes serves its queries and mutations.
 pub fn add(edit router: backend.Router) {
   account.add_routes(edit router)
+  cards.add_routes(edit router)
   forecast.add_routes(edit router)
   growing.add_routes(edit router)
   households.add_routes(edit router)

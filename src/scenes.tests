@@ -1,8 +1,9 @@
 // What the scenes share. Each starts on Monday 1 March 2027, just after noon in Nairobi.
-import calls { Seen }
+import calls { Edit, Seen }
 import time
 import server/scenarios { TestClient }
 import ./account { joined }
+import ./cards { Entry, Ticks }
 import ./forecast { Forecast }
 import ./growing { Garden }
 import ./households
@@ -72,6 +73,17 @@ pub fn enrol_collector(owner: TestClient, trial_id: Str, name: Str = "Plot 7") -
   number = enrol(owner, trial_id, name)
   owner.send(Server.households.hand_over(trial_id, card_place(owner, trial_id, number)))
   number
+}
+
+pub fn blank_entry() -> Entry {
+  unticked = Ticks { best: none, worst: none }
+  Entry { yield: unticked, taste: unticked, has_failed: false, note: "" }
+}
+
+// Opens a card, and saves this in place of what it had.
+pub fn type_in(owner: TestClient, trial_id: Str, number: Int, entry: Entry) {
+  shown = owner.send(Server.cards.to_type_in(trial_id, number)).entry
+  expect owner.send(Server.cards.save(trial_id, number, Edit.of(shown, entry))) == entry
 }
 
 pub fn hand_over(owner: TestClient, trial_id: Str, name: Str) {

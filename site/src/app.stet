@@ -4,6 +4,7 @@ import calls { CallError }
 import site
 import ./layout { Layout }
 import ./account_screen
+import ./card_sheets
 import ./details_screens
 import ./home_screen
 import ./households_screen
@@ -14,6 +15,7 @@ import ./people_screen
 import ./reset_screens
 import ./results_screen
 import ./seeds_screen
+import ./typing_screens
 import ./welcome { Welcome }
 
 // The page's settings, which an ordinary app leaves as they are.

@@ -6,6 +6,7 @@ import ../../src/growing { Garden }
 import ../../src/replies { Reply }
 import ../../src/trials { Summary }
 import ./question_card { QuestionCard }
+import ./wording
 
 pub view HarvestReport(trial: Summary, garden: Garden, reply: Reply) {
   live is_open = trial.phase is not :closed
@@ -24,8 +25,7 @@ pub view HarvestReport(trial: Summary, garden: Garden, reply: Reply) {
     if @is_open {
       <p class="notice">
         <Icon name={icons.eye}/>
-        "After the trial closes, someone who knows your three letters may be able to work out your "
-        "answers from the results."
+        {wording.answers_warning}
       </p>
     }
     <div class="questions">

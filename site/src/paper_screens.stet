@@ -1,6 +1,7 @@
 // Where a coordinator looks after households that have no account. These forms keep no typing on
 // the device, which a gardener may borrow.
 import editing { Draft }
+import icons { Icon }
 import router
 import widgets/toasts
 import ../../src/households
@@ -30,8 +31,18 @@ view PaperScreen(id: Text) at "/trials/{id}/paper" in Shell {
       :paused | :growing => <p class="empty">"Sign-ups have ended, so no more can be enrolled."</p>
       :closed => {}
     }
+    if @trial.phase is not :draft | :closed {
+      <div class="card stack">
+        <h2>"Cards"</h2>
+        <a class="button" href="/trials/{id}/paper/type-in">"Type in cards"</a>
+        <PrintLink href="/trials/{id}/paper/cards" label="Cards of all who owe an answer"/>
+        <PrintLink href="/trials/{id}/paper/blank" label="A blank card"/>
+      </div>
+    }
   </div>
 }
+
+view PrintLink(label: Str, ...a) {<a class="button" ...><Icon name={icons.printer}/>{label}</a>}
 
 view EnrolForm(trial_id: Text) {
   var draft = Draft<Enrolment>.blank()
@@ -79,6 +90,10 @@ view PaperHouseholdScreen(id: Text, number: Int) at "/trials/{id}/paper/{number}
         <div class="row handover"><HandoverButton trial_id={id} grower={@grower}/></div>
       }
       <div class="row">
+        if @is_open { <PrintLink href="/trials/{id}/paper/cards?number={number}" label="Their card"/> }
+        if @is_open and @grower.progress is not :to_collect {
+          <a class="button" href="/trials/{id}/paper/type-in/{number}">"Type in this card"</a>
+        }
         if @trial.phase is :joining {
           <a class="button" href="/trials/{id}/paper">"Enrol another"</a>
         }

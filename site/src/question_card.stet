@@ -7,11 +7,6 @@ import ../../src/replies { Answer }
 import ./letter_views { LetterTag }
 import ./wording
 
-table prompt(question: Question) -> Str {
-  :yield => "Over the whole harvest, which gave you the most, and which the least?"
-  :taste => "Cooked the same way, which did your household like most, and which least?"
-}
-
 const places: List<Text> = ["Best", "Middle", "Worst"]
 
 pub view QuestionCard(trial_id: Text, choices: List<Letter>, answer: Answer, is_open: Bool) {
@@ -75,7 +70,7 @@ view AnswerForm(trial_id: Text, choices: List<Letter>, answer: Answer, on.close)
       on.close()
     }
   >
-    <p class="muted">{prompt(@question)}</p>
+    <p class="muted">{wording.prompt(@question)}</p>
     <fieldset class="picker">
       <legend>"Best"</legend>
       for letter in choices key letter {

@@ -59,6 +59,14 @@ view QuestionFindings(varieties: List<Variety>, findings: Findings, is_final: Bo
     <div><dt>"Head-to-heads"</dt><dd>"{findings.pairs.sum(pair => pair.compared)}"</dd></div>
     <div><dt>"Pairs compared"</dt><dd>"{compared} of {findings.pairs.size}"</dd></div>
   </dl>
+  <p class="muted from-paper">
+    if findings.from_paper == 0 {
+      "No answer came from paper."
+    } else {
+      "{findings.from_paper.with_noun("answer", "answers")} came from paper, "
+      "typed in by the coordinator, who knows the names."
+    }
+  </p>
   if findings.scores is some(scores) { <Standings varieties={varieties} scores={scores}/> }
   <div class="pairs">
     <PairGrid varieties={varieties} findings={findings} is_final={is_final}/>
