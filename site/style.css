@@ -373,17 +373,26 @@ form.entry { max-width: 50rem }
 .box { flex: none; width: 8mm; height: 8mm; border: 2px solid }
 .printed-card .failed { display: flex; gap: 3mm; align-items: center }
 .printed-card .note { min-height: 34mm; padding: 2mm 3mm; border: 1px solid }
+.slip table { display: table; width: 100% }
+.slip :is(th, td) { padding: 1mm 2mm; color: inherit; font-size: inherit; white-space: normal }
+.slip .name { overflow-wrap: anywhere }
+.slip .letter { border: 1px solid; background: none; color: inherit }
+.slip .own { margin-bottom: 1mm }
+.slip .leaders { grid-template-columns: repeat(auto-fit, minmax(65mm, 1fr)); margin-top: 3mm }
+.slip .leader { gap: 1mm; padding: 3mm; border: 1px solid; background: none; color: inherit }
+.slip .leader .crop { color: inherit }
+.slip .leader h2 { font-size: 12pt }
 @page sheets { size: A4; margin: 12mm }
 @media print {
   .shell:has(.sheet) > header { display: none }
-  main:has(.sheet) { display: block; padding: 0; page: sheets }
+  main:has(.sheet) { display: block; padding: 0 1px; page: sheets }
   main > .sheet { margin: 0 0 6mm }
   main > .printed-card {
     display: flex;
     flex-direction: column;
     min-height: 250mm;
     margin: 0;
-    padding: 0 1px;
+    padding: 0;
     border: 0;
   }
 

@@ -93,12 +93,12 @@ fn set_up_trial(name: Str) -> Customer {
   replier.send(Server.replies.take_back(id, :taste, Seen.of(own_order)))
   card = enrol_collector(owner, id, "{name} plot")
   type_in(owner, id, card, Entry { ..blank_entry(), note: "{name} had goats" })
-  run_past_trial(owner, joiner)
+  run_past_trial(name, owner, joiner)
   Customer { people: [owner, replier, planter, joiner] }
 }
 
 // Sends the calls whose arguments the test can't work out for itself.
-fn run_past_trial(owner: TestClient, gardener: TestClient) {
+fn run_past_trial(name: Str, owner: TestClient, gardener: TestClient) {
   id = open_trial(owner, [1, 1, 1])
   gardener.send(Server.growing.join(id, "Kibera"))
   gardener.send(Server.growing.leave(id, Seen.of(garden_of(gardener, id).varieties)))
@@ -107,7 +107,8 @@ fn run_past_trial(owner: TestClient, gardener: TestClient) {
   owner.send(Server.households.hand_over(id, Seen.of(place)))
   owner.send(Server.households.undo_handover(id, Seen.of(Place { ..place, status: :growing })))
   owner.send(Server.households.release(id, Seen.of(place)))
-  owner.send(Server.trials.close(id, Seen.of(0), 0))
+  _ = enrol_collector(owner, id, "{name} past plot")
+  owner.send(Server.trials.close(id, Seen.of(1), 0))
   draft = owner.send(Server.trials.start(kale_details()))
   owner.send(Server.trials.delete(draft, Seen.of(as_shown(owner, draft))))
 }

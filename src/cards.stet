@@ -23,6 +23,19 @@ export query to_type_in(user: User, db: State, trial_id: Text, number: Int) -> C
   card_of(db, caller, trial_id, id, household)
 }
 
+// The card of each paper household that collected, in order, once the trial has closed.
+export query for_slips(user: User, db: State, trial_id: Text) -> List<Card> {
+  caller = access.reader(user)
+  if access.own_trial(db, caller, trial_id).stage is not :closed {
+    fail calls.invalid("There are no slips until the trial closes.")
+  }
+
+  access.households(db, caller, trial_id)
+    .filter(((_, household)) => household.card is not none and household.status is not :reserved)
+    .map(((id, household)) => card_of(db, caller, trial_id, id, household))
+    .sorted_by(card => card.number)
+}
+
 fn check_collected(household: Household, number: Int) {
   if household.status is :reserved {
     fail calls.invalid("Card {number}'s handover hasn't been marked yet.")

@@ -15,10 +15,10 @@ import ./paper
 with scenarios
 
 // A trial of three varieties. Here A is Mfalme's letter, B is Ahadi's and C is Tosha's.
-pub data Plot { id: Text, wanjiru: TestClient, ann: TestClient, a: Letter, b: Letter, c: Letter }
+data Plot { id: Text, wanjiru: TestClient, ann: TestClient, a: Letter, b: Letter, c: Letter }
 
 // Ann has named A best and C worst for yield. Card 1 has been handed over, and not yet typed in.
-pub fn Plot.new() -> Plot {
+fn Plot.new() -> Plot {
   wanjiru = coordinator()
   id = open_trial(wanjiru, [9, 9, 9])
   letter_of = Map.of(wanjiru.send(Server.seeds.list(id)), it => (Text(it.lot.name), it.letter))
@@ -30,7 +30,7 @@ pub fn Plot.new() -> Plot {
 }
 
 // What came back on card 1.
-pub fn Plot.entry(self) -> Entry {
+fn Plot.entry(self) -> Entry {
   Entry {
     yield: Ticks { best: @c, worst: @b },
     taste: Ticks { best: @b, worst: @a },
@@ -252,5 +252,59 @@ test "the cards of those who owe an answer are printed in order, with letters an
     expect tab.texts(css(".holder dd")).join("").is_blank() and tab.count(css(".box")) == 13
     expect tab.has_text(css(".sheet"), "One sack each.")
     for name in scenes.kales { expect not tab.received_text().contains(name) }
+  })
+}
+
+test "after the close, a slip has the names, their places, its own answers and the leaders"
+    with test_tabs {
+  play(() => {
+    kale = Plot()
+    Plot { id, wanjiru, a, b, c, .. } = kale
+    type_in(wanjiru, id, 1, kale.entry())
+    expect wanjiru.open_tab("/trials/{id}/paper/slips")
+      .is_visible("There are no slips until the trial closes.")
+
+    wanjiru.send(Server.trials.close(id, Seen.of(2), 3))
+    tab = wanjiru.open_tab("/trials/{id}/paper/1")
+    expect not tab.is_visible("Type in this card") and not tab.is_visible("Save details")
+    tab.click("Their slip")
+    rows: List<Text> = ["{a} Mfalme 1st 3rd", "{b} Ahadi 3rd 1st", "{c} Tosha 2nd 2nd"]
+    expect tab.is_visible("Card 1: Plot 7") and tab.texts(css("tbody tr")) == rows.sorted()
+    expect tab.texts(css(".own")) == [
+      "For yield, you chose Tosha ({c}) as best and Ahadi ({b}) as worst.",
+      "For taste, you chose Ahadi ({b}) as best and Mfalme ({a}) as worst.",
+    ]
+
+    expect tab.texts(css(".leader")) == [
+      "Best for yield {a} Mfalme Won 3 of 4 head-to-heads. Only 2 households judged it, so take that as a hint.",
+      "Best for taste {b} Ahadi Won 2 of 2 head-to-heads. Only 1 household judged it, so take that as a hint.",
+    ]
+  })
+}
+
+test "each paper household that collected gets a slip, even with nothing to say" with test_tabs {
+  play(() => {
+    Plot { id, wanjiru, .. } = Plot()
+    _ = enrol(wanjiru, id, "Never came")
+    type_in(wanjiru, id, enrol_collector(wanjiru, id, "Amina"), Entry {
+      ..blank_entry(),
+      has_failed: true,
+    })
+
+    wanjiru.send(Server.trials.close(id, Seen.of(4), 1))
+    tab = wanjiru.open_tab("/trials/{id}/paper")
+    tab.click("Slips for all who collected")
+    expect tab.texts(css(".slip strong")) == ["Card 1: Plot 7", "Card 3: Amina"]
+    expect tab.texts(css(".own")) == [
+      "You didn't answer for yield.",
+      "You didn't answer for taste.",
+      "Your crop failed, so you didn't judge them.",
+    ]
+
+    expect tab.texts(css("td:last-child")) == List.filled(6, "not judged")
+    for (number, slips) in [(3, 1), (2, 0)] {
+      tab.visit("/trials/{id}/paper/slips?number={number}")
+      expect tab.count(css(".slip")) == slips
+    }
   })
 }

@@ -1,5 +1,5 @@
 #!/usr/bin/env python3
-"""Has Chromium print cards from the built server, and counts the A4 pages. A scene's tab has print
+"""Has Chromium print cards and slips from the built server, and counts the A4 pages. A scene's tab has print
 styles, but no pages. The PDFs are left in tmp/. It's skipped if there's no Chromium."""
 import base64
 import contextlib
@@ -80,15 +80,32 @@ def trial_with_cards(admin, instructions):
     return trial
 
 
+def answer_and_close(admin, trial):
+    """Each household has a different best, so all three varieties lead, and the slips are long."""
+    for row in admin.call("households/list", trial_id=trial):
+        admin.call("households/hand_over", trial_id=trial, seen=row["place"])
+        number, letters = row["card"], row["place"]["letters"]
+        blank = admin.call("cards/to_type_in", trial_id=trial, number=number)["entry"]
+        ticks = dict(best=letters[number % 3], worst=letters[number - 1])
+        edited = {"was": blank, "now": {**blank, "yield": ticks, "taste": ticks}}
+        admin.call("cards/save", trial_id=trial, number=number, edited=edited)
+    admin.call("trials/close", id=trial, seen_households=3, seen_answers=6)
+
+
 def check_printing(port, browser):
     admin, site = signed_in(port, "admin"), f"http://127.0.0.1:{port}"
     for cookie in admin.cookie.split("; "):
         name, value = cookie.split("=", 1)
         browser.send("Network.setCookie", name=name, value=value, url=site, secure="__" in name)
     for number, instructions in enumerate(INSTRUCTIONS):
-        paper = f"{site}/trials/{trial_with_cards(admin, instructions)}/paper"
+        trial = trial_with_cards(admin, instructions)
+        paper = f"{site}/trials/{trial}/paper"
         assert browser.pages(f"{paper}/cards", 3, f"cards-{number}") == 3, instructions
         assert browser.pages(f"{paper}/blank", 1, f"blank-{number}") == 1, instructions
+
+    answer_and_close(admin, trial)
+    assert browser.pages(f"{paper}/slips?number=1", 1, "slip") == 1
+    assert browser.pages(f"{paper}/slips", 3, "slips") <= 3
 
 
 if not CHROMIUM:

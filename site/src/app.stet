@@ -15,6 +15,7 @@ import ./people_screen
 import ./reset_screens
 import ./results_screen
 import ./seeds_screen
+import ./slip_sheets
 import ./typing_screens
 import ./welcome { Welcome }
 

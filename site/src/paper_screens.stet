@@ -29,7 +29,11 @@ view PaperScreen(id: Text) at "/trials/{id}/paper" in Shell {
       :draft => <p class="empty">"You can enrol them once the trial opens."</p>
       :joining => <EnrolForm trial_id={id}/>
       :paused | :growing => <p class="empty">"Sign-ups have ended, so no more can be enrolled."</p>
-      :closed => {}
+      :closed => <div class="card stack">
+        <h2>"Slips"</h2>
+        <p>"A slip tells a household the names of its three, and how they did."</p>
+        <PrintLink href="/trials/{id}/paper/slips" label="Slips for all who collected"/>
+      </div>
     }
     if @trial.phase is not :draft | :closed {
       <div class="card stack">
@@ -91,8 +95,12 @@ view PaperHouseholdScreen(id: Text, number: Int) at "/trials/{id}/paper/{number}
       }
       <div class="row">
         if @is_open { <PrintLink href="/trials/{id}/paper/cards?number={number}" label="Their card"/> }
-        if @is_open and @grower.progress is not :to_collect {
-          <a class="button" href="/trials/{id}/paper/type-in/{number}">"Type in this card"</a>
+        if @grower.progress is not :to_collect {
+          if @is_open {
+            <a class="button" href="/trials/{id}/paper/type-in/{number}">"Type in this card"</a>
+          } else {
+            <PrintLink href="/trials/{id}/paper/slips?number={number}" label="Their slip"/>
+          }
         }
         if @trial.phase is :joining {
           <a class="button" href="/trials/{id}/paper">"Enrol another"</a>

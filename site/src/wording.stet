@@ -30,3 +30,16 @@ pub fn household(grower: Grower) -> Text {
 }
 
 pub fn owes_answer(progress: Progress) -> Bool { progress is not :answered | :failed }
+
+pub fn ordinal(place: Int) -> Text { "{place}{suffix(place % 100 / 10, place % 10)}" }
+
+table suffix(tens: Int, units: Int) -> Str {
+  1 | _ => "th"
+  _ | 1 => "st"
+  _ | 2 => "nd"
+  _ | 3 => "rd"
+  _ | _ => "th"
+}
+
+expect [1, 2, 3, 4, 11, 12, 13, 21, 22, 23].map(ordinal).join(" ")
+  == "1st 2nd 3rd 4th 11th 12th 13th 21st 22nd 23rd"
