@@ -1,22 +1,24 @@
 import calls { Edit, Seen }
+import test_tabs { css }
 import server/access_test { Customer }
 import server/scenarios { TestClient, anonymous }
 import server/two_worlds
 import ./account { joined, signed_in }
 import ./main { play }
 import ./people { invited }
-import ./cards { Entry }
+import ./cards { Entry, Ticks }
 import ./forecast
 import ./growing
 import ./households { Place }
 import ./replies
 import ./results
 import ./scenes {
-  as_shown, blank_entry, collector, coordinator, enrol_collector, garden_of, grower, kale_details,
-  letters_of, open_trial, type_in, unanswered,
+  as_shown, blank_entry, card_place, collector, coordinator, enrol_collector, garden_of, grower,
+  kale_details, letters_of, open_trial, plot, type_in, unanswered,
 }
 import ./seeds { Lot }
 import ./trials { Details }
+import ./paper
 
 // This fails if a user can see or change what's another's, or use what's only for staff. It finds
 // each export by itself. What the app is meant to share is listed here.
@@ -91,15 +93,27 @@ fn set_up_trial(name: Str) -> Customer {
   own_order = replier.send(Server.replies.mine(id)).answers[0].order
   replier.send(Server.replies.answer(id, :taste, unanswered(), a, b))
   replier.send(Server.replies.take_back(id, :taste, Seen.of(own_order)))
-  card = enrol_collector(owner, id, "{name} plot")
-  type_in(owner, id, card, Entry { ..blank_entry(), note: "{name} had goats" })
+  run_paper_household(name, owner, id)
   run_past_trial(name, owner, joiner)
   Customer { people: [owner, replier, planter, joiner] }
+}
+
+fn run_paper_household(name: Str, owner: TestClient, trial_id: Str) {
+  card = enrol_collector(owner, trial_id)
+  _ = owner.send(Server.paper.correct(trial_id, card, Edit.of(plot(), plot("{name} plot"))))
+  own = card_place(owner, trial_id, card).value.letters
+  ticks = Ticks { best: own[0], worst: own[1] }
+  entry = Entry { yield: ticks, taste: ticks, has_failed: false, note: "{name} had goats" }
+  type_in(owner, trial_id, card, entry)
 }
 
 // Sends the calls whose arguments the test can't work out for itself.
 fn run_past_trial(name: Str, owner: TestClient, gardener: TestClient) {
   id = open_trial(owner, [1, 1, 1])
+  spare = Lot { name: "{name} spare", packets: 0 }
+  letter = owner.send(Server.seeds.add(id, Lot { ..spare, packets: 1 }))
+  _ = owner.send(Server.seeds.change(id, letter, Edit.of(Lot { ..spare, packets: 1 }, spare)))
+  owner.send(Server.seeds.remove(id, letter, Seen.of(spare)))
   gardener.send(Server.growing.join(id, "Kibera"))
   gardener.send(Server.growing.leave(id, Seen.of(garden_of(gardener, id).varieties)))
   gardener.send(Server.growing.join(id, "Kibera"))
@@ -152,5 +166,78 @@ test "nobody else can use a coordinator's screens or buttons, even an admin" wit
         expect refusal.contains("That's only for this trial's coordinator.")
       }
     }
+  })
+}
+
+test "only its coordinator can enrol, correct, print or type in, or learn a paper household's details"
+    with scenarios, test_tabs {
+  set_time_limit(5m)
+  play(() => {
+    ((wanjiru, wanjiru_id), admin) = (invited("wanjiru", :coordinator), signed_in("admin"))
+    id = open_trial(wanjiru, [5, 5, 5])
+    (ann, otieno) = (collector("ann", id, wanjiru), coordinator("otieno"))
+    card = enrol_collector(wanjiru, id, "Zawadi")
+    (correcting, typing) = (
+      Server.paper.correct(id, card, Edit.of(plot("Zawadi"), plot("Zawadi"))),
+      Server.cards.save(id, card, Edit.of(blank_entry(), Entry { ..blank_entry(), note: "Goats" })),
+    )
+
+    // The server keeps the replies to these two, in case they're sent again.
+    (first_key, second_key) =
+      (wanjiru.with_header("idempotency-key", "1"), wanjiru.with_header("idempotency-key", "2"))
+    _ = (first_key.send(correcting), second_key.send(typing))
+    if each(false, true) { wanjiru.send(Server.trials.close(id, Seen.of(2), 0)) }
+    admin.send(Server.people.set_role(wanjiru_id, :gardener))
+    secrets = ["Zawadi", "345678", "Mathare", "Goats"]
+    for again in [first_key.post_call(correcting), second_key.post_call(typing)] {
+      expect again.status() == 409 and not secrets.any(secret => again.contains(secret))
+    }
+
+    for i, other in [anonymous(), ann, otieno, admin, wanjiru] {
+      refusals = [
+        other.post_call(Server.paper.enrol(id, plot())),
+        other.post_call(Server.paper.one(id, card)),
+        other.post_call(correcting),
+        other.post_call(Server.households.list(id)),
+        other.post_call(Server.cards.to_type_in(id, card)),
+        other.post_call(typing),
+        other.post_call(Server.cards.for_slips(id)),
+      ]
+      expect refusals.all(refusal => refusal.status() == if i == 0 { 401 } else { 403 })
+
+      tab = other.open_tab("/trials/{id}", browser: "browser{i}")
+      expect not tab.is_visible("Paper")
+      for screen in ["", "/1", "/type-in", "/type-in/1", "/cards", "/blank", "/slips"] {
+        tab.visit("/trials/{id}/paper{screen}")
+        expect tab.is_visible(
+          if i == 0 { "Sign in" } else { "That's only for this trial's coordinator." }
+        )
+        expect tab.count(css(".sheet")) == 0
+      }
+
+      tab.visit("/trials/{id}/results")
+      for secret in secrets {
+        expect not tab.received_text().contains(secret)
+          and not refusals.any(it => it.contains(secret))
+      }
+    }
+  })
+}
+
+test "a coordinator can't enter a card for a gardener who has an account" with scenarios {
+  play(() => {
+    wanjiru = coordinator()
+    id = open_trial(wanjiru, [5, 5, 5])
+    ann = collector("ann", id, wanjiru)
+    (a, b, _) = letters_of(ann, id)
+    entry = Edit.of(blank_entry(), Entry { ..blank_entry(), yield: Ticks { best: a, worst: b } })
+    expect wanjiru.send(Server.households.list(id))[0].card is none
+    for number in [-1, 0, 1] {
+      expect wanjiru.send(Server.cards.save(id, number, entry)) fails e and e.kind is :not_found
+    }
+
+    expect wanjiru.send(Server.replies.answer(id, :yield, unanswered(), a, b)) fails e
+      and e.kind is :forbidden
+    expect ann.send(Server.trials.one(id)).answers == 0
   })
 }

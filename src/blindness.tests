@@ -4,15 +4,17 @@ import calls { Edit, Seen }
 import server/scenarios { TestClient, anonymous }
 import server/two_worlds
 import ./account { joined, signed_in }
+import ./cards { Entry, Ticks }
 import ./growing
 import ./households { Place }
 import ./letters { Letter }
 import ./main { play }
+import ./paper { Enrolment }
 import ./people { invited }
 import ./replies
 import ./scenes {
-  as_shown, collector, coordinator, garden_of, grower, hand_over, kale_details, letters_of,
-  open_trial, unanswered,
+  as_shown, blank_entry, collector, coordinator, enrol_collector, garden_of, grower, hand_over,
+  kale_details, letters_of, open_trial, plot, type_in, unanswered,
 }
 import ./seeds { Lot }
 import ./trials
@@ -64,6 +66,9 @@ fn Cast.act_as_coordinator(self, person: TestClient) {
   _ = person.post_call(Server.households.hand_over(@id, place))
   _ = person.post_call(Server.households.undo_handover(@id, place))
   _ = person.post_call(Server.households.release(@id, place))
+  _ = person.post_call(Server.paper.enrol(@id, plot()))
+  _ = person.post_call(Server.paper.correct(@id, 1, Edit.of(plot(), plot())))
+  _ = person.post_call(Server.cards.save(@id, 1, Edit.of(blank_entry(), blank_entry())))
 
   trial = @wanjiru.send(Server.trials.one(@id))
   _ = person.post_call(Server.trials.delete(@id, Seen.of(as_shown(@wanjiru, @id))))
@@ -84,6 +89,9 @@ fn Cast.do_coordinators_chores(self) {
   @wanjiru.send(Server.households.hand_over(@id, Seen.of(place)))
   @wanjiru.send(Server.households.undo_handover(@id, Seen.of(Place { ..place, status: :growing })))
   @wanjiru.send(Server.households.release(@id, Seen.of(place)))
+  card = enrol_collector(@wanjiru, @id)
+  _ = @wanjiru.send(Server.paper.correct(@id, card, Edit.of(plot(), plot())))
+  type_in(@wanjiru, @id, card, blank_entry())
 }
 
 fn Cast.close(self, person: TestClient) {
@@ -164,6 +172,29 @@ test "only its coordinator can tell who else is growing, or where, even once a t
     cast.pry()
     if closes { cast.close(cast.admin) }
   })
+}
+
+test "only its coordinator can learn a paper household's details, or what's on its card" {
+  set_time_limit(10m)
+  two_worlds.run(play, worlds => {
+    cast = Cast()
+    Cast { id, wanjiru, .. } = cast
+    (card, (a, b, c)) = (enrol_collector(wanjiru, id), letters_of(cast.bo, id))
+    moved = Enrolment { name: "Zawadi", area: "Kawangware", phone: "0733 000111" }
+    one = Entry { ..blank_entry(), yield: Ticks { best: a, worst: b } }
+    other = Entry { ..blank_entry(), yield: Ticks { best: c, worst: a }, note: "Goats." }
+    _ = worlds.secretly_either(
+      owner: wanjiru,
+      outsiders: cast.outsiders,
+      () => wanjiru.post_call(Server.cards.save(id, card, Edit.of(blank_entry(), one))),
+      () => {
+        _ = wanjiru.send(Server.paper.correct(id, card, Edit.of(plot(), moved)))
+        wanjiru.post_call(Server.cards.save(id, card, Edit.of(blank_entry(), other)))
+      },
+    )
+
+    cast.pry()
+  }, except: reveals)
 }
 
 // Ann and Cy have the same three, and trade answers between the worlds, so the totals are the same.
