@@ -4,6 +4,7 @@ import calls { Edit, Seen }
 import tasks
 import server/scenarios { Reply }
 import ./account { joined, signed_in }
+import ./cards { Entry, Ticks }
 import ./growing
 import ./households
 import ./main { play }
@@ -11,7 +12,8 @@ import ./people { invited }
 import ./replies
 import ./results
 import ./scenes {
-  collector, coordinator, garden_of, grower, letters_of, open_trial, place_of, unanswered,
+  blank_entry, card_place, collector, coordinator, enrol_collector, garden_of, grower, letters_of,
+  open_trial, place_of, unanswered,
 }
 import ./seeds { Lot }
 import ./trials
@@ -182,6 +184,35 @@ test "an answer that races the close is in the first results that are revealed, 
       expect counted == 3
     } else {
       expect answering.contains("This trial has closed") and counted == 0
+    }
+  })
+}
+
+test "a card races another save of it, the undoing of its handover, or the close" {
+  play(() => {
+    wanjiru = coordinator()
+    id = open_trial(wanjiru, [1, 1, 1])
+    card = enrol_collector(wanjiru, id)
+    place = card_place(wanjiru, id, card)
+    ticks = Ticks { best: place.value.letters[0], worst: place.value.letters[1] }
+    answered = Edit.of(blank_entry(), Entry { ..blank_entry(), yield: ticks, taste: ticks })
+    failed = Edit.of(blank_entry(), Entry { ..blank_entry(), has_failed: true })
+    rival = each("save", "undo", "close")
+    (typing, other) = race(
+      () => wanjiru.post_call(Server.cards.save(id, card, answered)),
+      () => match rival {
+        "save" => wanjiru.post_call(Server.cards.save(id, card, failed))
+        "undo" => wanjiru.post_call(Server.households.undo_handover(id, place))
+        else => wanjiru.post_call(Server.trials.close(id, Seen.of(1), 0))
+      },
+    )
+
+    outcome =
+      (typing.status(), other.status(), wanjiru.send(Server.households.list(id))[0].progress)
+    match rival {
+      "save" => expect outcome is (200, 400, :answered) | (400, 200, :failed)
+      "undo" => expect outcome is (200, 400, :answered) | (400, 200, :to_collect)
+      else => expect outcome is (200, 200, :answered) | (400, 200, :growing)
     }
   })
 }

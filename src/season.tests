@@ -4,14 +4,16 @@
 import calls { Edit, Seen }
 import server/scenarios { Reply, TestClient }
 import ./account { joined }
+import ./cards { Entry, Ticks }
 import ./growing
 import ./households
 import ./letters { Letter }
 import ./main { play }
+import ./paper
 import ./ranking { Question }
 import ./replies
 import ./results { Coverage, Wins }
-import ./scenes { coordinator, garden_of, kale_details }
+import ./scenes { blank_entry, coordinator, garden_of, kale_details, plot }
 import ./seeds { Lot }
 import ./trials
 
@@ -22,12 +24,19 @@ type Gardener = ann | bo | cy | di
 data Home {
   gardener: Gardener,
   letters: List<Letter>,
+  card: Int?,  // if they were enrolled on paper, and don't use their account
   has_collected: Bool = false,
   has_failed: Bool = false,
   orders: Map<Question, List<Letter>> = Map(),  // Each has the best first.
 }
 
-data Plan { id: Text, piles: Map<Letter, Int>, homes: List<Home> = [], is_closed: Bool = false }
+data Plan {
+  id: Text,
+  piles: Map<Letter, Int>,
+  homes: List<Home> = [],
+  cards_given: Int = 0,
+  is_closed: Bool = false,
+}
 
 fn Plan.left(self, letter: Letter) -> Int {
   @piles[letter] - @homes.count(home => home.letters.has(letter))
@@ -76,6 +85,22 @@ type Event =
   | answer(Question, OfThree, OfThree)
   | take_back(Question)
 
+// A card as it came back. A question has a best and a worst, or was left blank.
+data Filled { yield: (OfThree, OfThree)?, taste: (OfThree, OfThree)?, has_failed: Bool }
+
+// A card replaces all that the home had said, or else none of it.
+fn Home.after_card(self, filled: Filled) -> Home? {
+  if not @has_collected { return none }
+  var next = Home { ..self, has_failed: filled.has_failed, orders: Map() }
+  for (question, ticked) in [(Question.yield, filled.yield), (Question.taste, filled.taste)] {
+    (best, worst) = ticked else continue
+    if best == worst or filled.has_failed { return none }
+    next.orders[question] = [best, 3 - best - worst, worst].map(i => @letters[i])
+  }
+
+  next
+}
+
 fn Home.allows(self, event: Event) -> Bool {
   match event {
     :leave | :release => not @has_collected
@@ -119,24 +144,37 @@ fn People.open_trial(self, wanted: [Letter]) -> Plan {
   Plan { id, piles: Map.of(wanted, letter => (letter, 2)) }
 }
 
-fn People.join(self, edit plan: Plan, gardener: Gardener) {
+fn People.join(self, edit plan: Plan, gardener: Gardener, is_on_paper: Bool) {
   (client, trios) = (@gardeners[Int(gardener)], plan.trios_in_stock())
   is_allowed = not plan.is_closed and not trios.is_empty()
-  expect was_taken(client.post_call(Server.growing.join(plan.id, "Kibera"))) == is_allowed
+  reply = if is_on_paper {
+    @wanjiru.post_call(Server.paper.enrol(plan.id, plot(gardener.name)))
+  } else {
+    client.post_call(Server.growing.join(plan.id, "Kibera"))
+  }
+
+  expect was_taken(reply) == is_allowed
   if not is_allowed { return }
 
-  letters = garden_of(client, plan.id).varieties.map(variety => variety.letter)
+  plan.cards_given += Int(is_on_paper)
+  card: Int? = if is_on_paper { plan.cards_given } else { none }
+  letters = if card is some(number) {
+    expect reply.body == "{number}"
+    @wanjiru.send(Server.paper.one(plan.id, number)).grower.place.letters
+  } else {
+    garden_of(client, plan.id).varieties.map(variety => variety.letter)
+  }
+
   expect trios.has(letters) and trios.all(other => plan.merit(other) <= plan.merit(letters))
-  plan.homes.push(Home { gardener, letters })
+  plan.homes.push(Home { gardener, letters, card })
 }
 
 fn People.send(self, id: Str, home: Home, event: Event) -> Reply {
   client = @gardeners[Int(home.gardener)]
-  own = Seen.of(garden_of(client, id).varieties)
   row = @wanjiru.send(Server.households.list(id)).first_where(it => it.name == home.gardener.name)
   place = Seen.of(row?.place else panic("they're listed"))
   match event {
-    :leave => client.post_call(Server.growing.leave(id, own))
+    :leave => client.post_call(Server.growing.leave(id, Seen.of(garden_of(client, id).varieties)))
     :release => @wanjiru.post_call(Server.households.release(id, place))
     :hand_over => @wanjiru.post_call(Server.households.hand_over(id, place))
     :undo_handover => @wanjiru.post_call(Server.households.undo_handover(id, place))
@@ -159,6 +197,29 @@ fn Home.seen(self, question: Question) -> Seen<List<Letter>> {
   Seen.of(@orders.get(question) else List<Letter>())
 }
 
+fn People.type_in(self, edit plan: Plan, at: Int, number: Int, filled: Filled) {
+  home = plan.homes[at]
+  saved = Question.all.map(question => {
+    Ticks { best: home.orders.get(question)?.first(), worst: home.orders.get(question)?.last() }
+  })
+
+  typed = [filled.yield, filled.taste].map(ticked => {
+    Ticks {
+      best: ticked.map(it => home.letters[it.0]),
+      worst: ticked.map(it => home.letters[it.1]),
+    }
+  })
+
+  edited = Edit.of(
+    Entry { ..blank_entry(), yield: saved[0], taste: saved[1], has_failed: home.has_failed },
+    Entry { ..blank_entry(), yield: typed[0], taste: typed[1], has_failed: filled.has_failed },
+  )
+  next = if plan.is_closed { none } else { home.after_card(filled) }
+  expect was_taken(@wanjiru.post_call(Server.cards.save(plan.id, number, edited)))
+    == (next is not none)
+  if next is some(changed) { plan.homes[at] = changed }
+}
+
 fn People.recount(self, edit plan: Plan, variety: Int, packets: Int) {
   seed = @wanjiru.send(Server.seeds.list(plan.id))[variety]
   recounted = Edit.of(seed.lot, Lot { ..seed.lot, packets })
@@ -179,10 +240,17 @@ fn People.compare(self, plan: Plan) {
   expect @wanjiru.send(Server.seeds.list(plan.id)).map(seed => seed.left)
     == listed.map(letter => plan.left(letter))
 
+  expect @wanjiru.send(Server.households.list(plan.id))
+      .map(it => (it.name, it.card else 0, it.place.letters))
+      .sorted()
+    == plan.homes.map(it => (Text(it.gardener.name), it.card else 0, it.letters)).sorted()
+
   pairs = listed.flat_map(one => listed.map(other => (one, other)))
   for found in @wanjiru.send(Server.results.survey(plan.id)).findings {
     question = found.question
     expect found.answers == plan.homes.count(home => home.orders.has(question))
+    expect found.from_paper
+      == plan.homes.count(home => home.orders.has(question) and home.card is not none)
     expect found.pairs == pairs.filter(it => it.0 < it.1).map(((one, other)) => {
       compared = plan.wins(question, one, other) + plan.wins(question, other, one)
       Coverage { one, other, compared, awaited: plan.grown_together(one, other) - compared }
@@ -208,21 +276,29 @@ fn People.compare(self, plan: Plan) {
 type OfFive = Int where 0 <= it < 5
 
 // A gardener who isn't in the trial tries to join, in place of the event. Without
-// `starts_with_handover`, few households would get as far as an answer.
+// `starts_with_handover`, few households would get as far as an answer. A paper household returns
+// its `card` in place of an event that takes an account.
 data Step {
   is_second_trial: Bool,
   gardener: Gardener,
   starts_with_handover: Bool,
   event: Event,
+  joins_on_paper: Bool,
+  card: Filled,
   recount: (OfFive, OfFive)?,
 }
 
 fn People.take_step(self, edit plan: Plan, step: Step) {
   if step.recount is some((variety, packets)) { @recount(edit plan, variety, packets) }
   at = plan.homes.find_where(home => home.gardener == step.gardener)
-    else return @join(edit plan, step.gardener)
+    else return @join(edit plan, step.gardener, step.joins_on_paper)
   if step.starts_with_handover { @try_event(edit plan, at, :hand_over) }
-  @try_event(edit plan, at, step.event)
+  if plan.homes[at].card is some(number)
+      and step.event is not :release | :hand_over | :undo_handover {
+    @type_in(edit plan, at, number, step.card)
+  } else {
+    @try_event(edit plan, at, step.event)
+  }
 }
 
 fn People.try_event(self, edit plan: Plan, at: Int, event: Event) {

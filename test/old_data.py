@@ -42,7 +42,11 @@ def carry_on(port):
     [bo] = (it for it in wanjiru.call("households/list", trial_id=trial) if it["name"] != "Ann")
     assert bo["name"] == bo["area"] == SOFT_HYPHEN, bo
     wanjiru.call("households/hand_over", trial_id=trial, seen=bo["place"])
-    wanjiru.call("trials/close", id=trial, seen_households=2, seen_answers=2)
+    assert (bo.get("card"), [found["from_paper"] for found in findings]) == (None, [0, 0]), bo
+
+    plot = dict(name="Plot 7", area="Mathare", phone="")
+    assert wanjiru.call("paper/enrol", trial_id=trial, details=plot) == 1
+    wanjiru.call("trials/close", id=trial, seen_households=3, seen_answers=2)
 
 
 with tempfile.TemporaryDirectory() as folder:

@@ -1,7 +1,7 @@
 #!/usr/bin/env python3
 """Starts the built server with a trial of 26 varieties, and has more gardeners than it has seed
-for sign up at the same moment, while its coordinator watches. Unlike a scene, this runs on several
-real cores, and in real time."""
+for sign up at the same moment, while its coordinator watches or enrols others.
+Unlike a scene, this runs on several real cores, and in real time."""
 import collections
 import concurrent.futures
 import datetime
@@ -76,6 +76,24 @@ def rush(port, log_path):
     gardens = filter(None, (it.call("growing/mine", trial_id=trial) for it in gardeners))
     held = collections.Counter(it["letter"] for garden in gardens for it in garden["varieties"])
     assert sorted(held.values()) == [1] + [2] * 25, held
+    rush_on_paper(admin, gardeners)
+
+
+def rush_on_paper(admin, gardeners):
+    trial = open_trial(admin, PACKETS)
+    plot = dict(name="Plot 7", area="K", phone="")
+    with concurrent.futures.ThreadPoolExecutor(2 * GARDENERS) as pool:
+        sent = [
+            (pool.submit(admin.post, "paper/enrol", trial_id=trial, details=plot),
+             pool.submit(gardener.post, "growing/join", trial_id=trial, area="K"))
+            for gardener in gardeners
+        ]
+
+    cards = sorted(body for status, body in (it.result() for it, _ in sent) if status == 200)
+    assert cards == list(range(1, len(cards) + 1)), cards
+    assert len(cards) + sum(it.result()[0] == 200 for _, it in sent) == 17, cards
+    listed = admin.call("households/list", trial_id=trial)
+    assert len(listed) == 17 and sorted(it["card"] for it in listed if "card" in it) == cards, listed
 
 
 with tempfile.TemporaryDirectory() as folder, server_in(folder) as port:
