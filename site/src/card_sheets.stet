@@ -70,7 +70,9 @@ view PrintedCard(details: Details, grower: Grower?) {
     <div class="asked">
       for question in Question.all { <TickBoxes question={question} choices={@choices}/> }
     </div>
-    <p class="failed"><span class="box"></span>"My crop failed, so I've left both questions blank."</p>
+    <p class="failed">
+      <span class="box"></span>"My crop failed, so I've left both questions blank."
+    </p>
     <p class="note">"A note for the coordinator"</p>
     <p>{wording.answers_warning}</p>
   </article>

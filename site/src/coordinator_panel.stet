@@ -73,7 +73,9 @@ view Turnout(trial: Summary) {
           <li>
             <div>
               <p class="typed">{grower.note}</p>
-              <small>"{wording.household(grower)}, {grower.area} · {grower.place.letters.join(" ")}"</small>
+              <small>
+                "{wording.household(grower)}, {grower.area} · {grower.place.letters.join(" ")}"
+              </small>
             </div>
           </li>
         }

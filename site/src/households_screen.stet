@@ -42,11 +42,14 @@ view HouseholdsScreen(id: Text, edit paper: Bool = false) at "/trials/{id}/house
     data_table.column("phone", "Phone", cell_class: "wrap"),
     data_table.actions_column("Actions", width: 210),
   ]
-  live table =
-    data_table.table(@shown, it => it.place.gardener_id, @columns, default_sort: "name")
+  live table = data_table.table(@shown, it => it.place.gardener_id, @columns, default_sort: "name")
 
   <TrialHeader trial={@trial}/>
-  <DataTable table={@table} label="Who is growing what" empty={if @paper { "Nobody is on paper." } else { "Nobody has joined yet." }}>
+  <DataTable
+    table={@table}
+    label="Who is growing what"
+    empty={if @paper { "Nobody is on paper." } else { "Nobody has joined yet." }}
+  >
     view filters() {
       <label><input type="checkbox" checked={edit @paper}/>"Only paper households"</label>
     }

@@ -94,7 +94,9 @@ view PaperHouseholdScreen(id: Text, number: Int) at "/trials/{id}/paper/{number}
         <div class="row handover"><HandoverButton trial_id={id} grower={@grower}/></div>
       }
       <div class="row">
-        if @is_open { <PrintLink href="/trials/{id}/paper/cards?number={number}" label="Their card"/> }
+        if @is_open {
+          <PrintLink href="/trials/{id}/paper/cards?number={number}" label="Their card"/>
+        }
         if @grower.progress is not :to_collect {
           if @is_open {
             <a class="button" href="/trials/{id}/paper/type-in/{number}">"Type in this card"</a>
@@ -107,7 +109,9 @@ view PaperHouseholdScreen(id: Text, number: Int) at "/trials/{id}/paper/{number}
         }
       </div>
     </div>
-    if @is_open { <CorrectionForm trial_id={id} number={number} details={@enrolled.details}/> }
+    if @is_open {
+      <CorrectionForm trial_id={id} number={number} details={@enrolled.details}/>
+    }
   </div>
 }
 

@@ -2,7 +2,6 @@
 import calls
 import icons { Icon }
 import ../../src/letters { Letter }
-import ../../src/ranking { Question }
 import ../../src/replies { Answer }
 import ./letter_views { LetterTag }
 import ./wording

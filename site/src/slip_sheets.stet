@@ -22,7 +22,9 @@ view SlipsScreen(id: Text, number: Int? = none) at "/trials/{id}/paper/slips" in
   if @wanted.is_empty() {
     <p class="empty">"Only a paper household that collected its packets gets a slip."</p>
   }
-  for card in @wanted { <Slip title={@trial.details.title} survey={@survey} card={card}/> }
+  for card in @wanted {
+    <Slip title={@trial.details.title} survey={@survey} card={card}/>
+  }
 }
 
 view Slip(title: Str, survey: Survey, card: Card) {
@@ -63,8 +65,8 @@ fn place_of(letter: Letter, findings: Findings) -> Text {
 }
 
 fn own_answer(question: Question, ticks: Ticks, survey: Survey) -> Text {
-  (some(best), some(worst)) = (ticks.best, ticks.worst)
-    else return "You didn't answer for {question.name}."
+  (some(best), some(worst)) =
+    (ticks.best, ticks.worst) else return "You didn't answer for {question.name}."
   "For {question.name}, you chose {named(best, survey)} as best and {named(worst, survey)} as worst."
 }
 

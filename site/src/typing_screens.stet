@@ -31,7 +31,14 @@ view NumberScreen(id: Text) at "/trials/{id}/paper/type-in" in Shell {
     <p>"{@trial.details.title} · {@owing.with_noun("card", "cards")} still owing an answer"</p>
   </hgroup>
   <form class="card" data-never-store="" on.submit={await open_card(form)}>
-    <Field label="Card number" name="number" inputmode="numeric" autocomplete="off" autofocus required/>
+    <Field
+      label="Card number"
+      name="number"
+      inputmode="numeric"
+      autocomplete="off"
+      autofocus
+      required
+    />
     <footer>
       <button type="button" on.click={router.push("/trials/{id}/paper")}>"Done"</button>
       <button class="primary">"Open card"</button>
@@ -66,7 +73,9 @@ view CardScreen(id: Text, number: Int) at "/trials/{id}/paper/type-in/{number}" 
     <label><input type="checkbox" checked={edit @draft.has_failed}/>"The crop failed"</label>
     <div><label>"Note" <textarea rows="2" value={edit @draft.note}/></label></div>
     <footer>
-      <button type="button" on.click={router.replace("/trials/{id}/paper/type-in")}>"Cancel"</button>
+      <button type="button" on.click={router.replace("/trials/{id}/paper/type-in")}>
+        "Cancel"
+      </button>
       <button class="primary">"Save card"</button>
     </footer>
   </form>
