@@ -174,6 +174,7 @@ pub fn paper_household(db: State, caller: Caller, trial_id: Str, number: Int) ->
     caller.is_in_charge(db, trial_id)
       and db.households.row((trial_id, result.0)) == result.1
       and result.1.card == number
+      and db.cards.row((trial_id, number)) == result.0
   }
 
   _ = own_trial(db, caller, trial_id)

@@ -25,6 +25,8 @@ export query to_type_in(user: User, db: State, trial_id: Text, number: Int) -> C
 
 // The card of each paper household that collected, in order, once the trial has closed.
 export query for_slips(user: User, db: State, trial_id: Text) -> List<Card> {
+  claim if succeeds { db.trials.row(trial_id)?.stage == :closed }
+
   caller = access.reader(user)
   if access.own_trial(db, caller, trial_id).stage is not :closed {
     fail calls.invalid("There are no slips until the trial closes.")
@@ -72,18 +74,50 @@ export mutation save(
   number: Int,
   edited: Edit<Entry>,
 ) -> Entry {
+  // What's saved for this card is now just what the form sent, whatever was there before.
+  claim if succeeds {
+    db.cards.row((trial_id, number)) is some(id)
+      and are_saved(result.yield, db.answers.row((trial_id, id, Question.yield.name)))
+      and are_saved(result.taste, db.answers.row((trial_id, id, Question.taste.name)))
+      and (db.households.row((trial_id, id))?.status == :failed) == result.has_failed
+      and identical(db.notes.row((trial_id, id)), some(Private(id, result.note)))
+  }
+
+  claim every was: Entry {
+    if succeeds and edited.over(was) returns sent { result == sent }
+  }
+
+  // No other household's answer changes.
+  claim every key: state.AnswerKey {
+    identical(db.answers.row(key), (old db).answers.row(key))
+      or (key.0 == trial_id and db.cards.row((trial_id, number)) == key.1)
+  }
+
+  // No answer is left beside a failed crop, or with a letter that the household didn't grow.
+  claim every key: state.AnswerKey {
+    if succeeds and db.answers.row(key) is some(stored) {
+      identical(some(stored), (old db).answers.row(key))
+        or (stored.owner == key.1
+          and state.unsealed(stored) is some(ranked)
+          and db.households.row((key.0, key.1)) is some(its)
+          and its.status == :growing
+          and ranked.ranks(its.trio))
+    }
+  }
+
   caller = access.writer(tx)
   (id, household) = access.paper_household_to_change(db, caller, trial_id, number)
   check_collected(household, number)
   entry = edited.over(entry_of(db, caller, trial_id, id, household))
   for_yield = answer_from(entry.yield, household.trio, :yield)
   for_taste = answer_from(entry.taste, household.trio, :taste)
-  if entry.has_failed and (for_yield is not none or for_taste is not none) {
+  replace_answer(edit db, (trial_id, id, Question.yield.name), for_yield)
+  replace_answer(edit db, (trial_id, id, Question.taste.name), for_taste)
+  if entry.has_failed and db.answer_count(trial_id, id) > 0 {
     fail calls.invalid("A crop that failed can't be judged, so leave both questions blank.")
   }
 
-  replace_answer(edit db, (trial_id, id, Question.yield.name), for_yield)
-  replace_answer(edit db, (trial_id, id, Question.taste.name), for_taste)
+  prove if entry.has_failed { for_yield is none and for_taste is none }
   status: state.Status = if entry.has_failed { :failed } else { :growing }
   db.households.put((trial_id, id), Household { ..household, status })
   db.notes.put((trial_id, id), Private(id, entry.note))
@@ -92,6 +126,14 @@ export mutation save(
 
 // Returns none if the question was left blank.
 fn answer_from(ticks: Ticks, trio: Trio, question: Question) -> Ranking? {
+  claim if succeeds {
+    if result is some(ranked) {
+      ranked.ranks(trio) and ticks.best == ranked.best and ticks.worst == ranked.worst
+    } else {
+      ticks.best is none and ticks.worst is none
+    }
+  }
+
   if ticks.best is none and ticks.worst is none { return none }
   (some(best), some(worst)) = (ticks.best, ticks.worst)
     else fail calls.invalid("For {question.name}, tick both a best and a worst, or neither.")
@@ -110,4 +152,9 @@ fn replace_answer(edit db: State, key: state.AnswerKey, answer: Ranking?) {
   } else {
     db.answers.remove(key)
   }
+}
+
+spec fn are_saved(ticks: Ticks, row: Private<Ranking>?) -> Bool {
+  stored = row else return ticks.best is none and ticks.worst is none
+  state.unsealed(stored) is some(saved) and ticks.best == saved.best and ticks.worst == saved.worst
 }

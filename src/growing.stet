@@ -85,6 +85,12 @@ pub fn check_takes_sign_ups(trial: Trial, tx: Tx) {
 
 // Every household gets its three here, whether it signs up or is enrolled on paper.
 pub fn give_place(edit db: State, trial_id: Str, id: Str, area: ShortText, card: Int?) {
+  claim if succeeds {
+    db.households.row((trial_id, id)) is some(saved)
+      and is_in_stock(old db, trial_id, saved.trio)
+      and is_rarest(old db, trial_id, saved.trio)
+  }
+
   spec before = supply_of(old db, trial_id)
   claim if succeeds and supply_of(db, trial_id) returns after {
     after.places() == before.places() - 1 and after.left.sum() == before.left.sum() - 3
@@ -191,7 +197,7 @@ spec fn is_welcome(db: State, trial_id: Str, tx: Tx, area: Str) -> Bool {
     and visible.can_be_seen(area)
 }
 
-spec fn is_rarest(db: State, trial_id: Str, trio: Trio) -> Bool {
+pub spec fn is_rarest(db: State, trial_id: Str, trio: Trio) -> Bool {
   every other: Trio {
     if is_in_stock(db, trial_id, other) {
       drawbacks(db, trial_id, trio) <= drawbacks(db, trial_id, other)
@@ -199,7 +205,7 @@ spec fn is_rarest(db: State, trial_id: Str, trio: Trio) -> Bool {
   }
 }
 
-spec fn is_in_stock(db: State, trial_id: Str, trio: Trio) -> Bool {
+pub spec fn is_in_stock(db: State, trial_id: Str, trio: Trio) -> Bool {
   spare(db, trial_id, trio.first) > 0
     and spare(db, trial_id, trio.second) > 0
     and spare(db, trial_id, trio.third) > 0

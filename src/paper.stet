@@ -3,8 +3,10 @@ import calls { Edit }
 import server/backend { Tx, User }
 import server/private_rows { Private }
 import ./access { Caller }
+import ./calendar
 import ./growing
 import ./households { Grower }
+import ./roles { Role }
 import ./state { Contact, Household, PhoneNumber, ShortText, State, UserName }
 import ./visible
 
@@ -13,6 +15,26 @@ pub data Enrolment { name: UserName, area: ShortText, phone: PhoneNumber }
 // Returns the number of its card. Names may repeat, so it's the page's idempotency key that tells a
 // request which was sent again from a second household.
 export mutation enrol(edit db: State, edit tx: Tx, trial_id: Text, details: Enrolment) -> Int {
+  // The coordinator is told a number that's new, of a household that got what a sign-up would.
+  claim if succeeds {
+    (old db).cards.row((trial_id, result)) is none
+      and db.cards.row((trial_id, result)) is some(id)
+      and db.households.row((trial_id, id)) is some(saved)
+      and saved.card == result
+      and saved.area == details.area
+      and identical(db.contacts.row((trial_id, id)), some(contact_for(trial_id, details)))
+      and growing.is_in_stock(old db, trial_id, saved.trio)
+      and growing.is_rarest(old db, trial_id, saved.trio)
+  }
+
+  // It takes one of the places that forecast.stet counts, and is only refused one if none is left.
+  spec before = growing.supply_of(old db, trial_id)
+  claim if succeeds and growing.supply_of(db, trial_id) returns after {
+    after.places() == before.places() - 1 and after.left.sum() == before.left.sum() - 3
+  }
+
+  claim if fails and may_enrol(old db, trial_id, old tx, details) { before.places() == 0 }
+
   trial = access.own_trial(db, access.writer(tx), trial_id)
   check_text(details)
   if trial.stage is :draft { fail calls.invalid("This trial hasn't opened yet.") }
@@ -20,12 +42,15 @@ export mutation enrol(edit db: State, edit tx: Tx, trial_id: Text, details: Enro
 
   (id, number) = (tx.new_id(), db.cards.count_under(trial_id) + 1)
   growing.give_place(edit db, trial_id, id, details.area, card: number)
+  prove identical(db.contacts, (old db).contacts)
   db.cards.insert((trial_id, number), id)
   db.contacts.insert((trial_id, id), contact_for(trial_id, details))
   number
 }
 
 fn check_text(details: Enrolment) {
+  claim succeeds == (visible.can_be_seen(details.name) and visible.can_be_seen(details.area))
+
   visible.check_user_name(details.name)
   visible.check_filled_in(details.area, "area")
 }
@@ -70,4 +95,16 @@ export mutation correct(
   db.households.put((trial_id, id), Household { ..household, area: details.area })
   db.contacts.put((trial_id, id), contact_for(trial_id, details))
   details
+}
+
+spec fn may_enrol(db: State, trial_id: Str, tx: Tx, details: Enrolment) -> Bool {
+  trial = db.trials.row(trial_id) else return false
+  account = tx.members.get(tx.user_id) else return false
+  trial.stage == :running
+    and calendar.today(tx.now) <= trial.details.join_by
+    and trial.coordinator_id == tx.user_id
+    and min(tx.role, account.role) >= Role.coordinator.rank()
+    and not account.disabled
+    and visible.can_be_seen(details.name)
+    and visible.can_be_seen(details.area)
 }

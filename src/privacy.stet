@@ -1,23 +1,39 @@
-// Proves that no query's reply or refusal depends on a variety name or a note that's hidden from
-// its caller. Nothing calls this code. blindness.tests covers the mutations and the other secrets.
+// Proves that no query's reply or refusal depends on a variety name, a note or a paper household's
+// contact that's hidden from its caller. Nothing calls this code. blindness.tests covers the
+// mutations and the other secrets.
 import calls { CallError }
 import error
 import server/backend { Now, User }
 import server/members { Members }
 import server/private_rows { Private }
+import ./cards { Card }
 import ./forecast { Forecast }
 import ./growing { Garden }
 import ./households { Grower }
 import ./letters { Letter }
+import ./paper { Enrolled }
 import ./replies { Reply }
 import ./results { Survey }
+import ./roles { Role }
 import ./seeds { Seed }
-import ./state { Details, LongText, ShortText, State }
+import ./state { Contact, Details, LongText, ShortText, State }
 import ./trials { Summary }
 
 // Every query that reads a trial's rows. Add a case for each new one. trials.list and trials.one
 // use a port, so they claim to end exactly as the functions that stand for them here do.
-pub type Query = trials | trial | details | seeds | forecast | households | garden | reply | survey
+pub type Query =
+  | trials
+  | trial
+  | details
+  | seeds
+  | forecast
+  | households
+  | garden
+  | reply
+  | survey
+  | paper
+  | card
+  | slips
 
 type Outcome =
   | trials(List<Summary>)
@@ -29,10 +45,13 @@ type Outcome =
   | garden(Garden?)
   | reply(Reply)
   | survey(Survey)
+  | paper(Enrolled)
+  | card(Card)
+  | slips(List<Card>)
   | refused(CallError)
   | broke(error.Error)
 
-pub data Request { query: Query, trial_id: Text, now: Now, accounts: Members }
+pub data Request { query: Query, trial_id: Text, number: Int, now: Now, accounts: Members }
 
 fn outcome_of(user: User, db: State, request: Request) -> Outcome {
   reply_to(user, db, request) catch refusal {
@@ -44,7 +63,7 @@ fn outcome_of(user: User, db: State, request: Request) -> Outcome {
 }
 
 fn reply_to(user: User, db: State, request: Request) -> Outcome {
-  Request { query, trial_id, now, accounts } = request
+  Request { query, trial_id, number, now, accounts } = request
   match query {
     :trials => :trials(trials.summaries(user, db, accounts, now))
     :trial => :trial(trials.summary(user, db, accounts, now, trial_id))
@@ -55,7 +74,15 @@ fn reply_to(user: User, db: State, request: Request) -> Outcome {
     :garden => :garden(growing.mine(user, db, trial_id))
     :reply => :reply(replies.mine(user, db, trial_id))
     :survey => :survey(results.survey(user, db, trial_id))
+    :paper => :paper(paper.one(user, db, trial_id, number))
+    :card => :card(cards.to_type_in(user, db, trial_id, number))
+    :slips => :slips(cards.for_slips(user, db, trial_id))
   }
+}
+
+// This doesn't ask access.stet, or a mistake there would change the rule along with the code.
+fn is_in_charge(user: User, db: State, trial_id: Str) -> Bool {
+  db.trials.get(trial_id)?.coordinator_id == user.id and user.role >= Role.coordinator.rank()
 }
 
 pub fn hidden_name_changes_no_reply(
@@ -67,11 +94,12 @@ pub fn hidden_name_changes_no_reply(
 ) -> ProofOnly<Bool> fails nothing {
   claim result
 
-  // This doesn't ask access.stet, or a mistake there would change the rule along with the code.
-  if db.trials.get(key.0) is some(trial)
-      and (trial.stage is :closed or trial.coordinator_id == user.id) {
-    return proof_only(true)
-  }
+  may_know = db.trials.get(key.0)?.stage == :closed or is_in_charge(user, db, key.0)
+
+  // Cards are printed from the first three of these and typed in from the last, so they never have
+  // one.
+  is_for_cards = request.query is :trial | :details | :households | :card
+  if may_know and not is_for_cards { return proof_only(true) }
 
   before = outcome_of(user, db, request)
   db.variety_names.put(key, Private(key.0, other_name))
@@ -88,10 +116,27 @@ pub fn hidden_note_changes_no_reply(
 ) -> ProofOnly<Bool> fails nothing {
   claim result
 
-  if key.1 == user.id or db.trials.get(key.0)?.coordinator_id == user.id { return proof_only(true) }
+  if key.1 == user.id or is_in_charge(user, db, key.0) { return proof_only(true) }
 
   before = outcome_of(user, db, request)
   db.notes.put(key, Private(key.1, other_note))
+  after = outcome_of(user, db, request)
+  proof_only(identical(before, after))
+}
+
+pub fn hidden_contact_changes_no_reply(
+  user: User,
+  edit db: State,
+  request: Request,
+  key: (Text, Text),
+  other_contact: Contact,
+) -> ProofOnly<Bool> fails nothing {
+  claim result
+
+  if is_in_charge(user, db, key.0) { return proof_only(true) }
+
+  before = outcome_of(user, db, request)
+  db.contacts.put(key, Private(key.0, other_contact))
   after = outcome_of(user, db, request)
   proof_only(identical(before, after))
 }
