@@ -107,8 +107,8 @@ fieldset[name=code] { display: contents }
 .trial-nav {
   display: flex;
   margin-top: 1rem;
-  gap: 1.5rem;
-  overflow-x: auto;
+  flex-wrap: wrap;
+  gap: 0 1.5rem;
   box-shadow: inset 0 -1px var(--border);
 }
 .trial-nav a {
@@ -117,6 +117,9 @@ fieldset[name=code] { display: contents }
   color: var(--muted-foreground);
   font-weight: 600;
   text-decoration: none;
+}
+@media (max-width: 28rem) {
+  .trial-nav:has(> :nth-child(5)) { gap: 0 0.7rem; font-size: 0.875rem }
 }
 .trial-nav a:hover { color: var(--foreground) }
 .trial-nav a[aria-current] { border-color: var(--primary-text); color: var(--primary-text) }
@@ -358,7 +361,7 @@ form.entry { max-width: 50rem }
 .sheet h2 { font-size: 15pt }
 .sheet h3 { margin: 0; font-size: 14pt }
 .printed-card + .printed-card { break-before: page }
-.holder { display: grid; grid-template-columns: minmax(0, 2.4fr) 1fr 1.3fr; gap: 5mm }
+.holder { display: grid; grid-template-columns: minmax(0, 2.4fr) 1fr minmax(max-content, 1.3fr); gap: 5mm }
 .holder > div { display: grid; grid-template-rows: auto 1fr }
 .holder dt { font-size: 10pt }
 .holder dd { align-content: end; min-height: 10mm; margin: 0; border-bottom: 1px solid; font-weight: 700 }

@@ -213,6 +213,7 @@ test "the overview's four figures are in one row or two even ones, at any width"
       tab.resize(width, 800)
       [a, b, c, d] = tab.bounding_boxes(css(".stats dd")).map(box => box.y) else panic("four")
       expect a == b and c == d
+      expect not tab.overflows_horizontally(css(".trial-nav"))
     }
   })
 }
