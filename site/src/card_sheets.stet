@@ -3,6 +3,7 @@ import icons { Icon }
 import ../../src/households { Grower }
 import ../../src/ranking { Question }
 import ../../src/trials { Details }
+import ./households_screen { owes_answer }
 import ./layout { Shell }
 import ./wording
 
@@ -25,7 +26,7 @@ view CardsScreen(id: Text, number: Int? = none) at "/trials/{id}/paper/cards" in
 
 fn is_wanted(grower: Grower, number: Int?) -> Bool {
   if grower.card is none { return false }
-  if number is none { wording.owes_answer(grower.progress) } else { grower.card == number }
+  if number is none { owes_answer(grower.progress) } else { grower.card == number }
 }
 
 view BlankCardScreen(id: Text) at "/trials/{id}/paper/blank" in Shell {

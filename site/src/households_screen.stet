@@ -24,6 +24,8 @@ table tone_of(progress: Progress) -> Literal {
   else        => ""
 }
 
+pub fn owes_answer(progress: Progress) -> Bool { progress is not :answered | :failed }
+
 pub view ProgressBadge(progress: Progress) {
   <span class="badge {tone_of(progress)}">{label_of(progress)}</span>
 }

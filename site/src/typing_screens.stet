@@ -8,6 +8,7 @@ import ../../src/households
 import ../../src/letters { Letter }
 import ../../src/ranking { Question }
 import ../../src/trials
+import ./households_screen { owes_answer }
 import ./layout { Field, Shell }
 import ./letter_views { LetterTag }
 import ./wording
@@ -17,7 +18,7 @@ type CardNumber = Int where it >= 1, "Enter the number that's on the card."
 view NumberScreen(id: Text) at "/trials/{id}/paper/type-in" in Shell {
   live trial = await Server.trials.one(id)
   live growers = await Server.households.list(id)
-  live owing = @growers.count(it => it.card is not none and wording.owes_answer(it.progress))
+  live owing = @growers.count(it => it.card is not none and owes_answer(it.progress))
 
   // Asking first puts a refusal beside the number, where it can be retyped.
   fn open_card(number: CardNumber) {

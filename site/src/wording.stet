@@ -1,6 +1,6 @@
 // Phrases that several screens use.
 import time
-import ../../src/households { Grower, Progress }
+import ../../src/households { Grower }
 import ../../src/ranking { Question }
 
 pub table title(question: Question) -> Str {
@@ -28,8 +28,6 @@ pub fn day(date: time.Date) -> Text { "{date.day} {months[date.month - 1]} {date
 pub fn household(grower: Grower) -> Text {
   if grower.card is some(number) { "{grower.name} (card {number})" } else { grower.name }
 }
-
-pub fn owes_answer(progress: Progress) -> Bool { progress is not :answered | :failed }
 
 pub fn ordinal(place: Int) -> Text { "{place}{suffix(place % 100 / 10, place % 10)}" }
 
