@@ -93,7 +93,7 @@ export mutation save(
       or (key.0 == trial_id and db.cards.row((trial_id, number)) == key.1)
   }
 
-  // No answer is left beside a failed crop, or with a letter that the household didn't grow.
+  // An answer that it saves is for a crop that's growing, and ranks that household's own three.
   claim every key: state.AnswerKey {
     if succeeds and db.answers.row(key) is some(stored) {
       identical(some(stored), (old db).answers.row(key))
@@ -118,6 +118,8 @@ export mutation save(
   }
 
   prove if entry.has_failed { for_yield is none and for_taste is none }
+  prove if for_yield is some(ranked) { ranked.ranks(household.trio) }
+  prove if for_taste is some(ranked) { ranked.ranks(household.trio) }
   status: state.Status = if entry.has_failed { :failed } else { :growing }
   db.households.put((trial_id, id), Household { ..household, status })
   db.notes.put((trial_id, id), Private(id, entry.note))

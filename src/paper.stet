@@ -22,7 +22,10 @@ export mutation enrol(edit db: State, edit tx: Tx, trial_id: Text, details: Enro
       and db.households.row((trial_id, id)) is some(saved)
       and saved.card == result
       and saved.area == details.area
-      and identical(db.contacts.row((trial_id, id)), some(contact_for(trial_id, details)))
+      and identical(
+        db.contacts.row((trial_id, id)),
+        some(Private(trial_id, Contact { name: details.name, phone: details.phone })),
+      )
       and growing.is_in_stock(old db, trial_id, saved.trio)
       and growing.is_rarest(old db, trial_id, saved.trio)
   }
