@@ -116,6 +116,8 @@ There are none.
   number is any text of up to 30 characters, or none. Those and its neighbourhood can be corrected
   until the close.
 - Nothing checks whether someone who is enrolled on paper also has an account, or another card.
+- An enrolment that's sent again is recognised for a day. One that's typed in afresh, as after a
+  reload, is a second household, which can be released.
 - Releasing a paper household deletes its name, phone number and note. If it comes back, it gets a
   new card.
 - A household still owes an answer until it has answered both questions or its crop has failed, even
@@ -129,6 +131,7 @@ There are none.
   passed.
 - A coordinator can see who is disabled. They can delete a gardener's invitation that hasn't been
   accepted, even a disabled one, which frees its address.
-- An account can save 5,000 times in a day, and then has to wait.
+- An account can save 5,000 times in a day, and then has to wait. A coordinator's saves for paper
+  households count as their own.
 - A sheet of labels has at most 100 of each letter.
 - A coordinator who loses the role can no longer run their trials, and still can't join them.

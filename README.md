@@ -4,13 +4,17 @@ A survey for Nairobi's sack gardeners, which compares many vegetable varieties b
 
 A coordinator lists their seed, prints letter labels and opens a trial. Each gardener who joins is assigned the three varieties that have least often been grown together, collects them from the coordinator, and after harvest names the best and the worst for yield and for taste. The app turns those into head-to-head records and standings, and shows which pairs still have no comparison. Closing the trial reveals the names. [NOTES.md](NOTES.md) has the rules.
 
+A household with no email address or smartphone can take part on paper. Under a trial's Paper link, its coordinator enrols the household, prints its card, types in what comes back, and after the close prints a slip with the results.
+
+**Paper answers rest on the coordinator's word.** The coordinator knows the names behind the letters, and nothing checks that a paper household exists, or that what's typed is what it ticked. So the results say how many of each question's answers came from paper.
+
 ## Starting it
 
     ADMIN_EMAIL=you@example.com ADMIN_PASSWORD=… stet run --watch
 
 Open http://127.0.0.1:8081 and sign in as that admin, who can start a trial, or make someone a coordinator under People. Anyone can create a gardener's account with a mailed code, which `stet run` prints. Coordinators can see everyone's email address, and invite gardeners. Only admins can disable or enable an account, and they can demote or disable each other.
 
-To check a change, run `stet prove --thorough` and `stet test --thorough --scripts`. Those need Node 22.15 or later, and the scripts need Python 3 and Chromium. After changing a saved type, run `stet accept`.
+To check a change, run `stet prove --thorough` and `stet test --thorough --scripts`. Those need Node 22.15 or later, and the scripts need Python 3 and Chromium. After changing a saved type, run `stet accept`. A release from before paper households can't open this one's data, so back up before you upgrade.
 
 ## What's proved
 
@@ -18,31 +22,36 @@ Of every mutation (src/rules.stet). None may skip these proofs, and each change 
 
 - No more packets of a variety are given out than exist. A household's three never change while it has its place, and don't go back in stock while they're marked as collected.
 - Only its coordinator marks a household's packets as collected, and a household that isn't so marked has no answer and no failed crop.
-- Only its coordinator undoes a handover, and not while the household has an answer or a failed crop. Only the household says that its crop failed, once it has collected, or takes that back.
+- Only its coordinator undoes a handover, and not while the household has an answer or a failed crop. Only a household with an account says that its own crop failed, once it has collected, or takes that back.
 - Gardeners sign only themselves up, by the last day, and never for their own trial. Working out which day it is in Nairobi is only tested.
+- Only its trial's coordinator, while they have the role, enrols a paper household, by the last day. Only they change its details, answers, note or failed crop. A household that signed itself up never becomes a paper one, so nobody else can reply for it.
+- Within a trial, card numbers go up from 1 with no gap. Each only ever means one household and its three letters, even after a release. A paper household's name and phone number go when it does.
 - Nobody gets a place in a trial while its coordinator is disabled or lacks the role.
-- A saved answer is for yield or for taste, and ranks its household's own three. Only that gardener can change it, or write their note. A note goes when its household does.
+- A saved answer is for yield or for taste, and ranks its household's own three. If the household has an account, only that gardener can change it, or write their note. A note goes when its household does.
 - A variety has both a name and a count of packets.
 - No name, neighbourhood, title, crop or pickup place is newly saved with only spacing and invisible characters. Which characters count as those is only tested (src/visible.stet).
-- Only its coordinator changes a trial's details or seed, though an admin may close it. It never passes to another coordinator. Once it's closed, its details, seed, households, answers and notes never change.
+- Only its coordinator changes a trial's details or seed, though an admin may close it. It never passes to another coordinator. Once it's closed, its details, seed, households, cards, answers and notes never change.
 
 Of the calls that do the work, whenever they end without a panic:
 
 - A sign-up gets the rarest trio in stock, going by that trial's saved households whose crop hasn't failed. Nobody who may join is turned away while a trio is left (src/growing.stet). The choice is made one household at a time, so it may not be the best plan for the whole season.
-- The coordinator's figure, up to 200, is exactly how many more households get seed if only sign-ups follow, and its leftover packets are those that will remain. "More than 200" is given only when that's true (src/forecast.stet).
+- An enrolment gets the rarest trio in stock too, with the details that were given, and the coordinator is told its card's number. A coordinator who may enrol isn't refused while there's a place (src/paper.stet).
+- A card that's accepted is saved as it was sent, in place of all that it had, and changes no other household's answer (src/cards.stet).
+- The coordinator's figure, up to 200, is exactly how many more households get seed if only sign-ups and enrolments follow, and its leftover packets are those that will remain. "More than 200" is given only when that's true (src/forecast.stet).
 - Only an admin disables or enables an account (src/people.stet, src/main.stet).
 - A new variety is saved under the letter that its coordinator is told, which no other had (src/seeds.stet). A gardener is sent their own three letters. Once a trial closes, each letter there and in the survey comes with the name that's saved for it. Correcting a name is only tested.
 - A best and a worst make an answer exactly when they're two different varieties of the three, and each answer gives exactly three results (src/ranking.stet). An answer that's accepted is saved as it was given (src/replies.stet).
-- In a survey, a pair's record counts each saved answer to that question in that trial once, and no other. Every pair is listed, and it has no comparison exactly when its record is 0–0 (src/results.stet).
+- In a survey, a pair's record counts each saved answer to that question in that trial once, and no other. Every pair is listed, and it has no comparison exactly when its record is 0–0. The number from paper is how many of those answers are paper households' (src/results.stet).
+- The server gives nothing for slips until the trial closes.
 - A closed trial's survey has standings for every variety. A variety's wins and losses add up its records, and its place is one more than the number that won a larger share. One that nobody judged has no place. src/standings.stet lists none above one that did better.
 
 Of what's kept private:
 
-- No query's reply or refusal changes with a variety's name, for anyone but its coordinator, until the trial closes. Nor does it ever change with a note, for anyone but its writer and that coordinator. That covers the nine queries about trials, which src/privacy.stet lists. Two of them fetch their own rows, and src/trials.stet proves that they add nothing to what's covered. It doesn't cover mutations, or how long a reply takes.
-- Apart from the rules, only four functions can read a saved name, answer or note. Until a trial closes, they give other people's answers to nobody but its coordinator (src/access.stet).
-- The functions in src/access.stet give a draft, or the list of who is growing, only to its coordinator. That each call gets those from there is only tested.
+- No query's reply or refusal changes with a variety's name, for anyone but its coordinator, until the trial closes. Nor does it ever change with a note, for anyone but its writer and that coordinator, or with a paper household's name or phone number, for anyone but that coordinator. One who has lost the role counts as anyone else. The queries that cards are printed and typed in from never change with a variety's name, even for the coordinator. That covers the twelve queries about trials, which src/privacy.stet lists. Two of them fetch their own rows, and src/trials.stet proves that they add nothing to what's covered. It doesn't cover mutations, or how long a reply takes.
+- Apart from the rules, only six functions can read a variety's name, an answer, a note, or a paper household's name or phone number. Until a trial closes, they give other people's answers to nobody but its coordinator (src/access.stet).
+- The functions in src/access.stet give a draft, the list of who is growing, or the household behind a card's number, only to its coordinator. That each call gets those from there is only tested.
 
-These proofs take Stet's store and sign-in on trust, including that the store makes one change at a time.
+These proofs take Stet's store and sign-in on trust, including that the store makes one change at a time, saves it whole or not at all, and never gives a paper household the id of an account.
 
 ## What's only checked at run time
 
@@ -51,22 +60,24 @@ These proofs take Stet's store and sign-in on trust, including that the store ma
 
 ## What's only tested
 
-- That no call gives away who else is growing, or another household's answer while the trial runs, and that no mutation gives away a name or a note. src/blindness.tests tries those as a gardener, another coordinator, an admin and a visitor.
-- That a closed trial doesn't show which of two households with the same three gave which answer. If nobody else compared a household's pairs, the results do show its answer to anyone who knows its letters.
-- That a valid answer, handover, release or recount is accepted, and how many answers a pair still awaits. src/season.tests compares generated seasons of two trials with a plain model.
+- That no call gives away who else is growing, or another household's answer while the trial runs, and that no mutation gives away a name, a phone number or a note. Nor does any call give away a paper household's neighbourhood. src/blindness.tests tries those as a gardener, another coordinator, an admin and a visitor.
+- That a closed trial doesn't show which of two gardeners with the same three gave which answer. If nobody else compared a household's pairs, the results do show its answer to anyone who knows its letters.
+- That a valid answer, card, handover, release or recount is accepted, and how many answers a pair still awaits. src/season.tests compares generated seasons of two trials with a plain model.
+- That an enrolment which is pressed twice or sent again enrols once, that a correction is saved, that a reopened card shows what was saved, and that a card from an out-of-date form is refused.
+- What's on cards and slips, and who gets one. test/printing.py has Chromium print them, and checks that each card takes one A4 page with 1,000 characters of instructions. No other browser has been tried.
 - That text which can be seen is accepted, that an admin's disabling takes effect, and that a forecast is given to its trial's coordinator and nobody else.
 - That two varieties can't share a name, the gardeners' "up to" figure, the order of varieties or trios that tie, that a trial is shown as paused, and everything on the page.
-- Sign-ups that race each other, a recount, a release, the close or their coordinator's being disabled, a handover that races a release or a gardener's leaving, and an answer that races the close or an undone handover (src/growing.tests, src/races.tests). test/rush.py also races sign-ups on the built server, while their coordinator watches, and times the longest forecast.
-- That data from the release before still opens and can be carried on with, though it has invisible names and a household that marked its own packets (test/old_data.py).
+- Sign-ups that race each other, a recount, a release, the close or their coordinator's being disabled, a handover that races a release or a gardener's leaving, an answer or a card that races the close or an undone handover, two saves of one card, and enrolments that race sign-ups (src/growing.tests, src/paper.tests, src/races.tests). test/rush.py also races sign-ups and enrolments on the built server, while their coordinator watches, and times the longest forecast.
+- That data from an earlier release still opens and can be carried on with, though it has invisible names and a household that marked its own packets (test/old_data.py).
 - Screens that are out of date, lost replies, crashes, restarts and the limit on an account's saves.
 
-**The handover is the only check that a household is real.** Anyone can create an account, and each address counts as a separate person, so a coordinator should mark a handover only for someone who has come for their packets. Once a household has answered, nobody can strike out its answers.
+**The handover is the only check that a household is real.** Anyone can create an account, and each address counts as a separate person, so a coordinator should mark a handover only for someone who has come for their packets. Once a household with an account has answered, nobody can strike out its answers.
 
 ## Reading the code
 
 Start with src/state.stet, src/rules.stet and src/access.stet. The method is in assignment.stet, forecast.stet, ranking.stet and standings.stet, and most other files in src/ export what the screens in site/src/ call.
 
-The page uses Stet's look, data table, tabs, dialogs, toasts and icons, with two exceptions. The head-to-head grid is a plain table, since it needs row headers, and sorting or paging would part its rows from its columns. A trial's sections are links and not the tabs widget, since each is a screen with its own address.
+The page uses Stet's look, data table, tabs, dialogs, toasts and icons, with three exceptions. The head-to-head grid is a plain table, since it needs row headers, and sorting or paging would part its rows from its columns. So are a slip's three rows, which are for printing. A trial's sections are links and not the tabs widget, since each is a screen with its own address.
 
 ## Putting it online
 Stet's pages are experimental, and `stet doc KNOWN.pages` lists their known bugs.
