@@ -118,8 +118,17 @@ export mutation save(
   }
 
   prove if entry.has_failed { for_yield is none and for_taste is none }
-  prove if for_yield is some(ranked) { ranked.ranks(household.trio) }
-  prove if for_taste is some(ranked) { ranked.ranks(household.trio) }
+  prove every key: state.AnswerKey {
+    if db.answers.row(key) is some(stored)
+        and not identical(some(stored), (old db).answers.row(key)) {
+      key.0 == trial_id
+        and key.1 == id
+        and not entry.has_failed
+        and state.unsealed(stored) is some(ranked)
+        and ranked.ranks(household.trio)
+    }
+  }
+
   status: state.Status = if entry.has_failed { :failed } else { :growing }
   db.households.put((trial_id, id), Household { ..household, status })
   db.notes.put((trial_id, id), Private(id, entry.note))
