@@ -2,7 +2,10 @@
 
 ## Open questions
 
-There are none.
+- **Should a closed trial with an invisible variety name be run again?** An early release could save
+  such a name, and a closed trial can't be corrected. Every variety has to come across with its
+  name, but an invisible one is never newly saved. So for now that trial is refused, and its
+  coordinator is told to start a new one. The other way would be to make up a name for the variety.
 
 ## Rules that always hold
 
@@ -79,6 +82,12 @@ There are none.
 - Only its coordinator changes a trial's details or its seed.
 - A trial never passes to another coordinator.
 - A trial goes from draft to running to closed, and never back. A closed trial never changes.
+- Only its own coordinator, while they have the role, runs a trial again, and only once it has
+  closed, whoever closed it. Nothing that's done to the new trial changes the closed one.
+- The new draft is made whole or not at all. It has every variety, with its name and its full count,
+  and no household, card, answer, note or pairing.
+- Its letters are drawn afresh, since the closed trial has shown everyone what the old ones meant.
+- Saving it twice by a double press, or again after a lost reply, makes one draft.
 
 ## Other rules that a user would notice
 
@@ -93,7 +102,11 @@ There are none.
 - While a trial runs, its coordinator can move its dates, add varieties and correct names and
   counts. A variety can be removed only while nobody has it. If it's renamed, its results go to the
   new name.
-- Two varieties in one trial can't share a name, whatever their capitals or spacing.
+- Two varieties in one trial can't share a name, whatever their capitals or spacing. If an early
+  release let two do so, both still come across when that trial is run again.
+- The form for running a trial again starts with the old title, crop, pickup place and instructions,
+  and no dates. Saving it leads to the new draft's seed list, as for any new trial.
+- A variety gets its old letter again only by chance, so leftover packets need new labels.
 - If a variety or a trial's details already have invisible text, the next edit has to replace it.
 - "Least often grown together" means the most pairs that no household has had, then the fewest
   earlier pairings in all. A tie goes to the varieties with the most packets left.
@@ -117,7 +130,8 @@ There are none.
   until the close.
 - Nothing checks whether someone who is enrolled on paper also has an account, or another card.
 - An enrolment that's sent again is recognised for a day. One that's typed in afresh, as after a
-  reload, is a second household, which can be released.
+  reload, is a second household, which can be released. The same goes for running a trial again,
+  where a second draft can be deleted.
 - Releasing a paper household deletes its name, phone number and note. If it comes back, it gets a
   new card.
 - A household still owes an answer until it has answered both questions or its crop has failed, even
@@ -125,6 +139,7 @@ There are none.
 - A form for a card is out of date if what's saved for that card isn't what the form began from.
 - Each card prints on an A4 page of its own. Instructions of over 12 lines are run together there.
 - A paper household that collected gets a slip, even if its crop failed or it never answered.
+- A slip gives a place as "3rd of 6", out of the varieties that anyone judged for that question.
 - To end sign-ups early, a coordinator moves the last day to join into the past.
 - While its coordinator is away, a trial's page and the list of trials say that sign-ups are paused.
   Its households carry on. Sign-ups resume when the coordinator is restored, unless the last day has
