@@ -5,8 +5,8 @@ import ./main { play }
 import ./replies
 import ./results
 import ./scenes {
-  blank_entry, card_place, collector, coordinator, enrol, enrol_collector, open_trial, type_in,
-  unanswered,
+  blank_entry, card_place, collector, coordinator, enrol, enrol_collector, letters_of, open_trial,
+  type_in, unanswered,
 }
 import ./seeds
 import ./trials
@@ -268,7 +268,11 @@ test "after the close, a slip has the names, their places, its own answers and t
     tab = wanjiru.open_tab("/trials/{id}/paper/1")
     expect not tab.is_visible("Type in this card") and not tab.is_visible("Save details")
     tab.click("Their slip")
-    rows: List<Text> = ["{a} Mfalme 1st 3rd", "{b} Ahadi 3rd 1st", "{c} Tosha 2nd 2nd"]
+    rows: List<Text> = [
+      "{a} Mfalme 1st of 3 3rd of 3",
+      "{b} Ahadi 3rd of 3 1st of 3",
+      "{c} Tosha 2nd of 3 2nd of 3",
+    ]
     expect tab.is_visible("Card 1: Plot 7") and tab.texts(css("tbody tr")) == rows.sorted()
     expect tab.texts(css(".own")) == [
       "For yield, you chose Tosha ({c}) as best and Ahadi ({b}) as worst.",
@@ -306,5 +310,37 @@ test "each paper household that collected gets a slip, even with nothing to say"
       tab.visit("/trials/{id}/paper/slips?number={number}")
       expect tab.count(css(".slip")) == slips
     }
+  })
+}
+
+test "a slip's places are out of the varieties that were judged, and not all that were listed"
+    with test_tabs {
+  play(() => {
+    wanjiru = coordinator()
+    id = open_trial(wanjiru, [3, 3, 3, 3])
+    own = card_place(wanjiru, id, enrol_collector(wanjiru, id)).value.letters
+    type_in(wanjiru, id, 1, Entry { ..blank_entry(), yield: Ticks { best: own[2], worst: own[0] } })
+    wanjiru.send(Server.trials.close(id, Seen.of(1), 1))
+    tab = wanjiru.open_tab("/trials/{id}/paper/slips")
+    expect tab.texts(css("td:nth-child(2)")) == ["3rd of 3", "2nd of 3", "1st of 3"]
+    expect tab.texts(css("td:last-child")) == List.filled(3, "not judged")
+  })
+}
+
+// The two households have no variety in common, so each place for yield is a tie.
+test "a slip counts each question's varieties apart, whoever judged them" with test_tabs {
+  play(() => {
+    wanjiru = coordinator()
+    id = open_trial(wanjiru, [1, 1, 1, 1, 1, 1])
+    ann = collector("ann", id, wanjiru)
+    (best, _, worst) = letters_of(ann, id)
+    ann.send(Server.replies.answer(id, :yield, unanswered(), best, worst))
+    own = card_place(wanjiru, id, enrol_collector(wanjiru, id)).value.letters
+    ticks = Ticks { best: own[0], worst: own[2] }
+    type_in(wanjiru, id, 1, Entry { ..blank_entry(), yield: ticks, taste: ticks })
+    wanjiru.send(Server.trials.close(id, Seen.of(2), 3))
+    tab = wanjiru.open_tab("/trials/{id}/paper/slips")
+    expect tab.texts(css("td:nth-child(2)")) == ["1st of 6", "3rd of 6", "5th of 6"]
+    expect tab.texts(css("td:last-child")) == ["1st of 3", "2nd of 3", "3rd of 3"]
   })
 }

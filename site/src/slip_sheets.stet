@@ -60,8 +60,9 @@ view Slip(title: Str, survey: Survey, card: Card) {
 }
 
 fn place_of(letter: Letter, findings: Findings) -> Text {
-  standing = findings.scores?.standings.first_where(it => it.letter == letter)
-  if standing?.place is some(place) { wording.ordinal(place) } else { "not judged" }
+  standings = findings.scores?.standings else []
+  place = standings.first_where(it => it.letter == letter)?.place else return "not judged"
+  "{wording.ordinal(place)} of {standings.count(it => it.place is not none)}"
 }
 
 fn own_answer(question: Question, ticks: Ticks, survey: Survey) -> Text {
