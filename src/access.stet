@@ -66,6 +66,15 @@ pub fn trial_to_close(db: State, caller: Caller, id: Str) -> Trial {
   saved
 }
 
+pub fn trial_to_repeat(db: State, caller: Caller, id: Str) -> Trial {
+  saved = own_trial(db, caller, id)
+  if saved.stage is not :closed {
+    fail calls.invalid("A trial can't be run again until it has closed.")
+  }
+
+  saved
+}
+
 // This goes by who started the trial, since they still know the names if they lose their role.
 pub fn trial_to_join(db: State, caller: Caller, id: Str) -> Trial {
   saved = trial(db, caller, id)

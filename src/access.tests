@@ -123,6 +123,7 @@ fn run_past_trial(name: Str, owner: TestClient, gardener: TestClient) {
   owner.send(Server.households.release(id, Seen.of(place)))
   _ = enrol_collector(owner, id, "{name} past plot")
   owner.send(Server.trials.close(id, Seen.of(1), 0))
+  _ = owner.send(Server.trials.run_again(id, Details { ..kale_details(), title: "{name} again" }))
   draft = owner.send(Server.trials.start(kale_details()))
   owner.send(Server.trials.delete(draft, Seen.of(as_shown(owner, draft))))
 }

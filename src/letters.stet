@@ -15,6 +15,16 @@ pub fn position_of(letter: Letter) -> Position {
   letter[0] - 'A'
 }
 
+// The whole alphabet, in some order.
+pub type Shuffle = List<Letter> where it.size == 26 and alphabet.all(letter => it.has(letter))
+
+// Each order is as likely as any other.
+pub fn draw_shuffle() -> Shuffle {
+  var letters = copy alphabet
+  for last in 1..26 { letters.swap(last, Random.below(last + 1)) }
+  letters
+}
+
 // Two varieties, with the earlier letter first, so that each pair is written just one way.
 pub type Pair = (Letter, Letter)
 

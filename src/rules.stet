@@ -188,8 +188,20 @@ fn stages_in_order(before: State, after: State) -> Bool {
 
 fn only_own_seed(before: State, after: State, tx: saved_state.Tx) -> Bool {
   State { packets, variety_names, .. } = after
-  packets.all_changes(before.packets, (key, _, _) => before.may_run(key.0, tx))
-    and variety_names.all_changes(before.variety_names, (key, _, _) => before.may_run(key.0, tx))
+  packets.all_changes(before.packets, (key, _, _) => may_list_seed(before, after, key.0, tx))
+    and variety_names.all_changes(
+      before.variety_names,
+      (key, _, _) => may_list_seed(before, after, key.0, tx),
+    )
+}
+
+// A trial that's run again gets its seed in the change that adds it.
+fn may_list_seed(before: State, after: State, trial_id: Str, tx: saved_state.Tx) -> Bool {
+  if before.trials.has(trial_id) {
+    before.may_run(trial_id, tx)
+  } else {
+    after.may_run(trial_id, tx)
+  }
 }
 
 fn fair_sign_ups(before: State, after: State, tx: saved_state.Tx) -> Bool {

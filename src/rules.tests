@@ -160,6 +160,21 @@ test "only its coordinator changes a trial's seed, until it closes" {
   expect broken_by(other, db => db.variety_names.put(("kale", "D"), name)) == rule
 }
 
+fn list_mfalme(edit db: State, trial_id: Str) {
+  db.packets.put((trial_id, "A"), 9)
+  db.variety_names.put((trial_id, "A"), Private(trial_id, "Mfalme"))
+}
+
+test "a new draft can come with seed, which opens no other trial's seed to a change" {
+  rule = "only its coordinator changes a trial's seed, until it closes"
+  for (seeded, broken) in [("new", ""), ("kale", rule), ("no such trial", rule)] {
+    expect broken_by("wanjiru", :closed, db => {
+      db.trials.put("new", kale_trial(:draft))
+      list_mfalme(edit db, seeded)
+    }) == broken
+  }
+}
+
 test "gardeners sign themselves up, in time" {
   rule = "gardeners sign themselves up, in time"
   expect broken_by_sign_up(household("D")) == ""

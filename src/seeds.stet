@@ -5,7 +5,7 @@ import unicode
 import server/backend { After, Tx, User }
 import server/private_rows { Private }
 import ./access { Caller }
-import ./letters { alphabet, Letter }
+import ./letters { alphabet, Letter, Shuffle }
 import ./state { PacketCount, ShortText, State }
 import ./visible
 
@@ -135,4 +135,23 @@ pub fn remove_variety(edit db: State, trial_id: Str, letter: Letter) {
 
   db.packets.remove((trial_id, letter))
   db.variety_names.remove((trial_id, letter))
+}
+
+// Lists a closed trial's seed in a new draft. Variety A goes under the first of `new_letters`, B
+// under the second, and so on.
+pub fn copy_all(edit db: State, caller: Caller, from_id: Str, to_id: Str, new_letters: Shuffle) {
+  for letter in db.letters(from_id) {
+    lot = lot_of(db, caller, from_id, letter)
+
+    // Only an early release could have saved such a name, and a closed trial can't be corrected.
+    if not visible.can_be_seen(lot.name) {
+      fail calls.invalid(
+        "Variety {letter} has no name that can be seen, so this trial can't be run again. Start a new one instead."
+      )
+    }
+
+    key = (to_id, new_letters[letters.position_of(letter)])
+    db.packets.insert(key, lot.packets)
+    db.variety_names.insert(key, Private(to_id, lot.name))
+  }
 }

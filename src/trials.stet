@@ -1,6 +1,6 @@
 // Trials as a whole: listing them, and taking one from a draft to its close.
 import calls { CallError, Edit, Seen }
-import server/backend { Now, Tx, User }
+import server/backend { After, Now, Tx, User }
 import server/members { Members }
 import server/saved_state { Database }
 import ./access { Caller }
@@ -10,7 +10,7 @@ import ./forecast { Forecast }
 import ./seeds
 import ./state { database, State, Trial }
 import ./households { Progress, progress_of }
-import ./letters { Letter }
+import ./letters { Letter, Shuffle }
 import ./visible
 
 pub type Details = state.Details
@@ -115,6 +115,28 @@ pub fn summary(user: User, db: State, accounts: Members, now: Moment, id: Str) -
 export mutation start(edit db: State, edit tx: Tx, details: Details) -> Text {
   caller = access.writer(tx)
   access.check_may_start_trial(caller)
+  add_draft(edit db, edit tx, caller, details)
+}
+
+// Returns the id of a new draft that has a closed trial's seed. Everyone has seen what the old
+// letters stood for, so they're drawn afresh. Ruling out a variety's old one would be a clue too.
+export mutation run_again(_user: User, id: Text, details: Details) -> After<Repeat, Text> {
+  After(Repeat { closed_id: id, details, new_letters: letters.draw_shuffle() })
+}
+
+data Repeat { closed_id: Text, details: Details, new_letters: Shuffle }
+
+Repeat is backend.Change {
+  fn save(self, _user: User, edit db: State, edit tx: Tx) -> Text {
+    caller = access.writer(tx)
+    _ = access.trial_to_repeat(db, caller, @closed_id)
+    id = add_draft(edit db, edit tx, caller, @details)
+    seeds.copy_all(edit db, caller, @closed_id, id, @new_letters)
+    id
+  }
+}
+
+fn add_draft(edit db: State, edit tx: Tx, caller: Caller, details: Details) -> Text {
   check_details(details)
   id = tx.new_id()
   db.trials.insert(id, Trial { coordinator_id: caller.id, details, stage: :draft })
