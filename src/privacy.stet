@@ -25,6 +25,7 @@ pub type Query =
   | trials
   | trial
   | details
+  | repeat
   | seeds
   | forecast
   | households
@@ -68,6 +69,7 @@ fn reply_to(user: User, db: State, request: Request) -> Outcome {
     :trials => :trials(trials.summaries(user, db, accounts, now))
     :trial => :trial(trials.summary(user, db, accounts, now, trial_id))
     :details => :details(trials.details_to_edit(user, db, trial_id))
+    :repeat => :details(trials.details_to_repeat(user, db, trial_id))
     :seeds => :seeds(seeds.list(user, db, trial_id))
     :forecast => :forecast(forecast.of_trial(user, db, trial_id))
     :households => :households(households.list(user, db, trial_id))

@@ -1,6 +1,9 @@
 // Running a closed trial again.
 import calls { Edit, Seen }
-import server/scenarios { TestClient }
+import test_tabs { css }
+import server/scenarios { TestClient, anonymous }
+import ./account { signed_in }
+import ./people { invited }
 import ./cards { Entry, Ticks }
 import ./forecast
 import ./growing
@@ -168,5 +171,109 @@ test "a variety's old letter says nothing of its new one" {
     }
 
     expect mfalmes_letters.size == 26 and orders.size == 24
+  })
+}
+
+test "the form starts with the old details and no dates, and leads to the draft" with test_tabs {
+  play(() => {
+    LongRains { id, wanjiru, .. } = LongRains()
+    tab = wanjiru.open_tab("/trials/{id}")
+    tab.click("Run it again")
+    labels = [
+      "Title",
+      "Crop",
+      "Where and when to collect packets",
+      "How to grow them",
+      "Last day to join",
+      "Replies due",
+    ]
+    expect labels.map(label => tab.value(label))
+      == ["Long rains kale", "Sukuma wiki", "Kibera hall", "One sack each.", "", ""]
+
+    tab.type("Title", "Short rains kale")
+    tab.type("Last day to join", "2027-10-15")
+    tab.type("Replies due", "2028-01-20")
+    tab.click("Save draft")
+    [draft, _] = wanjiru.send(Server.trials.list()) else panic("there's one more")
+    expect draft.details == short_rains() and tab.address() == "/trials/{draft.id}/seed"
+    expect tab.texts(css("tbody tr")).map(row => Text(row[2..])).sorted() == [
+      "Ahadi 4 0 4 RemoveEdit",
+      "Mfalme 4 0 4 RemoveEdit",
+      "Siku 0 0 0 RemoveEdit",
+      "Tosha 4 0 4 RemoveEdit",
+    ]
+
+    expect tab.is_visible("There's seed for 4 households, with no packets left over.")
+    tab.click("Overview")
+    expect tab.is_visible("Edit details") and not tab.is_visible("Run it again")
+  })
+}
+
+test "a blank title, dates in the wrong order and cancelling each leave no draft" with test_tabs {
+  play(() => {
+    LongRains { id, wanjiru, .. } = LongRains()
+    tab = wanjiru.open_tab("/trials/{id}/again")
+    tab.type("Title", each(" ", "\u{ad}"))
+    tab.type("Last day to join", "2027-10-15")
+    tab.type("Replies due", "2027-10-14")
+    tab.click("Save draft")
+    expect tab.is_visible("Fill this in, with up to 80 characters.")
+
+    tab.type("Title", "Short rains kale")
+    tab.click("Save draft")
+    expect tab.is_visible("Replies can't be due before the last day to join.")
+
+    tab.type("Replies due", "2027-10-15")
+    tab.click("Cancel")
+    expect tab.address() == "/trials/{id}" and wanjiru.send(Server.trials.list()).size == 1
+    tab.click("Run it again")
+    expect tab.value("Title") == "Long rains kale" and tab.value("Replies due") == ""
+  })
+}
+
+test "nobody else can run it again, and nor can its coordinator once demoted" with test_tabs {
+  play(() => {
+    ((wanjiru, wanjiru_id), admin) = (invited("wanjiru", :coordinator), signed_in("admin"))
+    id = open_trial(wanjiru, [1, 1, 1])
+    (ann, otieno) = (collector("ann", id, wanjiru), coordinator("otieno"))
+    wanjiru.send(Server.trials.close(id, Seen.of(1), 0))
+    expect_refused(anonymous(), id, 401, "Sign in")
+    for other in [ann, otieno, copy admin] { expect_refused(other, id, 403, only_its_coordinator) }
+
+    admin.send(Server.people.set_role(wanjiru_id, :gardener))
+    expect_refused(wanjiru, id, 403, only_its_coordinator)
+    admin.send(Server.people.set_role(wanjiru_id, :coordinator))
+    for person in [wanjiru, otieno, admin] { expect person.send(Server.trials.list()).size == 1 }
+  })
+}
+
+const only_its_coordinator = "That's only for this trial's coordinator."
+
+// The person has no button, is shown this in place of the form, and can't call the server.
+fn expect_refused(person: TestClient, id: Str, status: Int, shown: Str) {
+  tab = person.open_tab("/trials/{id}")
+  expect not tab.is_visible("Run it again")
+  tab.visit("/trials/{id}/again")
+  expect tab.is_visible(shown) and not tab.is_visible("Save draft")
+  tab.close()
+  expect person.post_call(Server.trials.details_to_repeat(id)).status() == status
+  expect person.post_call(Server.trials.run_again(id, short_rains())).status() == status
+}
+
+test "a draft or a running trial can't be run again, but one that an admin closed can"
+    with test_tabs {
+  play(() => {
+    wanjiru = coordinator()
+    (draft_id, id) =
+      (wanjiru.send(Server.trials.start(kale_details())), open_trial(wanjiru, [4, 4, 4, 0]))
+    for unclosed in [draft_id, copy id] {
+      expect_refused(wanjiru, unclosed, 400, "A trial can't be run again until it has closed.")
+    }
+
+    expect wanjiru.send(Server.trials.list()).size == 2
+    signed_in("admin").send(Server.trials.close(id, Seen.of(0), 0))
+    expect wanjiru.open_tab("/trials/{id}").is_visible("Run it again")
+    expect stock_of(wanjiru, wanjiru.send(Server.trials.run_again(id, short_rains())))
+      == whole_stock
   })
 }

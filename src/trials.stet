@@ -118,6 +118,10 @@ export mutation start(edit db: State, edit tx: Tx, details: Details) -> Text {
   add_draft(edit db, edit tx, caller, details)
 }
 
+export query details_to_repeat(user: User, db: State, id: Text) -> Details {
+  access.trial_to_repeat(db, access.reader(user), id).details
+}
+
 // Returns the id of a new draft that has a closed trial's seed. Everyone has seen what the old
 // letters stood for, so they're drawn afresh. Ruling out a variety's old one would be a clue too.
 export mutation run_again(_user: User, id: Text, details: Details) -> After<Repeat, Text> {

@@ -1,4 +1,4 @@
-// The forms in which a coordinator starts a trial, and changes its details.
+// The forms in which a coordinator starts a trial, runs one again, and changes its details.
 import editing { Draft }
 import router
 import ../../src/trials { Details }
@@ -24,6 +24,40 @@ view NewTrialScreen() at "/new-trial" in Shell {
     <DetailsFields details={edit @draft}/>
     <footer>
       <button type="button" on.click={router.push("/")}>"Cancel"</button>
+      <button class="primary">"Save draft"</button>
+    </footer>
+  </form>
+}
+
+view RepeatTrialScreen(id: Text) at "/trials/{id}/again" in Shell {
+  live past = await Server.trials.details_to_repeat(id)
+  var draft = Draft<Details>.blank().preset((edit new) => {
+    new.title.set(@past.title)
+    new.crop.set(@past.crop)
+    new.pickup.set(@past.pickup)
+    new.instructions.set(@past.instructions)
+  })
+
+  <title>"Run it again"</title>
+  <hgroup>
+    <h1>"Run it again"</h1>
+    <p>
+      "The new draft gets the same varieties and counts. Their letters are drawn afresh, so label "
+      "every packet again. Nobody else sees the trial until you open it."
+    </p>
+  </hgroup>
+  <form
+    class="card details-form"
+    edits={edit @draft}
+    key={id}
+    on.submit={
+      new_id = await Server.trials.run_again(id, form)
+      router.push("/trials/{new_id}/seed")
+    }
+  >
+    <DetailsFields details={edit @draft}/>
+    <footer>
+      <button type="button" on.click={router.push("/trials/{id}")}>"Cancel"</button>
       <button class="primary">"Save draft"</button>
     </footer>
   </form>

@@ -50,8 +50,12 @@ view About(trial: Summary) {
         <dd class="typed">{details.instructions}</dd>
       }
     </dl>
-    if trial.is_mine and trial.phase is not :closed {
-      <a class="button" href="/trials/{trial.id}/edit">"Edit details"</a>
+    if trial.is_mine {
+      if trial.phase is :closed {
+        <a class="button" href="/trials/{trial.id}/again">"Run it again"</a>
+      } else {
+        <a class="button" href="/trials/{trial.id}/edit">"Edit details"</a>
+      }
     }
   </aside>
 }
