@@ -12,8 +12,8 @@ import ./people { invited }
 import ./replies
 import ./results
 import ./scenes {
-  blank_entry, card_place, collector, coordinator, enrol_collector, garden_of, grower, letters_of,
-  open_trial, place_of, unanswered,
+  blank_entry, card_place, collector, coordinator, enrol_collector, garden_of, grower, kale_details,
+  letters_of, open_trial, place_of, unanswered,
 }
 import ./seeds { Lot }
 import ./trials
@@ -213,6 +213,32 @@ test "a card races another save of it, the undoing of its handover, or the close
       "save" => expect outcome is (200, 400, :answered) | (400, 200, :failed)
       "undo" => expect outcome is (200, 400, :answered) | (400, 200, :to_collect)
       else => expect outcome is (200, 200, :answered) | (400, 200, :growing)
+    }
+  })
+}
+
+test "running a trial again races its own resending, or its coordinator's demotion" {
+  play(() => {
+    ((wanjiru, wanjiru_id), admin) = (invited("wanjiru", :coordinator), signed_in("admin"))
+    (id, demotes) = (open_trial(wanjiru, [1, 1, 1]), each(false, true))
+    wanjiru.send(Server.trials.close(id, Seen.of(0), 0))
+    same_call = wanjiru.with_header("idempotency-key", "again")
+    (repeating, other) = race(
+      () => same_call.post_call(Server.trials.run_again(id, kale_details())),
+      () => if demotes {
+        admin.post_call(Server.people.set_role(wanjiru_id, :gardener))
+      } else {
+        same_call.post_call(Server.trials.run_again(id, kale_details()))
+      },
+    )
+
+    admin.send(Server.people.set_role(wanjiru_id, :coordinator))
+    drafts = wanjiru.send(Server.trials.list()).filter(it => it.id != id).map(it => it.varieties)
+    outcome = (repeating.status(), other.status(), drafts)
+    if demotes {
+      expect outcome is (200, 200, [3]) | (403, 200, [])
+    } else {
+      expect outcome is (200, 200, [3]) and repeating.body == other.body
     }
   })
 }

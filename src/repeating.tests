@@ -1,7 +1,7 @@
 // Running a closed trial again.
 import calls { Edit, Seen }
 import test_tabs { css }
-import server/scenarios { TestClient, anonymous }
+import server/scenarios { TestClient, anonymous, kill, start, wait }
 import ./account { signed_in }
 import ./people { invited }
 import ./cards { Entry, Ticks }
@@ -275,5 +275,64 @@ test "a draft or a running trial can't be run again, but one that an admin close
     expect wanjiru.open_tab("/trials/{id}").is_visible("Run it again")
     expect stock_of(wanjiru, wanjiru.send(Server.trials.run_again(id, short_rains())))
       == whole_stock
+  })
+}
+
+test "a request that arrives twice, with a restart in between, leaves one draft" {
+  play(() => {
+    LongRains { id, wanjiru, .. } = LongRains()
+    same_call = wanjiru.with_header("idempotency-key", "again")
+    draft_id = same_call.send(Server.trials.run_again(id, short_rains()))
+    listed = wanjiru.send(Server.seeds.list(draft_id))
+    kill()
+    start([])
+    expect same_call.send(Server.trials.run_again(id, short_rains())) == draft_id
+    expect wanjiru.send(Server.trials.list()).map(it => it.id) == [copy draft_id, id]
+    expect wanjiru.send(Server.seeds.list(draft_id)) == listed
+  })
+}
+
+test "there's one whole draft, even if the server crashes or its disk fails" {
+  play(() => {
+    wanjiru = coordinator()
+    id = open_trial(wanjiru, [4, 4, 4, 0])
+    wanjiru.send(Server.trials.close(id, Seen.of(0), 0))
+    same_call = wanjiru.with_header("idempotency-key", "again")
+    _ = simulate(() => same_call.post_call(Server.trials.run_again(id, short_rains())))
+    draft_id = same_call.send(Server.trials.run_again(id, short_rains()))
+    expect wanjiru.send(Server.trials.list()).map(it => it.id) == [copy draft_id, id]
+    expect stock_of(wanjiru, draft_id) == whole_stock
+  })
+}
+
+test "pressing twice makes one draft, whatever the network does" with test_tabs {
+  play(() => {
+    LongRains { id, wanjiru, .. } = LongRains()
+    tab = wanjiru.open_tab("/trials/{id}/again")
+    tab.type("Last day to join", "2027-10-15")
+    tab.type("Replies due", "2028-01-20")
+    tab.set_network(each(:ok, :lost_request(1), :lost_reply(1), :late_request(1s)))
+    tab.double_click("Save draft")
+    wait(45s)
+    [draft, _] = wanjiru.send(Server.trials.list()) else panic("there's one more")
+    expect tab.address() == "/trials/{draft.id}/seed"
+  })
+}
+
+test "pressing again, after the page has given up on a reply, makes no second draft"
+    with test_tabs {
+  play(() => {
+    LongRains { id, wanjiru, .. } = LongRains()
+    tab = wanjiru.open_tab("/trials/{id}/again")
+    tab.type("Last day to join", "2027-10-15")
+    tab.type("Replies due", "2028-01-20")
+    tab.set_network(:lost_reply(1_000))
+    tab.click("Save draft")
+    wait(2m)
+    [draft, _] = wanjiru.send(Server.trials.list()) else panic("it was saved")
+    tab.set_network(:ok)
+    tab.click("Save draft")
+    expect tab.address() == "/trials/{draft.id}/seed"
+      and wanjiru.send(Server.trials.list()).size == 2
   })
 }
