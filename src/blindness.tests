@@ -69,6 +69,7 @@ fn Cast.act_as_coordinator(self, person: TestClient) {
   _ = person.post_call(Server.paper.enrol(@id, plot()))
   _ = person.post_call(Server.paper.correct(@id, 1, Edit.of(plot(), plot())))
   _ = person.post_call(Server.cards.save(@id, 1, Edit.of(blank_entry(), blank_entry())))
+  _ = person.post_call(Server.trials.run_again(@id, kale_details()))
 
   trial = @wanjiru.send(Server.trials.one(@id))
   _ = person.post_call(Server.trials.delete(@id, Seen.of(as_shown(@wanjiru, @id))))
@@ -222,5 +223,6 @@ test "a closed trial doesn't tell anyone, even its coordinator, which household 
     cast.do_coordinators_chores()
     cast.pry()
     cast.close(cast.wanjiru)
+    _ = cast.wanjiru.send(Server.trials.run_again(id, kale_details()))
   })
 }

@@ -144,6 +144,17 @@ fn People.open_trial(self, wanted: [Letter]) -> Plan {
   Plan { id, piles: Map.of(wanted, letter => (letter, 2)) }
 }
 
+// Each variety keeps its name and its whole pile, under whichever letter it's given.
+fn People.run_again(self, closed: Plan) -> Plan {
+  id = @wanjiru.send(Server.trials.run_again(closed.id, kale_details()))
+  @wanjiru.send(Server.trials.open(id))
+  (before, after) =
+    (@wanjiru.send(Server.seeds.list(closed.id)), @wanjiru.send(Server.seeds.list(id)))
+  expect after.map(it => it.lot.name).sorted() == before.map(it => it.lot.name).sorted()
+  pile_named = Map.of(before, it => (it.lot.name, closed.piles[it.letter]))
+  Plan { id, piles: Map.of(after, it => (it.letter, pile_named[it.lot.name])) }
+}
+
 fn People.join(self, edit plan: Plan, gardener: Gardener, is_on_paper: Bool) {
   (client, trios) = (@gardeners[Int(gardener)], plan.trios_in_stock())
   is_allowed = not plan.is_closed and not trios.is_empty()
@@ -328,5 +339,16 @@ test "two trials agree with a plain model, and one closes near the end" (steps: 
       people.take_step(edit plan, step)
       people.compare(plan)
     }
+
+    // The closed one is run again, with the same gardeners.
+    closed = plans[Int(steps[50].is_second_trial)]
+    if closed.piles.values().count(packets => packets > 0) < 3 { return }  // It couldn't open.
+    var repeat = people.run_again(closed)
+    for step in steps[..12] {
+      people.take_step(edit repeat, step)
+      people.compare(repeat)
+    }
+
+    for plan in plans { people.compare(plan) }
   })
 }
