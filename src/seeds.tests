@@ -1,4 +1,5 @@
 import test_tabs { css }
+import server/saved_state
 import server/scenarios
 import ./main { play }
 import ./scenes { coordinator, kale_details, open_trial }
@@ -74,4 +75,22 @@ test "the labels have a letter for each packet, up to 100, and no names" with te
     expect tab.is_visible("This has up to 100 of each letter. Print it again for more.")
     expect not by_size.any(seed => tab.screen().contains(seed.lot.name))
   })
+}
+
+test "names that only an early release would take as different both come across to a new draft" {
+  var db = State {}
+  db.trials.insert("old", state.Trial {
+    coordinator_id: "wanjiru",
+    details: kale_details(),
+    stage: :closed,
+  })
+
+  for (letter, name) in [("A", "Mfalme F1"), ("B", "Mfalme\u{a0}F1")] {
+    db.packets.insert(("old", letter), 4)
+    db.variety_names.insert(("old", letter), Private("old", name))
+  }
+
+  caller = access.writer(saved_state.fake_tx("wanjiru", Moment.epoch()))
+  copy_all(edit db, caller, "old", "new", alphabet.reversed())
+  expect db.letters("new") == ["Y", "Z"]
 }

@@ -48,8 +48,27 @@ def carry_on(port):
     assert wanjiru.call("paper/enrol", trial_id=trial, details=plot) == 1
     wanjiru.call("trials/close", id=trial, seen_households=3, seen_answers=2)
 
+    draft = wanjiru.call("trials/run_again", id=trial, details=mended)
+    lots = [
+        {it["lot"]["name"]: it["lot"]["packets"] for it in wanjiru.call("seeds/list", trial_id=id)}
+        for id in (trial, draft)
+    ]
+    assert lots[0] == lots[1], lots
 
-with tempfile.TemporaryDirectory() as folder:
-    zipfile.ZipFile(f"{os.path.dirname(__file__)}/old_data.zip").extractall(f"{folder}/data")
-    with server_in(folder) as port:
-        carry_on(port)
+
+def close_with_invisible_name(port):
+    wanjiru = signed_in(port, "wanjiru")
+    [trial] = (it for it in wanjiru.call("trials/list") if it["is_mine"])
+    wanjiru.call("trials/close", id=trial["id"], seen_households=2, seen_answers=1)
+    before = wanjiru.call("trials/list")
+    details = dict(trial["details"], title="Kale", crop="Kale", pickup="Hall")
+    status, refusal = wanjiru.post("trials/run_again", id=trial["id"], details=details)
+    assert status == 400 and "has no name that can be seen" in refusal["message"], refusal
+    assert wanjiru.call("trials/list") == before
+
+
+for scene in carry_on, close_with_invisible_name:
+    with tempfile.TemporaryDirectory() as folder:
+        zipfile.ZipFile(f"{os.path.dirname(__file__)}/old_data.zip").extractall(f"{folder}/data")
+        with server_in(folder) as port:
+            scene(port)
