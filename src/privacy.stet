@@ -140,5 +140,6 @@ pub fn hidden_contact_changes_no_reply(
   before = outcome_of(user, db, request)
   db.contacts.put(key, Private(key.0, other_contact))
   after = outcome_of(user, db, request)
+  prove identical(before, after) by { cases request.query }
   proof_only(identical(before, after))
 }

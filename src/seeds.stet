@@ -140,7 +140,18 @@ pub fn remove_variety(edit db: State, trial_id: Str, letter: Letter) {
 // Lists a closed trial's seed in a new draft. Variety A goes under the first of `new_letters`, B
 // under the second, and so on.
 pub fn copy_all(edit db: State, caller: Caller, from_id: Str, to_id: Str, new_letters: Shuffle) {
-  for letter in db.letters(from_id) {
+  require from_id != to_id
+  claim if succeeds {
+    are_copied((old db).letters(from_id), old db, db, from_id, to_id, new_letters)
+  }
+
+  claim if succeeds { only_adds_seed(old db, db, to_id) }
+
+  listed = db.letters(from_id)
+  for done, letter in listed {
+    invariant are_copied(listed[..done], old db, db, from_id, to_id, new_letters)
+    invariant only_adds_seed(old db, db, to_id)
+
     lot = lot_of(db, caller, from_id, letter)
 
     // Only an early release could have saved such a name, and a closed trial can't be corrected.
@@ -151,7 +162,41 @@ pub fn copy_all(edit db: State, caller: Caller, from_id: Str, to_id: Str, new_le
     }
 
     key = (to_id, new_letters[letters.position_of(letter)])
+    if db.packets_given(to_id, key.1) > 0 { panic("a new draft has no households") }
     db.packets.insert(key, lot.packets)
     db.variety_names.insert(key, Private(to_id, lot.name))
+  }
+}
+
+// Each of these varieties is listed under its new letter, with its name and its full count, and no
+// other has been added.
+pub spec fn are_copied(
+  copied: [Letter],
+  before: State,
+  after: State,
+  from_id: Str,
+  to_id: Str,
+  new_letters: Shuffle,
+) -> Bool {
+  after.packets.size() == before.packets.size() + copied.size and every letter in copied {
+    new_letter = new_letters[letters.position_of(letter)]
+    after.packets.row((to_id, new_letter)) == before.packets.row((from_id, letter))
+      and after.packets.row((to_id, new_letter)) is not none
+      and after.name_behind(to_id, new_letter) == before.name_behind(from_id, letter)
+  }
+}
+
+// Any seed that has changed is this trial's, has a name that can be seen, and isn't given out.
+pub spec fn only_adds_seed(before: State, after: State, trial_id: Str) -> Bool {
+  every key: (Text, Letter) {
+    (after.packets.row(key) == before.packets.row(key)
+        and identical(after.variety_names.row(key), before.variety_names.row(key)))
+      or (key.0 == trial_id
+        and after.packets.row(key) is not none
+        and before.packets_given(trial_id, key.1) == 0
+        and after.variety_names.row(key) is some(stored)
+        and stored.owner == trial_id
+        and stored.read(private_rows.read_as(trial_id)) is some(name)
+        and visible.can_be_seen(name))
   }
 }

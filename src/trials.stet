@@ -11,6 +11,7 @@ import ./seeds
 import ./state { database, State, Trial }
 import ./households { Progress, progress_of }
 import ./letters { Letter, Shuffle }
+import ./roles { Role }
 import ./visible
 
 pub type Details = state.Details
@@ -132,6 +133,30 @@ data Repeat { closed_id: Text, details: Details, new_letters: Shuffle }
 
 Repeat is backend.Change {
   fn save(self, _user: User, edit db: State, edit tx: Tx) -> Text {
+    claim if succeeds {
+      (old db).trials.row(@closed_id) is some(closed)
+        and closed.stage == :closed
+        and closed.coordinator_id == (old tx).user_id
+        and (old tx).role >= Role.coordinator.rank()
+        and (old db).trials.row(result) is none
+        and db.trials.row(result) == Trial { ..closed, details: @details, stage: :draft }
+    }
+
+    claim if succeeds {
+      seeds.are_copied((old db).letters(@closed_id), old db, db, @closed_id, result, @new_letters)
+    }
+
+    // No other trial changes, and no household, card, answer or note is added anywhere.
+    claim if succeeds { seeds.only_adds_seed(old db, db, result) }
+    claim if succeeds {
+      db.trials.differs_only_at(old db.trials, result) and identical(db, State {
+        ..old db,
+        trials: db.trials,
+        packets: db.packets,
+        variety_names: db.variety_names,
+      })
+    }
+
     caller = access.writer(tx)
     _ = access.trial_to_repeat(db, caller, @closed_id)
     id = add_draft(edit db, edit tx, caller, @details)
