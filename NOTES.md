@@ -6,6 +6,9 @@
   such a name, and a closed trial can't be corrected. Every variety has to come across with its
   name, but an invisible one is never newly saved. So for now that trial is refused, and its
   coordinator is told to start a new one. The other way would be to make up a name for the variety.
+- **Should a coordinator be warned when copied counts could hint at a name?** Gardeners can see which
+  letters are being grown, so a variety that had no packets last season, and still has none, stands
+  out. For now the counts come across with no warning. They can be changed in the draft.
 
 ## Rules that always hold
 

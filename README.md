@@ -4,6 +4,8 @@ A survey for Nairobi's sack gardeners, which compares many vegetable varieties b
 
 A coordinator lists their seed, prints letter labels and opens a trial. Each gardener who joins is assigned the three varieties that have least often been grown together, collects them from the coordinator, and after harvest names the best and the worst for yield and for taste. The app turns those into head-to-head records and standings, and shows which pairs still have no comparison. Closing the trial reveals the names. [NOTES.md](NOTES.md) has the rules.
 
+A closed trial's coordinator can run it again from its overview. That makes a new draft with the same varieties and counts, and none of the households or results. Its letters are drawn afresh, since the close showed everyone the old ones, so leftover packets need new labels.
+
 A household with no email address or smartphone can take part on paper. Under a trial's Paper link, its coordinator enrols the household, prints its card, types in what comes back, and after the close prints a slip with the results.
 
 **Paper answers rest on the coordinator's word.** The coordinator knows the names behind the letters, and nothing checks that a paper household exists, or that what's typed is what it ticked. So the results say how many of each question's answers came from paper.
@@ -40,6 +42,7 @@ Of the calls that do the work, whenever they end without a panic:
 - The coordinator's figure, up to 200, is exactly how many more households get seed if only sign-ups and enrolments follow, and its leftover packets are those that will remain. "More than 200" is given only when that's true (src/forecast.stet).
 - Only an admin disables or enables an account (src/people.stet, src/main.stet).
 - A new variety is saved under the letter that its coordinator is told, which no other had (src/seeds.stet). A gardener is sent their own three letters. Once a trial closes, each letter there and in the survey comes with the name that's saved for it. Correcting a name is only tested.
+- A trial is run again only by its own coordinator, while they have the role, once it has closed. The new draft is theirs, with the details that were given. It gets every variety with its name and its full count, and no other. No other trial changes, and no household, card, answer or note is added anywhere (src/trials.stet, src/seeds.stet).
 - A best and a worst make an answer exactly when they're two different varieties of the three, and each answer gives exactly three results (src/ranking.stet). An answer that's accepted is saved as it was given (src/replies.stet).
 - In a survey, a pair's record counts each saved answer to that question in that trial once, and no other. Every pair is listed, and it has no comparison exactly when its record is 0–0. The number from paper is how many of those answers are paper households' (src/results.stet).
 - The server gives nothing for slips until the trial closes.
@@ -47,7 +50,7 @@ Of the calls that do the work, whenever they end without a panic:
 
 Of what's kept private:
 
-- No query's reply or refusal changes with a variety's name, for anyone but its coordinator, until the trial closes. Nor does it ever change with a note, for anyone but its writer and that coordinator, or with a paper household's name or phone number, for anyone but that coordinator. One who has lost the role counts as anyone else. The queries that cards are printed and typed in from never change with a variety's name, even for the coordinator. That covers the twelve queries about trials, which src/privacy.stet lists. Two of them fetch their own rows, and src/trials.stet proves that they add nothing to what's covered. It doesn't cover mutations, or how long a reply takes.
+- No query's reply or refusal changes with a variety's name, for anyone but its coordinator, until the trial closes. Nor does it ever change with a note, for anyone but its writer and that coordinator, or with a paper household's name or phone number, for anyone but that coordinator. One who has lost the role counts as anyone else. The queries that cards are printed and typed in from never change with a variety's name, even for the coordinator. That covers the thirteen queries about trials, which src/privacy.stet lists. Two of them fetch their own rows, and src/trials.stet proves that they add nothing to what's covered. It doesn't cover mutations, or how long a reply takes.
 - Apart from the rules, only six functions can read a variety's name, an answer, a note, or a paper household's name or phone number. Until a trial closes, they give other people's answers to nobody but its coordinator (src/access.stet).
 - The functions in src/access.stet give a draft, the list of who is growing, or the household behind a card's number, only to its coordinator. That each call gets those from there is only tested.
 
@@ -64,14 +67,17 @@ These proofs take Stet's store and sign-in on trust, including that the store ma
 - That a closed trial doesn't show which of two gardeners with the same three gave which answer. If nobody else compared a household's pairs, the results do show its answer to anyone who knows its letters.
 - That a valid answer, card, handover, release or recount is accepted, and how many answers a pair still awaits. src/season.tests compares generated seasons of two trials with a plain model.
 - That an enrolment which is pressed twice or sent again enrols once, that a correction is saved, that a reopened card shows what was saved, and that a card from an out-of-date form is refused.
+- That a closed trial's coordinator isn't refused when they run it again, that a double press or a resent request makes one draft, and that a variety's old letter says nothing of its new one (src/repeating.tests). A trial with an invisible variety name from an early release is refused (test/old_data.py).
 - What's on cards and slips, and who gets one. test/printing.py has Chromium print them, and checks that each card takes one A4 page with 1,000 characters of instructions. No other browser has been tried.
 - That text which can be seen is accepted, that an admin's disabling takes effect, and that a forecast is given to its trial's coordinator and nobody else.
 - That two varieties can't share a name, the gardeners' "up to" figure, the order of varieties or trios that tie, that a trial is shown as paused, and everything on the page.
-- Sign-ups that race each other, a recount, a release, the close or their coordinator's being disabled, a handover that races a release or a gardener's leaving, an answer or a card that races the close or an undone handover, two saves of one card, and enrolments that race sign-ups (src/growing.tests, src/paper.tests, src/races.tests). test/rush.py also races sign-ups and enrolments on the built server, while their coordinator watches, and times the longest forecast.
+- Sign-ups that race each other, a recount, a release, the close or their coordinator's being disabled, a handover that races a release or a gardener's leaving, an answer or a card that races the close or an undone handover, two saves of one card, enrolments that race sign-ups, and running a trial again as its coordinator is demoted (src/growing.tests, src/paper.tests, src/races.tests). test/rush.py also races sign-ups and enrolments on the built server, while their coordinator watches, and times the longest forecast.
 - That data from an earlier release still opens and can be carried on with, though it has invisible names and a household that marked its own packets (test/old_data.py).
 - Screens that are out of date, lost replies, crashes, restarts and the limit on an account's saves.
 
 **The handover is the only check that a household is real.** Anyone can create an account, and each address counts as a separate person, so a coordinator should mark a handover only for someone who has come for their packets. Once a household with an account has answered, nobody can strike out its answers.
+
+**Very uneven counts can hint at a name in a trial that's run again.** Gardeners know last season's varieties, and can see which letters are being grown. If one variety had no packets then and still has none, its new letter is easy to guess. Evening out the draft's counts prevents that.
 
 ## Reading the code
 
