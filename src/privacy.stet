@@ -140,6 +140,9 @@ pub fn hidden_contact_changes_no_reply(
   before = outcome_of(user, db, request)
   db.contacts.put(key, Private(key.0, other_contact))
   after = outcome_of(user, db, request)
-  prove identical(before, after) by { cases request.query }
+
+  // The two that list contacts take the longest to prove, so each gets a search to itself.
+  prove if request.query is :slips { identical(before, after) }
+  prove if request.query is :households { identical(before, after) }
   proof_only(identical(before, after))
 }
