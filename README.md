@@ -20,39 +20,49 @@ To check a change, run `stet prove --thorough` and `stet test --thorough --scrip
 
 ## What's proved
 
-Of every mutation (src/rules.stet). None may skip these proofs, and each change is checked against the rules as it runs too.
+These hold of every change that's saved (src/rules.stet). None may skip the proofs, and each is checked against the rules as it runs too.
 
 - No more packets of a variety are given out than exist. A household's three never change while it has its place, and don't go back in stock while they're marked as collected.
 - Only its coordinator marks a household's packets as collected, and a household that isn't so marked has no answer and no failed crop.
-- Only its coordinator undoes a handover, and not while the household has an answer or a failed crop. Only a household with an account says that its own crop failed, once it has collected, or takes that back.
+- Only its coordinator undoes a handover, and not while the household has an answer or a failed crop.
+- If a household has an account, only that gardener can say that their crop failed, or take that back.
 - Gardeners sign only themselves up, by the last day, and never for their own trial. Working out which day it is in Nairobi is only tested.
 - Only its trial's coordinator, while they have the role, enrols a paper household, by the last day. Only they change its details, answers, note or failed crop. A household that signed itself up never becomes a paper one, so nobody else can reply for it.
-- Within a trial, card numbers go up from 1 with no gap. Each only ever means one household and its three letters, even after a release. A paper household's name and phone number go when it does.
+- Within a trial, card numbers go up from 1 with no gap. Each only ever means one household and its three letters, even after a release.
+- A release removes a paper household's name and phone number from the app. They can stay in the server's files for a day, and in any backup.
 - Nobody gets a place in a trial while its coordinator is disabled or lacks the role.
 - A saved answer is for yield or for taste, and ranks its household's own three. If the household has an account, only that gardener can change it, or write their note. A note goes when its household does.
 - A variety has both a name and a count of packets.
 - No name, neighbourhood, title, crop or pickup place is newly saved with only spacing and invisible characters. Which characters count as those is only tested (src/visible.stet).
 - Only its coordinator changes a trial's details or seed, though an admin may close it. It never passes to another coordinator. Once it's closed, its details, seed, households, cards, answers and notes never change.
 
-Of the calls that do the work, whenever they end without a panic:
+These hold of the server's calls, unless one ends in a panic. They're about a request's first arrival. One that's sent again gets the first reply, even if what it made has since been deleted (see [REVIEWS.md](REVIEWS.md)).
 
-- A sign-up gets the rarest trio in stock, going by that trial's saved households whose crop hasn't failed. Nobody who may join is turned away while a trio is left (src/growing.stet). The choice is made one household at a time, so it may not be the best plan for the whole season.
-- An enrolment gets the rarest trio in stock too, with the details that were given, and the coordinator is told its card's number. A coordinator who may enrol isn't refused while there's a place (src/paper.stet).
+- A sign-up gets the three varieties in stock that have least often been grown together in that trial, not counting failed crops. Nobody who may join is turned away while three varieties are left (src/growing.stet). The choice is made one household at a time, so it may not be the best plan for the whole season.
+- A paper household gets its three in the same way. It's saved with the details that were given, and the coordinator is told its card's number. A coordinator who may enrol isn't refused while there's a place (src/paper.stet).
 - A card that's accepted is saved as it was sent, in place of all that it had, and changes no other household's answer (src/cards.stet).
-- The coordinator's figure, up to 200, is exactly how many more households get seed if only sign-ups and enrolments follow, and its leftover packets are those that will remain. "More than 200" is given only when that's true (src/forecast.stet).
-- Only an admin disables or enables an account (src/people.stet, src/main.stet).
-- A new variety is saved under the letter that its coordinator is told, which no other had (src/seeds.stet). A gardener is sent their own three letters. Once a trial closes, each letter there and in the survey comes with the name that's saved for it. Correcting a name is only tested.
+- A coordinator is told exactly how many more households will get seed, and how many packets will be left, if only sign-ups and enrolments follow. Above 200 households they're told just "more than 200", and only when that's true (src/forecast.stet).
+- Only an admin disables or enables an account (src/people.stet, src/main.stet). A coordinator can still delete a gardener's disabled invitation, and invite that address again.
+- A new variety is saved under the letter that its coordinator is told, which no other had (src/seeds.stet). Correcting a name is only tested.
+- A gardener is sent their own three letters. Once a trial closes, those and the letters in the results each come with the name that's saved for them.
 - A trial is run again only by its own coordinator, while they have the role, once it has closed. The new draft is theirs, with the details that were given. It gets every variety with its name and its full count, and no other. No other trial changes, and no household, card, answer or note is added anywhere (src/trials.stet, src/seeds.stet).
 - A best and a worst make an answer exactly when they're two different varieties of the three, and each answer gives exactly three results (src/ranking.stet). An answer that's accepted is saved as it was given (src/replies.stet).
-- In a survey, a pair's record counts each saved answer to that question in that trial once, and no other. Every pair is listed, and it has no comparison exactly when its record is 0–0. The number from paper is how many of those answers are paper households' (src/results.stet).
+- In the results, a pair's record counts each saved answer to that question in that trial once, and no other. Every pair is listed, and it has no comparison exactly when its record is 0–0. The count of answers that came from paper is exact (src/results.stet).
 - The server gives nothing for slips until the trial closes.
-- A closed trial's survey has standings for every variety. A variety's wins and losses add up its records, and its place is one more than the number that won a larger share. One that nobody judged has no place. src/standings.stet lists none above one that did better.
+- A closed trial's results have standings for every variety. A variety's wins and losses add up its records, and its place is one more than the number that won a larger share. One that nobody judged has no place. None is sorted above one that did better (src/standings.stet). Counting the 6 in a slip's "3rd of 6" is only tested.
 
-Of what's kept private:
+These hold of the thirteen queries that read a trial, which src/privacy.stet lists. A coordinator who has lost the role counts as anyone else.
 
-- No query's reply or refusal changes with a variety's name, for anyone but its coordinator, until the trial closes. Nor does it ever change with a note, for anyone but its writer and that coordinator, or with a paper household's name or phone number, for anyone but that coordinator. One who has lost the role counts as anyone else. The queries that cards are printed and typed in from never change with a variety's name, even for the coordinator. That covers the thirteen queries about trials, which src/privacy.stet lists. Two of them fetch their own rows, and src/trials.stet proves that they add nothing to what's covered. It doesn't cover mutations, or how long a reply takes.
-- Apart from the rules, only six functions can read a variety's name, an answer, a note, or a paper household's name or phone number. Until a trial closes, they give other people's answers to nobody but its coordinator (src/access.stet).
-- The functions in src/access.stet give a draft, the list of who is growing, or the household behind a card's number, only to its coordinator. That each call gets those from there is only tested.
+- Until a trial closes, only its coordinator is sent its varieties' names. **That doesn't stop gardeners from working them out in a trial that's run again** (see below).
+- A note is only ever sent to its writer and the trial's coordinator. A paper household's name and phone number are only ever sent to that coordinator.
+- The queries that cards are printed and typed in from never send a variety's name, even to the coordinator.
+
+In each case, the reply or refusal is the same whatever the hidden text says. That doesn't cover the replies to saves, or how long a reply takes.
+
+These hold of the functions through which calls get their data (src/access.stet):
+
+- Apart from the rules, only six functions can read a variety's name, an answer, a note, or a paper household's name or phone number. Until a trial closes, they give other people's answers to nobody but its coordinator.
+- A draft, the list of who is growing, and the household behind a card's number are given only to the trial's coordinator. That each call gets those from there is only tested.
 
 These proofs take Stet's store and sign-in on trust, including that the store makes one change at a time, saves it whole or not at all, and never gives a paper household the id of an account.
 
@@ -77,7 +87,7 @@ These proofs take Stet's store and sign-in on trust, including that the store ma
 
 **The handover is the only check that a household is real.** Anyone can create an account, and each address counts as a separate person, so a coordinator should mark a handover only for someone who has come for their packets. Once a household with an account has answered, nobody can strike out its answers.
 
-**Very uneven counts can hint at a name in a trial that's run again.** Gardeners know last season's varieties, and can see which letters are being grown. If one variety had no packets then and still has none, its new letter is easy to guess. Evening out the draft's counts prevents that.
+**Unequal counts can give away names in a trial that's run again.** Gardeners can see how many households had each variety last season, and how many have each letter now. The same counts give much the same figures, so the two can be matched. A variety with no packets stands out, and once the seed is all taken, a difference of one packet can be enough. Giving every variety in the draft the same count prevents that.
 
 ## Reading the code
 
