@@ -2,13 +2,7 @@
 
 ## Open questions
 
-- **Should a closed trial with an invisible variety name be run again?** An early release could save
-  such a name, and a closed trial can't be corrected. Every variety has to come across with its
-  name, but an invisible one is never newly saved. So for now that trial is refused, and its
-  coordinator is told to start a new one. The other way would be to make up a name for the variety.
-- **Should a coordinator be warned when copied counts could hint at a name?** Gardeners can see which
-  letters are being grown, so a variety that had no packets last season, and still has none, stands
-  out. For now the counts come across with no warning. They can be changed in the draft.
+There are none.
 
 ## Rules that always hold
 
@@ -109,6 +103,8 @@
   release let two do so, both still come across when that trial is run again.
 - The form for running a trial again starts with the old title, crop, pickup place and instructions,
   and no dates. Saving it leads to the new draft's seed list, as for any new trial.
+- A closed trial with an invisible variety name, which only an earlier release could save, can't be
+  run again. Its coordinator is told to start a new one.
 - A variety gets its old letter again only by chance, so leftover packets need new labels.
 - If a variety or a trial's details already have invisible text, the next edit has to replace it.
 - "Least often grown together" means the most pairs that no household has had, then the fewest
@@ -125,7 +121,8 @@
 - A handover can be marked at any time until the close. The gardener's questions appear once it is.
 - Yield and taste are answered separately, and either can be changed or taken back. A household
   that has an answer saved can't report its crop as failed.
-- Varieties are ranked by the share of their head-to-heads that they won. Equal shares tie.
+- Varieties are ranked by the share of their head-to-heads that they won, whoever those were
+  against. Equal shares tie.
 - A leader that fewer than five households have judged is shown with a caution.
 - A note is only for its trial's coordinator, and is deleted if the household leaves or is released.
 - A paper household's name can have 100 characters, as a person's can, and may repeat. Its phone
@@ -135,8 +132,9 @@
 - An enrolment that's sent again is recognised for a day. One that's typed in afresh, as after a
   reload, is a second household, which can be released. The same goes for running a trial again,
   where a second draft can be deleted.
-- Releasing a paper household deletes its name, phone number and note. If it comes back, it gets a
-  new card.
+- Releasing a paper household deletes its name, phone number and note from the app. If it comes
+  back, it gets a new card.
+- A released household's details may stay in the server's files for a day, and in backups.
 - A household still owes an answer until it has answered both questions or its crop has failed, even
   if it hasn't collected.
 - A form for a card is out of date if what's saved for that card isn't what the form began from.
@@ -148,7 +146,7 @@
   Its households carry on. Sign-ups resume when the coordinator is restored, unless the last day has
   passed.
 - A coordinator can see who is disabled. They can delete a gardener's invitation that hasn't been
-  accepted, even a disabled one, which frees its address.
+  accepted, even a disabled one, and then invite that address again.
 - An account can save 5,000 times in a day, and then has to wait. A coordinator's saves for paper
   households count as their own.
 - A sheet of labels has at most 100 of each letter.

@@ -10,6 +10,8 @@ A household with no email address or smartphone can take part on paper. Under a 
 
 **Paper answers rest on the coordinator's word.** The coordinator knows the names behind the letters, and nothing checks that a paper household exists, or that what's typed is what it ticked. So the results say how many of each question's answers came from paper.
 
+**A variety can be placed above one that beat it every time.** Places go by the share of head-to-heads won, whoever those were against, so a variety that met weaker ones can come out ahead. The head-to-head grid shows how any two did against each other.
+
 ## Starting it
 
     ADMIN_EMAIL=you@example.com ADMIN_PASSWORD=… stet run --watch
