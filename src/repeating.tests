@@ -2,7 +2,7 @@
 import calls { Edit, Seen }
 import test_tabs { css }
 import server/scenarios { TestClient, anonymous, kill, start, wait }
-import ./account { signed_in }
+import ./account { joined, signed_in }
 import ./people { invited }
 import ./cards { Entry, Ticks }
 import ./forecast
@@ -171,6 +171,57 @@ test "a variety's old letter says nothing of its new one" {
     }
 
     expect mfalmes_letters.size == 26 and orders.size == 24
+  })
+}
+
+// Enrols households until the seed runs out, has each answer for yield, and says how many did.
+fn fill_and_answer(owner: TestClient, id: Str) -> Int {
+  :exactly(households, _) = owner.send(Server.forecast.of_trial(id)) else panic("it's under 200")
+  for _ in 0..households {
+    number = enrol_collector(owner, id)
+    own = card_place(owner, id, number).value.letters
+    type_in(owner, id, number, Entry {
+      ..blank_entry(),
+      yield: Ticks { best: own[0], worst: own[2] },
+    })
+  }
+
+  households
+}
+
+test "with unequal piles, the new trial's results don't tell one letter from another until it closes"
+    with test_tabs {
+  play(() => {
+    (wanjiru, outsiders) =
+      (coordinator(), [joined("ann"), coordinator("otieno"), signed_in("admin")])
+    closed_id = open_trial(wanjiru, [10, 11, 12, 13, 14, 15])
+    answers = fill_and_answer(wanjiru, closed_id)
+    wanjiru.send(Server.trials.close(closed_id, Seen.of(answers), answers))
+    id = wanjiru.send(Server.trials.run_again(closed_id, short_rains()))
+    wanjiru.send(Server.trials.open(id))
+    expect fill_and_answer(wanjiru, id) == answers
+
+    for outsider in outsiders {
+      survey = outsider.send(Server.results.survey(id))
+      expect survey.varieties.all(it => it.name is none)
+      expect survey.findings.map(it => (it.answers, it.from_paper)) == [(answers, answers), (0, 0)]
+      for found in survey.findings {
+        unlettered = found.pairs.map(it => results.Coverage { ..it, one: "A", other: "B" })
+        expect unlettered == List.filled(15, unlettered[0]) and found.scores is none
+      }
+
+      tab = outsider.open_tab("/trials/{id}/results")
+      expect tab.texts(css(".stats dd")) == ["{answers}", "{3 * answers}", "15 of 15"]
+      expect tab.texts(css(".pair-grid td[title]")) == List.filled(30, "✓")
+      tab.click("Taste")
+      expect tab.texts(css(".stats dd")) == ["0", "0", "0 of 15"]
+      expect tab.texts(css(".pair-grid td[title]")) == List.filled(30, "?")
+      tab.close()
+    }
+
+    records = wanjiru.send(Server.results.survey(id))
+    wanjiru.send(Server.trials.close(id, Seen.of(answers), answers))
+    for outsider in outsiders { expect outsider.send(Server.results.survey(id)) == records }
   })
 }
 
