@@ -1,7 +1,7 @@
 // Each test plays a scene twice, changing only a secret. The outsiders then try every route, and
 // the test fails if they're sent anything different.
 import calls { Edit, Seen }
-import server/scenarios { TestClient, anonymous }
+import server/scenarios { Reply, TestClient, anonymous }
 import server/two_worlds
 import ./account { joined, signed_in }
 import ./cards { Entry, Ticks }
@@ -13,10 +13,10 @@ import ./paper { Enrolment }
 import ./people { invited }
 import ./replies
 import ./scenes {
-  as_shown, blank_entry, collector, coordinator, enrol_collector, garden_of, grower, hand_over,
-  kale_details, letters_of, open_trial, plot, type_in, unanswered,
+  answer_on_paper, as_shown, blank_entry, collector, coordinator, enrol_collector, garden_of,
+  grower, hand_over, kale_details, letters_of, open_trial, plot, type_in, unanswered,
 }
-import ./seeds { Lot }
+import ./seeds { Lot, Seed }
 import ./trials
 
 with scenarios
@@ -138,6 +138,39 @@ test "while a trial runs, only its coordinator can learn what another household 
 
     cast.pry()
   }, except: reveals)
+}
+
+// The last household gets a different three in each world. Either it's the only one, and hasn't
+// answered, or four others have already compared every pair, and it may compare some again. Joining
+// is left out, since a gardener's own three have to depend on what has been grown.
+test "while a trial runs, only its coordinator can learn how many have, or have compared, any pair" {
+  set_time_limit(10m)
+  (earlier, does_last_answer) = each((0, false), (4, false), (4, true))
+  two_worlds.run(
+    play,
+    worlds => {
+      wanjiru = coordinator()
+      id = open_trial(wanjiru, [9, 9, 9, 9])
+      for _ in 0..earlier { answer_on_paper(wanjiru, id, enrol_collector(wanjiru, id)) }
+      listed = wanjiru.send(Server.seeds.list(id))
+      _ = worlds.secretly_either(
+        owner: wanjiru,
+        outsiders: [joined("bo"), coordinator("otieno"), signed_in("admin"), anonymous()],
+        () => enrol_without(wanjiru, id, listed[0], does_last_answer),
+        () => enrol_without(wanjiru, id, listed[3], does_last_answer),
+      )
+    },
+    except: reveals + ["POST /_calls/growing/join"],
+  )
+}
+
+// Takes a variety out of stock while one more household is enrolled.
+fn enrol_without(owner: TestClient, id: Str, seed: Seed, does_answer: Bool) -> Reply {
+  used_up = Lot { ..seed.lot, packets: seed.given }
+  _ = owner.send(Server.seeds.change(id, seed.letter, Edit.of(seed.lot, used_up)))
+  number = enrol_collector(owner, id)
+  if does_answer { answer_on_paper(owner, id, number) }
+  owner.post_call(Server.seeds.change(id, seed.letter, Edit.of(used_up, seed.lot)))
 }
 
 test "a note is only for its writer and their coordinator, even once the trial has closed" {

@@ -13,7 +13,7 @@ import ./main { play }
 import ./replies
 import ./results
 import ./scenes {
-  as_shown, blank_entry, card_place, collector, coordinator, day, enrol, enrol_collector,
+  answer_on_paper, as_shown, blank_entry, card_place, collector, coordinator, day, enrol, enrol_collector,
   kale_details, letters_of, open_trial, type_in, unanswered,
 }
 import ./seeds { Lot }
@@ -177,15 +177,7 @@ test "a variety's old letter says nothing of its new one" {
 // Enrols households until the seed runs out, has each answer for yield, and says how many did.
 fn fill_and_answer(owner: TestClient, id: Str) -> Int {
   :exactly(households, _) = owner.send(Server.forecast.of_trial(id)) else panic("it's under 200")
-  for _ in 0..households {
-    number = enrol_collector(owner, id)
-    own = card_place(owner, id, number).value.letters
-    type_in(owner, id, number, Entry {
-      ..blank_entry(),
-      yield: Ticks { best: own[0], worst: own[2] },
-    })
-  }
-
+  for _ in 0..households { answer_on_paper(owner, id, enrol_collector(owner, id)) }
   households
 }
 
