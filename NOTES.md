@@ -74,8 +74,10 @@ There are none.
 ### Trials
 
 - Until a trial closes, only its coordinator can learn which variety a letter stands for, or what
-  another household answered. Gardeners see no scores before then, not even by letter, though they
-  do see which pairs still have no comparison.
+  another household answered. Gardeners see no scores before then, not even by letter.
+- Until a trial closes, only its coordinator is told how many households have, or have compared, any
+  variety or pair. Everyone else learns only whether each pair has been compared for each question,
+  and the whole trial's totals.
 - Only its coordinator changes a trial's details or its seed.
 - A trial never passes to another coordinator.
 - A trial goes from draft to running to closed, and never back. A closed trial never changes.

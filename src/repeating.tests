@@ -13,8 +13,8 @@ import ./main { play }
 import ./replies
 import ./results
 import ./scenes {
-  answer_on_paper, as_shown, blank_entry, card_place, collector, coordinator, day, enrol, enrol_collector,
-  kale_details, letters_of, open_trial, type_in, unanswered,
+  answer_on_paper, as_shown, blank_entry, card_place, collector, coordinator, day, enrol,
+  enrol_collector, kale_details, letters_of, open_trial, type_in, unanswered,
 }
 import ./seeds { Lot }
 import ./trials { Details }
@@ -98,7 +98,7 @@ test "once it's opened, it has no households, answers, notes, pairings or cards"
     expect wanjiru.send(Server.households.list(id)).is_empty()
     for found in wanjiru.send(Server.results.survey(id)).findings {
       expect found.answers == 0 and found.scores?.wins.size == 0
-      expect found.pairs.map(it => (it.compared, it.awaited)) == List.filled(6, (0, 0))
+      expect found.pairs.map(it => it.compared == 0 and it.awaited == 0) == List.filled(6, true)
     }
 
     expect ann.send(Server.growing.mine(id)) is none

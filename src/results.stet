@@ -20,8 +20,10 @@ pub data Findings {
   scores: Scores?,
 }
 
-// How many households have compared two varieties, and how many more have both and may yet answer.
-pub data Coverage { one: Letter, other: Letter, compared: Int, awaited: Int }
+// Whether two varieties have been compared, by how many households, and how many more have both and
+// may yet answer. The counts are none while the scores are hidden, since they add up to each
+// letter's households, which can be matched with an earlier season's.
+pub data Coverage { one: Letter, other: Letter, is_compared: Bool, compared: Int?, awaited: Int? }
 
 pub data Scores { standings: List<Standing>, wins: List<Wins> }
 pub data Wins { winner: Letter, loser: Letter, households: Int }
@@ -29,6 +31,13 @@ pub data Wins { winner: Letter, loser: Letter, households: Int }
 export query survey(user: User, db: State, trial_id: Text) -> Survey {
   claim if succeeds and db.is_valid() {
     every it in result.findings { it.match_answers(db, trial_id) }
+  }
+
+  // Until the trial closes, only its coordinator is sent a score or a count for a letter or a pair.
+  claim if succeeds {
+    every it in result.findings {
+      it.gives_counts(access.reader(user).is_in_the_know(db, trial_id))
+    }
   }
 
   claim if succeeds { result.findings.map(it => it.question) == Question.all }
@@ -45,6 +54,7 @@ export query survey(user: User, db: State, trial_id: Text) -> Survey {
 fn findings_for(db: State, caller: Caller, trial_id: Str, question: Question) -> Findings {
   claim result.question == question
   claim if db.is_valid() { result.match_answers(db, trial_id) }
+  claim result.gives_counts(caller.is_in_the_know(db, trial_id))
 
   judged = access.trios_judged(db, trial_id, question)
   spec saved = db.saved_answers(trial_id, question)
@@ -56,12 +66,13 @@ fn findings_for(db: State, caller: Caller, trial_id: Str, question: Question) ->
     trios_count_comparisons(saved, judged, it)
   }
 
+  scores = scores_for(db, caller, trial_id, question)
   Findings {
     question,
     answers: judged.size,
     from_paper: count_from_paper(db, trial_id, question),
-    pairs: coverage_of(db, trial_id, judged),
-    scores: scores_for(db, caller, trial_id, question),
+    pairs: coverage_of(db, trial_id, judged, with_counts: scores is not none),
+    scores,
   }
 }
 
@@ -71,11 +82,12 @@ fn count_from_paper(db: State, trial_id: Str, question: Question) -> Int {
   db.answer_keys(trial_id, question).count(key => db.is_on_paper(trial_id, key.1))
 }
 
-fn coverage_of(db: State, trial_id: Str, judged: [Trio]) -> List<Coverage> {
+fn coverage_of(db: State, trial_id: Str, judged: [Trio], with_counts: Bool) -> List<Coverage> {
   claim has_every_pair(result, db, trial_id)
   claim every it in result {
     it.one < it.other
-      and it.compared == judged.count(trio => trio.has(it.one) and trio.has(it.other))
+      and it.agrees_with(judged.count(trio => trio.has(it.one) and trio.has(it.other)))
+      and it.gives_counts(with_counts)
   }
 
   (compared, in_play) = (count_pairs(judged), count_pairs(access.trios_in_play(db, trial_id)))
@@ -84,8 +96,9 @@ fn coverage_of(db: State, trial_id: Str, judged: [Trio]) -> List<Coverage> {
     Coverage {
       one: pair.0,
       other: pair.1,
-      compared: count,
-      awaited: (in_play.get(pair) else 0) - count,
+      is_compared: count > 0,
+      compared: if with_counts { count } else { none },
+      awaited: if with_counts { (in_play.get(pair) else 0) - count } else { none },
     }
   })
 }
@@ -132,12 +145,25 @@ spec fn Findings.match_answers(self, db: State, trial_id: Str) -> Bool {
   @answers == saved.size
     and @from_paper == paper_answers(db, trial_id, @question)
     and has_every_pair(@pairs, db, trial_id)
-    and (every it in @pairs { it.compared == comparisons(saved, it.one, it.other) })
+    and (every it in @pairs { it.agrees_with(comparisons(saved, it.one, it.other)) })
     and (if @scores is some(scores) {
       scores.match_answers(saved) and scores.place_every_variety(db, trial_id)
     } else {
       db.trials.row(trial_id)?.stage != :closed
     })
+}
+
+spec fn Coverage.agrees_with(self, households: Int) -> Bool {
+  @is_compared == (households > 0) and (@compared is none or @compared == households)
+}
+
+// It has every score and count if they're shown, and none at all if they aren't.
+spec fn Findings.gives_counts(self, are_shown: Bool) -> Bool {
+  (@scores is not none) == are_shown and every it in @pairs { it.gives_counts(are_shown) }
+}
+
+spec fn Coverage.gives_counts(self, are_shown: Bool) -> Bool {
+  (@compared is not none) == are_shown and (@awaited is not none) == are_shown
 }
 
 spec fn paper_answers(db: State, trial_id: Str, question: Question) -> Int {

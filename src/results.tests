@@ -1,10 +1,14 @@
 import calls { Seen }
 import test_tabs { css }
 import server/scenarios
-import server/scenarios { TestClient }
+import server/scenarios { TestClient, wait }
+import ./account { joined, signed_in }
 import ./main { play }
+import ./people { invited }
 import ./replies
-import ./scenes { collector, coordinator, grower, open_trial, unanswered }
+import ./scenes {
+  answer_on_paper, collector, coordinator, enrol_collector, grower, open_trial, unanswered,
+}
 import ./seeds
 import ./trials
 
@@ -54,7 +58,7 @@ fn season() -> Season {
   made
 }
 
-test "two answers make six results, and a gardener gets the coverage without the scores" {
+test "two answers make six results, and a gardener is told only which pairs were compared" {
   play(() => {
     kale = season()
     found = kale.wanjiru.send(Server.results.survey(kale.id)).findings[0]
@@ -67,7 +71,9 @@ test "two answers make six results, and a gardener gets the coverage without the
     expect found.pairs.map(pair => pair.awaited) == [0, 0, 0, 0, 0, 1, 1, 0, 0, 1]
 
     blind = kale.ann.send(Server.results.survey(kale.id))
-    expect blind.findings[0] == Findings { ..found, scores: none }
+    uncounted = found.pairs.map(pair => Coverage { ..pair, compared: none, awaited: none })
+    expect blind.findings[0] == Findings { ..found, pairs: uncounted, scores: none }
+    expect uncounted.map(pair => Int(pair.is_compared)) == [1, 1, 1, 0, 1, 0, 0, 1, 0, 0]
     expect blind.varieties.all(variety => variety.name is none)
   })
 }
@@ -111,9 +117,9 @@ test "a gardener sees the gaps by letter, and the scores only once the trial clo
     tab = kale.ann.open_tab("/trials/{kale.id}/results")
     tab.click("Taste")
     expect tab.texts(css(".stats dd")) == ["1", "3", "3 of 10"]
-    expect rows_of(tab.texts(css(".pair-grid td")))[0] == "|1|1|…|?"
+    expect rows_of(tab.texts(css(".pair-grid td")))[0] == "|✓|✓|?|?"
     expect tab.texts(css(".gaps li")) == kale.spell([
-      "#1 and #5", "#3 and #5", "#1 and #4", "#2 and #4", "#2 and #5", "#3 and #4", "#4 and #5",
+      "#1 and #4", "#1 and #5", "#2 and #4", "#2 and #5", "#3 and #4", "#3 and #5", "#4 and #5",
     ])
     expect tab.count(css(".leader")) == 0 and tab.count(css(".standings")) == 0
     expect not kale.listed.any(seed => tab.screen().contains(seed.lot.name))
@@ -123,6 +129,31 @@ test "a gardener sees the gaps by letter, and the scores only once the trial clo
     expect tab.texts(css(".leader h2")) == kale.spell(["#3 @3", "#2 @2"])
     expect rows_of(tab.texts(css(".pair-grid td")))[0] == "|0–1|1–0|?|?"
     expect tab.texts(css(".gaps h3")) == ["Left for another season (7)"]
+  })
+}
+
+test "only a coordinator who still has the role can tell which uncompared pairs are being grown"
+    with test_tabs {
+  play(() => {
+    (wanjiru, wanjiru_id) = invited("wanjiru", :coordinator)
+    id = open_trial(wanjiru, [3, 3, 3, 3])
+    answer_on_paper(wanjiru, id, enrol_collector(wanjiru, id))
+    _ = enrol_collector(wanjiru, id)
+    desk = wanjiru.open_tab("/trials/{id}/results")
+    expect desk.texts(css("td.ahead")) == ["1–0", "1–0", "1–0"]
+    expect desk.texts(css(".gaps h3"))
+      == ["Nobody is growing both (1)", "Waiting for an answer (2)"]
+
+    ann = joined("ann")
+    signed_in("admin").send(Server.people.set_role(wanjiru_id, :gardener))
+    expect wanjiru.send(Server.results.survey(id)) == ann.send(Server.results.survey(id))
+    wait(15s)
+    for tab in [ann.open_tab("/trials/{id}/results"), desk] {
+      expect tab.texts(css(".pair-grid td")).chunks(4).map(row => row.join("|"))
+        == ["|✓|✓|?", "✓||✓|?", "✓|✓||?", "?|?|?|"]
+      expect tab.texts(css(".gaps h3")) == ["Not compared yet (3)"]
+      expect tab.texts(css(".legend")) == ["? No comparison"]
+    }
   })
 }
 

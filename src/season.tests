@@ -12,7 +12,7 @@ import ./main { play }
 import ./paper
 import ./ranking { Question }
 import ./replies
-import ./results { Coverage, Wins }
+import ./results { Coverage, Findings, Wins }
 import ./scenes { blank_entry, coordinator, garden_of, kale_details, plot }
 import ./seeds { Lot }
 import ./trials
@@ -257,6 +257,7 @@ fn People.compare(self, plan: Plan) {
     == plan.homes.map(it => (Text(it.gardener.name), it.card else 0, it.letters)).sorted()
 
   pairs = listed.flat_map(one => listed.map(other => (one, other)))
+  shown_to_gardeners = @gardeners[0].send(Server.results.survey(plan.id)).findings
   for found in @wanjiru.send(Server.results.survey(plan.id)).findings {
     question = found.question
     expect found.answers == plan.homes.count(home => home.orders.has(question))
@@ -264,8 +265,18 @@ fn People.compare(self, plan: Plan) {
       == plan.homes.count(home => home.orders.has(question) and home.card is not none)
     expect found.pairs == pairs.filter(it => it.0 < it.1).map(((one, other)) => {
       compared = plan.wins(question, one, other) + plan.wins(question, other, one)
-      Coverage { one, other, compared, awaited: plan.grown_together(one, other) - compared }
+      awaited = plan.grown_together(one, other) - compared
+      Coverage { one, other, is_compared: compared > 0, compared, awaited }
     })
+
+    // A gardener is sent all that once the trial has closed, and until then no count for a pair.
+    uncounted = found.pairs.map(it => Coverage { ..it, compared: none, awaited: none })
+    expect shown_to_gardeners[Int(question)]
+      == if plan.is_closed {
+        copy found
+      } else {
+        Findings { ..found, pairs: uncounted, scores: none }
+      }
 
     scores = found.scores else panic("the coordinator sees them")
     expect scores.wins

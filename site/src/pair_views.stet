@@ -12,7 +12,7 @@ fn cells_of(findings: Findings, is_final: Bool) -> Map<(Text, Text), Cell> {
   for it in findings.scores?.wins else [] { wins[(it.winner, it.loser)] = it.households }
   for pair in findings.pairs {
     for key in [(pair.one, pair.other), (pair.other, pair.one)] {
-      cells[key] = if pair.compared > 0 and findings.scores is not none {
+      cells[key] = if pair.is_compared and findings.scores is not none {
         record_cell(wins.get(key) else 0, wins.get((key.1, key.0)) else 0)
       } else {
         coverage_cell(pair, is_final)
@@ -29,14 +29,16 @@ fn record_cell(won: Int, lost: Int) -> Cell {
 }
 
 fn coverage_cell(pair: Coverage, is_final: Bool) -> Cell {
-  if pair.compared > 0 {
-    Cell { mark: "{pair.compared}", tone: "compared", meaning: "compared by {pair.compared}" }
-  } else if pair.awaited > 0 and not is_final {
+  if pair.is_compared {
+    Cell { mark: "✓", tone: "compared", meaning: "compared" }
+  } else if is_awaited(pair) and not is_final {
     Cell { mark: "…", tone: "awaited", meaning: "waiting for an answer" }
   } else {
     Cell { mark: "?", tone: "missing", meaning: "no comparison" }
   }
 }
+
+fn is_awaited(pair: Coverage) -> Bool { pair.awaited is some(households) and households > 0 }
 
 pub view PairGrid(varieties: List<Variety>, findings: Findings, is_final: Bool) {
   live cells = cells_of(findings, is_final)
@@ -45,7 +47,7 @@ pub view PairGrid(varieties: List<Variety>, findings: Findings, is_final: Bool) 
     <h2>"Head to head"</h2>
     <p class="muted">
       if findings.scores is none {
-        "Each number is how many households have compared that pair."
+        "A tick means that the pair has been compared."
       } else {
         "Read along a row: 3–1 means that three households put it above that column's variety, and one below."
       }
@@ -80,7 +82,7 @@ pub view PairGrid(varieties: List<Variety>, findings: Findings, is_final: Bool) 
       </table>
     </div>
     <p class="row legend">
-      if not is_final {
+      if findings.scores is not none and not is_final {
         <span><b class="awaited">"…"</b>" Waiting for an answer"</span>
       }
       <span><b class="missing">"?"</b>" No comparison"</span>
@@ -89,7 +91,7 @@ pub view PairGrid(varieties: List<Variety>, findings: Findings, is_final: Bool) 
 }
 
 pub view Gaps(varieties: List<Variety>, findings: Findings, is_final: Bool) {
-  live gaps = findings.pairs.filter(pair => pair.compared == 0)
+  live gaps = findings.pairs.filter(pair => not pair.is_compared)
 
   <div class="card stack gaps">
     <h2>"Pairs with no comparison"</h2>
@@ -97,15 +99,17 @@ pub view Gaps(varieties: List<Variety>, findings: Findings, is_final: Bool) {
       <p>"None. Every pair has been compared for {findings.question.name}."</p>
     } else if is_final {
       <PairList heading="Left for another season" pairs={@gaps} varieties={varieties}/>
+    } else if findings.scores is none {
+      <PairList heading="Not compared yet" pairs={@gaps} varieties={varieties}/>
     } else {
       <PairList
         heading="Nobody is growing both"
-        pairs={@gaps.filter(pair => pair.awaited == 0)}
+        pairs={@gaps.filter(pair => not is_awaited(pair))}
         varieties={varieties}
       />
       <PairList
         heading="Waiting for an answer"
-        pairs={@gaps.filter(pair => pair.awaited > 0)}
+        pairs={@gaps.filter(is_awaited)}
         varieties={varieties}
       />
     }

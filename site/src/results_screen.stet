@@ -52,11 +52,11 @@ view QuestionFindings(varieties: List<Variety>, findings: Findings, is_final: Bo
     return
   }
 
-  compared = findings.pairs.count(pair => pair.compared > 0)
+  compared = findings.pairs.count(pair => pair.is_compared)
 
   <dl class="stats">
     <div><dt>"Answers"</dt><dd>"{findings.answers}"</dd></div>
-    <div><dt>"Head-to-heads"</dt><dd>"{findings.pairs.sum(pair => pair.compared)}"</dd></div>
+    <div><dt>"Head-to-heads"</dt><dd>"{3 * findings.answers}"</dd></div>
     <div><dt>"Pairs compared"</dt><dd>"{compared} of {findings.pairs.size}"</dd></div>
   </dl>
   <p class="muted from-paper">
