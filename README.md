@@ -50,12 +50,13 @@ These hold of the server's calls, unless one ends in a panic. They're about a re
 - A trial is run again only by its own coordinator, while they have the role, once it has closed. The new draft is theirs, with the details that were given. It gets every variety with its name and its full count, and no other. No other trial changes, and no household, card, answer or note is added anywhere (src/trials.stet, src/seeds.stet).
 - A best and a worst make an answer exactly when they're two different varieties of the three, and each answer gives exactly three results (src/ranking.stet). An answer that's accepted is saved as it was given (src/replies.stet).
 - In the results, a pair's record counts each saved answer to that question in that trial once, and no other. Every pair is listed, and it has no comparison exactly when its record is 0–0. The count of answers that came from paper is exact (src/results.stet).
+- Until a trial closes, its results give a score, or a count for a pair or a letter, only to its coordinator, while they have the role. Everyone else is told just whether each pair has been compared for each question, and how many answers there are. That no other call gives such a count is only tested.
 - The server gives nothing for slips until the trial closes.
 - A closed trial's results have standings for every variety. A variety's wins and losses add up its records, and its place is one more than the number that won a larger share. One that nobody judged has no place. None is sorted above one that did better (src/standings.stet). Counting the 6 in a slip's "3rd of 6" is only tested.
 
 These hold of the thirteen queries that read a trial, which src/privacy.stet lists. A coordinator who has lost the role counts as anyone else.
 
-- Until a trial closes, only its coordinator is sent its varieties' names. **That doesn't stop gardeners from working them out in a trial that's run again** (see below).
+- Until a trial closes, only its coordinator is sent its varieties' names. **In a trial that's run again, unequal counts can still hint at them** (see below).
 - A note is only ever sent to its writer and the trial's coordinator. A paper household's name and phone number are only ever sent to that coordinator.
 - The queries that cards are printed and typed in from never send a variety's name, even to the coordinator.
 
@@ -75,7 +76,7 @@ These proofs take Stet's store and sign-in on trust, including that the store ma
 
 ## What's only tested
 
-- That no call gives away who else is growing, or another household's answer while the trial runs, and that no mutation gives away a name, a phone number or a note. Nor does any call give away a paper household's neighbourhood. src/blindness.tests tries those as a gardener, another coordinator, an admin and a visitor.
+- That no call gives away who else is growing, or, while the trial runs, another household's answer or how many households have a pair, and that no mutation gives away a name, a phone number or a note. Nor does any call give away a paper household's neighbourhood. src/blindness.tests tries those as a gardener, another coordinator, an admin and a visitor.
 - That a closed trial doesn't show which of two gardeners with the same three gave which answer. If nobody else compared a household's pairs, the results do show its answer to anyone who knows its letters.
 - That a valid answer, card, handover, release or recount is accepted, and how many answers a pair still awaits. src/season.tests compares generated seasons of two trials with a plain model.
 - That an enrolment which is pressed twice or sent again enrols once, that a correction is saved, that a reopened card shows what was saved, and that a card from an out-of-date form is refused.
@@ -89,7 +90,7 @@ These proofs take Stet's store and sign-in on trust, including that the store ma
 
 **The handover is the only check that a household is real.** Anyone can create an account, and each address counts as a separate person, so a coordinator should mark a handover only for someone who has come for their packets. Once a household with an account has answered, nobody can strike out its answers.
 
-**Unequal counts can give away names in a trial that's run again.** Gardeners can see how many households had each variety last season, and how many have each letter now. The same counts give much the same figures, so the two can be matched. A variety with no packets stands out, and once the seed is all taken, a difference of one packet can be enough. Giving every variety in the draft the same count prevents that.
+**Unequal counts can still hint at a name in a trial that's run again.** Gardeners can see how many households had each variety last season. While the new trial runs they're told no count by pair or letter, but a letter that's never compared may be the variety with no packets, and the largest piles are handed out first. Giving every variety in the draft the same count prevents that, and the "Run it again" form says so when the counts are unequal.
 
 ## Reading the code
 

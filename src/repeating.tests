@@ -252,6 +252,27 @@ test "the form starts with the old details and no dates, and leads to the draft"
   })
 }
 
+test "the form warns that unequal counts can hint at a name, and only if they're unequal"
+    with test_tabs {
+  play(() => {
+    wanjiru = coordinator()
+    warning = "These varieties have unequal counts of packets, which can hint at the name behind a "
+      + "letter. Equal counts prevent that. You can change them in the draft, before you open it."
+    (piles, is_warned) = each(
+      ([10, 11, 12, 13, 14, 15], true),
+      ([12, 12, 12, 12, 12, 0], true),
+      ([12, 12, 12, 12, 12, 12], false),
+    )
+
+    // It goes by the full counts, and not by what one household has left of them.
+    id = open_trial(wanjiru, piles)
+    _ = enrol(wanjiru, id)
+    wanjiru.send(Server.trials.close(id, Seen.of(1), 0))
+    tab = wanjiru.open_tab("/trials/{id}/again")
+    expect tab.is_visible("Save draft") and tab.is_visible(warning) == is_warned
+  })
+}
+
 test "a blank title, dates in the wrong order and cancelling each leave no draft" with test_tabs {
   play(() => {
     LongRains { id, wanjiru, .. } = LongRains()

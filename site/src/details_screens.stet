@@ -1,6 +1,8 @@
 // The forms in which a coordinator starts a trial, runs one again, and changes its details.
 import editing { Draft }
+import icons { Icon }
 import router
+import ../../src/seeds
 import ../../src/trials { Details }
 import ./layout { Field, Shell }
 
@@ -31,6 +33,7 @@ view NewTrialScreen() at "/new-trial" in Shell {
 
 view RepeatTrialScreen(id: Text) at "/trials/{id}/again" in Shell {
   live past = await Server.trials.details_to_repeat(id)
+  live listed = await Server.seeds.list(id)
   var draft = Draft<Details>.blank().preset((edit new) => {
     new.title.set(@past.title)
     new.crop.set(@past.crop)
@@ -46,6 +49,13 @@ view RepeatTrialScreen(id: Text) at "/trials/{id}/again" in Shell {
       "every packet again. Nobody else sees the trial until you open it."
     </p>
   </hgroup>
+  if Set.of(@listed.map(seed => seed.lot.packets)).size > 1 {
+    <p class="notice">
+      <Icon name={icons.triangle_alert}/>
+      "These varieties have unequal counts of packets, which can hint at the name behind a letter. "
+      "Equal counts prevent that. You can change them in the draft, before you open it."
+    </p>
+  }
   <form
     class="card details-form"
     edits={edit @draft}
