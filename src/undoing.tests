@@ -1,17 +1,23 @@
 // Doing something again after it has been undone, when the page never heard that it was first
 // saved.
-import calls { Seen }
+import calls { Edit, Seen }
 import test_server { every_time }
 import test_tabs { BrowserTab, css }
-import server/scenarios { wait }
-import ./account { joined }
+import server/scenarios { TestClient, wait }
+import ./account { joined, signed_in }
+import ./letters { Letter }
 import ./main { play }
-import ./scenes { collector, coordinator, garden_of, grower, letters_of, open_trial, place_of }
-import ./seeds
-import ./people
+import ./scenes {
+  as_shown, blank_entry, card_place, collector, coordinator, enrol_collector, garden_of, grower,
+  hand_over, kale_details, letters_of, open_trial, place_of, plot, type_in, unanswered,
+}
+import ./seeds { Lot }
+import ./people { invited }
 import ./trials
 import ./households
 import ./growing
+import ./paper
+import ./replies
 
 with scenarios, test_tabs
 
@@ -41,7 +47,7 @@ fn press_until_saved(tab: BrowserTab, target: Str, is_saved: fn() -> Bool) {
 fn expect_told_not_saved(tab: BrowserTab) {
   shown = tab.screen()
   expect not ["saved only once", "Added.", "is saved", "are saved"].any(it => shown.contains(it))
-  expect shown.contains("This wasn't saved") or shown.contains("this one wasn't sent")
+  expect shown.contains("wasn't saved")
 }
 
 test "a variety that's removed and added again is listed, under the letter that's told" {
@@ -57,9 +63,9 @@ test "a variety that's removed and added again is listed, under the letter that'
     tab.click(css("dialog button", text: "Remove"))
     press_until_saved(tab, "Add variety", () => wanjiru.send(Server.seeds.list(id)).size > 3)
 
-    [malkia] = wanjiru.send(Server.seeds.list(id)).filter(it => it.lot.name == "Malkia")
+    [added] = wanjiru.send(Server.seeds.list(id)).filter(it => it.lot.name == "Malkia")
       else panic("it's listed once")
-    expect malkia.lot.packets == 5 and tab.is_visible("Added. Label its packets {malkia.letter}.")
+    expect added.lot == malkia and tab.is_visible("Added. Label its packets {added.letter}.")
   })
 }
 
@@ -139,5 +145,297 @@ test "a gardener who is released can join again" {
     })
 
     expect tab.is_visible("Your three")
+  })
+}
+
+// ## Every press that can be undone
+
+type Deed =
+  | start_trial
+  | run_again
+  | edit_details
+  | add_variety
+  | recount
+  | remove_variety
+  | invite
+  | promote
+  | disable
+  | join
+  | leave
+  | hand_over
+  | undo_handover
+  | release
+  | enrol
+  | correct
+  | save_card
+  | answer
+  | take_back
+  | fail_crop
+  | revive_crop
+  | write_note
+
+// Where a deed is done, and what's pressed and typed there. The `buttons` are those that save it.
+data Script {
+  person: TestClient,
+  path: Text,
+  clicks: List<Text> = [],
+  typing: List<(Text, Text)> = [],
+  buttons: List<Text>,
+}
+
+fn Script.fill_in(self, tab: BrowserTab) {
+  if tab.count(css("dialog[open]")) == 0 {
+    for target in @clicks { tab.click(target) }
+  }
+
+  for (label, text) in @typing { tab.type(label, text) }
+}
+
+fn Script.press(self, tab: BrowserTab) {
+  for target in @buttons { tab.click(target) }
+}
+
+// A trial in which Ann and card 1 have the same three, and have got as far as the deed needs.
+data Stage {
+  deed: Deed,
+  id: Text,
+  wanjiru: TestClient,
+  admin: TestClient,
+  ann: TestClient,
+  ann_id: Text,
+  order: List<Letter>,
+}
+
+const malkia = Lot { name: "Malkia", packets: 5 }
+
+fn Stage.new(deed: Deed) -> Stage {
+  (wanjiru, (ann, ann_id)) = (coordinator(), invited("ann"))
+  id = open_trial(wanjiru, [9, 9, 9])
+  order = card_place(wanjiru, id, enrol_collector(wanjiru, id)).value.letters
+  if deed is not :join { ann.send(Server.growing.join(id, "Kibera")) }
+  if deed is not :join | :leave | :hand_over | :release { hand_over(wanjiru, id, "ann") }
+  if deed is :run_again { wanjiru.send(Server.trials.close(id, Seen.of(2), 0)) }
+  stage = Stage { deed, id, wanjiru, admin: signed_in("admin"), ann, ann_id, order }
+
+  // With every letter taken, a variety that's added again gets the one that it had.
+  if deed is :remove_variety {
+    for i in 0..22 {
+      _ = wanjiru.send(Server.seeds.add(id, Lot { name: "Kale {i}", packets: 1 }))
+    }
+  }
+
+  if deed is :remove_variety | :take_back | :revive_crop { stage.undo() }
+  stage
+}
+
+fn Stage.script(self) -> Script {
+  trial = "/trials/{@id}"
+  (seed, table) =
+    (Script { person: @wanjiru, path: "{trial}/seed", buttons: [] }, "{trial}/households")
+  (desk, garden) =
+    (Script { ..seed, path: table }, Script { person: @ann, path: trial, buttons: [] })
+  office = Script { person: @admin, path: "/people", buttons: [] }
+  ticks: List<Text> = ["Best yield: {@order[0]}", "Worst yield: {@order[2]}"]
+  details: List<(Text, Text)> = [
+    ("Title", "Managu"),
+    ("Crop", "Managu"),
+    ("Where and when to collect packets", "Hall"),
+    ("Last day to join", "2027-10-15"),
+    ("Replies due", "2027-10-15"),
+  ]
+
+  match @deed {
+    :start_trial => Script { ..desk, path: "/new-trial", typing: details, buttons: ["Save draft"] }
+    :run_again => Script { ..desk, path: "{trial}/again", typing: details, buttons: ["Save draft"] }
+    :edit_details => Script { ..desk, path: "{trial}/edit", typing: details, buttons: ["Save"] }
+    :add_variety => Script {
+      ..seed,
+      typing: [("New variety", "Malkia"), ("How many packets", "5")],
+      buttons: ["Add variety"],
+    }
+    :recount => Script {
+      ..seed,
+      clicks: ["Edit Tosha"],
+      typing: [("Packets in all", "5")],
+      buttons: ["Save"],
+    }
+    :remove_variety => Script { ..seed, buttons: ["Remove Malkia", yes("Remove")] }
+    :invite => Script {
+      ..office,
+      typing: [("Their name", "Bo"), ("Their email", "Bo@Example.com")],
+      buttons: ["Invite"],
+    }
+    :promote => Script { ..office, buttons: ["Make ann@example.com coordinator"] }
+    :disable => Script { ..office, buttons: ["Disable ann@example.com"] }
+    :join => Script {
+      ..garden,
+      typing: [("Your neighbourhood", "Kibera")],
+      buttons: ["Join and get my three"],
+    }
+    :leave => Script { ..garden, buttons: ["Leave this trial", yes("Leave")] }
+    :hand_over => Script { ..desk, buttons: ["Hand over to ann"] }
+    :undo_handover => Script { ..desk, buttons: ["Undo handover to ann"] }
+    :release => Script { ..desk, buttons: ["Release ann's packets", yes("Release packets")] }
+    :enrol => Script {
+      ..desk,
+      path: "{trial}/paper",
+      typing: [("Name", "Amina"), ("Neighbourhood", "Kibera")],
+      buttons: ["Enrol"],
+    }
+    :correct => Script {
+      ..desk,
+      path: "{trial}/paper/1",
+      typing: [("Name", "Amina")],
+      buttons: ["Save details"],
+    }
+    :save_card => Script {
+      ..desk,
+      path: "{trial}/paper/type-in/1",
+      clicks: ticks,
+      buttons: ["Save card"],
+    }
+    :answer => Script { ..garden, clicks: ticks, buttons: ["Save yield"] }
+    :take_back => Script { ..garden, buttons: ["Take back yield"] }
+    :fail_crop => Script { ..garden, buttons: ["My crop failed"] }
+    :revive_crop => Script { ..garden, buttons: ["It grew after all"] }
+    :write_note => Script {
+      ..garden,
+      typing: [("A note for wanjiru", "Aphids.")],
+      buttons: ["Save note"],
+    }
+  }
+}
+
+fn yes(label: Str) -> Text { css("dialog button", text: label) }
+
+// How many times the deed's result is there, as the server has it.
+fn Stage.results(self) -> Int {
+  (trials, growers) =
+    (@wanjiru.send(Server.trials.list()), @wanjiru.send(Server.households.list(@id)))
+  lots = @wanjiru.send(Server.seeds.list(@id)).map(it => it.lot)
+  everyone = @admin.send(Server.people.list())
+  anns = growers.filter(it => it.name == "ann")
+  match @deed {
+    :start_trial | :run_again | :edit_details => trials.count(it => it.details.title == "Managu")
+    :add_variety | :recount => lots.count(it => it.packets == 5)
+    :remove_variety => Int(not lots.has(malkia))
+    :invite => everyone.count(it => it.name == "Bo")
+    :promote => everyone.count(it => it.name == "ann" and it.role is :coordinator)
+    :disable => everyone.count(it => it.is_disabled)
+    :join => anns.size
+    :leave | :release => 1 - anns.size
+    :hand_over | :take_back | :revive_crop => anns.count(it => it.progress is :growing)
+    :undo_handover => anns.count(it => it.progress is :to_collect)
+    :enrol | :correct => growers.count(it => it.name == "Amina")
+    :save_card | :answer => growers.count(it => it.progress is :half_answered)
+    :fail_crop => anns.count(it => it.progress is :failed)
+    :write_note => anns.count(it => it.note == "Aphids.")
+  }
+}
+
+// This is done from another device, so the page can only learn of it from the server.
+fn Stage.undo(self) {
+  Stage { id, wanjiru, admin, ann, ann_id, order, .. } = self
+  newest = wanjiru.send(Server.trials.list())[0]
+  of_five = wanjiru.send(Server.seeds.list(id)).filter(it => it.lot.packets == 5)
+  match @deed {
+    :start_trial | :run_again =>
+      wanjiru.send(Server.trials.delete(newest.id, Seen.of(as_shown(wanjiru, newest.id))))
+    :edit_details =>
+      _ = wanjiru.send(Server.trials.change(id, Edit.of(newest.details, kale_details())))
+    :add_variety => wanjiru.send(Server.seeds.remove(id, of_five[0].letter, Seen.of(malkia)))
+    :recount => _ = wanjiru.send(
+      Server.seeds.change(id, of_five[0].letter, Edit.of(of_five[0].lot, Lot {
+        name: "Tosha",
+        packets: 9,
+      }))
+    )
+    :remove_variety => _ = wanjiru.send(Server.seeds.add(id, malkia))
+    :invite => for bo in admin.send(Server.people.list()).filter(it => it.name == "Bo") {
+      admin.send(Server.people.withdraw(bo.id))
+    }
+    :promote => admin.send(Server.people.set_role(ann_id, :gardener))
+    :disable => admin.send(Server.people.set_disabled(ann_id, false))
+    :join => wanjiru.send(Server.households.release(id, place_of(wanjiru, id, "ann")))
+    :leave | :release => ann.send(Server.growing.join(id, "Kibera"))
+    :hand_over => wanjiru.send(Server.households.undo_handover(id, place_of(wanjiru, id, "ann")))
+    :undo_handover => hand_over(wanjiru, id, "ann")
+    :enrol => wanjiru.send(Server.households.release(id, place_of(wanjiru, id, "Amina")))
+    :correct => _ = wanjiru.send(Server.paper.correct(id, 1, Edit.of(plot("Amina"), plot())))
+    :save_card => type_in(wanjiru, id, 1, blank_entry())
+    :answer => ann.send(Server.replies.take_back(id, :yield, Seen.of(order)))
+    :take_back => ann.send(Server.replies.answer(id, :yield, unanswered(), order[0], order[2]))
+    :fail_crop | :revive_crop => ann.send(Server.replies.set_failed(id, @deed is :revive_crop))
+    :write_note => _ = ann.send(Server.replies.write_note(id, Edit.of("Aphids.", "")))
+  }
+}
+
+// Returns the tab, once the deed has been saved and the page has given up on hearing so.
+fn Stage.do_unheard(self) -> BrowserTab {
+  script = @script()
+  tab = script.person.open_tab(script.path)
+  script.fill_in(tab)
+  tab.set_network(:lost_reply(every_time))
+  script.press(tab)
+  wait(1m)
+  tab.set_network(:ok)
+  wait(20s)
+  expect @results() == 1
+  tab
+}
+
+test "whatever is undone and done again is saved once, or the page says that it wasn't" {
+  set_time_limit(10m)
+  play(() => {
+    stage = Stage(each(Deed.all))
+    (script, tab) = (stage.script(), stage.do_unheard())
+    stage.undo()
+    wait(20s)
+    expect stage.results() == 0  // No resend has brought it back.
+
+    script.fill_in(tab)
+    script.press(tab)
+    wait(1s)
+    if stage.results() == 0 {
+      expect_told_not_saved(tab)
+      script.press(tab)
+      wait(1s)
+    }
+
+    expect stage.results() == 1 and not tab.screen().contains("wasn't saved")
+  })
+}
+
+// The first press never arrives. The second is saved, and is undone while it's still being resent.
+test "a resend never brings back what was undone, and nor does the page say that it's saved" {
+  set_time_limit(10m)
+  play(() => {
+    stage = Stage(each(Deed.all))
+    script = stage.script()
+    tab = script.person.open_tab(script.path)
+    script.fill_in(tab)
+    tab.set_network(:lost_request(every_time))
+    script.press(tab)
+    wait(1m)
+    tab.set_network(:lost_reply(every_time))
+    script.press(tab)
+    wait(5s)
+    expect stage.results() == 1
+    stage.undo()
+    tab.set_network(:ok)
+    wait(20s)
+    expect stage.results() == 0
+    expect_told_not_saved(tab)
+  })
+}
+
+test "if nothing is undone, a second press leaves one, and isn't called unsaved" {
+  play(() => {
+    stage = Stage(each(Deed.start_trial, :run_again, :add_variety, :invite, :enrol))
+    tab = stage.do_unheard()
+    stage.script().press(tab)
+    wait(1s)
+    expect stage.results() == 1 and not tab.screen().contains("wasn't saved")
+    expect tab.is_visible("That was the same as your earlier try, so it's been saved only once.")
   })
 }
