@@ -65,6 +65,12 @@ There are none.
   many came from paper.
 - There's no slip until the trial closes.
 
+### Saving
+
+- The page never reports as saved a press whose result isn't there because it was taken for an
+  earlier one. It saves it afresh, or says that it wasn't saved, and then the next press saves it.
+- A double press or a resend saves once, and never brings back what was undone.
+
 ### Text
 
 - Text that's only spacing and invisible characters is refused as a blank is, for a variety, a
@@ -134,6 +140,9 @@ There are none.
 - An enrolment that's sent again is recognised for a day. One that's typed in afresh, as after a
   reload, is a second household, which can be released. The same goes for running a trial again,
   where a second draft can be deleted.
+- A form that's sent again after a lost reply counts as saved only if the first try's result is still
+  as it was typed. So if that draft has been opened, or that variety or household corrected, the page
+  says that this press wasn't saved, and the next is a new one.
 - Releasing a paper household deletes its name, phone number and note from the app. If it comes
   back, it gets a new card.
 - A released household's details may stay in the server's files for a day, and in backups.

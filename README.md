@@ -38,7 +38,7 @@ These hold of every change that's saved (src/rules.stet). None may skip the proo
 - No name, neighbourhood, title, crop or pickup place is newly saved with only spacing and invisible characters. Which characters count as those is only tested (src/visible.stet).
 - Only its coordinator changes a trial's details or seed, though an admin may close it. It never passes to another coordinator. Once it's closed, its details, seed, households, cards, answers and notes never change.
 
-These hold of the server's calls, unless one ends in a panic. They're about a request's first arrival. One that's sent again gets the first reply, even if what it made has since been deleted (see [REVIEWS.md](REVIEWS.md)).
+These hold of the server's calls, unless one ends in a panic. They're about a request's first arrival. One that's sent again gets the first reply, even if what it made has since been undone, so the page checks for that (see below).
 
 - A sign-up gets the three varieties in stock that have least often been grown together in that trial, not counting failed crops. Nobody who may join is turned away while three varieties are left (src/growing.stet). The choice is made one household at a time, so it may not be the best plan for the whole season.
 - A paper household gets its three in the same way. It's saved with the details that were given, and the coordinator is told its card's number. A coordinator who may enrol isn't refused while there's a place (src/paper.stet).
@@ -86,6 +86,7 @@ These proofs take Stet's store and sign-in on trust, including that the store ma
 - That two varieties can't share a name, the gardeners' "up to" figure, the order of varieties or trios that tie, that a trial is shown as paused, and everything on the page.
 - Sign-ups that race each other, a recount, a release, the close or their coordinator's being disabled, a handover that races a release or a gardener's leaving, an answer or a card that races the close or an undone handover, two saves of one card, enrolments that race sign-ups, and running a trial again as its coordinator is demoted (src/growing.tests, src/paper.tests, src/races.tests). test/rush.py also races sign-ups and enrolments on the built server, while their coordinator watches, and times the longest forecast.
 - That data from an earlier release still opens and can be carried on with, though it has invisible names and a household that marked its own packets (test/old_data.py).
+- That a press which is taken for an earlier one isn't called saved once that has been undone, and that a resend never brings it back. src/undoing.tests tries each press that can be undone.
 - Screens that are out of date, lost replies, crashes, restarts and the limit on an account's saves.
 
 **The handover is the only check that a household is real.** Anyone can create an account, and each address counts as a separate person, so a coordinator should mark a handover only for someone who has come for their packets. Once a household with an account has answered, nobody can strike out its answers.

@@ -89,7 +89,10 @@ pub fn type_in(owner: TestClient, trial_id: Str, number: Int, entry: Entry) {
 // Types in a card that has its first letter best for yield, and its last worst.
 pub fn answer_on_paper(owner: TestClient, trial_id: Str, number: Int) {
   own = card_place(owner, trial_id, number).value.letters
-  type_in(owner, trial_id, number, Entry { ..blank_entry(), yield: Ticks { best: own[0], worst: own[2] } })
+  type_in(owner, trial_id, number, Entry {
+    ..blank_entry(),
+    yield: Ticks { best: own[0], worst: own[2] },
+  })
 }
 
 pub fn hand_over(owner: TestClient, trial_id: Str, name: Str) {

@@ -2,7 +2,7 @@
 // saved.
 import calls { Edit, Seen }
 import test_server { every_time }
-import test_tabs { BrowserTab, css }
+import test_tabs { BrowserTab, becomes_true, css }
 import server/scenarios { TestClient, wait }
 import ./account { joined, signed_in }
 import ./letters { Letter }
@@ -426,6 +426,9 @@ test "a resend never brings back what was undone, and nor does the page say that
     wait(20s)
     expect stage.results() == 0
     expect_told_not_saved(tab)
+    script.press(tab)
+    wait(1s)
+    expect stage.results() == 1
   })
 }
 
@@ -437,5 +440,23 @@ test "if nothing is undone, a second press leaves one, and isn't called unsaved"
     wait(1s)
     expect stage.results() == 1 and not tab.screen().contains("wasn't saved")
     expect tab.is_visible("That was the same as your earlier try, so it's been saved only once.")
+  })
+}
+
+test "a second press isn't called saved or unsaved while the page can't ask which it is" {
+  play(() => {
+    (stage, is_undone) = (Stage(:add_variety), each(false, true))
+    tab = stage.do_unheard()
+    if is_undone { stage.undo() }
+    tab.set_network(:lost_reply(every_time), only: "/_calls/seeds/list")
+    tab.click("Add variety")
+    wait(2m)
+    expect not ["saved", "Added."].any(it => tab.screen().contains(it))
+    tab.set_network(:ok)
+    expect becomes_true(
+      1m,
+      () => tab.screen().contains(if is_undone { "wasn't saved" } else { "Added." }),
+    )
+    expect stage.results() == Int(not is_undone)
   })
 }

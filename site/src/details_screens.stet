@@ -5,6 +5,7 @@ import router
 import ../../src/seeds
 import ../../src/trials { Details }
 import ./layout { Field, Shell }
+import ./saving
 
 view NewTrialScreen() at "/new-trial" in Shell {
   var draft = Draft<Details>.blank()
@@ -19,7 +20,9 @@ view NewTrialScreen() at "/new-trial" in Shell {
     edits={edit @draft}
     key={1}
     on.submit={
+      typed = @draft.value()
       id = await Server.trials.start(form)
+      await saving.confirm(() => await is_draft(id, typed))
       router.push("/trials/{id}/seed")
     }
   >
@@ -61,7 +64,9 @@ view RepeatTrialScreen(id: Text) at "/trials/{id}/again" in Shell {
     edits={edit @draft}
     key={id}
     on.submit={
+      typed = @draft.value()
       new_id = await Server.trials.run_again(id, form)
+      await saving.confirm(() => await is_draft(new_id, typed))
       router.push("/trials/{new_id}/seed")
     }
   >
@@ -71,6 +76,11 @@ view RepeatTrialScreen(id: Text) at "/trials/{id}/again" in Shell {
       <button class="primary">"Save draft"</button>
     </footer>
   </form>
+}
+
+fn is_draft(id: Text, details: Details?) -> Bool {
+  trial = await Server.trials.one(id)
+  trial.phase is :draft and trial.details == details
 }
 
 view EditTrialScreen(id: Text) at "/trials/{id}/edit" in Shell {
@@ -84,7 +94,13 @@ view EditTrialScreen(id: Text) at "/trials/{id}/edit" in Shell {
     edits={edit @draft}
     key={id}
     on.submit={
+      typed = @draft.value()
       await Server.trials.change(id, form)
+      await saving.confirm(() => (await Server.trials.one(id)).details == typed) catch why {
+        form.reset()
+        await saving.put_back(typed, it => @draft.set(it))
+        fail why
+      }
       router.push("/trials/{id}")
     }
   >

@@ -7,6 +7,7 @@ import ../../src/trials { Summary }
 import ./harvest_report { HarvestReport, OwnNote }
 import ./layout { Field }
 import ./letter_views { Packet }
+import ./saving
 import ./wording
 
 pub view GardenerPanel(trial: Summary, garden: Garden?, reply: Reply) {
@@ -40,7 +41,13 @@ pub view GardenerPanel(trial: Summary, garden: Garden?, reply: Reply) {
 }
 
 view JoinForm(trial: Summary) {
-  <form class="card" on.submit={await Server.growing.join(trial.id, form)}>
+  <form
+    class="card"
+    on.submit={
+      await Server.growing.join(trial.id, form)
+      await saving.confirm(() => await Server.growing.mine(trial.id) is not none)
+    }
+  >
     <h2>"Have you room for three?"</h2>
     <p>
       "You'll get three of this trial's {trial.varieties} varieties, marked only with letters. "
@@ -88,7 +95,11 @@ view Collection(trial: Summary, garden: Garden) {
 
     detail = "Your three packets will go back in stock for someone else."
     if await dialog.confirm("Leave this trial?", detail, accept: "Leave", is_destructive: true) {
-      await Server.growing.leave(trial.id, @decision.seen)
+      seen = @decision.seen
+      await saving.press(
+        () => await Server.growing.leave(trial.id, seen),
+        () => await Server.growing.mine(trial.id) is none,
+      )
     }
   }
 

@@ -6,6 +6,7 @@ import ../../src/growing { Garden }
 import ../../src/replies { Reply }
 import ../../src/trials { Summary }
 import ./question_card { QuestionCard }
+import ./saving
 import ./wording
 
 pub view HarvestReport(trial: Summary, garden: Garden, reply: Reply) {
@@ -16,9 +17,7 @@ pub view HarvestReport(trial: Summary, garden: Garden, reply: Reply) {
       <h2>"Pole! Your crop failed"</h2>
       <p>"Thank you for saying so. A failed crop doesn't count against any variety."</p>
       if @is_open {
-        <button on.click={await Server.replies.set_failed(trial.id, false)}>
-          "It grew after all"
-        </button>
+        <button on.click={await set_failed(trial.id, false)}>"It grew after all"</button>
       }
     </div>
   } else {
@@ -41,10 +40,17 @@ pub view HarvestReport(trial: Summary, garden: Garden, reply: Reply) {
     if @is_open and reply.answers.all(answer => answer.order.is_empty()) {
       <div class="row">
         <span class="muted">"Lost it to goats, drought or a flood?"</span>
-        <button on.click={await Server.replies.set_failed(trial.id, true)}>"My crop failed"</button>
+        <button on.click={await set_failed(trial.id, true)}>"My crop failed"</button>
       </div>
     }
   }
+}
+
+fn set_failed(trial_id: Text, has_failed: Bool) {
+  await saving.press(
+    () => await Server.replies.set_failed(trial_id, has_failed),
+    () => ((await Server.growing.mine(trial_id))?.status == :failed) == has_failed,
+  )
 }
 
 pub view OwnNote(trial: Summary, garden: Garden, reply: Reply) {
@@ -69,7 +75,13 @@ view NoteForm(trial: Summary, reply: Reply) {
     edits={edit @draft}
     key={trial.id}
     on.submit={
+      typed = @draft.value()
       await Server.replies.write_note(trial.id, form)
+      await saving.confirm(() => (await Server.replies.mine(trial.id)).note == typed) catch why {
+        form.reset()
+        await saving.put_back(typed, it => @draft.set(it))
+        fail why
+      }
       toasts.show("Your note is saved.", kind: :success)
     }
   >

@@ -6,6 +6,7 @@ import ../../src/households { Grower, Progress }
 import ../../src/trials
 import ./layout { Shell }
 import ./letter_views { LetterTag }
+import ./saving
 import ./trial_header { TrialHeader }
 import ./wording
 
@@ -89,7 +90,11 @@ view ReleaseButton(trial_id: Text, grower: Grower) {
       accept: "Release packets",
       is_destructive: true,
     ) {
-      await Server.households.release(trial_id, @decision.seen)
+      seen = @decision.seen
+      await saving.press(
+        () => await Server.households.release(trial_id, seen),
+        () => await progress_now(trial_id, grower) is none,
+      )
     }
   }
 
@@ -104,21 +109,39 @@ pub view HandoverButton(trial_id: Text, grower: Grower) {
   live decision = calls.deciding_on(grower.place)
   live name = wording.household(grower)
 
+  fn hand_over() {
+    seen = @decision.seen
+    await saving.press(
+      () => await Server.households.hand_over(trial_id, seen),
+      () => await progress_now(trial_id, grower) is some(progress) and progress is not :to_collect,
+    )
+  }
+
+  fn undo_handover() {
+    seen = @decision.seen
+    await saving.press(
+      () => await Server.households.undo_handover(trial_id, seen),
+      () => await progress_now(trial_id, grower) == :to_collect,
+    )
+  }
+
   if grower.progress is :to_collect {
-    <button
-      class="small"
-      aria-label="Hand over to {@name}"
-      on.click={await Server.households.hand_over(trial_id, @decision.seen)}
-    >
+    <button class="small" aria-label="Hand over to {@name}" on.click={await hand_over()}>
       "Hand over"
     </button>
   } else if grower.progress is :growing {
     <button
       class="ghost small"
       aria-label="Undo handover to {@name}"
-      on.click={await Server.households.undo_handover(trial_id, @decision.seen)}
+      on.click={await undo_handover()}
     >
       "Undo handover"
     </button>
   }
+}
+
+// Returns none if the household has left the trial.
+fn progress_now(trial_id: Text, grower: Grower) -> Progress? {
+  growers = await Server.households.list(trial_id)
+  growers.first_where(it => it.place.gardener_id == grower.place.gardener_id)?.progress
 }

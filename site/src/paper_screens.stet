@@ -10,6 +10,7 @@ import ../../src/trials
 import ./households_screen { HandoverButton, ProgressBadge }
 import ./layout { Field, Shell }
 import ./letter_views { Packet }
+import ./saving
 import ./trial_header { TrialHeader }
 
 view PaperScreen(id: Text) at "/trials/{id}/paper" in Shell {
@@ -57,7 +58,9 @@ view EnrolForm(trial_id: Text) {
     edits={edit @draft}
     key={trial_id}
     on.submit={
+      typed = @draft.value()
       number = await Server.paper.enrol(trial_id, form)
+      await saving.confirm(() => (await Server.paper.one(trial_id, number)).details == typed)
       form.reset()  // so that a press while the next screen loads can't enrol them again
       router.push("/trials/{trial_id}/paper/{number}")
     }
@@ -124,7 +127,15 @@ view CorrectionForm(trial_id: Text, number: Int, details: Enrolment) {
     edits={edit @draft}
     key={number}
     on.submit={
+      typed = @draft.value()
       await Server.paper.correct(trial_id, number, form)
+      await saving.confirm(
+        () => (await Server.paper.one(trial_id, number)).details == typed
+      ) catch why {
+        form.reset()
+        await saving.put_back(typed, it => @draft.set(it))
+        fail why
+      }
       toasts.show("The details are saved.", kind: :success)
     }
   >

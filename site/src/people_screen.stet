@@ -1,8 +1,10 @@
 // The staff's list of accounts. For anyone else the query is refused, and they get the error page.
+import unicode
 import ../../src/account
 import ../../src/people { Person }
 import ../../src/roles { Role }
 import ./layout { Field, Shell }
+import ./saving
 
 view PeopleScreen() at "/people" in Shell {
   live everyone = await Server.people.list()
@@ -17,7 +19,7 @@ view PeopleScreen() at "/people" in Shell {
   <form
     class="card"
     on.submit={
-      await Server.people.invite(form)
+      await invite(form)
       form.reset()
     }
   >
@@ -38,7 +40,30 @@ view PeopleScreen() at "/people" in Shell {
   </form>
 }
 
+fn invite(name: account.UserName, email: Text, role: Role) {
+  await Server.people.invite(name, email, role)
+  await saving.confirm(() => await is_listed(it => {
+    unicode.name_key(it.email) == unicode.name_key(email) and it.name == name and it.role == role
+  }))
+}
+
+fn is_listed(is_wanted: fn(Person) -> Bool) -> Bool { (await Server.people.list()).any(is_wanted) }
+
 view PersonRow(person: Person, is_admin: Bool) {
+  fn set_role(role: Role) {
+    await saving.press(
+      () => await Server.people.set_role(person.id, role),
+      () => await is_listed(it => it.id == person.id and it.role == role),
+    )
+  }
+
+  fn set_disabled(is_disabled: Bool) {
+    await saving.press(
+      () => await Server.people.set_disabled(person.id, is_disabled),
+      () => await is_listed(it => it.id == person.id and it.is_disabled == is_disabled),
+    )
+  }
+
   <li tabindex="-1">
     <div>
       "{person.name} ({person.email})"
@@ -50,10 +75,7 @@ view PersonRow(person: Person, is_admin: Bool) {
     </div>
     if person.may_change {
       for role in Role.all.filter(it => is_admin and it != person.role) key role {
-        <button
-          aria-label="Make {person.email} {role.name}"
-          on.click={await Server.people.set_role(person.id, role)}
-        >
+        <button aria-label="Make {person.email} {role.name}" on.click={await set_role(role)}>
           "Make {role.name}"
         </button>
       }
@@ -61,7 +83,7 @@ view PersonRow(person: Person, is_admin: Bool) {
         verb = if person.is_disabled { "Enable" } else { "Disable" }
         <button
           aria-label="{verb} {person.email}"
-          on.click={await Server.people.set_disabled(person.id, not person.is_disabled)}
+          on.click={await set_disabled(not person.is_disabled)}
         >
           {verb}
         </button>

@@ -2,8 +2,10 @@
 import calls
 import icons { Icon }
 import ../../src/letters { Letter }
+import ../../src/ranking { Question }
 import ../../src/replies { Answer }
 import ./letter_views { LetterTag }
+import ./saving
 import ./wording
 
 const places: List<Text> = ["Best", "Middle", "Worst"]
@@ -12,6 +14,14 @@ pub view QuestionCard(trial_id: Text, choices: List<Letter>, answer: Answer, is_
   var is_changing = false
   live decision = calls.deciding_on(answer.order)
   live name = answer.question.name
+
+  fn take_back() {
+    seen = @decision.seen
+    await saving.press(
+      () => await Server.replies.take_back(trial_id, answer.question, seen),
+      () => (await saved_order(trial_id, answer.question)).is_empty(),
+    )
+  }
 
   <div class="card stack question-{@name}">
     <div class="row">
@@ -35,17 +45,18 @@ pub view QuestionCard(trial_id: Text, choices: List<Letter>, answer: Answer, is_
       if is_open {
         <div class="row">
           <button aria-label="Change {@name}" on.click={@is_changing = true}>"Change"</button>
-          <button
-            class="ghost"
-            aria-label="Take back {@name}"
-            on.click={await Server.replies.take_back(trial_id, answer.question, @decision.seen)}
-          >
+          <button class="ghost" aria-label="Take back {@name}" on.click={await take_back()}>
             "Take back"
           </button>
         </div>
       }
     }
   </div>
+}
+
+fn saved_order(trial_id: Text, question: Question) -> List<Letter> {
+  (await Server.replies.mine(trial_id)).answers.first_where(it => it.question == question)?.order
+    else panic("a reply has both questions")
 }
 
 view SavedAnswer(answer: Answer) {
@@ -63,9 +74,19 @@ view AnswerForm(trial_id: Text, choices: List<Letter>, answer: Answer, on.close)
   live decision = calls.deciding_on(answer.order)
   live question = answer.question
 
+  fn save(seen: calls.Seen<List<Letter>>, best: Letter, worst: Letter) {
+    await saving.press(
+      () => await Server.replies.answer(trial_id, answer.question, seen, best, worst),
+      () => {
+        order = await saved_order(trial_id, answer.question)
+        order.first() == best and order.last() == worst
+      },
+    )
+  }
+
   <form
     on.submit={
-      await Server.replies.answer(trial_id, @question, @decision.seen, form)
+      await save(@decision.seen, form)
       on.close()
     }
   >

@@ -11,6 +11,7 @@ import ../../src/trials
 import ./forecast_view { SeedForecast }
 import ./layout { Field, Shell }
 import ./letter_views { LetterTag }
+import ./saving
 import ./trial_header { TrialHeader }
 
 view SeedsScreen(id: Text) at "/trials/{id}/seed" in Shell {
@@ -83,7 +84,11 @@ view SeedButtons(trial_id: Text, seed: Seed, on.open) {
       accept: "Remove",
       is_destructive: true,
     ) {
-      await Server.seeds.remove(trial_id, seed.letter, @decision.seen)
+      seen = @decision.seen
+      await saving.press(
+        () => await Server.seeds.remove(trial_id, seed.letter, seen),
+        () => await listed_as(trial_id, seed.letter) != seen.value,
+      )
     }
   }
 
@@ -104,7 +109,9 @@ view AddForm(trial_id: Text) {
     edits={edit @draft}
     key={trial_id}
     on.submit={
+      typed = @draft.value()
       letter = await Server.seeds.add(trial_id, form)
+      await saving.confirm(() => await listed_as(trial_id, letter) == typed)
       toasts.show("Added. Label its packets {letter}.", kind: :success)
       form.reset()
       Window.focus("new-variety")
@@ -131,7 +138,13 @@ view LotEditor(trial_id: Text, seed: Seed, on.close) {
       edits={edit @draft}
       key={seed.letter}
       on.submit={
+        typed = @draft.value()
         await Server.seeds.change(trial_id, seed.letter, form)
+        await saving.confirm(() => await listed_as(trial_id, seed.letter) == typed) catch why {
+          form.reset()
+          await saving.put_back(typed, it => @draft.set(it))
+          fail why
+        }
         on.close()
       }
     >
@@ -144,4 +157,8 @@ view LotEditor(trial_id: Text, seed: Seed, on.close) {
       </footer>
     </form>
   </dialog.Dialog>
+}
+
+fn listed_as(trial_id: Text, letter: Str) -> Lot? {
+  (await Server.seeds.list(trial_id)).first_where(seed => seed.letter == letter)?.lot
 }

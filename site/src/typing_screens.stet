@@ -11,6 +11,7 @@ import ../../src/trials
 import ./households_screen { owes_answer }
 import ./layout { Field, Shell }
 import ./letter_views { LetterTag }
+import ./saving
 import ./wording
 
 type CardNumber = Int where it >= 1, "Enter the number that's on the card."
@@ -62,7 +63,15 @@ view CardScreen(id: Text, number: Int) at "/trials/{id}/paper/type-in/{number}" 
     edits={edit @draft}
     key={number}
     on.submit={
+      typed = @draft.value()
       await Server.cards.save(id, number, form)
+      await saving.confirm(
+        () => (await Server.cards.to_type_in(id, number)).entry == typed
+      ) catch why {
+        form.reset()
+        await saving.put_back(typed, it => @draft.set(it))
+        fail why
+      }
       toasts.show("Card {number} is saved.", kind: :success)
       router.replace("/trials/{id}/paper/type-in")
     }
