@@ -1,12 +1,15 @@
 // Leaving a form that has unsaved ticks, and coming back to it.
+import calls { Seen }
 import test_tabs { BrowserTab, css }
 import server/scenarios { TestClient, wait }
 import ./cards { Entry, Ticks }
 import ./letters { Letter }
 import ./main { play }
+import ./ranking { Question }
 import ./scenes {
   blank_entry, collector, coordinator, enrol_collector, letters_of, open_trial, type_in,
 }
+import ./replies
 
 with scenarios, test_tabs
 
@@ -21,11 +24,11 @@ fn Sacks.new() -> Sacks {
   Sacks { id, wanjiru, ann, a, e, k }
 }
 
-fn Sacks.open_form(self, is_card: Bool) -> BrowserTab {
+fn Sacks.open_form(self, is_card: Bool, browser: Str = "") -> BrowserTab {
   if is_card {
-    @wanjiru.open_tab("/trials/{@id}/paper/type-in/1")
+    @wanjiru.open_tab("/trials/{@id}/paper/type-in/1", browser: browser)
   } else {
-    @ann.open_tab("/trials/{@id}")
+    @ann.open_tab("/trials/{@id}", browser: browser)
   }
 }
 
@@ -33,7 +36,11 @@ const rows: List<Text> = ["Best yield", "Worst yield", "Best taste", "Worst tast
 
 // The letter that's ticked in each row, if any is.
 fn Sacks.ticked(self, tab: BrowserTab) -> List<Letter?> {
-  rows.map(row => [@a, @e, @k].first_where(letter => tab.is_checked("{row}: {letter}")))
+  rows.map(
+    row => [@a, @e, @k].first_where(
+      letter => tab.is_visible("{row}: {letter}") and tab.is_checked("{row}: {letter}")
+    )
+  )
 }
 
 test "after Back, a card has all of its correction, and saves what it shows" {
@@ -66,5 +73,167 @@ test "after Back, a tick that was moved is where it was left" {
 
     tab.back()
     expect sacks.ticked(tab) == [some(e), some(k), none, none]
+  })
+}
+
+// ## Any ticks, and any way back
+
+type OfFour = Int where 0 <= it < 4
+
+// A row's fourth choice is Blank, which only a card has.
+type Change = tick(row: OfFour, choice: OfFour) | tick_failed | write_note
+
+type Trip =
+  | back
+  | back_twice
+  | forward
+  | back_after_other_save
+  | back_after_blanking
+  | links
+  | reload
+  | new_tab
+
+// What each of the screen's forms shows, with a gardener's closed form counted as its saved answer.
+fn Sacks.forms(self, tab: BrowserTab, is_card: Bool) -> List<Text> {
+  ticks = @ticked(tab).map(letter => Text(letter else "-"))
+  if is_card {
+    return ["{ticks.join("")} {tab.is_checked("The crop failed")} {tab.value("Note")}"]
+  }
+
+  Question.all.map(question => {
+    if tab.texts(css(".question-{question.name} .order .letter")) is [best, _, worst] {
+      return best + worst
+    }
+
+    ticks[2 * Int(question)] + ticks[2 * Int(question) + 1]
+  })
+}
+
+fn note_label(is_card: Bool) -> Str {
+  if is_card { "Note" } else { "A note for wanjiru" }
+}
+
+fn Sacks.make(self, tab: BrowserTab, is_card: Bool, change: Change) {
+  match change {
+    :tick(row, choice) if is_card or choice < 3 => {
+      opener = "Change {Question.all[row / 2].name}"
+      if tab.is_visible(opener) { tab.click(opener) }
+      tab.click("{rows[row]}: {[Text(@a), Text(@e), Text(@k), "blank"][choice]}")
+    }
+    :tick_failed if is_card => tab.click("The crop failed")
+    :write_note => tab.type(note_label(is_card), "Aphids.")
+    else => {}
+  }
+}
+
+// Saves an answer for yield from another device, for both households.
+fn Sacks.save_yield(self, best: Letter, worst: Letter) {
+  type_in(@wanjiru, @id, 1, Entry { ..blank_entry(), yield: Ticks { best, worst } })
+  seen = Seen.of(@ann.send(Server.replies.mine(@id)).answers[0].order)
+  @ann.send(Server.replies.answer(@id, :yield, seen, best, worst))
+}
+
+// Returns the tab that the form is then in.
+fn Sacks.go(self, tab: BrowserTab, is_card: Bool, trip: Trip) -> BrowserTab {
+  if trip is not :reload | :new_tab { tab.click("Trials") }
+  match trip {
+    :back => tab.back()
+    :back_twice => {
+      tab.back()
+      tab.click("Trials")
+      tab.back()
+    }
+    :forward => {
+      tab.back()
+      tab.forward()
+      tab.back()
+    }
+    :back_after_other_save => {
+      @save_yield(@k, @e)
+      tab.back()
+    }
+    :back_after_blanking => {
+      type_in(@wanjiru, @id, 1, blank_entry())
+      seen = Seen.of(@ann.send(Server.replies.mine(@id)).answers[0].order)
+      @ann.send(Server.replies.take_back(@id, :yield, seen))
+      tab.back()
+    }
+    :links => {
+      tab.click("Long rains kale")
+      if is_card {
+        for link in ["Households", "Card 1", "Type in this card"] { tab.click(link) }
+      }
+    }
+    :reload => tab.reload()
+    :new_tab => {
+      tab.close()
+      return @open_form(is_card)
+    }
+  }
+
+  tab
+}
+
+fn come_back(is_card: Bool, is_saved: Bool, changes: [Change], trip: Trip) {
+  sacks = Sacks()
+  if is_saved { sacks.save_yield(sacks.a, sacks.k) }
+  first_tab = sacks.open_form(is_card)
+  began = sacks.forms(first_tab, is_card)
+  for change in changes { sacks.make(first_tab, is_card, change) }
+  left = sacks.forms(first_tab, is_card)
+  tab = sacks.go(first_tab, is_card, trip)
+  wait(2s)
+
+  // Only its own tab knows that a form had changes, and nothing of a card outlasts a reload.
+  can_tell = trip is not :new_tab and not (is_card and trip is :reload)
+  saved = sacks.forms(sacks.open_form(is_card, browser: "phone"), is_card)
+  for i, shown in sacks.forms(tab, is_card) {
+    if shown == left[i] { continue }
+    expect shown == saved[i]
+    if can_tell and left[i] != began[i] { expect tab.screen().contains("were lost.") }
+  }
+
+  if trip is :back | :back_twice | :forward or (trip is :reload | :links and not is_card) {
+    expect sacks.forms(tab, is_card) == left and not tab.screen().contains("were lost.")
+    expect (tab.value(note_label(is_card)) == "Aphids.") == changes.has(:write_note)
+  }
+}
+
+test "a form comes back as it was left, or else wholly as saved, and says that its changes were lost" (
+  is_card: Bool,
+  is_saved: Bool,
+  changes: [Change; 6],
+  trip: Trip,
+) {
+  set_time_limit(10m)
+  play(() => come_back(is_card, is_saved, changes, trip))
+}
+
+test "so does one with a tick that was moved, one that was blanked, one left alone and a note" {
+  set_time_limit(10m)
+  changes: List<Change> = [
+    :tick(0, 2), :tick(0, 1), :tick(1, 0), :tick(1, 3), :tick(2, 0), :tick_failed, :write_note,
+  ]
+  play(() => come_back(each(true, false), each(true, false), changes, each(Trip.all)))
+}
+
+test "so does one with a note and a single tick or blank" {
+  set_time_limit(5m)
+  changes: List<Change> = [:write_note, each(Change.tick(0, 1), :tick(0, 3))]
+  play(() => come_back(each(true, false), true, changes, each(Trip.back, :back_after_other_save)))
+}
+
+test "ticks that were cancelled or saved don't come back, and aren't called lost" {
+  play(() => {
+    (sacks, is_card, is_saving) = (Sacks(), each(true, false), each(true, false))
+    sacks.save_yield(sacks.a, sacks.k)
+    tab = sacks.open_form(is_card)
+    sacks.make(tab, is_card, :tick(0, 1))
+    tab.click(if not is_saving { "Cancel" } else if is_card { "Save card" } else { "Save yield" })
+    sacks.save_yield(sacks.k, sacks.e)
+    wait(15s)
+    _ = sacks.go(tab, is_card, :links)
+    expect sacks.forms(tab, is_card)[0].starts_with(sacks.k + sacks.e)
+    expect not tab.screen().contains("were lost.")
   })
 }
