@@ -70,6 +70,7 @@ There are none.
 - The page never reports as saved a press whose result isn't there because it was taken for an
   earlier one. It saves it afresh, or says that it wasn't saved, and then the next press saves it.
 - A double press or a resend saves once, and never brings back what was undone.
+- A form never comes back with only some of its unsaved ticks.
 
 ### Text
 
@@ -149,6 +150,10 @@ There are none.
 - A household still owes an answer until it has answered both questions or its crop has failed, even
   if it hasn't collected.
 - A form for a card is out of date if what's saved for that card isn't what the form began from.
+- Back brings a card's form back as it was left, and a gardener's too. If what's saved has changed
+  since, or the card is opened again by a link, it shows what's saved and says that the changes were
+  lost. A gardener's ticks also outlast a reload or a link, but a card's changes go at a reload, with
+  no notice, since nothing of a card is stored on the device.
 - Each card prints on an A4 page of its own. Instructions of over 12 lines are run together there.
 - A paper household that collected gets a slip, even if its crop failed or it never answered.
 - A slip gives a place as "3rd of 6", out of the varieties that anyone judged for that question.

@@ -87,6 +87,7 @@ These proofs take Stet's store and sign-in on trust, including that the store ma
 - Sign-ups that race each other, a recount, a release, the close or their coordinator's being disabled, a handover that races a release or a gardener's leaving, an answer or a card that races the close or an undone handover, two saves of one card, enrolments that race sign-ups, and running a trial again as its coordinator is demoted (src/growing.tests, src/paper.tests, src/races.tests). test/rush.py also races sign-ups and enrolments on the built server, while their coordinator watches, and times the longest forecast.
 - That data from an earlier release still opens and can be carried on with, though it has invisible names and a household that marked its own packets (test/old_data.py).
 - That a press which is taken for an earlier one isn't called saved once that has been undone, and that a resend never brings it back. src/undoing.tests tries each press that can be undone.
+- That a card's form or a gardener's comes back with all of its unsaved ticks or with none, after Back, a link or a reload (src/going_back.tests).
 - Screens that are out of date, lost replies, crashes, restarts and the limit on an account's saves.
 
 **The handover is the only check that a household is real.** Anyone can create an account, and each address counts as a separate person, so a coordinator should mark a handover only for someone who has come for their packets. Once a household with an account has answered, nobody can strike out its answers.
@@ -97,7 +98,7 @@ These proofs take Stet's store and sign-in on trust, including that the store ma
 
 Start with src/state.stet, src/rules.stet and src/access.stet. The method is in assignment.stet, forecast.stet, ranking.stet and standings.stet, and most other files in src/ export what the screens in site/src/ call.
 
-The page uses Stet's look, data table, tabs, dialogs, toasts and icons, with three exceptions. The head-to-head grid is a plain table, since it needs row headers, and sorting or paging would part its rows from its columns. So are a slip's three rows, which are for printing. A trial's sections are links and not the tabs widget, since each is a screen with its own address.
+The page uses Stet's look, data table, tabs, dialogs, toasts and icons, with three exceptions. The head-to-head grid is a plain table, since it needs row headers, and sorting or paging would part its rows from its columns. So are a slip's three rows, which are for printing. A trial's sections are links and not the tabs widget, since each is a screen with its own address. Unsaved ticks are kept by site/src/unsaved.stet and not by `drafts.Autosave`, which would leave a household's answers on a device that may be shared.
 
 ## Putting it online
 Stet's pages are experimental, and `stet doc KNOWN.pages` lists their known bugs.

@@ -1,19 +1,45 @@
 // One question, with the form for answering it or the answer that was saved.
 import calls
 import icons { Icon }
+import ../../src/cards { Ticks }
 import ../../src/letters { Letter }
 import ../../src/ranking { Question }
 import ../../src/replies { Answer }
 import ./letter_views { LetterTag }
 import ./saving
+import ./unsaved
 import ./wording
 
 const places: List<Text> = ["Best", "Middle", "Worst"]
 
 pub view QuestionCard(trial_id: Text, choices: List<Letter>, answer: Answer, is_open: Bool) {
-  var is_changing = false
+  live place = unsaved.Place {
+    name: "{answer.question.name} {trial_id} {choices.join("")}",
+    may_store: true,
+  }
+
+  live saved = Ticks { best: answer.order.first(), worst: answer.order.last() }
+  var recalled = unsaved.recall(@place, @saved)
+  var ticks = @recalled.as_left  // none until one is ticked
+  var is_changing = @ticks is not none and not answer.order.is_empty()
+  live has_form = is_open and (answer.order.is_empty() or @is_changing)
   live decision = calls.deciding_on(answer.order)
   live name = answer.question.name
+
+  task tell {
+    if @recalled.is_lost { unsaved.tell_lost("your answer for {@name}") }
+  }
+
+  task keep {
+    restart on @has_form, @ticks, @saved
+
+    if not @has_form and @ticks is not none {
+      if @ticks != @saved { unsaved.tell_lost("your answer for {@name}") }
+      @ticks = none
+    }
+
+    unsaved.keep(@place, @saved, @ticks else @saved)
+  }
 
   fn take_back() {
     seen = @decision.seen
@@ -31,12 +57,17 @@ pub view QuestionCard(trial_id: Text, choices: List<Letter>, answer: Answer, is_
       <h2>{wording.title(answer.question)}</h2>
       if not answer.order.is_empty() { <span class="badge success end">"Answered"</span> }
     </div>
-    if is_open and (answer.order.is_empty() or @is_changing) {
+    if @has_form {
       <AnswerForm
         trial_id={trial_id}
         choices={choices}
         answer={answer}
-        on.close={@is_changing = false}
+        ticks={@ticks else @saved}
+        on.tick={@ticks = value}
+        on.close={
+          @is_changing = false
+          @ticks = none
+        }
       />
     } else if answer.order.is_empty() {
       <p class="muted">"You didn't answer this one."</p>
@@ -70,7 +101,14 @@ view SavedAnswer(answer: Answer) {
   </p>
 }
 
-view AnswerForm(trial_id: Text, choices: List<Letter>, answer: Answer, on.close) {
+view AnswerForm(
+  trial_id: Text,
+  choices: List<Letter>,
+  answer: Answer,
+  ticks: Ticks,
+  on.tick: Ticks,
+  on.close,
+) {
   live decision = calls.deciding_on(answer.order)
   live question = answer.question
 
@@ -98,7 +136,8 @@ view AnswerForm(trial_id: Text, choices: List<Letter>, answer: Answer, on.close)
           letter={letter}
           name="best"
           aria-label="Best {@question.name}: {letter}"
-          checked={answer.order.first() == letter}
+          checked={ticks.best == letter}
+          on.change={on.tick(Ticks { ..ticks, best: letter })}
         />
       }
     </fieldset>
@@ -109,7 +148,8 @@ view AnswerForm(trial_id: Text, choices: List<Letter>, answer: Answer, on.close)
           letter={letter}
           name="worst"
           aria-label="Worst {@question.name}: {letter}"
-          checked={answer.order.last() == letter}
+          checked={ticks.worst == letter}
+          on.change={on.tick(Ticks { ..ticks, worst: letter })}
         />
       }
     </fieldset>

@@ -1,9 +1,11 @@
 // Typing in the cards that come back, one after another. These screens show letters, and never a
 // variety's name or a score.
 import editing { Draft }
+import json { Json }
+import page
 import router
 import widgets/toasts
-import ../../src/cards { Card, Ticks }
+import ../../src/cards { Card, Entry, Ticks }
 import ../../src/households
 import ../../src/letters { Letter }
 import ../../src/ranking { Question }
@@ -12,6 +14,7 @@ import ./households_screen { owes_answer }
 import ./layout { Field, Shell }
 import ./letter_views { LetterTag }
 import ./saving
+import ./unsaved
 import ./wording
 
 type CardNumber = Int where it >= 1, "Enter the number that's on the card."
@@ -48,9 +51,51 @@ view NumberScreen(id: Text) at "/trials/{id}/paper/type-in" in Shell {
   </form>
 }
 
+// What's kept of a card's form. Unlike an Entry's, its note may be too long to save.
+data Marks { yield: Ticks, taste: Ticks, has_failed: Bool, note: Text }
+
+Marks is Json
+
+fn marks_of(draft: Draft<Entry>) -> Marks {
+  Marks {
+    yield: Ticks { best: draft.yield.best.value(), worst: draft.yield.worst.value() },
+    taste: Ticks { best: draft.taste.best.value(), worst: draft.taste.worst.value() },
+    has_failed: draft.has_failed.value() == true,
+    note: draft.note.text(),
+  }
+}
+
 view CardScreen(id: Text, number: Int) at "/trials/{id}/paper/type-in/{number}" in Shell {
   live card = await Server.cards.to_type_in(id, number)
   var draft = Draft.of(@card.entry)
+  live place = unsaved.Place { name: "card {id} {number}", may_store: false }
+  live saved = marks_of(Draft.of(@card.entry))
+  var appearance = page.uuid()  // With a new key, Stet puts nothing back in the form.
+
+  // Only Back brings back changes, since a card that's opened again is taken to show what's saved.
+  var recalled = unsaved.recall(@place, @saved, is_afresh: router.arrival is not :back_forward)
+
+  task restore {
+    if @recalled.is_lost { unsaved.tell_lost("card {number}") }
+    marks = @recalled.as_left else return
+    await next_draw()  // The draft starts afresh as its form appears.
+    @draft.yield.set(marks.yield)
+    @draft.taste.set(marks.taste)
+    @draft.has_failed.set(marks.has_failed)
+    editing.enter(edit @draft.note, marks.note)
+  }
+
+  task keep {
+    run while not restore.running
+    restart on @draft, @saved
+
+    unsaved.keep(@place, @saved, marks_of(@draft))
+  }
+
+  fn leave() {
+    unsaved.forget(@place)
+    router.replace("/trials/{id}/paper/type-in")
+  }
 
   <title>"Card {number}"</title>
   <hgroup>
@@ -61,7 +106,7 @@ view CardScreen(id: Text, number: Int) at "/trials/{id}/paper/type-in/{number}" 
     class="card entry"
     data-never-store=""
     edits={edit @draft}
-    key={number}
+    key={@appearance}
     on.submit={
       typed = @draft.value()
       await Server.cards.save(id, number, form)
@@ -73,7 +118,7 @@ view CardScreen(id: Text, number: Int) at "/trials/{id}/paper/type-in/{number}" 
         fail why
       }
       toasts.show("Card {number} is saved.", kind: :success)
-      router.replace("/trials/{id}/paper/type-in")
+      leave()
     }
   >
     <div class="questions">
@@ -83,9 +128,7 @@ view CardScreen(id: Text, number: Int) at "/trials/{id}/paper/type-in/{number}" 
     <label><input type="checkbox" checked={edit @draft.has_failed}/>"The crop failed"</label>
     <div><label>"Note" <textarea rows="2" value={edit @draft.note}/></label></div>
     <footer>
-      <button type="button" on.click={router.replace("/trials/{id}/paper/type-in")}>
-        "Cancel"
-      </button>
+      <button type="button" on.click={leave()}>"Cancel"</button>
       <button class="primary">"Save card"</button>
     </footer>
   </form>
