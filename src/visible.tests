@@ -1,3 +1,4 @@
+import calls { Edit }
 import test_tabs { open_tab }
 import server/scenarios { checkpoint, wait }
 import ./account { joined }
@@ -10,16 +11,19 @@ import ./trials
 with scenarios, test_tabs
 
 const fill_this_in = "Fill this in, with up to 80 characters."
+const already_listed = "That variety is already listed."
 const enter_a_name = "Enter a name of up to 100 characters."
 
 // The first is a plain blank, which the others have to be refused just like.
-fn unseen() -> Text { each(" ", "\u{ad}", "\u{ad} \u{ad}") }
+fn unseen() -> Text { each(" ", "\u{ad}", "\u{ad} \u{ad}", "\u{fffc}") }
 
-// Spaces, controls, joiners, direction marks, fillers, selectors, tags and blank symbols.
+// Spaces, controls, joiners, direction marks, fillers, selectors, tags, blank symbols and the
+// stand-in for a picture in copied text.
 const invisibles: List<Text> = [
   " ", "\t", "\u{a0}", "\u{3000}", "\u{2028}", "\u{1}", "\u{7f}", "\u{9f}", "\u{ad}", "\u{34f}",
   "\u{200b}", "\u{200d}", "\u{2060}", "\u{feff}", "\u{200e}", "\u{202e}", "\u{61c}", "\u{115f}",
   "\u{3164}", "\u{ffa0}", "\u{180e}", "\u{fe0f}", "\u{e0041}", "\u{fff9}", "\u{2800}", "\u{1d159}",
+  "\u{fffc}",
 ]
 
 test "text can be seen exactly when there's a mark among its invisible characters" (
@@ -47,6 +51,22 @@ test "a variety can't be given a name that can't be seen" {
     }
 
     expect tab.is_visible(fill_this_in) and wanjiru.send(Server.seeds.list(id)) == before
+  })
+}
+
+test "a name with something invisible after it is the same name, in adding and in renaming" {
+  play(() => {
+    (wanjiru, ending) = (coordinator(), each("\u{fffc}", "\u{2800}", "\u{1d159}"))
+    id = open_trial(wanjiru, [1, 1, 1])
+    tosha = wanjiru.send(Server.seeds.list(id)).first_where(it => it.lot.name == "Tosha") else never
+    twin = Lot { name: "Mfalme{ending}", packets: 1 }
+    expect wanjiru.send(Server.seeds.add(id, twin)) fails e and e.message == already_listed
+    expect wanjiru.send(Server.seeds.change(id, tosha.letter, Edit.of(tosha.lot, twin))) fails e
+      and e.message == already_listed
+
+    malkia = Lot { name: "Malkia{ending}", packets: 1 }
+    _ = wanjiru.send(Server.seeds.add(id, malkia))
+    expect wanjiru.send(Server.seeds.list(id)).count(it => it.lot == malkia) == 1
   })
 }
 
@@ -83,6 +103,19 @@ test "a household can't give a neighbourhood that can't be seen" {
     tab.type("Your neighbourhood", unseen())
     tab.click("Join and get my three")
     expect tab.is_visible(fill_this_in) and ann.send(Server.trials.one(id)).households == 0
+  })
+}
+
+test "a paper household can't be given a name or a neighbourhood that can't be seen" {
+  play(() => {
+    (wanjiru, text) = (coordinator(), unseen())
+    id = open_trial(wanjiru, [1, 1, 1])
+    tab = wanjiru.open_tab("/trials/{id}/paper")
+    (label, refusal) = each(("Name", enter_a_name), ("Neighbourhood", fill_this_in))
+    for other in ["Name", "Neighbourhood"] { tab.type(other, "Amani") }
+    tab.type(label, text)
+    tab.click("Enrol")
+    expect tab.is_visible(refusal) and wanjiru.send(Server.trials.one(id)).households == 0
   })
 }
 
