@@ -47,6 +47,20 @@ test "a variety can't be listed twice" {
   })
 }
 
+test "names are compared without every character that can't be seen, and with every other" {
+  set_time_limit(5m)
+  plain = name_key("Mfalme")
+  var wrong = List<Text>()
+  for code in 0..=0x10ffff {
+    char = Char.of(code) else continue
+    is_ignored = name_key("Mf{char}alme") == plain
+    if is_ignored == visible.can_be_seen("{char}") { wrong.push(code.hex(4)) }
+    if unicode.trim("{char}").is_empty() { expect is_ignored }
+  }
+
+  expect wrong == []
+}
+
 test "26 varieties get 26 letters in no set order, and there's no room for more" with test_tabs {
   play(() => {
     wanjiru = coordinator()
