@@ -76,6 +76,8 @@ There are none.
 
 - Text that's only spacing and invisible characters is refused as a blank is, for a variety, a
   person or a paper household, a neighbourhood, and a trial's title, crop and pickup place.
+- Whatever counts as invisible, as U+FFFC does, is also ignored in telling whether two varieties
+  share a name.
 - Data that already has such text still opens.
 
 ### Trials
@@ -108,8 +110,9 @@ There are none.
 - While a trial runs, its coordinator can move its dates, add varieties and correct names and
   counts. A variety can be removed only while nobody has it. If it's renamed, its results go to the
   new name.
-- Two varieties in one trial can't share a name, whatever their capitals or spacing. If an early
-  release let two do so, both still come across when that trial is run again.
+- Two varieties in one trial can't share a name, whatever their capitals, spacing or invisible
+  characters. If an earlier release let two do so, one has to be renamed before either is recounted,
+  and both still come across when that trial is run again.
 - The form for running a trial again starts with the old title, crop, pickup place and instructions,
   and no dates. Saving it leads to the new draft's seed list, as for any new trial.
 - A closed trial with an invisible variety name, which only an earlier release could save, can't be

@@ -106,13 +106,12 @@ fn save_lot(edit db: State, caller: Caller, trial_id: Str, letter: Letter, lot: 
 }
 
 fn name_key(name: Str) -> Text {
-  var unspaced = ""
+  var seen = ""
   for char in name.chars {
-    is_spacing = unicode.trim("{char}").is_empty() or unicode.is_default_ignorable(char)
-    if not is_spacing { unspaced.push_char(char) }
+    if not visible.is_unseen(char) { seen.push_char(char) }
   }
 
-  unicode.name_key(unspaced)
+  unicode.name_key(seen)
 }
 
 export mutation remove(

@@ -18,9 +18,10 @@ pub fn check_user_name(name: Str) {
 
 pub fn can_be_seen(text: Str) -> Bool { text.chars.any(char => not is_unseen(char)) }
 
-fn is_unseen(char: Char) -> Bool {
+pub fn is_unseen(char: Char) -> Bool {
   char.is_space()
     or unicode.is_default_ignorable(char)
     or unicode.category(char) is :control | :format
     or char is '\u{2800}' | '\u{1d159}'  // Braille's blank, and music's empty notehead
+    or char is '\u{fffc}'  // what stands in for a picture in copied text
 }

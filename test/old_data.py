@@ -4,7 +4,11 @@
 The build of commit 8e6868f wrote old_data.zip. Wanjiru's trial has a soft hyphen for its title, its
 crop, its pickup place and one variety's name. Ann marked her own packets as collected, and answered
 for yield. Bo has only joined, with a soft hyphen for his name and his neighbourhood. Otieno has
-been disabled, and his trial, Managu, takes sign-ups until 2999."""
+been disabled, and his trial, Managu, takes sign-ups until 2999.
+
+The build of commit 3c5b7cc wrote old_names.zip. The admin's running trial has U+FFFC for its title,
+for one variety's name, and for card 1's name and neighbourhood. Its other varieties are Mfalme, and
+Mfalme followed by U+FFFC."""
 import os
 import tempfile
 import zipfile
@@ -12,6 +16,7 @@ import zipfile
 from served import server_in, signed_in
 
 SOFT_HYPHEN = "\u00ad"
+NO_PICTURE = "\ufffc"
 
 
 def carry_on(port):
@@ -67,8 +72,25 @@ def close_with_invisible_name(port):
     assert wanjiru.call("trials/list") == before
 
 
-for scene in carry_on, close_with_invisible_name:
+def rename_pictures(port):
+    admin = signed_in(port, "admin")
+    [trial] = (it["id"] for it in admin.call("trials/list"))
+    for old, new in (NO_PICTURE, "Ahadi"), ("Mfalme" + NO_PICTURE, "Tosha"):
+        [seed] = (it for it in admin.call("seeds/list", trial_id=trial) if it["lot"]["name"] == old)
+        edited = dict(was=seed["lot"], now=dict(seed["lot"], name=new))
+        admin.call("seeds/change", trial_id=trial, letter=seed["letter"], edited=edited)
+    names = sorted(it["lot"]["name"] for it in admin.call("seeds/list", trial_id=trial))
+    assert names == ["Ahadi", "Mfalme", "Tosha"], names
+
+    [plot] = admin.call("households/list", trial_id=trial)
+    assert plot["name"] == plot["area"] == NO_PICTURE, plot
+    admin.call("households/hand_over", trial_id=trial, seen=plot["place"])
+    admin.call("trials/close", id=trial, seen_households=1, seen_answers=0)
+
+
+SCENES = {carry_on: "old_data", close_with_invisible_name: "old_data", rename_pictures: "old_names"}
+for scene, name in SCENES.items():
     with tempfile.TemporaryDirectory() as folder:
-        zipfile.ZipFile(f"{os.path.dirname(__file__)}/old_data.zip").extractall(f"{folder}/data")
+        zipfile.ZipFile(f"{os.path.dirname(__file__)}/{name}.zip").extractall(f"{folder}/data")
         with server_in(folder) as port:
             scene(port)
