@@ -16,10 +16,21 @@ from served import server_in, signed_in, wait_for
 
 CHROMIUM = os.environ.get("CHROME_PATH") or shutil.which("chromium")
 PDF_FOLDER = f"{os.path.dirname(__file__)}/../tmp"
+PRINTED_WIDTH = 703  # A4 less its margins, in pixels
 PROSE = "Water each sack every morning, and pick the outer leaves once a week. " * 15
 
 # The second is the tallest whose lines a card keeps, and the third has far more.
 INSTRUCTIONS = [PROSE[:1000], ("Next:\n" * 11 + PROSE)[:1000], "Water it.\n" * 100]
+WIDE_LETTERS = ("W\n" * 11 + "W" * 1000)[:1000]
+WIDE_PICTURES = ("🌱\n" * 11 + "🌱💧 " * 400)[:1000]
+VARIETIES = ["Mfalme", "Tosha", "Kanzira"]
+
+# How many lines each of the selected elements takes.
+LINES = """[...document.querySelectorAll(%r)].map(element => {
+    const text = document.createRange();
+    text.selectNodeContents(element);
+    return new Set([...text.getClientRects()].map(box => box.top)).size;
+})"""
 
 
 class Browser:
@@ -44,13 +55,22 @@ class Browser:
         return self.process.stdout.read(1) or sys.exit("Chromium stopped")
 
     def value(self, expression):
-        return self.send("Runtime.evaluate", expression=expression)["result"].get("value")
+        reply = self.send("Runtime.evaluate", expression=expression, returnByValue=True)
+        return reply["result"].get("value")
 
-    def pages(self, url, sheets, name):
-        """Prints a screen once it shows that many sheets, and returns how many pages that took."""
+    def show(self, url, sheets, width, media="screen"):
+        """Opens a screen, and waits until it has that many sheets."""
+        size = dict(width=width, height=800, deviceScaleFactor=1, mobile=False)
+        self.send("Emulation.setDeviceMetricsOverride", **size)
+        self.send("Emulation.setScrollbarsHidden", hidden=True)
+        self.send("Emulation.setEmulatedMedia", media=media)
         self.value("document.body.replaceChildren()")
         self.send("Page.navigate", url=url)
         wait_for(lambda: self.value("document.querySelectorAll('.sheet').length") == sheets)
+
+    def pages(self, url, sheets, name):
+        """Prints a screen and returns how many pages that took. It's left laid out as it printed."""
+        self.show(url, sheets, PRINTED_WIDTH, media="print")
         pdf = base64.b64decode(self.send("Page.printToPDF", preferCSSPageSize=True)["data"])
         with open(f"{PDF_FOLDER}/{name}.pdf", "wb") as saved:
             saved.write(pdf)
@@ -67,16 +87,15 @@ def chromium(folder):
         yield Browser(process)  # It quits when its pipe is closed.
 
 
-def trial_with_cards(admin, instructions):
-    """The title and the households' names are as long and as wide as they can be."""
+def trial_with_cards(admin, instructions, title="W" * 80, name="W" * 100, varieties=VARIETIES):
     day = str(datetime.date.today() + datetime.timedelta(days=7))
-    details = dict(title="W" * 80, crop="Kale", pickup="Hall", instructions=instructions)
+    details = dict(title=title, crop="Kale", pickup="Hall", instructions=instructions)
     trial = admin.call("trials/start", details=dict(details, join_by=day, reply_by=day))
-    for name in ["Mfalme", "Ahadi", "Tosha"]:
-        admin.call("seeds/add", trial_id=trial, lot=dict(name=name, packets=3))
+    for variety in varieties:
+        admin.call("seeds/add", trial_id=trial, lot=dict(name=variety, packets=3))
     admin.call("trials/open", id=trial)
     for _ in range(3):
-        admin.call("paper/enrol", trial_id=trial, details=dict(name="W" * 100, area="K", phone=""))
+        admin.call("paper/enrol", trial_id=trial, details=dict(name=name, area="K", phone=""))
     return trial
 
 
@@ -92,11 +111,7 @@ def answer_and_close(admin, trial):
     admin.call("trials/close", id=trial, seen_households=3, seen_answers=6)
 
 
-def check_printing(port, browser):
-    admin, site = signed_in(port, "admin"), f"http://127.0.0.1:{port}"
-    for cookie in admin.cookie.split("; "):
-        name, value = cookie.split("=", 1)
-        browser.send("Network.setCookie", name=name, value=value, url=site, secure="__" in name)
+def check_printing(admin, site, browser):
     for number, instructions in enumerate(INSTRUCTIONS):
         trial = trial_with_cards(admin, instructions)
         paper = f"{site}/trials/{trial}/paper"
@@ -108,6 +123,20 @@ def check_printing(port, browser):
     assert browser.pages(f"{paper}/slips", 3, "slips") <= 3
 
 
+def check_wide_cards(admin, site, browser):
+    for card in (WIDE_LETTERS,), (WIDE_PICTURES, "Long rains kale", "Plot 7"):
+        trial = trial_with_cards(admin, *card)
+        assert browser.pages(f"{site}/trials/{trial}/paper/cards", 3, "wide") == 3, card
+
+
+def check_slip_on_phone(admin, site, browser):
+    trial = trial_with_cards(admin, "", "Long rains kale", "Plot 7")
+    answer_and_close(admin, trial)
+    browser.show(f"{site}/trials/{trial}/paper/slips?number=1", 1, width=360)
+    assert browser.value(LINES % ".slip th .name") == [1, 1, 1]
+    assert browser.value("document.documentElement.scrollWidth") == 360
+
+
 if not CHROMIUM:
     with open(os.environ["SKIP_FILE"], "w") as reason:
         reason.write("There's no Chromium.")
@@ -115,4 +144,9 @@ if not CHROMIUM:
 os.makedirs(PDF_FOLDER, exist_ok=True)
 with tempfile.TemporaryDirectory(ignore_cleanup_errors=True) as folder:
     with server_in(folder) as port, chromium(folder) as browser:
-        check_printing(port, browser)
+        admin, site = signed_in(port, "admin"), f"http://127.0.0.1:{port}"
+        for cookie in admin.cookie.split("; "):
+            name, value = cookie.split("=", 1)
+            browser.send("Network.setCookie", name=name, value=value, url=site, secure="__" in name)
+        for check in check_printing, check_wide_cards, check_slip_on_phone:
+            check(admin, site, browser)
