@@ -1,11 +1,13 @@
 #!/usr/bin/env python3
-"""Has Chromium print cards and slips from the built server, and counts the A4 pages. A scene's tab has print
-styles, but no pages. The PDFs are left in tmp/. It's skipped if there's no Chromium."""
+"""Has Chromium print cards and slips from the built server, counts the A4 pages and looks for
+text that's cut or broken. A scene's tab has print styles, but no pages.
+The PDFs are left in tmp/. It's skipped if there's no Chromium."""
 import base64
 import contextlib
 import datetime
 import json
 import os
+import random
 import re
 import shutil
 import subprocess
@@ -21,16 +23,23 @@ PROSE = "Water each sack every morning, and pick the outer leaves once a week. "
 
 # The second is the tallest whose lines a card keeps, and the third has far more.
 INSTRUCTIONS = [PROSE[:1000], ("Next:\n" * 11 + PROSE)[:1000], "Water it.\n" * 100]
+INSTRUCTIONS += [it.upper() for it in INSTRUCTIONS]
 WIDE_LETTERS = ("W\n" * 11 + "W" * 1000)[:1000]
 WIDE_PICTURES = ("🌱\n" * 11 + "🌱💧 " * 400)[:1000]
 VARIETIES = ["Mfalme", "Tosha", "Kanzira"]
 
-# How many lines each of the selected elements takes.
-LINES = """[...document.querySelectorAll(%r)].map(element => {
+# Each variety's name on the screen, and how many lines it takes.
+NAMES = """[...document.querySelectorAll('.name')].map(element => {
     const text = document.createRange();
     text.selectNodeContents(element);
-    return new Set([...text.getClientRects()].map(box => box.top)).size;
+    return [element.textContent, text.getClientRects().length];
 })"""
+
+# The card's text that doesn't all show, and whether that ends in an ellipsis.
+CUT = """[...document.querySelectorAll('.sheet, .sheet *')]
+    .map(element => [element, getComputedStyle(element)])
+    .filter(([it, style]) => style.overflowY != 'visible' && it.scrollHeight > it.clientHeight + 4)
+    .map(([it, style]) => [it.textContent, style.webkitLineClamp != 'none'])"""
 
 
 class Browser:
@@ -116,6 +125,7 @@ def check_printing(admin, site, browser):
         trial = trial_with_cards(admin, instructions)
         paper = f"{site}/trials/{trial}/paper"
         assert browser.pages(f"{paper}/cards", 3, f"cards-{number}") == 3, instructions
+        assert browser.value(CUT) == [], instructions
         assert browser.pages(f"{paper}/blank", 1, f"blank-{number}") == 1, instructions
 
     answer_and_close(admin, trial)
@@ -127,14 +137,37 @@ def check_wide_cards(admin, site, browser):
     for card in (WIDE_LETTERS,), (WIDE_PICTURES, "Long rains kale", "Plot 7"):
         trial = trial_with_cards(admin, *card)
         assert browser.pages(f"{site}/trials/{trial}/paper/cards", 3, "wide") == 3, card
+        assert browser.value(CUT) == [], card
+
+
+def check_any_card(admin, site, browser):
+    """Whatever is typed takes one page, and only what was typed may be cut short."""
+    draw = random.Random(1)
+    pieces = ["W", "m", "@", "🌱", "菜", "\u2e3b", "\u2031", "\t", "\r", "\u2028", "W" * 26 + " "]
+    pieces += ["e" + "\u0301" * 9, "\ufdfd", "\u0bf5", "Water it. "]
+
+    def text(size, lines=0):
+        used = draw.sample(pieces, draw.randint(1, 3))
+        return ("W\n" * lines + "W" + "".join(draw.choices(used, k=size)))[:size]
+
+    cards = [(text(1000, draw.choice([0, 11, 12])), text(80), text(100)) for _ in range(12)]
+    widest = (("W\n" * 11 + "\u2031" * 1000)[:1000], "\u2031" * 80, "\u2031" * 100)
+    for card in [widest, *cards]:
+        trial = trial_with_cards(admin, *card)
+        assert browser.pages(f"{site}/trials/{trial}/paper/cards?number=1", 1, "any") == 1, card
+        assert all(cut in card and has_dots for cut, has_dots in browser.value(CUT)), card
 
 
 def check_slip_on_phone(admin, site, browser):
-    trial = trial_with_cards(admin, "", "Long rains kale", "Plot 7")
-    answer_and_close(admin, trial)
-    browser.show(f"{site}/trials/{trial}/paper/slips?number=1", 1, width=360)
-    assert browser.value(LINES % ".slip th .name") == [1, 1, 1]
-    assert browser.value("document.documentElement.scrollWidth") == 360
+    """A name that's too long for the screen has to break, but mustn't break the others."""
+    for varieties in VARIETIES, ["Thousandheaded", "Siku", "Ahadi"], ["W" * 80, "Siku", "Kanzira"]:
+        trial = trial_with_cards(admin, "", "Long rains kale", "Plot 7", varieties)
+        answer_and_close(admin, trial)
+        for width in 360, 412, 490, 700:
+            browser.show(f"{site}/trials/{trial}/paper/slips?number=1", 1, width)
+            broken = {name for name, lines in browser.value(NAMES) if lines > 1}
+            assert broken <= {"W" * 80}, (broken, width)
+            assert browser.value("document.documentElement.scrollWidth") == width, varieties
 
 
 if not CHROMIUM:
@@ -148,5 +181,5 @@ with tempfile.TemporaryDirectory(ignore_cleanup_errors=True) as folder:
         for cookie in admin.cookie.split("; "):
             name, value = cookie.split("=", 1)
             browser.send("Network.setCookie", name=name, value=value, url=site, secure="__" in name)
-        for check in check_printing, check_wide_cards, check_slip_on_phone:
+        for check in check_printing, check_wide_cards, check_any_card, check_slip_on_phone:
             check(admin, site, browser)
