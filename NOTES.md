@@ -158,6 +158,8 @@ There are none.
   lost. A gardener's ticks also outlast a reload or a link, but a card's changes go at a reload, with
   no notice, since nothing of a card is stored on the device.
 - Each card prints on an A4 page of its own. Instructions of over 12 lines are run together there.
+  A title, a name or instructions that might not fit are printed smaller, and as a last resort cut
+  short with an ellipsis. The card's number, letters, boxes and warning are always whole.
 - A paper household that collected gets a slip, even if its crop failed or it never answered.
 - A slip gives a place as "3rd of 6", out of the varieties that anyone judged for that question.
 - To end sign-ups early, a coordinator moves the last day to join into the past.

@@ -81,11 +81,11 @@ These proofs take Stet's store and sign-in on trust, including that the store ma
 - That a valid answer, card, handover, release or recount is accepted, and how many answers a pair still awaits. src/season.tests compares generated seasons of two trials with a plain model.
 - That an enrolment which is pressed twice or sent again enrols once, that a correction is saved, that a reopened card shows what was saved, and that a card from an out-of-date form is refused.
 - That a closed trial's coordinator isn't refused when they run it again, that a double press or a resent request makes one draft, and that a variety's old letter says nothing of its new one (src/repeating.tests). A trial with an invisible variety name from an early release is refused (test/old_data.py).
-- What's on cards and slips, and who gets one. test/printing.py has Chromium print them, and checks that each card takes one A4 page with 1,000 characters of instructions. No other browser has been tried.
+- What's on cards and slips, and who gets one. test/printing.py has Chromium print them, and checks that each card takes one A4 page however wide its text is, that 1,000 characters of prose are never cut short, and that a slip on a phone keeps ordinary names whole. No other browser has been tried.
 - That text which can be seen is accepted, that an admin's disabling takes effect, and that a forecast is given to its trial's coordinator and nobody else.
 - That two varieties can't share a name, the gardeners' "up to" figure, the order of varieties or trios that tie, that a trial is shown as paused, and everything on the page.
 - Sign-ups that race each other, a recount, a release, the close or their coordinator's being disabled, a handover that races a release or a gardener's leaving, an answer or a card that races the close or an undone handover, two saves of one card, enrolments that race sign-ups, and running a trial again as its coordinator is demoted (src/growing.tests, src/paper.tests, src/races.tests). test/rush.py also races sign-ups and enrolments on the built server, while their coordinator watches, and times the longest forecast.
-- That data from an earlier release still opens and can be carried on with, though it has invisible names and a household that marked its own packets (test/old_data.py).
+- That data from an earlier release still opens and can be carried on with, though it has invisible names, names that now count as the same, and a household that marked its own packets (test/old_data.py).
 - That a press which is taken for an earlier one isn't called saved once that has been undone, and that a resend never brings it back. src/undoing.tests tries each press that can be undone.
 - That a card's form or a gardener's comes back with all of its unsaved ticks or with none, after Back, a link or a reload (src/going_back.tests).
 - Screens that are out of date, lost replies, crashes, restarts and the limit on an account's saves.

@@ -385,6 +385,11 @@ form.entry { max-width: 50rem }
 .slip .leader { gap: 1mm; padding: 3mm; border: 1px solid; background: none; color: inherit }
 .slip .leader .crop { color: inherit }
 .slip .leader h2 { font-size: 12pt }
+@media screen and (max-width: 30rem) {
+  /* A table squeezes the names first, since they may break anywhere. */
+  .slip :is(th, td) { padding-inline: 2mm 0 }
+  .slip th:first-child { width: 56%; padding-inline: 0 }
+}
 @page sheets { size: A4; margin: 12mm }
 @media print {
   .shell:has(.sheet) > header { display: none }
@@ -394,10 +399,23 @@ form.entry { max-width: 50rem }
     display: flex;
     flex-direction: column;
     min-height: 250mm;
+    max-height: 272mm;
     margin: 0;
     padding: 0;
     border: 0;
   }
+
+  .fitted {
+    display: -webkit-box;
+    overflow: hidden;
+    font-size: var(--size);
+    -webkit-box-orient: vertical;
+    -webkit-line-clamp: var(--lines);
+  }
+
+  /* If a wider font leaves less room than was planned for, it's the instructions that give way. */
+  .printed-card > * { flex: none }
+  .printed-card .instructions { flex-shrink: 1; overflow: hidden }
 
   /* The note takes whatever room the instructions leave. */
   .printed-card .note { flex: 1; min-height: 14mm }

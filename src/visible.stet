@@ -23,5 +23,5 @@ pub fn is_unseen(char: Char) -> Bool {
     or unicode.is_default_ignorable(char)
     or unicode.category(char) is :control | :format
     or char is '\u{2800}' | '\u{1d159}'  // Braille's blank, and music's empty notehead
-    or char is '\u{fffc}'  // what stands in for a picture in copied text
+    or char is '\u{fffc}'                // what stands in for a picture in copied text
 }

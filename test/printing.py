@@ -155,7 +155,8 @@ def check_any_card(admin, site, browser):
     for card in [widest, *cards]:
         trial = trial_with_cards(admin, *card)
         assert browser.pages(f"{site}/trials/{trial}/paper/cards?number=1", 1, "any") == 1, card
-        assert all(cut in card and has_dots for cut, has_dots in browser.value(CUT)), card
+        for cut, has_dots in browser.value(CUT):
+            assert has_dots and cut.split() in (typed.split() for typed in card), card
 
 
 def check_slip_on_phone(admin, site, browser):

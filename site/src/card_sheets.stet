@@ -3,6 +3,7 @@ import icons { Icon }
 import ../../src/households { Grower }
 import ../../src/ranking { Question }
 import ../../src/trials { Details }
+import ./fitting { Fitted }
 import ./households_screen { owes_answer }
 import ./layout { Shell }
 import ./wording
@@ -48,20 +49,34 @@ pub view PrintHeader(trial_id: Text, title: Str) {
 // Instructions with more lines than this are run together, so that they fit on the page.
 const most_lines = 12
 
+fn as_printed(instructions: Str) -> Text {
+  if instructions.lines().size <= most_lines {
+    instructions
+  } else {
+    instructions.replace("\n", " ")
+  }
+}
+
+// A4 less its margins, in points.
+const page_width = 527
+
 // Without a household, it has spaces to write the name, the number and the letters in.
 view PrintedCard(details: Details, grower: Grower?) {
   live choices = grower?.place.letters.map(letter => "{letter}") else ["", "", ""]
 
   <article class="sheet light printed-card">
-    <h2>{details.title}</h2>
+    <h2><Fitted text={details.title} width={page_width} lines={3} points={15}/></h2>
     <dl class="holder">
-      <div><dt>"Name"</dt><dd>{grower?.name else ""}</dd></div>
+      <div>
+        <dt>"Name"</dt>
+        <dd><Fitted text={grower?.name else ""} width={240} lines={5} points={11}/></dd>
+      </div>
       <div><dt>"Card number"</dt><dd class="big">{grower?.card.map(it => "{it}") else ""}</dd></div>
       <div><dt>"Your three letters"</dt><dd class="big">{@choices.join(" ")}</dd></div>
     </dl>
     if not details.instructions.is_blank() {
-      <p class="instructions" class.typed={details.instructions.lines().size <= most_lines}>
-        {details.instructions}
+      <p class="instructions typed">
+        <Fitted text={as_printed(details.instructions)} width={page_width} lines={21} points={11}/>
       </p>
     }
     <p>
