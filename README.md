@@ -98,7 +98,7 @@ These proofs take Stet's store and sign-in on trust, including that the store ma
 
 Start with src/state.stet, src/rules.stet and src/access.stet. The method is in assignment.stet, forecast.stet, ranking.stet and standings.stet, and most other files in src/ export what the screens in site/src/ call.
 
-The page uses Stet's look, data table, tabs, dialogs, toasts and icons, with three exceptions. The head-to-head grid is a plain table, since it needs row headers, and sorting or paging would part its rows from its columns. So are a slip's three rows, which are for printing. A trial's sections are links and not the tabs widget, since each is a screen with its own address. Unsaved ticks are kept by site/src/unsaved.stet and not by `drafts.Autosave`, which would leave a household's answers on a device that may be shared.
+The page uses Stet's look, data table, tabs, dialogs, toasts and icons, with three exceptions. The head-to-head grid is a plain table, since it needs row headers, and sorting or paging would part its rows from its columns. So are a slip's three rows, which are for printing. A trial's sections are links and not the tabs widget, since each is a screen with its own address. Unsaved ticks are kept by site/src/unsaved.stet and not by `drafts.Autosave`, which would leave a household's answers on a shared device after a sign-out.
 
 ## Putting it online
 Stet's pages are experimental, and `stet doc KNOWN.pages` lists their known bugs.
