@@ -155,8 +155,8 @@ There are none.
 - A form for a card is out of date if what's saved for that card isn't what the form began from.
 - Back brings a card's form back as it was left, and a gardener's too. If what's saved has changed
   since, or the card is opened again by a link, it shows what's saved and says that the changes were
-  lost. A gardener's ticks also outlast a reload or a link, but a card's changes go at a reload, with
-  no notice, since nothing of a card is stored on the device.
+  lost. A gardener's ticks also outlast a reload or a link, but a card's changes go at a reload or on
+  leaving the app, with no notice, since nothing of a card is stored on the device.
 - Each card prints on an A4 page of its own. Instructions of over 12 lines are run together there.
   A title, a name or instructions that might not fit are printed smaller, and as a last resort cut
   short with an ellipsis. The card's number, letters, boxes and warning are always whole.
