@@ -2,6 +2,7 @@
 import calls { Seen }
 import test_tabs { BrowserTab, css }
 import server/scenarios { TestClient, wait }
+import ./account { sign_in_by_form }
 import ./cards { Entry, Ticks }
 import ./letters { Letter }
 import ./main { play }
@@ -73,6 +74,50 @@ test "after Back, a tick that was moved is where it was left" {
 
     tab.back()
     expect sacks.ticked(tab) == [some(e), some(k), none, none]
+  })
+}
+
+test "after Back, a card has a note that's too long to save, and saves once that's cut" {
+  set_time_limit(5m)
+  play(() => {
+    sacks = Sacks()
+    (Sacks { id, wanjiru, a, k, .. }, tab) = (sacks, sacks.open_form(is_card: true))
+    for target in ["Best yield: {a}", "Worst yield: {k}"] { tab.click(target) }
+    tab.type("Note", "n".repeat(1_001))
+    tab.click("Trials")
+    tab.back()
+    expect sacks.ticked(tab) == [some(a), some(k), none, none]
+    expect tab.value("Note") == "n".repeat(1_001)
+
+    tab.click("Save card")
+    expect tab.is_visible("Keep this to 1,000 characters.")
+    expect wanjiru.send(Server.cards.to_type_in(id, 1)).entry == blank_entry()
+
+    tab.type("Note", "n".repeat(1_000))
+    tab.click("Save card")
+    expect wanjiru.send(Server.cards.to_type_in(id, 1)).entry
+      == Entry { ..blank_entry(), yield: Ticks { best: a, worst: k }, note: "n".repeat(1_000) }
+  })
+}
+
+test "the next gardener on the same tab gets none of the last one's ticks, and no notice" {
+  play(() => {
+    sacks = Sacks()
+    Sacks { id, wanjiru, a, e, k, .. } = sacks
+    expect letters_of(collector("bo", id, wanjiru), id) == (a, e, k)
+    sacks.save_yield(a, k)
+    tab = sacks.open_form(is_card: false)
+    for target in ["Change yield", "Best yield: {e}", "Best taste: {a}", "Worst taste: {k}"] {
+      tab.click(target)
+    }
+
+    expect sacks.ticked(tab) == [some(e), some(k), some(a), some(k)]
+    tab.click("Sign out")
+    sign_in_by_form(tab, "bo", "a-password")
+    tab.click("Long rains kale")
+    wait(2s)
+    expect tab.is_visible("Save yield") and tab.is_visible("Save taste")
+    expect sacks.ticked(tab).all(it => it is none) and not tab.screen().contains("were lost.")
   })
 }
 

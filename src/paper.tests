@@ -3,6 +3,7 @@ import tasks
 import test_tabs { css }
 import server/scenarios { kill, start, wait }
 import ./account { joined, signed_in }
+import ./cards
 import ./forecast
 import ./letters
 import ./main { play }
@@ -213,5 +214,40 @@ test "the list has cards and phones, can be narrowed to paper, and leads to a co
     expect tab.count(css("tbody tr")) == 1
     expect tab.texts(css("tbody td"))[..6]
       == ["Plot 9", "Mathare", letters_shown, "To collect", "Card 1", "0733 000111"]
+  })
+}
+
+test "a draft's screens say that there's nobody to enrol and nothing to compare yet"
+    with test_tabs {
+  play(() => {
+    wanjiru = coordinator()
+    tab = wanjiru.open_tab("/trials/{wanjiru.send(Server.trials.start(kale_details()))}/paper")
+    expect tab.is_visible("You can enrol them once the trial opens.")
+    tab.click("Results")
+    expect tab.is_visible("There are no pairs to compare yet.")
+  })
+}
+
+test "after the last day cards can still be typed in, and a screen with none to print says why"
+    with test_tabs {
+  play(() => {
+    wanjiru = coordinator()
+    id = open_trial(wanjiru, [5, 5, 5])
+    own = card_place(wanjiru, id, scenes.enrol_collector(wanjiru, id)).value.letters
+    ticks = cards.Ticks { best: own[0], worst: own[2] }
+    scenes.type_in(wanjiru, id, 1, cards.Entry {
+      ..scenes.blank_entry(),
+      yield: ticks,
+      taste: ticks,
+    })
+
+    wait(72h)
+    tab = wanjiru.open_tab("/trials/{id}/paper")
+    expect tab.is_visible("Sign-ups have ended, so no more can be enrolled.")
+    expect tab.is_visible("Type in cards")
+    tab.click("Cards of all who owe an answer")
+    expect tab.is_visible("No paper household owes an answer.")
+    tab.visit("/trials/{id}/paper/cards?number=2")
+    expect tab.is_visible("Nobody has that card.")
   })
 }

@@ -136,6 +136,22 @@ test "choices that weren't saved stay with their own question through a reload" 
   })
 }
 
+test "after the close, a gardener sees the one answer that they gave, and no button"
+    with test_tabs {
+  play(() => {
+    wanjiru = coordinator()
+    id = open_trial(wanjiru, [1, 1, 1])
+    ann = collector("ann", id, wanjiru)
+    (a, b, c) = letters_of(ann, id)
+    ann.send(Server.replies.answer(id, :yield, unanswered(), c, a))
+    wanjiru.send(Server.trials.close(id, Seen.of(1), 1))
+    tab = ann.open_tab("/trials/{id}")
+    expect tab.texts(css(".question-yield li")) == ["{c} Best", "{b} Middle", "{a} Worst"]
+    expect tab.texts(css(".question-taste p")) == ["You didn't answer this one."]
+    expect tab.count(css(".questions button")) == 0
+  })
+}
+
 test "a gardener can still read their note once the trial has closed" with test_tabs {
   play(() => {
     wanjiru = coordinator()

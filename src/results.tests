@@ -7,7 +7,8 @@ import ./main { play }
 import ./people { invited }
 import ./replies
 import ./scenes {
-  answer_on_paper, collector, coordinator, enrol_collector, grower, open_trial, unanswered,
+  answer_on_paper, collector, coordinator, enrol_collector, grower, kale_details, open_trial,
+  unanswered,
 }
 import ./seeds
 import ./trials
@@ -180,6 +181,26 @@ test "two households that disagree make a level record, and varieties can share 
   })
 }
 
+test "a leader has a caution until five households have judged it" with test_tabs {
+  play(() => {
+    wanjiru = coordinator()
+    id = open_trial(wanjiru, [5, 5, 5])
+    letter_of = Map.of(wanjiru.send(Server.seeds.list(id)), it => (Text(it.lot.name), it.letter))
+    answering =
+      Server.replies.answer(id, :yield, unanswered(), letter_of["Mfalme"], letter_of["Tosha"])
+    gardeners = ["ann", "bo", "cy", "di", "ed"].map(name => collector(name, id, wanjiru))
+    for gardener in gardeners[..4] { gardener.send(answering) }
+    (tab, ahead) =
+      (wanjiru.open_tab("/trials/{id}/results"), "Ahead on yield {letter_of["Mfalme"]} Mfalme")
+    expect tab.texts(css(".leader"))
+      == ["{ahead} Won 8 of 8 head-to-heads. Only 4 households judged it, so take that as a hint."]
+
+    gardeners[4].send(answering)
+    wait(15s)
+    expect tab.texts(css(".leader")) == ["{ahead} Won 10 of 10 head-to-heads."]
+  })
+}
+
 test "the spreadsheet has each pair's record for each question" with test_tabs {
   play(() => {
     kale = season()
@@ -191,6 +212,29 @@ test "the spreadsheet has each pair's record for each question" with test_tabs {
     expect lines.size == 21 and lines[0].ends_with("Question,Variety,Against,Won,Lost")
     expect lines[1..3] == kale.spell(["yield,@1,@2,1,0", "yield,@1,@3,0,2"])
     expect lines[10..12] == kale.spell(["yield,@4,@5,0,0", "taste,@1,@2,0,1"])
+  })
+}
+
+test "the spreadsheet quotes a name's commas, defuses a formula and keeps an accent"
+    with test_tabs {
+  play(() => {
+    wanjiru = coordinator()
+    id = wanjiru.send(Server.trials.start(trials.Details { ..kale_details(), title: "Kale" }))
+    for name in [`Kale, "Giant"`, "=1+1", "Terere ũ"] {
+      _ = wanjiru.send(Server.seeds.add(id, seeds.Lot { name, packets: 1 }))
+    }
+
+    wanjiru.send(Server.trials.open(id))
+    answer_on_paper(wanjiru, id, enrol_collector(wanjiru, id))
+    tab = wanjiru.open_tab("/trials/{id}/results")
+    tab.click("Download as a spreadsheet")
+    [file] = tab.downloads() else panic("there's one")
+    expect file.name == "Kale.csv" and file.body.starts_with("\u{feff}")
+    lines = file.text().lines().map(line => Text(line))
+    expect lines.size == 7
+    for written in [`"Kale, ""Giant"""`, `"'=1+1"`, "Terere ũ"] {
+      expect lines.count(line => line.contains(written)) == 4
+    }
   })
 }
 

@@ -41,6 +41,9 @@ CUT = """[...document.querySelectorAll('.sheet, .sheet *')]
     .filter(([it, style]) => style.overflowY != 'visible' && it.scrollHeight > it.clientHeight + 4)
     .map(([it, style]) => [it.textContent, style.webkitLineClamp != 'none'])"""
 
+# With a line break wherever the card or the overview keeps one.
+INSTRUCTIONS_SHOWN = "document.querySelector('.typed')?.innerText"
+
 
 class Browser:
     """Speaks the DevTools protocol over Chromium's pipes."""
@@ -133,6 +136,17 @@ def check_printing(admin, site, browser):
     assert browser.pages(f"{paper}/slips", 3, "slips") <= 3
 
 
+def check_lines_of_instructions(admin, site, browser):
+    """A card keeps 12 lines and runs 13 together. The overview keeps them all."""
+    for count, separator in (12, "\n"), (13, " "):
+        steps = [f"Step {number + 1}." for number in range(count)]
+        trial = trial_with_cards(admin, "\n".join(steps), "Long rains kale", "Plot 7")
+        assert browser.pages(f"{site}/trials/{trial}/paper/cards?number=1", 1, "steps") == 1, count
+        assert browser.value(INSTRUCTIONS_SHOWN) == separator.join(steps), count
+        browser.show(f"{site}/trials/{trial}", 0, 1200)
+        assert wait_for(lambda: browser.value(INSTRUCTIONS_SHOWN)) == "\n".join(steps), count
+
+
 def check_wide_cards(admin, site, browser):
     for card in (WIDE_LETTERS,), (WIDE_PICTURES, "Long rains kale", "Plot 7"):
         trial = trial_with_cards(admin, *card)
@@ -182,5 +196,11 @@ with tempfile.TemporaryDirectory(ignore_cleanup_errors=True) as folder:
         for cookie in admin.cookie.split("; "):
             name, value = cookie.split("=", 1)
             browser.send("Network.setCookie", name=name, value=value, url=site, secure="__" in name)
-        for check in check_printing, check_wide_cards, check_any_card, check_slip_on_phone:
+        for check in (
+            check_printing,
+            check_lines_of_instructions,
+            check_wide_cards,
+            check_any_card,
+            check_slip_on_phone,
+        ):
             check(admin, site, browser)
