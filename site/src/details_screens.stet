@@ -1,4 +1,5 @@
 // The forms in which a coordinator starts a trial, runs one again, and changes its details.
+import calls { Edit }
 import editing { Draft }
 import icons { Icon }
 import router
@@ -8,41 +9,17 @@ import ./layout { Field, Shell }
 import ./saving
 
 view NewTrialScreen() at "/new-trial" in Shell {
-  var draft = Draft<Details>.blank()
-
   <title>"Start a trial"</title>
   <hgroup>
     <h1>"Start a trial"</h1>
     <p>"You'll list the seed next. Nobody else sees the trial until you open it."</p>
   </hgroup>
-  <form
-    class="card details-form"
-    edits={edit @draft}
-    key={1}
-    on.submit={
-      typed = @draft.value()
-      id = await Server.trials.start(form)
-      await saving.confirm(() => await is_draft(id, typed))
-      router.push("/trials/{id}/seed")
-    }
-  >
-    <DetailsFields details={edit @draft}/>
-    <footer>
-      <button type="button" on.click={router.push("/")}>"Cancel"</button>
-      <button class="primary">"Save draft"</button>
-    </footer>
-  </form>
+  <NewDraftForm past={none}/>
 }
 
 view RepeatTrialScreen(id: Text) at "/trials/{id}/again" in Shell {
-  live past = await Server.trials.details_to_repeat(id)
+  live details = await Server.trials.details_to_repeat(id)
   live listed = await Server.seeds.list(id)
-  var draft = Draft<Details>.blank().preset((edit new) => {
-    new.title.set(@past.title)
-    new.crop.set(@past.crop)
-    new.pickup.set(@past.pickup)
-    new.instructions.set(@past.instructions)
-  })
 
   <title>"Run it again"</title>
   <hgroup>
@@ -59,26 +36,50 @@ view RepeatTrialScreen(id: Text) at "/trials/{id}/again" in Shell {
       "Equal counts prevent that. You can change them in the draft, before you open it."
     </p>
   }
+  <NewDraftForm past={PastTrial { id, details: @details }}/>
+}
+
+data PastTrial { id: Text, details: Details }
+
+// With a `past` trial, this runs that one again, and starts from all of its details but the dates.
+view NewDraftForm(past: PastTrial?) {
+  var draft = Draft<Details>.blank().preset((edit new) => if past?.details is some(details) {
+    new.title.set(details.title)
+    new.crop.set(details.crop)
+    new.pickup.set(details.pickup)
+    new.instructions.set(details.instructions)
+  })
+
+  fn save(details: Details) {
+    id = await saving.add(
+      () => match past {
+        some(closed) => await Server.trials.run_again(closed.id, details)
+        none => await Server.trials.start(details)
+      },
+      new_id => await is_draft(new_id, details),
+    )
+    router.push("/trials/{id}/seed")
+  }
+
+  fn cancel() {
+    if past is some(closed) { router.push("/trials/{closed.id}") } else { router.push("/") }
+  }
+
   <form
     class="card details-form"
     edits={edit @draft}
-    key={id}
-    on.submit={
-      typed = @draft.value()
-      new_id = await Server.trials.run_again(id, form)
-      await saving.confirm(() => await is_draft(new_id, typed))
-      router.push("/trials/{new_id}/seed")
-    }
+    key={past?.id else "new"}
+    on.submit={await save(form)}
   >
     <DetailsFields details={edit @draft}/>
     <footer>
-      <button type="button" on.click={router.push("/trials/{id}")}>"Cancel"</button>
+      <button type="button" on.click={cancel()}>"Cancel"</button>
       <button class="primary">"Save draft"</button>
     </footer>
   </form>
 }
 
-fn is_draft(id: Text, details: Details?) -> Bool {
+fn is_draft(id: Text, details: Details) -> Bool {
   trial = await Server.trials.one(id)
   trial.phase is :draft and trial.details == details
 }
@@ -87,22 +88,25 @@ view EditTrialScreen(id: Text) at "/trials/{id}/edit" in Shell {
   live details = await Server.trials.details_to_edit(id)
   var draft = Draft.of(@details)
 
+  fn save(edited: Edit<Details>) {
+    await saving.change(
+      edited,
+      save: () => await Server.trials.change(id, edited),
+      fetch: () => (await Server.trials.one(id)).details,
+    )
+    router.push("/trials/{id}")
+  }
+
   <title>"Edit details"</title>
   <h1>"Edit details"</h1>
   <form
     class="card details-form"
     edits={edit @draft}
     key={id}
-    on.submit={
-      typed = @draft.value()
-      await Server.trials.change(id, form)
-      await saving.confirm(() => (await Server.trials.one(id)).details == typed) catch why {
-        form.reset()
-        await saving.put_back(typed, it => @draft.set(it))
-        fail why
-      }
-      router.push("/trials/{id}")
-    }
+    on.submit={await save(form) catch saving.Unsaved(press) {
+      form.reset()
+      await press.refuse(typed => @draft.set(typed))
+    }}
   >
     <DetailsFields details={edit @draft}/>
     <footer>

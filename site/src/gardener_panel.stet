@@ -3,6 +3,7 @@ import calls
 import widgets/dialog
 import ../../src/growing { Garden }
 import ../../src/replies { Reply }
+import ../../src/state { ShortText }
 import ../../src/trials { Summary }
 import ./harvest_report { HarvestReport, OwnNote }
 import ./layout { Field }
@@ -41,13 +42,14 @@ pub view GardenerPanel(trial: Summary, garden: Garden?, reply: Reply) {
 }
 
 view JoinForm(trial: Summary) {
-  <form
-    class="card"
-    on.submit={
-      await Server.growing.join(trial.id, form)
-      await saving.confirm(() => await Server.growing.mine(trial.id) is not none)
-    }
-  >
+  fn join(area: ShortText) {
+    await saving.add(
+      () => await Server.growing.join(trial.id, area),
+      _ => await Server.growing.mine(trial.id) is not none,
+    )
+  }
+
+  <form class="card" on.submit={await join(form)}>
     <h2>"Have you room for three?"</h2>
     <p>
       "You'll get three of this trial's {trial.varieties} varieties, marked only with letters. "

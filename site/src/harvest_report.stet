@@ -1,9 +1,11 @@
 // What a gardener fills in once they have their packets.
+import calls { Edit }
 import editing { Draft }
 import icons { Icon }
 import widgets/toasts
 import ../../src/growing { Garden }
 import ../../src/replies { Reply }
+import ../../src/state { LongText }
 import ../../src/trials { Summary }
 import ./question_card { QuestionCard }
 import ./saving
@@ -70,20 +72,23 @@ pub view OwnNote(trial: Summary, garden: Garden, reply: Reply) {
 view NoteForm(trial: Summary, reply: Reply) {
   var draft = Draft.of(reply.note)
 
+  fn save(edited: Edit<LongText>) {
+    await saving.change(
+      edited,
+      save: () => await Server.replies.write_note(trial.id, edited),
+      fetch: () => (await Server.replies.mine(trial.id)).note,
+    )
+    toasts.show("Your note is saved.", kind: :success)
+  }
+
   <form
     class="card"
     edits={edit @draft}
     key={trial.id}
-    on.submit={
-      typed = @draft.value()
-      await Server.replies.write_note(trial.id, form)
-      await saving.confirm(() => (await Server.replies.mine(trial.id)).note == typed) catch why {
-        form.reset()
-        await saving.put_back(typed, it => @draft.set(it))
-        fail why
-      }
-      toasts.show("Your note is saved.", kind: :success)
-    }
+    on.submit={await save(form) catch saving.Unsaved(press) {
+      form.reset()
+      await press.refuse(typed => @draft.set(typed))
+    }}
   >
     <div>
       <label>

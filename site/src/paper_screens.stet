@@ -1,5 +1,6 @@
 // Where a coordinator looks after households that have no account. These forms keep no typing on
 // the device, which a gardener may borrow.
+import calls { Edit }
 import editing { Draft }
 import icons { Icon }
 import router
@@ -52,15 +53,20 @@ view PrintLink(label: Str, ...a) {<a class="button" ...><Icon name={icons.printe
 view EnrolForm(trial_id: Text) {
   var draft = Draft<Enrolment>.blank()
 
+  fn enrol(details: Enrolment) -> Int {
+    await saving.add(
+      () => await Server.paper.enrol(trial_id, details),
+      number => (await Server.paper.one(trial_id, number)).details == details,
+    )
+  }
+
   <form
     class="card"
     data-never-store=""
     edits={edit @draft}
     key={trial_id}
     on.submit={
-      typed = @draft.value()
-      number = await Server.paper.enrol(trial_id, form)
-      await saving.confirm(() => (await Server.paper.one(trial_id, number)).details == typed)
+      number = await enrol(form)
       form.reset()  // so that a press while the next screen loads can't enrol them again
       router.push("/trials/{trial_id}/paper/{number}")
     }
@@ -121,23 +127,24 @@ view PaperHouseholdScreen(id: Text, number: Int) at "/trials/{id}/paper/{number}
 view CorrectionForm(trial_id: Text, number: Int, details: Enrolment) {
   var draft = Draft.of(details)
 
+  fn save(edited: Edit<Enrolment>) {
+    await saving.change(
+      edited,
+      save: () => await Server.paper.correct(trial_id, number, edited),
+      fetch: () => (await Server.paper.one(trial_id, number)).details,
+    )
+    toasts.show("The details are saved.", kind: :success)
+  }
+
   <form
     class="card"
     data-never-store=""
     edits={edit @draft}
     key={number}
-    on.submit={
-      typed = @draft.value()
-      await Server.paper.correct(trial_id, number, form)
-      await saving.confirm(
-        () => (await Server.paper.one(trial_id, number)).details == typed
-      ) catch why {
-        form.reset()
-        await saving.put_back(typed, it => @draft.set(it))
-        fail why
-      }
-      toasts.show("The details are saved.", kind: :success)
-    }
+    on.submit={await save(form) catch saving.Unsaved(press) {
+      form.reset()
+      await press.refuse(typed => @draft.set(typed))
+    }}
   >
     <h2>"Details"</h2>
     <EnrolmentFields details={edit @draft}/>

@@ -41,10 +41,12 @@ view PeopleScreen() at "/people" in Shell {
 }
 
 fn invite(name: account.UserName, email: Text, role: Role) {
-  await Server.people.invite(name, email, role)
-  await saving.confirm(() => await is_listed(it => {
-    unicode.name_key(it.email) == unicode.name_key(email) and it.name == name and it.role == role
-  }))
+  await saving.add(
+    () => await Server.people.invite(name, email, role),
+    _ => await is_listed(it => {
+      unicode.name_key(it.email) == unicode.name_key(email) and it.name == name and it.role == role
+    }),
+  )
 }
 
 fn is_listed(is_wanted: fn(Person) -> Bool) -> Bool { (await Server.people.list()).any(is_wanted) }

@@ -1,6 +1,6 @@
 // The coordinator's list of seed, which is also the key to the letters. Its forms keep no
 // typing on the device, which a gardener may borrow.
-import calls
+import calls { Edit }
 import editing { Draft }
 import icons { Icon }
 import extra/data_table
@@ -103,16 +103,21 @@ view SeedButtons(trial_id: Text, seed: Seed, on.open) {
 view AddForm(trial_id: Text) {
   var draft = Draft<Lot>.blank()
 
+  fn add(lot: Lot) {
+    letter = await saving.add(
+      () => await Server.seeds.add(trial_id, lot),
+      drawn => await listed_as(trial_id, drawn) == lot,
+    )
+    toasts.show("Added. Label its packets {letter}.", kind: :success)
+  }
+
   <form
     class="card add-seed"
     data-never-store=""
     edits={edit @draft}
     key={trial_id}
     on.submit={
-      typed = @draft.value()
-      letter = await Server.seeds.add(trial_id, form)
-      await saving.confirm(() => await listed_as(trial_id, letter) == typed)
-      toasts.show("Added. Label its packets {letter}.", kind: :success)
+      await add(form)
       form.reset()
       Window.focus("new-variety")
     }
@@ -132,21 +137,24 @@ view AddForm(trial_id: Text) {
 view LotEditor(trial_id: Text, seed: Seed, on.close) {
   var draft = Draft.of(seed.lot)
 
+  fn save(edited: Edit<Lot>) {
+    await saving.change(
+      edited,
+      save: () => await Server.seeds.change(trial_id, seed.letter, edited),
+      fetch: () => await listed_as(trial_id, seed.letter),
+    )
+    on.close()
+  }
+
   <dialog.Dialog aria-label="Edit variety {seed.letter}" on.close={on.close()}>
     <form
       data-never-store=""
       edits={edit @draft}
       key={seed.letter}
-      on.submit={
-        typed = @draft.value()
-        await Server.seeds.change(trial_id, seed.letter, form)
-        await saving.confirm(() => await listed_as(trial_id, seed.letter) == typed) catch why {
-          form.reset()
-          await saving.put_back(typed, it => @draft.set(it))
-          fail why
-        }
-        on.close()
-      }
+      on.submit={await save(form) catch saving.Unsaved(press) {
+        form.reset()
+        await press.refuse(typed => @draft.set(typed))
+      }}
     >
       <h2>"Edit variety {seed.letter}"</h2>
       <Field label="Name" value={edit @draft.name} required autocomplete="off"/>

@@ -1,5 +1,6 @@
 // Typing in the cards that come back, one after another. These screens show letters, and never a
 // variety's name or a score.
+import calls { Edit }
 import editing { Draft }
 import json { Json }
 import page
@@ -97,6 +98,16 @@ view CardScreen(id: Text, number: Int) at "/trials/{id}/paper/type-in/{number}" 
     router.replace("/trials/{id}/paper/type-in")
   }
 
+  fn save(edited: Edit<Entry>) {
+    await saving.change(
+      edited,
+      save: () => await Server.cards.save(id, number, edited),
+      fetch: () => (await Server.cards.to_type_in(id, number)).entry,
+    )
+    toasts.show("Card {number} is saved.", kind: :success)
+    leave()
+  }
+
   <title>"Card {number}"</title>
   <hgroup>
     <h1>"Card {number}: {@card.name}"</h1>
@@ -107,19 +118,10 @@ view CardScreen(id: Text, number: Int) at "/trials/{id}/paper/type-in/{number}" 
     data-never-store=""
     edits={edit @draft}
     key={@appearance}
-    on.submit={
-      typed = @draft.value()
-      await Server.cards.save(id, number, form)
-      await saving.confirm(
-        () => (await Server.cards.to_type_in(id, number)).entry == typed
-      ) catch why {
-        form.reset()
-        await saving.put_back(typed, it => @draft.set(it))
-        fail why
-      }
-      toasts.show("Card {number} is saved.", kind: :success)
-      leave()
-    }
+    on.submit={await save(form) catch saving.Unsaved(press) {
+      form.reset()
+      await press.refuse(typed => @draft.set(typed))
+    }}
   >
     <div class="questions">
       <TicksFields question={:yield} choices={@card.letters} ticks={edit @draft.yield}/>
