@@ -9,12 +9,13 @@ import ./people { invited }
 import ./cards { Entry, Ticks }
 import ./forecast
 import ./growing
-import ./households { Place }
+import ./households
 import ./replies
 import ./results
 import ./scenes {
-  as_shown, blank_entry, card_place, collector, coordinator, enrol_collector, garden_of, grower,
-  kale_details, letters_of, open_trial, plot, type_in, unanswered,
+  as_shown, blank_entry, card_place, close_trial, closing, collector, coordinator, draft_with,
+  enrol_collector, garden_of, grower, hand_over, kale_details, letters_of, open_trial, place_of,
+  plot, type_in, unanswered,
 }
 import ./seeds { Lot }
 import ./trials { Details }
@@ -117,14 +118,14 @@ fn run_past_trial(name: Str, owner: TestClient, gardener: TestClient) {
   gardener.send(Server.growing.join(id, "Kibera"))
   gardener.send(Server.growing.leave(id, Seen.of(garden_of(gardener, id).varieties)))
   gardener.send(Server.growing.join(id, "Kibera"))
-  place = owner.send(Server.households.list(id))[0].place
-  owner.send(Server.households.hand_over(id, Seen.of(place)))
-  owner.send(Server.households.undo_handover(id, Seen.of(Place { ..place, status: :growing })))
-  owner.send(Server.households.release(id, Seen.of(place)))
+  gardener_name = gardener.send(Server.account.my_name())
+  hand_over(owner, id, gardener_name)
+  owner.send(Server.households.undo_handover(id, place_of(owner, id, gardener_name)))
+  owner.send(Server.households.release(id, place_of(owner, id, gardener_name)))
   _ = enrol_collector(owner, id, "{name} past plot")
-  owner.send(Server.trials.close(id, Seen.of(1), 0))
+  close_trial(owner, id)
   _ = owner.send(Server.trials.run_again(id, Details { ..kale_details(), title: "{name} again" }))
-  draft = owner.send(Server.trials.start(kale_details()))
+  draft = draft_with(owner, [])
   owner.send(Server.trials.delete(draft, Seen.of(as_shown(owner, draft))))
 }
 
@@ -134,7 +135,7 @@ test "nobody else can use a coordinator's screens or buttons, even an admin" wit
     id = open_trial(wanjiru, [5, 5, 5])
     (ann, otieno) = (grower("ann", id), coordinator("otieno"))
     seed = wanjiru.send(Server.seeds.list(id))[0]
-    place = Seen.of(wanjiru.send(Server.households.list(id))[0].place)
+    place = place_of(wanjiru, id, "ann")
     summary = Seen.of(as_shown(wanjiru, id))
 
     // Nor can she, once she has lost the role.
@@ -144,7 +145,7 @@ test "nobody else can use a coordinator's screens or buttons, even an admin" wit
     expect survey.varieties.all(it => it.name is none)
       and survey.findings.all(it => it.scores is none)
     for other in [copy ann, copy otieno, copy wanjiru] {
-      expect other.post_call(Server.trials.close(id, Seen.of(1), 0)).status() == 403
+      expect other.post_call(closing(other, id)).status() == 403
     }
 
     for other in [ann, otieno, wanjiru, admin] {
@@ -187,7 +188,7 @@ test "only its coordinator can enrol, correct, print or type in, or learn a pape
     (first_key, second_key) =
       (wanjiru.with_header("idempotency-key", "1"), wanjiru.with_header("idempotency-key", "2"))
     _ = (first_key.send(correcting), second_key.send(typing))
-    if each(false, true) { wanjiru.send(Server.trials.close(id, Seen.of(2), 0)) }
+    if each(false, true) { close_trial(wanjiru, id) }
     admin.send(Server.people.set_role(wanjiru_id, :gardener))
     secrets = ["Zawadi", "345678", "Mathare", "Goats"]
     for again in [first_key.post_call(correcting), second_key.post_call(typing)] {

@@ -13,8 +13,9 @@ import ./paper { Enrolment }
 import ./people { invited }
 import ./replies
 import ./scenes {
-  answer_on_paper, as_shown, blank_entry, collector, coordinator, enrol_collector, garden_of,
-  grower, hand_over, kale_details, letters_of, open_trial, plot, type_in, unanswered,
+  answer_on_paper, as_shown, blank_entry, close_trial, collector, coordinator, draft_with,
+  enrol_collector, garden_of, grower, hand_over, kale_details, letters_of, open_trial, place_of,
+  plot, type_in, unanswered,
 }
 import ./seeds { Lot, Seed }
 import ./trials
@@ -73,6 +74,8 @@ fn Cast.act_as_coordinator(self, person: TestClient) {
 
   trial = @wanjiru.send(Server.trials.one(@id))
   _ = person.post_call(Server.trials.delete(@id, Seen.of(as_shown(@wanjiru, @id))))
+
+  // Both have wrong counts, so that even the admin's is refused and the trial stays blind.
   _ = person.post_call(Server.trials.close(@id, Seen.of(0), 0))
   _ = person.post_call(Server.trials.close(@id, Seen.of(trial.households), trial.answers + 1))
 }
@@ -82,22 +85,15 @@ fn Cast.do_coordinators_chores(self) {
   letter = @wanjiru.send(Server.seeds.add(@id, guess))
   _ = @wanjiru.send(Server.seeds.change(@id, letter, Edit.of(guess, guess)))
   @wanjiru.send(Server.seeds.remove(@id, letter, Seen.of(guess)))
-  draft = @wanjiru.send(Server.trials.start(kale_details()))
+  draft = draft_with(@wanjiru, [])
   @wanjiru.send(Server.trials.delete(draft, Seen.of(as_shown(@wanjiru, draft))))
   _ = grower("di", @id)
-  listed = @wanjiru.send(Server.households.list(@id))
-  place = listed.first_where(it => it.name == "di")?.place else panic("she has joined")
-  @wanjiru.send(Server.households.hand_over(@id, Seen.of(place)))
-  @wanjiru.send(Server.households.undo_handover(@id, Seen.of(Place { ..place, status: :growing })))
-  @wanjiru.send(Server.households.release(@id, Seen.of(place)))
+  hand_over(@wanjiru, @id, "di")
+  @wanjiru.send(Server.households.undo_handover(@id, place_of(@wanjiru, @id, "di")))
+  @wanjiru.send(Server.households.release(@id, place_of(@wanjiru, @id, "di")))
   card = enrol_collector(@wanjiru, @id)
   _ = @wanjiru.send(Server.paper.correct(@id, card, Edit.of(plot(), plot())))
   type_in(@wanjiru, @id, card, blank_entry())
-}
-
-fn Cast.close(self, person: TestClient) {
-  trial = @wanjiru.send(Server.trials.one(@id))
-  person.send(Server.trials.close(@id, Seen.of(trial.households), trial.answers))
 }
 
 // An admin may close a trial, which is meant to show everyone its names and results.
@@ -187,7 +183,7 @@ test "a note is only for its writer and their coordinator, even once the trial h
     )
 
     cast.pry()
-    if closes { cast.close(cast.admin) }
+    if closes { close_trial(cast.admin, cast.id) }
   })
 }
 
@@ -204,7 +200,7 @@ test "only its coordinator can tell who else is growing, or where, even once a t
     )
 
     cast.pry()
-    if closes { cast.close(cast.admin) }
+    if closes { close_trial(cast.admin, cast.id) }
   })
 }
 
@@ -255,7 +251,7 @@ test "a closed trial doesn't tell anyone, even its coordinator, which household 
 
     cast.do_coordinators_chores()
     cast.pry()
-    cast.close(cast.wanjiru)
+    close_trial(cast.wanjiru, cast.id)
     _ = cast.wanjiru.send(Server.trials.run_again(id, kale_details()))
   })
 }

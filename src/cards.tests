@@ -5,11 +5,10 @@ import ./main { play }
 import ./replies
 import ./results
 import ./scenes {
-  blank_entry, card_place, collector, coordinator, enrol, enrol_collector, letters_of, open_trial,
-  type_in, unanswered,
+  blank_entry, card_place, close_trial, collector, coordinator, enrol, enrol_collector, letters_of,
+  open_trial, type_in, unanswered,
 }
 import ./seeds
-import ./trials
 import ./paper
 
 with scenarios
@@ -79,7 +78,7 @@ test "a card is refused before its handover, after its release, and once the tri
       wanjiru.send(Server.households.release(id, card_place(wanjiru, id, number)))
     }
 
-    if why == "has closed" { wanjiru.send(Server.trials.close(id, Seen.of(3), 1)) }
+    if why == "has closed" { close_trial(wanjiru, id) }
     expect wanjiru.send(Server.cards.to_type_in(id, refused)) fails e and e.message.contains(why)
     expect wanjiru.send(
       Server.cards.save(id, refused, Edit.of(blank_entry(), kale.entry()))
@@ -264,7 +263,7 @@ test "after the close, a slip has the names, their places, its own answers and t
     expect wanjiru.open_tab("/trials/{id}/paper/slips")
       .is_visible("There are no slips until the trial closes.")
 
-    wanjiru.send(Server.trials.close(id, Seen.of(2), 3))
+    close_trial(wanjiru, id)
     tab = wanjiru.open_tab("/trials/{id}/paper/1")
     expect not tab.is_visible("Type in this card") and not tab.is_visible("Save details")
     tab.click("Their slip")
@@ -295,7 +294,7 @@ test "each paper household that collected gets a slip, even with nothing to say"
       has_failed: true,
     })
 
-    wanjiru.send(Server.trials.close(id, Seen.of(4), 1))
+    close_trial(wanjiru, id)
     tab = wanjiru.open_tab("/trials/{id}/paper")
     tab.click("Slips for all who collected")
     expect tab.texts(css(".slip strong")) == ["Card 1: Plot 7", "Card 3: Amina"]
@@ -320,7 +319,7 @@ test "a slip's places are out of the varieties that were judged, and not all tha
     id = open_trial(wanjiru, [3, 3, 3, 3])
     own = card_place(wanjiru, id, enrol_collector(wanjiru, id)).value.letters
     type_in(wanjiru, id, 1, Entry { ..blank_entry(), yield: Ticks { best: own[2], worst: own[0] } })
-    wanjiru.send(Server.trials.close(id, Seen.of(1), 1))
+    close_trial(wanjiru, id)
     tab = wanjiru.open_tab("/trials/{id}/paper/slips")
     expect tab.texts(css("td:nth-child(2)")) == ["3rd of 3", "2nd of 3", "1st of 3"]
     expect tab.texts(css("td:last-child")) == List.filled(3, "not judged")
@@ -338,7 +337,7 @@ test "a slip counts each question's varieties apart, whoever judged them" with t
     own = card_place(wanjiru, id, enrol_collector(wanjiru, id)).value.letters
     ticks = Ticks { best: own[0], worst: own[2] }
     type_in(wanjiru, id, 1, Entry { ..blank_entry(), yield: ticks, taste: ticks })
-    wanjiru.send(Server.trials.close(id, Seen.of(2), 3))
+    close_trial(wanjiru, id)
     tab = wanjiru.open_tab("/trials/{id}/paper/slips")
     expect tab.texts(css("td:nth-child(2)")) == ["1st of 6", "3rd of 6", "5th of 6"]
     expect tab.texts(css("td:last-child")) == ["1st of 3", "2nd of 3", "3rd of 3"]

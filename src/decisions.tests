@@ -7,8 +7,8 @@ import ./growing
 import ./main { play }
 import ./replies
 import ./scenes {
-  as_shown, collector, coordinator, garden_of, grower, hand_over, kale_details, kales, letters_of,
-  open_trial, unanswered,
+  as_shown, collector, coordinator, draft_with, garden_of, grower, hand_over, kale_details,
+  letters_of, open_trial, unanswered,
 }
 import ./seeds { Lot }
 import ./trials { Details }
@@ -44,7 +44,7 @@ test "a trial isn't closed on an answer that has just been taken back" with test
 test "a draft isn't deleted along with seed that its screen never showed" with test_tabs {
   play(() => {
     wanjiru = coordinator()
-    id = wanjiru.send(Server.trials.start(kale_details()))
+    id = draft_with(wanjiru, [])
     tab = wanjiru.open_tab("/trials/{id}")
     expect tab.is_visible("So far: 0 varieties.")
     tab.click("Delete draft")
@@ -97,11 +97,7 @@ test "a draft is deleted exactly when it's still as its screen showed it" with t
   set_time_limit(5m)
   play(() => {
     (wanjiru, details) = (coordinator(), kale_details())
-    id = wanjiru.send(Server.trials.start(details))
-    for name in kales[..3] {
-      _ = wanjiru.send(Server.seeds.add(id, Lot { name, packets: 2 }))
-    }
-
+    id = draft_with(wanjiru, [2, 2, 2])
     seed = wanjiru.send(Server.seeds.list(id))[0]
     retitled = Edit.of(details, Details { ..details, title: "New" })
     recounted = Edit.of(seed.lot, Lot { ..seed.lot, packets: 1 })

@@ -3,20 +3,11 @@ import server/scenarios { TestClient, wait }
 import ./account { joined }
 import ./main { play }
 import ./replies
-import ./scenes { coordinator, grower, hand_over, kale_details, open_trial }
+import ./scenes { coordinator, draft_with, grower, hand_over, open_trial }
 import ./seeds { Lot }
 import ./trials
 
 with scenarios, test_tabs
-
-fn draft_with(owner: TestClient, piles: [Int]) -> Text {
-  id = owner.send(Server.trials.start(kale_details()))
-  for i, packets in piles {
-    _ = owner.send(Server.seeds.add(id, Lot { name: "Kale {i}", packets }))
-  }
-
-  id
-}
 
 // The overview and the seed list both have to say this.
 fn expect_told(owner: TestClient, id: Str, sentence: Str) {

@@ -59,12 +59,12 @@ test "packets aren't released once they're collected, even from a list that's ou
     wanjiru = coordinator()
     id = open_trial(wanjiru, [1, 1, 1])
     _ = grower("ann", id)
-    stale = wanjiru.send(Server.households.list(id))[0].place
+    stale = scenes.place_of(wanjiru, id, "ann")
     scenes.hand_over(wanjiru, id, "ann")
-    expect wanjiru.send(Server.households.release(id, Seen.of(stale))) fails e
+    expect wanjiru.send(Server.households.release(id, stale)) fails e
       and e.code == "changed_elsewhere"
 
-    current = Seen.of(Place { ..stale, status: :growing })
+    current = scenes.place_of(wanjiru, id, "ann")
     expect wanjiru.send(Server.households.release(id, current)) fails e
       and e.message.contains("have been collected")
   })
@@ -79,8 +79,7 @@ test "a note goes with its household, whether they leave or are released" {
     if each(true, false) {
       ann.send(Server.growing.leave(id, Seen.of(garden_of(ann, id).varieties)))
     } else {
-      place = wanjiru.send(Server.households.list(id))[0].place
-      wanjiru.send(Server.households.release(id, Seen.of(place)))
+      wanjiru.send(Server.households.release(id, scenes.place_of(wanjiru, id, "ann")))
     }
 
     expect ann.send(Server.replies.mine(id)).note == ""

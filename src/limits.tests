@@ -4,7 +4,7 @@ import server/scenarios { TestClient, wait }
 import ./households { Place }
 import ./main { play }
 import ./replies
-import ./scenes { coordinator, grower, open_trial }
+import ./scenes { coordinator, grower, open_trial, place_of }
 
 with scenarios
 
@@ -44,10 +44,10 @@ test "a coordinator can mark or undo 4,000 handovers in a day" {
     wanjiru = coordinator()
     id = open_trial(wanjiru, [1, 1, 1])
     _ = grower("ann", id)
-    place = wanjiru.send(Server.households.list(id))[0].place
-    collected = Seen.of(Place { ..place, status: :growing })
+    place = place_of(wanjiru, id, "ann")
+    collected = Seen.of(Place { ..place.value, status: :growing })
     for number in 0..4_000 by 2 {
-      with_key(wanjiru, number).send(Server.households.hand_over(id, Seen.of(place)))
+      with_key(wanjiru, number).send(Server.households.hand_over(id, place))
       with_key(wanjiru, number + 1).send(Server.households.undo_handover(id, collected))
     }
   })

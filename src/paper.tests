@@ -8,7 +8,9 @@ import ./forecast
 import ./letters
 import ./main { play }
 import ./people
-import ./scenes { card_place, coordinator, enrol, grower, kale_details, open_trial, plot }
+import ./scenes {
+  card_place, close_trial, coordinator, draft_with, enrol, grower, open_trial, plot,
+}
 import ./seeds
 import ./trials
 
@@ -115,13 +117,13 @@ test "a name or a neighbourhood has to be visible, and a phone number has up to 
 test "nobody is enrolled in a draft, after midnight on the last day, or after the close" {
   play(() => {
     wanjiru = coordinator()
-    draft = wanjiru.send(Server.trials.start(kale_details()))
+    draft = draft_with(wanjiru, [])
     expect enrol(wanjiru, draft) fails e and e.message == "This trial hasn't opened yet."
 
     (id, closed) = (open_trial(wanjiru, [5, 5, 5]), open_trial(wanjiru, [5, 5, 5]))
     ended = "Sign-ups for this trial have ended."
     _ = enrol(wanjiru, closed)
-    wanjiru.send(Server.trials.close(closed, Seen.of(1), 0))
+    close_trial(wanjiru, closed)
     expect enrol(wanjiru, closed) fails e and e.message == ended
     expect wanjiru.send(Server.paper.correct(closed, 1, Edit.of(plot(), plot("Plot 9")))) fails e
       and e.message.contains("This trial has closed")
@@ -221,7 +223,7 @@ test "a draft's screens say that there's nobody to enrol and nothing to compare 
     with test_tabs {
   play(() => {
     wanjiru = coordinator()
-    tab = wanjiru.open_tab("/trials/{wanjiru.send(Server.trials.start(kale_details()))}/paper")
+    tab = wanjiru.open_tab("/trials/{draft_with(wanjiru, [])}/paper")
     expect tab.is_visible("You can enrol them once the trial opens.")
     tab.click("Results")
     expect tab.is_visible("There are no pairs to compare yet.")

@@ -12,8 +12,8 @@ import ./people { invited }
 import ./replies
 import ./results
 import ./scenes {
-  blank_entry, card_place, collector, coordinator, enrol_collector, garden_of, grower, kale_details,
-  letters_of, open_trial, place_of, unanswered,
+  blank_entry, card_place, close_trial, closing, collector, coordinator, enrol_collector, garden_of,
+  grower, kale_details, letters_of, open_trial, place_of, unanswered,
 }
 import ./seeds { Lot }
 import ./trials
@@ -60,7 +60,7 @@ test "a sign-up races the release of the last packets" {
     (wanjiru, bo) = (coordinator(), joined("bo"))
     id = open_trial(wanjiru, [1, 1, 1])
     _ = grower("ann", id)
-    place = Seen.of(wanjiru.send(Server.households.list(id))[0].place)
+    place = place_of(wanjiru, id, "ann")
     (joining, releasing) = race(
       () => bo.post_call(Server.growing.join(id, "Kibera")),
       () => wanjiru.post_call(Server.households.release(id, place)),
@@ -129,17 +129,18 @@ test "a sign-up races the close" {
   play(() => {
     (wanjiru, ann) = (coordinator(), joined("ann"))
     id = open_trial(wanjiru, [1, 1, 1])
-    (joining, closing) = race(
+    with_nobody = closing(wanjiru, id)
+    (joining, closed) = race(
       () => ann.post_call(Server.growing.join(id, "Kibera")),
-      () => wanjiru.post_call(Server.trials.close(id, Seen.of(0), 0)),
+      () => wanjiru.post_call(with_nobody),
     )
 
     trial = wanjiru.send(Server.trials.one(id))
     if joining.status() == 200 {
-      expect closing.contains("changed_elsewhere")
+      expect closed.contains("changed_elsewhere")
       expect trial.phase is :joining and trial.households == 1
     } else {
-      expect closing.status() == 200 and joining.contains("Sign-ups for this trial have ended")
+      expect closed.status() == 200 and joining.contains("Sign-ups for this trial have ended")
       expect trial.phase is :closed and trial.households == 0
     }
   })
@@ -169,11 +170,11 @@ test "an answer that races the close is in the first results that are revealed, 
     wanjiru = coordinator()
     id = open_trial(wanjiru, [1, 1, 1])
     ann = collector("ann", id, wanjiru)
-    (a, b, _) = letters_of(ann, id)
+    ((a, b, _), with_no_answer) = (letters_of(ann, id), closing(wanjiru, id))
     (answering, revealed) = race(
       () => ann.post_call(Server.replies.answer(id, :yield, unanswered(), a, b)),
       () => {
-        expect wanjiru.post_call(Server.trials.close(id, Seen.of(1), 0)).status() == 200
+        expect wanjiru.post_call(with_no_answer).status() == 200
         wanjiru.post_call(Server.results.survey(id))
       },
     )
@@ -197,13 +198,13 @@ test "a card races another save of it, the undoing of its handover, or the close
     ticks = Ticks { best: place.value.letters[0], worst: place.value.letters[1] }
     answered = Edit.of(blank_entry(), Entry { ..blank_entry(), yield: ticks, taste: ticks })
     failed = Edit.of(blank_entry(), Entry { ..blank_entry(), has_failed: true })
-    rival = each("save", "undo", "close")
+    (rival, with_no_answer) = (each("save", "undo", "close"), closing(wanjiru, id))
     (typing, other) = race(
       () => wanjiru.post_call(Server.cards.save(id, card, answered)),
       () => match rival {
         "save" => wanjiru.post_call(Server.cards.save(id, card, failed))
         "undo" => wanjiru.post_call(Server.households.undo_handover(id, place))
-        else => wanjiru.post_call(Server.trials.close(id, Seen.of(1), 0))
+        else => wanjiru.post_call(with_no_answer)
       },
     )
 
@@ -221,7 +222,7 @@ test "running a trial again races its own resending, or its coordinator's demoti
   play(() => {
     ((wanjiru, wanjiru_id), admin) = (invited("wanjiru", :coordinator), signed_in("admin"))
     (id, demotes) = (open_trial(wanjiru, [1, 1, 1]), each(false, true))
-    wanjiru.send(Server.trials.close(id, Seen.of(0), 0))
+    close_trial(wanjiru, id)
     same_call = wanjiru.with_header("idempotency-key", "again")
     (repeating, other) = race(
       () => same_call.post_call(Server.trials.run_again(id, kale_details())),

@@ -13,8 +13,8 @@ import ./main { play }
 import ./replies
 import ./results
 import ./scenes {
-  answer_on_paper, as_shown, blank_entry, card_place, collector, coordinator, day, enrol,
-  enrol_collector, kale_details, letters_of, open_trial, type_in, unanswered,
+  answer_on_paper, as_shown, close_trial, collector, coordinator, day, draft_with, enrol,
+  enrol_collector, kale_details, letters_of, lots_of, open_trial, type_in, unanswered,
 }
 import ./seeds { Lot }
 import ./trials { Details }
@@ -42,7 +42,7 @@ fn LongRains.new() -> LongRains {
     note: "Goats.",
   })
 
-  wanjiru.send(Server.trials.close(id, Seen.of(3), 4))
+  close_trial(wanjiru, id)
   LongRains { id, wanjiru, ann }
 }
 
@@ -145,16 +145,14 @@ test "what's done to a second draft changes neither the closed trial nor the fir
 test "all 26 varieties come across, each with its own count" {
   play(() => {
     wanjiru = coordinator()
-    closed_id = wanjiru.send(Server.trials.start(kale_details()))
-    lots = List.filled_by(26, i => Lot { name: "Kale {i + 1}", packets: i + 1 })
-    for lot in lots { _ = wanjiru.send(Server.seeds.add(closed_id, lot)) }
-    wanjiru.send(Server.trials.open(closed_id))
-    wanjiru.send(Server.trials.close(closed_id, Seen.of(0), 0))
+    piles = List.filled_by(26, i => i + 1)
+    closed_id = open_trial(wanjiru, piles)
+    close_trial(wanjiru, closed_id)
 
     listed = wanjiru.send(
       Server.seeds.list(wanjiru.send(Server.trials.run_again(closed_id, short_rains())))
     )
-    expect listed.map(it => it.lot).sorted_by(it => it.packets) == lots
+    expect listed.map(it => it.lot).sorted_by(it => it.packets) == lots_of(piles)
     expect listed.map(it => it.letter) == alphabet and listed.sum(it => it.left) == 351
   })
 }
@@ -188,7 +186,7 @@ test "with unequal piles, the new trial's results don't tell one letter from ano
       (coordinator(), [joined("ann"), coordinator("otieno"), signed_in("admin")])
     closed_id = open_trial(wanjiru, [10, 11, 12, 13, 14, 15])
     answers = fill_and_answer(wanjiru, closed_id)
-    wanjiru.send(Server.trials.close(closed_id, Seen.of(answers), answers))
+    close_trial(wanjiru, closed_id)
     id = wanjiru.send(Server.trials.run_again(closed_id, short_rains()))
     wanjiru.send(Server.trials.open(id))
     expect fill_and_answer(wanjiru, id) == answers
@@ -212,7 +210,7 @@ test "with unequal piles, the new trial's results don't tell one letter from ano
     }
 
     records = wanjiru.send(Server.results.survey(id))
-    wanjiru.send(Server.trials.close(id, Seen.of(answers), answers))
+    close_trial(wanjiru, id)
     for outsider in outsiders { expect outsider.send(Server.results.survey(id)) == records }
   })
 }
@@ -267,7 +265,7 @@ test "the form warns that unequal counts can hint at a name, and only if they're
     // It goes by the full counts, and not by what one household has left of them.
     id = open_trial(wanjiru, piles)
     _ = enrol(wanjiru, id)
-    wanjiru.send(Server.trials.close(id, Seen.of(1), 0))
+    close_trial(wanjiru, id)
     tab = wanjiru.open_tab("/trials/{id}/again")
     expect tab.is_visible("Save draft") and tab.is_visible(warning) == is_warned
   })
@@ -300,7 +298,7 @@ test "nobody else can run it again, and nor can its coordinator once demoted" wi
     ((wanjiru, wanjiru_id), admin) = (invited("wanjiru", :coordinator), signed_in("admin"))
     id = open_trial(wanjiru, [1, 1, 1])
     (ann, otieno) = (collector("ann", id, wanjiru), coordinator("otieno"))
-    wanjiru.send(Server.trials.close(id, Seen.of(1), 0))
+    close_trial(wanjiru, id)
     expect_refused(anonymous(), id, 401, "Sign in")
     for other in [ann, otieno, copy admin] { expect_refused(other, id, 403, only_its_coordinator) }
 
@@ -328,14 +326,13 @@ test "a draft or a running trial can't be run again, but one that an admin close
     with test_tabs {
   play(() => {
     wanjiru = coordinator()
-    (draft_id, id) =
-      (wanjiru.send(Server.trials.start(kale_details())), open_trial(wanjiru, [4, 4, 4, 0]))
+    (draft_id, id) = (draft_with(wanjiru, []), open_trial(wanjiru, [4, 4, 4, 0]))
     for unclosed in [draft_id, copy id] {
       expect_refused(wanjiru, unclosed, 400, "A trial can't be run again until it has closed.")
     }
 
     expect wanjiru.send(Server.trials.list()).size == 2
-    signed_in("admin").send(Server.trials.close(id, Seen.of(0), 0))
+    close_trial(signed_in("admin"), id)
     expect wanjiru.open_tab("/trials/{id}").is_visible("Run it again")
     expect stock_of(wanjiru, wanjiru.send(Server.trials.run_again(id, short_rains())))
       == whole_stock
@@ -360,7 +357,7 @@ test "there's one whole draft, even if the server crashes or its disk fails" {
   play(() => {
     wanjiru = coordinator()
     id = open_trial(wanjiru, [4, 4, 4, 0])
-    wanjiru.send(Server.trials.close(id, Seen.of(0), 0))
+    close_trial(wanjiru, id)
     same_call = wanjiru.with_header("idempotency-key", "again")
     _ = simulate(() => same_call.post_call(Server.trials.run_again(id, short_rains())))
     draft_id = same_call.send(Server.trials.run_again(id, short_rains()))

@@ -2,11 +2,13 @@ import test_tabs { css }
 import server/scenarios
 import server/scenarios { wait }
 import ./account { joined }
-import ./households { Place }
+import ./households
 import ./main { play }
-import ./scenes { collector, coordinator, grower, hand_over, letters_of, open_trial, unanswered }
+import ./scenes {
+  close_trial, collector, coordinator, grower, hand_over, letters_of, open_trial, place_of,
+  unanswered,
+}
 import ./state { Status }
-import ./trials
 
 with scenarios
 
@@ -144,7 +146,7 @@ test "after the close, a gardener sees the one answer that they gave, and no but
     ann = collector("ann", id, wanjiru)
     (a, b, c) = letters_of(ann, id)
     ann.send(Server.replies.answer(id, :yield, unanswered(), c, a))
-    wanjiru.send(Server.trials.close(id, Seen.of(1), 1))
+    close_trial(wanjiru, id)
     tab = ann.open_tab("/trials/{id}")
     expect tab.texts(css(".question-yield li")) == ["{c} Best", "{b} Middle", "{a} Worst"]
     expect tab.texts(css(".question-taste p")) == ["You didn't answer this one."]
@@ -159,7 +161,7 @@ test "a gardener can still read their note once the trial has closed" with test_
     tab = collector("ann", id, wanjiru).open_tab("/trials/{id}")
     tab.type("A note for wanjiru", "The first one bolted.")
     tab.click("Save note")
-    wanjiru.send(Server.trials.close(id, Seen.of(1), 0))
+    close_trial(wanjiru, id)
     tab.reload()
     expect tab.is_visible("The first one bolted.")
   })
@@ -171,13 +173,10 @@ test "a saved note is on its writer's page in every state, and can be changed un
   play(() => {
     wanjiru = coordinator()
     id = open_trial(wanjiru, [1, 1, 1])
-    ann = grower("ann", id)
-    place = wanjiru.send(Server.households.list(id))[0].place
-    wanjiru.send(Server.households.hand_over(id, Seen.of(place)))
+    ann = collector("ann", id, wanjiru)
     _ = ann.send(Server.replies.write_note(id, Edit.of("", "Aphids.")))
-    collected = Seen.of(Place { ..place, status: :growing })
     match each(Status.all) {
-      :reserved => wanjiru.send(Server.households.undo_handover(id, collected))
+      :reserved => wanjiru.send(Server.households.undo_handover(id, place_of(wanjiru, id, "ann")))
       :growing => {}
       :failed => ann.send(Server.replies.set_failed(id, true))
     }
@@ -187,7 +186,7 @@ test "a saved note is on its writer's page in every state, and can be changed un
     expect tab.value("A note for wanjiru") == "Aphids."
     tab.type("A note for wanjiru", "Whitefly.")
     tab.click("Save note")
-    wanjiru.send(Server.trials.close(id, Seen.of(1), 0))
+    close_trial(wanjiru, id)
     wait(15s)
     expect tab.is_visible("Whitefly.") and not tab.is_visible("Save note")
   })

@@ -7,8 +7,8 @@ import ./main { play }
 import ./people { invited }
 import ./replies
 import ./scenes {
-  answer_on_paper, collector, coordinator, enrol_collector, grower, kale_details, open_trial,
-  unanswered,
+  answer_on_paper, close_trial, collector, coordinator, draft_of, enrol_collector, grower,
+  kale_details, open_trial, unanswered,
 }
 import ./seeds
 import ./trials
@@ -125,7 +125,7 @@ test "a gardener sees the gaps by letter, and the scores only once the trial clo
     expect tab.count(css(".leader")) == 0 and tab.count(css(".standings")) == 0
     expect not kale.listed.any(seed => tab.screen().contains(seed.lot.name))
 
-    kale.wanjiru.send(Server.trials.close(kale.id, Seen.of(4), 3))
+    close_trial(kale.wanjiru, kale.id)
     tab.reload()
     expect tab.texts(css(".leader h2")) == kale.spell(["#3 @3", "#2 @2"])
     expect rows_of(tab.texts(css(".pair-grid td")))[0] == "|0–1|1–0|?|?"
@@ -219,11 +219,8 @@ test "the spreadsheet quotes a name's commas, defuses a formula and keeps an acc
     with test_tabs {
   play(() => {
     wanjiru = coordinator()
-    id = wanjiru.send(Server.trials.start(trials.Details { ..kale_details(), title: "Kale" }))
-    for name in [`Kale, "Giant"`, "=1+1", "Terere ũ"] {
-      _ = wanjiru.send(Server.seeds.add(id, seeds.Lot { name, packets: 1 }))
-    }
-
+    lots = [`Kale, "Giant"`, "=1+1", "Terere ũ"].map(name => seeds.Lot { name, packets: 1 })
+    id = draft_of(wanjiru, lots, trials.Details { ..kale_details(), title: "Kale" })
     wanjiru.send(Server.trials.open(id))
     answer_on_paper(wanjiru, id, enrol_collector(wanjiru, id))
     tab = wanjiru.open_tab("/trials/{id}/results")

@@ -1,5 +1,5 @@
 // What the scenes share. Each starts on Monday 1 March 2027, just after noon in Nairobi.
-import calls { Edit, Seen }
+import calls { Edit, ExportCall, Seen }
 import time
 import server/scenarios { TestClient }
 import ./account { joined }
@@ -30,16 +30,34 @@ pub fn kale_details() -> Details {
 
 pub const kales: List<Text> = ["Mfalme", "Ahadi", "Tosha", "Siku", "Malkia", "Kanzira"]
 
-// Opens a trial that has this many packets of the first few `kales`, and returns its id.
-pub fn open_trial(owner: TestClient, piles: [Int]) -> Text {
-  id = owner.send(Server.trials.start(kale_details()))
-  for i, packets in piles {
-    _ = owner.send(Server.seeds.add(id, Lot { name: kales[i], packets }))
-  }
+// Starts a draft that has these lots, and returns its id.
+pub fn draft_of(owner: TestClient, lots: [Lot], details: Details = kale_details()) -> Text {
+  id = owner.send(Server.trials.start(details))
+  for lot in lots { _ = owner.send(Server.seeds.add(id, lot)) }
+  id
+}
 
+// This many packets of each variety. Once the `kales` run out, they're "Kale 7" and so on.
+pub fn lots_of(piles: [Int]) -> List<Lot> {
+  List.filled_by(piles.size, i => Lot { name: kales.get(i) else "Kale {i + 1}", packets: piles[i] })
+}
+
+pub fn draft_with(owner: TestClient, piles: [Int]) -> Text { draft_of(owner, lots_of(piles)) }
+
+pub fn open_trial(owner: TestClient, piles: [Int]) -> Text {
+  id = draft_with(owner, piles)
   owner.send(Server.trials.open(id))
   id
 }
+
+// The call that closes a trial as this person now sees it. A test gives `trials.close` its own
+// counts only where they're the point.
+pub fn closing(person: TestClient, trial_id: Str) -> ExportCall<()> {
+  trial = person.send(Server.trials.one(trial_id))
+  Server.trials.close(trial_id, Seen.of(trial.households), trial.answers)
+}
+
+pub fn close_trial(person: TestClient, trial_id: Str) { person.send(closing(person, trial_id)) }
 
 // Returns a new gardener, who has joined the trial.
 pub fn grower(name: Str, trial_id: Str) -> TestClient {

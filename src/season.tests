@@ -13,7 +13,9 @@ import ./paper
 import ./ranking { Question }
 import ./replies
 import ./results { Coverage, Findings, Wins }
-import ./scenes { blank_entry, coordinator, garden_of, kale_details, plot }
+import ./scenes {
+  blank_entry, card_place, coordinator, draft_with, garden_of, kale_details, place_of, plot,
+}
 import ./seeds { Lot }
 import ./trials
 
@@ -131,11 +133,7 @@ data People { wanjiru: TestClient, gardeners: List<TestClient> }
 
 // Letters are drawn at random, so this lists all 26 and removes those that aren't wanted.
 fn People.open_trial(self, wanted: [Letter]) -> Plan {
-  id = @wanjiru.send(Server.trials.start(kale_details()))
-  for number in 0..26 {
-    _ = @wanjiru.send(Server.seeds.add(id, Lot { name: "Kale {number}", packets: 2 }))
-  }
-
+  id = draft_with(@wanjiru, List.filled(26, 2))
   for seed in @wanjiru.send(Server.seeds.list(id)).filter(it => not wanted.has(it.letter)) {
     @wanjiru.send(Server.seeds.remove(id, seed.letter, Seen.of(seed.lot)))
   }
@@ -171,7 +169,7 @@ fn People.join(self, edit plan: Plan, gardener: Gardener, is_on_paper: Bool) {
   card: Int? = if is_on_paper { plan.cards_given } else { none }
   letters = if card is some(number) {
     expect reply.body == "{number}"
-    @wanjiru.send(Server.paper.one(plan.id, number)).grower.place.letters
+    card_place(@wanjiru, plan.id, number).value.letters
   } else {
     garden_of(client, plan.id).varieties.map(variety => variety.letter)
   }
@@ -182,8 +180,7 @@ fn People.join(self, edit plan: Plan, gardener: Gardener, is_on_paper: Bool) {
 
 fn People.send(self, id: Str, home: Home, event: Event) -> Reply {
   client = @gardeners[Int(home.gardener)]
-  row = @wanjiru.send(Server.households.list(id)).first_where(it => it.name == home.gardener.name)
-  place = Seen.of(row?.place else panic("they're listed"))
+  place = place_of(@wanjiru, id, home.gardener.name)
   match event {
     :leave => client.post_call(Server.growing.leave(id, Seen.of(garden_of(client, id).varieties)))
     :release => @wanjiru.post_call(Server.households.release(id, place))

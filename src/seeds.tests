@@ -2,15 +2,14 @@ import test_tabs { css }
 import server/saved_state
 import server/scenarios
 import ./main { play }
-import ./scenes { coordinator, kale_details, open_trial }
-import ./trials
+import ./scenes { coordinator, draft_of, draft_with, kale_details, open_trial }
 
 with scenarios
 
 test "a coordinator lists, corrects and removes seed" with test_tabs {
   play(() => {
     wanjiru = coordinator()
-    id = wanjiru.send(Server.trials.start(kale_details()))
+    id = draft_with(wanjiru, [])
     tab = wanjiru.open_tab("/trials/{id}/seed")
     tab.type("New variety", "Mfalme")
     tab.type("How many packets", "-1")
@@ -37,8 +36,7 @@ test "a coordinator lists, corrects and removes seed" with test_tabs {
 test "a variety can't be listed twice" {
   play(() => {
     wanjiru = coordinator()
-    id = wanjiru.send(Server.trials.start(kale_details()))
-    _ = wanjiru.send(Server.seeds.add(id, Lot { name: "Mfalme F1", packets: 1 }))
+    id = draft_of(wanjiru, [Lot { name: "Mfalme F1", packets: 1 }])
 
     // A name that's pasted from a catalogue can have a no-break space, a tab or a zero-width space.
     name = each(" mfalme  f1", "MfalmeF1", "Mfalme\u{a0}F1", "Mfalme\tF1", "Mfalme\u{200b}F1")
@@ -64,7 +62,7 @@ test "names are compared without every character that can't be seen, and with ev
 test "26 varieties get 26 letters in no set order, and there's no room for more" with test_tabs {
   play(() => {
     wanjiru = coordinator()
-    id = wanjiru.send(Server.trials.start(kale_details()))
+    id = draft_with(wanjiru, [])
     drawn = alphabet.map(name => wanjiru.send(Server.seeds.add(id, Lot {
       name: "Kale {name}",
       packets: 1,

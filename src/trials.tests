@@ -6,8 +6,8 @@ import ./replies
 import ./results
 import ./main { play }
 import ./scenes {
-  as_shown, collector, coordinator, garden_of, grower, kale_details, letters_of, open_trial,
-  unanswered,
+  as_shown, close_trial, collector, coordinator, draft_with, garden_of, grower, kale_details,
+  letters_of, open_trial, place_of, unanswered,
 }
 import ./seeds { Lot }
 
@@ -47,7 +47,7 @@ test "only a coordinator starts a trial, and nobody else sees the draft" {
   play(() => {
     ann = joined("ann")
     expect ann.send(Server.trials.start(kale_details())) fails e and e.kind is :forbidden
-    id = coordinator().send(Server.trials.start(kale_details()))
+    id = draft_with(coordinator(), [])
     for other in [ann, coordinator("otieno"), signed_in("admin")] {
       expect other.send(Server.trials.list()).is_empty()
       expect other.send(Server.trials.one(id)) fails e and e.kind is :not_found
@@ -62,7 +62,7 @@ test "only a coordinator starts a trial, and nobody else sees the draft" {
 test "an edit from a screen that's out of date doesn't undo a newer one" {
   play(() => {
     (wanjiru, first) = (coordinator(), kale_details())
-    id = wanjiru.send(Server.trials.start(first))
+    id = draft_with(wanjiru, [])
     _ = wanjiru.send(Server.trials.change(id, Edit.of(first, Details { ..first, title: "New" })))
     stale = Edit.of(first, Details { ..first, title: "Stale" })
     expect wanjiru.send(Server.trials.change(id, stale)) fails e and e.code == "changed_elsewhere"
@@ -73,14 +73,10 @@ test "an edit from a screen that's out of date doesn't undo a newer one" {
 test "a trial doesn't open without three varieties in stock, or after its last day to join" {
   play(() => {
     wanjiru = coordinator()
-    id = wanjiru.send(Server.trials.start(kale_details()))
-    for packets in [0, 1, 2] {
-      _ = wanjiru.send(Server.seeds.add(id, Lot { name: "Kale {packets}", packets }))
-    }
-
+    id = draft_with(wanjiru, [0, 1, 2])
     expect wanjiru.send(Server.trials.open(id)) fails e and e.message.contains("at least three")
 
-    _ = wanjiru.send(Server.seeds.add(id, Lot { name: "Tosha", packets: 1 }))
+    _ = wanjiru.send(Server.seeds.add(id, Lot { name: "Siku", packets: 1 }))
     wait(72h)
     expect wanjiru.send(Server.trials.open(id)) fails e and e.message.contains("has passed")
   })
@@ -89,11 +85,7 @@ test "a trial doesn't open without three varieties in stock, or after its last d
 test "a coordinator opens a draft, and follows its households" with test_tabs {
   play(() => {
     wanjiru = coordinator()
-    id = wanjiru.send(Server.trials.start(kale_details()))
-    for packets in [12, 13, 14] {
-      _ = wanjiru.send(Server.seeds.add(id, Lot { name: "Kale {packets}", packets }))
-    }
-
+    id = draft_with(wanjiru, [12, 13, 14])
     tab = wanjiru.open_tab("/trials/{id}")
     expect tab.is_visible("So far: 3 varieties.")
     expect tab.is_visible("There's seed for 12 households, with 3 packets left over.")
@@ -163,8 +155,8 @@ test "nothing in a closed trial can change" {
     id = open_trial(wanjiru, [5, 5, 5])
     ann = grower("ann", id)
     (a, b, _) = letters_of(ann, id)
-    place = Seen.of(wanjiru.send(Server.households.list(id))[0].place)
-    wanjiru.send(Server.trials.close(id, Seen.of(1), 0))
+    place = place_of(wanjiru, id, "ann")
+    close_trial(wanjiru, id)
 
     refusals = [
       ann.post_call(Server.replies.answer(id, :yield, unanswered(), a, b)),
@@ -192,7 +184,7 @@ test "the first screen groups a trial by its phase and by who is looking" with t
     wait(72h)
     expect people.flat_map(headings)
       == ["You're running", "In your sacks", "In other people's sacks"]
-    wanjiru.send(Server.trials.close(id, Seen.of(1), 0))
+    close_trial(wanjiru, id)
     expect people.flat_map(headings) == ["Finished", "Finished", "Finished"]
   })
 }

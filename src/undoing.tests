@@ -8,8 +8,9 @@ import ./account { joined, signed_in }
 import ./letters { Letter }
 import ./main { play }
 import ./scenes {
-  as_shown, blank_entry, card_place, collector, coordinator, enrol_collector, garden_of, grower,
-  hand_over, kale_details, letters_of, open_trial, place_of, plot, type_in, unanswered,
+  as_shown, blank_entry, card_place, close_trial, collector, coordinator, enrol_collector,
+  garden_of, grower, hand_over, kale_details, letters_of, open_trial, place_of, plot, type_in,
+  unanswered,
 }
 import ./seeds { Lot }
 import ./people { invited }
@@ -86,7 +87,7 @@ test "a trial whose new draft is deleted can be run again with the same dates" {
   play(() => {
     wanjiru = coordinator()
     id = open_trial(wanjiru, [3, 3, 3])
-    wanjiru.send(Server.trials.close(id, Seen.of(0), 0))
+    close_trial(wanjiru, id)
     tab = wanjiru.open_tab("/trials/{id}/again")
     for label in ["Last day to join", "Replies due"] { tab.type(label, "2027-10-15") }
     press_unheard(tab, "Save draft", is_outage: true)
@@ -214,7 +215,7 @@ fn Stage.new(deed: Deed) -> Stage {
   order = card_place(wanjiru, id, enrol_collector(wanjiru, id)).value.letters
   if deed is not :join { ann.send(Server.growing.join(id, "Kibera")) }
   if deed is not :join | :leave | :hand_over | :release { hand_over(wanjiru, id, "ann") }
-  if deed is :run_again { wanjiru.send(Server.trials.close(id, Seen.of(2), 0)) }
+  if deed is :run_again { close_trial(wanjiru, id) }
   stage = Stage { deed, id, wanjiru, admin: signed_in("admin"), ann, ann_id, order }
 
   // With every letter taken, a variety that's added again gets the one that it had.

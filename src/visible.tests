@@ -4,7 +4,7 @@ import server/scenarios { checkpoint, wait }
 import ./account { joined }
 import ./main { play }
 import ./people
-import ./scenes { coordinator, kale_details, open_trial }
+import ./scenes { coordinator, draft_of, draft_with, kale_details, open_trial }
 import ./seeds { Lot }
 import ./trials
 
@@ -73,8 +73,7 @@ test "a name with something invisible after it is the same name, in adding and i
 test "a name with a soft hyphen in its middle is saved as it was typed" {
   play(() => {
     wanjiru = coordinator()
-    id = wanjiru.send(Server.trials.start(kale_details()))
-    _ = wanjiru.send(Server.seeds.add(id, Lot { name: "Suku\u{ad}ma", packets: 1 }))
+    id = draft_of(wanjiru, [Lot { name: "Suku\u{ad}ma", packets: 1 }])
     expect wanjiru.send(Server.seeds.list(id)).map(it => it.lot.name) == ["Suku\u{ad}ma"]
   })
 }
@@ -83,7 +82,7 @@ test "a trial can't be given a title, a crop or a pickup place that can't be see
   set_time_limit(5m)
   play(() => {
     (wanjiru, is_new) = (coordinator(), each(true, false))
-    id = wanjiru.send(Server.trials.start(kale_details()))
+    id = draft_with(wanjiru, [])
     tab = wanjiru.open_tab(if is_new { "/new-trial" } else { "/trials/{id}/edit" })
     labels: List<Text> = ["Title", "Crop", "Where and when to collect packets"]
     for label in labels { tab.type(label, "Managu") }

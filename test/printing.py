@@ -4,7 +4,6 @@ text that's cut or broken. A scene's tab has print styles, but no pages.
 The PDFs are left in tmp/. It's skipped if there's no Chromium."""
 import base64
 import contextlib
-import datetime
 import json
 import os
 import random
@@ -14,7 +13,7 @@ import subprocess
 import sys
 import tempfile
 
-from served import server_in, signed_in, wait_for
+from served import close_trial, open_trial, server_in, signed_in, wait_for
 
 CHROMIUM = os.environ.get("CHROME_PATH") or shutil.which("chromium")
 PDF_FOLDER = f"{os.path.dirname(__file__)}/../tmp"
@@ -100,12 +99,7 @@ def chromium(folder):
 
 
 def trial_with_cards(admin, instructions, title="W" * 80, name="W" * 100, varieties=VARIETIES):
-    day = str(datetime.date.today() + datetime.timedelta(days=7))
-    details = dict(title=title, crop="Kale", pickup="Hall", instructions=instructions)
-    trial = admin.call("trials/start", details=dict(details, join_by=day, reply_by=day))
-    for variety in varieties:
-        admin.call("seeds/add", trial_id=trial, lot=dict(name=variety, packets=3))
-    admin.call("trials/open", id=trial)
+    trial = open_trial(admin, varieties, 3, title, instructions)
     for _ in range(3):
         admin.call("paper/enrol", trial_id=trial, details=dict(name=name, area="K", phone=""))
     return trial
@@ -120,7 +114,7 @@ def answer_and_close(admin, trial):
         ticks = dict(best=letters[number % 3], worst=letters[number - 1])
         edited = {"was": blank, "now": {**blank, "yield": ticks, "taste": ticks}}
         admin.call("cards/save", trial_id=trial, number=number, edited=edited)
-    admin.call("trials/close", id=trial, seen_households=3, seen_answers=6)
+    close_trial(admin, trial)
 
 
 def check_printing(admin, site, browser):

@@ -4,14 +4,14 @@ for sign up at the same moment, while its coordinator watches or enrols others.
 Unlike a scene, this runs on several real cores, and in real time."""
 import collections
 import concurrent.futures
-import datetime
 import re
 import tempfile
 import time
 
-from served import PASSWORD, Person, server_in, signed_in, wait_for
+from served import PASSWORD, Person, open_trial, server_in, signed_in, wait_for
 
-VARIETIES, PACKETS, GARDENERS = 26, 2, 24
+VARIETIES = [f"Kale {number}" for number in range(26)]
+PACKETS, GARDENERS = 2, 24
 
 
 def new_gardener(port, log_path, number):
@@ -27,20 +27,10 @@ def new_gardener(port, log_path, number):
     return gardener
 
 
-def open_trial(admin, packets):
-    day = str(datetime.date.today() + datetime.timedelta(days=7))
-    details = dict(title="Rush", crop="Kale", pickup="Hall", instructions="")
-    trial = admin.call("trials/start", details=dict(details, join_by=day, reply_by=day))
-    for number in range(VARIETIES):
-        admin.call("seeds/add", trial_id=trial, lot=dict(name=f"Kale {number}", packets=packets))
-    admin.call("trials/open", id=trial)
-    return trial
-
-
 def check_longest_forecast(admin):
     """It holds up one core's sign-ups, and runs again after each save. The best of several tries
     takes about 5 ms, even if the machine is busy."""
-    trial = open_trial(admin, 100_000)
+    trial = open_trial(admin, VARIETIES, 100_000)
     seconds = []
     for _ in range(20):
         began = time.perf_counter()
@@ -60,7 +50,7 @@ def watch(admin, trial):
 def rush(port, log_path):
     admin = signed_in(port, "admin")
     check_longest_forecast(admin)
-    trial = open_trial(admin, PACKETS)
+    trial = open_trial(admin, VARIETIES, PACKETS)
     assert admin.call("forecast/of_trial", trial_id=trial) == {"exactly": [17, 1]}
     gardeners = [new_gardener(port, log_path, number) for number in range(GARDENERS)]
     with concurrent.futures.ThreadPoolExecutor(GARDENERS + 1) as pool:
@@ -80,7 +70,7 @@ def rush(port, log_path):
 
 
 def rush_on_paper(admin, gardeners):
-    trial = open_trial(admin, PACKETS)
+    trial = open_trial(admin, VARIETIES, PACKETS)
     plot = dict(name="Plot 7", area="K", phone="")
     with concurrent.futures.ThreadPoolExecutor(2 * GARDENERS) as pool:
         sent = [

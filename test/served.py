@@ -1,5 +1,6 @@
-"""What the scripts share: starting the built server, and calling it as a page would."""
+"""What the scripts share: starting the built server, calling it as a page would, and its trials."""
 import contextlib
+import datetime
 import http.client
 import json
 import os
@@ -52,6 +53,23 @@ def signed_in(port, name):
     person = Person(port)
     person.call("account/sign_in", email=f"{name}@example.com", password=PASSWORD)
     return person
+
+
+def open_trial(owner, varieties, packets, title="Kale", instructions=""):
+    """Opens a trial that has this many packets of each variety, and returns its id."""
+    day = str(datetime.date.today() + datetime.timedelta(days=7))
+    details = dict(title=title, crop="Kale", pickup="Hall", instructions=instructions)
+    trial = owner.call("trials/start", details=dict(details, join_by=day, reply_by=day))
+    for name in varieties:
+        owner.call("seeds/add", trial_id=trial, lot=dict(name=name, packets=packets))
+    owner.call("trials/open", id=trial)
+    return trial
+
+
+def close_trial(owner, trial):
+    seen = owner.call("trials/one", id=trial)
+    counts = dict(seen_households=seen["households"], seen_answers=seen["answers"])
+    owner.call("trials/close", id=trial, **counts)
 
 
 @contextlib.contextmanager
