@@ -6,30 +6,21 @@ import ./replies
 import ./results
 import ./scenes {
   blank_entry, card_place, close_trial, collector, coordinator, enrol, enrol_collector, letters_of,
-  open_trial, type_in, unanswered,
+  open_trial, SmallTrial, type_in, unanswered,
 }
-import ./seeds
 import ./paper
 
 with scenarios
 
-// A trial of three varieties. Here A is Mfalme's letter, B is Ahadi's and C is Tosha's.
-data Plot { id: Text, wanjiru: TestClient, ann: TestClient, a: Letter, b: Letter, c: Letter }
-
-// Ann has named A best and C worst for yield. Card 1 has been handed over, and not yet typed in.
-fn Plot.new() -> Plot {
-  wanjiru = coordinator()
-  id = open_trial(wanjiru, [9, 9, 9])
-  letter_of = Map.of(wanjiru.send(Server.seeds.list(id)), it => (Text(it.lot.name), it.letter))
-  (a, b, c) = (letter_of["Mfalme"], letter_of["Ahadi"], letter_of["Tosha"])
-  ann = collector("ann", id, wanjiru)
-  ann.send(Server.replies.answer(id, :yield, unanswered(), a, c))
-  expect enrol_collector(wanjiru, id) == 1
-  Plot { id, wanjiru, ann, a, b, c }
+// Ann has named Mfalme best and Tosha worst for yield. Card 1 is yet to be typed in.
+fn after_anns_answer() -> SmallTrial {
+  kale = SmallTrial()
+  kale.ann.send(Server.replies.answer(kale.id, :yield, unanswered(), kale.a, kale.c))
+  kale
 }
 
 // What came back on card 1.
-fn Plot.entry(self) -> Entry {
+fn SmallTrial.entry(self) -> Entry {
   Entry {
     yield: Ticks { best: @c, worst: @b },
     taste: Ticks { best: @b, worst: @a },
@@ -38,15 +29,13 @@ fn Plot.entry(self) -> Entry {
   }
 }
 
-fn Plot.saved(self) -> Entry { @wanjiru.send(Server.cards.to_type_in(@id, 1)).entry }
-
 // For each question, how many answers the gardener is told of, and how many of those from paper.
-fn Plot.answer_counts(self) -> List<(Int, Int)> {
+fn SmallTrial.answer_counts(self) -> List<(Int, Int)> {
   @ann.send(Server.results.survey(@id)).findings.map(it => (it.answers, it.from_paper))
 }
 
-// The records of A against B, A against C, and B against C.
-fn Plot.records(self, question: Question) -> List<Text> {
+// The records of Mfalme against Ahadi, Mfalme against Tosha, and Ahadi against Tosha.
+fn SmallTrial.records(self, question: Question) -> List<Text> {
   scores = @wanjiru.send(Server.results.survey(@id)).findings[Int(question)].scores
   wins = Map.of(scores?.wins else [], it => ((it.winner, it.loser), it.households))
   [(@a, @b), (@a, @c), (@b, @c)].map(((one, other)) => {
@@ -56,11 +45,11 @@ fn Plot.records(self, question: Question) -> List<Text> {
 
 test "a card's answers weigh the same as a gardener's, and can be typed in after the last day" {
   play(() => {
-    kale = Plot()
+    kale = after_anns_answer()
     wait(72h)
-    expect kale.saved() == blank_entry()
+    expect kale.saved_card() == blank_entry()
     type_in(kale.wanjiru, kale.id, 1, kale.entry())
-    expect kale.saved() == kale.entry()
+    expect kale.saved_card() == kale.entry()
     expect kale.records(:yield) == ["2–0", "1–1", "1–1"]
     expect kale.records(:taste) == ["0–1", "0–1", "1–0"]
     expect kale.answer_counts() == [(2, 1), (1, 1)]
@@ -70,8 +59,8 @@ test "a card's answers weigh the same as a gardener's, and can be typed in after
 
 test "a card is refused before its handover, after its release, and once the trial has closed" {
   play(() => {
-    kale = Plot()
-    Plot { id, wanjiru, .. } = kale
+    kale = after_anns_answer()
+    SmallTrial { id, wanjiru, .. } = kale
     number = enrol(wanjiru, id)
     (refused, why) = each((number, "handover hasn't"), (number, "was released"), (1, "has closed"))
     if why == "was released" {
@@ -89,8 +78,8 @@ test "a card is refused before its handover, after its release, and once the tri
 
 test "a card that's refused is left as it was, and a later save replaces all of it" {
   play(() => {
-    kale = Plot()
-    (Plot { id, wanjiru, a, b, c, .. }, first) = (kale, kale.entry())
+    kale = after_anns_answer()
+    (SmallTrial { id, wanjiru, a, b, c, .. }, first) = (kale, kale.entry())
     type_in(wanjiru, id, 1, first)
     stray = letters.alphabet.first_where(it => not [a, b, c].has(it)) else never
     redone = Entry { ..first, yield: Ticks { best: a, worst: b }, note: "Redone." }
@@ -107,18 +96,18 @@ test "a card that's refused is left as it was, and a later save replaces all of 
     for (entry, why) in mistakes {
       expect wanjiru.send(Server.cards.save(id, 1, Edit.of(first, entry))) fails e
         and e.message.contains(why)
-      expect kale.saved() == first
+      expect kale.saved_card() == first
     }
 
     expect wanjiru.send(Server.cards.save(id, 1, Edit.of(blank_entry(), redone))) fails e
       and e.code == "changed_elsewhere"
     expect wanjiru.send(Server.households.undo_handover(id, card_place(wanjiru, id, 1))) fails e
       and e.message.contains("they did collect")
-    expect kale.saved() == first and kale.answer_counts() == [(2, 1), (1, 1)]
+    expect kale.saved_card() == first and kale.answer_counts() == [(2, 1), (1, 1)]
 
     failed = Entry { ..blank_entry(), has_failed: true }
     type_in(wanjiru, id, 1, failed)
-    expect kale.saved() == failed and kale.answer_counts() == [(1, 0), (0, 0)]
+    expect kale.saved_card() == failed and kale.answer_counts() == [(1, 0), (0, 0)]
     type_in(wanjiru, id, 1, Entry { ..blank_entry(), taste: first.taste })
     expect wanjiru.send(Server.paper.one(id, 1)).grower.progress is :half_answered
   })
@@ -126,11 +115,11 @@ test "a card that's refused is left as it was, and a later save replaces all of 
 
 test "a card is saved whole or not at all, even if the server crashes or its disk fails" {
   play(() => {
-    kale = Plot()
+    kale = after_anns_answer()
     saving = Server.cards.save(kale.id, 1, Edit.of(blank_entry(), kale.entry()))
     reply = simulate(() => kale.wanjiru.post_call(saving))
-    if kale.saved() != kale.entry() {
-      expect kale.saved() == blank_entry() and not reply.body.contains(kale.entry().note)
+    if kale.saved_card() != kale.entry() {
+      expect kale.saved_card() == blank_entry() and not reply.body.contains(kale.entry().note)
     }
   })
 }
@@ -140,8 +129,8 @@ test "a card is saved whole or not at all, even if the server crashes or its dis
 test "a coordinator types in a card, is ready for the next, and then takes an answer back"
     with test_tabs {
   play(() => {
-    kale = Plot()
-    Plot { id, wanjiru, a, b, c, .. } = kale
+    kale = after_anns_answer()
+    SmallTrial { id, wanjiru, a, b, c, .. } = kale
     _ = enrol(wanjiru, id)
     tab = wanjiru.open_tab("/trials/{id}/paper")
     tab.click("Type in cards")
@@ -165,7 +154,7 @@ test "a coordinator types in a card, is ready for the next, and then takes an an
     tab.set_network(each(:ok, :lost_reply(1)))
     tab.click("Save card")
     wait(10s)
-    expect kale.saved() == kale.entry()
+    expect kale.saved_card() == kale.entry()
     expect tab.value("Card number") == "" and tab.is_focused("Card number")
     expect tab.is_visible("Long rains kale · 1 card still owing an answer")
 
@@ -176,14 +165,14 @@ test "a coordinator types in a card, is ready for the next, and then takes an an
     tab.click("Best yield: blank")
     tab.click("Worst yield: blank")
     tab.click("Save card")
-    expect kale.saved() == Entry { ..kale.entry(), yield: blank_entry().yield }
+    expect kale.saved_card() == Entry { ..kale.entry(), yield: blank_entry().yield }
     for hidden in scenes.kales + ["standings"] { expect not tab.received_text().contains(hidden) }
   })
 }
 
 test "a form that was opened before the card was entered doesn't save over it" with test_tabs {
   play(() => {
-    kale = Plot()
+    kale = after_anns_answer()
     tab = kale.wanjiru.open_tab("/trials/{kale.id}/paper/type-in/1")
     tab.click("Best yield: {kale.a}")
     tab.click("Worst yield: {kale.c}")
@@ -191,14 +180,14 @@ test "a form that was opened before the card was entered doesn't save over it" w
     wait(each(0s, 15s))  // The page hasn't heard of that yet, or it has.
     tab.click("Save card")
     wait(15s)
-    expect kale.saved() == kale.entry() and tab.is_visible("Card 1: Plot 7")
+    expect kale.saved_card() == kale.entry() and tab.is_visible("Card 1: Plot 7")
     expect tab.count(css(".form-error")) == 1
   })
 }
 
 test "the results say how many answers came from paper, to a gardener too" with test_tabs {
   play(() => {
-    kale = Plot()
+    kale = after_anns_answer()
     type_in(kale.wanjiru, kale.id, 1, Entry { ..kale.entry(), taste: blank_entry().taste })
     tab = each(kale.ann, kale.wanjiru).open_tab("/trials/{kale.id}/results")
     expect tab.texts(css(".stats dd"))[0] == "2"
@@ -216,8 +205,8 @@ test "the results say how many answers came from paper, to a gardener too" with 
 test "the cards of those who owe an answer are printed in order, with letters and no variety's name"
     with test_tabs {
   play(() => {
-    kale = Plot()
-    Plot { id, wanjiru, .. } = kale
+    kale = after_anns_answer()
+    SmallTrial { id, wanjiru, .. } = kale
     type_in(wanjiru, id, 1, Entry { ..blank_entry(), has_failed: true })
     _ = (enrol(wanjiru, id, "Zawadi"), enrol_collector(wanjiru, id, "Yusuf"))
     half = Entry { ..kale.entry(), taste: blank_entry().taste }
@@ -257,8 +246,8 @@ test "the cards of those who owe an answer are printed in order, with letters an
 test "after the close, a slip has the names, their places, its own answers and the leaders"
     with test_tabs {
   play(() => {
-    kale = Plot()
-    Plot { id, wanjiru, a, b, c, .. } = kale
+    kale = after_anns_answer()
+    SmallTrial { id, wanjiru, a, b, c, .. } = kale
     type_in(wanjiru, id, 1, kale.entry())
     expect wanjiru.open_tab("/trials/{id}/paper/slips")
       .is_visible("There are no slips until the trial closes.")
@@ -287,7 +276,7 @@ test "after the close, a slip has the names, their places, its own answers and t
 
 test "each paper household that collected gets a slip, even with nothing to say" with test_tabs {
   play(() => {
-    Plot { id, wanjiru, .. } = Plot()
+    SmallTrial { id, wanjiru, .. } = after_anns_answer()
     _ = enrol(wanjiru, id, "Never came")
     type_in(wanjiru, id, enrol_collector(wanjiru, id, "Amina"), Entry {
       ..blank_entry(),

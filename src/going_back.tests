@@ -7,25 +7,12 @@ import ./cards { Entry, Ticks }
 import ./letters { Letter }
 import ./main { play }
 import ./ranking { Question }
-import ./scenes {
-  blank_entry, collector, coordinator, enrol_collector, letters_of, open_trial, type_in,
-}
+import ./scenes { blank_entry, collector, letters_of, SmallTrial, type_in }
 import ./replies
 
 with scenarios, test_tabs
 
-// A trial in which Ann and card 1 have both collected the letters that are here called A, E and K.
-data Sacks { id: Text, wanjiru: TestClient, ann: TestClient, a: Letter, e: Letter, k: Letter }
-
-fn Sacks.new() -> Sacks {
-  wanjiru = coordinator()
-  id = open_trial(wanjiru, [9, 9, 9])
-  (ann, _) = (collector("ann", id, wanjiru), enrol_collector(wanjiru, id))
-  (a, e, k) = letters_of(ann, id)
-  Sacks { id, wanjiru, ann, a, e, k }
-}
-
-fn Sacks.open_form(self, is_card: Bool, browser: Str = "") -> BrowserTab {
+fn SmallTrial.open_form(self, is_card: Bool, browser: Str = "") -> BrowserTab {
   if is_card {
     @wanjiru.open_tab("/trials/{@id}/paper/type-in/1", browser: browser)
   } else {
@@ -36,9 +23,9 @@ fn Sacks.open_form(self, is_card: Bool, browser: Str = "") -> BrowserTab {
 const rows: List<Text> = ["Best yield", "Worst yield", "Best taste", "Worst taste"]
 
 // The letter that's ticked in each row, if any is.
-fn Sacks.ticked(self, tab: BrowserTab) -> List<Letter?> {
+fn SmallTrial.ticked(self, tab: BrowserTab) -> List<Letter?> {
   rows.map(
-    row => [@a, @e, @k].first_where(
+    row => [@a, @b, @c].first_where(
       letter => tab.is_visible("{row}: {letter}") and tab.is_checked("{row}: {letter}")
     )
   )
@@ -46,78 +33,77 @@ fn Sacks.ticked(self, tab: BrowserTab) -> List<Letter?> {
 
 test "after Back, a card has all of its correction, and saves what it shows" {
   play(() => {
-    sacks = Sacks()
-    Sacks { id, wanjiru, a, e, k, .. } = sacks
-    ticks = Ticks { best: a, worst: k }
+    kale = SmallTrial()
+    SmallTrial { id, wanjiru, a, b, c, .. } = kale
+    ticks = Ticks { best: a, worst: c }
     type_in(wanjiru, id, 1, Entry { ..blank_entry(), yield: ticks, taste: ticks })
-    tab = sacks.open_form(is_card: true)
-    for target in ["Best yield: blank", "Worst yield: blank", "Best taste: {e}", "Trials"] {
+    tab = kale.open_form(is_card: true)
+    for target in ["Best yield: blank", "Worst yield: blank", "Best taste: {b}", "Trials"] {
       tab.click(target)
     }
 
     tab.back()
-    expect sacks.ticked(tab) == [none, none, some(e), some(k)]
+    expect kale.ticked(tab) == [none, none, some(b), some(c)]
     expect tab.is_checked("Best yield: blank") and tab.is_checked("Worst yield: blank")
     tab.click("Save card")
-    expect wanjiru.send(Server.cards.to_type_in(id, 1)).entry
-      == Entry { ..blank_entry(), taste: Ticks { best: e, worst: k } }
+    expect kale.saved_card() == Entry { ..blank_entry(), taste: Ticks { best: b, worst: c } }
   })
 }
 
 test "after Back, a tick that was moved is where it was left" {
   play(() => {
-    sacks = Sacks()
-    (Sacks { a, e, k, .. }, tab) = (sacks, sacks.open_form(is_card: each(true, false)))
-    for target in ["Best yield: {a}", "Best yield: {e}", "Worst yield: {k}", "Trials"] {
+    kale = SmallTrial()
+    (SmallTrial { a, b, c, .. }, tab) = (kale, kale.open_form(is_card: each(true, false)))
+    for target in ["Best yield: {a}", "Best yield: {b}", "Worst yield: {c}", "Trials"] {
       tab.click(target)
     }
 
     tab.back()
-    expect sacks.ticked(tab) == [some(e), some(k), none, none]
+    expect kale.ticked(tab) == [some(b), some(c), none, none]
   })
 }
 
 test "after Back, a card has a note that's too long to save, and saves once that's cut" {
   set_time_limit(5m)
   play(() => {
-    sacks = Sacks()
-    (Sacks { id, wanjiru, a, k, .. }, tab) = (sacks, sacks.open_form(is_card: true))
-    for target in ["Best yield: {a}", "Worst yield: {k}"] { tab.click(target) }
+    kale = SmallTrial()
+    (SmallTrial { a, c, .. }, tab) = (kale, kale.open_form(is_card: true))
+    for target in ["Best yield: {a}", "Worst yield: {c}"] { tab.click(target) }
     tab.type("Note", "n".repeat(1_001))
     tab.click("Trials")
     tab.back()
-    expect sacks.ticked(tab) == [some(a), some(k), none, none]
+    expect kale.ticked(tab) == [some(a), some(c), none, none]
     expect tab.value("Note") == "n".repeat(1_001)
 
     tab.click("Save card")
     expect tab.is_visible("Keep this to 1,000 characters.")
-    expect wanjiru.send(Server.cards.to_type_in(id, 1)).entry == blank_entry()
+    expect kale.saved_card() == blank_entry()
 
     tab.type("Note", "n".repeat(1_000))
     tab.click("Save card")
-    expect wanjiru.send(Server.cards.to_type_in(id, 1)).entry
-      == Entry { ..blank_entry(), yield: Ticks { best: a, worst: k }, note: "n".repeat(1_000) }
+    expect kale.saved_card()
+      == Entry { ..blank_entry(), yield: Ticks { best: a, worst: c }, note: "n".repeat(1_000) }
   })
 }
 
 test "the next gardener on the same tab gets none of the last one's ticks, and no notice" {
   play(() => {
-    sacks = Sacks()
-    Sacks { id, wanjiru, a, e, k, .. } = sacks
-    expect letters_of(collector("bo", id, wanjiru), id) == (a, e, k)
-    sacks.save_yield(a, k)
-    tab = sacks.open_form(is_card: false)
-    for target in ["Change yield", "Best yield: {e}", "Best taste: {a}", "Worst taste: {k}"] {
+    kale = SmallTrial()
+    SmallTrial { id, wanjiru, a, b, c, .. } = kale
+    expect letters_of(collector("bo", id, wanjiru), id) == letters_of(kale.ann, id)
+    kale.save_yield(a, c)
+    tab = kale.open_form(is_card: false)
+    for target in ["Change yield", "Best yield: {b}", "Best taste: {a}", "Worst taste: {c}"] {
       tab.click(target)
     }
 
-    expect sacks.ticked(tab) == [some(e), some(k), some(a), some(k)]
+    expect kale.ticked(tab) == [some(b), some(c), some(a), some(c)]
     tab.click("Sign out")
     sign_in_by_form(tab, "bo", "a-password")
     tab.click("Long rains kale")
     wait(2s)
     expect tab.is_visible("Save yield") and tab.is_visible("Save taste")
-    expect sacks.ticked(tab).all(it => it is none) and not tab.screen().contains("were lost.")
+    expect kale.ticked(tab).all(it => it is none) and not tab.screen().contains("were lost.")
   })
 }
 
@@ -139,7 +125,7 @@ type Trip =
   | new_tab
 
 // What each of the screen's forms shows, with a gardener's closed form counted as its saved answer.
-fn Sacks.forms(self, tab: BrowserTab, is_card: Bool) -> List<Text> {
+fn SmallTrial.forms(self, tab: BrowserTab, is_card: Bool) -> List<Text> {
   ticks = @ticked(tab).map(letter => Text(letter else "-"))
   if is_card {
     return ["{ticks.join("")} {tab.is_checked("The crop failed")} {tab.value("Note")}"]
@@ -158,12 +144,12 @@ fn note_label(is_card: Bool) -> Str {
   if is_card { "Note" } else { "A note for wanjiru" }
 }
 
-fn Sacks.make(self, tab: BrowserTab, is_card: Bool, change: Change) {
+fn SmallTrial.make(self, tab: BrowserTab, is_card: Bool, change: Change) {
   match change {
     :tick(row, choice) if is_card or choice < 3 => {
       opener = "Change {Question.all[row / 2].name}"
       if tab.is_visible(opener) { tab.click(opener) }
-      tab.click("{rows[row]}: {[Text(@a), Text(@e), Text(@k), "blank"][choice]}")
+      tab.click("{rows[row]}: {[Text(@a), Text(@b), Text(@c), "blank"][choice]}")
     }
     :tick_failed if is_card => tab.click("The crop failed")
     :write_note => tab.type(note_label(is_card), "Aphids.")
@@ -172,14 +158,14 @@ fn Sacks.make(self, tab: BrowserTab, is_card: Bool, change: Change) {
 }
 
 // Saves an answer for yield from another device, for both households.
-fn Sacks.save_yield(self, best: Letter, worst: Letter) {
+fn SmallTrial.save_yield(self, best: Letter, worst: Letter) {
   type_in(@wanjiru, @id, 1, Entry { ..blank_entry(), yield: Ticks { best, worst } })
   seen = Seen.of(@ann.send(Server.replies.mine(@id)).answers[0].order)
   @ann.send(Server.replies.answer(@id, :yield, seen, best, worst))
 }
 
 // Returns the tab that the form is then in.
-fn Sacks.go(self, tab: BrowserTab, is_card: Bool, trip: Trip) -> BrowserTab {
+fn SmallTrial.go(self, tab: BrowserTab, is_card: Bool, trip: Trip) -> BrowserTab {
   if trip is not :reload | :new_tab { tab.click("Trials") }
   match trip {
     :back => tab.back()
@@ -194,7 +180,7 @@ fn Sacks.go(self, tab: BrowserTab, is_card: Bool, trip: Trip) -> BrowserTab {
       tab.back()
     }
     :back_after_other_save => {
-      @save_yield(@k, @e)
+      @save_yield(@c, @b)
       tab.back()
     }
     :back_after_blanking => {
@@ -220,26 +206,26 @@ fn Sacks.go(self, tab: BrowserTab, is_card: Bool, trip: Trip) -> BrowserTab {
 }
 
 fn come_back(is_card: Bool, is_saved: Bool, changes: [Change], trip: Trip) {
-  sacks = Sacks()
-  if is_saved { sacks.save_yield(sacks.a, sacks.k) }
-  first_tab = sacks.open_form(is_card)
-  began = sacks.forms(first_tab, is_card)
-  for change in changes { sacks.make(first_tab, is_card, change) }
-  left = sacks.forms(first_tab, is_card)
-  tab = sacks.go(first_tab, is_card, trip)
+  kale = SmallTrial()
+  if is_saved { kale.save_yield(kale.a, kale.c) }
+  first_tab = kale.open_form(is_card)
+  began = kale.forms(first_tab, is_card)
+  for change in changes { kale.make(first_tab, is_card, change) }
+  left = kale.forms(first_tab, is_card)
+  tab = kale.go(first_tab, is_card, trip)
   wait(2s)
 
   // Only its own tab knows that a form had changes, and nothing of a card outlasts a reload.
   can_tell = trip is not :new_tab and not (is_card and trip is :reload)
-  saved = sacks.forms(sacks.open_form(is_card, browser: "phone"), is_card)
-  for i, shown in sacks.forms(tab, is_card) {
+  saved = kale.forms(kale.open_form(is_card, browser: "phone"), is_card)
+  for i, shown in kale.forms(tab, is_card) {
     if shown == left[i] { continue }
     expect shown == saved[i]
     if can_tell and left[i] != began[i] { expect tab.screen().contains("were lost.") }
   }
 
   if trip is :back | :back_twice | :forward or (trip is :reload | :links and not is_card) {
-    expect sacks.forms(tab, is_card) == left and not tab.screen().contains("were lost.")
+    expect kale.forms(tab, is_card) == left and not tab.screen().contains("were lost.")
     expect (tab.value(note_label(is_card)) == "Aphids.") == changes.has(:write_note)
   }
 }
@@ -270,15 +256,15 @@ test "so does one with a note and a single tick or blank" {
 
 test "ticks that were cancelled or saved don't come back, and aren't called lost" {
   play(() => {
-    (sacks, is_card, is_saving) = (Sacks(), each(true, false), each(true, false))
-    sacks.save_yield(sacks.a, sacks.k)
-    tab = sacks.open_form(is_card)
-    sacks.make(tab, is_card, :tick(0, 1))
+    (kale, is_card, is_saving) = (SmallTrial(), each(true, false), each(true, false))
+    kale.save_yield(kale.a, kale.c)
+    tab = kale.open_form(is_card)
+    kale.make(tab, is_card, :tick(0, 1))
     tab.click(if not is_saving { "Cancel" } else if is_card { "Save card" } else { "Save yield" })
-    sacks.save_yield(sacks.k, sacks.e)
+    kale.save_yield(kale.c, kale.b)
     wait(15s)
-    _ = sacks.go(tab, is_card, :links)
-    expect sacks.forms(tab, is_card)[0].starts_with(sacks.k + sacks.e)
+    _ = kale.go(tab, is_card, :links)
+    expect kale.forms(tab, is_card)[0].starts_with(kale.c + kale.b)
     expect not tab.screen().contains("were lost.")
   })
 }

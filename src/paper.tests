@@ -3,13 +3,14 @@ import tasks
 import test_tabs { css }
 import server/scenarios { kill, start, wait }
 import ./account { joined, signed_in }
-import ./cards
+import ./cards { Entry, Ticks }
 import ./forecast
 import ./letters
 import ./main { play }
 import ./people
 import ./scenes {
-  card_place, close_trial, coordinator, draft_with, enrol, grower, open_trial, plot,
+  blank_entry, card_place, close_trial, coordinator, draft_with, enrol, enrol_collector, grower,
+  open_trial, plot, type_in,
 }
 import ./seeds
 import ./trials
@@ -235,13 +236,9 @@ test "after the last day cards can still be typed in, and a screen with none to 
   play(() => {
     wanjiru = coordinator()
     id = open_trial(wanjiru, [5, 5, 5])
-    own = card_place(wanjiru, id, scenes.enrol_collector(wanjiru, id)).value.letters
-    ticks = cards.Ticks { best: own[0], worst: own[2] }
-    scenes.type_in(wanjiru, id, 1, cards.Entry {
-      ..scenes.blank_entry(),
-      yield: ticks,
-      taste: ticks,
-    })
+    own = card_place(wanjiru, id, enrol_collector(wanjiru, id)).value.letters
+    ticks = Ticks { best: own[0], worst: own[2] }
+    type_in(wanjiru, id, 1, Entry { ..blank_entry(), yield: ticks, taste: ticks })
 
     wait(72h)
     tab = wanjiru.open_tab("/trials/{id}/paper")

@@ -8,7 +8,7 @@ import ./people { invited }
 import ./replies
 import ./scenes {
   answer_on_paper, close_trial, collector, coordinator, draft_of, enrol_collector, grower,
-  kale_details, open_trial, unanswered,
+  kale_details, letter_of, open_trial, unanswered,
 }
 import ./seeds
 import ./trials
@@ -185,13 +185,11 @@ test "a leader has a caution until five households have judged it" with test_tab
   play(() => {
     wanjiru = coordinator()
     id = open_trial(wanjiru, [5, 5, 5])
-    letter_of = Map.of(wanjiru.send(Server.seeds.list(id)), it => (Text(it.lot.name), it.letter))
-    answering =
-      Server.replies.answer(id, :yield, unanswered(), letter_of["Mfalme"], letter_of["Tosha"])
+    (mfalme, tosha) = (letter_of(wanjiru, id, "Mfalme"), letter_of(wanjiru, id, "Tosha"))
+    answering = Server.replies.answer(id, :yield, unanswered(), mfalme, tosha)
     gardeners = ["ann", "bo", "cy", "di", "ed"].map(name => collector(name, id, wanjiru))
     for gardener in gardeners[..4] { gardener.send(answering) }
-    (tab, ahead) =
-      (wanjiru.open_tab("/trials/{id}/results"), "Ahead on yield {letter_of["Mfalme"]} Mfalme")
+    (tab, ahead) = (wanjiru.open_tab("/trials/{id}/results"), "Ahead on yield {mfalme} Mfalme")
     expect tab.texts(css(".leader"))
       == ["{ahead} Won 8 of 8 head-to-heads. Only 4 households judged it, so take that as a hint."]
 

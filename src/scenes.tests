@@ -131,9 +131,42 @@ pub fn letters_of(gardener: TestClient, trial_id: Str) -> (Letter, Letter, Lette
   (varieties[0].letter, varieties[1].letter, varieties[2].letter)
 }
 
+pub fn letter_of(owner: TestClient, trial_id: Str, variety: Str) -> Letter {
+  owner.send(Server.seeds.list(trial_id)).first_where(it => it.lot.name == variety)?.letter
+    else panic("it's listed")
+}
+
 // What its owner's screen shows of a trial, which deleting it depends on.
 pub fn as_shown(owner: TestClient, trial_id: Str) -> (Summary, Forecast) {
   (owner.send(Server.trials.one(trial_id)), owner.send(Server.forecast.of_trial(trial_id)))
 }
 
 pub fn unanswered() -> Seen<List<Letter>> { Seen.of(List<Letter>()) }
+
+// A trial in which Ann and card 1 have both collected its only three varieties, and not answered.
+// Mfalme's letter is `a`, Ahadi's is `b` and Tosha's is `c`.
+pub data SmallTrial {
+  id: Text,
+  wanjiru: TestClient,
+  ann: TestClient,
+  a: Letter,
+  b: Letter,
+  c: Letter,
+}
+
+pub fn SmallTrial.new() -> SmallTrial {
+  wanjiru = coordinator()
+  id = open_trial(wanjiru, [9, 9, 9])
+  ann = collector("ann", id, wanjiru)
+  expect enrol_collector(wanjiru, id) == 1
+  SmallTrial {
+    a: letter_of(wanjiru, id, "Mfalme"),
+    b: letter_of(wanjiru, id, "Ahadi"),
+    c: letter_of(wanjiru, id, "Tosha"),
+    id,
+    wanjiru,
+    ann,
+  }
+}
+
+pub fn SmallTrial.saved_card(self) -> Entry { @wanjiru.send(Server.cards.to_type_in(@id, 1)).entry }

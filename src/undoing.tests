@@ -197,7 +197,7 @@ fn Script.press(self, tab: BrowserTab) {
 }
 
 // A trial in which Ann and card 1 have the same three, and have got as far as the deed needs.
-data Stage {
+data Setup {
   deed: Deed,
   id: Text,
   wanjiru: TestClient,
@@ -209,14 +209,14 @@ data Stage {
 
 const malkia = Lot { name: "Malkia", packets: 5 }
 
-fn Stage.new(deed: Deed) -> Stage {
+fn Setup.new(deed: Deed) -> Setup {
   (wanjiru, (ann, ann_id)) = (coordinator(), invited("ann"))
   id = open_trial(wanjiru, [9, 9, 9])
   order = card_place(wanjiru, id, enrol_collector(wanjiru, id)).value.letters
   if deed is not :join { ann.send(Server.growing.join(id, "Kibera")) }
   if deed is not :join | :leave | :hand_over | :release { hand_over(wanjiru, id, "ann") }
   if deed is :run_again { close_trial(wanjiru, id) }
-  stage = Stage { deed, id, wanjiru, admin: signed_in("admin"), ann, ann_id, order }
+  setup = Setup { deed, id, wanjiru, admin: signed_in("admin"), ann, ann_id, order }
 
   // With every letter taken, a variety that's added again gets the one that it had.
   if deed is :remove_variety {
@@ -225,11 +225,11 @@ fn Stage.new(deed: Deed) -> Stage {
     }
   }
 
-  if deed is :remove_variety | :take_back | :revive_crop { stage.undo() }
-  stage
+  if deed is :remove_variety | :take_back | :revive_crop { setup.undo() }
+  setup
 }
 
-fn Stage.script(self) -> Script {
+fn Setup.script(self) -> Script {
   trial = "/trials/{@id}"
   (seed, table) =
     (Script { person: @wanjiru, path: "{trial}/seed", buttons: [] }, "{trial}/households")
@@ -310,7 +310,7 @@ fn Stage.script(self) -> Script {
 fn yes(label: Str) -> Text { css("dialog button", text: label) }
 
 // How many times the deed's result is there, as the server has it.
-fn Stage.results(self) -> Int {
+fn Setup.results(self) -> Int {
   (trials, growers) =
     (@wanjiru.send(Server.trials.list()), @wanjiru.send(Server.households.list(@id)))
   lots = @wanjiru.send(Server.seeds.list(@id)).map(it => it.lot)
@@ -335,8 +335,8 @@ fn Stage.results(self) -> Int {
 }
 
 // This is done from another device, so the page can only learn of it from the server.
-fn Stage.undo(self) {
-  Stage { id, wanjiru, admin, ann, ann_id, order, .. } = self
+fn Setup.undo(self) {
+  Setup { id, wanjiru, admin, ann, ann_id, order, .. } = self
   newest = wanjiru.send(Server.trials.list())[0]
   of_five = wanjiru.send(Server.seeds.list(id)).filter(it => it.lot.packets == 5)
   match @deed {
@@ -372,7 +372,7 @@ fn Stage.undo(self) {
 }
 
 // Returns the tab, once the deed has been saved and the page has given up on hearing so.
-fn Stage.do_unheard(self) -> BrowserTab {
+fn Setup.do_unheard(self) -> BrowserTab {
   script = @script()
   tab = script.person.open_tab(script.path)
   script.fill_in(tab)
@@ -388,22 +388,22 @@ fn Stage.do_unheard(self) -> BrowserTab {
 test "whatever is undone and done again is saved once, or the page says that it wasn't" {
   set_time_limit(10m)
   play(() => {
-    stage = Stage(each(Deed.all))
-    (script, tab) = (stage.script(), stage.do_unheard())
-    stage.undo()
+    setup = Setup(each(Deed.all))
+    (script, tab) = (setup.script(), setup.do_unheard())
+    setup.undo()
     wait(20s)
-    expect stage.results() == 0  // No resend has brought it back.
+    expect setup.results() == 0  // No resend has brought it back.
 
     script.fill_in(tab)
     script.press(tab)
     wait(1s)
-    if stage.results() == 0 {
+    if setup.results() == 0 {
       expect_told_not_saved(tab)
       script.press(tab)
       wait(1s)
     }
 
-    expect stage.results() == 1 and not tab.screen().contains("wasn't saved")
+    expect setup.results() == 1 and not tab.screen().contains("wasn't saved")
   })
 }
 
@@ -411,8 +411,8 @@ test "whatever is undone and done again is saved once, or the page says that it 
 test "a resend never brings back what was undone, and nor does the page say that it's saved" {
   set_time_limit(10m)
   play(() => {
-    stage = Stage(each(Deed.all))
-    script = stage.script()
+    setup = Setup(each(Deed.all))
+    script = setup.script()
     tab = script.person.open_tab(script.path)
     script.fill_in(tab)
     tab.set_network(:lost_request(every_time))
@@ -421,34 +421,34 @@ test "a resend never brings back what was undone, and nor does the page say that
     tab.set_network(:lost_reply(every_time))
     script.press(tab)
     wait(5s)
-    expect stage.results() == 1
-    stage.undo()
+    expect setup.results() == 1
+    setup.undo()
     tab.set_network(:ok)
     wait(20s)
-    expect stage.results() == 0
+    expect setup.results() == 0
     expect_told_not_saved(tab)
     script.press(tab)
     wait(1s)
-    expect stage.results() == 1
+    expect setup.results() == 1
   })
 }
 
 test "if nothing is undone, a second press leaves one, and isn't called unsaved" {
   play(() => {
-    stage = Stage(each(Deed.start_trial, :run_again, :add_variety, :invite, :enrol))
-    tab = stage.do_unheard()
-    stage.script().press(tab)
+    setup = Setup(each(Deed.start_trial, :run_again, :add_variety, :invite, :enrol))
+    tab = setup.do_unheard()
+    setup.script().press(tab)
     wait(1s)
-    expect stage.results() == 1 and not tab.screen().contains("wasn't saved")
+    expect setup.results() == 1 and not tab.screen().contains("wasn't saved")
     expect tab.is_visible("That was the same as your earlier try, so it's been saved only once.")
   })
 }
 
 test "a second press isn't called saved or unsaved while the page can't ask which it is" {
   play(() => {
-    (stage, is_undone) = (Stage(:add_variety), each(false, true))
-    tab = stage.do_unheard()
-    if is_undone { stage.undo() }
+    (setup, is_undone) = (Setup(:add_variety), each(false, true))
+    tab = setup.do_unheard()
+    if is_undone { setup.undo() }
     tab.set_network(:lost_reply(every_time), only: "/_calls/seeds/list")
     tab.click("Add variety")
     wait(2m)
@@ -458,6 +458,6 @@ test "a second press isn't called saved or unsaved while the page can't ask whic
       1m,
       () => tab.screen().contains(if is_undone { "wasn't saved" } else { "Added." }),
     )
-    expect stage.results() == Int(not is_undone)
+    expect setup.results() == Int(not is_undone)
   })
 }
