@@ -34,15 +34,15 @@ pub fn trials(db: State, caller: Caller) -> List<(Text, Trial)> {
   db.trials.all().reversed().to_list().filter(((_, saved)) => caller.may_see(saved))
 }
 
-pub fn trial(db: State, caller: Caller, id: Str) -> Trial {
+pub fn trial(db: State, caller: Caller, trial_id: Str) -> Trial {
   claim if succeeds { result.stage != :draft or result.coordinator_id == caller.id }
 
-  if db.trials.get(id) is some(saved) and caller.may_see(saved) { return saved }
+  if db.trials.get(trial_id) is some(saved) and caller.may_see(saved) { return saved }
   fail calls.not_found("There's no such trial.")
 }
 
-pub fn own_trial(db: State, caller: Caller, id: Str) -> Trial {
-  saved = trial(db, caller, id)
+pub fn own_trial(db: State, caller: Caller, trial_id: Str) -> Trial {
+  saved = trial(db, caller, trial_id)
   if not caller.runs(saved) {
     fail calls.forbidden("That's only for this trial's coordinator.")
   }
@@ -50,14 +50,14 @@ pub fn own_trial(db: State, caller: Caller, id: Str) -> Trial {
   saved
 }
 
-pub fn trial_to_change(db: State, caller: Caller, id: Str) -> Trial {
-  saved = own_trial(db, caller, id)
+pub fn trial_to_change(db: State, caller: Caller, trial_id: Str) -> Trial {
+  saved = own_trial(db, caller, trial_id)
   if saved.stage is :closed { fail calls.invalid(has_closed) }
   saved
 }
 
-pub fn trial_to_close(db: State, caller: Caller, id: Str) -> Trial {
-  saved = trial(db, caller, id)
+pub fn trial_to_close(db: State, caller: Caller, trial_id: Str) -> Trial {
+  saved = trial(db, caller, trial_id)
   if not caller.may_close(saved) {
     fail calls.forbidden("Only its coordinator or an admin can close a trial.")
   }
@@ -66,8 +66,8 @@ pub fn trial_to_close(db: State, caller: Caller, id: Str) -> Trial {
   saved
 }
 
-pub fn trial_to_repeat(db: State, caller: Caller, id: Str) -> Trial {
-  saved = own_trial(db, caller, id)
+pub fn trial_to_repeat(db: State, caller: Caller, trial_id: Str) -> Trial {
+  saved = own_trial(db, caller, trial_id)
   if saved.stage is not :closed {
     fail calls.invalid("A trial can't be run again until it has closed.")
   }
@@ -76,8 +76,8 @@ pub fn trial_to_repeat(db: State, caller: Caller, id: Str) -> Trial {
 }
 
 // This goes by who started the trial, since they still know the names if they lose their role.
-pub fn trial_to_join(db: State, caller: Caller, id: Str) -> Trial {
-  saved = trial(db, caller, id)
+pub fn trial_to_join(db: State, caller: Caller, trial_id: Str) -> Trial {
+  saved = trial(db, caller, trial_id)
   if saved.coordinator_id == caller.id {
     fail calls.forbidden("You know the names behind the letters, so you can't grow in this trial.")
   }
@@ -158,7 +158,7 @@ pub fn own_household_to_change(db: State, caller: Caller, trial_id: Str) -> Hous
   fail calls.forbidden("You aren't growing in this trial.")
 }
 
-// Each household in the caller's own trial, with its gardener's id.
+// Each household in the caller's own trial, with its id.
 pub fn households(db: State, caller: Caller, trial_id: Str) -> List<(Text, Household)> {
   claim if succeeds { db.trials.get(trial_id)?.coordinator_id == caller.id }
 
@@ -170,10 +170,10 @@ pub fn household_to_manage(
   db: State,
   caller: Caller,
   trial_id: Str,
-  gardener_id: Str,
+  household_id: Str,
 ) -> Household {
   check_running(own_trial(db, caller, trial_id))
-  db.households.get((trial_id, gardener_id))
+  db.households.get((trial_id, household_id))
     else fail calls.not_found("That gardener has left the trial.")
 }
 
@@ -187,9 +187,10 @@ pub fn paper_household(db: State, caller: Caller, trial_id: Str, number: Int) ->
   }
 
   _ = own_trial(db, caller, trial_id)
-  id = db.cards.get((trial_id, number)) else fail calls.not_found("There's no card {number}.")
-  if db.households.get((trial_id, id)) is some(household) and household.card == number {
-    return (id, household)
+  household_id =
+    db.cards.get((trial_id, number)) else fail calls.not_found("There's no card {number}.")
+  if db.households.get((trial_id, household_id)) is some(household) and household.card == number {
+    return (household_id, household)
   }
 
   fail calls.not_found("Card {number} was released, so it's no longer in the trial.")
@@ -242,14 +243,14 @@ pub fn paper_answer(
 }
 
 // A note is for the trial's coordinator, and stays private after the trial closes.
-pub fn note(db: State, caller: Caller, trial_id: Str, gardener_id: Str) -> LongText? {
+pub fn note(db: State, caller: Caller, trial_id: Str, household_id: Str) -> LongText? {
   claim if result is not none {
-    caller.id == gardener_id or db.trials.get(trial_id)?.coordinator_id == caller.id
+    caller.id == household_id or db.trials.get(trial_id)?.coordinator_id == caller.id
   }
 
-  if caller.id != gardener_id and not caller.runs(try db.trials.get(trial_id)) { return none }
-  stored = try db.notes.get((trial_id, gardener_id))
-  stored.read(private_rows.read_as(gardener_id))
+  if caller.id != household_id and not caller.runs(try db.trials.get(trial_id)) { return none }
+  stored = try db.notes.get((trial_id, household_id))
+  stored.read(private_rows.read_as(household_id))
 }
 
 // The trios whose households have answered this question. They don't say who, or how.
@@ -279,7 +280,7 @@ pub fn rankings(db: State, caller: Caller, trial_id: Str, question: Question) ->
 
   if not caller.sees_results(try db.trials.get(trial_id)) { return none }
   db.answers_to(trial_id, question).map(((key, stored)) => {
-    stored.read(private_rows.read_as(key.1)) else panic("its gardener owns each answer")
+    stored.read(private_rows.read_as(key.1)) else panic("its household owns each answer")
   })
 }
 

@@ -18,9 +18,9 @@ pub data Card { key number: Int, name: Text, area: Text, letters: List<Letter>, 
 
 export query to_type_in(user: User, db: State, trial_id: Text, number: Int) -> Card {
   caller = access.reader(user)
-  (id, household) = access.paper_household_to_change(db, caller, trial_id, number)
+  (household_id, household) = access.paper_household_to_change(db, caller, trial_id, number)
   check_collected(household, number)
-  card_of(db, caller, trial_id, id, household)
+  card_of(db, caller, trial_id, household_id, household)
 }
 
 // The card of each paper household that collected, in order, once the trial has closed.
@@ -34,7 +34,7 @@ export query for_slips(user: User, db: State, trial_id: Text) -> List<Card> {
 
   access.households(db, caller, trial_id)
     .filter(((_, household)) => household.card is not none and household.status is not :reserved)
-    .map(((id, household)) => card_of(db, caller, trial_id, id, household))
+    .map(((household_id, household)) => card_of(db, caller, trial_id, household_id, household))
     .sorted_by(card => card.number)
 }
 
@@ -44,23 +44,35 @@ fn check_collected(household: Household, number: Int) {
   }
 }
 
-fn card_of(db: State, caller: Caller, trial_id: Str, id: Str, household: Household) -> Card {
-  grower = households.grower_of(db, caller, trial_id, id, household)
+fn card_of(
+  db: State,
+  caller: Caller,
+  trial_id: Str,
+  household_id: Str,
+  household: Household,
+) -> Card {
+  grower = households.grower_of(db, caller, trial_id, household_id, household)
   Card {
     number: household.card else panic("it's on paper"),
     name: grower.name,
     area: grower.area,
     letters: grower.place.letters,
-    entry: entry_of(db, caller, trial_id, id, household),
+    entry: entry_of(db, caller, trial_id, household_id, household),
   }
 }
 
-fn entry_of(db: State, caller: Caller, trial_id: Str, id: Str, household: Household) -> Entry {
+fn entry_of(
+  db: State,
+  caller: Caller,
+  trial_id: Str,
+  household_id: Str,
+  household: Household,
+) -> Entry {
   Entry {
-    yield: ticks_for(access.paper_answer(db, caller, trial_id, id, :yield)),
-    taste: ticks_for(access.paper_answer(db, caller, trial_id, id, :taste)),
+    yield: ticks_for(access.paper_answer(db, caller, trial_id, household_id, :yield)),
+    taste: ticks_for(access.paper_answer(db, caller, trial_id, household_id, :taste)),
     has_failed: household.status is :failed,
-    note: access.note(db, caller, trial_id, id) else "",
+    note: access.note(db, caller, trial_id, household_id) else "",
   }
 }
 
@@ -76,11 +88,14 @@ export mutation save(
 ) -> Entry {
   // What's saved for this card is now just what the form sent, whatever was there before.
   claim if succeeds {
-    db.cards.row((trial_id, number)) is some(id)
-      and are_saved(result.yield, db.answers.row((trial_id, id, Question.yield.name)))
-      and are_saved(result.taste, db.answers.row((trial_id, id, Question.taste.name)))
-      and (db.households.row((trial_id, id))?.status == :failed) == result.has_failed
-      and identical(db.notes.row((trial_id, id)), some(Private(id, result.note)))
+    db.cards.row((trial_id, number)) is some(household_id)
+      and are_saved(result.yield, db.answers.row((trial_id, household_id, Question.yield.name)))
+      and are_saved(result.taste, db.answers.row((trial_id, household_id, Question.taste.name)))
+      and (db.households.row((trial_id, household_id))?.status == :failed) == result.has_failed
+      and identical(
+        db.notes.row((trial_id, household_id)),
+        some(Private(household_id, result.note)),
+      )
   }
 
   claim every was: Entry {
@@ -106,14 +121,14 @@ export mutation save(
   }
 
   caller = access.writer(tx)
-  (id, household) = access.paper_household_to_change(db, caller, trial_id, number)
+  (household_id, household) = access.paper_household_to_change(db, caller, trial_id, number)
   check_collected(household, number)
-  entry = edited.over(entry_of(db, caller, trial_id, id, household))
+  entry = edited.over(entry_of(db, caller, trial_id, household_id, household))
   for_yield = answer_from(entry.yield, household.trio, :yield)
   for_taste = answer_from(entry.taste, household.trio, :taste)
-  replace_answer(edit db, (trial_id, id, Question.yield.name), for_yield)
-  replace_answer(edit db, (trial_id, id, Question.taste.name), for_taste)
-  if entry.has_failed and db.answer_count(trial_id, id) > 0 {
+  replace_answer(edit db, (trial_id, household_id, Question.yield.name), for_yield)
+  replace_answer(edit db, (trial_id, household_id, Question.taste.name), for_taste)
+  if entry.has_failed and db.answer_count(trial_id, household_id) > 0 {
     fail calls.invalid("A crop that failed can't be judged, so leave both questions blank.")
   }
 
@@ -122,7 +137,7 @@ export mutation save(
     if db.answers.row(key) is some(stored)
         and not identical(some(stored), (old db).answers.row(key)) {
       key.0 == trial_id
-        and key.1 == id
+        and key.1 == household_id
         and not entry.has_failed
         and state.unsealed(stored) is some(ranked)
         and ranked.ranks(household.trio)
@@ -130,8 +145,8 @@ export mutation save(
   }
 
   status: state.Status = if entry.has_failed { :failed } else { :growing }
-  db.households.put((trial_id, id), Household { ..household, status })
-  db.notes.put((trial_id, id), Private(id, entry.note))
+  db.households.put((trial_id, household_id), Household { ..household, status })
+  db.notes.put((trial_id, household_id), Private(household_id, entry.note))
   entry
 }
 

@@ -7,7 +7,8 @@ import ./account
 import ./letters { Letter }
 import ./state { Household, State, Status }
 
-// What a coordinator is looking at when they hand over packets or release them.
+// What a coordinator is looking at when they hand over packets or release them. The page is sent
+// the household's id as `gardener_id`, even if it's on paper.
 pub data Place { gardener_id: Text, letters: List<Letter>, status: Status }
 
 pub type Progress = to_collect | growing | half_answered | answered | failed
@@ -26,12 +27,12 @@ pub data Grower {
 pub Place is fields.Fields
 pub Grower is fields.Fields
 
-fn place_of(gardener_id: Str, household: Household) -> Place {
-  Place { gardener_id, letters: household.trio.letters(), status: household.status }
+fn place_of(household_id: Str, household: Household) -> Place {
+  Place { gardener_id: household_id, letters: household.trio.letters(), status: household.status }
 }
 
-pub fn progress_of(db: State, trial_id: Str, gardener_id: Str, status: Status) -> Progress {
-  progress_for(status, db.answer_count(trial_id, gardener_id))
+pub fn progress_of(db: State, trial_id: Str, household_id: Str, status: Status) -> Progress {
+  progress_for(status, db.answer_count(trial_id, household_id))
 }
 
 table progress_for(status: Status, answers: Int) -> Progress {
@@ -44,60 +45,62 @@ table progress_for(status: Status, answers: Int) -> Progress {
 
 export query list(user: User, db: State, trial_id: Text) -> List<Grower> {
   caller = access.reader(user)
-  access.households(db, caller, trial_id)
-    .map(((gardener_id, household)) => { grower_of(db, caller, trial_id, gardener_id, household) })
+  access.households(db, caller, trial_id).map(((household_id, household)) => {
+    grower_of(db, caller, trial_id, household_id, household)
+  })
 }
 
 pub fn grower_of(
   db: State,
   caller: Caller,
   trial_id: Str,
-  gardener_id: Str,
+  household_id: Str,
   household: Household,
 ) -> Grower {
-  contact = access.contact(db, caller, trial_id, gardener_id)
+  contact = access.contact(db, caller, trial_id, household_id)
   Grower {
-    place: place_of(gardener_id, household),
-    name: if contact is some(on_paper) { on_paper.name } else { account.name_of(db, gardener_id) },
+    place: place_of(household_id, household),
+    name: if contact is some(on_paper) { on_paper.name } else { account.name_of(db, household_id) },
     area: household.area,
-    progress: progress_of(db, trial_id, gardener_id, household.status),
-    note: access.note(db, caller, trial_id, gardener_id) else "",
+    progress: progress_of(db, trial_id, household_id, household.status),
+    note: access.note(db, caller, trial_id, household_id) else "",
     card: household.card,
     phone: contact?.phone else "",
   }
 }
 
-fn as_seen(db: State, caller: Caller, trial_id: Str, seen: Seen<Place>) -> Household {
-  household = access.household_to_manage(db, caller, trial_id, seen.value.gardener_id)
-  seen.check_unchanged(place_of(seen.value.gardener_id, household))
-  household
+// The household with its id, if it's still as the coordinator saw it.
+fn as_seen(db: State, caller: Caller, trial_id: Str, seen: Seen<Place>) -> (Text, Household) {
+  household_id = seen.value.gardener_id
+  household = access.household_to_manage(db, caller, trial_id, household_id)
+  seen.check_unchanged(place_of(household_id, household))
+  (household_id, household)
 }
 
 export mutation hand_over(edit db: State, edit tx: Tx, trial_id: Text, seen: Seen<Place>) {
-  household = as_seen(db, access.writer(tx), trial_id, seen)
+  (household_id, household) = as_seen(db, access.writer(tx), trial_id, seen)
   if household.status is not :reserved { return }
-  db.households.put((trial_id, seen.value.gardener_id), Household { ..household, status: :growing })
+  db.households.put((trial_id, household_id), Household { ..household, status: :growing })
 }
 
 // For a handover that was marked by mistake.
 export mutation undo_handover(edit db: State, edit tx: Tx, trial_id: Text, seen: Seen<Place>) {
-  household = as_seen(db, access.writer(tx), trial_id, seen)
-  gardener_id = seen.value.gardener_id
-  if household.status is :failed or db.answer_count(trial_id, gardener_id) > 0 {
+  (household_id, household) = as_seen(db, access.writer(tx), trial_id, seen)
+  if household.status is :failed or db.answer_count(trial_id, household_id) > 0 {
     fail calls.invalid("They've reported on their crop, so they did collect their packets.")
   }
 
-  db.households.put((trial_id, gardener_id), Household { ..household, status: :reserved })
+  db.households.put((trial_id, household_id), Household { ..household, status: :reserved })
 }
 
 // Puts the packets of someone who never came for them back in stock.
 export mutation release(edit db: State, edit tx: Tx, trial_id: Text, seen: Seen<Place>) {
-  household = as_seen(db, access.writer(tx), trial_id, seen)
+  (household_id, household) = as_seen(db, access.writer(tx), trial_id, seen)
   if household.status is not :reserved {
     fail calls.invalid("Those packets have been collected, so they can't go back in stock.")
   }
 
-  db.households.remove((trial_id, seen.value.gardener_id))
-  db.notes.remove((trial_id, seen.value.gardener_id))
-  if household.card is not none { db.contacts.remove((trial_id, seen.value.gardener_id)) }
+  db.households.remove((trial_id, household_id))
+  db.notes.remove((trial_id, household_id))
+  if household.card is not none { db.contacts.remove((trial_id, household_id)) }
 }

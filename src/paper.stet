@@ -18,12 +18,12 @@ export mutation enrol(edit db: State, edit tx: Tx, trial_id: Text, details: Enro
   // The coordinator is told a number that's new, of a household that got what a sign-up would.
   claim if succeeds {
     (old db).cards.row((trial_id, result)) is none
-      and db.cards.row((trial_id, result)) is some(id)
-      and db.households.row((trial_id, id)) is some(saved)
+      and db.cards.row((trial_id, result)) is some(household_id)
+      and db.households.row((trial_id, household_id)) is some(saved)
       and saved.card == result
       and saved.area == details.area
       and identical(
-        db.contacts.row((trial_id, id)),
+        db.contacts.row((trial_id, household_id)),
         some(Private(trial_id, Contact { name: details.name, phone: details.phone })),
       )
       and growing.is_in_stock(old db, trial_id, saved.trio)
@@ -43,11 +43,11 @@ export mutation enrol(edit db: State, edit tx: Tx, trial_id: Text, details: Enro
   if trial.stage is :draft { fail calls.invalid("This trial hasn't opened yet.") }
   growing.check_takes_sign_ups(trial, tx)
 
-  (id, number) = (tx.new_id(), db.cards.count_under(trial_id) + 1)
-  growing.give_place(edit db, trial_id, id, details.area, card: number)
+  (household_id, number) = (tx.new_id(), db.cards.count_under(trial_id) + 1)
+  growing.give_place(edit db, trial_id, household_id, details.area, card: number)
   prove identical(db.contacts, (old db).contacts)
-  db.cards.insert((trial_id, number), id)
-  db.contacts.insert((trial_id, id), contact_for(trial_id, details))
+  db.cards.insert((trial_id, number), household_id)
+  db.contacts.insert((trial_id, household_id), contact_for(trial_id, details))
   number
 }
 
@@ -66,10 +66,10 @@ pub data Enrolled { details: Enrolment, grower: Grower }
 
 export query one(user: User, db: State, trial_id: Text, number: Int) -> Enrolled {
   caller = access.reader(user)
-  (id, household) = access.paper_household(db, caller, trial_id, number)
+  (household_id, household) = access.paper_household(db, caller, trial_id, number)
   Enrolled {
-    details: details_of(db, caller, trial_id, id, household),
-    grower: households.grower_of(db, caller, trial_id, id, household),
+    details: details_of(db, caller, trial_id, household_id, household),
+    grower: households.grower_of(db, caller, trial_id, household_id, household),
   }
 }
 
@@ -77,10 +77,11 @@ fn details_of(
   db: State,
   caller: Caller,
   trial_id: Str,
-  id: Str,
+  household_id: Str,
   household: Household,
 ) -> Enrolment {
-  contact = access.contact(db, caller, trial_id, id) else panic("a paper household has one")
+  contact =
+    access.contact(db, caller, trial_id, household_id) else panic("a paper household has one")
   Enrolment { name: contact.name, area: household.area, phone: contact.phone }
 }
 
@@ -92,11 +93,11 @@ export mutation correct(
   edited: Edit<Enrolment>,
 ) -> Enrolment {
   caller = access.writer(tx)
-  (id, household) = access.paper_household_to_change(db, caller, trial_id, number)
-  details = edited.over(details_of(db, caller, trial_id, id, household))
+  (household_id, household) = access.paper_household_to_change(db, caller, trial_id, number)
+  details = edited.over(details_of(db, caller, trial_id, household_id, household))
   check_text(details)
-  db.households.put((trial_id, id), Household { ..household, area: details.area })
-  db.contacts.put((trial_id, id), contact_for(trial_id, details))
+  db.households.put((trial_id, household_id), Household { ..household, area: details.area })
+  db.contacts.put((trial_id, household_id), contact_for(trial_id, details))
   details
 }
 

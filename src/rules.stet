@@ -397,16 +397,16 @@ fn State.may_join(self, trial_id: Str, tx: saved_state.Tx) -> Bool {
   trial.coordinator_id != tx.user_id and calendar.today(tx.now) <= trial.details.join_by
 }
 
-fn State.may_reply(self, trial_id: Str, gardener_id: Str, tx: saved_state.Tx) -> Bool {
-  @speaks_for(trial_id, gardener_id, tx) and @is_running(trial_id)
+fn State.may_reply(self, trial_id: Str, household_id: Str, tx: saved_state.Tx) -> Bool {
+  @speaks_for(trial_id, household_id, tx) and @is_running(trial_id)
 }
 
 // A gardener speaks for their own household, and a coordinator only for their paper ones.
-fn State.speaks_for(self, trial_id: Str, gardener_id: Str, tx: saved_state.Tx) -> Bool {
-  if @is_on_paper(trial_id, gardener_id) {
+fn State.speaks_for(self, trial_id: Str, household_id: Str, tx: saved_state.Tx) -> Bool {
+  if @is_on_paper(trial_id, household_id) {
     @may_run(trial_id, tx)
   } else {
-    gardener_id == tx.user_id
+    household_id == tx.user_id
   }
 }
 

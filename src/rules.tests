@@ -27,8 +27,8 @@ fn household(other: Letter, status: Status = :reserved) -> Household {
   Household { trio: Trio { first: other, second: "B", third: "C" }, area: "Kibera", status }
 }
 
-fn answer_by(gardener_id: Str, best: Letter) -> Private<Ranking> {
-  Private(gardener_id, Ranking { best, middle: "C", worst: "B" })
+fn answer_by(household_id: Str, best: Letter) -> Private<Ranking> {
+  Private(household_id, Ranking { best, middle: "C", worst: "B" })
 }
 
 // Ann and Bo have both packets of A. Ann has judged her yield, and Bo hasn't collected. Di is
@@ -59,10 +59,10 @@ fn contact(name: UserName = "Plot", owner: Str = "kale") -> Private<Contact> {
   Private(owner, Contact { name, phone: "" })
 }
 
-fn enrol(edit db: State, id: Str, number: Int) {
-  db.cards.put(("kale", number), id)
-  db.households.put(("kale", id), Household { ..household("D"), card: number })
-  db.contacts.put(("kale", id), contact())
+fn enrol(edit db: State, household_id: Str, number: Int) {
+  db.cards.put(("kale", number), household_id)
+  db.households.put(("kale", household_id), Household { ..household("D"), card: number })
+  db.contacts.put(("kale", household_id), contact())
 }
 
 fn drop_bo(edit db: State) {
@@ -210,8 +210,8 @@ test "packets aren't swapped, or returned once collected" {
   expect broken_by("ann", db => db.households.remove(("kale", "ann"))) == rule
 }
 
-fn mark(edit db: State, gardener_id: Str, status: Status) {
-  expect db.households.update(("kale", gardener_id), saved => { saved.status = status })
+fn mark(edit db: State, household_id: Str, status: Status) {
+  expect db.households.update(("kale", household_id), saved => { saved.status = status })
 }
 
 test "only its coordinator marks packets as collected" {

@@ -44,8 +44,8 @@ pub type PacketCount = Int where 0 <= it <= 100_000, "Enter a number from 0 to 1
 // Packets are `reserved` until they're collected. A crop that has `failed` can't be judged.
 pub type Status = reserved | growing | failed
 
-// One household's place in one trial. `area` is its neighbourhood. A paper household has the number
-// of its `card`, and a new id where any other has its gardener's.
+// One household's place in one trial. `area` is its neighbourhood, and only a paper household has
+// the number of a `card`. A household's id is its gardener's user id, or on paper a new one.
 pub data Household { trio: Trio, area: ShortText, status: Status, card: Int? = none }
 
 pub type PhoneNumber = Text where it.char_count() <= 30, "Keep this to 30 characters."
@@ -70,7 +70,7 @@ pub HouseholdIndexes is store.Indexes<(Text, Text), Household> {
   }
 }
 
-// The trial, the gardener and the question's name.
+// The trial, the household and the question's name.
 pub type AnswerKey = (Text, Text, Text)
 pub type SavedAnswer = (AnswerKey, Private<Ranking>)
 
@@ -84,14 +84,16 @@ pub type State {
   pub packets: store.Table<(Text, Letter), PacketCount> = store.Table(),
   pub variety_names: store.Table<(Text, Letter), Private<ShortText>> = store.Table(),
 
-  // By trial and gardener.
+  // By trial and household.
   pub households: store.Table<(Text, Text), Household, store.InMemory, HouseholdIndexes> =
     store.Table(),
 
-  // The gardener owns each answer and note. Keys aren't private, so any code can tell that a
-  // question was answered, though not how.
+  // Each answer and note is owned by its household, even if a coordinator typed it in. Keys aren't
+  // private, so any code can tell that a question was answered, though not how.
   pub answers: store.Table<(Text, Text, Text), Private<Ranking>> = store.Table(),
-  pub notes: store.Table<(Text, Text), Private<LongText>> = store.Table(),  // by trial and gardener
+
+  // By trial and household.
+  pub notes: store.Table<(Text, Text), Private<LongText>> = store.Table(),
 
   // By trial and number, the id of the paper household that was given each card. A row outlasts its
   // household, so that the number is never given again.
@@ -190,12 +192,12 @@ pub spec fn unsealed(stored: Private<Ranking>) -> Ranking? {
   stored.read(private_rows.read_as(stored.owner))
 }
 
-pub fn State.is_on_paper(self, trial_id: Str, gardener_id: Str) -> Bool {
-  @households.get((trial_id, gardener_id))?.card is not none
+pub fn State.is_on_paper(self, trial_id: Str, household_id: Str) -> Bool {
+  @households.get((trial_id, household_id))?.card is not none
 }
 
-pub fn State.answer_count(self, trial_id: Str, gardener_id: Str) -> Int {
-  @answers.count_under((trial_id, gardener_id))
+pub fn State.answer_count(self, trial_id: Str, household_id: Str) -> Int {
+  @answers.count_under((trial_id, household_id))
 }
 
 pub const database = saved_state.Database<State>.new()

@@ -203,7 +203,7 @@ export mutation delete(edit db: State, edit tx: Tx, id: Text, seen: Seen<(Summar
   seen.check_unchanged((summarize(db, tx.members, caller, tx.now, id, trial), forecast.of(db, id)))
   db.trials.remove(id)
   for letter in db.letters(id) {
-    // Only this trial's seed is removed, and none that a gardener has.
+    // Only this trial's seed is removed, and none that a household has.
     invariant every key: (Text, Letter) {
       db.packets.row(key) == (old db).packets.row(key)
         or (key.0 == id and db.packets_given(id, key.1) == 0)
