@@ -2,7 +2,7 @@
 import server/backend { User }
 import ./access
 import ./assignment { Supply }
-import ./growing
+import ./places
 import ./state { State }
 
 // A Forecast supposes that nobody leaves and no crop fails.
@@ -12,7 +12,7 @@ const most_counted = 200
 
 // This isn't part of a trial's summary, since many more people follow that.
 export query of_trial(user: User, db: State, trial_id: Text) -> Forecast {
-  claim if succeeds { result.is_true_of(growing.supply_of(db, trial_id)) }
+  claim if succeeds { result.is_true_of(places.supply_of(db, trial_id)) }
 
   _ = access.own_trial(db, access.reader(user), trial_id)
   of(db, trial_id)
@@ -20,10 +20,10 @@ export query of_trial(user: User, db: State, trial_id: Text) -> Forecast {
 
 // Makes the choices that the coming sign-ups will make, without saving them.
 pub fn of(db: State, trial_id: Str) -> Forecast {
-  claim result.is_true_of(growing.supply_of(db, trial_id))
+  claim result.is_true_of(places.supply_of(db, trial_id))
 
-  spec start = growing.supply_of(db, trial_id)
-  var supply = growing.supply_of(db, trial_id)
+  spec start = places.supply_of(db, trial_id)
+  var supply = places.supply_of(db, trial_id)
   for households in 0..=most_counted {
     invariant start.places() == households + supply.places()
     invariant start.left.sum() == 3 * households + supply.left.sum()
@@ -35,7 +35,8 @@ pub fn of(db: State, trial_id: Str) -> Forecast {
   :more_than(most_counted)
 }
 
-// growing.join claims that each sign-up takes one of these places, and is refused if there's none.
+// growing.join and paper.enrol each claim to take one of these places, and are only refused one if
+// there's none.
 spec fn Forecast.is_true_of(self, supply: Supply) -> Bool {
   match self {
     :exactly(households, packets_left) => households == supply.places()

@@ -6,6 +6,7 @@ import ./replies
 import ./scenes { coordinator, draft_with, grower, hand_over, open_trial }
 import ./seeds { Lot }
 import ./trials
+import ./growing
 
 with scenarios, test_tabs
 

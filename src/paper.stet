@@ -4,8 +4,8 @@ import server/backend { Tx, User }
 import server/private_rows { Private }
 import ./access { Caller }
 import ./calendar
-import ./growing
 import ./households { Grower }
+import ./places
 import ./roles { Role }
 import ./state { Contact, Household, PhoneNumber, ShortText, State, UserName }
 import ./visible
@@ -26,25 +26,21 @@ export mutation enrol(edit db: State, edit tx: Tx, trial_id: Text, details: Enro
         db.contacts.row((trial_id, household_id)),
         some(Private(trial_id, Contact { name: details.name, phone: details.phone })),
       )
-      and growing.is_in_stock(old db, trial_id, saved.trio)
-      and growing.is_rarest(old db, trial_id, saved.trio)
+      and places.has_rarest_three(old db, db, trial_id, household_id)
   }
 
   // It takes one of the places that forecast.stet counts, and is only refused one if none is left.
-  spec before = growing.supply_of(old db, trial_id)
-  claim if succeeds and growing.supply_of(db, trial_id) returns after {
-    after.places() == before.places() - 1 and after.left.sum() == before.left.sum() - 3
-  }
-
+  spec before = places.supply_of(old db, trial_id)
+  claim if succeeds { places.took_one_place(before, db, trial_id) }
   claim if fails and may_enrol(old db, trial_id, old tx, details) { before.places() == 0 }
 
   trial = access.own_trial(db, access.writer(tx), trial_id)
   check_text(details)
   if trial.stage is :draft { fail calls.invalid("This trial hasn't opened yet.") }
-  growing.check_takes_sign_ups(trial, tx)
+  places.check_takes_sign_ups(trial, tx)
 
   (household_id, number) = (tx.new_id(), db.cards.count_under(trial_id) + 1)
-  growing.give_place(edit db, trial_id, household_id, details.area, card: number)
+  places.give_place(edit db, trial_id, household_id, details.area, card: number)
   prove identical(db.contacts, (old db).contacts)
   db.cards.insert((trial_id, number), household_id)
   db.contacts.insert((trial_id, household_id), contact_for(trial_id, details))

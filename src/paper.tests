@@ -14,6 +14,7 @@ import ./scenes {
 }
 import ./seeds
 import ./trials
+import ./growing
 
 with scenarios
 

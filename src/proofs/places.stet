@@ -1,5 +1,5 @@
 // Lemmas which tie a Supply to the saved rows that it describes.
-part of growing
+part of places
 
 spec fn describes(supply: Supply, db: State, trial_id: Str) -> Bool {
   counts_packets(supply, db, trial_id, 26) and every i in 0..26 {
