@@ -97,12 +97,13 @@ pub fn check_may_start_trial(caller: Caller) {
   }
 }
 
+pub fn check_has_opened(saved: Trial) {
+  if saved.stage is :draft { fail calls.invalid("This trial hasn't opened yet.") }
+}
+
 fn check_running(saved: Trial) {
-  match saved.stage {
-    :draft => fail calls.invalid("This trial hasn't opened yet.")
-    :running => {}
-    :closed => fail calls.invalid(has_closed)
-  }
+  check_has_opened(saved)
+  if saved.stage is :closed { fail calls.invalid(has_closed) }
 }
 
 const has_closed = "This trial has closed, so nothing in it can change."

@@ -36,7 +36,7 @@ export mutation enrol(edit db: State, edit tx: Tx, trial_id: Text, details: Enro
 
   trial = access.own_trial(db, access.writer(tx), trial_id)
   check_text(details)
-  if trial.stage is :draft { fail calls.invalid("This trial hasn't opened yet.") }
+  access.check_has_opened(trial)
   places.check_takes_sign_ups(trial, tx)
 
   (household_id, number) = (tx.new_id(), db.cards.count_under(trial_id) + 1)
