@@ -1,16 +1,14 @@
-// What staff and admins do to other people's accounts. Coordinators invite gardeners, and only
-// admins give roles or disable anyone, including each other. Nobody can change their own account,
-// so an admin is always left.
+// What coordinators and admins do to other people's accounts. Coordinators invite gardeners, and
+// only admins give roles or disable anyone, including each other. Nobody can change their own
+// account, so an admin is always left.
 //
 // Nothing here sets a password or an address, since whoever can do that can sign in as anyone, and
 // read what's private to them. People choose their own passwords, by a link that's mailed to them.
 import server/backend { After, Staff, Tx }
 import server/members
 import server/password_reset
-import ./account
 import ./account { UserName }
 import ./account_mail
-import ./roles
 import ./roles { Role }
 import ./state { database, State }
 import ./visible

@@ -1,5 +1,4 @@
 import test_tabs { css }
-import server/scenarios
 import server/scenarios { wait }
 import ./account { joined }
 import ./households

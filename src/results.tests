@@ -1,6 +1,5 @@
 import calls { Seen }
 import test_tabs { css }
-import server/scenarios
 import server/scenarios { TestClient, wait }
 import ./account { joined, signed_in }
 import ./main { play }

@@ -19,7 +19,7 @@ import ./slip_sheets
 import ./typing_screens
 import ./welcome { Welcome }
 
-// The page's settings, which an ordinary app leaves as they are.
+// The page keeps Stet's default settings.
 const config = site.Config {}
 
 // This takes a screen's place if there's no such address, or if a query that the screen awaits is
