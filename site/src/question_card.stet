@@ -13,32 +13,16 @@ import ./wording
 const places: List<Text> = ["Best", "Middle", "Worst"]
 
 pub view QuestionCard(trial_id: Text, choices: List<Letter>, answer: Answer, is_open: Bool) {
-  live place = unsaved.Place {
-    name: "{answer.question.name} {trial_id} {choices.join("")}",
-    may_store: true,
-  }
-
+  var ticks: Ticks? = none  // until one is ticked
+  var is_changing = false
   live saved = Ticks { best: answer.order.first(), worst: answer.order.last() }
-  var recalled = unsaved.recall(@place, @saved)
-  var ticks = @recalled.as_left  // none until one is ticked
-  var is_changing = @ticks is not none and not answer.order.is_empty()
   live has_form = is_open and (answer.order.is_empty() or @is_changing)
   live decision = calls.deciding_on(answer.order)
   live name = answer.question.name
 
-  task tell {
-    if @recalled.is_lost { unsaved.tell_lost("your answer for {@name}") }
-  }
-
-  task keep {
-    restart on @has_form, @ticks, @saved
-
-    if not @has_form and @ticks is not none {
-      if @ticks != @saved { unsaved.tell_lost("your answer for {@name}") }
-      @ticks = none
-    }
-
-    unsaved.keep(@place, @saved, @ticks else @saved)
+  fn restore(as_left: Ticks) {
+    @ticks = as_left
+    @is_changing = not answer.order.is_empty()
   }
 
   fn take_back() {
@@ -49,6 +33,14 @@ pub view QuestionCard(trial_id: Text, choices: List<Letter>, answer: Answer, is_
     )
   }
 
+  <unsaved.Keeper
+    slot={unsaved.answer_slot(trial_id, answer.question, choices)}
+    saved={@saved}
+    shown={@ticks}
+    has_form={@has_form}
+    on.restore={restore(value)}
+    on.discard={@ticks = none}
+  />
   <div class="card stack question-{@name}">
     <div class="row">
       <Icon

@@ -69,32 +69,19 @@ fn marks_of(draft: Draft<Entry>) -> Marks {
 view CardScreen(id: Text, number: Int) at "/trials/{id}/paper/type-in/{number}" in Shell {
   live card = await Server.cards.to_type_in(id, number)
   var draft = Draft.of(@card.entry)
-  live place = unsaved.Place { name: "card {id} {number}", may_store: false }
+  live slot = unsaved.card_slot(id, number)
   live saved = marks_of(Draft.of(@card.entry))
   var appearance = page.uuid()  // With a new key, Stet puts nothing back in the form.
 
-  // Only Back brings back changes, since a card that's opened again is taken to show what's saved.
-  var recalled = unsaved.recall(@place, @saved, is_afresh: router.arrival is not :back_forward)
-
-  task restore {
-    if @recalled.is_lost { unsaved.tell_lost("card {number}") }
-    marks = @recalled.as_left else return
-    await next_draw()  // The draft starts afresh as its form appears.
+  fn restore(marks: Marks) {
     @draft.yield.set(marks.yield)
     @draft.taste.set(marks.taste)
     @draft.has_failed.set(marks.has_failed)
     editing.enter(edit @draft.note, marks.note)
   }
 
-  task keep {
-    run while not restore.running
-    restart on @draft, @saved
-
-    unsaved.keep(@place, @saved, marks_of(@draft))
-  }
-
   fn leave() {
-    unsaved.forget(@place)
+    unsaved.forget(@slot)
     router.replace("/trials/{id}/paper/type-in")
   }
 
@@ -108,6 +95,7 @@ view CardScreen(id: Text, number: Int) at "/trials/{id}/paper/type-in/{number}" 
     leave()
   }
 
+  <unsaved.Keeper slot={@slot} saved={@saved} shown={marks_of(@draft)} on.restore={restore(value)}/>
   <title>"Card {number}"</title>
   <hgroup>
     <h1>"Card {number}: {@card.name}"</h1>
