@@ -344,7 +344,8 @@ form.entry { max-width: 50rem }
 .entry .picker .blank { font-size: 0.9rem; line-height: 2.07rem }
 .findings .from-paper { margin-block: -0.5rem 0 }
 
-/* Cards and slips are black on white, with nothing that depends on a background being printed. */
+/* Cards and slips are black on white, with nothing that depends on a background being printed.
+   The shares in src/card_sheets.stet rest on the font sizes, line height, columns and margins here. */
 .sheet {
   max-width: 190mm;
   padding: 6mm;

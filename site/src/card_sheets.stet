@@ -1,11 +1,11 @@
 // Cards to print, one to a page. These screens fetch no variety's name, so no card can have one.
-import icons { Icon }
 import ../../src/households { Grower }
 import ../../src/ranking { Question }
 import ../../src/trials { Details }
-import ./fitting { Fitted }
-import ./households_screen { owes_answer }
+import ./fitting { Fitted, Share }
 import ./layout { Shell }
+import ./print_header { PrintHeader }
+import ./progress_views { owes_answer }
 import ./wording
 
 // Without a number, this has the card of each paper household that still owes an answer.
@@ -37,15 +37,6 @@ view BlankCardScreen(id: Text) at "/trials/{id}/paper/blank" in Shell {
   <PrintedCard details={@details} grower={none}/>
 }
 
-pub view PrintHeader(trial_id: Text, title: Str) {
-  <title>{title}</title>
-  <header class="screen-only">
-    <h1>{title}</h1>
-    <a class="button" href="/trials/{trial_id}/paper">"Back"</a>
-    <button class="primary" on.click={Window.print()}><Icon name={icons.printer}/>"Print"</button>
-  </header>
-}
-
 // Instructions with more lines than this are run together, so that they fit on the page.
 const most_lines = 12
 
@@ -57,26 +48,36 @@ fn as_printed(instructions: Str) -> Text {
   }
 }
 
-// A4 less its margins, in points.
+// The shares of a card that typed text gets. They have to agree with the print rules in style.css,
+// and test/printing.py fails if a card spills over its page.
+// - `page_width` is A4's 210 mm less the two 12 mm margins of `@page sheets`, in points.
+// - The name's column of `.holder` is about half of that, less a little for the letters to widen
+//   into.
+// - `points` is the font size of `.sheet h2` for the title, and of `.sheet` for the others.
+// - At the `.sheet` line height, all the `lines` take about 150 mm of `.printed-card`'s 272. The
+//   rest is for the questions, the note and the warning.
 const page_width = 527
+const title_share = Share { width: page_width, lines: 3, points: 15 }
+const name_share = Share { width: 240, lines: 5, points: 11 }
+const instructions_share = Share { width: page_width, lines: 21, points: 11 }
 
 // Without a household, it has spaces to write the name, the number and the letters in.
 view PrintedCard(details: Details, grower: Grower?) {
   live choices = grower?.place.letters.map(letter => "{letter}") else ["", "", ""]
 
   <article class="sheet light printed-card">
-    <h2><Fitted text={details.title} width={page_width} lines={3} points={15}/></h2>
+    <h2><Fitted text={details.title} share={title_share}/></h2>
     <dl class="holder">
       <div>
         <dt>"Name"</dt>
-        <dd><Fitted text={grower?.name else ""} width={240} lines={5} points={11}/></dd>
+        <dd><Fitted text={grower?.name else ""} share={name_share}/></dd>
       </div>
       <div><dt>"Card number"</dt><dd class="big">{grower?.card.map(it => "{it}") else ""}</dd></div>
       <div><dt>"Your three letters"</dt><dd class="big">{@choices.join(" ")}</dd></div>
     </dl>
     if not details.instructions.is_blank() {
       <p class="instructions typed">
-        <Fitted text={as_printed(details.instructions)} width={page_width} lines={21} points={11}/>
+        <Fitted text={as_printed(details.instructions)} share={instructions_share}/>
       </p>
     }
     <p>

@@ -3,21 +3,25 @@
 
 const smallest_points = 7
 
-// The share is `width` points wide, and holds this many `lines` of text at its usual size in
+// A share is `width` points wide, and holds this many `lines` of text at its usual size in
 // `points`.
-pub view Fitted(text: Str, width: Int, lines: Int, points: Int) {
-  live size = size_for(text, width, lines, points)
+pub data Share { width: Int, lines: Int, points: Int }
 
-  <span class="fitted" style.--size="{@size}pt" style.--lines="{lines * points / @size}">
+fn Share.lines_at(self, size: Int) -> Int { @lines * @points / size }
+
+pub view Fitted(text: Str, share: Share) {
+  live size = size_for(text, share)
+
+  <span class="fitted" style.--size="{@size}pt" style.--lines="{share.lines_at(@size)}">
     {text}
   </span>
 }
 
-fn size_for(text: Str, width: Int, lines: Int, points: Int) -> Int {
+fn size_for(text: Str, share: Share) -> Int {
   paragraphs = text.lines().map(line => line.split(' ').list().map(word => width_of(word)))
-  for size in reverse smallest_points..=points {
-    needed = paragraphs.sum(words => lines_for(words, 100 * width / size))
-    if needed <= lines * points / size { return size }
+  for size in reverse smallest_points..=share.points {
+    needed = paragraphs.sum(words => lines_for(words, 100 * share.width / size))
+    if needed <= share.lines_at(size) { return size }
   }
 
   smallest_points
@@ -52,5 +56,11 @@ fn width_of(word: Str) -> Int {
   width
 }
 
-expect size_for("Water each sack every morning. ".repeat(32), 527, 21, 11) == 11
-expect size_for("W\n".repeat(11) + "W".repeat(978), 527, 21, 11) == 8
+expect size_for("Water each sack every morning. ".repeat(32), Share {
+  width: 527,
+  lines: 21,
+  points: 11,
+}) == 11
+
+expect size_for("W\n".repeat(11) + "W".repeat(978), Share { width: 527, lines: 21, points: 11 })
+  == 8

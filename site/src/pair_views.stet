@@ -2,18 +2,20 @@
 import ../../src/growing { Variety }
 import ../../src/results { Coverage, Findings }
 import ./letter_views { LetterTag, VarietyLabel }
+import ./records { Records }
 
 // `tone` is the cell's class, and `meaning` says in words what its `mark` shows.
 data Cell { mark: Text, tone: Literal, meaning: Text }
 
 // Returns the cells by their row's letter and their column's.
 fn cells_of(findings: Findings, is_final: Bool) -> Map<(Text, Text), Cell> {
-  var wins = Map<(Text, Text), Int>(), cells = Map<(Text, Text), Cell>()
-  for it in findings.scores?.wins else [] { wins[(it.winner, it.loser)] = it.households }
+  records = Records.of(findings)
+  var cells = Map<(Text, Text), Cell>()
   for pair in findings.pairs {
     for key in [(pair.one, pair.other), (pair.other, pair.one)] {
       cells[key] = if pair.is_compared and findings.scores is not none {
-        record_cell(wins.get(key) else 0, wins.get((key.1, key.0)) else 0)
+        (won, lost) = records.won_and_lost(key.0, key.1)
+        record_cell(won, lost)
       } else {
         coverage_cell(pair, is_final)
       }

@@ -8,9 +8,10 @@ import widgets/toasts
 import ../../src/households
 import ../../src/paper { Enrolment }
 import ../../src/trials
-import ./households_screen { HandoverButton, ProgressBadge }
+import ./household_buttons { HandoverButton }
 import ./layout { Field, Shell }
 import ./letter_views { Packet }
+import ./progress_views { ProgressBadge }
 import ./saving
 import ./trial_header { TrialHeader }
 

@@ -5,9 +5,9 @@ import ../../src/letters { Letter }
 import ../../src/ranking { Question }
 import ../../src/results { Findings, Survey }
 import ../../src/trials
-import ./card_sheets { PrintHeader }
 import ./layout { Shell }
 import ./letter_views { VarietyLabel }
+import ./print_header { PrintHeader }
 import ./standings_views { Leaders }
 import ./wording
 

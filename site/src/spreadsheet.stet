@@ -3,6 +3,7 @@ import browser { File }
 import csv
 import icons { Icon }
 import ../../src/results { Survey }
+import ./records { Records }
 
 pub view DownloadButton(title: Str, survey: Survey) {
   if survey.findings.any(findings => findings.scores is none) { return }
@@ -19,10 +20,9 @@ fn as_csv(survey: Survey) -> Text {
   var sheet = csv.Writer.for_people(',', [:words, :words, :words])
   sheet.write_row(["Question", "Variety", "Against", "Won", "Lost"])
   for findings in survey.findings {
-    wins = Map.of(findings.scores?.wins else [], it => ((it.winner, it.loser), it.households))
+    records = Records.of(findings)
     for pair in findings.pairs {
-      won = wins.get((pair.one, pair.other)) else 0
-      lost = wins.get((pair.other, pair.one)) else 0
+      (won, lost) = records.won_and_lost(pair.one, pair.other)
       sheet.write_row([
         findings.question.name,
         names[pair.one],

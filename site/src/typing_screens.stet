@@ -11,9 +11,9 @@ import ../../src/households
 import ../../src/letters { Letter }
 import ../../src/ranking { Question }
 import ../../src/trials
-import ./households_screen { owes_answer }
 import ./layout { Field, Shell }
 import ./letter_views { LetterTag }
+import ./progress_views { owes_answer }
 import ./saving
 import ./unsaved
 import ./wording
