@@ -90,7 +90,7 @@ view EditTrialScreen(id: Text) at "/trials/{id}/edit" in Shell {
 
   fn save(edited: Edit<Details>) {
     await saving.change(
-      edited,
+      typed: @draft.value(),
       save: () => await Server.trials.change(id, edited),
       fetch: () => (await Server.trials.one(id)).details,
     )

@@ -74,7 +74,7 @@ view NoteForm(trial: Summary, reply: Reply) {
 
   fn save(edited: Edit<LongText>) {
     await saving.change(
-      edited,
+      typed: @draft.value(),
       save: () => await Server.replies.write_note(trial.id, edited),
       fetch: () => (await Server.replies.mine(trial.id)).note,
     )

@@ -130,7 +130,7 @@ view CorrectionForm(trial_id: Text, number: Int, details: Enrolment) {
 
   fn save(edited: Edit<Enrolment>) {
     await saving.change(
-      edited,
+      typed: @draft.value(),
       save: () => await Server.paper.correct(trial_id, number, edited),
       fetch: () => (await Server.paper.one(trial_id, number)).details,
     )

@@ -2,8 +2,7 @@
 // the first reply. That saves it only once, but is wrong if the first has since been undone. So
 // each save that can be undone comes through here, with a way to ask the server whether its result
 // is there. That's only asked of a press that Stet says it took for an earlier one.
-import calls { CallError, Edit }
-import form_state
+import calls { CallError }
 import notices
 import widgets/toasts
 
@@ -38,23 +37,22 @@ pub fn add<Reply>(
 // fails with an Unsaved, so whatever says that it's saved goes after this call, in the same
 // function.
 pub fn change<T: Equal + Copy + Owned>(
-  edited: Edit<T>,
+  typed: T?,
   save: fn() fails CallError,
   fetch: fn() -> T? fails CallError,
 ) {
-  typed = form_state.typed(edited)
   await save()
   await confirm(() => await fetch() == typed) catch why { fail Unsaved { typed, why } }
 }
 
 // The form has taken the first reply for what's saved, and Stet lets only its own handler reset it.
 // So that handler catches this, calls `form.reset()`, and ends with `refuse`.
-pub type Unsaved<T> { typed: T, why: CallError }
+pub type Unsaved<T> { typed: T?, why: CallError }
 
 // Puts back what was typed, for the next press to save, and then fails with the reason.
 pub fn Unsaved.refuse<T: Copy>(self, put_back: fn(T)) {
   await next_draw()
-  put_back(@typed)
+  if @typed is some(value) { put_back(value) }
   fail @why
 }
 

@@ -139,7 +139,7 @@ view LotEditor(trial_id: Text, seed: Seed, on.close) {
 
   fn save(edited: Edit<Lot>) {
     await saving.change(
-      edited,
+      typed: @draft.value(),
       save: () => await Server.seeds.change(trial_id, seed.letter, edited),
       fetch: () => await listed_as(trial_id, seed.letter),
     )

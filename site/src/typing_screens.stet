@@ -87,7 +87,7 @@ view CardScreen(id: Text, number: Int) at "/trials/{id}/paper/type-in/{number}" 
 
   fn save(edited: Edit<Entry>) {
     await saving.change(
-      edited,
+      typed: @draft.value(),
       save: () => await Server.cards.save(id, number, edited),
       fetch: () => (await Server.cards.to_type_in(id, number)).entry,
     )
