@@ -75,14 +75,21 @@ There are none.
 ### Saving
 
 - A double press, or a request that's sent again after a lost reply, saves once, and never brings back
-  what was undone. So it enrols one household, or makes one draft.
+  what was undone. It's recognised for a day. An enrolment or a repeat of a trial that's typed in
+  afresh, as after a reload, is a new one, and makes a second household or draft.
 - A press that was taken for an earlier one is reported as saved only if the first one's result is
   still there, as it was typed. If it isn't, as when that draft has been opened or that variety
   corrected, the page saves it afresh, or says that it wasn't saved, and then the next press saves it.
 - A form never comes back with only some of its unsaved ticks.
-- Text that's only spacing and invisible characters, such as U+FFFC, is refused as a blank is, for a
-  variety, a person or a paper household, a neighbourhood, and a trial's title, crop and pickup place.
-  Two varieties in a trial can't be given names that differ only by those, or by capitals.
+
+### Text
+
+- Spacing and invisible characters, such as U+FFFC, don't count. Text that has only those is refused as
+  a blank is, for a variety, a person or a paper household, a neighbourhood, and a trial's title, crop
+  and pickup place, and two varieties in a trial can't be given names that differ only by those or by
+  capitals. If an earlier release saved such text, it opens, but the next edit of that variety or those
+  details has to mend it, even a recount. When its trial is run again, two varieties with one name both
+  come across, but an invisible name is refused, and the coordinator is told to start a new trial.
 
 ## Other rules that a user would notice
 
@@ -95,18 +102,14 @@ There are none.
   same variety for every household in the trial.
 - A trial can open once three varieties have packets, if its last day to join hasn't passed.
 - Only a draft can be deleted, and only while it's as its screen showed it.
-- Closing is refused only if the number of households has changed since it was shown, or if there are
-  fewer answers.
+- Closing is refused if there are fewer answers than were shown, or a different number of households,
+  whoever those are.
 - While a trial runs, its coordinator can move its dates, add varieties and correct names and
   counts. A variety can be removed only while nobody has it. If it's renamed, its results go to the
   new name.
 - The form for running a trial again starts with the old title, crop, pickup place and instructions,
   and no dates. Saving it leads to the new draft's seed list.
 - A sheet of labels has at most 100 of each letter.
-- Invisible text, or two varieties with one name, that an earlier release saved still opens. The next
-  edit of that variety or those details has to mend it, so one of the two is renamed before either is
-  recounted. Both come across when their trial is run again, but a trial with an invisible variety
-  name can't be run again, and its coordinator is told to start a new one.
 
 ### Households
 
@@ -143,8 +146,6 @@ There are none.
 
 ### Forms and accounts
 
-- A request that's sent again is recognised for a day. An enrolment or a repeat of a trial that's typed
-  in afresh, as after a reload, makes a second household or draft, which can be released or deleted.
 - Back brings a card's form back as it was left, and a gardener's too. If what's saved has changed
   since, or the card is opened again by a link, it shows what's saved and says that the changes were
   lost. A gardener's ticks also outlast a reload or a link, but not a sign-out. A card's changes go at
